@@ -1,4 +1,6 @@
 // These tests run the real server on a simulated network, disk and clock.
+import json
+import tasks
 import server/scenarios { TestClient, anonymous, as_user }
 
 with scenarios
@@ -14,6 +16,44 @@ fn sign_up(name: Str) -> TestClient {
 fn log_in(name: Str) -> TestClient {
   as_user(name)
     .with_login(anonymous().post("/login", "name={name}&password={name}+password", :form))
+}
+
+// Signs someone up, and has Sue, the first supervisor, give them a role.
+fn hire(name: Str, role: Str) -> TestClient {
+  member = sign_up(name)
+  expect set_role(log_in("sue"), name, role) == 204
+  member
+}
+
+fn set_role(client: TestClient, name: Str, role: Str) -> Int {
+  client.put("/members/{name}/role", json.object().put("role", role).finish()).status()
+}
+
+// ## Roles
+
+test "only a supervisor gives roles, and not to themselves" {
+  with_server(() => {
+    (sue, tom, ann) = (log_in("sue"), hire("tom", "technician"), sign_up("ann"))
+    expect set_role(ann, "ann", "supervisor") == 403
+    expect set_role(tom, "ann", "technician") == 403
+    expect set_role(sue, "sue", "performer") == 409
+    expect set_role(sue, "nobody", "performer") == 404
+
+    expect tom.put("/performers/ann/calibration", forearm).status() == 204
+    expect set_role(sue, "tom", "performer") == 204
+    expect tom.put("/performers/ann/calibration", forearm).status() == 403
+  })
+}
+
+test "when two supervisors demote each other at once, one is left" {
+  with_server(() => {
+    (sue, sam) = (log_in("sue"), hire("sam", "supervisor"))
+    statuses = simulate(only: [], () => tasks.map_index(2, i => {
+      if i == 0 { set_role(sue, "sam", "performer") } else { set_role(sam, "sue", "performer") }
+    }))
+
+    expect statuses.sorted() == [204, 403]
+  })
 }
 
 // ## Calibrations
@@ -43,5 +83,17 @@ test "a calibration that makes no sense is refused" {
       expect sue.put("/performers/sue/calibration", "\{\"distances\":[{distances}]}").status()
         == 400
     }
+  })
+}
+
+test "a calibration is seen only by its performer and the crew" {
+  with_server(() => {
+    (tom, ann, bo) = (hire("tom", "technician"), sign_up("ann"), sign_up("bo"))
+    path = "/performers/ann/calibration"
+    expect ann.get(path).status() == 404
+    expect tom.put(path, forearm).status() == 204
+    expect tom.get(path).body == `{"distances":[{"from":"elbow","to":"wrist","mm":250.000}]}`
+    expect ann.get(path).body == tom.get(path).body
+    expect bo.get(path).status() == 404
   })
 }
