@@ -1,6 +1,8 @@
 // Who may do what. A server belongs to one studio, and each of its members has one role.
+import error
 import server/http { SignedIn }
 import server/verbs
+import ./state { State, Take }
 
 pub const technician_rank = 1
 pub const supervisor_rank = 2
@@ -14,10 +16,17 @@ pub table Role | rank: Int {
 }
 
 // A technician or a supervisor.
-pub type Crew = verbs.HasRole<Text, technician_rank>
+pub type Crew = http.Staff<Text>
 pub type Supervisor = verbs.HasRole<Text, supervisor_rank>
 
 // The crew sees everything. A performer sees only what's about them.
 pub fn may_see(caller: SignedIn<Text>, performer_ids: [Text]) -> Bool {
   caller.role >= technician_rank or performer_ids.has(caller.id)
+}
+
+// A take that the caller may not see gets 404, as if it didn't exist.
+pub fn find_take(state: State, caller: SignedIn<Text>, id: Str) -> Take {
+  found = error.found(state.takes.get(id))
+  if not may_see(caller, found.performer_ids) { fail error.not_found() }
+  found
 }

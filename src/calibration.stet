@@ -15,6 +15,10 @@ pub type Distances = List<Distance>
 pub data Calibration { distances: Distances }
 pub Calibration is Json
 
+pub fn Calibration.has_marker(self, marker: Str) -> Bool {
+  @distances.any(distance => distance.from == marker or distance.to == marker)
+}
+
 fn has_no_repeats(distances: [Distance]) -> Bool {
   pairs = distances.map(distance => {
     if distance.from < distance.to {

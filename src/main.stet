@@ -9,14 +9,17 @@ import server/config
 import server/http
 import server/members
 import server/saved_state
+import server/saved_state_disk
 import ./access
 import ./accounts
 import ./performers
 import ./state { database }
+import ./takes
 
 fn add_routes(edit router: http.Router<Text>) {
   accounts.add_routes(edit router)
   performers.add_routes(edit router)
+  takes.add_routes(edit router)
   router.health("/healthz", () => true)
 }
 
@@ -28,11 +31,11 @@ fn main() {
   system.private_file_modes()  // so that this machine's other users can't read what it saves
   host = settings.host("HOST") else "127.0.0.1"
   port = settings.port("PORT") else 8080
-  http_config = http.Config { max_body: 262_144 }
+  http_config = http.Config { max_body: 262_144, staff_role: access.technician_rank }
 
   // Check the settings first, since opening the data may upgrade it, and that can't be undone.
   http_config.validate(host)
-  with saved_state.Store = database.open() {
+  with saved_state.Store = saved_state_disk.open(database) {
     members.add_admin_from_env(
       "SUPERVISOR_NAME",
       "SUPERVISOR_PASSWORD",

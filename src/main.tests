@@ -1,7 +1,7 @@
 // These tests run the real server on a simulated network, disk and clock.
 import json
 import tasks
-import server/scenarios { TestClient, anonymous, as_user }
+import server/scenarios { TestClient, anonymous, as_user, kill, start }
 
 with scenarios
 
@@ -95,5 +95,101 @@ test "a calibration is seen only by its performer and the crew" {
     expect tom.get(path).body == `{"distances":[{"from":"elbow","to":"wrist","mm":250.000}]}`
     expect ann.get(path).body == tom.get(path).body
     expect bo.get(path).status() == 404
+  })
+}
+
+// ## Takes
+
+const day_path = "/days/2027-01-07/takes"
+
+// Ann and Bo each raise a forearm. Their wrists' labels are swapped in frames 2 and 3, and Ann's
+// elbow is hidden in frame 3. Bo's elbow is hidden in frame 7.
+const handshake = """
+  \{
+    "name": "handshake",
+    "frames_per_second": 120,
+    "labels": ["ann:elbow", "ann:wrist", "bo:elbow", "bo:wrist"],
+    "frames": [
+      [[0,0,0], [250,0,0], [600,0,0], [350,0,0]],
+      [[0,0,1], [250,0,1], [600,0,1], [350,0,1]],
+      [[0,0,2], [350,0,2], [600,0,2], [250,0,2]],
+      [null,    [350,0,3], [600,0,3], [250,0,3]],
+      [[0,0,4], [250,0,4], [600,0,4], [350,0,4]],
+      [[0,0,5], [250,0,5], [600,0,5], [350,0,5]],
+      [[0,0,6], [250,0,6], [600,0,6], [350,0,6]],
+      [[0,0,7], [250,0,7], null,      [350,0,7]],
+      [[0,0,8], [250,0,8], [600,0,8], [350,0,8]]
+    ]
+  }
+  """
+
+data Studio { sue: TestClient, tom: TestClient, ann: TestClient, bo: TestClient }
+
+// Sue supervises, Tom is the technician, and Ann and Bo are calibrated performers.
+fn set_up_studio() -> Studio {
+  (tom, ann, bo) = (hire("tom", "technician"), sign_up("ann"), sign_up("bo"))
+  for name in ["ann", "bo"] {
+    expect tom.put("/performers/{name}/calibration", forearm).status() == 204
+  }
+
+  Studio { sue: log_in("sue"), tom, ann, bo }
+}
+
+// Uploads the handshake, and returns its path.
+fn Studio.stage(self) -> Text { "/takes/{@tom.post(day_path, handshake).text_at("id")}" }
+
+test "a take is listed under its day, for the crew and its performers alone" {
+  with_server(() => {
+    (studio, cy) = (set_up_studio(), sign_up("cy"))
+    expect studio.ann.post(day_path, handshake).status() == 403
+    path = studio.stage()
+    kill()
+    start([])
+
+    for client in [studio.sue, studio.tom, studio.ann, studio.bo] {
+      expect client.get(path).int_at("frame_count") == 9
+      expect client.get(day_path).json_at("takes.0") == client.get(path).body
+      expect client.get("/days/2027-01-08/takes").int_at("takes.size") == 0
+    }
+
+    expect cy.get(path).status() == 404
+    expect cy.get(day_path).int_at("takes.size") == 0
+  })
+}
+
+test "a day's takes come in pages, in the order of their upload" {
+  with_server(() => {
+    studio = set_up_studio()
+    paths = [studio.stage(), studio.stage()]
+    first = studio.tom.get("{day_path}?limit=1")
+    second = studio.tom.get("{day_path}?limit=1&from={first.text_at("next")}")
+    expect [first, second].map(page => "/takes/{page.text_at("takes.0.id")}") == paths
+    expect second.json_at("next") == "null"
+  })
+}
+
+test "a faulty upload is refused, and the reply says where" {
+  with_server(() => {
+    (studio, _) = (set_up_studio(), sign_up("cy"))
+    for (right, wrong, field) in [
+      ("bo:wrist", "ann:wrist", "labels"),
+      ("bo:wrist", "Ann:wrist", "labels[3]"),
+      ("bo:wrist", "wrist", "labels[3]"),
+      ("bo:wrist", "bo:knee", "labels[3]"),
+      ("bo:wrist", "cy:wrist", "labels[3]"),
+      ("bo:wrist", "nobody:wrist", "labels[3]"),
+      ("[[0,0,1], ", "[", "frames[1]"),
+      ("[0,0,1]", "[0,0]", "frames[1][0]"),
+      ("[0,0,1]", "[0,0,100001]", "frames[1][0][2]"),
+      ("[0,0,1]", "[0,0,1.0001]", "frames[1][0][2]"),  // Rounding it would change a position.
+      ("120", "0", "frames_per_second"),
+    ] {
+      reply = studio.tom.post(day_path, handshake.replace(right, wrong))
+      expect reply.status() == 400 and reply.text_at("field") == field
+    }
+
+    no_frames = `{"name":"a","frames_per_second":1,"labels":["bo:wrist"],"frames":[]}`
+    expect studio.tom.post(day_path, no_frames).text_at("field") == "frames"
+    expect studio.tom.get(day_path).int_at("takes.size") == 0
   })
 }

@@ -13,7 +13,7 @@ pub fn add_routes(edit router: http.Router<Text>) {
 }
 
 fn calibrate(crew: Crew, request: Request, name: Str, measured: Calibration) -> Response {
-  database.write(request, crew.caller, (state, tx) => {
+  database.write(request, crew, (state, tx) => {
     performer = error.found(tx.members.by_name(name))
     state.calibrations.put(performer.id, measured)
     http.empty(204)

@@ -1,11 +1,34 @@
 // The stored data, and the rules that every change to it has to follow.
+import time
 import server/saved_state { Tx }
 import server/store
 import ./access
 import ./calibration { Calibration }
+import ./capture { Capture, Labels, Limits }
+import ./upload { FrameRate, TakeName }
+
+pub data Take {
+  day: time.Date,
+  name: TakeName,
+  frames_per_second: FrameRate,
+  frame_count: Size,
+  limits: Limits,
+  labels: Labels,
+  performer_ids: List<Text>,  // who wears each label's marker
+}
+
+pub data TakeIndexes { day: store.Index<time.Date> }
+
+pub TakeIndexes is store.Indexes<Text, Take> {
+  fn add_keys(edit self, _id: Text, row: Take) { @day.add(row.day) }
+}
 
 pub type State {
   pub calibrations: store.Table<Text, Calibration> = store.Table(),  // by the performer's id
+
+  // These are by the take's id. Its frames are large, so they stay on disk.
+  pub takes: store.Table<Text, Take, store.InMemory, TakeIndexes> = store.Table(),
+  pub captures: store.Table<Text, Capture, store.OnDisk> = store.Table(),
 }
 
 pub State is store.Tables
@@ -17,10 +40,16 @@ pub State is saved_state.Stored {
 
   fn rules(before: State, after: State, edit tx: Tx) {
     // A new table won't compile until it's listed here.
-    State { calibrations } = after
+    State { calibrations, takes, captures } = after
 
     is_crew = tx.role >= access.technician_rank
     crew_calibrates = calibrations.all_changes(before.calibrations, (_, _, _) => is_crew)
     tx.guard_rule("only the crew changes a calibration", crew_calibrates)
+
+    crew_uploads = takes.all_changes(before.takes, (_, _, _) => is_crew)
+    tx.guard_rule("only the crew changes a take", crew_uploads)
+
+    capture_is_fixed = captures.all_changes(before.captures, (id, _, _) => not before.takes.has(id))
+    tx.guard_rule("what was measured never changes", capture_is_fixed)
   }
 }

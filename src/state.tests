@@ -15,3 +15,33 @@ test "only the crew changes a calibration" {
   expect is_allowed(State {}, "tom", 1, state => state.calibrations.put("ann", measured))
   expect not is_allowed(State {}, "ann", 0, state => state.calibrations.put("ann", measured))
 }
+
+fn add_take(edit state: State, id: Str) {
+  state.takes.put(id, Take {
+    day: time.date(Moment.epoch()),
+    name: "bow",
+    frames_per_second: 120,
+    frame_count: 1,
+    limits: Limits { max_gap: 10, tolerance: 20 },
+    labels: ["ann:wrist"],
+    performer_ids: ["ann"],
+  })
+
+  state.captures.put(id, Capture { links: [], frames: [[none]] })
+}
+
+fn with_take() -> State {
+  var state = State {}
+  add_take(edit state, "t")
+  state
+}
+
+test "only the crew adds a take" {
+  expect is_allowed(State {}, "tom", 1, state => add_take(edit state, "t"))
+  expect not is_allowed(State {}, "ann", 0, state => add_take(edit state, "t"))
+}
+
+test "what was measured never changes" {
+  other = Capture { links: [], frames: [[none], [none]] }
+  expect not is_allowed(with_take(), "sue", 2, state => state.captures.put("t", other))
+}

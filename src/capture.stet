@@ -1,0 +1,25 @@
+// What the cameras recorded in one take, and the calibrated distances that it should agree with.
+import ./geometry { Length, Point }
+
+// A label is written "performer:marker". Elsewhere the code refers to one by its index here.
+pub type Labels = List<Text>
+  where 1 <= it.size <= 1_000 and are_distinct(it), "must list 1 to 1,000 labels, each only once"
+
+// One entry for each label, which is none if the cameras didn't see that marker.
+pub type Frame = List<Point?>
+
+// A calibrated distance between the labels `a` and `b`.
+pub data Link { a: Size, b: Size, length: Length }
+
+pub data Capture { links: List<Link>, frames: List<Frame> }
+
+pub data Limits {
+  max_gap: Size,      // the most frames in a row that may be filled
+  tolerance: Length,  // how far a distance may be from its calibration before a swap is suspected
+}
+
+fn are_distinct(labels: [Text]) -> Bool {
+  every i in 0..labels.size {
+    every j in 0..i { labels[i] != labels[j] }
+  }
+}

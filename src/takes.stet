@@ -1,0 +1,94 @@
+// The routes that upload and list a day's takes.
+import json { Json }
+import time
+import server/http { Created, Reply, Request, Response, SignedIn }
+import server/verbs { Verbs }
+import ./access { Crew }
+import ./capture { Capture, Limits }
+import ./geometry { Length }
+import ./state { database, Take }
+import ./upload { FrameRate, Performer, Upload }
+
+// For the routes that handle all of a take's frames.
+pub const whole_take: http.Options = http.Options { cpu: 60s, time_limit: 5m, memory: 1 << 30 }
+
+pub fn add_routes(edit router: http.Router<Text>) {
+  router.read("GET /days/:day/takes", list)
+  router.read("GET /takes/:id", show)
+  router.with(http.Options { ..whole_take, max_body: 100_000_000 }, group => {
+    group.write("POST /days/:day/takes", stage)
+  })
+}
+
+data Summary is Json {
+  id: Text,
+  day: time.Date,
+  name: Text,
+  frames_per_second: FrameRate,
+  frame_count: Size,
+  max_gap: Size,
+  tolerance_mm: Length,
+  labels: List<Text>,
+}
+
+fn summarize(id: Str, found: Take) -> Summary {
+  Summary {
+    id,
+    day: found.day,
+    name: found.name,
+    frames_per_second: found.frames_per_second,
+    frame_count: found.frame_count,
+    max_gap: found.limits.max_gap,
+    tolerance_mm: found.limits.tolerance,
+    labels: found.labels,
+  }
+}
+
+fn find_performer(name: Str) -> Performer? {
+  member = try database.members().by_name(name)
+  Performer { id: member.id, calibration: try database.state().calibrations.get(member.id) }
+}
+
+// The take keeps the distances that it was staged with, so a later calibration doesn't change it.
+fn stage(crew: Crew, request: Request, day: time.Date, sent: Upload) -> Response {
+  sent.check_frames()
+  cast = upload.find_cast(sent.labels, find_performer)
+  recorded = Capture { links: cast.links, frames: sent.frames }
+  new = Take {
+    day,
+    name: sent.name,
+    frames_per_second: sent.frames_per_second,
+    frame_count: sent.frames.size,
+    limits: Limits { max_gap: sent.max_gap, tolerance: sent.tolerance_mm },
+    labels: sent.labels,
+    performer_ids: cast.performer_ids,
+  }
+
+  database.write(request, crew, (state, tx) => {
+    id = tx.new_id()
+    state.takes.insert(id, new)
+    state.captures.insert(id, recorded)
+    Created(summarize(id, new)).respond()
+  })
+}
+
+type PageSize = Int where 1 <= it <= 200
+data Wanted is http.Query { from: Text = "", limit: PageSize = 50 }
+
+data TakesPage { takes: List<Summary>, next: Text? }
+TakesPage is Json { writes_null = true }
+
+fn list(caller: SignedIn<Text>, request: Request, day: time.Date, wanted: Wanted) -> TakesPage {
+  database.read(request, state => {
+    rows = state.takes.all_with_key(it => it.day, day)
+    page = rows.page(wanted.from, wanted.limit, (id, found) => {
+      if access.may_see(caller, found.performer_ids) { some(summarize(id, found)) } else { none }
+    })
+
+    TakesPage { takes: page.items, next: page.next }
+  })
+}
+
+fn show(caller: SignedIn<Text>, id: Str) -> Summary {
+  summarize(id, access.find_take(database.state(), caller, id))
+}
