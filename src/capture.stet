@@ -11,6 +11,12 @@ pub type Frame = List<Point?>
 // A calibrated distance between the labels `a` and `b`.
 pub data Link { a: Size, b: Size, length: Length }
 
+// How far the measured distance is from the calibrated one, in micrometers. Returns none if either
+// marker wasn't seen.
+pub fn Link.error(self, frame: [Point?]) -> Int? {
+  (geometry.distance(try frame[@a], try frame[@b]) - @length.units).abs()
+}
+
 pub data Capture { links: List<Link>, frames: List<Frame> }
 
 pub data Limits {

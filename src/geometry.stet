@@ -9,3 +9,20 @@ pub type Length = Millimeters where 0 < it <= 10_000
 // The volume reaches a hundred meters each way, which keeps a squared distance within an Int.
 pub type Coordinate = Millimeters where -100_000 <= it <= 100_000
 pub type Point = [Coordinate; 3]
+
+// In whole micrometers, rounded down.
+pub fn distance(p: Point, q: Point) -> Int {
+  claim 0 <= result
+  claim result * result <= squared_distance(p, q) < (result + 1) * (result + 1)
+
+  (x, y, z) = (p[0].units - q[0].units, p[1].units - q[1].units, p[2].units - q[2].units)
+  (x * x + y * y + z * z).isqrt()
+}
+
+spec fn squared_distance(p: Point, q: Point) -> Int {
+  square(p[0].units - q[0].units)
+    + square(p[1].units - q[1].units)
+    + square(p[2].units - q[2].units)
+}
+
+spec fn square(n: Int) -> Int { n * n }

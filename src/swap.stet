@@ -1,0 +1,103 @@
+// Swapping labels, and measuring whether that agrees better with the calibrated distances.
+import ./capture { Frame, Link }
+import ./geometry { Point }
+
+// Two labels trade their entries. Either entry may be empty.
+pub data Exchange { a: Size, b: Size }
+
+// The same exchanges, made in order in each frame from `start` up to but not including `end`. It
+// takes several to give back a whole hand, or to untangle three labels.
+pub data Swap { start: Size, end: Size, exchanges: List<Exchange> } where start < end
+
+// The labels that the exchanges touch.
+pub fn labels_of(exchanges: [Exchange]) -> List<Size> {
+  var labels = List<Size>()
+  for exchange in exchanges {
+    labels.push_unique(exchange.a)
+    labels.push_unique(exchange.b)
+  }
+
+  labels
+}
+
+pub fn relabel(take frame: Frame, exchanges: [Exchange]) -> Frame {
+  exchange_all(edit frame, exchanges)
+  frame
+}
+
+fn exchange_all(edit frame: Frame, exchanges: [Exchange]) {
+  claim frame == exchanged(old frame, exchanges)
+
+  for done, exchange in exchanges {
+    invariant frame == exchanged(old frame, exchanges[..done])
+
+    frame.swap(exchange.a, exchange.b)
+  }
+}
+
+pub fn Swap.apply(self, edit frames: List<Frame>) {
+  claim frames == @applied_to(old frames)
+
+  for at in @start..@end { exchange_all(edit frames[at], @exchanges) }
+}
+
+// How much the swap would take off the disagreement, in micrometers.
+pub fn Swap.reduction(self, links: [Link], frames: [Frame]) -> Int {
+  claim result == disagreement(links, frames) - disagreement(links, @applied_to(frames))
+
+  require @end <= frames.size
+
+  spec after = @applied_to(frames)
+  prove after[..@start] == frames[..@start] and after[@end..] == frames[@end..]
+  var total = 0
+  for at in @start..@end {
+    invariant total == disagreement(links, frames[..at]) - disagreement(links, after[..at])
+
+    total += frame_error(links, frames[at]) - frame_error(links, relabel(frames[at], @exchanges))
+  }
+
+  total
+}
+
+fn frame_error(links: [Link], frame: [Point?]) -> Int {
+  claim result == frame_disagreement(links, frame)
+
+  var total = 0
+  for link in links {
+    if link.error(frame) is some(error) { total += error }
+  }
+
+  total
+}
+
+// ## The terms that claims use
+
+// The sum, over every frame and every calibrated distance whose two markers are seen in it, of how
+// far the measured distance is from the calibrated one.
+pub spec fn disagreement(links: [Link], frames: [Frame]) -> Int {
+  frames.sum(frame => frame_disagreement(links, frame))
+}
+
+spec fn frame_disagreement(links: [Link], frame: [Point?]) -> Int {
+  links.sum(link => match (frame.get(link.a), frame.get(link.b)) {
+    (some(some(p)), some(some(q))) => {
+      measured = geometry.distance(p, q)
+      max(measured - link.length.units, link.length.units - measured)
+    }
+    else => 0
+  })
+}
+
+spec fn exchanged(frame: [Point?], exchanges: [Exchange]) -> [Point?] {
+  claim result.size == frame.size and is_permutation(result, frame)
+
+  last = exchanges.last() else return frame
+  before = exchanged(frame, exchanges[..exchanges.size - 1])
+  if last.a < frame.size and last.b < frame.size { before.swapped(last.a, last.b) } else { before }
+}
+
+pub spec fn Swap.applied_to(self, frames: [Frame]) -> [Frame] {
+  range_list(0, frames.size).map(at => {
+    if @start <= at < @end { exchanged(frames[at], @exchanges) } else { frames[at] }
+  })
+}
