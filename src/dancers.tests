@@ -1,0 +1,98 @@
+// A made-up take for tests: two dancers who swing their arms as they walk past each other.
+import arrays
+import random
+import ./capture { Capture, Frame, Link }
+import ./geometry { Coordinate, Length, Millimeters, Point }
+
+// The first dancer's labels. Add `second` for the other's, and `right` for a right arm's.
+pub const head = 0
+pub const shoulder = 2
+pub const elbow = 3
+pub const wrist = 5
+pub const thumb = 6
+pub const pinky = 7
+pub const right = 6
+pub const second = 14
+pub const label_count = 28
+
+const hip = 1
+const biceps = 4
+
+type Vector = [F64; 3]
+
+// Returns `frame_count` frames at 120 a second. Each seed gives another dance, and each coordinate
+// has half a millimeter of noise.
+pub fn dance(seed: Int, frame_count: Size) -> Capture {
+  var rng = random.new(seed), frames = List<Frame>()
+  phase = rng.float() * 6.0
+  for at in 0..frame_count {
+    frames.push(pose(F64(at - frame_count / 2) / 120.0, phase).map(exact => {
+      some(arrays.map(exact, mm => coordinate(mm + rng.normal() * 0.5)))
+    }))
+  }
+
+  Capture { links: calibrate(pose(0.0, phase).map(exact => arrays.map(exact, coordinate))), frames }
+}
+
+fn coordinate(mm: F64) -> Coordinate {
+  Millimeters.from_float(mm, :half_even) else panic("the dancers stay on stage")
+}
+
+// Links every two markers on the same bone.
+fn calibrate(points: [Point]) -> List<Link> {
+  var bones = List<List<Size>>(), links = List<Link>()
+  for dancer in [0, second] {
+    bones.push([head, hip, shoulder, shoulder + right].map(label => dancer + label))
+    for side in [0, right] {
+      bones.push([shoulder, elbow, biceps].map(label => dancer + side + label))
+      bones.push([elbow, wrist, thumb, pinky].map(label => dancer + side + label))
+    }
+  }
+
+  for bone in bones {
+    for index, a in bone {
+      for b in bone[..index] {
+        links.push(Link {
+          a,
+          b,
+          length: Millimeters.units(geometry.distance(points[a], points[b])),
+        })
+      }
+    }
+  }
+
+  links
+}
+
+fn pose(seconds: F64, phase: F64) -> List<Vector> {
+  body([900.0 * seconds, 0.0, 950.0], 1.0, 3.0 * seconds + phase)
+    + body([-900.0 * seconds, 500.0, 1000.0], 1.08, 3.7 * seconds - phase)
+}
+
+fn body(center: Vector, size: F64, beat: F64) -> List<Vector> {
+  turn = 0.5 * beat.sin()
+  var points: List<Vector> = [place(center, [30.0, 0.0, 750.0], size, turn, 0.0), center]
+  for side in [1.0, -1.0] {
+    top = place(center, [0.0, 200.0 * side, 500.0], size, turn, 0.0)
+    swing = side * (1.3 * beat).sin()
+    joint = place(top, [0.0, 60.0 * side, -300.0], size, turn, swing)
+    points.extend([top, joint, place(top, [70.0, 60.0 * side, -120.0], size, turn, swing)])
+
+    bend = swing + 0.8 + 0.6 * (2.0 * beat + side).cos()
+    for offset in [[0.0, 0.0, -240.0], [65.0, 0.0, -290.0], [-25.0, 50.0 * side, -345.0]] {
+      points.push(place(joint, offset, size, turn, bend))
+    }
+  }
+
+  points
+}
+
+// Scales the offset, tilts it forward, turns it about the vertical, and adds it to the origin.
+fn place(origin: Vector, offset: Vector, size: F64, turn: F64, tilt: F64) -> Vector {
+  forward = offset[0] * tilt.cos() - offset[2] * tilt.sin()
+  [
+    origin[0] + size * (forward * turn.cos() - offset[1] * turn.sin()),
+    origin[1] + size * (forward * turn.sin() + offset[1] * turn.cos()),
+    origin[2] + size * (offset[0] * tilt.sin() + offset[2] * tilt.cos()),
+  ]
+}

@@ -1,0 +1,120 @@
+// Looks in one frame for exchanges that would mend a broken distance. This is guesswork, which
+// swap_search.stet checks before it proposes anything.
+import ./capture { Frame, Link }
+import ./geometry { Length, Point }
+import ./swap { Exchange }
+
+// Enough to give back a hand and its forearm.
+const max_exchanges = 8
+
+// How many first exchanges are followed up for one broken distance.
+const max_guesses = 3
+
+pub type Skeleton {
+  links_by_label: List<List<Link>>,
+  pub readonly tolerance: Int,  // in micrometers
+}
+
+pub fn Skeleton.new(label_count: Size, links: [Link], tolerance: Length) -> Skeleton {
+  var links_by_label = List.filled(label_count, List<Link>())
+  for link in links {
+    links_by_label[link.a].push(link)
+    links_by_label[link.b].push(Link { a: link.b, b: link.a, length: link.length })
+  }
+
+  Skeleton { links_by_label, tolerance: tolerance.units }
+}
+
+// The label's links, each turned so that the label is its `a`.
+pub fn Skeleton.links_from(self, label: Size) -> [Link] { @links_by_label[label] }
+
+// Each link that has one of the labels at either end, once.
+fn Skeleton.links_touching(self, labels: [Size]) -> List<Link> {
+  labels.flat_map(
+    label => @links_from(label).filter(link => link.a < link.b or not labels.has(link.b))
+  )
+}
+
+// How far a distance is outside the tolerance, which is negative if it fits. One that can't be
+// measured scores 0, so hiding a marker isn't as good as putting it where it fits.
+fn Skeleton.misfit(self, link: Link, frame: [Point?]) -> Int {
+  if link.error(frame) is some(error) { error - @tolerance } else { 0 }
+}
+
+pub fn Skeleton.is_broken(self, link: Link, frame: [Point?]) -> Bool { @misfit(link, frame) > 0 }
+
+pub fn Skeleton.fits(self, link: Link, frame: [Point?]) -> Bool {
+  link.error(frame) is some(error) and error <= @tolerance
+}
+
+// How much better the exchanged labels would fit their distances.
+pub fn Skeleton.gain(self, frame: Frame, exchanges: [Exchange]) -> Int {
+  after = swap.relabel(frame, exchanges)
+  @links_touching(swap.labels_of(exchanges))
+    .sum(link => @misfit(link, frame) - @misfit(link, after))
+}
+
+// Returns the best exchanges that mend `broken` and leave each moved marker where it fits.
+pub fn Skeleton.untangle(self, frame: Frame, broken: Link) -> List<Exchange>? {
+  var guesses = @ways_to_mend(frame, broken, []).map(guess => (@mended_by(frame, guess), guess))
+  guesses.sort_by(((mended, _)) => -mended)
+  guesses.first_items(max_guesses)
+    .filter_map(((_, guess)) => @follow_up(frame, guess))
+    .max_by(exchanges => @gain(frame, exchanges))
+}
+
+// When a whole hand has changed performers, giving back one marker breaks its distances to the
+// others. So this goes on to mend what each exchange breaks, until the result is convincing.
+fn Skeleton.follow_up(self, frame: Frame, first: Exchange) -> List<Exchange>? {
+  var exchanges: List<Exchange> = [first]
+  loop {
+    after = swap.relabel(frame, exchanges)
+    moved = swap.labels_of(exchanges)
+    is_convincing = moved.all(label => @is_at_home(after, label))
+    if is_convincing and @gain(frame, exchanges) > 0 { return exchanges }
+    if exchanges.size == max_exchanges { return none }
+
+    next = @links_touching(moved)
+      .filter(link => @is_broken(link, after))
+      .flat_map(link => @ways_to_mend(after, link, moved))
+    exchanges.push(try next.max_by(exchange => @mended_by(after, exchange)))
+  }
+}
+
+// Whether most of the distances that can be measured from the label's marker fit. An empty label
+// has nothing to fit.
+fn Skeleton.is_at_home(self, frame: Frame, label: Size) -> Bool {
+  links = @links_from(label)
+  frame[label] is none
+    or links.count(link => @fits(link, frame)) > links.count(link => @is_broken(link, frame))
+}
+
+// The exchanges that give either end of `broken` a marker at the right distance, or pass its marker
+// to an empty label where it could belong. The other label is never one that has already `moved`.
+fn Skeleton.ways_to_mend(self, frame: Frame, broken: Link, moved: [Size]) -> List<Exchange> {
+  var ways = List<Exchange>()
+  for (stray, anchor) in [(broken.a, broken.b), (broken.b, broken.a)] {
+    for other, entry in frame {
+      could_mend = if entry is none {
+        @links_from(other).any(link => @fits(Link { ..link, a: stray }, frame))
+      } else {
+        @fits(Link { a: other, b: anchor, length: broken.length }, frame)
+      }
+
+      if could_mend and other != anchor and not moved.has(other) {
+        ways.push(Exchange { a: stray, b: other })
+      }
+    }
+  }
+
+  ways
+}
+
+// How well the distances that the exchange mends would fit. It isn't charged for those that it
+// breaks, since `follow_up` sees to them.
+fn Skeleton.mended_by(self, frame: Frame, exchange: Exchange) -> Int {
+  after = swap.relabel(frame, [exchange])
+  @links_touching([exchange.a, exchange.b])
+    .filter(link => @fits(link, after) and not @fits(link, frame))
+    .sum(link => -@misfit(link, after))
+}

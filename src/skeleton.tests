@@ -1,0 +1,41 @@
+import ./dancers { elbow, head, pinky, right, second, thumb, wrist }
+
+fn trade(a: Size, b: Size) -> Exchange { Exchange { a, b } }
+
+// Hides some markers in one frame of a dance and tangles it, and expects to get it back.
+fn expect_untangled(tangle: [Exchange], hidden: [Size] = []) {
+  dance = dancers.dance(each(0..5), 1)
+  skeleton = Skeleton(dancers.label_count, dance.links, 20)
+  var truth = copy dance.frames[0]
+  for label in hidden { truth[label] = none }
+
+  tangled = swap.relabel(truth, tangle)
+  broken =
+    dance.links.first_where(link => skeleton.is_broken(link, tangled)) else panic("it's tangled")
+  expect skeleton.untangle(tangled, broken).map(found => swap.relabel(tangled, found)) == truth
+}
+
+test "two swapped markers are exchanged" {
+  expect_untangled([trade(wrist, second + right + wrist)])
+}
+
+test "a whole hand is given back" {
+  expect_untangled([wrist, thumb, pinky].map(label => trade(label, second + right + label)))
+}
+
+test "three tangled markers are rotated" {
+  expect_untangled([trade(wrist, second + elbow), trade(wrist, second + right + thumb)])
+}
+
+test "a marker that took a hidden one's label gets its own back" {
+  expect_untangled([trade(wrist, second + wrist)], hidden: [wrist])
+}
+
+test "a stray marker isn't passed to an empty label where it doesn't fit" {
+  dance = dancers.dance(0, 1)
+  skeleton = Skeleton(dancers.label_count, dance.links, 20)
+  var frame = copy dance.frames[0]
+  frame[wrist] = [5_000, 5_000, 0]
+  frame[second + head] = none
+  expect skeleton.links_from(wrist).all(link => skeleton.untangle(frame, link) is none)
+}
