@@ -19,6 +19,12 @@ pub fn distance(p: Point, q: Point) -> Int {
   (x * x + y * y + z * z).isqrt()
 }
 
+// For a marker in three frames in a row, how far `r` is from where steady movement would have put
+// it, in micrometers.
+pub fn acceleration(p: Point, q: Point, r: Point) -> Int {
+  [0, 1, 2].sum(axis => (p[axis].units - 2 * q[axis].units + r[axis].units).pow(2)).isqrt()
+}
+
 spec fn squared_distance(p: Point, q: Point) -> Int {
   square(p[0].units - q[0].units)
     + square(p[1].units - q[1].units)

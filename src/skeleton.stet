@@ -54,13 +54,12 @@ pub fn Skeleton.gain(self, frame: Frame, exchanges: [Exchange]) -> Int {
     .sum(link => @misfit(link, frame) - @misfit(link, after))
 }
 
-// Returns the best exchanges that mend `broken` and leave each moved marker where it fits.
-pub fn Skeleton.untangle(self, frame: Frame, broken: Link) -> List<Exchange>? {
+// Returns the ways to mend `broken` that leave each moved marker where it fits. One frame can't
+// always tell which is right.
+pub fn Skeleton.untangle(self, frame: Frame, broken: Link) -> List<List<Exchange>> {
   var guesses = @ways_to_mend(frame, broken, []).map(guess => (@mended_by(frame, guess), guess))
   guesses.sort_by(((mended, _)) => -mended)
-  guesses.first_items(max_guesses)
-    .filter_map(((_, guess)) => @follow_up(frame, guess))
-    .max_by(exchanges => @gain(frame, exchanges))
+  guesses.first_items(max_guesses).filter_map(((_, guess)) => @follow_up(frame, guess))
 }
 
 // When a whole hand has changed performers, giving back one marker breaks its distances to the
@@ -68,7 +67,7 @@ pub fn Skeleton.untangle(self, frame: Frame, broken: Link) -> List<Exchange>? {
 fn Skeleton.follow_up(self, frame: Frame, first: Exchange) -> List<Exchange>? {
   var exchanges: List<Exchange> = [first]
   loop {
-    after = swap.relabel(frame, exchanges)
+    after = swap.relabel(copy frame, exchanges)
     moved = swap.labels_of(exchanges)
     is_convincing = moved.all(label => @is_at_home(after, label))
     if is_convincing and @gain(frame, exchanges) > 0 { return exchanges }

@@ -12,7 +12,8 @@ fn expect_untangled(tangle: [Exchange], hidden: [Size] = []) {
   tangled = swap.relabel(truth, tangle)
   broken =
     dance.links.first_where(link => skeleton.is_broken(link, tangled)) else panic("it's tangled")
-  expect skeleton.untangle(tangled, broken).map(found => swap.relabel(tangled, found)) == truth
+  best = skeleton.untangle(tangled, broken).max_by(way => skeleton.gain(tangled, way))
+  expect best.map(way => swap.relabel(tangled, way)) == truth
 }
 
 test "two swapped markers are exchanged" {
@@ -37,5 +38,5 @@ test "a stray marker isn't passed to an empty label where it doesn't fit" {
   var frame = copy dance.frames[0]
   frame[wrist] = [5_000, 5_000, 0]
   frame[second + head] = none
-  expect skeleton.links_from(wrist).all(link => skeleton.untangle(frame, link) is none)
+  expect skeleton.links_from(wrist).all(link => skeleton.untangle(frame, link).is_empty())
 }

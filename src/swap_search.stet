@@ -1,0 +1,63 @@
+// Finds the swaps to propose for a take.
+import ./capture { Frame, Link }
+import ./skeleton { Skeleton }
+import ./swap { Swap, disagreement }
+import ./swap_span
+
+// `reduction` is what the swap takes off the disagreement, in micrometers.
+pub data FoundSwap { swap: Swap, reduction: Int }
+
+// Returns the swaps in the order that they have to be made, and makes them in `frames`.
+pub fn find_swaps(body: Skeleton, links: [Link], edit frames: List<Frame>) -> List<FoundSwap> {
+  claim frames == replayed(old frames, result)
+  claim each_reduces(links, old frames, result)
+
+  var found = List<FoundSwap>(), retry_at = List.filled(links.size, 0)
+  for at in 0..frames.size {
+    invariant frames == replayed(old frames, found) and each_reduces(links, old frames, found)
+
+    broken_count = links.count(link => body.is_broken(link, frames[at]))
+    for index, link in links {
+      invariant frames == replayed(old frames, found) and each_reduces(links, old frames, found)
+
+      if at < retry_at[index] or not body.is_broken(link, frames[at]) { continue }
+      if guess_swap(body, frames, at, link) is some(swap) {
+        reduction = swap.reduction(links, frames)
+        if reduction > 0 {
+          swap.apply(edit frames)
+          found.push(FoundSwap { swap, reduction })
+          continue
+        }
+      }
+
+      // However bad the calibration is, this makes about one fruitless search for each frame. A
+      // swap that's noticed late is still extended back to where it began.
+      retry_at[index] = at + broken_count
+    }
+  }
+
+  found
+}
+
+// Returns none if even the best swap would add more in jumps than it gains in distances.
+fn guess_swap(body: Skeleton, frames: [Frame], at: Size, broken: Link) -> Swap? {
+  candidates = body.untangle(frames[at], broken).map(way => swap_span.extend(body, frames, at, way))
+  best = try candidates.max_by(candidate => candidate.score)
+  if best.score > 0 { best.swap } else { none }
+}
+
+// ## The terms that claims use
+
+pub spec fn replayed(frames: [Frame], swaps: [FoundSwap]) -> [Frame] {
+  last = swaps.last() else return frames
+  last.swap.applied_to(replayed(frames, swaps[..swaps.size - 1]))
+}
+
+// Each swap, made after those before it, reduces the disagreement by just as much as it says.
+pub spec fn each_reduces(links: [Link], frames: [Frame], swaps: [FoundSwap]) -> Bool {
+  last = swaps.last() else return true
+  earlier = swaps[..swaps.size - 1]
+  before = disagreement(links, replayed(frames, earlier))
+  after = disagreement(links, replayed(frames, swaps))
+  after < before and last.reduction == before - after and each_reduces(links, frames, earlier)
+}

@@ -1,0 +1,114 @@
+import random
+import ./capture { Capture }
+import ./dancers { elbow, pinky, right, second, thumb, wrist }
+import ./geometry { Coordinate }
+import ./swap { Exchange }
+
+fn swap_of(start: Size, end: Size, pairs: [(Int, Int)]) -> Swap {
+  Swap { start, end, exchanges: pairs.map(((a, b)) => Exchange { a, b }) }
+}
+
+// Returns the swaps that are found, and the frames that they leave.
+fn search(recorded: Capture, tangles: [Swap]) -> (List<FoundSwap>, List<Frame>) {
+  var frames = copy recorded.frames
+  for tangle in tangles { tangle.apply(edit frames) }
+  found = find_swaps(Skeleton(frames[0].size, recorded.links, 20), recorded.links, edit frames)
+  (found, frames)
+}
+
+// Expects to get the dance back, by one swap for each tangle.
+fn expect_untangled(dance: Capture, tangles: [Swap]) {
+  (found, frames) = search(dance, tangles)
+  expect found.map(it => (it.swap.start, it.swap.end)) == tangles.map(it => (it.start, it.end))
+  expect frames == dance.frames
+}
+
+test "a clean take needs no swaps" { expect_untangled(dancers.dance(each(0..5), 240), []) }
+
+test "a swap is found to the frame, wherever it is in the take" {
+  (start, end) = each((100, 170), (0, 30), (200, 240), (0, 240), (120, 121))
+  expect_untangled(dancers.dance(each(0..3), 240), [swap_of(start, end, [(wrist, second + wrist)])])
+}
+
+test "a whole hand is given back by one swap" {
+  hands = [wrist, thumb, pinky].map(label => (label, second + right + label))
+  expect_untangled(dancers.dance(each(0..5), 240), [swap_of(120, 200, hands)])
+}
+
+test "two swaps of the same labels leave the frames between them alone" {
+  pairs = [(elbow, second + right + elbow)]
+  expect_untangled(dancers.dance(each(0..5), 240), [
+    swap_of(100, 118, pairs),
+    swap_of(121, 140, pairs),
+  ])
+}
+
+test "a swap that begins while both markers are hidden is found" {
+  var dance = dancers.dance(each(0..5), 240)
+  for edit frame in dance.frames[100..130] {
+    frame[wrist] = none
+    frame[second + wrist] = none
+  }
+
+  expect search(dance, [swap_of(110, 200, [(wrist, second + wrist)])]).1 == dance.frames
+}
+
+fn point(x: Int, y: Int) -> geometry.Point? {
+  [
+    Coordinate(geometry.Millimeters.units(x * 1_000)),
+    Coordinate(geometry.Millimeters.units(y * 1_000)),
+    0,
+  ]
+}
+
+// Two wrists, which are labels 1 and 3, start 30 mm apart. Each is as far from the other's elbow as
+// from its own until frame 10, when they move apart.
+fn parting_wrists() -> Capture {
+  Capture {
+    links: [Link { a: 0, b: 1, length: 250 }, Link { a: 2, b: 3, length: 250 }],
+    frames: List.filled_by(20, at => {
+      x = 10 * max(at - 10, 0)
+      [point(-250 - x, 0), point(-x, 15), point(250 + x, 0), point(x, -15)]
+    }),
+  }
+}
+
+test "continuity finds where a swap began when the distances can't tell" {
+  expect_untangled(parting_wrists(), [swap_of(each(3..8), 20, [(1, 3)])])
+}
+
+test "smooth movement isn't broken for one frame's better distances" {
+  // The elbows dip in frame 5, so that each is nearer its calibration from the other's wrist.
+  var recorded = parting_wrists()
+  recorded.frames[5][0] = point(-200, -165)
+  recorded.frames[5][2] = point(200, 165)
+  expect swap_of(5, 6, [(1, 3)]).reduction(recorded.links, recorded.frames) > 0
+  expect search(recorded, []).0.is_empty()
+}
+
+test "nearly every entry of a badly tangled dance gets its label back" {
+  var tangled_count = 0, wrong_count = 0
+  for seed in 0..40 {
+    var rng = random.new(seed), dance = dancers.dance(seed, 240), tangles = List<Swap>()
+    for _ in 0..20 {
+      (start, label) = (rng.below(220), rng.below(dancers.label_count))
+      for edit frame in dance.frames[start..start + rng.below(20)] { frame[label] = none }
+    }
+
+    for _ in 0..6 {
+      start = rng.below(180)
+      tangles.push(swap_of(start, start + 1 + rng.below(60), [
+        (rng.below(second), second + rng.below(second)),
+      ]))
+    }
+
+    tangled_count += tangles.sum(tangle => 2 * (tangle.end - tangle.start))
+    for at, frame in search(dance, tangles).1 {
+      for label, entry in frame {
+        if entry != dance.frames[at][label] { wrong_count += 1 }
+      }
+    }
+  }
+
+  expect wrong_count * 1_000 < tangled_count
+}
