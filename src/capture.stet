@@ -11,10 +11,21 @@ pub type Frame = List<Point?>
 // A calibrated distance between the labels `a` and `b`.
 pub data Link { a: Size, b: Size, length: Length }
 
-// How far the measured distance is from the calibrated one, in micrometers. Returns none if either
-// marker wasn't seen.
-pub fn Link.error(self, frame: [Point?]) -> Int? {
-  (geometry.distance(try frame[@a], try frame[@b]) - @length.units).abs()
+// The distance between the two markers, in micrometers. Returns none if either wasn't seen.
+pub fn Link.measure(self, frame: [Point?]) -> Int? {
+  geometry.distance(try frame[@a], try frame[@b])
+}
+
+// How far that is from the calibrated distance.
+pub fn Link.error(self, frame: [Point?]) -> Int? { (try @measure(frame) - @length.units).abs() }
+
+// How far the label's marker strays from steady movement in the frames on either side of `at`, in
+// micrometers. It shows no jump unless it was seen in all three.
+pub fn jump(frames: [Frame], at: Size, label: Size) -> Int {
+  match (frames[at - 1][label], frames[at][label], frames[at + 1][label]) {
+    (some(p), some(q), some(r)) => geometry.acceleration(p, q, r)
+    else => 0
+  }
 }
 
 pub data Capture { links: List<Link>, frames: List<Frame> }

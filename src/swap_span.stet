@@ -1,7 +1,6 @@
 // Decides when a swap begins and ends. Labels get swapped where markers are close together, which
 // is where the distances say least, so the continuity of movement counts too.
 import ./capture { Frame }
-import ./geometry { Point }
 import ./skeleton { Skeleton }
 import ./swap { Exchange, Swap }
 
@@ -72,15 +71,8 @@ fn jump_healed(frames: [Frame], cut: Int, exchanges: [Exchange], direction: Dire
   swap.labels_of(exchanges).sum(label => roughness(around, label) - roughness(swapped, label))
 }
 
-// How far the label's marker is, in each frame, from where steady movement would have put it.
 fn roughness(frames: [Frame], label: Size) -> Int {
   var total = 0
-  for at in 2..frames.size {
-    if (frames[at - 2][label], frames[at - 1][label], frames[at][label])
-        is (some(p), some(q), some(r)) {
-      total += geometry.acceleration(p, q, r)
-    }
-  }
-
+  for at in 1..frames.size - 1 { total += capture.jump(frames, at, label) }
   total
 }

@@ -1,0 +1,103 @@
+// Estimates where a hidden marker was. Continuity gives a first guess, which is then moved to the
+// right distance from the markers that it's calibrated against.
+import arrays
+import ./capture { Frame, Link }
+import ./geometry { Coordinate, Millimeters, Point }
+import ./skeleton { Skeleton }
+
+const max_rounds = 16
+
+type Vector = [F64; 3]  // in micrometers
+
+// A neighbor to go by, and its distance just before and just after the gap. Skin moves, so those
+// differ a little from the calibration, and a fill that ignored that would jump at both ends.
+data Anchor { label: Size, before: F64, after: F64 }
+
+// Returns the label's position in each frame between `before` and `after`, where it was seen.
+pub fn path(
+  body: Skeleton,
+  frames: [Frame],
+  label: Size,
+  before: Size,
+  after: Size,
+) -> List<Point> {
+  claim result.size == after - before - 1
+
+  from = position(frames, before, label) else panic("the marker was seen before its gap")
+  to = position(frames, after, label) else panic("the marker was seen after its gap")
+  span = F64(after - before)
+  straight = minus(to, from)
+  leaving = position(frames, before - 1, label).map(p => times(minus(from, p), span)) else straight
+  arriving = position(frames, after + 1, label).map(p => times(minus(p, to), span)) else straight
+  anchors = body.links_from(label).filter_map(link => anchor(body, frames, link, before, after))
+
+  List.filled_by(after - before - 1, step => {
+    share = F64(step + 1) / span
+    guess = hermite(from, leaving, to, arriving, share)
+
+    // The guess is good near the gap's ends, where many rounds would only add the neighbors' noise.
+    rounds = min(min(step + 1, after - before - 1 - step), max_rounds)
+
+    // A curve can leave the capture volume, but the straight line can't.
+    to_point(settle(guess, anchors, frames[before + 1 + step], share, rounds))
+      else to_point(plus(from, times(straight, share)))
+      else panic("the volume holds every point between two of its own")
+  })
+}
+
+// Returns none if the neighbor looks misplaced, as it does if it jumps during the gap.
+fn anchor(body: Skeleton, frames: [Frame], link: Link, before: Size, after: Size) -> Anchor? {
+  if body.is_broken(link, frames[before]) or body.is_broken(link, frames[after]) { return none }
+  for at in before + 1..after {
+    if capture.jump(frames, at, link.b) > 2 * body.tolerance { return none }
+  }
+
+  Anchor {
+    label: link.b,
+    before: F64(link.measure(frames[before]) else link.length.units),
+    after: F64(link.measure(frames[after]) else link.length.units),
+  }
+}
+
+// Each round moves the guess to the right distance from each neighbor in turn. `share` is how far
+// through the gap the frame is.
+fn settle(guess: Vector, anchors: [Anchor], frame: [Point?], share: F64, rounds: Int) -> Vector {
+  var settled = guess
+  for _ in 0..rounds {
+    for neighbor in anchors {
+      center = to_vector(frame[neighbor.label] else continue)
+      offset = minus(settled, center)
+      length = offset.sum(part => part * part).sqrt()
+      wanted = neighbor.before + (neighbor.after - neighbor.before) * share
+      if length > 0.0 { settled = plus(center, times(offset, wanted / length)) }
+    }
+  }
+
+  settled
+}
+
+// The cubic curve that leaves `from` and arrives at `to` with the given velocities, as `t` goes
+// from 0 to 1.
+fn hermite(from: Vector, leaving: Vector, to: Vector, arriving: Vector, t: F64) -> Vector {
+  ends = plus(from, times(minus(to, from), t * t * (3.0 - 2.0 * t)))
+  plus(ends, times(minus(times(leaving, 1.0 - t), times(arriving, t)), t * (1.0 - t)))
+}
+
+fn position(frames: [Frame], at: Int, label: Size) -> Vector? {
+  frame = try frames.get(at)
+  to_vector(try frame[label])
+}
+
+fn to_vector(point: Point) -> Vector { arrays.map(point, mm => F64(mm.units)) }
+
+fn to_point(v: Vector) -> Point? {
+  [try to_coordinate(v[0]), try to_coordinate(v[1]), try to_coordinate(v[2])]
+}
+
+fn to_coordinate(micrometers: F64) -> Coordinate? {
+  Coordinate.of(Millimeters.units(try micrometers.round().to_int()))
+}
+
+fn plus(u: Vector, v: Vector) -> Vector { [u[0] + v[0], u[1] + v[1], u[2] + v[2]] }
+fn minus(u: Vector, v: Vector) -> Vector { [u[0] - v[0], u[1] - v[1], u[2] - v[2]] }
+fn times(v: Vector, factor: F64) -> Vector { arrays.map(v, part => part * factor) }

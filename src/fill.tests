@@ -1,0 +1,71 @@
+import ./capture { Link }
+import ./dancers { elbow, second, wrist }
+
+// The fills for one marker with no calibrated distances.
+fn fills_for(track: [Point?], max_gap: Size) -> List<Fill> {
+  find_fills(Skeleton(1, [], 20), track.map<Frame>(entry => [entry]), max_gap)
+}
+
+fn at(x: geometry.Coordinate) -> Point { [x, 0, 0] }
+
+test "steady movement is carried across a gap" {
+  expect fills_for([at(0), at(10), none, none, at(40), at(50)], 2)
+    == [Fill { label: 0, start: 2, points: [at(20), at(30)] }]
+}
+
+test "a long gap stays empty, and so do the ends of the take" {
+  expect fills_for([none, at(0), none, none, none, at(40), none], 2).is_empty()
+  expect fills_for([at(0), none, at(20)], 0).is_empty()
+}
+
+test "a curve that would leave the capture volume is filled straight" {
+  expect fills_for([at(99_000), at(100_000), none, at(100_000), at(99_000)], 1)[0].points
+    == [at(100_000)]
+}
+
+type ShortLimit = Size where it <= 4
+
+test "just the short gaps are filled, wherever the marker goes" (
+  track: List<Point?>,
+  max_gap: ShortLimit,
+) {
+  var wanted = List<(Int, Int)>()
+  for start in 1..track.size {
+    for end in start + 1..min(start + max_gap + 1, track.size) {
+      is_bounded = track[start - 1] is not none and track[end] is not none
+      if is_bounded and track[start..end].all(entry => entry is none) { wanted.push((start, end)) }
+    }
+  }
+
+  expect fills_for(track, max_gap).map(fill => (Int(fill.start), fill.end())) == wanted
+}
+
+// Hides a wrist for `size` frames, and returns how far its fill strays, in whole millimeters.
+fn worst_error(truth: [Frame], links: [Link], size: Size, disturb: fn(edit List<Frame>)) -> Int {
+  var frames = copy truth
+  for edit frame in frames[50..50 + size] { frame[wrist] = none }
+  disturb(edit frames)
+
+  var worst = 0
+  for step, point in find_fills(Skeleton(dancers.label_count, links, 20), frames, size)[0].points {
+    worst = max(worst, geometry.distance(point, truth[50 + step][wrist] else panic("it was seen")))
+  }
+
+  worst / 1_000
+}
+
+test "a dancer's wrist is filled within a few millimeters" {
+  dance = dancers.dance(each(0..10), 120)
+  expect worst_error(dance.frames, dance.links, 10, _ => {}) < 5
+}
+
+test "the calibrated distances hold a fill in place where continuity alone drifts" {
+  dance = dancers.dance(each(0..10), 120)
+  with_links = worst_error(dance.frames, dance.links, 40, _ => {})
+  expect with_links < 10 and with_links < worst_error(dance.frames, [], 40, _ => {})
+}
+
+test "a neighbor that jumps away during the gap doesn't drag the fill with it" {
+  dance = dancers.dance(each(0..10), 120)
+  expect worst_error(dance.frames, dance.links, 10, frames => frames[55].swap(elbow, second)) < 5
+}
