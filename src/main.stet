@@ -13,6 +13,7 @@ import server/saved_state_disk
 import ./access
 import ./accounts
 import ./performers
+import ./review
 import ./state { database }
 import ./takes
 
@@ -20,6 +21,7 @@ fn add_routes(edit router: http.Router<Text>) {
   accounts.add_routes(edit router)
   performers.add_routes(edit router)
   takes.add_routes(edit router)
+  review.add_routes(edit router)
   router.health("/healthz", () => true)
 }
 

@@ -193,3 +193,44 @@ test "a faulty upload is refused, and the reply says where" {
     expect studio.tom.get(day_path).int_at("takes.size") == 0
   })
 }
+
+// ## Repairs
+
+test "an upload proposes swaps and fills" {
+  with_server(() => {
+    (studio, cy) = (set_up_studio(), sign_up("cy"))
+    path = studio.stage()
+    expect studio.ann.get(path).int_at("swap_count") == 1
+    expect studio.ann.get(path).int_at("fill_count") == 2
+
+    listed = studio.ann.get("{path}/repairs")
+    expect listed.json_at("repairs.0.swap")
+      == `{"first_frame":2,"last_frame":3,"moves":[{"from":"bo:wrist","to":"ann:wrist"},`
+        + `{"from":"ann:wrist","to":"bo:wrist"}],"reduction_mm":300.000}`
+    expect listed.json_at("repairs.1.fill")
+      == `{"first_frame":3,"last_frame":3,"label":"ann:elbow"}`
+    expect listed.json_at("repairs.2.fill") == `{"first_frame":7,"last_frame":7,"label":"bo:elbow"}`
+    expect [0, 1, 2].map(number => listed.json_at("repairs.{number}.needs")) == ["[]", "[0]", "[]"]
+    expect cy.get("{path}/repairs").status() == 404
+  })
+}
+
+test "repairs come in pages" {
+  with_server(() => {
+    studio = set_up_studio()
+    path = "{studio.stage()}/repairs?limit=2"
+    expect studio.tom.get(path).int_at("next") == 2
+    expect studio.tom.get("{path}&from=2").int_at("repairs.0.number") == 2
+    expect studio.tom.get("{path}&from=1").json_at("next") == "null"
+    expect studio.tom.get("{path}&from=9").int_at("repairs.size") == 0
+  })
+}
+
+test "a take's own limit and tolerance decide what's proposed" {
+  with_server(() => {
+    studio = set_up_studio()
+    strict = handshake.replace(`"name"`, `"max_gap": 0, "tolerance_mm": 150, "name"`)
+    staged = studio.tom.post(day_path, strict)
+    expect staged.int_at("swap_count") == 0 and staged.int_at("fill_count") == 0
+  })
+}

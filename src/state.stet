@@ -5,6 +5,7 @@ import server/store
 import ./access
 import ./calibration { Calibration }
 import ./capture { Capture, Labels, Limits }
+import ./plan { Plan }
 import ./upload { FrameRate, TakeName }
 
 pub data Take {
@@ -12,6 +13,8 @@ pub data Take {
   name: TakeName,
   frames_per_second: FrameRate,
   frame_count: Size,
+  swap_count: Size,
+  fill_count: Size,
   limits: Limits,
   labels: Labels,
   performer_ids: List<Text>,  // who wears each label's marker
@@ -26,21 +29,24 @@ pub TakeIndexes is store.Indexes<Text, Take> {
 pub type State {
   pub calibrations: store.Table<Text, Calibration> = store.Table(),  // by the performer's id
 
-  // These are by the take's id. Its frames are large, so they stay on disk.
+  // These are by the take's id. Its frames and its repairs are large, so they stay on disk.
   pub takes: store.Table<Text, Take, store.InMemory, TakeIndexes> = store.Table(),
   pub captures: store.Table<Text, Capture, store.OnDisk> = store.Table(),
+  pub plans: store.Table<Text, Plan, store.OnDisk> = store.Table(),
 }
 
 pub State is store.Tables
 
 pub const database = saved_state.Database<State>.new()
 
+pub fn State.plan_of(self, id: Str) -> Plan { @plans.get(id) else panic("each take has a plan") }
+
 pub State is saved_state.Stored {
   keeps_members = true
 
   fn rules(before: State, after: State, edit tx: Tx) {
     // A new table won't compile until it's listed here.
-    State { calibrations, takes, captures } = after
+    State { calibrations, takes, captures, plans } = after
 
     is_crew = tx.role >= access.technician_rank
     crew_calibrates = calibrations.all_changes(before.calibrations, (_, _, _) => is_crew)
@@ -51,5 +57,9 @@ pub State is saved_state.Stored {
 
     capture_is_fixed = captures.all_changes(before.captures, (id, _, _) => not before.takes.has(id))
     tx.guard_rule("what was measured never changes", capture_is_fixed)
+
+    // So a repair's number always means what the person who reviewed it saw.
+    plan_is_fixed = plans.all_changes(before.plans, (id, _, _) => not before.takes.has(id))
+    tx.guard_rule("a take's proposed repairs never change", plan_is_fixed)
   }
 }

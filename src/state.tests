@@ -1,6 +1,7 @@
 // These tests break each rule in `State.rules` on purpose. The routes never do, so nothing else
 // would notice if a rule were weakened or removed.
 import ./calibration { Distance }
+import ./fill
 
 // Returns whether the rules let this member make this edit.
 fn is_allowed(before: State, user_id: Str, rank: Int, make_edit: fn(edit State)) -> Bool {
@@ -22,12 +23,15 @@ fn add_take(edit state: State, id: Str) {
     name: "bow",
     frames_per_second: 120,
     frame_count: 1,
+    swap_count: 0,
+    fill_count: 0,
     limits: Limits { max_gap: 10, tolerance: 20 },
     labels: ["ann:wrist"],
     performer_ids: ["ann"],
   })
 
   state.captures.put(id, Capture { links: [], frames: [[none]] })
+  state.plans.put(id, Plan { swaps: [], fills: [], needs: [] })
 }
 
 fn with_take() -> State {
@@ -44,4 +48,9 @@ test "only the crew adds a take" {
 test "what was measured never changes" {
   other = Capture { links: [], frames: [[none], [none]] }
   expect not is_allowed(with_take(), "sue", 2, state => state.captures.put("t", other))
+}
+
+test "a take's proposed repairs never change" {
+  other = Plan { swaps: [], fills: [fill.Fill { label: 0, start: 1, points: [] }], needs: [[]] }
+  expect not is_allowed(with_take(), "sue", 2, state => state.plans.put("t", other))
 }

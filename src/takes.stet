@@ -6,6 +6,7 @@ import server/verbs { Verbs }
 import ./access { Crew }
 import ./capture { Capture, Limits }
 import ./geometry { Length }
+import ./plan
 import ./state { database, Take }
 import ./upload { FrameRate, Performer, Upload }
 
@@ -26,6 +27,8 @@ data Summary is Json {
   name: Text,
   frames_per_second: FrameRate,
   frame_count: Size,
+  swap_count: Size,
+  fill_count: Size,
   max_gap: Size,
   tolerance_mm: Length,
   labels: List<Text>,
@@ -38,6 +41,8 @@ fn summarize(id: Str, found: Take) -> Summary {
     name: found.name,
     frames_per_second: found.frames_per_second,
     frame_count: found.frame_count,
+    swap_count: found.swap_count,
+    fill_count: found.fill_count,
     max_gap: found.limits.max_gap,
     tolerance_mm: found.limits.tolerance,
     labels: found.labels,
@@ -54,12 +59,16 @@ fn stage(crew: Crew, request: Request, day: time.Date, sent: Upload) -> Response
   sent.check_frames()
   cast = upload.find_cast(sent.labels, find_performer)
   recorded = Capture { links: cast.links, frames: sent.frames }
+  limits = Limits { max_gap: sent.max_gap, tolerance: sent.tolerance_mm }
+  repairs = request.compute(() => plan.propose(recorded, sent.labels.size, limits))
   new = Take {
     day,
     name: sent.name,
     frames_per_second: sent.frames_per_second,
     frame_count: sent.frames.size,
-    limits: Limits { max_gap: sent.max_gap, tolerance: sent.tolerance_mm },
+    swap_count: repairs.swaps.size,
+    fill_count: repairs.fills.size,
+    limits,
     labels: sent.labels,
     performer_ids: cast.performer_ids,
   }
@@ -68,11 +77,12 @@ fn stage(crew: Crew, request: Request, day: time.Date, sent: Upload) -> Response
     id = tx.new_id()
     state.takes.insert(id, new)
     state.captures.insert(id, recorded)
+    state.plans.insert(id, repairs)
     Created(summarize(id, new)).respond()
   })
 }
 
-type PageSize = Int where 1 <= it <= 200
+pub type PageSize = Int where 1 <= it <= 200
 data Wanted is http.Query { from: Text = "", limit: PageSize = 50 }
 
 data TakesPage { takes: List<Summary>, next: Text? }
