@@ -30,3 +30,8 @@ pub fn find_take(state: State, caller: SignedIn<Text>, id: Str) -> Take {
   if not may_see(caller, found.performer_ids) { fail error.not_found() }
   found
 }
+
+// Only a performer knows what movement they intended, so no role lets someone flag for them.
+pub fn wears_any(staged: Take, member_id: Str, labels: [Size]) -> Bool {
+  labels.any(label => staged.performer_ids[label] == member_id)
+}

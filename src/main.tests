@@ -234,3 +234,59 @@ test "a take's own limit and tolerance decide what's proposed" {
     expect staged.int_at("swap_count") == 0 and staged.int_at("fill_count") == 0
   })
 }
+
+// ## Flags
+
+fn flag(client: TestClient, path: Str, number: Int) -> Int {
+  client.put("{path}/repairs/{number}/flag", `{"reason":"I meant that"}`).status()
+}
+
+// The statuses of the handshake's three repairs.
+fn statuses(client: TestClient, path: Str) -> List<Text> {
+  listed = client.get("{path}/repairs")
+  [0, 1, 2].map(number => listed.text_at("repairs.{number}.status"))
+}
+
+test "a flag stops a repair, and those that build on it, until every performer withdraws theirs" {
+  with_server(() => {
+    studio = set_up_studio()
+    path = studio.stage()
+    for performer in [studio.ann, studio.ann, studio.bo] { expect flag(performer, path, 0) == 204 }
+    expect statuses(studio.sue, path) == ["flagged", "held", "remains"]
+
+    expect studio.ann.delete("{path}/repairs/0/flag").status() == 204
+    expect studio.ann.delete("{path}/repairs/0/flag").status() == 404
+    expect statuses(studio.sue, path) == ["flagged", "held", "remains"]
+    expect studio.sue.get("{path}/repairs").json_at("repairs.0.flags")
+      == `[{"performer":"bo","reason":"I meant that"}]`
+
+    expect studio.bo.delete("{path}/repairs/0/flag").status() == 204
+    expect statuses(studio.sue, path) == ["remains", "remains", "remains"]
+  })
+}
+
+test "only a performer whose markers a repair changes can flag it" {
+  with_server(() => {
+    (studio, cy) = (set_up_studio(), sign_up("cy"))
+    (path, other) = (studio.stage(), studio.stage())
+    for client in [studio.bo, studio.tom, studio.sue] { expect flag(client, path, 1) == 403 }
+    expect flag(cy, path, 1) == 404
+    expect flag(studio.ann, path, 3) == 404
+    expect flag(studio.ann, path, 1) == 204
+    expect statuses(studio.sue, path) == ["remains", "flagged", "remains"]
+    expect statuses(studio.sue, other) == ["remains", "remains", "remains"]
+  })
+}
+
+test "repairs can be listed by status, or as those that the caller could flag" {
+  with_server(() => {
+    studio = set_up_studio()
+    path = studio.stage()
+    expect flag(studio.bo, path, 0) == 204
+
+    held = studio.sue.get("{path}/repairs?status=held")
+    expect held.int_at("repairs.size") == 1 and held.int_at("repairs.0.number") == 1
+    mine = studio.bo.get("{path}/repairs?mine=true&limit=1")
+    expect mine.int_at("repairs.0.number") == 0 and mine.int_at("next") == 2
+  })
+}

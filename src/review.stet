@@ -1,16 +1,23 @@
 // The routes by which people review a take's repairs.
+import error
 import json { Json }
-import server/http { Request, SignedIn }
+import server/http { Request, Response, SignedIn }
 import server/verbs { Verbs }
 import ./access
 import ./geometry { Millimeters }
-import ./plan { Plan }
-import ./state { database, Take }
+import ./plan { Repair }
+import ./state { database, Flag, Reason, Take }
 import ./swap { Exchange }
 import ./takes { PageSize }
+import ./verdict { Verdict }
 
 pub fn add_routes(edit router: http.Router<Text>) {
-  router.with(takes.whole_take, group => { group.read("GET /takes/:id/repairs", list) })
+  router.with(takes.whole_take, group => {
+    group.read("GET /takes/:id/repairs", list)
+    group.write("PUT /takes/:id/repairs/:number/flag", flag)
+  })
+
+  router.write("DELETE /takes/:id/repairs/:number/flag", withdraw_flag)
 }
 
 // The marker that has the label `from` is given the label `to`.
@@ -19,31 +26,32 @@ data Move { from: Text, to: Text }
 data SwapView { first_frame: Int, last_frame: Int, moves: List<Move>, reduction_mm: Millimeters }
 data FillView { first_frame: Int, last_frame: Int, label: Text }
 
+data FlagView { performer: Text, reason: Text }
+
 // It has either a swap or a fill.
 data RepairView is Json {
   number: Size,
+  status: Verdict,
   swap: SwapView? = none,
   fill: FillView? = none,
   needs: List<Size>,
+  flags: List<FlagView>,
 }
 
-fn view(staged: Take, repairs: Plan, number: Size) -> RepairView {
-  var shown = RepairView { number, needs: repairs.needs[number] }
-  match repairs.repair(number) else panic("the plan has a repair for each number") {
-    :swap(found) => shown.swap = SwapView {
+fn RepairView.describe(edit self, repair: Repair, labels: [Text]) {
+  match repair {
+    :swap(found) => @swap = SwapView {
       first_frame: found.swap.start,
       last_frame: found.swap.end - 1,
-      moves: moves(staged.labels, found.swap.exchanges),
+      moves: moves(labels, found.swap.exchanges),
       reduction_mm: Millimeters.units(found.reduction),
     }
-    :fill(filled) => shown.fill = FillView {
+    :fill(filled) => @fill = FillView {
       first_frame: filled.start,
       last_frame: filled.end() - 1,
-      label: staged.labels[filled.label],
+      label: labels[filled.label],
     }
   }
-
-  shown
 }
 
 fn moves(labels: [Text], exchanges: [Exchange]) -> List<Move> {
@@ -54,8 +62,13 @@ fn moves(labels: [Text], exchanges: [Exchange]) -> List<Move> {
     .map(label => Move { from: labels[sources[label]], to: labels[label] })
 }
 
-// `from` is a repair's number.
-data Wanted is http.Query { from: Size = 0, limit: PageSize = 50 }
+// `from` is a repair's number. `mine` keeps just the repairs that the caller could flag.
+data Wanted is http.Query {
+  from: Size = 0,
+  limit: PageSize = 50,
+  status: Verdict? = none,
+  mine: Bool = false,
+}
 
 data RepairsPage { repairs: List<RepairView>, next: Size? }
 RepairsPage is Json { writes_null = true }
@@ -63,17 +76,54 @@ RepairsPage is Json { writes_null = true }
 fn list(caller: SignedIn<Text>, request: Request, id: Str, wanted: Wanted) -> RepairsPage {
   database.read(request, state => {
     staged = access.find_take(state, caller, id)
-    repairs = state.plan_of(id)
-    var page = RepairsPage { repairs: [], next: none }
-    for number in wanted.from..repairs.needs.size {
-      if page.repairs.size == wanted.limit {
-        page.next = number
-        break
-      }
+    proposed = state.plan_of(id)
+    verdicts = verdict.decide(proposed.needs, state.flagged_in(id))
+    var repairs = List<RepairView>()
+    for number in wanted.from..verdicts.size {
+      status = verdicts[number]
+      if wanted.status is some(only) and status != only { continue }
+      repair = proposed.repair(number) else panic("each verdict is for a repair")
+      if wanted.mine and not access.wears_any(staged, caller.id, repair.labels()) { continue }
+      if repairs.size == wanted.limit { return RepairsPage { repairs, next: number } }
 
-      page.repairs.push(view(staged, repairs, number))
+      flags = state.flags.all()
+        .under((id, number))
+        .values()
+        .map(it => FlagView { performer: it.performer, reason: it.reason })
+      var view = RepairView { number, status, needs: proposed.needs[number], flags }
+      view.describe(repair, staged.labels)
+      repairs.push(view)
     }
 
-    page
+    RepairsPage { repairs, next: none }
+  })
+}
+
+data NewFlag is Json { reason: Reason = "" }
+
+fn flag(caller: SignedIn<Text>, request: Request, id: Str, number: Size, new: NewFlag) -> Response {
+  // A plan never changes, and may be large, so it's read where other writers needn't wait for it.
+  labels = database.read(request, state => {
+    _ = access.find_take(state, caller, id)
+    error.found(state.plan_of(id).repair(number)).labels()
+  })
+
+  database.write(request, caller, (state, tx) => {
+    staged = access.find_take(state, caller, id)
+    if not access.wears_any(staged, tx.user_id, labels) {
+      fail error.forbidden("this repair changes none of your markers", code: "not_yours")
+    }
+
+    member = tx.members.get(tx.user_id) else panic("the caller is a member")
+    state.flags.put((id, number, tx.user_id), Flag { performer: member.name, reason: new.reason })
+    http.empty(204)
+  })
+}
+
+fn withdraw_flag(caller: SignedIn<Text>, request: Request, id: Str, number: Size) -> Response {
+  database.write(request, caller, (state, tx) => {
+    if not state.flags.has((id, number, tx.user_id)) { fail error.not_found() }
+    state.flags.remove((id, number, tx.user_id))
+    http.empty(204)
   })
 }

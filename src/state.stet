@@ -20,6 +20,9 @@ pub data Take {
   performer_ids: List<Text>,  // who wears each label's marker
 }
 
+pub type Reason = Text where it.size <= 1_000
+pub data Flag { performer: Text, reason: Reason }  // `performer` is a name.
+
 pub data TakeIndexes { day: store.Index<time.Date> }
 
 pub TakeIndexes is store.Indexes<Text, Take> {
@@ -33,6 +36,9 @@ pub type State {
   pub takes: store.Table<Text, Take, store.InMemory, TakeIndexes> = store.Table(),
   pub captures: store.Table<Text, Capture, store.OnDisk> = store.Table(),
   pub plans: store.Table<Text, Plan, store.OnDisk> = store.Table(),
+
+  // By the take's id, the repair's number and the performer's id.
+  pub flags: store.Table<(Text, Int, Text), Flag> = store.Table(),
 }
 
 pub State is store.Tables
@@ -41,12 +47,17 @@ pub const database = saved_state.Database<State>.new()
 
 pub fn State.plan_of(self, id: Str) -> Plan { @plans.get(id) else panic("each take has a plan") }
 
+// The numbers of the take's repairs that have a flag.
+pub fn State.flagged_in(self, id: Str) -> Set<Int> {
+  Set.of(@flags.all().under(id).keys().map(((_, number, _)) => number))
+}
+
 pub State is saved_state.Stored {
   keeps_members = true
 
   fn rules(before: State, after: State, edit tx: Tx) {
     // A new table won't compile until it's listed here.
-    State { calibrations, takes, captures, plans } = after
+    State { calibrations, takes, captures, plans, flags } = after
 
     is_crew = tx.role >= access.technician_rank
     crew_calibrates = calibrations.all_changes(before.calibrations, (_, _, _) => is_crew)
@@ -61,5 +72,13 @@ pub State is saved_state.Stored {
     // So a repair's number always means what the person who reviewed it saw.
     plan_is_fixed = plans.all_changes(before.plans, (id, _, _) => not before.takes.has(id))
     tx.guard_rule("a take's proposed repairs never change", plan_is_fixed)
+
+    own_flags = flags.all_changes(before.flags, ((id, _, performer_id), _, _) => {
+      performer_id == tx.user_id
+        and before.takes.get(id) is some(staged)
+        and staged.performer_ids.has(performer_id)
+    })
+
+    tx.guard_rule("a flag is set or withdrawn only by its performer, in their own take", own_flags)
   }
 }

@@ -54,3 +54,18 @@ test "a take's proposed repairs never change" {
   other = Plan { swaps: [], fills: [fill.Fill { label: 0, start: 1, points: [] }], needs: [[]] }
   expect not is_allowed(with_take(), "sue", 2, state => state.plans.put("t", other))
 }
+
+fn add_flag(edit state: State, performer: Str) {
+  state.flags.put(("t", 0, performer), Flag { performer, reason: "" })
+}
+
+test "a flag is set or withdrawn only by its performer, in their own take" {
+  expect is_allowed(with_take(), "ann", 0, state => add_flag(edit state, "ann"))
+  expect not is_allowed(with_take(), "bo", 0, state => add_flag(edit state, "bo"))
+  expect not is_allowed(with_take(), "sue", 2, state => add_flag(edit state, "ann"))
+
+  var flagged = with_take()
+  add_flag(edit flagged, "ann")
+  expect is_allowed(flagged, "ann", 0, state => state.flags.remove(("t", 0, "ann")))
+  expect not is_allowed(flagged, "sue", 2, state => state.flags.remove(("t", 0, "ann")))
+}

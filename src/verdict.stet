@@ -1,0 +1,34 @@
+// Decides which repairs remain, given the performers' flags.
+
+// A repair is held if it builds on a swap that's flagged or held. Without that swap, it could make
+// the take worse.
+pub type Verdict = remains | flagged | held
+
+// Returns a verdict for each repair. `needs` is a Plan's, and `flagged` has repairs' numbers.
+pub fn decide(needs: [List<Size>], flagged: Set<Int>) -> List<Verdict> {
+  claim result.size == needs.size
+  claim every number in 0..needs.size { is_right(result, number, needs[number], flagged) }
+
+  var verdicts = List<Verdict>()
+  for number, needed in needs {
+    invariant verdicts.size == number
+    invariant every done in 0..number { is_right(verdicts, done, needs[done], flagged) }
+
+    if needed.any(swap => swap >= number) { panic("a repair needs only earlier ones") }
+    has_its_needs = needed.all(swap => verdicts[swap] is :remains)
+    verdicts.push(
+      if flagged.has(number) { :flagged } else if has_its_needs { :remains } else { :held }
+    )
+  }
+
+  verdicts
+}
+
+// A repair remains unless it's flagged, or needs one that doesn't remain.
+spec fn is_right(verdicts: [Verdict], number: Size, needed: [Size], flagged: Set<Int>) -> Bool {
+  number < verdicts.size
+    and needed.all(swap => swap < number)
+    and (verdicts[number] is :flagged) == flagged.has(number)
+    and (verdicts[number] is :remains)
+      == (not flagged.has(number) and needed.all(swap => verdicts[swap] is :remains))
+}
