@@ -1,0 +1,140 @@
+// Makes the repairs that remain. Every position that leaves the service after a repair comes from
+// here.
+import ./capture { Frame }
+import ./fill { Fill }
+import ./geometry { Point }
+import ./plan { Plan }
+import ./swap_search { FoundSwap }
+import ./verdict { Verdict }
+
+// There's no way to get at a position without saying which kind it is.
+pub type Position = measured(Point) | filled(Point)
+pub type CleanFrame = List<Position?>
+
+pub fn clean(
+  uploaded: [Frame],
+  proposed: Plan,
+  verdicts: [Verdict],
+  max_gap: Size,
+) -> List<CleanFrame> {
+  require verdicts.size == proposed.swaps.size + proposed.fills.size
+  claim result.size == uploaded.size
+
+  // In each frame, what's marked as measured is just what the cameras measured.
+  claim every at in 0..result.size { is_permutation(measured_in(result[at]), uploaded[at]) }
+
+  // Its labels are changed by the swaps that remain, and by no others. Any other position comes
+  // from a fill that remains, in a gap that isn't longer than the limit.
+  claim is_accounted_for(
+    result,
+    relabeled(uploaded, proposed.swaps, verdicts),
+    proposed.fills,
+    verdicts[proposed.swaps.size..],
+    max_gap,
+  )
+
+  frames = make_swaps(uploaded, proposed.swaps, verdicts)
+  cleaned = make_fills(frames, proposed.fills, verdicts[proposed.swaps.size..], max_gap)
+  prove every at in 0..cleaned.size { measured_in(cleaned[at]) == frames[at] }
+  cleaned
+}
+
+fn make_swaps(uploaded: [Frame], swaps: [FoundSwap], verdicts: [Verdict]) -> List<Frame> {
+  claim result == relabeled(uploaded, swaps, verdicts)
+
+  var frames = copy uploaded
+  for number, found in swaps {
+    invariant frames == relabeled(uploaded, swaps[..number], verdicts)
+
+    if verdicts[number] is :remains { found.swap.apply(edit frames) }
+  }
+
+  frames
+}
+
+fn make_fills(
+  frames: [Frame],
+  fills: [Fill],
+  verdicts: [Verdict],
+  max_gap: Size,
+) -> List<CleanFrame> {
+  claim is_accounted_for(result, frames, fills, verdicts, max_gap)
+
+  var cleaned = frames.map(frame => mark_measured(frame))
+  for index, filled in fills {
+    invariant is_accounted_for(cleaned, frames, fills, verdicts, max_gap)
+
+    if verdicts[index] is not :remains { continue }
+    if not filled.covers_short_gap(frames, max_gap) { panic("a fill remains only if its gap does") }
+    for step, point in filled.points {
+      invariant is_accounted_for(cleaned, frames, fills, verdicts, max_gap)
+
+      prove fills_short_gap(filled, frames, max_gap, filled.start + step, filled.label, point)
+      cleaned[filled.start + step][filled.label] = :filled(point)
+    }
+  }
+
+  cleaned
+}
+
+pub fn mark_measured(frame: [Point?]) -> CleanFrame {
+  frame.map(entry => entry.map(point => Position.measured(point)))
+}
+
+// ## The terms that claims use
+
+spec fn measured_in(frame: [Position?]) -> [Point?] {
+  frame.map(entry => if entry is some(:measured(point)) { some(point) } else { none })
+}
+
+spec fn relabeled(uploaded: [Frame], swaps: [FoundSwap], verdicts: [Verdict]) -> [Frame] {
+  claim result.size == uploaded.size
+  claim every at in 0..result.size { is_permutation(result[at], uploaded[at]) }
+
+  last = swaps.last() else return uploaded
+  before = relabeled(uploaded, swaps[..swaps.size - 1], verdicts)
+  if verdicts.get(swaps.size - 1) is some(:remains) { last.swap.applied_to(before) } else { before }
+}
+
+// `verdicts` has one for each fill.
+spec fn is_accounted_for(
+  cleaned: [CleanFrame],
+  frames: [Frame],
+  fills: [Fill],
+  verdicts: [Verdict],
+  max_gap: Int,
+) -> Bool {
+  cleaned.size == frames.size and every at in 0..frames.size {
+    cleaned[at].size == frames[at].size and every label in 0..frames[at].size {
+      match cleaned[at][label] {
+        none => frames[at][label] is none
+        some(:measured(point)) => frames[at][label] == some(point)
+        some(:filled(point)) => frames[at][label] is none and any index in 0..fills.size {
+          verdicts.get(index) is some(:remains)
+            and fills_short_gap(fills[index], frames, max_gap, at, label, point)
+        }
+      }
+    }
+  }
+}
+
+// The fill puts this point here, and the label was measured on both sides of it, with at most
+// `max_gap` frames in between.
+spec fn fills_short_gap(
+  filled: Fill,
+  frames: [Frame],
+  max_gap: Int,
+  at: Int,
+  label: Int,
+  point: Point,
+) -> Bool {
+  filled.label == label
+    and filled.points.get(at - filled.start) == some(point)
+    and filled.points.size <= max_gap
+    and is_seen(frames, filled.start - 1, label)
+    and is_seen(frames, filled.start + filled.points.size, label)
+}
+
+spec fn is_seen(frames: [Frame], at: Int, label: Int) -> Bool {
+  frames.get(at) is some(frame) and frame.get(label) is some(some(_))
+}
