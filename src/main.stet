@@ -12,6 +12,7 @@ import server/saved_state
 import server/saved_state_disk
 import ./access
 import ./accounts
+import ./exports
 import ./performers
 import ./review
 import ./state { database }
@@ -22,6 +23,7 @@ fn add_routes(edit router: http.Router<Text>) {
   performers.add_routes(edit router)
   takes.add_routes(edit router)
   review.add_routes(edit router)
+  exports.add_routes(edit router)
   router.health("/healthz", () => true)
 }
 

@@ -1,7 +1,7 @@
 // These tests run the real server on a simulated network, disk and clock.
 import json
 import tasks
-import server/scenarios { TestClient, anonymous, as_user, kill, start }
+import server/scenarios { TestClient, anonymous, as_user, kill, power_loss, start }
 
 with scenarios
 
@@ -288,5 +288,91 @@ test "repairs can be listed by status, or as those that the caller could flag" {
     expect held.int_at("repairs.size") == 1 and held.int_at("repairs.0.number") == 1
     mine = studio.bo.get("{path}/repairs?mine=true&limit=1")
     expect mine.int_at("repairs.0.number") == 0 and mine.int_at("next") == 2
+  })
+}
+
+// ## Accepting and exporting
+
+fn accept(client: TestClient, path: Str) -> Int { client.post("{path}/accept", "").status() }
+
+// An exported entry of the handshake, whose z is its frame's number.
+fn entry(kind: Str, x: Int, frame: Int) -> Text { "\{\"{kind}\":[{x}.000,0.000,{frame}.000]}" }
+
+test "an accepted take is exported with its labels untangled and its fills marked" {
+  with_server(() => {
+    studio = set_up_studio()
+    path = studio.stage()
+    expect accept(studio.sue, path) == 200
+    expect studio.ann.get(path).text_at("accepted.by") == "sue"
+
+    exported = studio.sue.get("{path}/export")
+    expect exported.json_at("labels") == `["ann:elbow","ann:wrist","bo:elbow","bo:wrist"]`
+    expect exported.int_at("frames.size") == 9
+    for frame in 0..9 {
+      for label, x in [0, 250, 600, 350] {
+        kind = if (frame, label) is (3, 0) | (7, 2) { "filled" } else { "measured" }
+        expect exported.json_at("frames.{frame}.{label}") == entry(kind, x, frame)
+      }
+    }
+  })
+}
+
+test "an export leaves out a flagged repair, and one that builds on it" {
+  with_server(() => {
+    studio = set_up_studio()
+    path = studio.stage()
+    expect flag(studio.bo, path, 0) == 204
+    expect accept(studio.sue, path) == 200
+
+    exported = studio.sue.get("{path}/export")
+    expect exported.json_at("frames.3.1") == entry("measured", 350, 3)
+    expect exported.json_at("frames.3.0") == "null"
+    expect exported.json_at("frames.7.2") == entry("filled", 600, 7)
+  })
+}
+
+test "only a supervisor accepts and exports, and in that order" {
+  with_server(() => {
+    studio = set_up_studio()
+    path = studio.stage()
+    expect studio.sue.get("{path}/export").status() == 409
+    expect accept(studio.tom, path) == 403 and accept(studio.ann, path) == 403
+    expect accept(studio.sue, "/takes/other") == 404
+    expect accept(studio.sue, path) == 200
+    for client in [studio.tom, studio.ann] { expect client.get("{path}/export").status() == 403 }
+  })
+}
+
+test "nothing changes an export once its take is accepted" {
+  with_server(() => {
+    studio = set_up_studio()
+    path = studio.stage()
+    expect flag(studio.bo, path, 2) == 204
+    expect accept(studio.sue, path) == 200
+    exported = studio.sue.get("{path}/export").body
+
+    expect accept(studio.sue, path) == 409
+    expect flag(studio.ann, path, 0) == 409
+    expect studio.bo.delete("{path}/repairs/2/flag").status() == 409
+    expect studio.tom.put("/performers/ann/calibration", forearm.replace("250", "350")).status()
+      == 204
+    power_loss()
+    start([])
+    expect studio.sue.get("{path}/export").body == exported
+  })
+}
+
+test "a flag that races with the acceptance is either honored or refused" {
+  with_server(() => {
+    studio = set_up_studio()
+    path = studio.stage()
+    replies = simulate(only: [], () => tasks.map_index(2, i => {
+      if i == 0 { return studio.ann.put("{path}/repairs/1/flag", "\{}") }
+      expect accept(studio.sue, path) == 200
+      studio.sue.get("{path}/export")
+    }))
+
+    is_filled = replies[1].json_at("frames.3.0") != "null"
+    expect replies[0].status() == if is_filled { 409 } else { 204 }
   })
 }

@@ -114,6 +114,7 @@ fn flag(caller: SignedIn<Text>, request: Request, id: Str, number: Size, new: Ne
       fail error.forbidden("this repair changes none of your markers", code: "not_yours")
     }
 
+    state.check_still_open(id)
     member = tx.members.get(tx.user_id) else panic("the caller is a member")
     state.flags.put((id, number, tx.user_id), Flag { performer: member.name, reason: new.reason })
     http.empty(204)
@@ -123,6 +124,7 @@ fn flag(caller: SignedIn<Text>, request: Request, id: Str, number: Size, new: Ne
 fn withdraw_flag(caller: SignedIn<Text>, request: Request, id: Str, number: Size) -> Response {
   database.write(request, caller, (state, tx) => {
     if not state.flags.has((id, number, tx.user_id)) { fail error.not_found() }
+    state.check_still_open(id)
     state.flags.remove((id, number, tx.user_id))
     http.empty(204)
   })

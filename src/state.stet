@@ -1,4 +1,5 @@
 // The stored data, and the rules that every change to it has to follow.
+import error
 import time
 import server/saved_state { Tx }
 import server/store
@@ -23,6 +24,8 @@ pub data Take {
 pub type Reason = Text where it.size <= 1_000
 pub data Flag { performer: Text, reason: Reason }  // `performer` is a name.
 
+pub data Acceptance { supervisor: Text, at: Moment }  // `supervisor` is a name.
+
 pub data TakeIndexes { day: store.Index<time.Date> }
 
 pub TakeIndexes is store.Indexes<Text, Take> {
@@ -36,6 +39,7 @@ pub type State {
   pub takes: store.Table<Text, Take, store.InMemory, TakeIndexes> = store.Table(),
   pub captures: store.Table<Text, Capture, store.OnDisk> = store.Table(),
   pub plans: store.Table<Text, Plan, store.OnDisk> = store.Table(),
+  pub acceptances: store.Table<Text, Acceptance> = store.Table(),
 
   // By the take's id, the repair's number and the performer's id.
   pub flags: store.Table<(Text, Int, Text), Flag> = store.Table(),
@@ -45,6 +49,10 @@ pub State is store.Tables
 
 pub const database = saved_state.Database<State>.new()
 
+pub fn State.capture_of(self, id: Str) -> Capture {
+  @captures.get(id) else panic("each take has a capture")
+}
+
 pub fn State.plan_of(self, id: Str) -> Plan { @plans.get(id) else panic("each take has a plan") }
 
 // The numbers of the take's repairs that have a flag.
@@ -52,12 +60,18 @@ pub fn State.flagged_in(self, id: Str) -> Set<Int> {
   Set.of(@flags.all().under(id).keys().map(((_, number, _)) => number))
 }
 
+pub fn State.check_still_open(self, id: Str) {
+  if @acceptances.has(id) {
+    fail error.conflict("this take has already been accepted", code: "accepted")
+  }
+}
+
 pub State is saved_state.Stored {
   keeps_members = true
 
   fn rules(before: State, after: State, edit tx: Tx) {
     // A new table won't compile until it's listed here.
-    State { calibrations, takes, captures, plans, flags } = after
+    State { calibrations, takes, captures, plans, acceptances, flags } = after
 
     is_crew = tx.role >= access.technician_rank
     crew_calibrates = calibrations.all_changes(before.calibrations, (_, _, _) => is_crew)
@@ -80,5 +94,16 @@ pub State is saved_state.Stored {
     })
 
     tx.guard_rule("a flag is set or withdrawn only by its performer, in their own take", own_flags)
+
+    flags_freeze =
+      flags.all_changes(before.flags, ((id, _, _), _, _) => not before.acceptances.has(id))
+    tx.guard_rule("an accepted take's flags never change", flags_freeze)
+
+    is_supervisor = tx.role >= access.supervisor_rank
+    accepted_once = acceptances.all_changes(before.acceptances, (id, earlier, _) => {
+      is_supervisor and earlier is none and takes.has(id)
+    })
+
+    tx.guard_rule("only a supervisor accepts a take, and that's final", accepted_once)
   }
 }

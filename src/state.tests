@@ -69,3 +69,25 @@ test "a flag is set or withdrawn only by its performer, in their own take" {
   expect is_allowed(flagged, "ann", 0, state => state.flags.remove(("t", 0, "ann")))
   expect not is_allowed(flagged, "sue", 2, state => state.flags.remove(("t", 0, "ann")))
 }
+
+fn accept(edit state: State, supervisor: Str) {
+  state.acceptances.put("t", Acceptance { supervisor, at: Moment.epoch() })
+}
+
+fn with_accepted_take() -> State {
+  var state = with_take()
+  accept(edit state, "sue")
+  state
+}
+
+test "an accepted take's flags never change" {
+  expect not is_allowed(with_accepted_take(), "ann", 0, state => add_flag(edit state, "ann"))
+}
+
+test "only a supervisor accepts a take, and that's final" {
+  expect is_allowed(with_take(), "sue", 2, state => accept(edit state, "sue"))
+  expect not is_allowed(with_take(), "tom", 1, state => accept(edit state, "tom"))
+  expect not is_allowed(State {}, "sue", 2, state => accept(edit state, "sue"))
+  expect not is_allowed(with_accepted_take(), "sam", 2, state => accept(edit state, "sam"))
+  expect not is_allowed(with_accepted_take(), "sue", 2, state => state.acceptances.remove("t"))
+}

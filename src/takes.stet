@@ -7,7 +7,7 @@ import ./access { Crew }
 import ./capture { Capture, Limits }
 import ./geometry { Length }
 import ./plan
-import ./state { database, Take }
+import ./state { database, State, Take }
 import ./upload { FrameRate, Performer, Upload }
 
 // For the routes that handle all of a take's frames.
@@ -21,7 +21,9 @@ pub fn add_routes(edit router: http.Router<Text>) {
   })
 }
 
-data Summary is Json {
+data Accepted { by: Text, at: Moment }
+
+pub data Summary is Json {
   id: Text,
   day: time.Date,
   name: Text,
@@ -32,9 +34,10 @@ data Summary is Json {
   max_gap: Size,
   tolerance_mm: Length,
   labels: List<Text>,
+  accepted: Accepted?,
 }
 
-fn summarize(id: Str, found: Take) -> Summary {
+pub fn summarize(state: State, id: Str, found: Take) -> Summary {
   Summary {
     id,
     day: found.day,
@@ -46,6 +49,7 @@ fn summarize(id: Str, found: Take) -> Summary {
     max_gap: found.limits.max_gap,
     tolerance_mm: found.limits.tolerance,
     labels: found.labels,
+    accepted: state.acceptances.get(id).map(it => Accepted { by: it.supervisor, at: it.at }),
   }
 }
 
@@ -78,7 +82,7 @@ fn stage(crew: Crew, request: Request, day: time.Date, sent: Upload) -> Response
     state.takes.insert(id, new)
     state.captures.insert(id, recorded)
     state.plans.insert(id, repairs)
-    Created(summarize(id, new)).respond()
+    Created(summarize(state, id, new)).respond()
   })
 }
 
@@ -92,7 +96,11 @@ fn list(caller: SignedIn<Text>, request: Request, day: time.Date, wanted: Wanted
   database.read(request, state => {
     rows = state.takes.all_with_key(it => it.day, day)
     page = rows.page(wanted.from, wanted.limit, (id, found) => {
-      if access.may_see(caller, found.performer_ids) { some(summarize(id, found)) } else { none }
+      if access.may_see(caller, found.performer_ids) {
+        some(summarize(state, id, found))
+      } else {
+        none
+      }
     })
 
     TakesPage { takes: page.items, next: page.next }
@@ -100,5 +108,6 @@ fn list(caller: SignedIn<Text>, request: Request, day: time.Date, wanted: Wanted
 }
 
 fn show(caller: SignedIn<Text>, id: Str) -> Summary {
-  summarize(id, access.find_take(database.state(), caller, id))
+  state = database.state()
+  summarize(state, id, access.find_take(state, caller, id))
 }

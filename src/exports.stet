@@ -1,0 +1,62 @@
+// The routes by which a supervisor accepts a take's remaining repairs, and exports the result.
+import error
+import json { Json }
+import time
+import server/http { Request, Response }
+import server/verbs { Verbs }
+import ./access { Supervisor }
+import ./clean { CleanFrame }
+import ./state { database, Acceptance, State }
+import ./takes
+import ./upload { FrameRate }
+import ./verdict
+
+pub fn add_routes(edit router: http.Router<Text>) {
+  router.write("POST /takes/:id/accept", accept)
+  router.with(takes.whole_take, group => { group.read("GET /takes/:id/export", download) })
+}
+
+// This freezes the take's flags, and so settles which repairs remain.
+fn accept(supervisor: Supervisor, request: Request, id: Str) -> Response {
+  database.write(request, supervisor.caller, (state, tx) => {
+    staged = error.found(state.takes.get(id))
+    state.check_still_open(id)
+    member = tx.members.get(tx.user_id) else panic("the caller is a member")
+    state.acceptances.insert(id, Acceptance { supervisor: member.name, at: tx.now })
+    http.json_of(200, takes.summarize(state, id, staged))
+  })
+}
+
+data Export is Json {
+  day: time.Date,
+  name: Text,
+  frames_per_second: FrameRate,
+  labels: List<Text>,
+  frames: List<CleanFrame>,
+}
+
+fn export_of(state: State, id: Str) -> Export {
+  claim if succeeds { state.acceptances.row(id) is not none }
+
+  // No label appears twice.
+  claim if succeeds { result.labels.all_distinct(label => label) }
+
+  accepted = error.found(state.takes.get(id))
+  if not state.acceptances.has(id) {
+    fail error.conflict("this take hasn't been accepted", code: "not_accepted")
+  }
+
+  proposed = state.plan_of(id)
+  verdicts = verdict.decide(proposed.needs, state.flagged_in(id))
+  Export {
+    day: accepted.day,
+    name: accepted.name,
+    frames_per_second: accepted.frames_per_second,
+    labels: accepted.labels,
+    frames: clean.clean(state.capture_of(id).frames, proposed, verdicts, accepted.limits.max_gap),
+  }
+}
+
+fn download(_: Supervisor, request: Request, id: Str) -> Response {
+  database.read(request, state => http.json_of(200, export_of(state, id)))
+}
