@@ -77,7 +77,7 @@ fn make_fills(
   cleaned
 }
 
-pub fn mark_measured(frame: [Point?]) -> CleanFrame {
+fn mark_measured(frame: [Point?]) -> CleanFrame {
   frame.map(entry => entry.map(point => Position.measured(point)))
 }
 

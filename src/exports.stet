@@ -9,7 +9,6 @@ import ./clean { CleanFrame }
 import ./state { database, Acceptance, State }
 import ./takes
 import ./upload { FrameRate }
-import ./verdict
 
 pub fn add_routes(edit router: http.Router<Text>) {
   router.write("POST /takes/:id/accept", accept)
@@ -46,14 +45,12 @@ fn export_of(state: State, id: Str) -> Export {
     fail error.conflict("this take hasn't been accepted", code: "not_accepted")
   }
 
-  proposed = state.plan_of(id)
-  verdicts = verdict.decide(proposed.needs, state.flagged_in(id))
   Export {
     day: accepted.day,
     name: accepted.name,
     frames_per_second: accepted.frames_per_second,
     labels: accepted.labels,
-    frames: clean.clean(state.capture_of(id).frames, proposed, verdicts, accepted.limits.max_gap),
+    frames: state.cleaned(id, state.capture_of(id), accepted.limits),
   }
 }
 

@@ -376,3 +376,23 @@ test "a flag that races with the acceptance is either honored or refused" {
     expect replies[0].status() == if is_filled { 409 } else { 204 }
   })
 }
+
+// ## Previews
+
+test "a performer can compare a stretch of the take before and after its repairs" {
+  with_server(() => {
+    (studio, cy) = (set_up_studio(), sign_up("cy"))
+    path = studio.stage()
+    shown = studio.ann.get("{path}/preview?first_frame=3&count=2")
+    expect shown.int_at("uploaded.size") == 2 and shown.int_at("repaired.size") == 2
+    expect shown.json_at("uploaded.0.1") == "[350.000,0.000,3.000]"
+    expect shown.json_at("repaired.0.1") == entry("measured", 250, 3)
+    expect shown.json_at("repaired.0.0") == entry("filled", 0, 3)
+
+    expect flag(studio.ann, path, 1) == 204
+    expect studio.ann.get("{path}/preview").json_at("repaired.3.0") == "null"
+    expect studio.ann.get("{path}/preview?first_frame=8").int_at("repaired.size") == 1
+    expect studio.ann.get("{path}/preview?first_frame=9").status() == 400
+    expect cy.get("{path}/preview").status() == 404
+  })
+}

@@ -4,6 +4,8 @@ import json { Json }
 import server/http { Request, Response, SignedIn }
 import server/verbs { Verbs }
 import ./access
+import ./capture { Frame }
+import ./clean { CleanFrame }
 import ./geometry { Millimeters }
 import ./plan { Repair }
 import ./state { database, Flag, Reason, Take }
@@ -14,6 +16,7 @@ import ./verdict { Verdict }
 pub fn add_routes(edit router: http.Router<Text>) {
   router.with(takes.whole_take, group => {
     group.read("GET /takes/:id/repairs", list)
+    group.read("GET /takes/:id/preview", preview)
     group.write("PUT /takes/:id/repairs/:number/flag", flag)
   })
 
@@ -96,6 +99,37 @@ fn list(caller: SignedIn<Text>, request: Request, id: Str, wanted: Wanted) -> Re
     }
 
     RepairsPage { repairs, next: none }
+  })
+}
+
+type FrameCount = Int where 1 <= it <= 600
+data Window is http.Query { first_frame: Size = 0, count: FrameCount = 120 }
+
+data Preview is Json {
+  labels: List<Text>,
+  first_frame: Size,
+  uploaded: List<Frame>,
+  repaired: List<CleanFrame>,
+}
+
+// Shows a stretch of the take before and after the repairs that remain, so that a performer can see
+// what they do to a movement.
+fn preview(caller: SignedIn<Text>, request: Request, id: Str, window: Window) -> Response {
+  database.read(request, state => {
+    staged = access.find_take(state, caller, id)
+    start = window.first_frame
+    if start >= staged.frame_count {
+      fail error.with_field(error.bad_request("is past the end of the take"), "first_frame")
+    }
+
+    end = min(start + window.count, staged.frame_count)
+    recorded = state.capture_of(id)
+    http.json_of(200, Preview {
+      labels: staged.labels,
+      first_frame: start,
+      uploaded: recorded.frames[start..end],
+      repaired: state.cleaned(id, recorded, staged.limits)[start..end],
+    })
   })
 }
 

@@ -6,8 +6,10 @@ import server/store
 import ./access
 import ./calibration { Calibration }
 import ./capture { Capture, Labels, Limits }
+import ./clean { CleanFrame }
 import ./plan { Plan }
 import ./upload { FrameRate, TakeName }
+import ./verdict
 
 pub data Take {
   day: time.Date,
@@ -58,6 +60,13 @@ pub fn State.plan_of(self, id: Str) -> Plan { @plans.get(id) else panic("each ta
 // The numbers of the take's repairs that have a flag.
 pub fn State.flagged_in(self, id: Str) -> Set<Int> {
   Set.of(@flags.all().under(id).keys().map(((_, number, _)) => number))
+}
+
+// The take's frames, with the repairs that remain made to them.
+pub fn State.cleaned(self, id: Str, recorded: Capture, limits: Limits) -> List<CleanFrame> {
+  proposed = @plan_of(id)
+  verdicts = verdict.decide(proposed.needs, @flagged_in(id))
+  clean.clean(recorded.frames, proposed, verdicts, limits.max_gap)
 }
 
 pub fn State.check_still_open(self, id: Str) {
