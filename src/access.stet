@@ -35,3 +35,7 @@ pub fn find_take(state: State, caller: SignedIn<Text>, id: Str) -> Take {
 pub fn wears_any(staged: Take, member_id: Str, labels: [Size]) -> Bool {
   labels.any(label => staged.performer_ids[label] == member_id)
 }
+
+pub fn may_delete(rank: Int, is_accepted: Bool) -> Bool {
+  rank >= if is_accepted { supervisor_rank } else { technician_rank }
+}

@@ -396,3 +396,23 @@ test "a performer can compare a stretch of the take before and after its repairs
     expect cy.get("{path}/preview").status() == 404
   })
 }
+
+// ## Deleting
+
+test "a technician can delete a take until it's accepted, and a supervisor at any time" {
+  with_server(() => {
+    studio = set_up_studio()
+    (staged, accepted) = (studio.stage(), studio.stage())
+    for path in [staged, accepted] { expect flag(studio.ann, path, 0) == 204 }
+    expect accept(studio.sue, accepted) == 200
+
+    expect studio.ann.delete(staged).status() == 403
+    expect studio.tom.delete(staged).status() == 204
+    expect studio.tom.delete(staged).status() == 404
+    expect studio.tom.delete(accepted).status() == 403
+    expect statuses(studio.sue, accepted) == ["flagged", "held", "remains"]
+    expect studio.sue.delete(accepted).status() == 204
+    expect studio.sue.get("{accepted}/export").status() == 404
+    expect studio.sue.get(day_path).int_at("takes.size") == 0
+  })
+}

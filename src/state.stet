@@ -75,44 +75,55 @@ pub fn State.check_still_open(self, id: Str) {
   }
 }
 
+pub fn State.remove_take(edit self, id: Str) {
+  @takes.remove(id)
+  @captures.remove(id)
+  @plans.remove(id)
+  @acceptances.remove(id)
+  _ = @flags.remove_range(:under(id))
+}
+
 pub State is saved_state.Stored {
   keeps_members = true
 
   fn rules(before: State, after: State, edit tx: Tx) {
     // A new table won't compile until it's listed here.
     State { calibrations, takes, captures, plans, acceptances, flags } = after
-
     is_crew = tx.role >= access.technician_rank
+    is_supervisor = tx.role >= access.supervisor_rank
+
     crew_calibrates = calibrations.all_changes(before.calibrations, (_, _, _) => is_crew)
     tx.guard_rule("only the crew changes a calibration", crew_calibrates)
 
     crew_uploads = takes.all_changes(before.takes, (_, _, _) => is_crew)
-    tx.guard_rule("only the crew changes a take", crew_uploads)
-
-    capture_is_fixed = captures.all_changes(before.captures, (id, _, _) => not before.takes.has(id))
-    tx.guard_rule("what was measured never changes", capture_is_fixed)
+    tx.guard_rule("only the crew adds or deletes a take", crew_uploads)
 
     // So a repair's number always means what the person who reviewed it saw.
-    plan_is_fixed = plans.all_changes(before.plans, (id, _, _) => not before.takes.has(id))
-    tx.guard_rule("a take's proposed repairs never change", plan_is_fixed)
+    take_is_fixed = takes.all_changes(before.takes, (id, _, _) => comes_or_goes(before, after, id))
+      and captures.all_changes(before.captures, (id, _, _) => comes_or_goes(before, after, id))
+      and plans.all_changes(before.plans, (id, _, _) => comes_or_goes(before, after, id))
+    tx.guard_rule("a take, its frames and its proposed repairs never change", take_is_fixed)
 
-    own_flags = flags.all_changes(before.flags, ((id, _, performer_id), _, _) => {
-      performer_id == tx.user_id
-        and before.takes.get(id) is some(staged)
-        and staged.performer_ids.has(performer_id)
+    // This rule and the next let a deleted take's flags go with it.
+    own_flags = flags.all_changes(before.flags, ((id, _, performer_id), _, flag) => {
+      staged = takes.get(id) else return flag is none
+      performer_id == tx.user_id and staged.performer_ids.has(performer_id)
     })
 
     tx.guard_rule("a flag is set or withdrawn only by its performer, in their own take", own_flags)
 
-    flags_freeze =
-      flags.all_changes(before.flags, ((id, _, _), _, _) => not before.acceptances.has(id))
+    flags_freeze = flags.all_changes(before.flags, ((id, _, _), _, _) => not acceptances.has(id))
     tx.guard_rule("an accepted take's flags never change", flags_freeze)
 
-    is_supervisor = tx.role >= access.supervisor_rank
-    accepted_once = acceptances.all_changes(before.acceptances, (id, earlier, _) => {
-      is_supervisor and earlier is none and takes.has(id)
+    accepted_once = acceptances.all_changes(before.acceptances, (id, earlier, now) => {
+      is_supervisor and if takes.has(id) { earlier is none } else { now is none }
     })
 
     tx.guard_rule("only a supervisor accepts a take, and that's final", accepted_once)
   }
+}
+
+// Whether the change adds or deletes this take.
+fn comes_or_goes(before: State, after: State, id: Str) -> Bool {
+  before.takes.has(id) != after.takes.has(id)
 }

@@ -91,3 +91,23 @@ test "only a supervisor accepts a take, and that's final" {
   expect not is_allowed(with_accepted_take(), "sam", 2, state => accept(edit state, "sam"))
   expect not is_allowed(with_accepted_take(), "sue", 2, state => state.acceptances.remove("t"))
 }
+
+test "a take's own row never changes" {
+  expect not is_allowed(with_take(), "sue", 2, state => {
+    _ = state.takes.update("t", row => { row.limits.max_gap = 99 })
+  })
+}
+
+test "a take is deleted whole, and by a supervisor if it was accepted" {
+  var flagged = with_take()
+  add_flag(edit flagged, "ann")
+  expect is_allowed(flagged, "tom", 1, state => state.remove_take("t"))
+  expect not is_allowed(flagged, "ann", 0, state => state.remove_take("t"))
+  expect is_allowed(with_accepted_take(), "sue", 2, state => state.remove_take("t"))
+  expect not is_allowed(with_accepted_take(), "tom", 1, state => state.remove_take("t"))
+
+  accept(edit flagged, "sue")
+  flagged.remove_take("t")
+  expect flagged.takes.size() + flagged.captures.size() + flagged.plans.size() == 0
+  expect flagged.acceptances.size() + flagged.flags.size() == 0
+}

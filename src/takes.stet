@@ -1,4 +1,5 @@
-// The routes that upload and list a day's takes.
+// The routes that upload, list and delete a day's takes.
+import error
 import json { Json }
 import time
 import server/http { Created, Reply, Request, Response, SignedIn }
@@ -16,6 +17,7 @@ pub const whole_take: http.Options = http.Options { cpu: 60s, time_limit: 5m, me
 pub fn add_routes(edit router: http.Router<Text>) {
   router.read("GET /days/:day/takes", list)
   router.read("GET /takes/:id", show)
+  router.write("DELETE /takes/:id", delete)
   router.with(http.Options { ..whole_take, max_body: 100_000_000 }, group => {
     group.write("POST /days/:day/takes", stage)
   })
@@ -110,4 +112,16 @@ fn list(caller: SignedIn<Text>, request: Request, day: time.Date, wanted: Wanted
 fn show(caller: SignedIn<Text>, id: Str) -> Summary {
   state = database.state()
   summarize(state, id, access.find_take(state, caller, id))
+}
+
+fn delete(crew: Crew, request: Request, id: Str) -> Response {
+  database.write(request, crew, (state, tx) => {
+    if not state.takes.has(id) { fail error.not_found() }
+    if not access.may_delete(tx.role, state.acceptances.has(id)) {
+      fail error.forbidden("only a supervisor can delete an accepted take", code: "accepted")
+    }
+
+    state.remove_take(id)
+    http.empty(204)
+  })
 }
