@@ -1,6 +1,8 @@
 // These tests run the real server on a simulated network, disk and clock.
 import json
 import tasks
+import server/access_test { Customer }
+import server/request_search
 import server/scenarios { TestClient, anonymous, as_user, kill, power_loss, start }
 
 with scenarios
@@ -415,4 +417,67 @@ test "a technician can delete a take until it's accepted, and a supervisor at an
     expect studio.sue.get("{accepted}/export").status() == 404
     expect studio.sue.get(day_path).int_at("takes.size") == 0
   })
+}
+
+// ## Faults and generated requests
+
+test "whatever fails, an upload that's retried is staged once, and whole" {
+  with_server(() => {
+    studio = set_up_studio()
+    tom = studio.tom.with_header("idempotency-key", "handshake")
+    first = simulate(() => tom.post(day_path, handshake))
+
+    id = tom.post(day_path, handshake).text_at("id")
+    if first.end is :status(201) { expect first.text_at("id") == id }
+    expect tom.get(day_path).int_at("takes.size") == 1
+    expect tom.get("/takes/{id}/preview").json_at("repaired.3.0") == entry("filled", 0, 3)
+  })
+}
+
+test "whatever fails, a flag that was acknowledged is honored" {
+  with_server(() => {
+    studio = set_up_studio()
+    path = studio.stage()
+    reply = simulate(() => studio.ann.put("{path}/repairs/1/flag", "\{}"))
+
+    expect accept(studio.sue, path) == 200
+    exported = studio.sue.get("{path}/export")
+    if reply.end is :status(204) { expect exported.json_at("frames.3.0") == "null" }
+  })
+}
+
+// A customer here is one performer, who has a staged take with a flag, and an accepted take.
+fn set_up_performer(name: Str) -> Customer {
+  (performer, spare) = (sign_up(name), log_in(name))
+  (technician, supervisor) = (hire("{name}-crew", "technician"), log_in("sue"))
+  expect technician.put("/performers/{name}/calibration", forearm).status() == 204
+
+  solo = "\{\"name\":\"{name}'s solo\",\"labels\":[\"{name}:elbow\",\"{name}:wrist\"],"
+    + `"frames_per_second":120,"frames":[[[0,0,0],[250,0,0]],[[0,0,1],null],[[0,0,2],[250,0,2]]]}`
+  paths = [0, 1].map(_ => "/takes/{technician.post(day_path, solo).text_at("id")}")
+  expect flag(performer, paths[0], 0) == 204
+  expect accept(supervisor, paths[1]) == 200
+
+  Customer {
+    people: [performer],
+    staff: [supervisor, technician],
+    staff_only: [
+      "PUT /members/:name/role",
+      "PUT /performers/:name/calibration",
+      "POST /days/:day/takes",
+      "DELETE /takes/:id",
+      "POST /takes/:id/accept",
+      "GET /takes/:id/export",
+    ],
+    leavers: [(spare, spare.new_request("POST", "/logout", ""))],
+  }
+}
+
+test "no route lets a performer see or change a take that they aren't in" {
+  set_time_limit(5m)
+  access_test.run(with_server, set_up_performer)
+}
+
+test "no sequence of requests breaks a rule or causes a panic" (seed: request_search.Seed) {
+  request_search.run(with_server, seed, set_up_performer)
 }
