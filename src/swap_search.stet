@@ -12,15 +12,16 @@ pub fn find_swaps(body: Skeleton, links: [Link], edit frames: List<Frame>) -> Li
   claim frames == replayed(old frames, result)
   claim each_reduces(links, old frames, result)
 
-  var found = List<FoundSwap>(), retry_at = List.filled(links.size, 0)
+  var found = List<FoundSwap>(), failed_at = List<Int?>.filled(links.size, none)
   for at in 0..frames.size {
     invariant frames == replayed(old frames, found) and each_reduces(links, old frames, found)
 
-    broken_count = links.count(link => body.is_broken(link, frames[at]))
+    delay = retry_delay(links.count(link => body.is_broken(link, frames[at])))
     for index, link in links {
       invariant frames == replayed(old frames, found) and each_reduces(links, old frames, found)
 
-      if at < retry_at[index] or not body.is_broken(link, frames[at]) { continue }
+      if failed_at[index] is some(last_try) and at - last_try < delay { continue }
+      if not body.is_broken(link, frames[at]) { continue }
       if guess_swap(body, frames, at, link) is some(swap) {
         reduction = swap.reduction(links, frames)
         if reduction > 0 {
@@ -30,14 +31,17 @@ pub fn find_swaps(body: Skeleton, links: [Link], edit frames: List<Frame>) -> Li
         }
       }
 
-      // However bad the calibration is, this makes about one fruitless search for each frame. A
-      // swap that's noticed late is still extended back to where it began.
-      retry_at[index] = at + broken_count
+      failed_at[index] = at
     }
   }
 
   found
 }
+
+// How many frames to wait before another try at a distance that couldn't be mended. A search costs
+// more, and is less likely to work, the more that's broken in this frame. A swap that's noticed
+// late is still extended back to where it began.
+fn retry_delay(broken_count: Int) -> Int { broken_count + broken_count * broken_count / 64 }
 
 // Returns none if even the best swap would add more in jumps than it gains in distances.
 fn guess_swap(body: Skeleton, frames: [Frame], at: Size, broken: Link) -> Swap? {

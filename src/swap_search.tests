@@ -53,6 +53,12 @@ test "a swap that begins while both markers are hidden is found" {
   expect search(dance, [swap_of(110, 200, [(wrist, second + wrist)])]).1 == dance.frames
 }
 
+test "one scrambled frame doesn't hide a swap that comes soon after it" {
+  var dance = dancers.dance(each(0..5), 60)
+  for edit entry in dance.frames[10] { entry = [0, 0, 0] }
+  expect_untangled(dance, [swap_of(25, 35, [(wrist, second + wrist)])])
+}
+
 fn point(x: Int, y: Int) -> geometry.Point? {
   [
     Coordinate(geometry.Millimeters.units(x * 1_000)),
