@@ -61,7 +61,8 @@ fn find_performer(name: Str) -> Performer? {
 }
 
 // The take keeps the distances that it was staged with, so a later calibration doesn't change it.
-fn stage(crew: Crew, request: Request, day: time.Date, sent: Upload) -> Response {
+fn stage(crew: Crew, request: Request, day: time.Date, body: http.Later<Upload>) -> Response {
+  sent = request.compute(() => body.read())
   sent.check_frames()
   cast = upload.find_cast(sent.labels, find_performer)
   recorded = Capture { links: cast.links, frames: sent.frames }
