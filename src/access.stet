@@ -1,6 +1,7 @@
 // Who may do what. A server belongs to one studio, and each of its members has one role.
 import error
 import server/http { SignedIn }
+import server/saved_state { Tx }
 import server/verbs
 import ./state { State, Take }
 
@@ -38,4 +39,10 @@ pub fn wears_any(staged: Take, member_id: Str, labels: [Size]) -> Bool {
 
 pub fn may_delete(rank: Int, is_accepted: Bool) -> Bool {
   rank >= if is_accepted { supervisor_rank } else { technician_rank }
+}
+
+// The same test as a route's first parameter makes, but inside the change, where the proof of the
+// rules on stored data can see it.
+pub fn check_role(tx: Tx, least: Role) {
+  if tx.role < least.rank { fail error.forbidden() }
 }

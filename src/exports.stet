@@ -18,6 +18,7 @@ pub fn add_routes(edit router: http.Router<Text>) {
 // This freezes the take's flags, and so settles which repairs remain.
 fn accept(supervisor: Supervisor, request: Request, id: Str) -> Response {
   database.write(request, supervisor.caller, (state, tx) => {
+    access.check_role(tx, :supervisor)
     staged = error.found(state.takes.get(id))
     state.check_still_open(id)
     member = tx.members.get(tx.user_id) else panic("the caller is a member")

@@ -157,7 +157,9 @@ fn flag(caller: SignedIn<Text>, request: Request, id: Str, number: Size, new: Ne
 
 fn withdraw_flag(caller: SignedIn<Text>, request: Request, id: Str, number: Size) -> Response {
   database.write(request, caller, (state, tx) => {
-    if not state.flags.has((id, number, tx.user_id)) { fail error.not_found() }
+    staged = access.find_take(state, caller, id)
+    has_flagged = staged.performer_ids.has(tx.user_id) and state.flags.has((id, number, tx.user_id))
+    if not has_flagged { fail error.not_found() }
     state.check_still_open(id)
     state.flags.remove((id, number, tx.user_id))
     http.empty(204)

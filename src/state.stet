@@ -93,16 +93,20 @@ pub State is saved_state.Stored {
     is_supervisor = tx.role >= access.supervisor_rank
 
     crew_calibrates = calibrations.all_changes(before.calibrations, (_, _, _) => is_crew)
-    tx.guard_rule("only the crew changes a calibration", crew_calibrates)
+    kept_crew_calibrates = tx.keeps_rule("only the crew changes a calibration", crew_calibrates)
+    proved require kept_crew_calibrates
 
     crew_uploads = takes.all_changes(before.takes, (_, _, _) => is_crew)
-    tx.guard_rule("only the crew adds or deletes a take", crew_uploads)
+    kept_crew_uploads = tx.keeps_rule("only the crew adds or deletes a take", crew_uploads)
+    proved require kept_crew_uploads
 
     // So a repair's number always means what the person who reviewed it saw.
     take_is_fixed = takes.all_changes(before.takes, (id, _, _) => comes_or_goes(before, after, id))
       and captures.all_changes(before.captures, (id, _, _) => comes_or_goes(before, after, id))
       and plans.all_changes(before.plans, (id, _, _) => comes_or_goes(before, after, id))
-    tx.guard_rule("a take, its frames and its proposed repairs never change", take_is_fixed)
+    kept_take_is_fixed =
+      tx.keeps_rule("a take, its frames and its proposed repairs never change", take_is_fixed)
+    proved require kept_take_is_fixed
 
     // This rule and the next let a deleted take's flags go with it.
     own_flags = flags.all_changes(before.flags, ((id, _, performer_id), _, flag) => {
@@ -110,16 +114,23 @@ pub State is saved_state.Stored {
       performer_id == tx.user_id and staged.performer_ids.has(performer_id)
     })
 
-    tx.guard_rule("a flag is set or withdrawn only by its performer, in their own take", own_flags)
+    kept_own_flags = tx.keeps_rule(
+      "a flag is set or withdrawn only by its performer, in their own take",
+      own_flags,
+    )
+    proved require kept_own_flags
 
     flags_freeze = flags.all_changes(before.flags, ((id, _, _), _, _) => not acceptances.has(id))
-    tx.guard_rule("an accepted take's flags never change", flags_freeze)
+    kept_flags_freeze = tx.keeps_rule("an accepted take's flags never change", flags_freeze)
+    proved require kept_flags_freeze
 
     accepted_once = acceptances.all_changes(before.acceptances, (id, earlier, now) => {
       is_supervisor and if takes.has(id) { earlier is none } else { now is none }
     })
 
-    tx.guard_rule("only a supervisor accepts a take, and that's final", accepted_once)
+    kept_accepted_once =
+      tx.keeps_rule("only a supervisor accepts a take, and that's final", accepted_once)
+    proved require kept_accepted_once
   }
 }
 
