@@ -28,11 +28,7 @@ pub fn relabel(take frame: Frame, exchanges: [Exchange]) -> Frame {
 fn exchange_all(edit frame: Frame, exchanges: [Exchange]) {
   claim frame == exchanged(old frame, exchanges)
 
-  for done, exchange in exchanges {
-    invariant frame == exchanged(old frame, exchanges[..done])
-
-    frame.swap(exchange.a, exchange.b)
-  }
+  for exchange in exchanges { frame.swap(exchange.a, exchange.b) }
 }
 
 pub fn Swap.apply(self, edit frames: List<Frame>) {

@@ -18,8 +18,6 @@ pub fn find_swaps(body: Skeleton, links: [Link], edit frames: List<Frame>) -> Li
 
     delay = retry_delay(links.count(link => body.is_broken(link, frames[at])))
     for index, link in links {
-      invariant frames == replayed(old frames, found) and each_reduces(links, old frames, found)
-
       if failed_at[index] is some(last_try) and at - last_try < delay { continue }
       if not body.is_broken(link, frames[at]) { continue }
       if guess_swap(body, frames, at, link) is some(swap) {

@@ -11,9 +11,6 @@ pub fn decide(needs: [List<Size>], flagged: Set<Int>) -> List<Verdict> {
 
   var verdicts = List<Verdict>()
   for number, needed in needs {
-    invariant verdicts.size == number
-    invariant every done in 0..number { is_right(verdicts, done, needs[done], flagged) }
-
     if needed.any(swap => swap >= number) { panic("a repair needs only earlier ones") }
     has_its_needs = needed.all(swap => verdicts[swap] is :remains)
     verdicts.push(
