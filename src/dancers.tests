@@ -1,5 +1,4 @@
 // A made-up take for tests: two dancers who swing their arms as they walk past each other.
-import arrays
 import random
 import ./capture { Capture, Frame, Link }
 import ./geometry { Coordinate, Length, Millimeters, Point }
@@ -27,12 +26,15 @@ pub fn dance(seed: Int, frame_count: Size) -> Capture {
   phase = rng.float() * 6.0
   for at in 0..frame_count {
     frames.push(pose(F64(at - frame_count / 2) / 120.0, phase).map(exact => {
-      some(arrays.map(exact, mm => coordinate(mm + rng.normal() * 0.5)))
+      noise = [rng.normal() * 0.5, rng.normal() * 0.5, rng.normal() * 0.5]
+      some(to_point([exact[0] + noise[0], exact[1] + noise[1], exact[2] + noise[2]]))
     }))
   }
 
-  Capture { links: calibrate(pose(0.0, phase).map(exact => arrays.map(exact, coordinate))), frames }
+  Capture { links: calibrate(pose(0.0, phase).map(to_point)), frames }
 }
+
+fn to_point(v: Vector) -> Point { [coordinate(v[0]), coordinate(v[1]), coordinate(v[2])] }
 
 fn coordinate(mm: F64) -> Coordinate {
   Millimeters.from_float(mm, :half_even) else panic("the dancers stay on stage")

@@ -1,6 +1,5 @@
 // Estimates where a hidden marker was. Continuity gives a first guess, which is then moved to the
 // right distance from the markers that it's calibrated against.
-import arrays
 import ./capture { Frame, Link }
 import ./geometry { Coordinate, Millimeters, Point }
 import ./skeleton { Skeleton }
@@ -88,7 +87,9 @@ fn position(frames: [Frame], at: Int, label: Size) -> Vector? {
   to_vector(try frame[label])
 }
 
-fn to_vector(point: Point) -> Vector { arrays.map(point, mm => F64(mm.units)) }
+fn to_vector(point: Point) -> Vector {
+  [F64(point[0].units), F64(point[1].units), F64(point[2].units)]
+}
 
 fn to_point(v: Vector) -> Point? {
   [try to_coordinate(v[0]), try to_coordinate(v[1]), try to_coordinate(v[2])]
@@ -100,4 +101,4 @@ fn to_coordinate(micrometers: F64) -> Coordinate? {
 
 fn plus(u: Vector, v: Vector) -> Vector { [u[0] + v[0], u[1] + v[1], u[2] + v[2]] }
 fn minus(u: Vector, v: Vector) -> Vector { [u[0] - v[0], u[1] - v[1], u[2] - v[2]] }
-fn times(v: Vector, factor: F64) -> Vector { arrays.map(v, part => part * factor) }
+fn times(v: Vector, factor: F64) -> Vector { [v[0] * factor, v[1] * factor, v[2] * factor] }
