@@ -18,3 +18,26 @@
 5. A swap is proposed only if it reduces the disagreement with the calibrated distances.
 6. A repair that a performer has flagged is never exported, and nor is one that builds on it.
 7. Only a supervisor accepts a take, nothing is exported before that, and its export never changes.
+
+## Other rules that a user would notice
+
+- One server is one studio. Anyone who can reach it may join, so calibrate or promote a name only
+  once its owner has said that it's theirs. Accounts aren't deleted.
+- A member's name ignores case. One that looks like an email address can't be calibrated or given a
+  role, since nothing confirms the address.
+- A supervisor can't change their own role.
+- A calibration has 1 to 1,000 distances, each of up to 10 m, with no pair twice.
+- Every label in an upload has to name a calibrated member and a marker in their calibration. A take
+  may leave markers out.
+- A coordinate has at most three decimals, and is within 100 m of the origin. Any other is refused,
+  and never rounded.
+- A take keeps the calibrations that it was uploaded with. To use new ones, upload it again.
+- A swap may pass a marker to an empty label. Gaps are measured after the swaps.
+- A marker that's missing at the start or the end of a take isn't filled there.
+- A swap that would add more in jumps than it gains in distances isn't proposed. Nor is one found
+  if the wrong labels never put a distance outside the tolerance.
+- One swap makes at most eight exchanges of two labels, so two whole performers who have traded
+  labels may not be untangled.
+- A repair that's flagged by two performers stays flagged until both withdraw. Flagging it again
+  replaces the reason, which has at most 1,000 bytes.
+- A performer sees all of a take that they're in, including the others' markers and flags.

@@ -1,3 +1,114 @@
 # Motion capture take repair
 
-An HTTP service that stages repairs to a day's motion capture takes. SPEC.md describes it.
+An HTTP service that stages repairs to a day's motion capture takes. A technician uploads each take.
+The service proposes label swaps and fills for short gaps, from each performer's calibrated
+distances and the continuity of movement. Performers flag the repairs that spoil a movement, and a
+supervisor accepts the rest and exports the cleaned take.
+
+## Running it
+
+    stet build
+    SUPERVISOR_NAME=sue SUPERVISOR_PASSWORD='a long password' tmp/main
+
+That makes the first supervisor, listens on 127.0.0.1:8080 (`HOST`, `PORT`), and keeps its data in
+data/ (`DATA`). In another terminal, take one arm through it. Two labels are swapped in frame
+2, and its wrist is hidden in frame 5.
+
+```sh
+api=http://127.0.0.1:8080
+field() { python3 -c "import json, sys; print(json.load(sys.stdin)['$1'])"; }
+sue="Authorization: Bearer $(curl -s $api/login --json '{"name":"sue","password":"a long password"}' | field token)"
+ann="Authorization: Bearer $(curl -s $api/join --json '{"name":"ann","password":"another password"}' | field token)"
+
+curl -s -X PUT $api/performers/ann/calibration -H "$sue" --json '{"distances": [
+  {"from": "shoulder", "to": "elbow", "mm": 300}, {"from": "elbow", "to": "wrist", "mm": 250}]}'
+
+take=$api/takes/$(curl -s $api/days/2027-01-07/takes -H "$sue" --json '{
+  "name": "reach", "frames_per_second": 120,
+  "labels": ["ann:shoulder", "ann:elbow", "ann:wrist"],
+  "frames": [[[0,0,0], [300,0,0], [550,0,0]],
+             [[0,1,0], [300,1,0], [550,1,0]],
+             [[0,2,0], [550,2,0], [300,2,0]],
+             [[0,3,0], [300,3,0], [550,3,0]],
+             [[0,4,0], [300,4,0], [550,4,0]],
+             [[0,5,0], [300,5,0], null],
+             [[0,6,0], [300,6,0], [550,6,0]]]}' | field id)
+
+curl -s $take/repairs -H "$ann"
+curl -s -X PUT $take/repairs/1/flag -H "$ann" --json '{"reason": "I flicked my wrist there"}'
+curl -s -X POST $take/accept -H "$sue"
+curl -s $take/export -H "$sue"
+```
+
+The export has the swap, and leaves the flagged gap empty.
+
+## Routes
+
+Everyone joins as a performer, who sees only their own calibration and the takes that they're in.
+The *crew* are the technicians and supervisors, who see them all.
+
+| Route | Who | What it does |
+|-|-|-|
+| `POST /join`, `/login`, `/logout` | anyone | The first two take a `name` and a `password`, and return a `token` |
+| `PUT /members/:name/role` | supervisor | Sets the `role` to `performer`, `technician` or `supervisor` |
+| `PUT /performers/:name/calibration` | crew | Sets the `distances` between the performer's markers |
+| `GET /performers/:name/calibration` | crew, that performer | Shows them |
+| `POST /days/:day/takes` | crew | Uploads a take, and proposes its repairs |
+| `GET /days/:day/takes`, `GET /takes/:id` | crew, its performers | Lists a day's takes, or shows one |
+| `GET /takes/:id/repairs` | crew, its performers | Lists its repairs. `status=` and `mine=true` narrow the list |
+| `GET /takes/:id/preview` | crew, its performers | Shows `count` frames (120, at most 600) from `first_frame`, as uploaded and as repaired |
+| `PUT`, `DELETE /takes/:id/repairs/:number/flag` | a performer whose marker it changes | Flags a repair, with an optional `reason`, or withdraws the flag |
+| `POST /takes/:id/accept` | supervisor | Accepts the repairs that remain, and closes the take to flags |
+| `GET /takes/:id/export` | supervisor | Returns an accepted take, cleaned |
+| `DELETE /takes/:id` | crew, or a supervisor once it's accepted | Deletes a take |
+
+A list returns up to `limit` items (50, at most 200). Pass its `next` as `from` to get the rest.
+
+**An upload** has one entry in each frame for each label: `[x, y, z]` in millimeters, or `null`. It
+may set `max_gap`, the most frames in a row to fill (10), and `tolerance_mm`, how far a distance may
+be from its calibration before a swap is looked for (20). It can have 1,000 labels, and 2,000,000
+frames times labels. One of that size takes about a second to stage, or up to a minute if its labels
+are wrong throughout, and the server needs about 1 GB for it.
+
+**A repair** is a `swap` or a `fill`, over frames that are numbered from 0. Its `status` is
+`remains`, `flagged`, or `held` if it builds on a swap that doesn't remain. `needs` names the swaps
+that it builds on. A swap's `reduction_mm` is what it takes off the *disagreement*, which is the sum,
+over every frame and every calibrated pair that's seen in it, of how far the pair's distance is from
+its calibration.
+
+**An export** has the upload's labels and frames. Each entry is `{"measured": [x, y, z]}`,
+`{"filled": [x, y, z]}` or `null`.
+
+## What's proved
+
+- In each cleaned frame, the positions that are marked as measured are exactly those that were
+  uploaded for that frame. Every other position is marked as filled.
+- An export has no label twice.
+- Each proposed swap, made after those before it, reduces the disagreement by the amount that it
+  states. That's checked for every swap that the search comes up with, and any other is dropped.
+- No fill that's longer than the limit is proposed. That a fill lies in an empty gap within the
+  limit is also checked on every export.
+- Given a take's flags and each repair's `needs`, a repair remains just when it isn't flagged and all
+  that it needs remain. Only the repairs that remain change a cleaned take.
+- No take is exported before it's accepted, and only a supervisor accepts one.
+- No route changes a stored take's frames or proposed repairs, or its flags once it's accepted,
+  short of deleting the take. Nor does one let a member set or withdraw another's flag.
+
+## What's only tested
+
+- That the search finds the right swaps, that every short gap gets a fill, that the fills that remain
+  are made, and how close they come. The tests use simulated dancers, and no real capture data. Over
+  99.9% of their mislabeled entries are put right, and a fill of ten frames is within 5 mm.
+- That `needs` is complete, so that each swap that remains still gives its whole reduction when
+  others are flagged.
+- Matching labels with calibrations, looking up a take's flags and limit, and reading and writing
+  the JSON.
+- Who may see a take, flag a given repair or export, and what survives a race, a crash or a bad disk.
+
+## The code
+
+- Finding repairs: `skeleton` untangles one frame, `swap_span` decides when a swap begins and ends,
+  `swap_search` checks it, `fill` and `estimate` fill gaps, and `plan` puts them together.
+- Making them: `verdict` decides which remain, and `clean` makes those.
+- The routes are in `accounts`, `performers`, `takes`, `review` and `exports`. `access` says who may
+  do what, and `state` has the stored data and its rules.
