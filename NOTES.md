@@ -2,12 +2,7 @@
 
 ## Open questions
 
-- **What is the limit on a gap?** The spec gives no number. The technician sets it for each take, in
-  frames, and it's 10 if they don't.
-- **May a supervisor overrule a flag, or reject a repair that nobody flagged?** The spec has them
-  accept "the remaining ones", so they may do neither. They can leave the take unaccepted.
-- **How long do performers have to flag?** Until the supervisor accepts the take, which is final.
-  Nothing waits for a performer to have looked.
+None.
 
 ## Rules that must always hold
 
@@ -26,6 +21,8 @@
 - A member's name ignores case. One that looks like an email address can't be calibrated or given a
   role, since nothing confirms the address.
 - A supervisor can't change their own role.
+- A supervisor accepts all the repairs that remain, and never overrules a flag. Accepting is final,
+  and doesn't wait for a performer to have looked.
 - A calibration has 1 to 1,000 distances, each of up to 10 m, with no pair twice.
 - Every label in an upload has to name a calibrated member and a marker in their calibration. A take
   may leave markers out.
