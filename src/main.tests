@@ -1,9 +1,13 @@
 // These tests run the real server on a simulated network, disk and clock.
-import json
+import json { Json }
 import tasks
 import server/access_test { Customer }
 import server/request_search
 import server/scenarios { TestClient, anonymous, as_user, kill, power_loss, start }
+import ./capture { Frame }
+import ./clean { CleanFrame, Position }
+import ./geometry { Coordinate, Millimeters, Point }
+import ./upload { Upload }
 
 with scenarios
 
@@ -376,6 +380,108 @@ test "a flag that races with the acceptance is either honored or refused" {
 
     is_filled = replies[1].json_at("frames.3.0") != "null"
     expect replies[0].status() == if is_filled { 409 } else { 204 }
+  })
+}
+
+// ## Steady movement
+
+fn point(x: Int, y: Int, z: Int) -> Point? { [mm(x), mm(y), mm(z)] }
+fn mm(whole: Int) -> Coordinate { Millimeters.units(whole * 1_000) }
+
+fn as_measured(frames: [Frame]) -> List<CleanFrame> {
+  frames.map(frame => frame.map(seen => seen.map(it => Position.measured(it))))
+}
+
+fn Studio.calibrate(self, name: Str, distances: [(Str, Str, Int)]) {
+  listed = distances.map(((from, to, length)) => {
+    json.object().put("from", from).put("to", to).put("mm", length).finish()
+  })
+
+  body = "\{\"distances\":[{listed.join(",")}]}"
+  expect @tom.put("/performers/{name}/calibration", body).status() == 204
+}
+
+// Returns the take's path.
+fn Studio.stage_frames(self, labels: List<Text>, frames: List<Frame>) -> Text {
+  sent = Upload { name: "steady", frames_per_second: 120, labels, frames }
+  "/takes/{@tom.post(day_path, json.encode(sent)).text_at("id")}"
+}
+
+data Exported is Json { frames: List<CleanFrame> }
+
+fn Studio.accept_and_export(self, path: Str) -> List<CleanFrame> {
+  expect accept(@sue, path) == 200
+  json.decode<Exported>(@sue.get("{path}/export").body).frames
+}
+
+const inner = 1
+const outer = 2
+
+// Ann's elbow and the two markers on her wrist, moving steadily.
+fn arm(frame_count: Size) -> List<Frame> {
+  List.filled_by(frame_count, t => [point(0, t, 0), point(76, t, 238), point(0, t, 220)])
+}
+
+fn Studio.stage_arm(self, frames: List<Frame>) -> Text {
+  @calibrate("ann", [("elbow", "inner", 250), ("elbow", "outer", 220), ("inner", "outer", 80)])
+  @stage_frames(["ann:elbow", "ann:inner", "ann:outer"], frames)
+}
+
+fn hidden(take frames: List<Frame>, label: Size, first: Size, last: Size) -> List<Frame> {
+  for edit frame in frames[first..last + 1] { frame[label] = none }
+  frames
+}
+
+// The outer marker is hidden from `first` to `last`, and the inner one wears its label.
+fn borrowed(frame_count: Size, first: Size, last: Size) -> List<Frame> {
+  var frames = hidden(arm(frame_count), outer, first, last)
+  for edit frame in frames[first..last + 1] { frame.swap(inner, outer) }
+  frames
+}
+
+const wrist_moves =
+  `"moves":[{"from":"ann:outer","to":"ann:inner"},{"from":"ann:inner","to":"ann:outer"}]`
+
+test "a borrowed label is given back by one swap, and its owner is filled where it was" {
+  with_server(() => {
+    studio = set_up_studio()
+    path = studio.stage_arm(borrowed(9, 3, 5))
+    listed = studio.ann.get("{path}/repairs")
+    expect listed.int_at("repairs.size") == 2
+    expect listed.json_at("repairs.0.swap")
+      == `{"first_frame":3,"last_frame":5,` + wrist_moves + `,"reduction_mm":89.034}`
+    expect listed.json_at("repairs.1.fill")
+      == `{"first_frame":3,"last_frame":5,"label":"ann:outer"}`
+
+    var exported = studio.accept_and_export(path)
+    for t in 3..=5 {
+      expect exported[t][outer].take() is some(:filled(filled))
+        and geometry.distance(filled, [0, mm(t), 220]) <= 1_000
+    }
+
+    expect exported == as_measured(hidden(arm(9), outer, 3, 5))
+  })
+}
+
+test "one flag stops the whole repair of a borrowed label" {
+  with_server(() => {
+    studio = set_up_studio()
+    path = studio.stage_arm(borrowed(9, 3, 5))
+    expect flag(studio.ann, path, 0) == 204
+    expect studio.ann.get("{path}/repairs").text_at("repairs.1.status") == "held"
+    expect studio.accept_and_export(path) == as_measured(borrowed(9, 3, 5))
+  })
+}
+
+test "giving back a label that was borrowed for long leaves its owner's gap empty" {
+  with_server(() => {
+    studio = set_up_studio()
+    path = studio.stage_arm(borrowed(40, 10, 29))
+    listed = studio.ann.get("{path}/repairs")
+    expect listed.int_at("repairs.size") == 1
+    expect listed.json_at("repairs.0.swap")
+      == `{"first_frame":10,"last_frame":29,` + wrist_moves + `,"reduction_mm":593.560}`
+    expect studio.accept_and_export(path) == as_measured(hidden(arm(40), outer, 10, 29))
   })
 }
 
