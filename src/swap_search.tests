@@ -53,6 +53,33 @@ test "a swap that begins while both markers are hidden is found" {
   expect search(dance, [swap_of(110, 200, [(wrist, second + wrist)])]).1 == dance.frames
 }
 
+// Hides the label from `start` up to `end`, or in as much of that as the take has.
+fn hide(edit recorded: Capture, label: Size, start: Int, end: Int) {
+  for edit frame in recorded.frames[max(start, 0)..min(end, recorded.frames.size)] {
+    frame[label] = none
+  }
+}
+
+test "each time that a marker borrows a hidden one's label, one swap gives it all back" {
+  var rng = random.new(each(0..200)), dance = dancers.dance(rng.below(1_000), 120)
+  link = rng.choice(dance.links) else panic("the dancers are calibrated")
+  (borrower, owner) = if rng.chance(0.5) { (link.a, link.b) } else { (link.b, link.a) }
+
+  // It happens up to three times, close together, and often for just a frame or two.
+  var tangles = List<Swap>(), start = rng.below(30)
+  for _ in 0..rng.between(1, 3) {
+    end = start + rng.between(1, if rng.chance(0.5) { 3 } else { 25 })
+    tangles.push(swap_of(start, end, [(borrower, owner)]))
+
+    // The owner may be hidden for longer than its label is borrowed.
+    (before, after) = (rng.below(2) * rng.below(40), rng.below(2) * rng.below(40))
+    hide(edit dance, owner, start - before, end + after)
+    start = end + rng.between(1, 5)
+  }
+
+  expect_untangled(dance, tangles)
+}
+
 test "one scrambled frame doesn't hide a swap that comes soon after it" {
   var dance = dancers.dance(each(0..5), 60)
   for edit entry in dance.frames[10] { entry = [0, 0, 0] }
