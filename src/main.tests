@@ -485,6 +485,35 @@ test "giving back a label that was borrowed for long leaves its owner's gap empt
   })
 }
 
+// A bend puts the outer marker 2 mm outside the tolerance in frame 9.
+fn bent_arm() -> List<Frame> {
+  var frames = arm(19)
+  for step, z in [224, 231, 238, 242, 238, 231, 224] {
+    frames[6 + step][outer] = point(0, 6 + step, z)
+  }
+
+  frames
+}
+
+test "a marker that bends keeps its label, and its neighbor's long gap stays empty" {
+  with_server(() => {
+    (studio, frames) = (set_up_studio(), hidden(bent_arm(), inner, 2, 16))
+    path = studio.stage_arm(frames)
+    expect studio.ann.get("{path}/repairs").int_at("repairs.size") == 0
+    expect studio.accept_and_export(path) == as_measured(frames)
+  })
+}
+
+test "a marker that bends keeps its label, and its neighbor's short gap is filled" {
+  with_server(() => {
+    studio = set_up_studio()
+    listed = studio.ann.get("{studio.stage_arm(hidden(bent_arm(), inner, 5, 13))}/repairs")
+    expect listed.int_at("repairs.size") == 1
+    expect listed.json_at("repairs.0.fill")
+      == `{"first_frame":5,"last_frame":13,"label":"ann:inner"}`
+  })
+}
+
 // ## Previews
 
 test "a performer can compare a stretch of the take before and after its repairs" {
