@@ -1,4 +1,5 @@
-// A made-up take for tests: two dancers who swing their arms as they walk past each other.
+// Made-up takes for tests: two dancers who swing their arms as they walk past each other, and
+// single parts of a body that sway.
 import random
 import ./capture { Capture, Frame, Link }
 import ./geometry { Coordinate, Length, Millimeters, Point }
@@ -17,7 +18,10 @@ pub const label_count = 28
 const hip = 1
 const biceps = 4
 
-type Vector = [F64; 3]
+pub type Vector = [F64; 3]
+
+// Where the markers are on one part of a body, in millimeters.
+pub type Shape = List<Vector>
 
 // Returns `frame_count` frames at 120 a second. Each seed gives another dance, and each coordinate
 // has half a millimeter of noise.
@@ -25,13 +29,48 @@ pub fn dance(seed: Int, frame_count: Size) -> Capture {
   var rng = random.new(seed), frames = List<Frame>()
   phase = rng.float() * 6.0
   for at in 0..frame_count {
-    frames.push(pose(F64(at - frame_count / 2) / 120.0, phase).map(exact => {
-      noise = [rng.normal() * 0.5, rng.normal() * 0.5, rng.normal() * 0.5]
-      some(to_point([exact[0] + noise[0], exact[1] + noise[1], exact[2] + noise[2]]))
-    }))
+    exact = pose(F64(at - frame_count / 2) / 120.0, phase)
+    frames.push(exact.map(point => observe(edit rng, point, 0.5)))
   }
 
   Capture { links: calibrate(pose(0.0, phase).map(to_point)), frames }
+}
+
+// The parts sway and turn side by side, each at a drawn pace, with 0.3 mm of noise. `shapes_at`
+// gives their shapes in a frame, and every two markers on one of the `calibrated` shapes are linked.
+pub fn sway(
+  edit rng: random.Rng,
+  frame_count: Size,
+  calibrated: [Shape],
+  shapes_at: fn(Int) -> List<Shape>,
+) -> Capture {
+  var frames = List.filled(frame_count, Frame()), links = List<Link>()
+  for index, shape in calibrated {
+    first = frames[0].size
+    for a, p in shape {
+      for b, q in shape[..a] {
+        length = Millimeters.units(geometry.distance(to_point(p), to_point(q)))
+        links.push(Link { a: first + a, b: first + b, length })
+      }
+    }
+
+    (phase, pace) = (rng.float() * 6.0, rng.float() * 0.04)
+    for at, edit frame in frames {
+      beat = phase + pace * F64(at)
+      center = [300.0 * beat.sin(), 400.0 * F64(index), 100.0 * beat.cos()]
+      for offset in shapes_at(at)[index] {
+        exact = place(center, offset, 1.0, 2.0 * (0.7 * beat).sin(), 0.3 * beat.cos())
+        frame.push(observe(edit rng, exact, 0.3))
+      }
+    }
+  }
+
+  Capture { links, frames }
+}
+
+fn observe(edit rng: random.Rng, exact: Vector, noise: F64) -> Point? {
+  error = [rng.normal() * noise, rng.normal() * noise, rng.normal() * noise]
+  to_point([exact[0] + error[0], exact[1] + error[1], exact[2] + error[2]])
 }
 
 fn to_point(v: Vector) -> Point { [coordinate(v[0]), coordinate(v[1]), coordinate(v[2])] }

@@ -1,6 +1,6 @@
 import random
 import ./capture { Capture }
-import ./dancers { elbow, pinky, right, second, thumb, wrist }
+import ./dancers { Shape, elbow, pinky, right, second, thumb, wrist }
 import ./geometry { Coordinate }
 import ./swap { Exchange }
 
@@ -117,6 +117,37 @@ test "smooth movement isn't broken for one frame's better distances" {
   recorded.frames[5][2] = point(200, 165)
   expect swap_of(5, 6, [(1, 3)]).reduction(recorded.links, recorded.frames) > 0
   expect search(recorded, []).0.is_empty()
+}
+
+const inner = 1
+const outer = 2
+
+// An elbow and two markers on its wrist. A bend of 30 mm takes the outer one as far from the elbow
+// as the inner one is.
+fn forearm(bend: F64) -> List<Shape> {
+  [[[0.0, 0.0, 0.0], [76.0, 0.0, 238.0], [0.0, 0.0, 220.0 + bend]]]
+}
+
+// The wrist bends out of the tolerance and back around the frame `middle`, quickly or slowly.
+fn bending_forearm(edit rng: random.Rng, middle: Int) -> Capture {
+  (width, depth) = (F64(rng.between(3, 30)), F64(rng.between(22, 60)))
+  dancers.sway(edit rng, 240, forearm(0.0), at => {
+    forearm(depth * (-(F64(at - middle) / width).powi(2)).exp())
+  })
+}
+
+test "a marker that moves steadily keeps its label, however long it bends and whatever is hidden" {
+  var rng = random.new(each(0..200))
+  middle = rng.between(40, 200)
+  var recorded = bending_forearm(edit rng, middle)
+  reach = if rng.chance(0.5) { 15 } else { 240 }
+  hide(edit recorded, inner, middle - rng.below(reach), middle + 1 + rng.below(reach))
+  for _ in 0..rng.below(10) {
+    start = rng.below(240)
+    hide(edit recorded, rng.below(3), start, start + rng.between(1, 5))
+  }
+
+  expect_untangled(recorded, [])
 }
 
 test "nearly every entry of a badly tangled dance gets its label back" {
