@@ -31,8 +31,10 @@ None.
 - A take keeps the calibrations that it was uploaded with. To use new ones, upload it again.
 - A swap may pass a marker to an empty label. Gaps are measured after the swaps.
 - A marker that's missing at the start or the end of a take isn't filled there.
-- A swap that would add more in jumps than it gains in distances isn't proposed. Nor is one found
-  if the wrong labels never put a distance outside the tolerance.
+- One mistake is one swap, from its first frame to its last, so that one flag stops it. That holds
+  for a marker that borrowed a hidden one's label too. Mistakes that overlap may take more swaps.
+- A swap that would add more in jumps than it gains in distances isn't proposed, even next to empty
+  entries. Nor is one found if the wrong labels never put a distance outside the tolerance.
 - One swap makes at most eight exchanges of two labels, so two whole performers who have traded
   labels may not be untangled.
 - A repair that's flagged by two performers stays flagged until both withdraw. Flagging it again

@@ -37,7 +37,8 @@ pub fn dance(seed: Int, frame_count: Size) -> Capture {
 }
 
 // The parts sway and turn side by side, each at a drawn pace, with 0.3 mm of noise. `shapes_at`
-// gives their shapes in a frame, and every two markers on one of the `calibrated` shapes are linked.
+// gives their shapes in a frame, and every two markers on one of the `calibrated` shapes are
+// linked.
 pub fn sway(
   edit rng: random.Rng,
   frame_count: Size,

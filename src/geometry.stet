@@ -19,10 +19,17 @@ pub fn distance(p: Point, q: Point) -> Int {
   (x * x + y * y + z * z).isqrt()
 }
 
-// For a marker in three frames in a row, how far `r` is from where steady movement would have put
-// it, in micrometers.
-pub fn acceleration(p: Point, q: Point, r: Point) -> Int {
-  [0, 1, 2].sum(axis => (p[axis].units - 2 * q[axis].units + r[axis].units).pow(2)).isqrt()
+// How much a marker's velocity changes at `q`, in micrometers a frame. It takes `to_q` frames to
+// get there from `p`, and `to_r` more to get to `r`.
+pub fn acceleration(p: Point, q: Point, r: Point, to_q: Int = 1, to_r: Int = 1) -> Int {
+  require to_q > 0 and to_r > 0
+
+  [0, 1, 2]
+    .sum(axis => {
+      (before, after) = (q[axis].units - p[axis].units, r[axis].units - q[axis].units)
+      (after / to_r - before / to_q).pow(2)
+    })
+    .isqrt()
 }
 
 spec fn squared_distance(p: Point, q: Point) -> Int {

@@ -4,3 +4,4 @@ expect distance([-100_000, -100_000, -100_000], [100_000, 100_000, 100_000]) == 
 
 expect acceleration([0, 0, 0], [1, 2, 3], [2, 4, 6]) == 0
 expect acceleration([0, 0, 0], [1, 2, 3], [5, 8, 6]) == 5_000
+expect acceleration([0, 0, 0], [2, 4, 6], [14, 22, 15], 2, 3) == 5_000

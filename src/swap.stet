@@ -20,6 +20,20 @@ pub fn labels_of(exchanges: [Exchange]) -> List<Size> {
   labels
 }
 
+// The label whose entry the exchanges bring to `label`.
+pub fn source_of(exchanges: [Exchange], label: Size) -> Size {
+  var source = label
+  for exchange in reverse exchanges {
+    if source == exchange.a {
+      source = exchange.b
+    } else if source == exchange.b {
+      source = exchange.a
+    }
+  }
+
+  source
+}
+
 pub fn relabel(take frame: Frame, exchanges: [Exchange]) -> Frame {
   exchange_all(edit frame, exchanges)
   frame

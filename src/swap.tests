@@ -17,6 +17,7 @@ test "two exchanges rotate three labels" {
   exchanges = [Exchange { a: 0, b: 1 }, Exchange { a: 1, b: 2 }]
   expect relabel([at(0), at(1), at(2)], exchanges) == [at(1), at(2), at(0)]
   expect labels_of(exchanges) == [0, 1, 2]
+  expect [0, 1, 2, 3].map(label => source_of(exchanges, label)) == [1, 2, 0, 3]
 }
 
 test "a reduction counts what a swap mends, and what it breaks" {

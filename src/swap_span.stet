@@ -1,19 +1,23 @@
 // Decides when a swap begins and ends. Labels get swapped where markers are close together, which
 // is where the distances say least, so the continuity of movement counts too.
 import ./capture { Frame }
+import ./movement { Join }
 import ./skeleton { Skeleton }
 import ./swap { Exchange, Swap }
 
 // A jump happens once, while a distance's error is counted again in each frame.
-const jump_weight = 4
+const jump_weight = 8
 
 // The search gives up once it has lost this many tolerances since the best frame that it saw.
 const patience = 20
 
 type Direction = earlier | later
 
-// `cut` is the frame after the boundary, and `score` is what the swap gains by reaching it.
-data Edge { cut: Int, score: Int }
+// A swap's boundary in one direction. `at` is the frame after it.
+data Cut { at: Int, direction: Direction }
+
+// `score` is what the swap gains by reaching the cut.
+data Edge { cut: Cut, score: Int }
 
 // `score` is what the swap gains in distances and in smoothness together.
 pub data Candidate { swap: Swap, score: Int }
@@ -23,7 +27,7 @@ pub fn extend(body: Skeleton, frames: [Frame], at: Size, exchanges: [Exchange]) 
   start = find_edge(body, frames, at, exchanges, :earlier)
   end = find_edge(body, frames, at, exchanges, :later)
   Candidate {
-    swap: Swap { start: start.cut, end: end.cut, exchanges },
+    swap: Swap { start: start.cut.at, end: end.cut.at, exchanges },
     score: body.gain(frames[at], exchanges) + start.score + end.score,
   }
 }
@@ -35,44 +39,48 @@ fn find_edge(
   exchanges: [Exchange],
   direction: Direction,
 ) -> Edge {
-  clear_jump = body.tolerance * swap.labels_of(exchanges).size
+  clear_jump = body.tolerance / 4
   var at: Int = from, gained = 0, most_gained = 0, best: Edge? = none
   loop {
     (cut, next) = match direction {
-      :earlier => (at, at - 1)
-      :later => (at + 1, at + 1)
+      :earlier => (Cut { at, direction }, at - 1)
+      :later => (Cut { at: at + 1, direction }, at + 1)
     }
 
-    healed = jump_healed(frames, cut, exchanges, direction)
+    healed = cut.healed(body, frames, exchanges)
     here = Edge { cut, score: gained + jump_weight * healed }
     edge = if best is some(known) and known.score >= here.score { known } else { here }
-
-    // Past a clear jump, the labels are right again, even if they're soon swapped once more.
     is_lost = gained < most_gained - patience * body.tolerance
-    if healed > clear_jump or is_lost or not 0 <= next < frames.size { return edge }
+    if is_lost or not 0 <= next < frames.size { return edge }
+
+    // Past a clear jump, the labels are right again, even if they're soon swapped once more. But
+    // the middle of a very short swap can look like one too, so the distances have to agree.
+    gain = body.gain(frames[next], exchanges)
+    if healed > clear_jump and gain <= 0 { return edge }
 
     best = edge
     at = next
-    gained += body.gain(frames[at], exchanges)
+    gained += gain
     most_gained = max(most_gained, gained)
   }
 }
 
-// How much smoother the movement across `cut` is if the swap's edge in that direction is there.
-fn jump_healed(frames: [Frame], cut: Int, exchanges: [Exchange], direction: Direction) -> Int {
-  first = max(cut - 2, 0)
-  around = frames[first..min(cut + 2, frames.size)]
-  var swapped = List<Frame>()
-  for offset, frame in around {
-    is_inside = (first + offset < cut) == (direction is :later)
-    swapped.push(if is_inside { swap.relabel(frame, exchanges) } else { frame })
+// The label's movement across the cut, if inside the swap it's given the entries of `source`.
+fn Cut.join(self, frames: [Frame], label: Size, source: Size) -> Join? {
+  match @direction {
+    :earlier => movement.join(frames, @at, label, source)
+    :later => movement.join(frames, @at, source, label)
   }
-
-  swap.labels_of(exchanges).sum(label => roughness(around, label) - roughness(swapped, label))
 }
 
-fn roughness(frames: [Frame], label: Size) -> Int {
-  var total = 0
-  for at in 1..frames.size - 1 { total += capture.jump(frames, at, label) }
-  total
+fn Cut.misfit(self, body: Skeleton, frames: [Frame], label: Size, source: Size) -> Int {
+  movement.misfit(@join(frames, label, source), body.tolerance)
+}
+
+// How much steadier the movement across the cut is with the exchanges made up to it.
+fn Cut.healed(self, body: Skeleton, frames: [Frame], exchanges: [Exchange]) -> Int {
+  swap.labels_of(exchanges).sum(label => {
+    source = swap.source_of(exchanges, label)
+    @misfit(body, frames, label, label) - @misfit(body, frames, label, source)
+  })
 }

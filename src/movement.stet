@@ -1,0 +1,56 @@
+// Measures how steadily a marker moves, including across the frames in which it's hidden.
+import ./capture { Frame }
+import ./geometry { Point }
+
+// Movement says nothing about a marker that's been hidden for more frames than this.
+const longest_gap = 30
+
+data Sighting { at: Int, point: Point }
+
+// Two sightings that are `span` frames apart, taken to be of one marker. `miss` is how far one is
+// from where the movement around the other would have put it, in micrometers.
+pub data Join { miss: Int, span: Int }
+
+// Joins the last sighting of `earlier` before the frame `cut` to the first of `later` from there
+// on. Returns none if there are no such sightings, or they're too far apart in time.
+pub fn join(frames: [Frame], cut: Int, earlier: Size, later: Size) -> Join? {
+  last = try nearest(frames, earlier, cut - 1, -1)
+  first = try nearest(frames, later, cut, 1)
+  span = first.at - last.at
+  if span - 1 > longest_gap { return none }
+
+  // The speed on either side may be another jump's, so the smallest of three misses counts: that
+  // of standing still, of carrying on from before, and of going back from after.
+  var miss = geometry.distance(last.point, first.point)
+  if nearest(frames, earlier, last.at - 1, -1) is some(before) {
+    miss = min(miss, span * acceleration(before, last, first))
+  }
+
+  if nearest(frames, later, first.at + 1, 1) is some(after) {
+    miss = min(miss, span * acceleration(last, first, after))
+  }
+
+  Join { miss, span }
+}
+
+// How far a join is outside the tolerance, which is negative if the movement is steady. It counts
+// for less across a gap. One that can't be measured scores 0, so emptying a label isn't as good as
+// carrying on its movement.
+pub fn misfit(joined: Join?, tolerance: Int) -> Int {
+  if joined is some(it) { (it.miss - tolerance) / (it.span * it.span) } else { 0 }
+}
+
+// Looks from the frame `from`, forward if `step` is 1 and backward if it's -1.
+fn nearest(frames: [Frame], label: Size, from: Int, step: Int) -> Sighting? {
+  for hidden in 0..=longest_gap {
+    at = from + hidden * step
+    frame = try frames.get(at)
+    if frame[label] is some(point) { return Sighting { at, point } }
+  }
+
+  none
+}
+
+fn acceleration(p: Sighting, q: Sighting, r: Sighting) -> Int {
+  geometry.acceleration(p.point, q.point, r.point, q.at - p.at, r.at - q.at)
+}

@@ -1,0 +1,22 @@
+// One marker that goes along a line, in whole millimeters.
+fn track(places: [Int?]) -> List<Frame> {
+  places.map<Frame>(place => [place.map<Point>(x => [geometry.Millimeters.units(x * 1_000), 0, 0])])
+}
+
+test "steady movement has no miss, however fast, and across a gap" {
+  expect join(track([0, 50, 100, 150]), each(1..4), 0, 0) == Join { miss: 0, span: 1 }
+  expect join(track([0, 50, none, none, 200]), each(2..5), 0, 0) == Join { miss: 0, span: 3 }
+}
+
+test "a jump counts where it is, and not in the frames next to it" {
+  frames = track([0, 50, 100, 230, 280, 330])
+  expect [2, 3, 4].map(cut => join(frames, cut, 0, 0)?.miss) == [0, 80_000, 0]
+  expect join(track([0, 50, none, 230, 280]), 2, 0, 0) == Join { miss: 80_000, span: 2 }
+}
+
+test "movement says nothing at the ends of a take, or across more than 30 hidden frames" {
+  expect join(track([0, 0]), each(0, 2), 0, 0) is none
+  hidden = each(30, 31)
+  frames = track(List.filled_by<Int?>(hidden + 2, at => if 0 < at <= hidden { none } else { 0 }))
+  expect (join(frames, each(1, 15, 31), 0, 0) is none) == (hidden == 31)
+}
