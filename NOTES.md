@@ -35,6 +35,8 @@ None.
   for a marker that borrowed a hidden one's label too. Mistakes that overlap may take more swaps.
 - A swap that would add more in jumps than it gains in distances isn't proposed, even next to empty
   entries. Nor is one found if the wrong labels never put a distance outside the tolerance.
+- A marker that moves steadily under its own label keeps it, however long a bend lasts. README.md
+  gives the limits.
 - One swap makes at most eight exchanges of two labels, so two whole performers who have traded
   labels may not be untangled.
 - A repair that's flagged by two performers stays flagged until both withdraw. Flagging it again

@@ -76,6 +76,11 @@ that it builds on. A swap's `reduction_mm` is what it takes off the *disagreemen
 over every frame and every calibrated pair that's seen in it, of how far the pair's distance is from
 its calibration.
 
+**Movement** is followed across up to 30 frames in which a marker is hidden. It's *steady* where the
+marker turns up within the tolerance of where it was heading. A swap doesn't begin or end by breaking
+steady movement, unless one of its markers already jumps there, or it mends a distance that's more
+than five tolerances off, which no bend explains.
+
 **An export** has the upload's labels and frames. Each entry is `{"measured": [x, y, z]}`,
 `{"filled": [x, y, z]}` or `null`.
 

@@ -11,6 +11,12 @@ data Sighting { at: Int, point: Point }
 // from where the movement around the other would have put it, in micrometers.
 pub data Join { miss: Int, span: Int }
 
+pub fn Join.is_steady(self, tolerance: Int) -> Bool { @miss <= tolerance }
+
+// A marker can change course while it's hidden, so a join across a gap may be neither steady nor a
+// jump.
+pub fn Join.is_jump(self, tolerance: Int) -> Bool { @miss > tolerance * @span }
+
 // Joins the last sighting of `earlier` before the frame `cut` to the first of `later` from there
 // on. Returns none if there are no such sightings, or they're too far apart in time.
 pub fn join(frames: [Frame], cut: Int, earlier: Size, later: Size) -> Join? {
@@ -38,6 +44,11 @@ pub fn join(frames: [Frame], cut: Int, earlier: Size, later: Size) -> Join? {
 // carrying on its movement.
 pub fn misfit(joined: Join?, tolerance: Int) -> Int {
   if joined is some(it) { (it.miss - tolerance) / (it.span * it.span) } else { 0 }
+}
+
+// Whether the label's marker jumps on its way into the frame `at`.
+pub fn jumps_at(frames: [Frame], at: Int, label: Size, tolerance: Int) -> Bool {
+  join(frames, at, label, label) is some(joined) and joined.is_jump(tolerance)
 }
 
 // Looks from the frame `from`, forward if `step` is 1 and backward if it's -1.

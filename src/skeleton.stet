@@ -10,6 +10,9 @@ const max_exchanges = 8
 // How many first exchanges are followed up for one broken distance.
 const max_guesses = 3
 
+// No bend of the body takes a distance further from its calibration than this many tolerances.
+const largest_bend = 5
+
 pub type Skeleton {
   links_by_label: List<List<Link>>,
   pub readonly tolerance: Int,  // in micrometers
@@ -52,6 +55,17 @@ pub fn Skeleton.gain(self, frame: Frame, exchanges: [Exchange]) -> Int {
   after = swap.relabel(frame, exchanges)
   @links_touching(swap.labels_of(exchanges))
     .sum(link => @misfit(link, frame) - @misfit(link, after))
+}
+
+// Whether the exchanges mend a distance that's too far off for a bend to explain.
+pub fn Skeleton.mends_more_than_a_bend(self, frame: Frame, exchanges: [Exchange]) -> Bool {
+  links = @links_touching(swap.labels_of(exchanges))
+  @has_more_than_a_bend(links, frame)
+    and not @has_more_than_a_bend(links, swap.relabel(frame, exchanges))
+}
+
+fn Skeleton.has_more_than_a_bend(self, links: [Link], frame: [Point?]) -> Bool {
+  links.any(link => link.error(frame) is some(error) and error > largest_bend * @tolerance)
 }
 
 // Returns the ways to mend `broken` that leave each moved marker where it fits. One frame can't

@@ -1,8 +1,9 @@
 // Finds the swaps to propose for a take.
 import ./capture { Frame, Link }
+import ./movement
 import ./skeleton { Skeleton }
 import ./swap { Swap, disagreement }
-import ./swap_span
+import ./swap_span { Candidate }
 
 // `reduction` is what the swap takes off the disagreement, in micrometers.
 pub data FoundSwap { swap: Swap, reduction: Int }
@@ -20,16 +21,21 @@ pub fn find_swaps(body: Skeleton, links: [Link], edit frames: List<Frame>) -> Li
     for index, link in links {
       if failed_at[index] is some(last_try) and at - last_try < delay { continue }
       if not body.is_broken(link, frames[at]) { continue }
-      if guess_swap(body, frames, at, link) is some(swap) {
-        reduction = swap.reduction(links, frames)
-        if reduction > 0 {
-          swap.apply(edit frames)
-          found.push(FoundSwap { swap, reduction })
-          continue
+      var tried_to = at
+      if guess_swap(body, frames, at, link) is some(guess) {
+        if guess.may_be_a_bend(body, frames) {
+          tried_to = last_before_jump(body, frames[..guess.swap.end], at, link)
+        } else if guess.score > 0 {
+          reduction = guess.swap.reduction(links, frames)
+          if reduction > 0 {
+            guess.swap.apply(edit frames)
+            found.push(FoundSwap { swap: guess.swap, reduction })
+            continue
+          }
         }
       }
 
-      failed_at[index] = at
+      failed_at[index] = tried_to
     }
   }
 
@@ -41,11 +47,21 @@ pub fn find_swaps(body: Skeleton, links: [Link], edit frames: List<Frame>) -> Li
 // late is still extended back to where it began.
 fn retry_delay(broken_count: Int) -> Int { broken_count + broken_count * broken_count / 64 }
 
-// Returns none if even the best swap would add more in jumps than it gains in distances.
-fn guess_swap(body: Skeleton, frames: [Frame], at: Size, broken: Link) -> Swap? {
+// Until one of the link's markers jumps, each try would only walk the length of the same bend
+// again.
+fn last_before_jump(body: Skeleton, frames: [Frame], from: Size, link: Link) -> Size {
+  for at in from..frames.size - 1 {
+    has_jump =
+      [link.a, link.b].any(label => movement.jumps_at(frames, at + 1, label, body.tolerance))
+    if has_jump { return at }
+  }
+
+  frames.size - 1
+}
+
+fn guess_swap(body: Skeleton, frames: [Frame], at: Size, broken: Link) -> Candidate? {
   candidates = body.untangle(frames[at], broken).map(way => swap_span.extend(body, frames, at, way))
-  best = try candidates.max_by(candidate => candidate.score)
-  if best.score > 0 { best.swap } else { none }
+  candidates.max_by(candidate => candidate.score)
 }
 
 // ## The terms that claims use

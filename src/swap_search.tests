@@ -150,6 +150,44 @@ test "a marker that moves steadily keeps its label, however long it bends and wh
   expect_untangled(recorded, [])
 }
 
+// Two forearms. On the first, the inner marker is hidden, and from frame 100 the outer one slides
+// to where the inner one would fit, and stays there.
+fn slipped_forearm(frame_count: Size) -> Capture {
+  var rng = random.new(0)
+  var recorded = dancers.sway(edit rng, frame_count, forearm(0.0) + forearm(0.0), at => {
+    forearm(F64((at - 100).clamp(0, 30))) + forearm(0.0)
+  })
+
+  hide(edit recorded, inner, 0, frame_count)
+  recorded
+}
+
+// This would run out of time if the bend were searched again in each of its frames.
+test "a marker keeps its label through a bend that lasts for minutes" {
+  expect_untangled(slipped_forearm(20_000), [])
+}
+
+test "a label that's borrowed in the middle of a bend is still given back" {
+  var recorded = slipped_forearm(240)
+  hide(edit recorded, 0, 200, 220)
+  expect_untangled(recorded, [swap_of(200, 220, [(0, 3)])])
+}
+
+test "a label that's handed over without a jump is given back once no bend explains it" {
+  // One wrist comes into sight just where the other goes out of it, and takes its label.
+  var recorded = Capture {
+    links: parting_wrists().links,
+    frames: List.filled_by(40, at => {
+      x = 5 * (at - 10).abs()
+      [point(-250 - x, 0), point(-x, 0), point(250 + x, 0), point(x, 0)]
+    }),
+  }
+
+  hide(edit recorded, 3, 0, 11)
+  hide(edit recorded, 1, 11, 40)
+  expect_untangled(recorded, [swap_of(11, 40, [(1, 3)])])
+}
+
 test "nearly every entry of a badly tangled dance gets its label back" {
   var tangled_count = 0, wrong_count = 0
   for seed in 0..40 {

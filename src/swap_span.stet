@@ -32,6 +32,19 @@ pub fn extend(body: Skeleton, frames: [Frame], at: Size, exchanges: [Exchange]) 
   }
 }
 
+// A long bend gains enough in distances to pay for any jump. So a swap that cuts into steady
+// movement needs a distance that no bend explains, whatever its score.
+pub fn Candidate.may_be_a_bend(self, body: Skeleton, frames: [Frame]) -> Bool {
+  @cuts().any(cut => cut.breaks_steady_movement(body, frames, @swap.exchanges))
+    and not frames[@swap.start..@swap.end].any(
+      frame => body.mends_more_than_a_bend(frame, @swap.exchanges)
+    )
+}
+
+fn Candidate.cuts(self) -> List<Cut> {
+  [Cut { at: @swap.start, direction: :earlier }, Cut { at: @swap.end, direction: :later }]
+}
+
 fn find_edge(
   body: Skeleton,
   frames: [Frame],
@@ -83,4 +96,18 @@ fn Cut.healed(self, body: Skeleton, frames: [Frame], exchanges: [Exchange]) -> I
     source = swap.source_of(exchanges, label)
     @misfit(body, frames, label, label) - @misfit(body, frames, label, source)
   })
+}
+
+// Where one of the labels jumps already, the cut may be part of a tangle that takes several swaps,
+// and the first of those can leave the movement worse.
+fn Cut.breaks_steady_movement(
+  self,
+  body: Skeleton,
+  frames: [Frame],
+  exchanges: [Exchange],
+) -> Bool {
+  unswapped = swap.labels_of(exchanges).filter_map(label => @join(frames, label, label))
+  unswapped.any(joined => joined.is_steady(body.tolerance))
+    and not unswapped.any(joined => joined.is_jump(body.tolerance))
+    and @healed(body, frames, exchanges) < 0
 }
