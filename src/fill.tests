@@ -47,7 +47,9 @@ fn worst_error(truth: [Frame], links: [Link], size: Size, disturb: fn(edit List<
   disturb(edit frames)
 
   var worst = 0
-  for step, point in find_fills(Skeleton(dancers.label_count, links, 20), frames, size)[0].points {
+  fills = find_fills(Skeleton(dancers.label_count, links, 20), frames, size)
+  filled = fills.first_where(it => it.label == wrist) else panic("its gap is short")
+  for step, point in filled.points {
     worst = max(worst, geometry.distance(point, truth[50 + step][wrist] else panic("it was seen")))
   }
 
@@ -68,4 +70,16 @@ test "the calibrated distances hold a fill in place where continuity alone drift
 test "a neighbor that jumps away during the gap doesn't drag the fill with it" {
   dance = dancers.dance(each(0..10), 120)
   expect worst_error(dance.frames, dance.links, 10, frames => frames[55].swap(elbow, second)) < 5
+}
+
+test "nor does a neighbor that's hidden on either side of its jump" {
+  dance = dancers.dance(each(0..10), 120)
+  (before, after) = (each(0..3), each(0..3))
+  error = worst_error(dance.frames, dance.links, 10, frames => {
+    stray = frames[55][second]
+    for edit frame in frames[55 - before..56 + after] { frame[elbow] = none }
+    frames[55][elbow] = stray
+  })
+
+  expect error < 5
 }
