@@ -19,15 +19,6 @@ pub fn Link.measure(self, frame: [Point?]) -> Int? {
 // How far that is from the calibrated distance.
 pub fn Link.error(self, frame: [Point?]) -> Int? { (try @measure(frame) - @length.units).abs() }
 
-// How far the label's marker strays from steady movement in the frames on either side of `at`, in
-// micrometers. It shows no jump unless it was seen in all three.
-pub fn jump(frames: [Frame], at: Size, label: Size) -> Int {
-  match (frames[at - 1][label], frames[at][label], frames[at + 1][label]) {
-    (some(p), some(q), some(r)) => geometry.acceleration(p, q, r)
-    else => 0
-  }
-}
-
 pub data Capture { links: List<Link>, frames: List<Frame> }
 
 pub data Limits {

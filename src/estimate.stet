@@ -2,6 +2,7 @@
 // right distance from the markers that it's calibrated against.
 import ./capture { Frame, Link }
 import ./geometry { Coordinate, Millimeters, Point }
+import ./movement
 import ./skeleton { Skeleton }
 
 const max_rounds = 16
@@ -47,9 +48,7 @@ pub fn path(
 // Returns none if the neighbor looks misplaced, as it does if it jumps during the gap.
 fn anchor(body: Skeleton, frames: [Frame], link: Link, before: Size, after: Size) -> Anchor? {
   if body.is_broken(link, frames[before]) or body.is_broken(link, frames[after]) { return none }
-  for at in before + 1..after {
-    if capture.jump(frames, at, link.b) > 2 * body.tolerance { return none }
-  }
+  if movement.sharpest_turn(frames[before..after + 1], link.b) > 2 * body.tolerance { return none }
 
   Anchor {
     label: link.b,

@@ -51,6 +51,20 @@ pub fn jumps_at(frames: [Frame], at: Int, label: Size, tolerance: Int) -> Bool {
   join(frames, at, label, label) is some(joined) and joined.is_jump(tolerance)
 }
 
+// The most that the marker's velocity changes at one of its sightings, in micrometers a frame.
+pub fn sharpest_turn(frames: [Frame], label: Size) -> Int {
+  var sightings = List<Sighting>(), sharpest = 0
+  for at, frame in frames {
+    sightings.push(Sighting { at, point: frame[label] else continue })
+  }
+
+  for i in 2..sightings.size {
+    sharpest = max(sharpest, acceleration(sightings[i - 2], sightings[i - 1], sightings[i]))
+  }
+
+  sharpest
+}
+
 // Looks from the frame `from`, forward if `step` is 1 and backward if it's -1.
 fn nearest(frames: [Frame], label: Size, from: Int, step: Int) -> Sighting? {
   for hidden in 0..=longest_gap {
