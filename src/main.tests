@@ -514,6 +514,39 @@ test "a marker that bends keeps its label, and its neighbor's short gap is fille
   })
 }
 
+// The x and y of LF, RF, LB and RB, first Ann's and then Bob's.
+const headbands: List<List<(Int, Int)>> = [
+  [(0, 0), (90, 0), (0, 120), (90, 120), (320, 160), (200, 160), (320, 0), (200, 0)],
+  [(0, 0), (89, 0), (0, 120), (90, 120), (200, 0), (320, 0), (200, 160), (320, 160)],
+]
+
+test "two heads that traded labels come back facing the right way" {
+  places = headbands[each(0..headbands.size)]
+  with_server(() => {
+    (studio, _) = (set_up_studio(), sign_up("bob"))
+    var labels = List<Text>()
+    for (name, width, depth, diagonal) in [("ann", 90, 120, 150), ("bob", 120, 160, 200)] {
+      labels.extend(["LF", "RF", "LB", "RB"].map(marker => "{name}:{marker}"))
+      studio.calibrate(name, [
+        ("LF", "RF", width),
+        ("LB", "RB", width),
+        ("LF", "LB", depth),
+        ("RF", "RB", depth),
+        ("LF", "RB", diagonal),
+        ("RF", "LB", diagonal),
+      ])
+    }
+
+    truth = List.filled_by(30, t => places.map(((x, y)) => point(x, y, t)))
+    var traded = copy truth
+    for edit frame in traded[10..20] {
+      for label in 0..4 { frame.swap(label, label + 4) }
+    }
+
+    expect studio.accept_and_export(studio.stage_frames(labels, traded)) == as_measured(truth)
+  })
+}
+
 // ## Previews
 
 test "a performer can compare a stretch of the take before and after its repairs" {
