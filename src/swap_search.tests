@@ -188,6 +188,45 @@ test "a label that's handed over without a jump is given back once no bend expla
   expect_untangled(recorded, [swap_of(11, 40, [(1, 3)])])
 }
 
+// The front may be a little wider than the back.
+fn headband(width: F64, depth: F64, taper: F64) -> Shape {
+  [[-taper, 0.0, 0.0], [width + taper, 0.0, 0.0], [0.0, depth, 0.0], [width, depth, 0.0]]
+}
+
+// Two headbands that are square or oblong. They may have been calibrated with a slight taper the
+// other way, so that their distances are best when they're turned around.
+fn two_heads(edit rng: random.Rng, frame_count: Size) -> Capture {
+  (depth, taper) = (if rng.chance(0.3) { 90.0 } else { 120.0 }, F64(rng.below(3)))
+  worn = [headband(90.0, depth, taper), headband(120.0, depth + 30.0, taper)]
+  calibrated = [headband(90.0, depth, -taper), headband(120.0, depth + 30.0, -taper)]
+  dancers.sway(edit rng, frame_count, calibrated, _ => worn)
+}
+
+fn trade_heads(start: Size, end: Size) -> Swap {
+  swap_of(start, end, [(0, 4), (1, 5), (2, 6), (3, 7)])
+}
+
+test "of the labelings that fit a head, the one that carries on its movement is proposed" {
+  var rng = random.new(each(0..200)), heads = two_heads(edit rng, 120)
+  (start, end) = (rng.between(10, 50), rng.between(51, 110))
+
+  // One end of the swap is enough, and it may be next to frames in which nothing was seen.
+  for label in 0..8 { hide(edit heads, label, start - rng.below(6), start) }
+  (first, after_last) = each((start, end), (0, end), (start, 120))
+  expect_untangled(heads, [trade_heads(first, after_last)])
+}
+
+test "a slightly better fit doesn't turn a head around, however long it adds up" {
+  var rng = random.new(each(0..10))
+  expect_untangled(two_heads(edit rng, 5_000), [trade_heads(10, 4_990)])
+}
+
+test "two swapped markers on a head are swapped back, and not their mirror images" {
+  var rng = random.new(each(0..20))
+  pair = each((0, 1), (2, 3), (0, 2), (1, 3))
+  expect_untangled(two_heads(edit rng, 60), [swap_of(20, 40, [pair])])
+}
+
 test "nearly every entry of a badly tangled dance gets its label back" {
   var tangled_count = 0, wrong_count = 0
   for seed in 0..40 {
