@@ -37,6 +37,8 @@ None.
   entries. Nor is one found if the wrong labels never put a distance outside the tolerance.
 - A marker that moves steadily under its own label keeps it, however long a bend lasts. README.md
   gives the limits.
+- Labelings whose distances are all within the tolerance fit equally well, and the one that carries
+  on the movement at the swap's ends is proposed.
 - One swap makes at most eight exchanges of two labels, so two whole performers who have traded
   labels may not be untangled.
 - A repair that's flagged by two performers stays flagged until both withdraw. Flagging it again

@@ -81,6 +81,13 @@ marker turns up within the tolerance of where it was heading. A swap doesn't beg
 steady movement, unless one of its markers already jumps there, or it mends a distance that's more
 than five tolerances off, which no bend explains.
 
+Where the distances fit several labelings, as they do for a headband that's turned around, the one
+that carries on the movement at either end of the swap is proposed. Where there's no movement to go
+by, because each end is at an end of the take or in a gap of more than 30 frames, **the distances
+alone decide**: of the swaps that the search finds, the best fit is proposed, however slim its lead.
+Such a head may come back facing the wrong way, or not at all, so its performer should preview it.
+So may one that turned a long way during a shorter gap.
+
 **An export** has the upload's labels and frames. Each entry is `{"measured": [x, y, z]}`,
 `{"filled": [x, y, z]}` or `null`.
 
@@ -112,8 +119,10 @@ than five tolerances off, which no bend explains.
 
 ## The code
 
-- Finding repairs: `skeleton` untangles one frame, `swap_span` decides when a swap begins and ends,
-  `swap_search` checks it, `fill` and `estimate` fill gaps, and `plan` puts them together.
+- Finding repairs: `skeleton` untangles one frame, `movement` measures how steadily a marker moves,
+  `swap_span` decides when a swap begins and ends, `swap_trace` follows the markers across those
+  ends, and `swap_search` chooses a swap and checks it. `fill` and `estimate` fill gaps, and `plan`
+  puts them together.
 - Making them: `verdict` decides which remain, and `clean` makes those.
 - The routes are in `accounts`, `performers`, `takes`, `review` and `exports`. `access` says who may
   do what, and `state` has the stored data and its rules.

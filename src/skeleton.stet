@@ -5,7 +5,7 @@ import ./geometry { Length, Point }
 import ./swap { Exchange }
 
 // Enough to give back a hand and its forearm.
-const max_exchanges = 8
+pub const max_exchanges = 8
 
 // How many first exchanges are followed up for one broken distance.
 const max_guesses = 3
@@ -32,7 +32,7 @@ pub fn Skeleton.new(label_count: Size, links: [Link], tolerance: Length) -> Skel
 pub fn Skeleton.links_from(self, label: Size) -> [Link] { @links_by_label[label] }
 
 // Each link that has one of the labels at either end, once.
-fn Skeleton.links_touching(self, labels: [Size]) -> List<Link> {
+pub fn Skeleton.links_touching(self, labels: [Size]) -> List<Link> {
   labels.flat_map(
     label => @links_from(label).filter(link => link.a < link.b or not labels.has(link.b))
   )
@@ -55,6 +55,13 @@ pub fn Skeleton.gain(self, frame: Frame, exchanges: [Exchange]) -> Int {
   after = swap.relabel(frame, exchanges)
   @links_touching(swap.labels_of(exchanges))
     .sum(link => @misfit(link, frame) - @misfit(link, after))
+}
+
+// Like `gain`, but all distances that are within the tolerance fit equally well.
+pub fn Skeleton.clear_gain(self, frame: Frame, exchanges: [Exchange]) -> Int {
+  after = swap.relabel(frame, exchanges)
+  @links_touching(swap.labels_of(exchanges))
+    .sum(link => max(@misfit(link, frame), 0) - max(@misfit(link, after), 0))
 }
 
 // Whether the exchanges mend a distance that's too far off for a bend to explain.
@@ -94,12 +101,24 @@ fn Skeleton.follow_up(self, frame: Frame, first: Exchange) -> List<Exchange>? {
   }
 }
 
+// For exchanges that the movement suggests. The distances needn't vouch for every marker, since its
+// neighbors may be hidden in this frame, but they mustn't speak against one.
+pub fn Skeleton.is_plausible(self, frame: Frame, exchanges: [Exchange]) -> Bool {
+  after = swap.relabel(frame, exchanges)
+  swap.labels_of(exchanges).all(label => @support(after, label) >= 0)
+    and @gain(frame, exchanges) > 0
+}
+
 // Whether most of the distances that can be measured from the label's marker fit. An empty label
 // has nothing to fit.
 fn Skeleton.is_at_home(self, frame: Frame, label: Size) -> Bool {
+  frame[label] is none or @support(frame, label) > 0
+}
+
+// How many more of the label's distances fit than are broken.
+fn Skeleton.support(self, frame: Frame, label: Size) -> Int {
   links = @links_from(label)
-  frame[label] is none
-    or links.count(link => @fits(link, frame)) > links.count(link => @is_broken(link, frame))
+  links.count(link => @fits(link, frame)) - links.count(link => @is_broken(link, frame))
 }
 
 // The exchanges that give either end of `broken` a marker at the right distance, or pass its marker

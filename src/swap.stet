@@ -34,6 +34,21 @@ pub fn source_of(exchanges: [Exchange], label: Size) -> Size {
   source
 }
 
+// The fewest exchanges that do the same. They don't mention a label that gets its own entry back.
+pub fn simplified(exchanges: [Exchange]) -> List<Exchange> {
+  labels = labels_of(exchanges)
+  var sources = copy labels, fewest = List<Exchange>()
+  for index, label in labels {
+    holder = sources.find(source_of(exchanges, label)) else panic("exchanges only reorder entries")
+    if holder != index {
+      sources.swap(index, holder)
+      fewest.push(Exchange { a: label, b: labels[holder] })
+    }
+  }
+
+  fewest
+}
+
 pub fn relabel(take frame: Frame, exchanges: [Exchange]) -> Frame {
   exchange_all(edit frame, exchanges)
   frame

@@ -20,6 +20,18 @@ test "two exchanges rotate three labels" {
   expect [0, 1, 2, 3].map(label => source_of(exchanges, label)) == [1, 2, 0, 3]
 }
 
+type FewLabels = Size where it < 5
+
+test "simplified exchanges do the same, and mention only the labels that they change" (
+  pairs: List<(FewLabels, FewLabels)>,
+) {
+  exchanges = pairs.map(((a, b)) => Exchange { a, b })
+  frame: Frame = [at(0), at(1), at(2), at(3), at(4)]
+  after = relabel(frame, exchanges)
+  expect relabel(frame, simplified(exchanges)) == after
+  expect labels_of(simplified(exchanges)).all(label => after[label] != frame[label])
+}
+
 test "a reduction counts what a swap mends, and what it breaks" {
   right: Frame = [at(0), at(250), at(600), at(350)]
   wrong: Frame = [at(0), at(350), at(600), at(250)]

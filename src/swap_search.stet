@@ -3,7 +3,8 @@ import ./capture { Frame, Link }
 import ./movement
 import ./skeleton { Skeleton }
 import ./swap { Swap, disagreement }
-import ./swap_span { Candidate }
+import ./swap_span { Candidate, Cut }
+import ./swap_trace
 
 // `reduction` is what the swap takes off the disagreement, in micrometers.
 pub data FoundSwap { swap: Swap, reduction: Int }
@@ -22,7 +23,7 @@ pub fn find_swaps(body: Skeleton, links: [Link], edit frames: List<Frame>) -> Li
       if failed_at[index] is some(last_try) and at - last_try < delay { continue }
       if not body.is_broken(link, frames[at]) { continue }
       var tried_to = at
-      if guess_swap(body, frames, at, link) is some(guess) {
+      if guess_swap(body, frames, at, link, delay) is some(guess) {
         if guess.may_be_a_bend(body, frames) {
           tried_to = last_before_jump(body, frames[..guess.swap.end], at, link)
         } else if guess.score > 0 {
@@ -59,9 +60,32 @@ fn last_before_jump(body: Skeleton, frames: [Frame], from: Size, link: Link) -> 
   frames.size - 1
 }
 
-fn guess_swap(body: Skeleton, frames: [Frame], at: Size, broken: Link) -> Candidate? {
-  candidates = body.untangle(frames[at], broken).map(way => swap_span.extend(body, frames, at, way))
-  candidates.max_by(candidate => candidate.score)
+// The distances make a first guess, and the movement at each of its ends may offer a rival. If the
+// movement offers none, the guess stands, however little better it fits than another labeling.
+fn guess_swap(body: Skeleton, frames: [Frame], at: Size, broken: Link, delay: Size) -> Candidate? {
+  guesses = body.untangle(frames[at], broken).map(way => swap_span.extend(body, frames, at, way))
+  fitted = copy guesses.max_by(candidate => candidate.score)
+  known = fitted?.swap.exchanges else []
+  cuts = fitted?.cuts() else likely_cuts(body, frames, at, broken, delay)
+
+  var rivals = cuts
+    .filter_map(cut => swap_trace.follow(body, frames, cut, broken, known))
+    .filter(way => body.is_plausible(frames[at], way))
+    .map(way => swap_span.extend(body, frames, at, way))
+  if rivals.is_empty() { return fitted }
+  if fitted is some(candidate) { rivals.insert(0, candidate) }
+  rivals.max_by(candidate => candidate.clear_score(body, frames))
+}
+
+// Where to follow the movement if the distances have no guess, as for two heads that are far apart:
+// into this frame, and out of the last one that's broken before the next try.
+fn likely_cuts(body: Skeleton, frames: [Frame], at: Size, broken: Link, delay: Size) -> List<Cut> {
+  var last = at
+  for ahead in at..min(at + delay, frames.size) {
+    if body.is_broken(broken, frames[ahead]) { last = ahead }
+  }
+
+  [Cut { at, direction: :earlier }, Cut { at: last + 1, direction: :later }]
 }
 
 // ## The terms that claims use

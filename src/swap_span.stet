@@ -11,10 +11,10 @@ const jump_weight = 8
 // The search gives up once it has lost this many tolerances since the best frame that it saw.
 const patience = 20
 
-type Direction = earlier | later
+pub type Direction = earlier | later
 
 // A swap's boundary in one direction. `at` is the frame after it.
-data Cut { at: Int, direction: Direction }
+pub data Cut { at: Int, direction: Direction }
 
 // `score` is what the swap gains by reaching the cut.
 data Edge { cut: Cut, score: Int }
@@ -32,6 +32,13 @@ pub fn extend(body: Skeleton, frames: [Frame], at: Size, exchanges: [Exchange]) 
   }
 }
 
+// For choosing between labelings of the same markers. In `score`, a fit that's better by a hair
+// adds up over a long swap until it outweighs any jump.
+pub fn Candidate.clear_score(self, body: Skeleton, frames: [Frame]) -> Int {
+  frames[@swap.start..@swap.end].sum(frame => body.clear_gain(frame, @swap.exchanges))
+    + jump_weight * @cuts().sum(cut => cut.healed(body, frames, @swap.exchanges))
+}
+
 // A long bend gains enough in distances to pay for any jump. So a swap that cuts into steady
 // movement needs a distance that no bend explains, whatever its score.
 pub fn Candidate.may_be_a_bend(self, body: Skeleton, frames: [Frame]) -> Bool {
@@ -41,7 +48,7 @@ pub fn Candidate.may_be_a_bend(self, body: Skeleton, frames: [Frame]) -> Bool {
     )
 }
 
-fn Candidate.cuts(self) -> List<Cut> {
+pub fn Candidate.cuts(self) -> List<Cut> {
   [Cut { at: @swap.start, direction: :earlier }, Cut { at: @swap.end, direction: :later }]
 }
 
@@ -79,14 +86,14 @@ fn find_edge(
 }
 
 // The label's movement across the cut, if inside the swap it's given the entries of `source`.
-fn Cut.join(self, frames: [Frame], label: Size, source: Size) -> Join? {
+pub fn Cut.join(self, frames: [Frame], label: Size, source: Size) -> Join? {
   match @direction {
     :earlier => movement.join(frames, @at, label, source)
     :later => movement.join(frames, @at, source, label)
   }
 }
 
-fn Cut.misfit(self, body: Skeleton, frames: [Frame], label: Size, source: Size) -> Int {
+pub fn Cut.misfit(self, body: Skeleton, frames: [Frame], label: Size, source: Size) -> Int {
   movement.misfit(@join(frames, label, source), body.tolerance)
 }
 

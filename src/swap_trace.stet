@@ -1,0 +1,69 @@
+// Follows markers across one end of a swap, for the labeling that carries on their movement. The
+// distances can't tell which way round a symmetric part goes, such as a headband, but this can.
+import ./capture { Frame, Link }
+import ./skeleton { Skeleton, max_exchanges }
+import ./swap { Exchange }
+import ./swap_span { Cut }
+
+// Changes the `known` exchanges a step at a time, for as long as that steadies the movement across
+// the cut. Returns none if there's nothing to change, or too much.
+pub fn follow(
+  body: Skeleton,
+  frames: [Frame],
+  cut: Cut,
+  broken: Link,
+  known: [Exchange],
+) -> List<Exchange>? {
+  var exchanges = copy known, step = try next_step(body, frames, cut, broken, known)
+  loop {
+    exchanges = swap.simplified(exchanges + [step])
+    if exchanges.size > max_exchanges { return none }
+    step = next_step(body, frames, cut, broken, exchanges) else return exchanges
+  }
+}
+
+// It only starts from the labels that are broken or moved, and those that they're calibrated
+// against, so a mistake elsewhere in the same frame is left for a swap of its own.
+fn next_step(
+  body: Skeleton,
+  frames: [Frame],
+  cut: Cut,
+  broken: Link,
+  exchanges: [Exchange],
+) -> Exchange? {
+  var suspects = swap.labels_of(exchanges)
+  suspects.push_unique(broken.a)
+  for link in body.links_touching(suspects) { suspects.push_unique(link.b) }
+
+  for label in suspects {
+    joined = cut.join(frames, label, swap.source_of(exchanges, label)) else continue
+    if joined.is_steady(body.tolerance) { continue }
+    if best_trade(body, frames, cut, exchanges, label) is some(trade) { return trade }
+  }
+
+  none
+}
+
+// The further exchange for this label that steadies the movement most, if any does.
+fn best_trade(
+  body: Skeleton,
+  frames: [Frame],
+  cut: Cut,
+  exchanges: [Exchange],
+  label: Size,
+) -> Exchange? {
+  ours = swap.source_of(exchanges, label)
+  our_misfit = cut.misfit(body, frames, label, ours)
+  var best: Exchange? = none, most_healed = 0
+  for other in 0..frames[0].size {
+    theirs = swap.source_of(exchanges, other)
+    before = our_misfit + cut.misfit(body, frames, other, theirs)
+    after = cut.misfit(body, frames, label, theirs) + cut.misfit(body, frames, other, ours)
+    if before - after > most_healed {
+      best = Exchange { a: label, b: other }
+      most_healed = before - after
+    }
+  }
+
+  best
+}
