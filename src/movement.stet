@@ -5,7 +5,7 @@ import ./geometry { Point }
 // Movement says nothing about a marker that's been hidden for more frames than this.
 const longest_gap = 30
 
-data Sighting { at: Int, point: Point }
+pub data Sighting { at: Int, point: Point }
 
 // Two sightings that are `span` frames apart, taken to be of one marker. `miss` is how far one is
 // from where the movement around the other would have put it, in micrometers.
@@ -66,7 +66,7 @@ pub fn sharpest_turn(frames: [Frame], label: Size) -> Int {
 }
 
 // Looks from the frame `from`, forward if `step` is 1 and backward if it's -1.
-fn nearest(frames: [Frame], label: Size, from: Int, step: Int) -> Sighting? {
+pub fn nearest(frames: [Frame], label: Size, from: Int, step: Int) -> Sighting? {
   for hidden in 0..=longest_gap {
     at = from + hidden * step
     frame = try frames.get(at)

@@ -1,6 +1,7 @@
 // Follows markers across one end of a swap, for the labeling that carries on their movement. The
 // distances can't tell which way round a symmetric part goes, such as a headband, but this can.
 import ./capture { Frame, Link }
+import ./movement
 import ./skeleton { Skeleton, max_exchanges }
 import ./swap { Exchange }
 import ./swap_span { Cut }
@@ -37,11 +38,27 @@ fn next_step(
 
   for label in suspects {
     joined = cut.join(frames, label, swap.source_of(exchanges, label)) else continue
-    if joined.is_steady(body.tolerance) { continue }
+    if joined.is_steady(body.tolerance) or is_unsteady_outside(body, frames, cut, label) {
+      continue
+    }
+
     if best_trade(body, frames, cut, exchanges, label) is some(trade) { return trade }
   }
 
   none
+}
+
+// If the label isn't steady just outside the swap either, it has no movement to carry on. That
+// saves most of the work in a take that's scrambled throughout.
+fn is_unsteady_outside(body: Skeleton, frames: [Frame], cut: Cut, label: Size) -> Bool {
+  outer_cut = match cut.direction {
+    :earlier => movement.nearest(frames, label, cut.at - 1, -1)?.at
+    :later => movement.nearest(frames, label, cut.at, 1).map(seen => seen.at + 1)
+  }
+
+  outer_cut is some(at)
+    and movement.join(frames, at, label, label) is some(joined)
+    and not joined.is_steady(body.tolerance)
 }
 
 // The further exchange for this label that steadies the movement most, if any does.
