@@ -8,6 +8,7 @@ import ./geometry { Coordinate, Length, Millimeters, Point }
 pub const head = 0
 pub const shoulder = 2
 pub const elbow = 3
+pub const biceps = 4
 pub const wrist = 5
 pub const thumb = 6
 pub const pinky = 7
@@ -16,7 +17,6 @@ pub const second = 14
 pub const label_count = 28
 
 const hip = 1
-const biceps = 4
 
 pub type Vector = [F64; 3]
 

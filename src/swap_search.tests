@@ -1,6 +1,6 @@
 import random
 import ./capture { Capture }
-import ./dancers { Shape, elbow, pinky, right, second, thumb, wrist }
+import ./dancers { Shape, biceps, elbow, pinky, right, second, thumb, wrist }
 import ./geometry { Coordinate }
 import ./swap { Exchange }
 
@@ -225,6 +225,18 @@ test "two swapped markers on a head are swapped back, and not their mirror image
   var rng = random.new(each(0..20))
   pair = each((0, 1), (2, 3), (0, 2), (1, 3))
   expect_untangled(two_heads(edit rng, 60), [swap_of(20, 40, [pair])])
+}
+
+test "two mistakes on one arm aren't mended by trading it for its mirror image" {
+  var dance = dancers.dance(346, 240)
+  hide(edit dance, each(0..second), 18, 32)
+  hide(edit dance, each(0..second), 20, 27)
+  tangles = [
+    swap_of(23, 34, [(biceps, second + right + elbow)]),
+    swap_of(23, 62, [(wrist, second + right + thumb)]),
+  ]
+
+  expect search(dance, tangles).1 == dance.frames
 }
 
 test "nearly every entry of a badly tangled dance gets its label back" {
