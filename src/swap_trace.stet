@@ -18,9 +18,13 @@ pub fn follow(
   var exchanges = copy known, step = try next_step(body, frames, cut, broken, known)
   loop {
     exchanges = swap.simplified(exchanges + [step])
-    if exchanges.size > max_exchanges { return none }
-    step = next_step(body, frames, cut, broken, exchanges) else return exchanges
+
+    // Undoing a wrong guess can take more exchanges on the way than are left in the end.
+    if exchanges.size > known.size + max_exchanges { return none }
+    step = next_step(body, frames, cut, broken, exchanges) else break
   }
+
+  if exchanges.size <= max_exchanges { exchanges } else { none }
 }
 
 // It only starts from the labels that are broken or moved, and those that they're calibrated
