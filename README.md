@@ -68,7 +68,7 @@ A list returns up to `limit` items (50, at most 200). Pass its `next` as `from` 
 may set `max_gap`, the most frames in a row to fill (10), and `tolerance_mm`, how far a distance may
 be from its calibration before a swap is looked for (20). It can have 1,000 labels, and 2,000,000
 frames times labels. One of that size takes about a second to stage, or up to a minute if its labels
-are wrong throughout, and the server needs about 1 GB for it.
+are wrong throughout, and two if most of it is hidden as well. The server needs about 1 GB for it.
 
 **A repair** is a `swap` or a `fill`, over frames that are numbered from 0. Its `status` is
 `remains`, `flagged`, or `held` if it builds on a swap that doesn't remain. `needs` names the swaps
@@ -77,16 +77,18 @@ over every frame and every calibrated pair that's seen in it, of how far the pai
 its calibration.
 
 **Movement** is followed across up to 30 frames in which a marker is hidden. It's *steady* where the
-marker turns up within the tolerance of where it was heading. A swap doesn't begin or end by breaking
-steady movement, unless one of its markers already jumps there, or it mends a distance that's more
-than five tolerances off, which no bend explains.
+marker turns up within the tolerance of where it was heading.
 
-Where the distances fit several labelings, as they do for a headband that's turned around, the one
-that carries on the movement at either end of the swap is proposed. Where there's no movement to go
-by, because each end is at an end of the take or in a gap of more than 30 frames, **the distances
-alone decide**: of the swaps that the search finds, the best fit is proposed, however slim its lead.
-Such a head may come back facing the wrong way, or not at all, so its performer should preview it.
-So may one that turned a long way during a shorter gap.
+- A swap doesn't begin or end by breaking steady movement, unless one of its markers already jumps
+  there, or it mends a distance that's more than five tolerances off, which no bend explains.
+- Where the distances fit several labelings, as they do for a headband that's turned around, the one
+  that carries on the movement at the swap's ends is proposed. One end is enough.
+- **Where the movement can't tell, the distances alone decide:** of the swaps that the search finds,
+  the best fit is proposed, however slim its lead. That's so if each end of the swap is at an end of
+  the take, or in a gap of more than 30 frames. Traded heads may then come back facing the wrong way
+  or not at all, and a marker that bends from one such gap to the next may be given a hidden
+  neighbor's label. A marker that changes course during a shorter gap can mislead the search in the
+  same ways, so performers should preview the swaps next to gaps.
 
 **An export** has the upload's labels and frames. Each entry is `{"measured": [x, y, z]}`,
 `{"filled": [x, y, z]}` or `null`.
@@ -111,6 +113,8 @@ So may one that turned a long way during a shorter gap.
 - That the search finds the right swaps, that every short gap gets a fill, that the fills that remain
   are made, and how close they come. The tests use simulated dancers, and no real capture data. Over
   99.9% of their mislabeled entries are put right, and a fill of ten frames is within 5 mm.
+- Everything that's said above about movement, and that one mistake gets one swap. The tests draw
+  borrowed labels, bends next to hidden markers, and traded heads.
 - That `needs` is complete, so that each swap that remains still gives its whole reduction when
   others are flagged.
 - Matching labels with calibrations, looking up a take's flags and limit, and reading and writing
