@@ -547,6 +547,95 @@ test "two heads that traded labels come back facing the right way" {
   })
 }
 
+// ## Mix-ups that change partway through
+
+const hip = 3
+
+// Ann's elbow and the two sides of her wrist, and Bob's hip, knee and chest.
+fn duet() -> List<Frame> {
+  places = [(0, 0), (-70, 240), (70, 240), (200, 240), (200, 640), (500, 240)]
+  List.filled_by(30, t => places.map(((x, z)) => point(x, t, z)))
+}
+
+fn Studio.stage_duet(self, frames: List<Frame>) -> Text {
+  _ = sign_up("bob")
+  @calibrate("ann", [("elbow", "inner", 250), ("elbow", "outer", 250), ("inner", "outer", 140)])
+  @calibrate("bob", [("hip", "knee", 400), ("hip", "chest", 300)])
+  labels = ["ann:elbow", "ann:inner", "ann:outer", "bob:hip", "bob:knee", "bob:chest"]
+  @stage_frames(labels.map(label => "{label}"), frames)
+}
+
+type Mistake = pair | ring | mirror
+
+// Each mistake comes with its first frame and its last.
+fn mixed_up(take frames: List<Frame>, mistakes: [(Mistake, Int, Int)]) -> List<Frame> {
+  for (mistake, first, last) in mistakes {
+    for edit frame in frames[first..last + 1] {
+      if mistake is :ring | :mirror { frame.swap(inner, outer) }
+      if mistake is :ring | :pair { frame.swap(outer, hip) }
+    }
+  }
+
+  frames
+}
+
+data Span is Json { first_frame: Int, last_frame: Int, reduction_mm: Millimeters }
+data Listed is Json { status: Text, swap: Span?, fill: json.RawJson? }
+data Listing is Json { repairs: List<Listed> }
+
+fn Studio.repairs(self, path: Str) -> List<Listed> {
+  json.decode<Listing>(@ann.get("{path}/repairs").body).repairs
+}
+
+const changing_mix_ups: List<List<(Mistake, Int, Int)>> = [
+  [(:ring, 5, 14), (:pair, 15, 24)],
+  [(:pair, 5, 9), (:ring, 10, 19), (:pair, 20, 24)],
+]
+
+test "a wrist isn't mirrored when its mix-up changes partway through" {
+  mistakes = changing_mix_ups[each(0..changing_mix_ups.size)]
+  with_server(() => {
+    studio = set_up_studio()
+    path = studio.stage_duet(mixed_up(duet(), mistakes))
+    reductions = studio.repairs(path).filter_map(repair => repair.swap?.reduction_mm)
+    expect studio.accept_and_export(path) == as_measured(duet())
+    expect reductions.all(it => it > 0) and reductions.sum() == 7680.09
+  })
+}
+
+test "a wrist isn't mirrored when its mix-up changes while one side is hidden" {
+  with_server(() => {
+    (studio, seen) = (set_up_studio(), hidden(duet(), inner, 13, 16))
+    path = studio.stage_duet(mixed_up(seen, [(:pair, 5, 14), (:ring, 15, 24)]))
+    var exported = studio.accept_and_export(path)
+    for t in 13..=16 {
+      expect exported[t][inner].take() is some(:filled(filled))
+        and geometry.distance(filled, [-70, mm(t), 240]) <= 1_000
+    }
+
+    expect exported == as_measured(seen)
+    expect studio.repairs(path).filter_map(repair => repair.fill?.text())
+      == [`{"first_frame":13,"last_frame":16,"label":"ann:inner"}`]
+  })
+}
+
+test "a flag stops the repair of one stretch of a mix-up, and the other is still right" {
+  (number, mistakes) = (each(0, 1), changing_mix_ups[0])
+  with_server(() => {
+    studio = set_up_studio()
+    path = studio.stage_duet(mixed_up(duet(), mistakes))
+    expect flag(studio.ann, path, number) == 204
+    expect studio.accept_and_export(path) == as_measured(mixed_up(duet(), [mistakes[number]]))
+  })
+}
+
+test "a mirrored wrist whose distances fit just as well gets no swap" {
+  with_server(() => {
+    studio = set_up_studio()
+    expect studio.repairs(studio.stage_duet(mixed_up(duet(), [(:mirror, 10, 19)]))).is_empty()
+  })
+}
+
 // ## Previews
 
 test "a performer can compare a stretch of the take before and after its repairs" {
