@@ -265,3 +265,53 @@ test "nearly every entry of a badly tangled dance gets its label back" {
 
   expect wrong_count * 1_000 < tangled_count
 }
+
+// ## Mix-ups that change partway through
+
+// A wrist and a foot. On each, the markers 1 and 2 are mirror images.
+const symmetric_parts: List<Shape> = [
+  [[0.0, 0.0, 0.0], [-45.0, 0.0, 240.0], [45.0, 0.0, 240.0]],
+  [[0.0, 0.0, 0.0], [120.0, -50.0, -60.0], [120.0, 50.0, -60.0], [190.0, 0.0, -60.0]],
+]
+
+// One of those parts, and three markers on someone else, who has the last labels.
+fn passing_pair(edit rng: random.Rng, frame_count: Size) -> Capture {
+  part = rng.choice(symmetric_parts) else panic("there are two")
+  shapes: List<Shape> = [part, [[0.0, 0.0, 0.0], [0.0, 30.0, 400.0], [300.0, 0.0, 0.0]]]
+  dancers.sway(edit rng, frame_count, shapes, _ => shapes)
+}
+
+// Two to five stretches from `start` on. In each, the part's two sides and one of the other
+// performer's markers are tangled in another way than in the last.
+fn changing_mix_up(edit rng: random.Rng, recorded: Capture, start: Size) -> List<Swap> {
+  stranger = recorded.frames[0].size - rng.between(1, 3)
+  ways: List<List<(Int, Int)>> = [
+    [(1, stranger)],
+    [(2, stranger)],
+    [(1, 2), (1, stranger)],
+    [(1, 2), (2, stranger)],
+  ]
+
+  var stretches = List<Swap>(), at = start, way = rng.below(4)
+  for _ in 0..rng.between(2, 5) {
+    end = at + rng.between(1, if rng.chance(0.3) { 3 } else { 30 })
+    stretches.push(swap_of(at, end, ways[way]))
+    at = end
+    way = (way + rng.between(1, 3)) % 4
+  }
+
+  stretches
+}
+
+test "each stretch of a mix-up gets the labeling that carries on the movement" {
+  var rng = random.new(each(0..200)), recorded = passing_pair(edit rng, 200)
+  expect_untangled(recorded, changing_mix_up(edit rng, recorded, rng.between(2, 40)))
+}
+
+test "a mix-up may change while one of its markers is hidden" {
+  var rng = random.new(each(0..200)), recorded = passing_pair(edit rng, 200)
+  stretches = changing_mix_up(edit rng, recorded, rng.between(10, 40))
+  change = stretches[rng.between(1, stretches.size - 1)].start
+  hide(edit recorded, rng.between(1, 2), change - rng.below(6), change + rng.below(6))
+  expect search(recorded, stretches).1 == recorded.frames
+}
