@@ -315,3 +315,30 @@ test "a mix-up may change while one of its markers is hidden" {
   hide(edit recorded, rng.between(1, 2), change - rng.below(6), change + rng.below(6))
   expect search(recorded, stretches).1 == recorded.frames
 }
+
+test "a mix-up that begins with the take, or in a long gap, is put right from its far end" {
+  var rng = random.new(each(0..200)), recorded = passing_pair(edit rng, 240)
+  start = each(0, 50)
+  for label in 0..recorded.frames[0].size { hide(edit recorded, label, start - 40, start) }
+  expect_untangled(recorded, changing_mix_up(edit rng, recorded, start))
+}
+
+// The mirrored stretch gets a swap only if the noise happens to make that reduce the disagreement.
+test "a stretch that's only mirrored doesn't spread to the mix-up or the right labels next to it" {
+  var rng = random.new(each(0..200)), recorded = passing_pair(edit rng, 240)
+  stretches = changing_mix_up(edit rng, recorded, 50)
+  (end, length) = (stretches[stretches.size - 1].end, rng.between(1, 30))
+  mirrored = each(swap_of(50 - length, 50, [(1, 2)]), swap_of(end, end + length, [(1, 2)]))
+
+  var expected = copy recorded.frames
+  mirrored.apply(edit expected)
+  if mirrored.reduction(recorded.links, expected) > 0 { mirrored.apply(edit expected) }
+  expect search(recorded, stretches + [mirrored]).1 == expected
+}
+
+test "right labels between a mix-up and a mirrored stretch are left alone" {
+  var rng = random.new(each(0..200)), recorded = passing_pair(edit rng, 240)
+  stretches = changing_mix_up(edit rng, recorded, 50)
+  flips = [swap_of(10, 30, [(1, 2)]), swap_of(210, 230, [(1, 2)])]
+  expect search(recorded, stretches + flips).1[30..210] == recorded.frames[30..210]
+}
