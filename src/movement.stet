@@ -46,6 +46,57 @@ pub fn misfit(joined: Join?, tolerance: Int) -> Int {
   if joined is some(it) { (it.miss - tolerance) / (it.span * it.span) } else { 0 }
 }
 
+// Of the markers that are next seen beyond the frame `from`, the label of the one that best carries
+// on this label's movement, if any does so steadily. `step` is 1 for later frames, or -1.
+pub fn best_match(frames: [Frame], label: Size, from: Int, step: Int, tolerance: Int) -> Size? {
+  ours = try heading(frames, label, from, -step)
+  var best: Size? = none, least = 0
+  for other in 0..frames[0].size {
+    theirs = heading(frames, other, from + step, step) else continue
+    if not ours.may_reach(theirs.seen, tolerance) and not theirs.may_reach(ours.seen, tolerance) {
+      continue
+    }
+
+    // A sighting in between may be of the same marker, and then it changed labels at another cut.
+    (earlier, later) = if step > 0 { (label, other) } else { (other, label) }
+    cuts = [
+      max(from, from + step),
+      min(ours.seen.at, theirs.seen.at) + 1,
+      max(ours.seen.at, theirs.seen.at),
+    ]
+    misfits = cuts.map(cut => misfit(join(frames, cut, earlier, later), tolerance))
+    if misfits[0] < least and misfits.min() == misfits[0] {
+      best = other
+      least = misfits[0]
+    }
+  }
+
+  best
+}
+
+// A marker's nearest sighting, and the next one beyond that.
+data Heading { seen: Sighting, further: Sighting }
+
+fn heading(frames: [Frame], label: Size, from: Int, step: Int) -> Heading? {
+  seen = try nearest(frames, label, from, step)
+  Heading { seen, further: nearest(frames, label, seen.at + step, step) else seen }
+}
+
+// Whether standing still or carrying on would bring it within the tolerance of the target on each
+// axis. This rules out nearly every marker, for a fraction of what `join` costs.
+fn Heading.may_reach(self, target: Sighting, tolerance: Int) -> Bool {
+  (span, lead) = (target.at - @seen.at, @seen.at - @further.at)
+  [0, 1, 2].all(axis => @seen.offset_to(target, axis).abs() <= tolerance)
+    or (lead != 0 and [0, 1, 2].all(axis => {
+      miss = @seen.offset_to(target, axis) * lead - @further.offset_to(@seen, axis) * span
+      miss.abs() <= tolerance * lead.abs()
+    }))
+}
+
+fn Sighting.offset_to(self, other: Sighting, axis: Size) -> Int {
+  other.point[axis].units - @point[axis].units
+}
+
 // Whether the label's marker jumps on its way into the frame `at`.
 pub fn jumps_at(frames: [Frame], at: Int, label: Size, tolerance: Int) -> Bool {
   join(frames, at, label, label) is some(joined) and joined.is_jump(tolerance)

@@ -20,3 +20,11 @@ test "movement says nothing at the ends of a take, or across more than 30 hidden
   frames = track(List.filled_by<Int?>(hidden + 2, at => if 0 < at <= hidden { none } else { 0 }))
   expect (join(frames, each(1, 15, 31), 0, 0) is none) == (hidden == 31)
 }
+
+test "a marker's best match is the label under which it carries on, in either direction" {
+  (first, second) = (track([0, 50, 100, none, none]), track([none, 400, 400, 150, 200]))
+  frames = List.filled_by(5, at => first[at] + second[at])
+  expect best_match(frames, 0, 2, 1, 20_000) == 1 and best_match(frames, 1, 3, -1, 20_000) == 0
+  expect best_match(frames, 0, 1, 1, 20_000) == 0
+  expect best_match(frames, 1, 2, 1, 20_000) is none
+}

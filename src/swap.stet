@@ -66,6 +66,14 @@ pub fn Swap.apply(self, edit frames: List<Frame>) {
   for at in @start..@end { exchange_all(edit frames[at], @exchanges) }
 }
 
+// Leaves out the frames at each end in which it would only exchange empty entries.
+pub fn Swap.trimmed(self, frames: [Frame]) -> Swap? {
+  (inside, labels) = (frames[@start..@end], labels_of(@exchanges))
+  first = try inside.find_where(frame => labels.any(label => frame[label] is not none))
+  last = try inside.find_last_where(frame => labels.any(label => frame[label] is not none))
+  Swap { ..self, start: @start + first, end: @start + last + 1 }
+}
+
 // How much the swap would take off the disagreement, in micrometers.
 pub fn Swap.reduction(self, links: [Link], frames: [Frame]) -> Int {
   claim result == disagreement(links, frames) - disagreement(links, @applied_to(frames))

@@ -26,11 +26,11 @@ pub fn find_swaps(body: Skeleton, links: [Link], edit frames: List<Frame>) -> Li
       if guess_swap(body, frames, at, link, delay) is some(guess) {
         if guess.may_be_a_bend(body, frames) {
           tried_to = last_before_jump(body, frames[..guess.swap.end], at, link)
-        } else if guess.score > 0 {
-          reduction = guess.swap.reduction(links, frames)
+        } else if guess.score > 0 and guess.swap.trimmed(frames) is some(stretch) {
+          reduction = stretch.reduction(links, frames)
           if reduction > 0 {
-            guess.swap.apply(edit frames)
-            found.push(FoundSwap { swap: guess.swap, reduction })
+            stretch.apply(edit frames)
+            found.push(FoundSwap { swap: stretch, reduction })
             continue
           }
         }

@@ -1,6 +1,7 @@
 // Decides when a swap begins and ends. Labels get swapped where markers are close together, which
 // is where the distances say least, so the continuity of movement counts too.
 import ./capture { Frame }
+import ./handover
 import ./movement { Join }
 import ./skeleton { Skeleton }
 import ./swap { Exchange, Swap }
@@ -11,10 +12,27 @@ const jump_weight = 8
 // The search gives up once it has lost this many tolerances since the best frame that it saw.
 const patience = 20
 
-pub type Direction = earlier | later
+pub table Direction | step: Int {
+  earlier           | -1
+  later             | 1
+}
 
 // A swap's boundary in one direction. `at` is the frame after it.
 pub data Cut { at: Int, direction: Direction }
+
+// The cut that has this frame just inside it.
+pub fn Cut.past(frame: Int, direction: Direction) -> Cut {
+  Cut { at: if direction is :earlier { frame } else { frame + 1 }, direction }
+}
+
+pub fn Cut.inner_frame(self) -> Int {
+  if @direction is :earlier { @at } else { @at - 1 }
+}
+
+// The same boundary, for a swap on its other side.
+pub fn Cut.reversed(self) -> Cut {
+  Cut { at: @at, direction: if @direction is :earlier { :later } else { :earlier } }
+}
 
 // `score` is what the swap gains by reaching the cut.
 data Edge { cut: Cut, score: Int }
@@ -59,15 +77,19 @@ fn find_edge(
   exchanges: [Exchange],
   direction: Direction,
 ) -> Edge {
-  clear_jump = body.tolerance / 4
+  (clear_jump, labels) = (body.tolerance / 4, swap.labels_of(exchanges))
   var at: Int = from, gained = 0, most_gained = 0, best: Edge? = none
   loop {
-    (cut, next) = match direction {
-      :earlier => (Cut { at, direction }, at - 1)
-      :later => (Cut { at: at + 1, direction }, at + 1)
+    (cut, next) = (Cut.past(at, direction), at + direction.step)
+    healed = cut.healed(body, frames, exchanges)
+
+    // Past a handover, other exchanges are needed, even if these would fit the distances. A jump
+    // that's left there isn't charged to this swap, since the next stretch's can mend it.
+    if handover.stops_walk(body, frames, labels, from, cut) {
+      last = Edge { cut, score: gained + jump_weight * max(healed, 0) }
+      return if best is some(known) and known.score > last.score { known } else { last }
     }
 
-    healed = cut.healed(body, frames, exchanges)
     here = Edge { cut, score: gained + jump_weight * healed }
     edge = if best is some(known) and known.score >= here.score { known } else { here }
     is_lost = gained < most_gained - patience * body.tolerance

@@ -1,0 +1,48 @@
+// Notices handovers, where a marker leaves one label and carries on its movement under another.
+// That's how a mistake begins and ends, and how it changes partway through.
+import ./capture { Frame }
+import ./movement
+import ./skeleton { Skeleton }
+import ./swap_span { Cut }
+
+// A marker has the label `inner` inside a cut, and `outer` outside it.
+data Handover { outer: Size, inner: Size }
+
+// Whether a walk from the frame `from` would pass a handover of one of the labels by crossing the
+// cut. While its markers are hidden, a handover could be at any of several cuts. So the walk goes
+// on to the last of those, and ignores one whose marker it hasn't seen, which may be behind it.
+pub fn stops_walk(body: Skeleton, frames: [Frame], labels: [Size], from: Size, cut: Cut) -> Bool {
+  beyond = frames.get(cut.reversed().inner_frame()) else return false
+  walked = frames[min(from, cut.at)..max(from + 1, cut.at)]
+  labels.any(label => find(body, frames, label, cut).any(it => {
+    (beyond[it.outer] is not none or beyond[it.inner] is not none)
+      and walked.any(frame => frame[it.inner] is not none)
+  }))
+}
+
+fn is_steady(body: Skeleton, frames: [Frame], label: Size, cut: Cut) -> Bool {
+  cut.join(frames, label, label) is some(own) and own.is_steady(body.tolerance)
+}
+
+// The handover to the label and the one from it, or whichever of those there are.
+fn find(body: Skeleton, frames: [Frame], label: Size, cut: Cut) -> List<Handover> {
+  if is_steady(body, frames, label, cut) {
+    // A marker that goes out of sight and comes back may have worn another label meanwhile.
+    if (frames[cut.at - 1][label] is none) == (frames[cut.at][label] is none) { return [] }
+  }
+
+  [
+    partner(body, frames, label, cut).map(outer => Handover { outer, inner: label }),
+    partner(body, frames, label, cut.reversed()).map(inner => Handover { outer: label, inner }),
+  ].filter_map(it => it)
+}
+
+// The label outside the cut of the marker that has this one inside it. Each has to be the other's
+// best match, since a marker may well pass through the place where a hidden one was last seen.
+fn partner(body: Skeleton, frames: [Frame], label: Size, cut: Cut) -> Size? {
+  (inside, step) = (cut.inner_frame(), cut.direction.step)
+  outer = try movement.best_match(frames, label, inside, step, body.tolerance)
+  if outer == label { return none }
+  inner = try movement.best_match(frames, outer, inside + step, -step, body.tolerance)
+  if inner == label { outer } else { none }
+}
