@@ -2,8 +2,12 @@
 // That's how a mistake begins and ends, and how it changes partway through.
 import ./capture { Frame }
 import ./movement
-import ./skeleton { Skeleton }
+import ./skeleton { Skeleton, max_exchanges }
+import ./swap { Exchange }
 import ./swap_span { Cut }
+
+// How many frames away a handover is looked for.
+pub const reach = 600
 
 // A marker has the label `inner` inside a cut, and `outer` outside it.
 data Handover { outer: Size, inner: Size }
@@ -18,6 +22,23 @@ pub fn stops_walk(body: Skeleton, frames: [Frame], labels: [Size], from: Size, c
     (beyond[it.outer] is not none or beyond[it.inner] is not none)
       and walked.any(frame => frame[it.inner] is not none)
   }))
+}
+
+// The exchanges inside the cut that undo the labels' handovers, and any that those lead to. Returns
+// none if there's nothing to undo, or too much.
+pub fn undo(body: Skeleton, frames: [Frame], labels: [Size], cut: Cut) -> List<Exchange>? {
+  var suspects = copy labels, exchanges = List<Exchange>()
+  while suspects.pop() is some(label) {
+    for it in find(body, frames, label, cut) {
+      holder = swap.source_of(exchanges.reversed(), it.inner)
+      if holder == it.outer { continue }
+      if exchanges.size == max_exchanges { return none }
+      exchanges.push(Exchange { a: it.outer, b: holder })
+      suspects.push(if it.outer == label { it.inner } else { it.outer })
+    }
+  }
+
+  if exchanges.is_empty() { none } else { exchanges }
 }
 
 fn is_steady(body: Skeleton, frames: [Frame], label: Size, cut: Cut) -> Bool {

@@ -103,10 +103,13 @@ fn Skeleton.follow_up(self, frame: Frame, first: Exchange) -> List<Exchange>? {
 
 // For exchanges that the movement suggests. The distances needn't vouch for every marker, since its
 // neighbors may be hidden in this frame, but they mustn't speak against one.
-pub fn Skeleton.is_plausible(self, frame: Frame, exchanges: [Exchange]) -> Bool {
+pub fn Skeleton.allows(self, frame: Frame, exchanges: [Exchange]) -> Bool {
   after = swap.relabel(frame, exchanges)
   swap.labels_of(exchanges).all(label => @support(after, label) >= 0)
-    and @gain(frame, exchanges) > 0
+}
+
+pub fn Skeleton.is_plausible(self, frame: Frame, exchanges: [Exchange]) -> Bool {
+  @allows(frame, exchanges) and @gain(frame, exchanges) > 0
 }
 
 // Whether most of the distances that can be measured from the label's marker fit. An empty label

@@ -1,8 +1,9 @@
 // Finds the swaps to propose for a take.
 import ./capture { Frame, Link }
 import ./movement
-import ./skeleton { Skeleton }
-import ./swap { Swap, disagreement }
+import ./skeleton { Skeleton, max_exchanges }
+import ./swap { Exchange, Swap, disagreement }
+import ./swap_chain { Chain }
 import ./swap_span { Candidate, Cut }
 import ./swap_trace
 
@@ -23,16 +24,24 @@ pub fn find_swaps(body: Skeleton, links: [Link], edit frames: List<Frame>) -> Li
       if failed_at[index] is some(last_try) and at - last_try < delay { continue }
       if not body.is_broken(link, frames[at]) { continue }
       var tried_to = at
-      if guess_swap(body, frames, at, link, delay) is some(guess) {
-        if guess.may_be_a_bend(body, frames) {
-          tried_to = last_before_jump(body, frames[..guess.swap.end], at, link)
-        } else if guess.score > 0 and guess.swap.trimmed(frames) is some(stretch) {
-          reduction = stretch.reduction(links, frames)
-          if reduction > 0 {
-            stretch.apply(edit frames)
-            found.push(FoundSwap { swap: stretch, reduction })
-            continue
+      lead = Lead { at, broken: link, delay }
+      if guess_swaps(body, frames, lead) is some(guess) {
+        if guess.seed.may_be_a_bend(body, frames) {
+          tried_to = last_before_jump(body, frames[..guess.seed.swap.end], at, link)
+        } else if guess.seed.score > 0 {
+          known_count = found.size
+          for stretch in guess.swaps {
+            invariant frames == replayed(old frames, found)
+              and each_reduces(links, old frames, found)
+
+            reduction = stretch.reduction(links, frames)
+            if reduction > 0 {
+              stretch.apply(edit frames)
+              found.push(FoundSwap { swap: stretch, reduction })
+            }
           }
+
+          if found.size > known_count { continue }
         }
       }
 
@@ -60,32 +69,57 @@ fn last_before_jump(body: Skeleton, frames: [Frame], from: Size, link: Link) -> 
   frames.size - 1
 }
 
-// The distances make a first guess, and the movement at each of its ends may offer a rival. If the
-// movement offers none, the guess stands, however little better it fits than another labeling.
-fn guess_swap(body: Skeleton, frames: [Frame], at: Size, broken: Link, delay: Size) -> Candidate? {
-  guesses = body.untangle(frames[at], broken).map(way => swap_span.extend(body, frames, at, way))
-  fitted = copy guesses.max_by(candidate => candidate.score)
-  known = fitted?.swap.exchanges else []
-  cuts = fitted?.cuts() else likely_cuts(body, frames, at, broken, delay)
+// A distance that's broken in the frame `at`. If this try fails, the next is `delay` frames on.
+data Lead { at: Size, broken: Link, delay: Size }
 
-  var rivals = cuts
-    .filter_map(cut => swap_trace.follow(body, frames, cut, broken, known))
-    .filter(way => body.is_plausible(frames[at], way))
-    .map(way => swap_span.extend(body, frames, at, way))
-  if rivals.is_empty() { return fitted }
-  if fitted is some(candidate) { rivals.insert(0, candidate) }
-  rivals.max_by(candidate => candidate.clear_score(body, frames))
+// The distances make a first guess, and the movement may offer rivals. If it offers none, the guess
+// stands, however little better it fits than another labeling.
+fn guess_swaps(body: Skeleton, frames: [Frame], lead: Lead) -> Chain? {
+  guesses = body.untangle(frames[lead.at], lead.broken)
+    .map(way => swap_span.extend(body, frames, lead.at, way))
+  var chains = List<Chain>(), traced = List<Candidate>()
+  if guesses.max_by(candidate => candidate.score) is some(fitted) {
+    chains.push(swap_chain.grow(body, frames, fitted))
+    traced = rivals(body, frames, lead, chains[0])
+  } else {
+    traced = likely_cuts(body, frames, lead).filter_map(cut => {
+      way = try swap_trace.follow(body, frames, cut, lead.broken, [])
+      extend_if_clear(body, frames, lead.at, way)
+    })
+  }
+
+  for seed in traced { chains.push(swap_chain.grow(body, frames, seed)) }
+  chains.max_by(chain => chain.clear_score)
+}
+
+// The labelings that carry on the movement better at one of the chain's ends.
+fn rivals(body: Skeleton, frames: [Frame], lead: Lead, chain: Chain) -> List<Candidate> {
+  chain.ends.filter_map(end => {
+    way = try swap_trace.follow(body, frames, end.cut, lead.broken, end.exchanges)
+    extend_if_plausible(body, frames, lead.at, chain.seed_for(end, way))
+  })
+}
+
+fn extend_if_plausible(body: Skeleton, frames: [Frame], at: Size, way: [Exchange]) -> Candidate? {
+  if way.size > max_exchanges or not body.is_plausible(frames[at], way) { return none }
+  swap_span.extend(body, frames, at, way)
+}
+
+// For exchanges that only the movement suggests, which may be following a mistake's labels.
+fn extend_if_clear(body: Skeleton, frames: [Frame], at: Size, way: [Exchange]) -> Candidate? {
+  found = try extend_if_plausible(body, frames, at, way)
+  if swap_span.shows_in_distances(body, frames, found.swap) { found } else { none }
 }
 
 // Where to follow the movement if the distances have no guess, as for two heads that are far apart:
 // into this frame, and out of the last one that's broken before the next try.
-fn likely_cuts(body: Skeleton, frames: [Frame], at: Size, broken: Link, delay: Size) -> List<Cut> {
-  var last = at
-  for ahead in at..min(at + delay, frames.size) {
-    if body.is_broken(broken, frames[ahead]) { last = ahead }
+fn likely_cuts(body: Skeleton, frames: [Frame], lead: Lead) -> List<Cut> {
+  var last = lead.at
+  for ahead in lead.at..min(lead.at + lead.delay, frames.size) {
+    if body.is_broken(lead.broken, frames[ahead]) { last = ahead }
   }
 
-  [Cut { at, direction: :earlier }, Cut { at: last + 1, direction: :later }]
+  [Cut.past(lead.at, :earlier), Cut.past(last, :later)]
 }
 
 // ## The terms that claims use

@@ -7,7 +7,7 @@ import ./skeleton { Skeleton }
 import ./swap { Exchange, Swap }
 
 // A jump happens once, while a distance's error is counted again in each frame.
-const jump_weight = 8
+pub const jump_weight = 8
 
 // The search gives up once it has lost this many tolerances since the best frame that it saw.
 const patience = 20
@@ -19,6 +19,10 @@ pub table Direction | step: Int {
 
 // A swap's boundary in one direction. `at` is the frame after it.
 pub data Cut { at: Int, direction: Direction }
+
+pub fn Cut.of(stretch: Swap, direction: Direction) -> Cut {
+  Cut { at: if direction is :earlier { stretch.start } else { stretch.end }, direction }
+}
 
 // The cut that has this frame just inside it.
 pub fn Cut.past(frame: Int, direction: Direction) -> Cut {
@@ -32,6 +36,19 @@ pub fn Cut.inner_frame(self) -> Int {
 // The same boundary, for a swap on its other side.
 pub fn Cut.reversed(self) -> Cut {
   Cut { at: @at, direction: if @direction is :earlier { :later } else { :earlier } }
+}
+
+// Of the cuts at which a swap that has this one could have its other end, the nearest that passes
+// the test. It's at most `limit` frames away.
+pub fn Cut.first_exit(self, frames: [Frame], limit: Int, passes: fn(Cut) -> Bool) -> Cut? {
+  direction = @reversed().direction
+  for walked in 0..limit {
+    cut = Cut.past(@inner_frame() + walked * direction.step, direction)
+    if not 0 < cut.at < frames.size { break }
+    if passes(cut) { return cut }
+  }
+
+  none
 }
 
 // `score` is what the swap gains by reaching the cut.
@@ -50,11 +67,41 @@ pub fn extend(body: Skeleton, frames: [Frame], at: Size, exchanges: [Exchange]) 
   }
 }
 
-// For choosing between labelings of the same markers. In `score`, a fit that's better by a hair
-// adds up over a long swap until it outweighs any jump.
-pub fn Candidate.clear_score(self, body: Skeleton, frames: [Frame]) -> Int {
-  frames[@swap.start..@swap.end].sum(frame => body.clear_gain(frame, @swap.exchanges))
-    + jump_weight * @cuts().sum(cut => cut.healed(body, frames, @swap.exchanges))
+// Like `extend`, for a swap that has one end at `entry`.
+pub fn extend_from(
+  body: Skeleton,
+  frames: [Frame],
+  entry: Cut,
+  exchanges: [Exchange],
+) -> Candidate {
+  from = entry.inner_frame()
+  exit = find_edge(body, frames, from, exchanges, entry.reversed().direction)
+  Candidate {
+    swap: between(entry, exit.cut, exchanges),
+    score: body.gain(frames[from], exchanges) + exit.score,
+  }
+}
+
+// The swap from `entry` to its labels' next handover, whatever the distances say.
+pub fn up_to_handover(body: Skeleton, frames: [Frame], entry: Cut, exchanges: [Exchange]) -> Swap? {
+  (labels, from) = (swap.labels_of(exchanges), entry.inner_frame())
+  exit = try entry.first_exit(frames, handover.reach, cut => {
+    handover.stops_walk(body, frames, labels, from, cut)
+  })
+
+  between(entry, exit, exchanges)
+}
+
+fn between(entry: Cut, exit: Cut, exchanges: [Exchange]) -> Swap {
+  Swap { start: min(entry.at, exit.at), end: max(entry.at, exit.at), exchanges }
+}
+
+// Whether the swap clearly mends a distance. The two sides of a wrist fit about as well either way
+// round, so noise would decide between them.
+pub fn shows_in_distances(body: Skeleton, frames: [Frame], stretch: Swap) -> Bool {
+  frames[stretch.start..stretch.end].any(
+    frame => body.clear_gain(frame, stretch.exchanges) > body.tolerance
+  )
 }
 
 // A long bend gains enough in distances to pay for any jump. So a swap that cuts into steady
@@ -67,7 +114,7 @@ pub fn Candidate.may_be_a_bend(self, body: Skeleton, frames: [Frame]) -> Bool {
 }
 
 pub fn Candidate.cuts(self) -> List<Cut> {
-  [Cut { at: @swap.start, direction: :earlier }, Cut { at: @swap.end, direction: :later }]
+  Direction.all.map(direction => Cut.of(@swap, direction))
 }
 
 fn find_edge(
@@ -120,11 +167,17 @@ pub fn Cut.misfit(self, body: Skeleton, frames: [Frame], label: Size, source: Si
 }
 
 // How much steadier the movement across the cut is with the exchanges made up to it.
-fn Cut.healed(self, body: Skeleton, frames: [Frame], exchanges: [Exchange]) -> Int {
+pub fn Cut.healed(self, body: Skeleton, frames: [Frame], exchanges: [Exchange]) -> Int {
   swap.labels_of(exchanges).sum(label => {
     source = swap.source_of(exchanges, label)
     @misfit(body, frames, label, label) - @misfit(body, frames, label, source)
   })
+}
+
+// Whether their labels are handed over at the cut, in just the way that the exchanges undo.
+pub fn Cut.is_mended(self, body: Skeleton, frames: [Frame], exchanges: [Exchange]) -> Bool {
+  handover.undo(body, frames, swap.labels_of(exchanges), self) is some(undone)
+    and swap.simplified(undone + exchanges.reversed()).is_empty()
 }
 
 // Where one of the labels jumps already, the cut may be part of a tangle that takes several swaps,

@@ -1,0 +1,83 @@
+// Follows a mix-up whose labels change partway through. Each stretch between two handovers gets a
+// swap of its own, which carries on the movement of the stretch next to it. They're weighed
+// together, since a mirrored wrist fits its distances, and may only show at the mix-up's far end.
+import ./capture { Frame }
+import ./handover
+import ./skeleton { Skeleton, max_exchanges }
+import ./swap { Exchange, Swap }
+import ./swap_span { Candidate, Cut, jump_weight }
+
+// One end of a chain, and the exchanges that are made up to it.
+pub data End { cut: Cut, exchanges: List<Exchange> }
+
+// `swaps` has the seed's, and one for each stretch that it leads to. No two share a frame.
+//
+// `clear_score` is for choosing between labelings of the same markers. In a Candidate's score, a
+// fit that's better by a hair adds up over a long swap until it outweighs any jump.
+pub data Chain { seed: Candidate, swaps: List<Swap>, ends: List<End>, clear_score: Int }
+
+pub fn grow(body: Skeleton, frames: [Frame], seed: Candidate) -> Chain {
+  clear_score = clear_gain(body, frames, seed.swap)
+  var chain = Chain { seed, swaps: [seed.swap], ends: [], clear_score }
+  for cut in seed.cuts() { chain.carry_on(body, frames, cut) }
+  chain.swaps = chain.swaps.filter_map(it => it.trimmed(frames)).sorted_by(it => it.start)
+  chain
+}
+
+// The seed's exchanges, changed in the way that would give this end the `wanted` ones.
+pub fn Chain.seed_for(self, end: End, wanted: [Exchange]) -> List<Exchange> {
+  swap.simplified(@seed.swap.exchanges + end.exchanges.reversed() + wanted)
+}
+
+fn Chain.carry_on(edit self, body: Skeleton, frames: [Frame], from: Cut) {
+  var end = End { cut: from, exchanges: @seed.swap.exchanges }
+  var healed = from.healed(body, frames, end.exchanges)
+  loop {
+    entry = end.cut.reversed()
+    undone = handover.undo(body, frames, swap.labels_of(end.exchanges), entry) else break
+    next =
+      stretch_from(body, frames, entry, swap.simplified(undone + copy end.exchanges)) else break
+    exit = Cut.of(next, from.direction)
+
+    // A stretch that fits as it is may be mirrored, or it may be right and the chain mirrored. So
+    // it only counts if its far end shows that it's wrong too, and a shorter one is likelier.
+    if not swap_span.shows_in_distances(body, frames, next) {
+      if exit.is_mended(body, frames, next.exchanges) {
+        healed = entry.healed(body, frames, undone) - (next.end - next.start)
+        @swaps.push(next)
+      }
+
+      break
+    }
+
+    @clear_score += jump_weight * entry.healed(body, frames, undone)
+      + clear_gain(body, frames, next)
+    healed = exit.healed(body, frames, next.exchanges)
+    end = End { cut: exit, exchanges: next.exchanges }
+    @swaps.push(next)
+  }
+
+  // If the two ends disagree, the earlier one wins, since the frames before it have been mended.
+  @clear_score += healed * (if from.direction is :earlier { jump_weight + 1 } else { jump_weight })
+  @ends.push(end)
+}
+
+// The stretch that begins at `entry`. Returns none if the distances speak against the exchanges, as
+// they do when another mistake has joined in.
+fn stretch_from(body: Skeleton, frames: [Frame], entry: Cut, exchanges: [Exchange]) -> Swap? {
+  if not 0 < exchanges.size <= max_exchanges { return none }
+  first = frames[entry.inner_frame()]
+  if not body.allows(first, exchanges) { return none }
+  if swap_span.up_to_handover(body, frames, entry, exchanges) is some(whole)
+      and frames[whole.start..whole.end].all(frame => body.allows(frame, exchanges)) {
+    return whole
+  }
+
+  if body.clear_gain(first, exchanges) <= body.tolerance { return none }
+  open = swap_span.extend_from(body, frames, entry, exchanges)
+  if open.may_be_a_bend(body, frames) { none } else { open.swap }
+}
+
+fn clear_gain(body: Skeleton, frames: [Frame], stretch: Swap) -> Int {
+  frames[stretch.start..stretch.end].sum(frame => body.clear_gain(frame, stretch.exchanges))
+}
