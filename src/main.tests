@@ -636,6 +636,77 @@ test "a mirrored wrist whose distances fit just as well gets no swap" {
   })
 }
 
+// ## Labels that are borrowed in a bend
+
+const thigh = 1
+const knee = 2
+
+// Ann's leg, with her thigh 25 mm too far from her hip, and her knee hidden from `first` to `last`.
+fn bent_leg(frame_count: Size, first: Size, last: Size) -> List<Frame> {
+  frames = List.filled_by(frame_count, t => [0, 275, 445, 845].map(z => point(0, t, z)))
+  hidden(frames, knee, first, last)
+}
+
+// The thigh wears the knee's label while that's hidden.
+fn knee_on_thigh(take frames: List<Frame>) -> List<Frame> {
+  for edit frame in frames {
+    if frame[knee] is none { frame.swap(thigh, knee) }
+  }
+
+  frames
+}
+
+fn Studio.stage_leg(self, frames: List<Frame>) -> Text {
+  @calibrate("ann", [("hip", "thigh", 250), ("thigh", "knee", 170), ("knee", "ankle", 400)])
+  @stage_frames(["ann:hip", "ann:thigh", "ann:knee", "ann:ankle"], frames)
+}
+
+const leg_moves =
+  `"moves":[{"from":"ann:knee","to":"ann:thigh"},{"from":"ann:thigh","to":"ann:knee"}]`
+
+const knee_fill = `{"first_frame":3,"last_frame":5,"label":"ann:knee"}`
+
+test "a label that's borrowed while a joint is bent is given back, and its owner is filled" {
+  with_server(() => {
+    studio = set_up_studio()
+    path = studio.stage_leg(knee_on_thigh(bent_leg(9, 3, 5)))
+    listed = studio.ann.get("{path}/repairs")
+    expect listed.int_at("repairs.size") == 2
+    expect listed.json_at("repairs.0.swap")
+      == `{"first_frame":3,"last_frame":5,` + leg_moves + `,"reduction_mm":435.000}`
+    expect listed.json_at("repairs.1.fill") == knee_fill
+
+    var exported = studio.accept_and_export(path)
+    for t in 3..=5 {
+      expect exported[t][knee].take() is some(:filled(filled))
+        and geometry.distance(filled, [0, mm(t), 445]) <= 1_000
+    }
+
+    expect exported == as_measured(bent_leg(9, 3, 5))
+  })
+}
+
+test "a label that's borrowed for long in a bend is given back, and its owner's gap stays empty" {
+  with_server(() => {
+    studio = set_up_studio()
+    path = studio.stage_leg(knee_on_thigh(bent_leg(40, 10, 29)))
+    listed = studio.ann.get("{path}/repairs")
+    expect listed.int_at("repairs.size") == 1
+    expect listed.json_at("repairs.0.swap")
+      == `{"first_frame":10,"last_frame":29,` + leg_moves + `,"reduction_mm":2900.000}`
+    expect studio.accept_and_export(path) == as_measured(bent_leg(40, 10, 29))
+  })
+}
+
+test "a bent leg whose labels are right only has its knee filled" {
+  with_server(() => {
+    studio = set_up_studio()
+    listed = studio.ann.get("{studio.stage_leg(bent_leg(9, 3, 5))}/repairs")
+    expect listed.int_at("repairs.size") == 1
+    expect listed.json_at("repairs.0.fill") == knee_fill
+  })
+}
+
 // ## Previews
 
 test "a performer can compare a stretch of the take before and after its repairs" {
