@@ -342,3 +342,72 @@ test "right labels between a mix-up and a mirrored stretch are left alone" {
   flips = [swap_of(10, 30, [(1, 2)]), swap_of(210, 230, [(1, 2)])]
   expect search(recorded, stretches + flips).1[30..210] == recorded.frames[30..210]
 }
+
+// ## Labels that are borrowed in a bend
+
+const thigh = 1
+const knee = 2
+
+fn leg(bend: F64) -> List<Shape> {
+  [[[0.0, 0.0, 0.0], [0.0, 0.0, 250.0 + bend], [0.0, 0.0, 420.0 + bend], [0.0, 0.0, 820.0 + bend]]]
+}
+
+// Each marker is calibrated against the next. The hip bends by up to `deepest` around frame 120,
+// for a moment or for the whole take.
+fn bending_leg(edit rng: random.Rng, deepest: Int) -> Capture {
+  (width, depth) = (F64(rng.between(10, 400)), F64(rng.between(-deepest, deepest)))
+  var recorded = dancers.sway(edit rng, 240, leg(0.0), at => {
+    leg(depth * (-(F64(at - 120) / width).powi(2)).exp())
+  })
+
+  recorded.links.retain(link => link.a == link.b + 1)
+  recorded
+}
+
+test "a borrowed label is given back by one swap, however deep a bend is" {
+  var rng = random.new(each(0..400)), recorded = bending_leg(edit rng, 140)
+  if rng.chance(0.3) { recorded.links[2].length = 375 }  // The shin is outside the tolerance too.
+  (borrower, owner) = if rng.chance(0.5) { (thigh, knee) } else { (knee, thigh) }
+  start = 120 - rng.below(30)
+  end = start + rng.between(1, if rng.chance(0.3) { 3 } else { 60 })
+  hide(
+    edit recorded,
+    owner,
+    start - rng.below(2) * rng.below(50),
+    end + rng.below(2) * rng.below(50),
+  )
+
+  // The borrower may turn up under the wrong label after a gap, or the marker that shows that the
+  // label is wrong may be hidden at first.
+  if rng.chance(0.3) { hide(edit recorded, borrower, start - rng.below(4), start) }
+  if rng.chance(0.3) {
+    hide(edit recorded, if owner == knee { 3 } else { 0 }, start, (start + end) / 2)
+  }
+
+  tangle = swap_of(start, end, [(borrower, owner)])
+  var uploaded = copy recorded.frames
+  tangle.apply(edit uploaded)
+  if tangle.reduction(recorded.links, uploaded) > 0 {
+    expect_untangled(recorded, [tangle])
+  } else {
+    frames = search(recorded, [tangle]).1
+    expect frames[..start] == recorded.frames[..start] and frames[end..] == recorded.frames[end..]
+  }
+}
+
+test "a borrowed label is given back just when that fits the distances better" {
+  var rng = random.new(each(0..10))
+  bend = each(165.0, 175.0)  // Under the knee's label, the thigh is 170 mm too far from the ankle.
+  var recorded = dancers.sway(edit rng, 60, leg(0.0), _ => leg(bend))
+  recorded.links.retain(link => link.a == link.b + 1)
+  hide(edit recorded, knee, 20, 40)
+  found = search(recorded, [swap_of(20, 40, [(thigh, knee)])]).0
+  expect found.size == if bend < 170.0 { 1 } else { 0 }
+}
+
+test "a label that's borrowed in a bend up to an end of the take is given back" {
+  var rng = random.new(each(0..100)), recorded = bending_leg(edit rng, 95)
+  (start, end) = each((0, 120), (120, 240))
+  hide(edit recorded, knee, start, end)
+  expect_untangled(recorded, [swap_of(start, end, [(thigh, knee)])])
+}
