@@ -41,6 +41,16 @@ pub fn undo(body: Skeleton, frames: [Frame], labels: [Size], cut: Cut) -> List<E
   if exchanges.is_empty() { none } else { exchanges }
 }
 
+// Whether one of the labels is seen just inside the cut, and its steady movement ends there in a
+// handover.
+pub fn breaks_off(body: Skeleton, frames: [Frame], labels: [Size], cut: Cut) -> Bool {
+  labels.any(label => {
+    frames[cut.inner_frame()][label] is not none
+      and not is_steady(body, frames, label, cut)
+      and not find(body, frames, label, cut).is_empty()
+  })
+}
+
 fn is_steady(body: Skeleton, frames: [Frame], label: Size, cut: Cut) -> Bool {
   cut.join(frames, label, label) is some(own) and own.is_steady(body.tolerance)
 }

@@ -102,10 +102,13 @@ fn Skeleton.follow_up(self, frame: Frame, first: Exchange) -> List<Exchange>? {
 }
 
 // For exchanges that the movement suggests. The distances needn't vouch for every marker, since its
-// neighbors may be hidden in this frame, but they mustn't speak against one.
+// neighbors may be hidden in this frame, but they mustn't speak against one. Those that a bend
+// could explain don't.
 pub fn Skeleton.allows(self, frame: Frame, exchanges: [Exchange]) -> Bool {
   after = swap.relabel(frame, exchanges)
-  swap.labels_of(exchanges).all(label => @support(after, label) >= 0)
+  swap.labels_of(exchanges).all(
+    label => @support(after, label) >= 0 or not @has_more_than_a_bend(@links_from(label), after)
+  )
 }
 
 pub fn Skeleton.is_plausible(self, frame: Frame, exchanges: [Exchange]) -> Bool {

@@ -1,6 +1,8 @@
 // Finds the swaps to propose for a take.
 import ./capture { Frame, Link }
+import ./handover
 import ./movement
+import ./round_trip
 import ./skeleton { Skeleton, max_exchanges }
 import ./swap { Exchange, Swap, disagreement }
 import ./swap_chain { Chain }
@@ -24,10 +26,10 @@ pub fn find_swaps(body: Skeleton, links: [Link], edit frames: List<Frame>) -> Li
       if failed_at[index] is some(last_try) and at - last_try < delay { continue }
       if not body.is_broken(link, frames[at]) { continue }
       var tried_to = at
-      lead = Lead { at, broken: link, delay }
+      lead = Lead { at, broken: link, last_try: failed_at[index] else 0, delay }
       if guess_swaps(body, frames, lead) is some(guess) {
         if guess.seed.may_be_a_bend(body, frames) {
-          tried_to = last_before_jump(body, frames[..guess.seed.swap.end], at, link)
+          tried_to = max(at, last_before_jump(body, frames[..guess.seed.swap.end], at, link))
         } else if guess.seed.score > 0 {
           known_count = found.size
           for stretch in guess.swaps {
@@ -69,8 +71,9 @@ fn last_before_jump(body: Skeleton, frames: [Frame], from: Size, link: Link) -> 
   frames.size - 1
 }
 
-// A distance that's broken in the frame `at`. If this try fails, the next is `delay` frames on.
-data Lead { at: Size, broken: Link, delay: Size }
+// A distance that's broken in the frame `at`. The search for it has covered the frames up to
+// `last_try`, and if this try fails, the next is `delay` frames on.
+data Lead { at: Size, broken: Link, last_try: Size, delay: Size }
 
 // The distances make a first guess, and the movement may offer rivals. If it offers none, the guess
 // stands, however little better it fits than another labeling.
@@ -88,8 +91,19 @@ fn guess_swaps(body: Skeleton, frames: [Frame], lead: Lead) -> Chain? {
     })
   }
 
-  for seed in traced { chains.push(swap_chain.grow(body, frames, seed)) }
-  chains.max_by(chain => chain.clear_score)
+  for seed in traced + from_handovers(body, frames, lead) {
+    chains.push(swap_chain.grow(body, frames, seed))
+  }
+
+  // Part of a mistake can score better than all of it, if a bend spoils the rest. And one that's
+  // yet to begin mustn't crowd out the one in this frame.
+  chains.max_by(
+    chain => (
+      not chain.seed.breaks_steady_movement(body, frames),
+      chain.seed.swap.start <= lead.at,
+      chain.clear_score,
+    )
+  )
 }
 
 // The labelings that carry on the movement better at one of the chain's ends.
@@ -98,6 +112,28 @@ fn rivals(body: Skeleton, frames: [Frame], lead: Lead, chain: Chain) -> List<Can
     way = try swap_trace.follow(body, frames, end.cut, lead.broken, end.exchanges)
     extend_if_plausible(body, frames, lead.at, chain.seed_for(end, way))
   })
+}
+
+// In a bend, the right labels don't fit either, so the distances have no guess, and don't show when
+// a mistake begins. This undoes the nearest handovers instead: one since the last try, and one
+// before the next, which may end a mistake or begin it.
+fn from_handovers(body: Skeleton, frames: [Frame], lead: Lead) -> List<Candidate> {
+  (labels, since) = ([lead.broken.a, lead.broken.b], min(lead.at - lead.last_try, handover.reach))
+  behind = Cut.past(lead.at, :later)
+    .first_exit(frames, since, cut => { handover.breaks_off(body, frames, labels, cut) })
+
+  ahead = Cut.past(lead.at, :earlier).first_exit(frames, lead.delay, cut => {
+    [cut, cut.reversed()].any(side => handover.breaks_off(body, frames, labels, side))
+  })
+
+  var found = List<Candidate>()
+  for cut in [behind, ahead, ahead?.reversed()].filter_map(it => it) {
+    way = handover.undo(body, frames, labels, cut) else continue
+    if round_trip.guess(body, frames, cut, way) is some(whole) { found.push(whole) }
+    if extend_if_clear(body, frames, lead.at, way) is some(open) { found.push(open) }
+  }
+
+  found
 }
 
 fn extend_if_plausible(body: Skeleton, frames: [Frame], at: Size, way: [Exchange]) -> Candidate? {

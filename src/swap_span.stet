@@ -107,10 +107,13 @@ pub fn shows_in_distances(body: Skeleton, frames: [Frame], stretch: Swap) -> Boo
 // A long bend gains enough in distances to pay for any jump. So a swap that cuts into steady
 // movement needs a distance that no bend explains, whatever its score.
 pub fn Candidate.may_be_a_bend(self, body: Skeleton, frames: [Frame]) -> Bool {
+  inside = frames[@swap.start..@swap.end]
+  if inside.any(frame => body.mends_more_than_a_bend(frame, @swap.exchanges)) { return false }
+  @breaks_steady_movement(body, frames)
+}
+
+pub fn Candidate.breaks_steady_movement(self, body: Skeleton, frames: [Frame]) -> Bool {
   @cuts().any(cut => cut.breaks_steady_movement(body, frames, @swap.exchanges))
-    and not frames[@swap.start..@swap.end].any(
-      frame => body.mends_more_than_a_bend(frame, @swap.exchanges)
-    )
 }
 
 pub fn Candidate.cuts(self) -> List<Cut> {
