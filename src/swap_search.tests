@@ -411,3 +411,29 @@ test "a label that's borrowed in a bend up to an end of the take is given back" 
   hide(edit recorded, knee, start, end)
   expect_untangled(recorded, [swap_of(start, end, [(thigh, knee)])])
 }
+
+test "a marker keeps its own label next to a borrowed one that a bend makes fit better" {
+  var rng = random.new(each(0..200)), recorded = bending_forearm(edit rng, 120)
+  (start, end) = (120 - rng.between(1, 10), 120 + rng.between(1, 10))
+  hide(
+    edit recorded,
+    inner,
+    start - rng.below(2) * rng.below(60),
+    end + rng.below(2) * rng.below(60),
+  )
+  frames = search(recorded, [swap_of(start, end, [(inner, outer)])]).1
+  expect frames[..start] == recorded.frames[..start] and frames[end..] == recorded.frames[end..]
+}
+
+test "a marker keeps its own label between two mirrored stretches, also in a bend" {
+  var rng = random.new(each(0..100))
+  var bent = copy symmetric_parts[0]
+  bent[1][2] += F64(rng.between(30, 60))
+  var recorded = dancers.sway(edit rng, 120, [symmetric_parts[0]], _ => [bent])
+  recorded.links[0].length += geometry.Millimeters.units(rng.between(-3_000, 3_000))
+  if rng.chance(0.5) { hide(edit recorded, 2, 10, 110) }
+  frames = search(recorded, [swap_of(20, 40, [(1, 2)]), swap_of(80, 100, [(1, 2)])]).1
+  for (start, end) in [(0, 20), (40, 80), (100, 120)] {
+    expect frames[start..end] == recorded.frames[start..end]
+  }
+}
