@@ -64,6 +64,11 @@ pub fn Skeleton.clear_gain(self, frame: Frame, exchanges: [Exchange]) -> Int {
     .sum(link => max(@misfit(link, frame), 0) - max(@misfit(link, after), 0))
 }
 
+pub fn Skeleton.leaves_broken(self, frame: Frame, exchanges: [Exchange]) -> Bool {
+  after = swap.relabel(frame, exchanges)
+  @links_touching(swap.labels_of(exchanges)).any(link => @is_broken(link, after))
+}
+
 // Whether the exchanges mend a distance that's too far off for a bend to explain.
 pub fn Skeleton.mends_more_than_a_bend(self, frame: Frame, exchanges: [Exchange]) -> Bool {
   links = @links_touching(swap.labels_of(exchanges))

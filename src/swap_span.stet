@@ -3,6 +3,7 @@
 import ./capture { Frame }
 import ./handover
 import ./movement { Join }
+import ./round_trip
 import ./skeleton { Skeleton }
 import ./swap { Exchange, Swap }
 
@@ -104,16 +105,29 @@ pub fn shows_in_distances(body: Skeleton, frames: [Frame], stretch: Swap) -> Boo
   )
 }
 
-// A long bend gains enough in distances to pay for any jump. So a swap that cuts into steady
-// movement needs a distance that no bend explains, whatever its score.
+// A long bend gains enough in distances to pay for any jump. So a swap that would take a marker's
+// own label from it needs a distance that no bend explains, whatever its score.
 pub fn Candidate.may_be_a_bend(self, body: Skeleton, frames: [Frame]) -> Bool {
   inside = frames[@swap.start..@swap.end]
   if inside.any(frame => body.mends_more_than_a_bend(frame, @swap.exchanges)) { return false }
-  @breaks_steady_movement(body, frames)
+  @breaks_steady_movement(body, frames) or @spreads_a_mistake(body, frames)
 }
 
 pub fn Candidate.breaks_steady_movement(self, body: Skeleton, frames: [Frame]) -> Bool {
   @cuts().any(cut => cut.breaks_steady_movement(body, frames, @swap.exchanges))
+}
+
+// In a bend, a borrowed label can fit as well as the right one, and then it isn't given back. A
+// swap next to it could carry on the movement by giving the marker that label for longer. Such a
+// swap only mends ends that lead to a round trip, and it leaves a distance broken or adds a jump.
+fn Candidate.spreads_a_mistake(self, body: Skeleton, frames: [Frame]) -> Bool {
+  exchanges = @swap.exchanges
+  is_flawed = frames[@swap.start..@swap.end].any(frame => body.leaves_broken(frame, exchanges))
+    or @cuts().any(cut => cut.healed(body, frames, exchanges) < 0)
+  mended = @cuts().filter(cut => cut.is_mended(body, frames, exchanges))
+  is_flawed
+    and not mended.is_empty()
+    and mended.all(cut => round_trip.find(body, frames, cut.reversed(), exchanges) is not none)
 }
 
 pub fn Candidate.cuts(self) -> List<Cut> {
