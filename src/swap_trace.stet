@@ -78,8 +78,12 @@ fn best_trade(
   var best: Exchange? = none, most_healed = 0
   for other in 0..frames[0].size {
     theirs = swap.source_of(exchanges, other)
+
+    // A marker that the label would jump to doesn't carry on its movement, however near it is.
+    taken = cut.join(frames, label, theirs)
+    if taken is some(joined) and joined.is_jump(body.tolerance) { continue }
     before = our_misfit + cut.misfit(body, frames, other, theirs)
-    after = cut.misfit(body, frames, label, theirs) + cut.misfit(body, frames, other, ours)
+    after = movement.misfit(taken, body.tolerance) + cut.misfit(body, frames, other, ours)
     if before - after > most_healed {
       best = Exchange { a: label, b: other }
       most_healed = before - after
