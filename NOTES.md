@@ -33,12 +33,17 @@ None.
 - A marker that's missing at the start or the end of a take isn't filled there.
 - One mistake is one swap, from its first frame to its last, so that one flag stops it. That holds
   for a marker that borrowed a hidden one's label too. Mistakes that overlap may take more swaps.
+- The swaps for the stretches of one mix-up don't build on each other. A flag on one leaves the
+  others, which still give their own frames the right labels.
 - A swap that would add more in jumps than it gains in distances isn't proposed, even next to empty
-  entries. Nor is one found if the wrong labels never put a distance outside the tolerance.
+  entries. Nor is one found if the wrong labels never put a distance outside the tolerance. The
+  exception is a mirrored stretch of up to 600 frames at either end of a mix-up, which gets a swap
+  if that reduces the disagreement at all.
 - A marker that moves steadily under its own label keeps it, however long a bend lasts. README.md
   gives the limits.
 - Labelings whose distances are all within the tolerance fit equally well, and the one that carries
-  on the movement at the swap's ends is proposed.
+  on the movement at the swap's ends is proposed. If the two ends disagree, a mirrored stretch next
+  to one of them settles it, and otherwise the earlier end counts for a little more.
 - One swap makes at most eight exchanges of two labels, so two whole performers who have traded
   labels may not be untangled.
 - A repair that's flagged by two performers stays flagged until both withdraw. Flagging it again

@@ -83,6 +83,18 @@ marker turns up within the tolerance of where it was heading.
   there, or it mends a distance that's more than five tolerances off, which no bend explains.
 - Where the distances fit several labelings, as they do for a headband that's turned around, the one
   that carries on the movement at the swap's ends is proposed. One end is enough.
+- Where the wrong labels change partway through, each stretch gets its own swap, with the labeling
+  that carries on the movement. One end of the whole mix-up is enough. A change can be missed if the
+  markers that it moves are all hidden then, and change course meanwhile. So can a stretch of just a
+  frame or two.
+- A marker that carries on under a borrowed label gets its own back, also while a bend keeps its
+  distances outside the tolerance. If the movement shows both ends of the mistake, at most 600
+  frames apart, the bend may be of any depth. Otherwise it may be up to five tolerances, and the
+  right label has to fit more than a tolerance better.
+- **Where the distances would fit no better with the labels put right, there's no swap,** however
+  plain the movement is. Nor is one looked for if the wrong labels put no distance outside the
+  tolerance. So if just the two sides of a wrist trade labels, the wrist stays mirrored, and nothing
+  warns of it. A borrowed label stays too, if a bend makes it fit as well as the right one.
 - **Where the movement can't tell, the distances alone decide:** of the swaps that the search finds,
   the best fit is proposed, however slim its lead. That's so if each end of the swap is at an end of
   the take, or in a gap of more than 30 frames. Traded heads may then come back facing the wrong way
@@ -102,31 +114,36 @@ marker turns up within the tolerance of where it was heading.
   states. That's checked for every swap that the search comes up with, and any other is dropped.
 - No fill that's longer than the limit is proposed. That a fill lies in an empty gap within the
   limit is also checked on every export.
-- Given a take's flags and each repair's `needs`, a repair remains just when it isn't flagged and all
-  that it needs remain. Only the repairs that remain change a cleaned take.
+- Given a take's flags and each repair's `needs`, a repair remains just when it isn't flagged and
+  all that it needs remain. Only the repairs that remain change a cleaned take.
 - No take is exported before it's accepted, and only a supervisor accepts one.
 - No route changes a stored take's frames or proposed repairs, or its flags once it's accepted,
   short of deleting the take. Nor does one let a member set or withdraw another's flag.
 
 ## What's only tested
 
-- That the search finds the right swaps, that every short gap gets a fill, that the fills that remain
-  are made, and how close they come. The tests use simulated dancers, and no real capture data. Over
-  99.9% of their mislabeled entries are put right, and a fill of ten frames is within 5 mm.
+- That the search finds the right swaps, that every short gap gets a fill, that the fills that
+  remain are made, and how close they come. The tests use simulated dancers, and no real capture
+  data. Over 99.9% of their mislabeled entries are put right, and a fill of ten frames is within 5
+  mm.
 - Everything that's said above about movement, and that one mistake gets one swap. The tests draw
-  borrowed labels, bends next to hidden markers, and traded heads.
+  borrowed labels with and without a bend, bends next to hidden markers, traded heads, and mix-ups
+  of a wrist or a foot that change partway through.
 - That `needs` is complete, so that each swap that remains still gives its whole reduction when
   others are flagged.
 - Matching labels with calibrations, looking up a take's flags and limit, and reading and writing
   the JSON.
-- Who may see a take, flag a given repair or export, and what survives a race, a crash or a bad disk.
+- Who may see a take, flag a given repair or export, and what survives a race, a crash or a bad
+  disk.
 
 ## The code
 
 - Finding repairs: `skeleton` untangles one frame, `movement` measures how steadily a marker moves,
-  `swap_span` decides when a swap begins and ends, `swap_trace` follows the markers across those
-  ends, and `swap_search` chooses a swap and checks it. `fill` and `estimate` fill gaps, and `plan`
-  puts them together.
+  and `handover` notices where one carries on under another label. `swap_span` decides when a swap
+  begins and ends, `swap_trace` follows the markers across those ends, `round_trip` finds a label
+  that's taken and given back, and `swap_chain` follows a mix-up from one stretch to the next.
+  `swap_search` chooses the swaps and checks them. `fill` and `estimate` fill gaps, and `plan` puts
+  them together.
 - Making them: `verdict` decides which remain, and `clean` makes those.
 - The routes are in `accounts`, `performers`, `takes`, `review` and `exports`. `access` says who may
   do what, and `state` has the stored data and its rules.
