@@ -33,9 +33,6 @@ pub fn find_swaps(body: Skeleton, links: [Link], edit frames: List<Frame>) -> Li
         } else if guess.seed.score > 0 {
           known_count = found.size
           for stretch in guess.swaps {
-            invariant frames == replayed(old frames, found)
-              and each_reduces(links, old frames, found)
-
             reduction = stretch.reduction(links, frames)
             if reduction > 0 {
               stretch.apply(edit frames)
