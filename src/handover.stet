@@ -57,15 +57,25 @@ fn is_steady(body: Skeleton, frames: [Frame], label: Size, cut: Cut) -> Bool {
 
 // The handover to the label and the one from it, or whichever of those there are.
 fn find(body: Skeleton, frames: [Frame], label: Size, cut: Cut) -> List<Handover> {
+  var looks_out = true, looks_in = true
   if is_steady(body, frames, label, cut) {
     // A marker that goes out of sight and comes back may have worn another label meanwhile.
-    if (frames[cut.at - 1][label] is none) == (frames[cut.at][label] is none) { return [] }
+    (inside, outside) =
+      (frames[cut.inner_frame()][label], frames[cut.reversed().inner_frame()][label])
+    looks_out = inside is not none and outside is none
+    looks_in = inside is none and outside is not none
   }
 
-  [
-    partner(body, frames, label, cut).map(outer => Handover { outer, inner: label }),
-    partner(body, frames, label, cut.reversed()).map(inner => Handover { outer: label, inner }),
-  ].filter_map(it => it)
+  var found = List<Handover>()
+  if looks_out and partner(body, frames, label, cut) is some(outer) {
+    found.push(Handover { outer, inner: label })
+  }
+
+  if looks_in and partner(body, frames, label, cut.reversed()) is some(inner) {
+    found.push(Handover { outer: label, inner })
+  }
+
+  found
 }
 
 // The label outside the cut of the marker that has this one inside it. Each has to be the other's

@@ -57,17 +57,15 @@ pub fn best_match(frames: [Frame], label: Size, from: Int, step: Int, tolerance:
       continue
     }
 
-    // A sighting in between may be of the same marker, and then it changed labels at another cut.
     (earlier, later) = if step > 0 { (label, other) } else { (other, label) }
-    cuts = [
-      max(from, from + step),
-      min(ours.seen.at, theirs.seen.at) + 1,
-      max(ours.seen.at, theirs.seen.at),
-    ]
-    misfits = cuts.map(cut => misfit(join(frames, cut, earlier, later), tolerance))
-    if misfits[0] < least and misfits.min() == misfits[0] {
+    here = misfit(join(frames, max(from, from + step), earlier, later), tolerance)
+    if here >= least { continue }
+
+    // A sighting in between may be of the same marker, and then it changed labels at another cut.
+    cuts = [min(ours.seen.at, theirs.seen.at) + 1, max(ours.seen.at, theirs.seen.at)]
+    if cuts.all(cut => here <= misfit(join(frames, cut, earlier, later), tolerance)) {
       best = other
-      least = misfits[0]
+      least = here
     }
   }
 
