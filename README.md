@@ -68,7 +68,7 @@ A list returns up to `limit` items (50, at most 200). Pass its `next` as `from` 
 may set `max_gap`, the most frames in a row to fill (10), and `tolerance_mm`, how far a distance may
 be from its calibration before a swap is looked for (20). It can have 1,000 labels, and 2,000,000
 frames times labels. One of that size takes about a second to stage, or up to a minute if its labels
-are wrong throughout, and two if most of it is hidden as well. The server needs about 1 GB for it.
+are wrong throughout, and four if most of it is hidden as well. The server needs about 1 GB for it.
 
 **A repair** is a `swap` or a `fill`, over frames that are numbered from 0. Its `status` is
 `remains`, `flagged`, or `held` if it builds on a swap that doesn't remain. `needs` names the swaps
