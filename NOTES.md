@@ -2,7 +2,10 @@
 
 ## Open questions
 
-None.
+- Should a swap over a whole take need more than a slim lead? The movement can't tell there, so the
+  best fit is proposed. A wrist whose labels are all right can then be mirrored throughout, if a
+  bend just breaks one distance and its calibration fits a millimeter or two better the other way
+  round. That's kept, since the rule for where the movement can't tell was to stay as it is.
 
 ## Rules that must always hold
 
