@@ -31,3 +31,9 @@ fn are_distinct(labels: [Text]) -> Bool {
     every j in 0..i { labels[i] != labels[j] }
   }
 }
+
+// ## The terms that claims use
+
+pub spec fn is_seen(frames: [Frame], at: Int, label: Int) -> Bool {
+  frames.get(at) is some(frame) and frame.get(label) is some(some(_))
+}

@@ -1,6 +1,6 @@
 // Makes the repairs that remain. Every position that leaves the service after a repair comes from
 // here.
-import ./capture { Frame }
+import ./capture { Frame, is_seen }
 import ./fill { Fill }
 import ./geometry { Point }
 import ./plan { Plan }
@@ -33,6 +33,9 @@ pub fn clean(
     max_gap,
   )
 
+  // No fill that remains is left out.
+  claim are_made(result, proposed.fills, verdicts[proposed.swaps.size..])
+
   frames = make_swaps(uploaded, proposed.swaps, verdicts)
   cleaned = make_fills(frames, proposed.fills, verdicts[proposed.swaps.size..], max_gap)
   prove every at in 0..cleaned.size { measured_in(cleaned[at]) == frames[at] }
@@ -57,10 +60,12 @@ fn make_fills(
   max_gap: Size,
 ) -> List<CleanFrame> {
   claim is_accounted_for(result, frames, fills, verdicts, max_gap)
+  claim are_made(result, fills, verdicts)
 
   var cleaned = frames.map(frame => mark_measured(frame))
   for index, filled in fills {
     invariant is_accounted_for(cleaned, frames, fills, verdicts, max_gap)
+    invariant are_made(cleaned, fills[..index], verdicts)
 
     if verdicts[index] is not :remains { continue }
     if not filled.covers_short_gap(frames, max_gap) { panic("a fill remains only if its gap does") }
@@ -128,6 +133,17 @@ spec fn fills_short_gap(
     and is_seen(frames, filled.start + filled.points.size, label)
 }
 
-spec fn is_seen(frames: [Frame], at: Int, label: Int) -> Bool {
-  frames.get(at) is some(frame) and frame.get(label) is some(some(_))
+// Each entry of each fill that remains is filled. `verdicts` has one for each fill.
+spec fn are_made(cleaned: [CleanFrame], fills: [Fill], verdicts: [Verdict]) -> Bool {
+  every index, filled in fills {
+    if verdicts.get(index) is some(:remains) {
+      every at in filled.start..filled.start + filled.points.size {
+        entry_at(cleaned, at, filled.label) is some(:filled(_))
+      }
+    }
+  }
+}
+
+spec fn entry_at(cleaned: [CleanFrame], at: Int, label: Int) -> Position? {
+  if cleaned.get(at) is some(frame) and frame.get(label) is some(entry) { entry } else { none }
 }

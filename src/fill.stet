@@ -1,5 +1,5 @@
 // Finds the gaps that are short enough to fill.
-import ./capture { Frame }
+import ./capture { Frame, is_seen }
 import ./estimate
 import ./geometry { Point }
 import ./skeleton { Skeleton }
@@ -21,12 +21,26 @@ pub fn Fill.covers_short_gap(self, frames: [Frame], max_gap: Size) -> Bool {
 
 // Returns the fills in the order that their gaps end.
 pub fn find_fills(body: Skeleton, frames: [Frame], max_gap: Size) -> List<Fill> {
-  claim every fill in result { fill.points.size <= max_gap }
+  claim are_fills_for(result, frames, max_gap)
 
   first = frames.first() else return []
   var fills = List<Fill>(), last_seen = List<Size?>.filled(first.size, none)
   for at, frame in frames {
+    invariant last_seen.size == first.size
+    invariant every other in 0..last_seen.size {
+      is_last_sighting(last_seen[other], frames, other, at)
+    }
+
+    invariant are_fills_up_to(fills, frames, max_gap, at, 0)
+
     for label, entry in frame {
+      invariant last_seen.size == first.size
+      invariant every other in 0..last_seen.size {
+        is_last_sighting(last_seen[other], frames, other, if other < label { at + 1 } else { at })
+      }
+
+      invariant are_fills_up_to(fills, frames, max_gap, at, label)
+
       if entry is none { continue }
       if last_seen[label] is some(seen) and 0 < at - seen - 1 <= max_gap {
         points = estimate.path(body, frames, label, seen, at)
@@ -38,4 +52,66 @@ pub fn find_fills(body: Skeleton, frames: [Frame], max_gap: Size) -> List<Fill> 
   }
 
   fills
+}
+
+// ## The terms that claims use
+
+// The label is seen just before `start` and at `end`, and in none of the frames in between, of
+// which there are at most `max_gap`.
+pub spec fn is_short_gap(frames: [Frame], label: Int, start: Int, end: Int, max_gap: Int) -> Bool {
+  0 < end - start <= max_gap
+    and is_seen(frames, start - 1, label)
+    and is_seen(frames, end, label)
+    and every at in start..end { not is_seen(frames, at, label) }
+}
+
+pub spec fn Fill.is_in_short_gap(self, frames: [Frame], max_gap: Int) -> Bool {
+  is_short_gap(frames, @label, @start, @start + @points.size, max_gap)
+}
+
+pub spec fn Fill.is_for(self, label: Int, start: Int, end: Int) -> Bool {
+  @label == label and @start == start and @start + @points.size == end
+}
+
+// Each short gap has exactly one fill, and nothing else has any.
+pub spec fn are_fills_for(fills: [Fill], frames: [Frame], max_gap: Int) -> Bool {
+  (every filled in fills { filled.is_in_short_gap(frames, max_gap) })
+    and are_distinct(fills)
+    and every label: Size, start: Size, end: Size {
+      if is_short_gap(frames, label, start, end, max_gap) {
+        any filled in fills { filled.is_for(label, start, end) }
+      }
+    }
+}
+
+spec fn are_distinct(fills: [Fill]) -> Bool {
+  every j in 0..fills.size {
+    every i in 0..j {
+      fills[i].label != fills[j].label or fills[i].start != fills[j].start
+    }
+  }
+}
+
+// The same, for the gaps that end before this entry.
+spec fn are_fills_up_to(fills: [Fill], frames: [Frame], max_gap: Int, at: Int, next: Int) -> Bool {
+  (every filled in fills {
+    filled.is_in_short_gap(frames, max_gap)
+      and comes_before(filled.start + filled.points.size, filled.label, at, next)
+  })
+    and are_distinct(fills)
+    and every label: Size, start: Size, end: Size {
+      if is_short_gap(frames, label, start, end, max_gap) and comes_before(end, label, at, next) {
+        any filled in fills { filled.is_for(label, start, end) }
+      }
+    }
+}
+
+spec fn comes_before(at: Int, label: Int, other_at: Int, other_label: Int) -> Bool {
+  at < other_at or (at == other_at and label < other_label)
+}
+
+// `sighting` is the last frame before `end` in which the label is seen.
+spec fn is_last_sighting(sighting: Size?, frames: [Frame], label: Int, end: Int) -> Bool {
+  (if sighting is some(seen) { seen < end and is_seen(frames, seen, label) })
+    and every at in (sighting else -1) + 1..end { not is_seen(frames, at, label) }
 }

@@ -1,9 +1,9 @@
 // The repairs that are proposed for one take, and which of them build on which.
 import ./capture { Capture, Frame, Limits }
-import ./fill { Fill }
+import ./fill { Fill, are_fills_for }
 import ./skeleton { Skeleton }
 import ./swap
-import ./swap_search { FoundSwap, each_reduces }
+import ./swap_search { FoundSwap, each_reduces, replayed }
 
 // Repairs are numbered from 0 in the order that they're made, so the swaps come first. For each
 // repair, `needs` has the numbers of the earlier swaps whose results it was worked out from.
@@ -27,7 +27,7 @@ pub fn Repair.labels(self) -> List<Size> {
 
 pub fn propose(recorded: Capture, label_count: Size, limits: Limits) -> Plan {
   claim each_reduces(recorded.links, recorded.frames, result.swaps)
-  claim every filled in result.fills { filled.points.size <= limits.max_gap }
+  claim are_fills_for(result.fills, replayed(recorded.frames, result.swaps), limits.max_gap)
 
   body = Skeleton(label_count, recorded.links, limits.tolerance)
   var frames = copy recorded.frames
