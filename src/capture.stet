@@ -37,3 +37,9 @@ fn are_distinct(labels: [Text]) -> Bool {
 pub spec fn is_seen(frames: [Frame], at: Int, label: Int) -> Bool {
   frames.get(at) is some(frame) and frame.get(label) is some(some(_))
 }
+
+pub spec fn are_linked(links: [Link], label: Int, other: Int) -> Bool {
+  any link in links {
+    (link.a == label and link.b == other) or (link.a == other and link.b == label)
+  }
+}

@@ -1,5 +1,6 @@
 // The repairs that are proposed for one take, and which of them build on which.
 import ./capture { Capture, Frame, Limits }
+import ./dependency { are_needs_of }
 import ./fill { Fill, are_fills_for }
 import ./skeleton { Skeleton }
 import ./swap
@@ -28,54 +29,12 @@ pub fn Repair.labels(self) -> List<Size> {
 pub fn propose(recorded: Capture, label_count: Size, limits: Limits) -> Plan {
   claim each_reduces(recorded.links, recorded.frames, result.swaps)
   claim are_fills_for(result.fills, replayed(recorded.frames, result.swaps), limits.max_gap)
+  claim are_needs_of(result.needs, recorded.links, result.swaps, result.fills)
 
   body = Skeleton(label_count, recorded.links, limits.tolerance)
   var frames = copy recorded.frames
   swaps = swap_search.find_swaps(body, recorded.links, edit frames)
   fills = fill.find_fills(body, frames, limits.max_gap)
-  needs = find_needs(body, swaps, fills, frames.size, label_count)
+  needs = dependency.find_needs(body, recorded.links, swaps, fills, frames.size, label_count)
   Plan { swaps, fills, needs }
-}
-
-// For each frame and label, the latest swap that has touched that entry. It needs any earlier ones
-// itself, so a repair that reads the entry only has to name this one.
-type LatestSwaps = List<List<Size?>>
-
-fn find_needs(
-  body: Skeleton,
-  swaps: [FoundSwap],
-  fills: [Fill],
-  frame_count: Size,
-  label_count: Size,
-) -> List<List<Size>> {
-  var latest: LatestSwaps = List.filled(frame_count, List<Size?>.filled(label_count, none))
-  var needs = List<List<Size>>()
-  for number, found in swaps {
-    (start, end, labels) = (found.swap.start, found.swap.end, swap.labels_of(found.swap.exchanges))
-    needs.push(swaps_near(body, latest[start..end], labels))
-    for edit row in latest[start..end] {
-      for label in labels { row[label] = number }
-    }
-  }
-
-  // An estimate reads two frames on each side of its gap.
-  for filled in fills {
-    around = latest[max(filled.start - 2, 0)..min(filled.end() + 2, frame_count)]
-    needs.push(swaps_near(body, around, [filled.label]))
-  }
-
-  needs
-}
-
-// The swaps that touched these labels in these frames, or a label that they're calibrated against.
-fn swaps_near(body: Skeleton, rows: [List<Size?>], labels: [Size]) -> List<Size> {
-  nearby = labels.flat_map(label => body.links_from(label).map(link => link.b) + [label])
-  var numbers = Set<Size>()
-  for row in rows {
-    for label in nearby {
-      if row[label] is some(number) { numbers.add(number) }
-    }
-  }
-
-  numbers.keys().sorted()
 }

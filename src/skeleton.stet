@@ -1,6 +1,6 @@
 // Looks in one frame for exchanges that would mend a broken distance. This is guesswork, which
 // swap_search.stet checks before it proposes anything.
-import ./capture { Frame, Link }
+import ./capture { Frame, Link, are_linked }
 import ./geometry { Length, Point }
 import ./swap { Exchange }
 
@@ -19,6 +19,8 @@ pub type Skeleton {
 }
 
 pub fn Skeleton.new(label_count: Size, links: [Link], tolerance: Length) -> Skeleton {
+  claim result.is_made_of(links)
+
   var links_by_label = List.filled(label_count, List<Link>())
   for link in links {
     links_by_label[link.a].push(link)
@@ -30,6 +32,13 @@ pub fn Skeleton.new(label_count: Size, links: [Link], tolerance: Length) -> Skel
 
 // The label's links, each turned so that the label is its `a`.
 pub fn Skeleton.links_from(self, label: Size) -> [Link] { @links_by_label[label] }
+
+// These labels, and those that they're calibrated against.
+pub fn Skeleton.labels_near(self, labels: [Size]) -> List<Size> {
+  claim every label: Size { result.has(label) == @is_near(labels, label) }
+
+  labels.flat_map(label => @links_from(label).map(link => link.b) + [label])
+}
 
 // Each link that has one of the labels at either end, once.
 pub fn Skeleton.links_touching(self, labels: [Size]) -> List<Link> {
@@ -160,4 +169,21 @@ fn Skeleton.mended_by(self, frame: Frame, exchange: Exchange) -> Int {
   @links_touching([exchange.a, exchange.b])
     .filter(link => @fits(link, after) and not @fits(link, frame))
     .sum(link => -@misfit(link, after))
+}
+
+// ## The terms that claims use
+
+// Each of the links can be found from both of its ends, and there are no others.
+pub spec fn Skeleton.is_made_of(self, links: [Link]) -> Bool {
+  every label: Size, other: Size {
+    joins(@links_by_label, label, other) == are_linked(links, label, other)
+  }
+}
+
+pub spec fn Skeleton.is_near(self, labels: [Size], label: Size) -> Bool {
+  labels.has(label) or any own in labels { joins(@links_by_label, own, label) }
+}
+
+spec fn joins(links_by_label: [List<Link>], label: Int, other: Int) -> Bool {
+  links_by_label.get(label) is some(own) and any link in own { link.b == other }
 }

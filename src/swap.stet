@@ -11,6 +11,8 @@ pub data Swap { start: Size, end: Size, exchanges: List<Exchange> } where start 
 
 // The labels that the exchanges touch.
 pub fn labels_of(exchanges: [Exchange]) -> List<Size> {
+  claim every label: Size { result.has(label) == mentioned(exchanges).has(label) }
+
   var labels = List<Size>()
   for exchange in exchanges {
     labels.push_unique(exchange.a)
@@ -119,6 +121,16 @@ spec fn frame_disagreement(links: [Link], frame: [Point?]) -> Int {
     }
     else => 0
   })
+}
+
+spec fn mentioned(exchanges: [Exchange]) -> [Size] {
+  exchanges.map(exchange => exchange.a) + exchanges.map(exchange => exchange.b)
+}
+
+pub spec fn Swap.labels(self) -> [Size] { mentioned(@exchanges) }
+
+pub spec fn Swap.touches(self, at: Int, label: Size) -> Bool {
+  @start <= at < @end and @labels().has(label)
 }
 
 spec fn exchanged(frame: [Point?], exchanges: [Exchange]) -> [Point?] {
