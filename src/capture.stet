@@ -43,3 +43,20 @@ pub spec fn are_linked(links: [Link], label: Int, other: Int) -> Bool {
     (link.a == label and link.b == other) or (link.a == other and link.b == label)
   }
 }
+
+// Whether the label is one of these, or is calibrated against one.
+pub spec fn is_near(links: [Link], labels: [Size], label: Size) -> Bool {
+  labels.has(label) or any own in labels { are_linked(links, own, label) }
+}
+
+pub spec fn have_same_shape(ours: [Frame], theirs: [Frame]) -> Bool {
+  ours.size == theirs.size and every at in 0..ours.size { ours[at].size == theirs[at].size }
+}
+
+pub spec fn agree_at(ours: [Frame], theirs: [Frame], at: Int, label: Int) -> Bool {
+  if 0 <= at < min(ours.size, theirs.size) {
+    ours[at].get(label) == theirs[at].get(label)
+  } else {
+    true
+  }
+}

@@ -1,11 +1,15 @@
 // Makes the repairs that remain. Every position that leaves the service after a repair comes from
 // here.
-import ./capture { Frame, is_seen }
+part proofs/clean
+
+import ./capture { Capture, Frame, Link, agree_at, have_same_shape, is_near, is_seen }
+import ./dependency { are_latest_near, are_needs_of, fill_needs, is_last_to_touch }
 import ./fill { Fill }
 import ./geometry { Point }
 import ./plan { Plan }
-import ./swap_search { FoundSwap }
-import ./verdict { Verdict }
+import ./swap { disagreement }
+import ./swap_search { FoundSwap, each_reduces, replayed }
+import ./verdict { Verdict, have_their_needs }
 
 // There's no way to get at a position without saying which kind it is.
 pub type Position = measured(Point) | filled(Point)
@@ -79,6 +83,43 @@ fn mark_measured(frame: [Point?]) -> CleanFrame {
   frame.map(entry => entry.map(point => Position.measured(point)))
 }
 
+// Whatever is flagged, each swap that remains still gives its whole reduction, and each fill that
+// remains still has its gap.
+pub proof fn needs_are_complete(
+  recorded: Capture,
+  proposed: Plan,
+  verdicts: [Verdict],
+  max_gap: Size,
+) {
+  require proposed.is_right_for(recorded, max_gap)
+  require have_their_needs(verdicts, proposed.needs)
+  claim each_still_reduces(recorded.links, recorded.frames, proposed.swaps, verdicts)
+  claim every index, filled in proposed.fills {
+    if verdicts[proposed.swaps.size + index] is :remains {
+      filled.is_in_short_gap(relabeled(recorded.frames, proposed.swaps, verdicts), max_gap)
+    }
+  }
+
+  (links, uploaded, swaps) = (recorded.links, recorded.frames, proposed.swaps)
+  swaps_are_grounded(links, proposed, verdicts, swaps.size)
+  swaps_still_reduce(links, uploaded, swaps, verdicts)
+  prove every index, filled in proposed.fills {
+    if verdicts[swaps.size + index] is :remains {
+      filled.is_in_short_gap(relabeled(uploaded, swaps, verdicts), max_gap)
+    }
+  } by {
+    gap_is_still_there(
+      links,
+      uploaded,
+      swaps,
+      verdicts,
+      filled,
+      proposed.needs[swaps.size + index],
+      max_gap,
+    )
+  }
+}
+
 // ## The terms that claims use
 
 spec fn measured_in(frame: [Position?]) -> [Point?] {
@@ -92,6 +133,24 @@ spec fn relabeled(uploaded: [Frame], swaps: [FoundSwap], verdicts: [Verdict]) ->
   last = swaps.last() else return uploaded
   before = relabeled(uploaded, swaps[..swaps.size - 1], verdicts)
   if verdicts.get(swaps.size - 1) is some(:remains) { last.swap.applied_to(before) } else { before }
+}
+
+// Each swap that remains, made after just those before it that remain, reduces the disagreement by
+// as much as it says.
+spec fn each_still_reduces(
+  links: [Link],
+  uploaded: [Frame],
+  swaps: [FoundSwap],
+  verdicts: [Verdict],
+) -> Bool {
+  last = swaps.last() else return true
+  earlier = swaps[..swaps.size - 1]
+  before = disagreement(links, relabeled(uploaded, earlier, verdicts))
+  after = disagreement(links, relabeled(uploaded, swaps, verdicts))
+  each_still_reduces(links, uploaded, earlier, verdicts)
+    and if verdicts.get(earlier.size) is some(:remains) {
+      after < before and last.reduction == before - after
+    }
 }
 
 // `verdicts` has one for each fill.

@@ -1,6 +1,7 @@
 import random
 import ./capture { Capture, Limits, Link }
 import ./dancers
+import ./skeleton
 import ./swap { Exchange, Swap }
 
 // A dance with many gaps and swaps, all on top of each other.
@@ -46,13 +47,19 @@ fn expect_rules_hold(recorded: Capture, max_gap: Size, edit rng: random.Rng) {
     expect frame.filter_map(measured).sorted() == recorded.frames[at].filter_map(it => it).sorted()
   }
 
-  // Whatever is flagged, each swap that remains still takes off all that it promised.
+  // Whatever is flagged, each swap that remains still takes off all that it promised. And each fill
+  // that remains is what it would be if the other swaps had never been proposed.
+  body = skeleton.Skeleton(label_count, recorded.links, 20)
+  afresh = fill.find_fills(body, cleaned.map(frame => frame.map(measured)), max_gap)
   var promised = 0, filled_count = 0
   for number, status in verdicts {
     if status is not :remains { continue }
     match proposed.repair(number) else panic("each verdict is for a repair") {
       :swap(found) => promised += found.reduction
-      :fill(filled) => filled_count += filled.points.size
+      :fill(filled) => {
+        expect afresh.has(filled)
+        filled_count += filled.points.size
+      }
     }
   }
 

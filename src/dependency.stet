@@ -1,5 +1,5 @@
 // Works out which swaps each repair builds on.
-import ./capture { Link, are_linked }
+import ./capture { Link, is_near }
 import ./fill { Fill }
 import ./skeleton { Skeleton }
 import ./swap
@@ -163,10 +163,6 @@ pub spec fn are_latest_near(
       }
     }
   }
-}
-
-pub spec fn is_near(links: [Link], labels: [Size], label: Size) -> Bool {
-  labels.has(label) or any own in labels { are_linked(links, own, label) }
 }
 
 pub spec fn is_last_to_touch(number: Int, swaps: [FoundSwap], at: Int, label: Size) -> Bool {

@@ -27,9 +27,7 @@ pub fn Repair.labels(self) -> List<Size> {
 }
 
 pub fn propose(recorded: Capture, label_count: Size, limits: Limits) -> Plan {
-  claim each_reduces(recorded.links, recorded.frames, result.swaps)
-  claim are_fills_for(result.fills, replayed(recorded.frames, result.swaps), limits.max_gap)
-  claim are_needs_of(result.needs, recorded.links, result.swaps, result.fills)
+  claim result.is_right_for(recorded, limits.max_gap)
 
   body = Skeleton(label_count, recorded.links, limits.tolerance)
   var frames = copy recorded.frames
@@ -37,4 +35,14 @@ pub fn propose(recorded: Capture, label_count: Size, limits: Limits) -> Plan {
   fills = fill.find_fills(body, frames, limits.max_gap)
   needs = dependency.find_needs(body, recorded.links, swaps, fills, frames.size, label_count)
   Plan { swaps, fills, needs }
+}
+
+// ## The terms that claims use
+
+// Each swap reduces the disagreement, each short gap that's left after them has a fill, and each
+// repair needs just the swaps that it builds on.
+pub spec fn Plan.is_right_for(self, recorded: Capture, max_gap: Size) -> Bool {
+  each_reduces(recorded.links, recorded.frames, @swaps)
+    and are_fills_for(@fills, replayed(recorded.frames, @swaps), max_gap)
+    and are_needs_of(@needs, recorded.links, @swaps, @fills)
 }

@@ -1,5 +1,7 @@
 // Swapping labels, and measuring whether that agrees better with the calibrated distances.
-import ./capture { Frame, Link }
+part proofs/swap
+
+import ./capture { Frame, Link, agree_at, have_same_shape, is_near }
 import ./geometry { Point }
 
 // Two labels trade their entries. Either entry may be empty.

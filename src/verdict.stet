@@ -8,6 +8,7 @@ pub type Verdict = remains | flagged | held
 pub fn decide(needs: [List<Size>], flagged: Set<Int>) -> List<Verdict> {
   claim result.size == needs.size
   claim every number in 0..needs.size { is_right(result, number, needs[number], flagged) }
+  claim have_their_needs(result, needs)
 
   var verdicts = List<Verdict>()
   for number, needed in needs {
@@ -28,4 +29,13 @@ spec fn is_right(verdicts: [Verdict], number: Size, needed: [Size], flagged: Set
     and (verdicts[number] is :flagged) == flagged.has(number)
     and (verdicts[number] is :remains)
       == (not flagged.has(number) and needed.all(swap => verdicts[swap] is :remains))
+}
+
+// There's a verdict for each repair, and one that remains needs only those that remain too.
+pub spec fn have_their_needs(verdicts: [Verdict], needs: [List<Size>]) -> Bool {
+  verdicts.size == needs.size and every number, status in verdicts {
+    if status is :remains {
+      every swap in needs[number] { verdicts.get(swap) is some(:remains) }
+    }
+  }
 }
