@@ -22,23 +22,7 @@ pub fn clean(
   max_gap: Size,
 ) -> List<CleanFrame> {
   require verdicts.size == proposed.swaps.size + proposed.fills.size
-  claim result.size == uploaded.size
-
-  // In each frame, what's marked as measured is just what the cameras measured.
-  claim every at in 0..result.size { is_permutation(measured_in(result[at]), uploaded[at]) }
-
-  // Its labels are changed by the swaps that remain, and by no others. Any other position comes
-  // from a fill that remains, in a gap that isn't longer than the limit.
-  claim is_accounted_for(
-    result,
-    relabeled(uploaded, proposed.swaps, verdicts),
-    proposed.fills,
-    verdicts[proposed.swaps.size..],
-    max_gap,
-  )
-
-  // No fill that remains is left out.
-  claim are_made(result, proposed.fills, verdicts[proposed.swaps.size..])
+  claim is_cleaned(result, uploaded, proposed, verdicts, max_gap)
 
   frames = make_swaps(uploaded, proposed.swaps, verdicts)
   cleaned = make_fills(frames, proposed.fills, verdicts[proposed.swaps.size..], max_gap)
@@ -121,6 +105,32 @@ pub proof fn needs_are_complete(
 }
 
 // ## The terms that claims use
+
+// The frames are the uploaded ones, with the repairs that remain made to them.
+pub spec fn is_cleaned(
+  cleaned: [CleanFrame],
+  uploaded: [Frame],
+  proposed: Plan,
+  verdicts: [Verdict],
+  max_gap: Size,
+) -> Bool {
+  if cleaned.size != uploaded.size or verdicts.size != proposed.needs.size { return false }
+  of_fills = verdicts[proposed.swaps.size..]
+
+  // In each frame, what's marked as measured is just what the cameras measured.
+  (every at in 0..cleaned.size { is_permutation(measured_in(cleaned[at]), uploaded[at]) })
+    // Its labels are changed by the swaps that remain, and by no others. Any other position comes
+    // from a fill that remains, in a gap that isn't longer than the limit.
+    and is_accounted_for(
+      cleaned,
+      relabeled(uploaded, proposed.swaps, verdicts),
+      proposed.fills,
+      of_fills,
+      max_gap,
+    )
+    // No fill that remains is left out.
+    and are_made(cleaned, proposed.fills, of_fills)
+}
 
 spec fn measured_in(frame: [Position?]) -> [Point?] {
   frame.map(entry => if entry is some(:measured(point)) { some(point) } else { none })

@@ -36,7 +36,9 @@ data Export is Json {
 }
 
 fn export_of(state: State, id: Str) -> Export {
-  claim if succeeds { state.acceptances.row(id) is not none }
+  // A take is exported just when it has been accepted.
+  claim succeeds == (state.takes.row(id) is not none and state.acceptances.row(id) is not none)
+  claim if succeeds { result.is_of(state, id) }
 
   // No label appears twice.
   claim if succeeds { result.labels.all_distinct(label => label) }
@@ -56,5 +58,19 @@ fn export_of(state: State, id: Str) -> Export {
 }
 
 fn download(_: Supervisor, request: Request, id: Str) -> Response {
+  claim before http.json_of<Export>(_, sent) { export_of(_, id) returned sent }
+
   database.read(request, state => http.json_of(200, export_of(state, id)))
+}
+
+// ## The terms that claims use
+
+// All that the export says is this take's own.
+spec fn Export.is_of(self, state: State, id: Str) -> Bool {
+  state.takes.row(id) is some(accepted)
+    and @day == accepted.day
+    and @name == accepted.name
+    and @frames_per_second == accepted.frames_per_second
+    and @labels == accepted.labels
+    and state.is_cleaned(id, @frames)
 }

@@ -337,6 +337,30 @@ test "an export leaves out a flagged repair, and one that builds on it" {
   })
 }
 
+test "each take is previewed and exported with its own frames, flags and limit" {
+  with_server(() => {
+    studio = set_up_studio()
+    (flagged, plain) = (studio.stage(), studio.stage())
+    other = handshake.replace(`"name"`, `"max_gap": 0, "name"`).replace("[0,0,0]", "[1,0,0]")
+    strict = "/takes/{studio.tom.post(day_path, other).text_at("id")}"
+    expect flag(studio.bo, flagged, 2) == 204
+
+    for (path, first_x, ann_elbow, bo_elbow) in [
+      (flagged, 0, entry("filled", 0, 3), "null"),
+      (plain, 0, entry("filled", 0, 3), entry("filled", 600, 7)),
+      (strict, 1, "null", "null"),
+    ] {
+      previewed = studio.ann.get("{path}/preview").json_at("repaired")
+      expect accept(studio.sue, path) == 200
+      exported = studio.sue.get("{path}/export")
+      expect exported.json_at("frames") == previewed
+      expect exported.json_at("frames.0.0") == entry("measured", first_x, 0)
+      expect exported.json_at("frames.3.0") == ann_elbow
+      expect exported.json_at("frames.7.2") == bo_elbow
+    }
+  })
+}
+
 test "only a supervisor accepts and exports, and in that order" {
   with_server(() => {
     studio = set_up_studio()

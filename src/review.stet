@@ -8,7 +8,7 @@ import ./capture { Frame }
 import ./clean { CleanFrame }
 import ./geometry { Millimeters }
 import ./plan { Repair }
-import ./state { database, Flag, Reason, Take }
+import ./state { database, Flag, Reason, State, Take }
 import ./swap { Exchange }
 import ./takes { PageSize }
 import ./verdict { Verdict }
@@ -80,7 +80,7 @@ fn list(caller: SignedIn<Text>, request: Request, id: Str, wanted: Wanted) -> Re
   database.read(request, state => {
     staged = access.find_take(state, caller, id)
     proposed = state.plan_of(id)
-    verdicts = verdict.decide(proposed.needs, state.flagged_in(id))
+    verdicts = state.verdicts(id, proposed)
     var repairs = List<RepairView>()
     for number in wanted.from..verdicts.size {
       status = verdicts[number]
@@ -115,22 +115,32 @@ data Preview is Json {
 // Shows a stretch of the take before and after the repairs that remain, so that a performer can see
 // what they do to a movement.
 fn preview(caller: SignedIn<Text>, request: Request, id: Str, window: Window) -> Response {
-  database.read(request, state => {
-    staged = access.find_take(state, caller, id)
-    start = window.first_frame
-    if start >= staged.frame_count {
-      fail error.with_field(error.bad_request("is past the end of the take"), "first_frame")
-    }
+  claim before http.json_of<Preview>(_, sent) { preview_of(_, caller, id, window) returned sent }
 
-    end = min(start + window.count, staged.frame_count)
-    recorded = state.capture_of(id)
-    http.json_of(200, Preview {
-      labels: staged.labels,
-      first_frame: start,
-      uploaded: recorded.frames[start..end],
-      repaired: state.cleaned(id, recorded, staged.limits)[start..end],
-    })
-  })
+  database.read(request, state => http.json_of(200, preview_of(state, caller, id, window)))
+}
+
+fn preview_of(state: State, caller: SignedIn<Text>, id: Str, window: Window) -> Preview {
+  claim succeeds
+    == (state.takes.row(id) is some(asked)
+      and (caller.role >= access.technician_rank or asked.performer_ids.has(caller.id))
+      and window.first_frame < asked.frame_count)
+  claim if succeeds { result.is_of(state, id, window) }
+
+  staged = access.find_take(state, caller, id)
+  start = window.first_frame
+  if start >= staged.frame_count {
+    fail error.with_field(error.bad_request("is past the end of the take"), "first_frame")
+  }
+
+  end = min(start + window.count, staged.frame_count)
+  recorded = state.capture_of(id)
+  Preview {
+    labels: staged.labels,
+    first_frame: start,
+    uploaded: recorded.frames[start..end],
+    repaired: state.cleaned(id, recorded, staged.limits)[start..end],
+  }
 }
 
 data NewFlag is Json { reason: Reason = "" }
@@ -164,4 +174,21 @@ fn withdraw_flag(caller: SignedIn<Text>, request: Request, id: Str, number: Size
     state.flags.remove((id, number, tx.user_id))
     http.empty(204)
   })
+}
+
+// ## The terms that claims use
+
+// The preview shows the frames that were asked for, of this take as it was uploaded and as it
+// would be exported.
+spec fn Preview.is_of(self, state: State, id: Str, window: Window) -> Bool {
+  staged = state.takes.row(id) else return false
+  recorded = state.captures.row(id) else return false
+  (start, end) = (window.first_frame, min(window.first_frame + window.count, staged.frame_count))
+  @labels == staged.labels
+    and @first_frame == start
+    and start < end <= recorded.frames.size
+    and @uploaded == recorded.frames[start..end]
+    and any cleaned: List<CleanFrame> {
+      state.is_cleaned(id, cleaned) and end <= cleaned.size and @repaired == cleaned[start..end]
+    }
 }

@@ -6,10 +6,10 @@ import server/store
 import ./access
 import ./calibration { Calibration }
 import ./capture { Capture, Labels, Limits }
-import ./clean { CleanFrame }
+import ./clean { CleanFrame, is_cleaned }
 import ./plan { Plan }
 import ./upload { FrameRate, TakeName }
-import ./verdict
+import ./verdict { Verdict, is_right }
 
 pub data Take {
   day: time.Date,
@@ -52,21 +52,43 @@ pub State is store.Tables
 pub const database = saved_state.Database<State>.new()
 
 pub fn State.capture_of(self, id: Str) -> Capture {
+  claim @captures.row(id) == some(result)
+
   @captures.get(id) else panic("each take has a capture")
 }
 
-pub fn State.plan_of(self, id: Str) -> Plan { @plans.get(id) else panic("each take has a plan") }
+pub fn State.plan_of(self, id: Str) -> Plan {
+  claim @plans.row(id) == some(result)
+
+  @plans.get(id) else panic("each take has a plan")
+}
 
 // The numbers of the take's repairs that have a flag.
-pub fn State.flagged_in(self, id: Str) -> Set<Int> {
-  Set.of(@flags.all().under(id).keys().map(((_, number, _)) => number))
+fn State.flagged_in(self, id: Str) -> Set<Int> {
+  claim every number: Int { result.has(number) == @is_flagged(id, number) }
+
+  keys = @flags.all().under(id).keys()
+  prove every key in keys { key.0 == id and @flags.row(key) is not none }
+  prove every key in keys { @is_flagged(id, key.1) }
+  Set.of(keys.map(((_, number, _)) => number))
+}
+
+// A verdict for each of the take's repairs.
+pub fn State.verdicts(self, id: Str, proposed: Plan) -> List<Verdict> {
+  proved require @plans.row(id) == some(proposed)
+  claim @are_verdicts(id, result)
+
+  verdict.decide(proposed.needs, @flagged_in(id))
 }
 
 // The take's frames, with the repairs that remain made to them.
 pub fn State.cleaned(self, id: Str, recorded: Capture, limits: Limits) -> List<CleanFrame> {
+  proved require @captures.row(id) == some(recorded)
+  proved require @takes.row(id) is some(staged) and staged.limits == limits
+  claim @is_cleaned(id, result)
+
   proposed = @plan_of(id)
-  verdicts = verdict.decide(proposed.needs, @flagged_in(id))
-  clean.clean(recorded.frames, proposed, verdicts, limits.max_gap)
+  clean.clean(recorded.frames, proposed, @verdicts(id, proposed), limits.max_gap)
 }
 
 pub fn State.check_still_open(self, id: Str) {
@@ -137,4 +159,30 @@ pub State is saved_state.Stored {
 // Whether the change adds or deletes this take.
 fn comes_or_goes(before: State, after: State, id: Str) -> Bool {
   before.takes.has(id) != after.takes.has(id)
+}
+
+// ## The terms that claims use
+
+pub spec fn State.is_flagged(self, id: Str, number: Int) -> Bool {
+  any performer_id: Text { @flags.row((id, number, performer_id)) is not none }
+}
+
+// These are the verdicts that the take's own flags give its own repairs.
+pub spec fn State.are_verdicts(self, id: Str, verdicts: [Verdict]) -> Bool {
+  @plans.row(id) is some(proposed)
+    and verdicts.size == proposed.needs.size
+    and every number, needed in proposed.needs {
+      is_right(verdicts, number, needed, @is_flagged(id, number))
+    }
+}
+
+// These are the take's own frames, cleaned by its own repairs, flags and limit.
+pub spec fn State.is_cleaned(self, id: Str, frames: [CleanFrame]) -> Bool {
+  @takes.row(id) is some(staged)
+    and @captures.row(id) is some(recorded)
+    and @plans.row(id) is some(proposed)
+    and any verdicts: List<Verdict> {
+      @are_verdicts(id, verdicts)
+        and is_cleaned(frames, recorded.frames, proposed, verdicts, staged.limits.max_gap)
+    }
 }

@@ -7,7 +7,10 @@ pub type Verdict = remains | flagged | held
 // Returns a verdict for each repair. `needs` is a Plan's, and `flagged` has repairs' numbers.
 pub fn decide(needs: [List<Size>], flagged: Set<Int>) -> List<Verdict> {
   claim result.size == needs.size
-  claim every number in 0..needs.size { is_right(result, number, needs[number], flagged) }
+  claim every number in 0..needs.size {
+    is_right(result, number, needs[number], flagged.has(number))
+  }
+
   claim have_their_needs(result, needs)
 
   var verdicts = List<Verdict>()
@@ -23,12 +26,12 @@ pub fn decide(needs: [List<Size>], flagged: Set<Int>) -> List<Verdict> {
 }
 
 // A repair remains unless it's flagged, or needs one that doesn't remain.
-spec fn is_right(verdicts: [Verdict], number: Size, needed: [Size], flagged: Set<Int>) -> Bool {
+pub spec fn is_right(verdicts: [Verdict], number: Size, needed: [Size], is_flagged: Bool) -> Bool {
   number < verdicts.size
     and needed.all(swap => swap < number)
-    and (verdicts[number] is :flagged) == flagged.has(number)
+    and (verdicts[number] is :flagged) == is_flagged
     and (verdicts[number] is :remains)
-      == (not flagged.has(number) and needed.all(swap => verdicts[swap] is :remains))
+      == (not is_flagged and needed.all(swap => verdicts[swap] is :remains))
 }
 
 // There's a verdict for each repair, and one that remains needs only those that remain too.
