@@ -130,6 +130,15 @@ pub State is saved_state.Stored {
       tx.keeps_rule("a take, its frames and its proposed repairs never change", take_is_fixed)
     proved require kept_take_is_fixed
 
+    // With the last rule, this keeps a technician from deleting a take that has been accepted.
+    deleted_whole = takes.all_changes(before.takes, (id, _, now) => {
+      if now is not none { return true }
+      not (captures.has(id) or plans.has(id) or acceptances.has(id)) and flags.count_under(id) == 0
+    })
+
+    kept_deleted_whole = tx.keeps_rule("a take is deleted whole", deleted_whole)
+    proved require kept_deleted_whole
+
     // This rule and the next let a deleted take's flags go with it.
     own_flags = flags.all_changes(before.flags, ((id, _, performer_id), _, flag) => {
       staged = takes.get(id) else return flag is none

@@ -107,6 +107,17 @@ test "a take is deleted whole, and by a supervisor if it was accepted" {
   expect not is_allowed(with_accepted_take(), "tom", 1, state => state.remove_take("t"))
 
   accept(edit flagged, "sue")
+  for keep in [0, 1, 2, 3] {
+    expect not is_allowed(flagged, "sue", 2, state => {
+      state.takes.remove("t")
+      if keep != 0 { state.captures.remove("t") }
+      if keep != 1 { state.plans.remove("t") }
+      if keep != 2 { state.acceptances.remove("t") }
+      if keep != 3 { state.flags.remove(("t", 0, "ann")) }
+    })
+  }
+
+  expect is_allowed(flagged, "sue", 2, state => state.remove_take("t"))
   flagged.remove_take("t")
   expect flagged.takes.size() + flagged.captures.size() + flagged.plans.size() == 0
   expect flagged.acceptances.size() + flagged.flags.size() == 0
