@@ -49,6 +49,11 @@ pub spec fn is_near(links: [Link], labels: [Size], label: Size) -> Bool {
   labels.has(label) or any own in labels { are_linked(links, own, label) }
 }
 
+// Each frame has one entry for each label.
+pub spec fn have_width(frames: [Frame], label_count: Int) -> Bool {
+  every frame in frames { frame.size == label_count }
+}
+
 pub spec fn have_same_shape(ours: [Frame], theirs: [Frame]) -> Bool {
   ours.size == theirs.size and every at in 0..ours.size { ours[at].size == theirs[at].size }
 }

@@ -5,8 +5,9 @@ import server/saved_state { Tx }
 import server/store
 import ./access
 import ./calibration { Calibration }
-import ./capture { Capture, Labels, Limits }
+import ./capture { Capture, Labels, Limits, have_width }
 import ./clean { CleanFrame, is_cleaned }
+import ./new_take { NewTake }
 import ./plan { Plan }
 import ./upload { FrameRate, TakeName }
 import ./verdict { Verdict, is_right }
@@ -97,6 +98,15 @@ pub fn State.check_still_open(self, id: Str) {
   }
 }
 
+pub fn State.add_take(edit self, id: Str, new: NewTake) {
+  claim @takes.row(id) == some(new.staged)
+  claim @captures.row(id) == some(new.recorded) and @plans.row(id) == some(new.proposed)
+
+  @takes.insert(id, new.staged)
+  @captures.insert(id, new.recorded)
+  @plans.insert(id, new.proposed)
+}
+
 pub fn State.remove_take(edit self, id: Str) {
   @takes.remove(id)
   @captures.remove(id)
@@ -162,6 +172,11 @@ pub State is saved_state.Stored {
     kept_accepted_once =
       tx.keeps_rule("only a supervisor accepts a take, and that's final", accepted_once)
     proved require kept_accepted_once
+
+    // This one is only proved, since testing it would mean staging each take twice.
+    if not tx.skips_proof {
+      proved require if before.is_valid() { after.is_valid() }
+    }
   }
 }
 
@@ -170,7 +185,34 @@ fn comes_or_goes(before: State, after: State, id: Str) -> Bool {
   before.takes.has(id) != after.takes.has(id)
 }
 
+pub proof fn new_state_is_valid() { claim State {}.is_valid() }
+
 // ## The terms that claims use
+
+// Each take has its frames, and repairs that are right for them. Nothing is kept for any other id.
+pub spec fn State.is_valid(self) -> Bool {
+  every id: Text {
+    if @takes.row(id) is some(staged) {
+      @captures.row(id) is some(recorded)
+        and @plans.row(id) is some(proposed)
+        and staged.goes_with(recorded, proposed)
+    } else {
+      @captures.row(id) is none
+        and @plans.row(id) is none
+        and @acceptances.row(id) is none
+        and every number: Int { not @is_flagged(id, number) }
+    }
+  }
+}
+
+// The row describes these frames and repairs, and the repairs are right for the frames.
+pub spec fn Take.goes_with(self, recorded: Capture, proposed: Plan) -> Bool {
+  @frame_count == recorded.frames.size
+    and have_width(recorded.frames, @labels.size)
+    and @swap_count == proposed.swaps.size
+    and @fill_count == proposed.fills.size
+    and proposed.is_right_for(recorded, @limits.max_gap)
+}
 
 pub spec fn State.is_flagged(self, id: Str, number: Int) -> Bool {
   any performer_id: Text { @flags.row((id, number, performer_id)) is not none }

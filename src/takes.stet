@@ -5,9 +5,8 @@ import time
 import server/http { Created, Reply, Request, Response, SignedIn }
 import server/verbs { Verbs }
 import ./access { Crew }
-import ./capture { Capture, Limits }
 import ./geometry { Length }
-import ./plan
+import ./new_take { NewTake }
 import ./state { database, State, Take }
 import ./upload { FrameRate, Performer, Upload }
 
@@ -60,32 +59,22 @@ fn find_performer(name: Str) -> Performer? {
   Performer { id: member.id, calibration: try database.state().calibrations.get(member.id) }
 }
 
-// The take keeps the distances that it was staged with, so a later calibration doesn't change it.
 fn stage(crew: Crew, request: Request, day: time.Date, body: http.Later<Upload>) -> Response {
+  // What's stored was made from this request's own body.
+  claim before State.add_take(_, _, new) {
+    any http.Later<Upload>.read(_) returned sent { NewTake.new(day, sent, _) returned new }
+  }
+
+  claim before NewTake.new(_, sent, cast) { upload.find_cast(sent.labels, _) returned cast }
+
   sent = request.compute(() => body.read())
   sent.check_frames()
   cast = upload.find_cast(sent.labels, find_performer)
-  recorded = Capture { links: cast.links, frames: sent.frames }
-  limits = Limits { max_gap: sent.max_gap, tolerance: sent.tolerance_mm }
-  repairs = request.compute(() => plan.propose(recorded, sent.labels.size, limits))
-  new = Take {
-    day,
-    name: sent.name,
-    frames_per_second: sent.frames_per_second,
-    frame_count: sent.frames.size,
-    swap_count: repairs.swaps.size,
-    fill_count: repairs.fills.size,
-    limits,
-    labels: sent.labels,
-    performer_ids: cast.performer_ids,
-  }
-
+  new = request.compute(() => NewTake.new(day, sent, cast))
   database.write(request, crew, (state, tx) => {
     id = tx.new_id()
-    state.takes.insert(id, new)
-    state.captures.insert(id, recorded)
-    state.plans.insert(id, repairs)
-    Created(summarize(state, id, new)).respond()
+    state.add_take(id, new)
+    Created(summarize(state, id, new.staged)).respond()
   })
 }
 

@@ -2,7 +2,7 @@
 import error
 import json { Json }
 import ./calibration { Calibration }
-import ./capture { Frame, Labels, Link }
+import ./capture { Frame, Labels, Link, have_width }
 import ./geometry { Length }
 
 // The most frames times labels in a take. That's over two and a half minutes of two performers with
@@ -30,6 +30,8 @@ pub data Performer { id: Text, calibration: Calibration }
 pub data Cast { performer_ids: List<Text>, links: List<Link> }
 
 pub fn Upload.check_frames(self) {
+  claim succeeds == @has_right_frames()
+
   if @frames.is_empty() { fail refusal("frames", "must have at least one frame") }
   if @frames.size > max_entries / @labels.size {
     fail error.new(413, "a take has at most 2,000,000 frames times labels", code: "too_large")
@@ -73,4 +75,10 @@ pub fn find_cast(labels: [Text], find_performer: fn(Str) -> Performer?) -> Cast 
 
 fn refusal(field: Str, reason: error.Sentence) -> error.Error {
   error.with_field(error.bad_request(reason), field)
+}
+
+// ## The terms that claims use
+
+pub spec fn Upload.has_right_frames(self) -> Bool {
+  0 < @frames.size * @labels.size <= 2_000_000 and have_width(@frames, @labels.size)
 }
