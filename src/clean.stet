@@ -1,6 +1,7 @@
 // Makes the repairs that remain. Every position that leaves the service after a repair comes from
 // here.
 part proofs/clean
+part promises
 
 import ./capture { Capture, Frame, Link, agree_at, have_same_shape, is_near, is_seen }
 import ./dependency { are_latest_near, are_needs_of, fill_needs, is_last_to_touch }

@@ -12,6 +12,8 @@ pub fn Fill.end(self) -> Int { @start + @points.size }
 // Whether this covers exactly one gap of at most `max_gap` frames. A marker that's missing at the
 // start or the end of the take isn't in a gap, since there's nothing on one side to go by.
 pub fn Fill.covers_short_gap(self, frames: [Frame], max_gap: Size) -> Bool {
+  claim result == @is_in_short_gap(frames, max_gap)
+
   0 < @start < @end() < frames.size
     and @points.size <= max_gap
     and frames[@start - 1][@label] is not none

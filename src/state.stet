@@ -10,7 +10,7 @@ import ./clean { CleanFrame, is_cleaned }
 import ./new_take { NewTake }
 import ./plan { Plan }
 import ./upload { FrameRate, TakeName }
-import ./verdict { Verdict, is_right }
+import ./verdict { Verdict, have_their_needs, is_right }
 
 pub data Take {
   day: time.Date,
@@ -186,6 +186,33 @@ fn comes_or_goes(before: State, after: State, id: Str) -> Bool {
 }
 
 pub proof fn new_state_is_valid() { claim State {}.is_valid() }
+
+// What's claimed of an export or a preview is all that promises.stet needs.
+pub proof fn promises_apply(state: State, id: Str, verdicts: [Verdict], frames: [CleanFrame]) {
+  require state.is_valid() and state.is_cleaned(id, frames) and state.are_verdicts(id, verdicts)
+  claim state.takes.row(id) is some(staged)
+    and state.captures.row(id) is some(recorded)
+    and state.plans.row(id) is some(proposed)
+    and proposed.is_right_for(recorded, staged.limits.max_gap)
+    and have_their_needs(verdicts, proposed.needs)
+    and is_cleaned(frames, recorded.frames, proposed, verdicts, staged.limits.max_gap)
+    and frames.size == staged.frame_count
+    and every frame in frames { frame.size == staged.labels.size }
+
+  prove every other: List<Verdict> {
+    if state.are_verdicts(id, other) { other == verdicts }
+  } by {
+    if state.are_verdicts(id, other) { verdicts_agree(state, id, verdicts, other, verdicts.size) }
+  }
+}
+
+proof fn verdicts_agree(state: State, id: Str, ours: [Verdict], theirs: [Verdict], count: Int) {
+  require state.are_verdicts(id, ours) and state.are_verdicts(id, theirs)
+  require 0 <= count <= ours.size
+  claim every number in 0..count { ours[number] == theirs[number] }
+
+  if count > 0 { verdicts_agree(state, id, ours, theirs, count - 1) }
+}
 
 // ## The terms that claims use
 

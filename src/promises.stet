@@ -1,0 +1,96 @@
+// What someone can rely on in any cleaned take, whichever repairs were flagged. The claims on an
+// export and a preview say that their frames meet `is_cleaned`, and `State.is_valid` says that a
+// stored plan is right for its take.
+part of clean
+
+// Wherever a label isn't measured for longer than the limit, it's empty.
+pub proof fn long_gaps_stay_empty(
+  cleaned: [CleanFrame],
+  uploaded: [Frame],
+  proposed: Plan,
+  verdicts: [Verdict],
+  max_gap: Size,
+  label: Size,
+  start: Size,
+  end: Size,
+) {
+  require is_cleaned(cleaned, uploaded, proposed, verdicts, max_gap)
+  require end - start > max_gap
+  require every at in start..end { entry_at(cleaned, at, label) is not some(:measured(_)) }
+  claim every at in start..end { entry_at(cleaned, at, label) is none }
+}
+
+// A fill that remains puts just its own points in its gap. One that's flagged or held has nothing
+// filled in its place.
+pub proof fn fills_follow_their_verdicts(
+  cleaned: [CleanFrame],
+  recorded: Capture,
+  proposed: Plan,
+  verdicts: [Verdict],
+  max_gap: Size,
+  index: Size,
+) {
+  require is_cleaned(cleaned, recorded.frames, proposed, verdicts, max_gap)
+  require proposed.is_right_for(recorded, max_gap) and index < proposed.fills.size
+  claim every step, point in proposed.fills[index].points {
+    entry = entry_at(cleaned, proposed.fills[index].start + step, proposed.fills[index].label)
+    if verdicts[proposed.swaps.size + index] is :remains {
+      entry == some(:filled(point))
+    } else {
+      entry is not some(:filled(_))
+    }
+  }
+}
+
+// The measured positions agree with the calibration at least as well as they did in the upload.
+pub proof fn never_fits_worse(
+  cleaned: [CleanFrame],
+  recorded: Capture,
+  proposed: Plan,
+  verdicts: [Verdict],
+  max_gap: Size,
+) {
+  require is_cleaned(cleaned, recorded.frames, proposed, verdicts, max_gap)
+  require proposed.is_right_for(recorded, max_gap) and have_their_needs(verdicts, proposed.needs)
+  claim disagreement(recorded.links, cleaned.map(frame => measured_in(frame)))
+    <= disagreement(recorded.links, recorded.frames)
+
+  needs_are_complete(recorded, proposed, verdicts, max_gap)
+  reductions_add_up(recorded.links, recorded.frames, proposed.swaps, verdicts)
+  prove cleaned.map(frame => measured_in(frame))
+    == relabeled(recorded.frames, proposed.swaps, verdicts)
+}
+
+// There's only one way to clean a take, so nothing else that's stored can change its export.
+pub proof fn has_one_answer(
+  ours: [CleanFrame],
+  theirs: [CleanFrame],
+  recorded: Capture,
+  proposed: Plan,
+  verdicts: [Verdict],
+  max_gap: Size,
+) {
+  require is_cleaned(ours, recorded.frames, proposed, verdicts, max_gap)
+  require is_cleaned(theirs, recorded.frames, proposed, verdicts, max_gap)
+  require proposed.is_right_for(recorded, max_gap)
+  claim ours == theirs
+
+  prove every at in 0..ours.size {
+    ours[at].size == theirs[at].size
+      and every label in 0..ours[at].size { ours[at][label] == theirs[at][label] }
+  }
+}
+
+proof fn reductions_add_up(
+  links: [Link],
+  uploaded: [Frame],
+  swaps: [FoundSwap],
+  verdicts: [Verdict],
+) {
+  require each_still_reduces(links, uploaded, swaps, verdicts)
+  claim disagreement(links, relabeled(uploaded, swaps, verdicts)) <= disagreement(links, uploaded)
+
+  if swaps.size > 0 {
+    reductions_add_up(links, uploaded, swaps[..swaps.size - 1], verdicts)
+  }
+}
