@@ -4,6 +4,7 @@ import tasks
 import server/access_test { Customer }
 import server/request_search
 import server/scenarios { TestClient, anonymous, as_user, kill, power_loss, start }
+import server/two_worlds
 import ./capture { Frame }
 import ./clean { CleanFrame, Position }
 import ./geometry { Coordinate, Millimeters, Point }
@@ -768,6 +769,35 @@ test "a technician can delete a take until it's accepted, and a supervisor at an
     expect studio.sue.delete(accepted).status() == 204
     expect studio.sue.get("{accepted}/export").status() == 404
     expect studio.sue.get(day_path).int_at("takes.size") == 0
+  })
+}
+
+// ## What's private
+
+test "a performer can't tell whether another has been calibrated" {
+  two_worlds.run(with_server, worlds => {
+    (tom, _, bo) = (hire("tom", "technician"), sign_up("ann"), sign_up("bo"))
+    _ = worlds.secretly(
+      owner: tom,
+      outsiders: [bo, anonymous()],
+      () => tom.put("/performers/ann/calibration", forearm),
+    )
+    for outsider in [bo, anonymous()] { _ = outsider.post(day_path, handshake) }
+    worlds.also_get(["/performers/ann/calibration"])
+  })
+}
+
+test "a performer can't tell that there's a take which they aren't in" {
+  two_worlds.run(with_server, worlds => {
+    (studio, cy) = (set_up_studio(), sign_up("cy"))
+    expect studio.tom.put("/performers/cy/calibration", forearm).status() == 204
+    expect studio.tom.post(day_path, handshake.replace("bo:", "cy:")).status() == 201
+    _ = worlds.secretly(
+      owner: studio.tom,
+      outsiders: [cy, anonymous()],
+      () => studio.tom.post(day_path, handshake),
+    )
+    worlds.also_get([day_path, "{day_path}?limit=1"])
   })
 }
 
