@@ -53,9 +53,6 @@ fn make_fills(
 
   var cleaned = frames.map(frame => mark_measured(frame))
   for index, filled in fills {
-    invariant is_accounted_for(cleaned, frames, fills, verdicts, max_gap)
-    invariant are_made(cleaned, fills[..index], verdicts)
-
     if verdicts[index] is not :remains { continue }
     if not filled.covers_short_gap(frames, max_gap) { panic("a fill remains only if its gap does") }
     for step, point in filled.points { cleaned[filled.start + step][filled.label] = :filled(point) }

@@ -24,6 +24,7 @@ pub fn find_needs(
   var latest = LatestSwaps { rows: List.filled(frame_count, List<Size?>.filled(label_count, none)) }
   var needs = List<List<Size>>()
   for number, found in swaps {
+    // `latest` knows just the swaps before this one, so a swap can't need itself or a later one.
     invariant latest.is_up_to_date(swaps[..number])
     invariant are_needs_of(needs, links, swaps[..number], [])
 
@@ -49,9 +50,7 @@ pub fn find_needs(
   }
 
   // An estimate reads two frames on each side of its gap.
-  for index, filled in fills {
-    invariant are_needs_of(needs, links, swaps, fills[..index])
-
+  for filled in fills {
     (start, end, nearby) = (filled.start - 2, filled.end() + 2, body.labels_near([filled.label]))
     needed = latest.among(start, end, nearby)
     proof finds_the_latest(needed, latest, nearby, links, swaps, start, end, [filled.label])
@@ -72,15 +71,6 @@ fn LatestSwaps.mark(edit self, start: Size, end: Size, labels: [Size], number: S
   }
 
   for row in start..end {
-    invariant every at: Int, label: Size {
-      @get(at, label)
-        == if start <= at < row and labels.has(label) {
-          some(number)
-        } else {
-          (old self).get(at, label)
-        }
-    }
-
     for done, marked in labels {
       invariant every at: Int, label: Size {
         @get(at, label)
@@ -103,8 +93,6 @@ fn LatestSwaps.among(self, start: Int, end: Int, labels: [Size]) -> List<Size> {
 
   var numbers = Set<Size>()
   for at in max(start, 0)..min(end, @rows.size) {
-    invariant every number: Size { numbers.has(number) == @has(number, start, at, labels) }
-
     for done, label in labels {
       invariant every number: Size {
         numbers.has(number)
@@ -201,20 +189,4 @@ proof fn finds_the_latest(
   require every label: Size { nearby.has(label) == is_near(links, labels, label) }
   require every number: Size { needed.has(number) == latest.has(number, start, end, nearby) }
   claim are_latest_near(needed, links, swaps, start, end, labels)
-
-  prove every at in start..end {
-    every label: Size, number: Size {
-      if is_near(links, labels, label) and is_last_to_touch(number, swaps, at, label) {
-        needed.has(number)
-      }
-    }
-  }
-
-  prove every at in start..end {
-    every label in nearby {
-      if latest.get(at, label) is some(number) {
-        is_near(links, labels, label) and is_last_to_touch(number, swaps, at, label)
-      }
-    }
-  }
 }

@@ -28,15 +28,7 @@ pub fn find_fills(body: Skeleton, frames: [Frame], max_gap: Size) -> List<Fill> 
   first = frames.first() else return []
   var fills = List<Fill>(), last_seen = List<Size?>.filled(first.size, none)
   for at, frame in frames {
-    invariant last_seen.size == first.size
-    invariant every other in 0..last_seen.size {
-      is_last_sighting(last_seen[other], frames, other, at)
-    }
-
-    invariant are_fills_up_to(fills, frames, max_gap, at, 0)
-
     for label, entry in frame {
-      invariant last_seen.size == first.size
       invariant every other in 0..last_seen.size {
         is_last_sighting(last_seen[other], frames, other, if other < label { at + 1 } else { at })
       }

@@ -74,11 +74,6 @@ pub proof fn has_one_answer(
   require is_cleaned(theirs, recorded.frames, proposed, verdicts, max_gap)
   require proposed.is_right_for(recorded, max_gap)
   claim ours == theirs
-
-  prove every at in 0..ours.size {
-    ours[at].size == theirs[at].size
-      and every label in 0..ours[at].size { ours[at][label] == theirs[at][label] }
-  }
 }
 
 proof fn reductions_add_up(

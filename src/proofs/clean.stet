@@ -56,22 +56,7 @@ proof fn swaps_are_grounded(links: [Link], proposed: Plan, verdicts: [Verdict], 
   claim are_grounded(links, proposed.swaps[..count], verdicts)
 
   number = count - 1
-  if number >= 0 {
-    swaps_are_grounded(links, proposed, verdicts, number)
-    last = proposed.swaps[number].swap
-    prove proposed.swaps[..count][..number] == proposed.swaps[..number]
-    if verdicts[number] is :remains {
-      needs_settle_what_is_read(
-        proposed.needs[number],
-        links,
-        proposed.swaps[..number],
-        verdicts,
-        last.start,
-        last.end,
-        last.labels(),
-      )
-    }
-  }
+  if number >= 0 { swaps_are_grounded(links, proposed, verdicts, number) }
 }
 
 proof fn settled_entries_agree(
@@ -94,22 +79,6 @@ proof fn settled_entries_agree(
     settled_entries_agree(links, uploaded, earlier, verdicts)
     last.swap.leaves_the_rest(ours)
     last.swap.leaves_the_rest(theirs)
-    prove every at: Int, label: Size {
-      if is_settled(swaps, verdicts, at, label) {
-        if last.swap.touches(at, label) {
-          verdicts.get(earlier.size) is some(:remains)
-        } else {
-          is_settled(earlier, verdicts, at, label)
-        }
-      }
-    } by {
-      prove last.swap.touches(at, label) == is_last_to_touch(earlier.size, swaps, at, label)
-      prove every number: Size {
-        if not last.swap.touches(at, label) and is_last_to_touch(number, earlier, at, label) {
-          is_last_to_touch(number, swaps, at, label)
-        }
-      }
-    }
 
     if verdicts.get(earlier.size) is some(:remains) { last.swap.moves_alike(ours, theirs) }
   }
@@ -161,9 +130,5 @@ proof fn gap_is_still_there(
   settled_entries_agree(links, uploaded, swaps, verdicts)
   prove every at in filled.start - 1..end + 1 {
     is_seen(ours, at, filled.label) == is_seen(theirs, at, filled.label)
-  } by {
-    prove is_near(links, [filled.label], filled.label)
-    prove is_settled(swaps, verdicts, at, filled.label)
-    prove agree_at(ours, theirs, at, filled.label)
   }
 }

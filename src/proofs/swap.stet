@@ -35,10 +35,7 @@ pub proof fn Swap.moves_alike(self, ours: [Frame], theirs: [Frame]) {
       }
     }
   } by {
-    if @start <= at < @end {
-      prove every label in @labels() { agree_at(ours, theirs, at, label) }
-      exchanges_alike(ours[at], theirs[at], @exchanges, @labels())
-    }
+    if @start <= at < @end { exchanges_alike(ours[at], theirs[at], @exchanges, @labels()) }
   }
 }
 
@@ -69,20 +66,11 @@ pub proof fn Swap.reduces_alike(self, links: [Link], ours: [Frame], theirs: [Fra
     } by {
       if @touches(at, link.a) or @touches(at, link.b) {
         prove is_near(links, @labels(), link.a) and is_near(links, @labels(), link.b)
-        prove agree_at(ours, theirs, at, link.a) and agree_at(ours, theirs, at, link.b)
-        prove agree_at(ours_after, theirs_after, at, link.a)
-          and agree_at(ours_after, theirs_after, at, link.b)
-      } else {
-        prove agree_at(ours, ours_after, at, link.a) and agree_at(ours, ours_after, at, link.b)
-        prove agree_at(theirs, theirs_after, at, link.a)
-          and agree_at(theirs, theirs_after, at, link.b)
       }
     }
 
     links_add_up(links, ours[at], ours_after[at], theirs[at], theirs_after[at])
   }
-
-  frames_add_up(links, ours, ours_after, theirs, theirs_after)
 }
 
 spec fn agree_on(link: Link, ours: [Point?], theirs: [Point?]) -> Bool {
@@ -99,22 +87,6 @@ proof fn links_add_up(links: [Link], a: [Point?], b: [Point?], c: [Point?], d: [
     == frame_disagreement(links, c) - frame_disagreement(links, d)
 
   if links.size > 0 { links_add_up(links[..links.size - 1], a, b, c, d) }
-}
-
-proof fn frames_add_up(links: [Link], a: [Frame], b: [Frame], c: [Frame], d: [Frame]) {
-  require a.size == b.size == c.size == d.size
-  require every at in 0..a.size {
-    frame_disagreement(links, a[at]) - frame_disagreement(links, b[at])
-      == frame_disagreement(links, c[at]) - frame_disagreement(links, d[at])
-  }
-
-  claim disagreement(links, a) - disagreement(links, b)
-    == disagreement(links, c) - disagreement(links, d)
-
-  last = a.size - 1
-  if last >= 0 {
-    frames_add_up(links, a[..last], b[..last], c[..last], d[..last])
-  }
 }
 
 proof fn leaves_other_labels(frame: [Point?], exchanges: [Exchange]) {
