@@ -107,34 +107,77 @@ marker turns up within the tolerance of where it was heading.
 
 ## What's proved
 
-- In each cleaned frame, the positions that are marked as measured are exactly those that were
-  uploaded for that frame. Every other position is marked as filled.
-- An export has no label twice.
+Each proof is about calls that return, and takes the server library's word for how rows are stored.
+
+**Uploading**
+
+- What an upload stores is the frames, labels and limits that were read from its request, with the
+  repairs that were proposed for just those. It has 1 to 2,000,000 entries, with one in each frame
+  for each label.
 - Each proposed swap, made after those before it, reduces the disagreement by the amount that it
   states. That's checked for every swap that the search comes up with, and any other is dropped.
-- No fill that's longer than the limit is proposed. That a fill lies in an empty gap within the
-  limit is also checked on every export.
-- Given a take's flags and each repair's `needs`, a repair remains just when it isn't flagged and
-  all that it needs remain. Only the repairs that remain change a cleaned take.
-- No take is exported before it's accepted, and only a supervisor accepts one.
+- Each gap within the limit that's left after those swaps gets exactly one fill, and nothing else
+  gets any.
+- A repair `needs` just the last swaps to touch its labels, and the labels that they're calibrated
+  against, in its own frames. For a fill, that includes two frames on each side.
+
+**Flagging**
+
+- A repair remains just when nobody has flagged it in that take, and all that it needs remain.
+- Whatever is flagged, each swap that remains still gives its whole reduction, and each fill that
+  remains still has its gap. So the measured positions never fit the calibration worse than the
+  upload did.
+
+**Exporting and previewing**
+
+- An export is the take's own stored frames, cleaned by its own repairs, flags and limit. Those
+  allow only one result, and a preview shows a stretch of it. The repairs that remain are all made,
+  and no others are.
+- In each cleaned frame, the positions that are marked as measured are exactly those that were
+  uploaded for that frame. Every other position is marked as filled.
+- A gap that's longer than the limit stays empty. Nothing is filled in place of a fill that's
+  flagged or held.
+- An export has no label twice, and each frame has one entry for each label.
+- A supervisor's export of a take is refused just when it hasn't been accepted. A preview is refused
+  just when the caller is neither crew nor in the take, or its first frame is past the end.
+
+**Every route**
+
+- Only the crew changes a calibration, or adds or deletes a take. Only a supervisor accepts a take,
+  or deletes one that's accepted. A take is deleted whole.
 - No route changes a stored take's frames or proposed repairs, or its flags once it's accepted,
   short of deleting the take. Nor does one let a member set or withdraw another's flag.
+- No route leaves a take without its frames, or with repairs that don't fit the rules above.
+
+The rules in the first two of those lines are also checked on every write.
+
+### Where the proofs stop
+
+- They run from the upload as it was parsed to the export or preview that's handed to the JSON
+  writer. A new route that stored or sent frames would need claims of its own. What's said about
+  refusals is proved of `export_of` and `preview_of`, and not of the server around them.
+- Nothing checks that a stored take's repairs fit the rules. So for a take that was stored by an
+  earlier version, what's said of its repairs is assumed. Every export and preview does check that
+  each fill it makes lies in an empty gap within the limit, and gives 500 if one doesn't.
+- It isn't proved that a request finishes, or can't panic in some other way.
 
 ## What's only tested
 
-- That the search finds the right swaps, that every short gap gets a fill, that the fills that
-  remain are made, and how close they come. The tests use simulated dancers, and no real capture
-  data. Over 99.9% of their mislabeled entries are put right, and a fill of ten frames is within 5
-  mm.
+- That the search finds the right swaps, and how close the fills come. A search that found nothing
+  would keep every claim. The tests use simulated dancers, and no real capture data. Over 99.9% of
+  their mislabeled entries are put right, and a fill of ten frames is within 5 mm.
 - Everything that's said above about movement, and that one mistake gets one swap. The tests draw
   borrowed labels with and without a bend, bends next to hidden markers, traded heads, and mix-ups
   of a wrist or a foot that change partway through.
-- That `needs` is complete, so that each swap that remains still gives its whole reduction when
-  others are flagged.
-- Matching labels with calibrations, looking up a take's flags and limit, and reading and writing
-  the JSON.
-- Who may see a take, flag a given repair or export, and what survives a race, a crash or a bad
-  disk.
+- That a fill which remains has the points that it would have been given without the swaps that
+  don't.
+- Matching labels with calibrations, how the list of repairs describes each one, and reading and
+  writing the JSON.
+- That a flag is saved for the repair that was named, and who may flag it. Who may export, and who
+  may see a calibration or a take, other than by its preview.
+- That no reply tells a performer of another's calibration, or of a take that they aren't in. How
+  long a reply takes isn't compared.
+- That a valid write is accepted, and what survives a race, a crash or a bad disk.
 
 ## The code
 
@@ -142,8 +185,10 @@ marker turns up within the tolerance of where it was heading.
   and `handover` notices where one carries on under another label. `swap_span` decides when a swap
   begins and ends, `swap_trace` follows the markers across those ends, `round_trip` finds a label
   that's taken and given back, and `swap_chain` follows a mix-up from one stretch to the next.
-  `swap_search` chooses the swaps and checks them. `fill` and `estimate` fill gaps, and `plan` puts
-  them together.
-- Making them: `verdict` decides which remain, and `clean` makes those.
+  `swap_search` chooses the swaps and checks them. `fill` and `estimate` fill gaps, `dependency`
+  works out what each repair needs, and `plan` puts them together. `new_take` makes the rows that
+  are stored for an upload.
+- Making them: `verdict` decides which remain, and `clean` makes those. `promises` says what's true
+  of any cleaned take, and the longer proofs are in src/proofs/.
 - The routes are in `accounts`, `performers`, `takes`, `review` and `exports`. `access` says who may
   do what, and `state` has the stored data and its rules.

@@ -34,6 +34,7 @@ fn are_distinct(labels: [Text]) -> Bool {
 
 // ## The terms that claims use
 
+// An entry that the take doesn't have isn't seen.
 pub spec fn is_seen(frames: [Frame], at: Int, label: Int) -> Bool {
   frames.get(at) is some(frame) and frame.get(label) is some(some(_))
 }
@@ -58,6 +59,7 @@ pub spec fn have_same_shape(ours: [Frame], theirs: [Frame]) -> Bool {
   ours.size == theirs.size and every at in 0..ours.size { ours[at].size == theirs[at].size }
 }
 
+// The two have the same entry here, if they both have this frame.
 pub spec fn agree_at(ours: [Frame], theirs: [Frame], at: Int, label: Int) -> Bool {
   if 0 <= at < min(ours.size, theirs.size) {
     ours[at].get(label) == theirs[at].get(label)

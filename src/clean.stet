@@ -134,6 +134,7 @@ spec fn measured_in(frame: [Position?]) -> [Point?] {
   frame.map(entry => if entry is some(:measured(point)) { some(point) } else { none })
 }
 
+// The frames after the swaps that remain.
 spec fn relabeled(uploaded: [Frame], swaps: [FoundSwap], verdicts: [Verdict]) -> [Frame] {
   claim result.size == uploaded.size
   claim every at in 0..result.size { is_permutation(result[at], uploaded[at]) }

@@ -108,6 +108,7 @@ fn LatestSwaps.among(self, start: Int, end: Int, labels: [Size]) -> List<Size> {
 
 // ## The terms that claims use
 
+// `needs` says what each swap needs, and then what each fill needs.
 pub spec fn are_needs_of(
   needs: [List<Size>],
   links: [Link],
@@ -119,6 +120,7 @@ pub spec fn are_needs_of(
     and every index, filled in fills { fill_needs(needs[swaps.size + index], links, swaps, filled) }
 }
 
+// A swap's reduction depends on its own frames alone.
 pub spec fn swap_needs(
   needed: [Size],
   links: [Link],
@@ -128,6 +130,7 @@ pub spec fn swap_needs(
   are_latest_near(needed, links, earlier, found.swap.start, found.swap.end, found.swap.labels())
 }
 
+// A fill's estimate also depends on two frames on each side of its gap.
 pub spec fn fill_needs(needed: [Size], links: [Link], swaps: [FoundSwap], filled: Fill) -> Bool {
   end = filled.start + filled.points.size
   are_latest_near(needed, links, swaps, filled.start - 2, end + 2, [filled.label])

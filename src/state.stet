@@ -140,7 +140,7 @@ pub State is saved_state.Stored {
       tx.keeps_rule("a take, its frames and its proposed repairs never change", take_is_fixed)
     proved require kept_take_is_fixed
 
-    // With the last rule, this keeps a technician from deleting a take that has been accepted.
+    // Only a supervisor can remove an acceptance, so this keeps others from deleting its take.
     deleted_whole = takes.all_changes(before.takes, (id, _, now) => {
       if now is not none { return true }
       not (captures.has(id) or plans.has(id) or acceptances.has(id)) and flags.count_under(id) == 0
@@ -241,6 +241,7 @@ pub spec fn Take.goes_with(self, recorded: Capture, proposed: Plan) -> Bool {
     and proposed.is_right_for(recorded, @limits.max_gap)
 }
 
+// Whether any performer has flagged this repair of this take.
 pub spec fn State.is_flagged(self, id: Str, number: Int) -> Bool {
   any performer_id: Text { @flags.row((id, number, performer_id)) is not none }
 }

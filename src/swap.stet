@@ -131,6 +131,7 @@ spec fn mentioned(exchanges: [Exchange]) -> [Size] {
 
 pub spec fn Swap.labels(self) -> [Size] { mentioned(@exchanges) }
 
+// Whether the swap may change this entry.
 pub spec fn Swap.touches(self, at: Int, label: Size) -> Bool {
   @start <= at < @end and @labels().has(label)
 }

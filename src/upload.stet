@@ -79,6 +79,7 @@ fn refusal(field: Str, reason: error.Sentence) -> error.Error {
 
 // ## The terms that claims use
 
+// It has frames, but not too many, and each has one entry for each label.
 pub spec fn Upload.has_right_frames(self) -> Bool {
   0 < @frames.size * @labels.size <= 2_000_000 and have_width(@frames, @labels.size)
 }
