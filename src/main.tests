@@ -582,9 +582,14 @@ fn duet() -> List<Frame> {
   List.filled_by(30, t => places.map(((x, z)) => point(x, t, z)))
 }
 
-fn Studio.stage_duet(self, frames: List<Frame>) -> Text {
+// Her calibration has the inner marker nearer to the elbow by `skew`, and the outer one further.
+fn Studio.stage_duet(self, frames: List<Frame>, skew: Int = 0) -> Text {
   _ = sign_up("bob")
-  @calibrate("ann", [("elbow", "inner", 250), ("elbow", "outer", 250), ("inner", "outer", 140)])
+  @calibrate("ann", [
+    ("elbow", "inner", 250 - skew),
+    ("elbow", "outer", 250 + skew),
+    ("inner", "outer", 140),
+  ])
   @calibrate("bob", [("hip", "knee", 400), ("hip", "chest", 300)])
   labels = ["ann:elbow", "ann:inner", "ann:outer", "bob:hip", "bob:knee", "bob:chest"]
   @stage_frames(labels.map(label => "{label}"), frames)
@@ -658,6 +663,18 @@ test "a mirrored wrist whose distances fit just as well gets no swap" {
   with_server(() => {
     studio = set_up_studio()
     expect studio.repairs(studio.stage_duet(mixed_up(duet(), [(:mirror, 10, 19)]))).is_empty()
+  })
+}
+
+test "a wrist that bends before a mix-up keeps its labels" {
+  // In frame 5, the inner marker is just outside its own tolerance, and inside the outer one's.
+  var bent = duet()
+  for step, z in [247, 254, 261, 254, 247] { bent[3 + step][inner] = point(-70, 3 + step, z) }
+  with_server(() => {
+    studio = set_up_studio()
+    path = studio.stage_duet(mixed_up(bent, [(:pair, 15, 24)]), skew: 1)
+    expect studio.repairs(path).map(it => (it.swap?.first_frame, it.swap?.last_frame)) == [(15, 24)]
+    expect studio.accept_and_export(path) == as_measured(bent)
   })
 }
 
