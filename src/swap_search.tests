@@ -274,10 +274,12 @@ const symmetric_parts: List<Shape> = [
   [[0.0, 0.0, 0.0], [120.0, -50.0, -60.0], [120.0, 50.0, -60.0], [190.0, 0.0, -60.0]],
 ]
 
+const passerby: Shape = [[0.0, 0.0, 0.0], [0.0, 30.0, 400.0], [300.0, 0.0, 0.0]]
+
 // One of those parts, and three markers on someone else, who has the last labels.
 fn passing_pair(edit rng: random.Rng, frame_count: Size) -> Capture {
   part = rng.choice(symmetric_parts) else panic("there are two")
-  shapes: List<Shape> = [part, [[0.0, 0.0, 0.0], [0.0, 30.0, 400.0], [300.0, 0.0, 0.0]]]
+  shapes: List<Shape> = [part, passerby]
   dancers.sway(edit rng, frame_count, shapes, _ => shapes)
 }
 
@@ -341,6 +343,26 @@ test "right labels between a mix-up and a mirrored stretch are left alone" {
   stretches = changing_mix_up(edit rng, recorded, 50)
   flips = [swap_of(10, 30, [(1, 2)]), swap_of(210, 230, [(1, 2)])]
   expect search(recorded, stretches + flips).1[30..210] == recorded.frames[30..210]
+}
+
+// Each distance is calibrated up to 3 mm off, so a mirror image often fits a little better.
+test "whatever bends before a mix-up, the mix-up is all that's relabeled" {
+  var rng = random.new(each(0..400))
+  part = rng.choice(symmetric_parts) else panic("there are two")
+  (side, axis) = (rng.between(1, 2), rng.below(3))
+  (width, depth) = (F64(rng.between(3, 12)), F64(rng.between(-45, 45)))
+  var recorded = dancers.sway(edit rng, 240, [part, passerby], at => {
+    var bent = copy part
+    bent[side][axis] += depth * (-(F64(at - 40) / width).powi(2)).exp()
+    [bent, passerby]
+  })
+
+  for edit link in recorded.links {
+    link.length += geometry.Millimeters.units(rng.between(-3_000, 3_000))
+  }
+
+  stretches = changing_mix_up(edit rng, recorded, rng.between(70, 80))
+  expect_untangled(recorded, stretches.first_items(rng.between(1, 5)))
 }
 
 // ## Labels that are borrowed in a bend
