@@ -80,7 +80,9 @@ its calibration.
 marker turns up within the tolerance of where it was heading.
 
 - A swap doesn't begin or end by breaking steady movement, unless one of its markers already jumps
-  there, or it mends a distance that's more than five tolerances off, which no bend explains.
+  there, or it mends a distance that's more than five tolerances off, which no bend explains. Short
+  of such a distance, a swap that leads into a mix-up isn't proposed if the mix-up's far end shows
+  that one of its markers had the right label.
 - Where the distances fit several labelings, as they do for a headband that's turned around, the one
   that carries on the movement at the swap's ends is proposed. One end is enough.
 - Where the wrong labels change partway through, each stretch gets its own swap, with the labeling

@@ -28,7 +28,7 @@ pub fn find_swaps(body: Skeleton, links: [Link], edit frames: List<Frame>) -> Li
       var tried_to = at
       lead = Lead { at, broken: link, last_try: failed_at[index] else 0, delay }
       if guess_swaps(body, frames, lead) is some(guess) {
-        if guess.seed.may_be_a_bend(body, frames) {
+        if may_be_a_bend(body, frames, lead, guess) {
           tried_to = max(at, last_before_jump(body, frames[..guess.seed.swap.end], at, link))
         } else if guess.seed.score > 0 {
           known_count = found.size
@@ -108,6 +108,17 @@ fn rivals(body: Skeleton, frames: [Frame], lead: Lead, chain: Chain) -> List<Can
   chain.ends.filter_map(end => {
     way = try swap_trace.follow(body, frames, end.cut, lead.broken, end.exchanges)
     extend_if_plausible(body, frames, lead.at, chain.seed_for(end, way))
+  })
+}
+
+// A seed that runs into a mix-up breaks no movement there, since the next stretch carries on its
+// labeling. It's only at the chain's end that the movement shows whether its own labels were right.
+fn may_be_a_bend(body: Skeleton, frames: [Frame], lead: Lead, chain: Chain) -> Bool {
+  if chain.seed.may_be_a_bend(body, frames) { return true }
+  not chain.seed.mends_more_than_a_bend(body, frames) and chain.ends.any(end => {
+    way = swap_trace.follow(body, frames, end.cut, lead.broken, end.exchanges) else return false
+    wrong_labels = swap.labels_of(chain.seed_for(end, way))
+    swap.labels_of(chain.seed.swap.exchanges).any(label => not wrong_labels.has(label))
   })
 }
 

@@ -108,9 +108,12 @@ pub fn shows_in_distances(body: Skeleton, frames: [Frame], stretch: Swap) -> Boo
 // A long bend gains enough in distances to pay for any jump. So a swap that would take a marker's
 // own label from it needs a distance that no bend explains, whatever its score.
 pub fn Candidate.may_be_a_bend(self, body: Skeleton, frames: [Frame]) -> Bool {
-  inside = frames[@swap.start..@swap.end]
-  if inside.any(frame => body.mends_more_than_a_bend(frame, @swap.exchanges)) { return false }
+  if @mends_more_than_a_bend(body, frames) { return false }
   @breaks_steady_movement(body, frames) or @spreads_a_mistake(body, frames)
+}
+
+pub fn Candidate.mends_more_than_a_bend(self, body: Skeleton, frames: [Frame]) -> Bool {
+  frames[@swap.start..@swap.end].any(frame => body.mends_more_than_a_bend(frame, @swap.exchanges))
 }
 
 pub fn Candidate.breaks_steady_movement(self, body: Skeleton, frames: [Frame]) -> Bool {
