@@ -539,6 +539,32 @@ test "a marker that bends keeps its label, and its neighbor's short gap is fille
   })
 }
 
+test "a marker that bends keeps its label when its neighbor's is swapped" {
+  // Only the outer marker is calibrated against her finger, which trades labels with Bo's wrist.
+  (finger, bo_wrist) = (3, 5)
+  var frames = hidden(bent_arm(), inner, 0, 18)
+  for t, edit frame in frames {
+    if t > 9 { frame[outer] = point(0, t, 242) }  // The bend lasts.
+    frame.extend([point(0, t, 330), point(600, t, 0), point(600, t, 250)])
+  }
+
+  var tangled = copy frames
+  for edit frame in tangled[11..17] { frame.swap(finger, bo_wrist) }
+
+  with_server(() => {
+    studio = set_up_studio()
+    studio.calibrate("ann", [
+      ("elbow", "inner", 250),
+      ("elbow", "outer", 220),
+      ("elbow", "finger", 330),
+      ("outer", "finger", 105),
+    ])
+    labels = ["ann:elbow", "ann:inner", "ann:outer", "ann:finger", "bo:elbow", "bo:wrist"]
+    path = studio.stage_frames(labels.map(label => "{label}"), tangled)
+    expect studio.accept_and_export(path) == as_measured(frames)
+  })
+}
+
 // The x and y of LF, RF, LB and RB, first Ann's and then Bob's.
 const headbands: List<List<(Int, Int)>> = [
   [(0, 0), (90, 0), (0, 120), (90, 120), (320, 160), (200, 160), (320, 0), (200, 0)],
