@@ -173,6 +173,27 @@ test "a label that's borrowed in the middle of a bend is still given back" {
   expect_untangled(recorded, [swap_of(200, 220, [(0, 3)])])
 }
 
+// A forearm, and a finger that moves with the outer marker.
+fn hand(bend: F64) -> Shape { forearm(bend)[0] + [[0.0, 90.0, 220.0 + bend / 2.0]] }
+
+// Under a hidden marker's label, the bent one would no longer be measured against its neighbor, and
+// that would take the neighbor's whole error off the disagreement.
+test "a marker isn't given a hidden one's label to cover up its neighbor's mistake" {
+  var rng = random.new(each(0..300))
+  (finger, stranger) = (3, rng.between(4, 6))
+  (width, depth) = (F64(rng.between(10, 60)), F64(rng.between(22, 40)))
+  var recorded = dancers.sway(edit rng, 240, [hand(0.0), passerby], at => {
+    [hand(depth * (-(F64(at - 120) / width).powi(2)).exp()), passerby]
+  })
+
+  // The finger is calibrated against the outer marker, and perhaps the elbow.
+  anchors: List<Size> = if rng.chance(0.5) { [outer] } else { [outer, 0] }
+  recorded.links.retain(link => link.a != finger or anchors.has(link.b))
+  hide(edit recorded, inner, rng.below(100), 240 - rng.below(80))
+  start = rng.between(100, 140)
+  expect_untangled(recorded, [swap_of(start, start + rng.between(1, 40), [(finger, stranger)])])
+}
+
 test "a label that's handed over without a jump is given back once no bend explains it" {
   // One wrist comes into sight just where the other goes out of it, and takes its label.
   var recorded = Capture {
