@@ -83,6 +83,8 @@ marker turns up within the tolerance of where it was heading.
   there, or it mends a distance that's more than five tolerances off, which no bend explains. Short
   of such a distance, a swap that leads into a mix-up isn't proposed if the mix-up's far end shows
   that one of its markers had the right label.
+- Emptying a label hides its distances. That counts as mending one only if most of that marker's
+  distances were so far off, and the marker at the other end is no more to blame.
 - Where the distances fit several labelings, as they do for a headband that's turned around, the one
   that carries on the movement at the swap's ends is proposed. One end is enough.
 - Where the wrong labels change partway through, each stretch gets its own swap, with the labeling

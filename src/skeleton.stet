@@ -78,15 +78,31 @@ pub fn Skeleton.leaves_broken(self, frame: Frame, exchanges: [Exchange]) -> Bool
   @links_touching(swap.labels_of(exchanges)).any(link => @is_broken(link, after))
 }
 
-// Whether the exchanges mend a distance that's too far off for a bend to explain.
+// Whether the exchanges mend a distance that's too far off for a bend to explain. Emptying either
+// of its labels would hide it, so that only counts for the one that's to blame.
 pub fn Skeleton.mends_more_than_a_bend(self, frame: Frame, exchanges: [Exchange]) -> Bool {
-  links = @links_touching(swap.labels_of(exchanges))
-  @has_more_than_a_bend(links, frame)
-    and not @has_more_than_a_bend(links, swap.relabel(frame, exchanges))
+  (labels, after) = (swap.labels_of(exchanges), swap.relabel(frame, exchanges))
+  mends_one = labels.any(label => @links_from(label).any(link => {
+    @is_more_than_a_bend(link, frame)
+      and (link.error(after) is not none or @blame(frame, label) >= max(@blame(frame, link.b), 1))
+  }))
+
+  mends_one and not @has_more_than_a_bend(@links_touching(labels), after)
+}
+
+// How many more of the label's distances are too far off for a bend than aren't.
+fn Skeleton.blame(self, frame: Frame, label: Size) -> Int {
+  @links_from(label)
+    .filter(link => link.error(frame) is not none)
+    .sum(link => if @is_more_than_a_bend(link, frame) { 1 } else { -1 })
 }
 
 fn Skeleton.has_more_than_a_bend(self, links: [Link], frame: [Point?]) -> Bool {
-  links.any(link => link.error(frame) is some(error) and error > largest_bend * @tolerance)
+  links.any(link => @is_more_than_a_bend(link, frame))
+}
+
+fn Skeleton.is_more_than_a_bend(self, link: Link, frame: [Point?]) -> Bool {
+  link.error(frame) is some(error) and error > largest_bend * @tolerance
 }
 
 // Returns the ways to mend `broken` that leave each moved marker where it fits. One frame can't

@@ -41,11 +41,10 @@ fn next_step(
   for link in body.links_touching(suspects) { suspects.push_unique(link.b) }
 
   for label in suspects {
-    joined = cut.join(frames, label, swap.source_of(exchanges, label)) else continue
-    if joined.is_steady(body.tolerance) or is_unsteady_outside(body, frames, cut, label) {
-      continue
-    }
-
+    // A label that the exchanges leave empty may have had a marker that was carrying on.
+    source = swap.source_of(exchanges, label)
+    is_settled = cut.join(frames, label, source)?.is_steady(body.tolerance) else (source == label)
+    if is_settled or is_unsteady_outside(body, frames, cut, label) { continue }
     if best_trade(body, frames, cut, exchanges, label) is some(trade) { return trade }
   }
 
