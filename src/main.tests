@@ -598,6 +598,29 @@ test "two heads that traded labels come back facing the right way" {
   })
 }
 
+test "two whole performers who traded labels get their own back" {
+  with_server(() => {
+    studio = set_up_studio()
+    var labels = List<Text>()
+    for (name, length) in [("ann", 100), ("bo", 150)] {
+      markers = List.filled_by(9, marker => "m{marker}")
+      labels.extend(markers.map(marker => "{name}:{marker}"))
+      studio.calibrate(name, List.filled_by(8, i => (markers[i][..], markers[i + 1][..], length)))
+    }
+
+    truth = List.filled_by(30, t => {
+      List.filled_by(9, i => point(0, t, 100 * i)) + List.filled_by(9, i => point(400, t, 150 * i))
+    })
+
+    var traded = copy truth
+    for edit frame in traded[10..20] {
+      for label in 0..9 { frame.swap(label, label + 9) }
+    }
+
+    expect studio.accept_and_export(studio.stage_frames(labels, traded)) == as_measured(truth)
+  })
+}
+
 // ## Mix-ups that change partway through
 
 const hip = 3
