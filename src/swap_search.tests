@@ -287,6 +287,31 @@ test "nearly every entry of a badly tangled dance gets its label back" {
   expect wrong_count * 1_000 < tangled_count
 }
 
+// Two bodies with `size` markers each, of which the second is a fifth larger. A marker is
+// calibrated against the three before it.
+fn two_bodies(edit rng: random.Rng, size: Size) -> Capture {
+  shape = List.filled_by(size, i => [150.0 * F64(i).cos(), 150.0 * F64(i).sin(), 40.0 * F64(i)])
+  shapes: List<Shape> = [shape, shape.map(p => [1.2 * p[0], 1.2 * p[1], 1.2 * p[2]])]
+  var recorded = dancers.sway(edit rng, 60, shapes, _ => shapes)
+  recorded.links.retain(link => link.a - link.b <= 3)
+  recorded
+}
+
+test "any part of two bodies that's traded is given back, if the movement shows one end" {
+  var rng = random.new(each(0..40))
+  size = if rng.chance(0.2) { 64 } else { rng.between(9, 64) }
+  count = if rng.chance(0.5) { size } else { rng.between(1, size) }
+  var recorded = two_bodies(edit rng, size)
+  for _ in 0..rng.below(10) {
+    start = rng.below(60)
+    hide(edit recorded, rng.below(2 * size), start, start + rng.between(1, 8))
+  }
+
+  (start, end) = each((20, 40), (20, 60), (0, 40))
+  traded = swap_of(start, end, List.filled_by(count, label => (label, size + label)))
+  expect search(recorded, [traded]).1 == recorded.frames
+}
+
 // ## Mix-ups that change partway through
 
 // A wrist and a foot. On each, the markers 1 and 2 are mirror images.
