@@ -47,8 +47,10 @@
 - Labelings whose distances are all within the tolerance fit equally well, and the one that carries
   on the movement at the swap's ends is proposed. If the two ends disagree, a mirrored stretch next
   to one of them settles it, and otherwise the earlier end counts for a little more.
-- One swap makes at most eight exchanges of two labels, so two whole performers who have traded
-  labels may not be untangled.
+- One swap makes up to 64 exchanges of two labels if the movement leads into it or out of it from
+  labels that are right, and otherwise up to eight. So two whole performers who trade labels get
+  them back, unless they've traded for the whole take, or from one long gap to the next. Parts that
+  aren't calibrated against each other get a swap each.
 - A repair that's flagged by two performers stays flagged until both withdraw. Flagging it again
   replaces the reason, which has at most 1,000 bytes.
 - A performer sees all of a take that they're in, including the others' markers and flags.

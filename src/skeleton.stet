@@ -152,7 +152,7 @@ fn Skeleton.is_at_home(self, frame: Frame, label: Size) -> Bool {
 }
 
 // How many more of the label's distances fit than are broken.
-fn Skeleton.support(self, frame: Frame, label: Size) -> Int {
+pub fn Skeleton.support(self, frame: Frame, label: Size) -> Int {
   links = @links_from(label)
   links.count(link => @fits(link, frame)) - links.count(link => @is_broken(link, frame))
 }

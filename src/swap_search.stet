@@ -3,11 +3,11 @@ import ./capture { Frame, Link }
 import ./handover
 import ./movement
 import ./round_trip
-import ./skeleton { Skeleton, max_exchanges }
+import ./skeleton { Skeleton }
 import ./swap { Exchange, Swap, disagreement }
 import ./swap_chain { Chain }
 import ./swap_span { Candidate, Cut }
-import ./swap_trace
+import ./swap_trace { max_traced }
 
 // `reduction` is what the swap takes off the disagreement, in micrometers.
 pub data FoundSwap { swap: Swap, reduction: Int }
@@ -145,7 +145,7 @@ fn from_handovers(body: Skeleton, frames: [Frame], lead: Lead) -> List<Candidate
 }
 
 fn extend_if_plausible(body: Skeleton, frames: [Frame], at: Size, way: [Exchange]) -> Candidate? {
-  if way.size > max_exchanges or not body.is_plausible(frames[at], way) { return none }
+  if way.size > max_traced or not body.is_plausible(frames[at], way) { return none }
   swap_span.extend(body, frames, at, way)
 }
 

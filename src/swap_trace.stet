@@ -6,6 +6,9 @@ import ./skeleton { Skeleton, max_exchanges }
 import ./swap { Exchange }
 import ./swap_span { Cut }
 
+// Enough to give back two whole performers.
+pub const max_traced = 64
+
 // Changes the `known` exchanges a step at a time, for as long as that steadies the movement across
 // the cut. Returns none if there's nothing to change, or too much.
 pub fn follow(
@@ -16,15 +19,23 @@ pub fn follow(
   known: [Exchange],
 ) -> List<Exchange>? {
   var exchanges = copy known, step = try next_step(body, frames, cut, broken, known)
+  limit = if is_right_outside(body, frames, cut, broken) { max_traced } else { max_exchanges }
   loop {
     exchanges = swap.simplified(exchanges + [step])
 
     // Undoing a wrong guess can take more exchanges on the way than are left in the end.
-    if exchanges.size > known.size + max_exchanges { return none }
+    if exchanges.size > known.size + limit { return none }
     step = next_step(body, frames, cut, broken, exchanges) else break
   }
 
-  if exchanges.size <= max_exchanges { exchanges } else { none }
+  if exchanges.size <= limit { exchanges } else { none }
+}
+
+// A long trace is only worth its cost if it carries on labels that are right. In a take that's
+// scrambled throughout, every cut would lead to one.
+fn is_right_outside(body: Skeleton, frames: [Frame], cut: Cut, broken: Link) -> Bool {
+  outside = frames.get(cut.reversed().inner_frame()) else return false
+  [broken.a, broken.b].all(label => body.support(outside, label) > 0)
 }
 
 // It only starts from the labels that are broken or moved, and those that they're calibrated
