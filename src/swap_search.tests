@@ -162,9 +162,20 @@ fn slipped_forearm(frame_count: Size) -> Capture {
   recorded
 }
 
+// Puts a marker 40 mm out of place for one frame.
+fn glitch(edit recorded: Capture, at: Size, label: Size) {
+  if edit recorded.frames[at][label] is some(seen) { seen[1] += 40 }
+}
+
 // This would run out of time if the bend were searched again in each of its frames.
 test "a marker keeps its label through a bend that lasts for minutes" {
   expect_untangled(slipped_forearm(20_000), [])
+}
+
+test "a long bend isn't searched again each time that a neighbor glitches" {
+  var recorded = slipped_forearm(40_000)
+  for at in 0..recorded.frames.size by 20 { glitch(edit recorded, at, 0) }
+  expect_untangled(recorded, [])
 }
 
 test "a label that's borrowed in the middle of a bend is still given back" {
