@@ -178,6 +178,36 @@ test "a long bend isn't searched again each time that a neighbor glitches" {
   expect_untangled(recorded, [])
 }
 
+// Any of these would run out of time if it led to a search of the whole bend again.
+test "whatever keeps happening to a neighbor, a long bend is searched in time" {
+  var rng = random.new(each(0..6)), recorded = slipped_forearm(20_000)
+  var at = 200
+  while at < 19_900 {
+    match rng.below(4) {
+      0 => hide(edit recorded, 0, at, at + rng.between(1, 5))
+      1 => for step in 0..rng.between(2, 5) { glitch(edit recorded, at + step, 0) }
+      else => glitch(edit recorded, at, 0)
+    }
+
+    at += rng.between(6, 20)
+  }
+
+  expect_untangled(recorded, [])
+}
+
+// Its sides bend in turn. One's bend fits the mirror image a little better, and the other's worse.
+test "a wrist that fits as well either way round isn't searched again at each bend" {
+  period = each(10, 50)
+  frames = List<Frame>.filled_by(40_000, at => {
+    bend = max(21 - 7 * (at % period - 4).abs(), 0)
+    (inner_bend, outer_bend) = if at / period % 2 == 0 { (bend, 0) } else { (0, bend) }
+    [point(0, 0), point(-70, 240 + inner_bend), point(70, 240 + outer_bend)]
+  })
+
+  links = [Link { a: 0, b: inner, length: 249 }, Link { a: 0, b: outer, length: 251 }]
+  expect_untangled(Capture { links, frames }, [])
+}
+
 test "a label that's borrowed in the middle of a bend is still given back" {
   var recorded = slipped_forearm(240)
   hide(edit recorded, 0, 200, 220)
