@@ -53,6 +53,11 @@ pub fn simplified(exchanges: [Exchange]) -> List<Exchange> {
   fewest
 }
 
+// Whether the two give each label the same entry.
+pub fn are_alike(ours: [Exchange], theirs: [Exchange]) -> Bool {
+  simplified(ours + theirs.reversed()).is_empty()
+}
+
 pub fn relabel(take frame: Frame, exchanges: [Exchange]) -> Frame {
   exchange_all(edit frame, exchanges)
   frame

@@ -1,7 +1,6 @@
 // Finds the swaps to propose for a take.
 import ./capture { Frame, Link }
 import ./handover
-import ./movement
 import ./round_trip
 import ./skeleton { Skeleton }
 import ./swap { Exchange, Swap, disagreement }
@@ -18,20 +17,19 @@ pub fn find_swaps(body: Skeleton, links: [Link], edit frames: List<Frame>) -> Li
   claim each_reduces(links, old frames, result)
 
   var found = List<FoundSwap>(), failed_at = List<Int?>.filled(links.size, none)
+  var rejected = List<Swap>()
   for at in 0..frames.size {
     invariant frames == replayed(old frames, found) and each_reduces(links, old frames, found)
 
+    rejected.retain(seed => at < seed.end)
     delay = retry_delay(links.count(link => body.is_broken(link, frames[at])))
     for index, link in links {
       if failed_at[index] is some(last_try) and at - last_try < delay { continue }
       if not body.is_broken(link, frames[at]) { continue }
-      var tried_to = at
-      lead = Lead { at, broken: link, last_try: failed_at[index] else 0, delay }
+      lead = Lead { at, broken: link, last_try: failed_at[index] else 0, delay, rejected }
       if guess_swaps(body, frames, lead) is some(guess) {
-        if may_be_a_bend(body, frames, lead, guess) {
-          tried_to = max(at, last_before_jump(body, frames[..guess.seed.swap.end], at, link))
-        } else if guess.seed.score > 0 {
-          known_count = found.size
+        known_count = found.size
+        if guess.seed.score > 0 and not may_be_a_bend(body, frames, lead, guess) {
           for stretch in guess.swaps {
             reduction = stretch.reduction(links, frames)
             if reduction > 0 {
@@ -39,12 +37,13 @@ pub fn find_swaps(body: Skeleton, links: [Link], edit frames: List<Frame>) -> Li
               found.push(FoundSwap { swap: stretch, reduction })
             }
           }
-
-          if found.size > known_count { continue }
         }
+
+        if found.size > known_count { continue }
+        rejected.push(guess.seed.swap)
       }
 
-      failed_at[index] = tried_to
+      failed_at[index] = at
     }
   }
 
@@ -56,26 +55,22 @@ pub fn find_swaps(body: Skeleton, links: [Link], edit frames: List<Frame>) -> Li
 // late is still extended back to where it began.
 fn retry_delay(broken_count: Int) -> Int { broken_count + broken_count * broken_count / 64 }
 
-// Until one of the link's markers jumps, each try would only walk the length of the same bend
-// again.
-fn last_before_jump(body: Skeleton, frames: [Frame], from: Size, link: Link) -> Size {
-  for at in from..frames.size - 1 {
-    has_jump =
-      [link.a, link.b].any(label => movement.jumps_at(frames, at + 1, label, body.tolerance))
-    if has_jump { return at }
-  }
-
-  frames.size - 1
-}
-
 // A distance that's broken in the frame `at`. The search for it has covered the frames up to
-// `last_try`, and if this try fails, the next is `delay` frames on.
-data Lead { at: Size, broken: Link, last_try: Size, delay: Size }
+// `last_try`, and if this try fails, the next is `delay` frames on. `rejected` has the earlier
+// guesses that weren't proposed, and end after `at`.
+data Lead { at: Size, broken: Link, last_try: Size, delay: Size, rejected: [Swap] }
+
+// Trying these exchanges would only walk the length of the same guess again, which may be the
+// whole take.
+fn Lead.rules_out(self, way: [Exchange]) -> Bool {
+  @rejected.any(seed => seed.start <= @at and swap.are_alike(seed.exchanges, way))
+}
 
 // The distances make a first guess, and the movement may offer rivals. If it offers none, the guess
 // stands, however little better it fits than another labeling.
 fn guess_swaps(body: Skeleton, frames: [Frame], lead: Lead) -> Chain? {
   guesses = body.untangle(frames[lead.at], lead.broken)
+    .filter(way => not lead.rules_out(way))
     .map(way => swap_span.extend(body, frames, lead.at, way))
   var chains = List<Chain>(), traced = List<Candidate>()
   if guesses.max_by(candidate => candidate.score) is some(fitted) {
@@ -84,7 +79,7 @@ fn guess_swaps(body: Skeleton, frames: [Frame], lead: Lead) -> Chain? {
   } else {
     traced = likely_cuts(body, frames, lead).filter_map(cut => {
       way = try swap_trace.follow(body, frames, cut, lead.broken, [])
-      extend_if_clear(body, frames, lead.at, way)
+      extend_if_clear(body, frames, lead, way)
     })
   }
 
@@ -107,7 +102,7 @@ fn guess_swaps(body: Skeleton, frames: [Frame], lead: Lead) -> Chain? {
 fn rivals(body: Skeleton, frames: [Frame], lead: Lead, chain: Chain) -> List<Candidate> {
   chain.ends.filter_map(end => {
     way = try swap_trace.follow(body, frames, end.cut, lead.broken, end.exchanges)
-    extend_if_plausible(body, frames, lead.at, chain.seed_for(end, way))
+    extend_if_plausible(body, frames, lead, chain.seed_for(end, way))
   })
 }
 
@@ -138,20 +133,21 @@ fn from_handovers(body: Skeleton, frames: [Frame], lead: Lead) -> List<Candidate
   for cut in [behind, ahead, ahead?.reversed()].filter_map(it => it) {
     way = handover.undo(body, frames, labels, cut) else continue
     if round_trip.guess(body, frames, cut, way) is some(whole) { found.push(whole) }
-    if extend_if_clear(body, frames, lead.at, way) is some(open) { found.push(open) }
+    if extend_if_clear(body, frames, lead, way) is some(open) { found.push(open) }
   }
 
   found
 }
 
-fn extend_if_plausible(body: Skeleton, frames: [Frame], at: Size, way: [Exchange]) -> Candidate? {
-  if way.size > max_traced or not body.is_plausible(frames[at], way) { return none }
-  swap_span.extend(body, frames, at, way)
+fn extend_if_plausible(body: Skeleton, frames: [Frame], lead: Lead, way: [Exchange]) -> Candidate? {
+  if way.size > max_traced or lead.rules_out(way) { return none }
+  if not body.is_plausible(frames[lead.at], way) { return none }
+  swap_span.extend(body, frames, lead.at, way)
 }
 
 // For exchanges that only the movement suggests, which may be following a mistake's labels.
-fn extend_if_clear(body: Skeleton, frames: [Frame], at: Size, way: [Exchange]) -> Candidate? {
-  found = try extend_if_plausible(body, frames, at, way)
+fn extend_if_clear(body: Skeleton, frames: [Frame], lead: Lead, way: [Exchange]) -> Candidate? {
+  found = try extend_if_plausible(body, frames, lead, way)
   if swap_span.shows_in_distances(body, frames, found.swap) { found } else { none }
 }
 

@@ -197,7 +197,7 @@ pub fn Cut.healed(self, body: Skeleton, frames: [Frame], exchanges: [Exchange]) 
 // Whether their labels are handed over at the cut, in just the way that the exchanges undo.
 pub fn Cut.is_mended(self, body: Skeleton, frames: [Frame], exchanges: [Exchange]) -> Bool {
   handover.undo(body, frames, swap.labels_of(exchanges), self) is some(undone)
-    and swap.simplified(undone + exchanges.reversed()).is_empty()
+    and swap.are_alike(undone, exchanges)
 }
 
 // Where one of the labels jumps already, the cut may be part of a tangle that takes several swaps,
