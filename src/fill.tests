@@ -83,3 +83,10 @@ test "nor does a neighbor that's hidden on either side of its jump" {
 
   expect error < 5
 }
+
+test "a glitch just before a gap doesn't fling its fill" {
+  var track = List<Point?>.filled(14, at(0))
+  track[0] = at(200)
+  for edit entry in track[2..12] { entry = none }
+  expect fills_for(track, 10)[0].points.all(point => point == at(0))
+}
