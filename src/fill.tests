@@ -1,3 +1,4 @@
+import random
 import ./capture { Link }
 import ./dancers { elbow, second, wrist }
 
@@ -89,4 +90,25 @@ test "a glitch just before a gap doesn't fling its fill" {
   track[0] = at(200)
   for edit entry in track[2..12] { entry = none }
   expect fills_for(track, 10)[0].points.all(point => point == at(0))
+}
+
+// Without any speed to go by on one side, a fill is a little less close than it would be.
+test "a fill stays close, wherever its marker was misplaced two frames from the gap" {
+  var rng = random.new(each(0..300))
+  dance = dancers.dance(rng.below(1_000), 120)
+  (frame, axis) = (if rng.chance(0.5) { 48 } else { 61 }, rng.below(3))
+  offset = rng.between(60, 2_000) * if rng.chance(0.5) { 1_000 } else { -1_000 }
+  links = dance.links.filter(_ => rng.chance(0.7))
+  error = worst_error(dance.frames, links, 10, frames => {
+    if edit frames[frame][wrist] is some(seen) { seen[axis] += geometry.Millimeters.units(offset) }
+  })
+
+  expect error < 15
+}
+
+test "a fast turn isn't taken for a glitch, if the marker keeps its distances" {
+  // At 30 frames a second.
+  dance = dancers.dance(each(0..10), 480)
+  frames = List.filled_by(120, frame => dance.frames[4 * frame])
+  expect worst_error(frames, dance.links, 10, _ => {}) < 15
 }
