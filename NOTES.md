@@ -34,6 +34,8 @@
 - A take keeps the calibrations that it was uploaded with. To use new ones, upload it again.
 - A swap may pass a marker to an empty label. Gaps are measured after the swaps.
 - A marker that's missing at the start or the end of a take isn't filled there.
+- A fill keeps up its marker's speed at each end of the gap, unless that step looks like a glitch: it
+  heads more than a tolerance a frame off the straight line, and doesn't keep the marker's distances.
 - One mistake is one swap, from its first frame to its last, so that one flag stops it. That holds
   for a marker that borrowed a hidden one's label too. Mistakes that overlap may take more swaps.
 - The swaps for the stretches of one mix-up don't build on each other. A flag on one leaves the

@@ -23,12 +23,14 @@ pub fn path(
 ) -> List<Point> {
   claim result.size == after - before - 1
 
-  from = position(frames, before, label) else panic("the marker was seen before its gap")
-  to = position(frames, after, label) else panic("the marker was seen after its gap")
+  from = to_vector(frames[before][label] else panic("the marker was seen before its gap"))
+  to = to_vector(frames[after][label] else panic("the marker was seen after its gap"))
   span = F64(after - before)
   straight = minus(to, from)
-  leaving = position(frames, before - 1, label).map(p => times(minus(from, p), span)) else straight
-  arriving = position(frames, after + 1, label).map(p => times(minus(p, to), span)) else straight
+  leaving = outer_position(body, frames, label, before, after).map(p => times(minus(from, p), span))
+    else straight
+  arriving = outer_position(body, frames, label, after, before).map(p => times(minus(p, to), span))
+    else straight
   anchors = body.links_from(label).filter_map(link => anchor(body, frames, link, before, after))
 
   List.filled_by(after - before - 1, step => {
@@ -43,6 +45,27 @@ pub fn path(
       else to_point(plus(from, times(straight, share)))
       else panic("the volume holds every point between two of its own")
   })
+}
+
+// Where the marker was one frame further out than the gap's `near` end, which gives its speed
+// there. Returns none if that step may be a glitch, which the curve would keep up across the gap. A
+// real movement either heads roughly for the `far` end, or keeps the marker's distances.
+fn outer_position(body: Skeleton, frames: [Frame], label: Size, near: Size, far: Size) -> Vector? {
+  outside = try frames.get(near + (near - far).sign())
+  (p, q, r) = (try outside[label], try frames[near][label], try frames[far][label])
+  turn = geometry.acceleration(p, q, r, to_r: (far - near).abs())
+  if turn > body.tolerance and not keeps_distances(body, label, outside, frames[near]) {
+    return none
+  }
+
+  to_vector(p)
+}
+
+// Whether most of the distances that can be measured in both frames hardly change between them.
+fn keeps_distances(body: Skeleton, label: Size, one: [Point?], other: [Point?]) -> Bool {
+  changes = body.links_from(label)
+    .filter_map(link => (try link.measure(one) - try link.measure(other)).abs())
+  2 * changes.count(change => change <= body.tolerance / 4) > changes.size
 }
 
 // Returns none if the neighbor looks misplaced, as it does if it jumps during the gap.
@@ -79,11 +102,6 @@ fn settle(guess: Vector, anchors: [Anchor], frame: [Point?], share: F64, rounds:
 fn hermite(from: Vector, leaving: Vector, to: Vector, arriving: Vector, t: F64) -> Vector {
   ends = plus(from, times(minus(to, from), t * t * (3.0 - 2.0 * t)))
   plus(ends, times(minus(times(leaving, 1.0 - t), times(arriving, t)), t * (1.0 - t)))
-}
-
-fn position(frames: [Frame], at: Int, label: Size) -> Vector? {
-  frame = try frames.get(at)
-  to_vector(try frame[label])
 }
 
 fn to_vector(point: Point) -> Vector {
