@@ -4,6 +4,7 @@
 PROGRAM is the server, and URL is where it will listen.
 """
 import json, math, os, random, subprocess, time, urllib.error, urllib.request
+from concurrent.futures import ThreadPoolExecutor
 
 PERFORMERS, MARKERS, FRAMES = ["ann", "bo"], 50, 20_000
 LABELS = [f"{name}:m{marker}" for name in PERFORMERS for marker in range(MARKERS)]
@@ -54,7 +55,8 @@ def spoil(truth):
 
 
 def start_server():
-    settings = {"SUPERVISOR_NAME": "sue", "SUPERVISOR_PASSWORD": "sue's long password"}
+    settings = {"SUPERVISOR_NAME": "sue", "SUPERVISOR_PASSWORD": "sue's long password",
+                "STET_MEMORY": "1G"}  # README.md says that's enough.
     server = subprocess.Popen([os.environ["PROGRAM"]], env=os.environ | settings,
                               stdout=subprocess.PIPE)
     assert server.stdout.readline(), "the server didn't start"
@@ -135,7 +137,16 @@ def main():
         server.kill()
         server.wait()
         server = start_server()
-        check_export(call(sue, "GET", f"{path}/export")["frames"], truth, seen, tangled)
+
+        # A viewer asks for every stretch at once, and mustn't crowd out the export.
+        with ThreadPoolExecutor(FRAMES // 500) as viewer:
+            previews = [viewer.submit(call, ann, "GET", f"{path}/preview?first_frame={first}")
+                        for first in range(0, FRAMES, 500)]
+            exported = call(sue, "GET", f"{path}/export")["frames"]
+        for preview in [reply.result() for reply in previews]:
+            assert preview["repaired"] == exported[preview["first_frame"]:][:120]
+
+        check_export(exported, truth, seen, tangled)
         call(sue, "DELETE", path, status=204)
 
         server.terminate()
