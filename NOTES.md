@@ -55,4 +55,6 @@
   aren't calibrated against each other get a swap each.
 - A repair that's flagged by two performers stays flagged until both withdraw. Flagging it again
   replaces the reason, which has at most 1,000 bytes.
+- Previews, lists of repairs and flags take turns if their takes together are larger than the
+  largest one allowed. One that has waited two minutes gets 503.
 - A performer sees all of a take that they're in, including the others' markers and flags.

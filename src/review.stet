@@ -2,6 +2,7 @@
 import error
 import json { Json }
 import server/http { Request, Response, SignedIn }
+import server/slots
 import server/verbs { Verbs }
 import ./access
 import ./capture { Frame }
@@ -11,6 +12,7 @@ import ./plan { Repair }
 import ./state { database, Flag, Reason, State, Take }
 import ./swap { Exchange }
 import ./takes { PageSize }
+import ./upload
 import ./verdict { Verdict }
 
 pub fn add_routes(edit router: http.Router<Text>) {
@@ -21,6 +23,15 @@ pub fn add_routes(edit router: http.Router<Text>) {
   })
 
   router.write("DELETE /takes/:id/repairs/:number/flag", withdraw_flag)
+}
+
+// Runs a read that loads a take's frames or repairs, however little of them it shows. Such reads
+// take turns, so that together they hold no more memory than one of the largest take does.
+fn in_turn<R>(caller: SignedIn<Text>, id: Str, read_take: fn() -> R fails error.Error) -> R {
+  staged = access.find_take(database.state(), caller, id)
+  entries = staged.frame_count * staged.labels.size
+  slots.run_when_free_by_size("takes", entries, upload.max_entries, 2m, read_take)
+    else fail error.unavailable("too many takes are being read", code: "busy")
 }
 
 // The marker that has the label `from` is given the label `to`.
@@ -77,7 +88,7 @@ data RepairsPage { repairs: List<RepairView>, next: Size? }
 RepairsPage is Json { writes_null = true }
 
 fn list(caller: SignedIn<Text>, request: Request, id: Str, wanted: Wanted) -> RepairsPage {
-  database.read(request, state => {
+  in_turn(caller, id, () => database.read(request, state => {
     staged = access.find_take(state, caller, id)
     proposed = state.plan_of(id)
     verdicts = state.verdicts(id, proposed)
@@ -99,7 +110,7 @@ fn list(caller: SignedIn<Text>, request: Request, id: Str, wanted: Wanted) -> Re
     }
 
     RepairsPage { repairs, next: none }
-  })
+  }))
 }
 
 type FrameCount = Int where 1 <= it <= 600
@@ -117,7 +128,9 @@ data Preview is Json {
 fn preview(caller: SignedIn<Text>, request: Request, id: Str, window: Window) -> Response {
   claim before http.json_of<Preview>(_, sent) { preview_of(_, caller, id, window) returned sent }
 
-  database.read(request, state => http.json_of(200, preview_of(state, caller, id, window)))
+  in_turn(caller, id, () => {
+    database.read(request, state => http.json_of(200, preview_of(state, caller, id, window)))
+  })
 }
 
 fn preview_of(state: State, caller: SignedIn<Text>, id: Str, window: Window) -> Preview {
@@ -147,10 +160,10 @@ data NewFlag is Json { reason: Reason = "" }
 
 fn flag(caller: SignedIn<Text>, request: Request, id: Str, number: Size, new: NewFlag) -> Response {
   // A plan never changes, and may be large, so it's read where other writers needn't wait for it.
-  labels = database.read(request, state => {
+  labels = in_turn(caller, id, () => database.read(request, state => {
     _ = access.find_take(state, caller, id)
     error.found(state.plan_of(id).repair(number)).labels()
-  })
+  }))
 
   database.write(request, caller, (state, tx) => {
     staged = access.find_take(state, caller, id)

@@ -7,7 +7,7 @@ import ./geometry { Length }
 
 // The most frames times labels in a take. That's over two and a half minutes of two performers with
 // 53 markers each, at 120 frames a second.
-const max_entries = 2_000_000
+pub const max_entries = 2_000_000
 
 pub type TakeName = Text where 1 <= it.size <= 200
 pub type Rate = Decimal(3)
