@@ -95,11 +95,6 @@ fn Sighting.offset_to(self, other: Sighting, axis: Size) -> Int {
   other.point[axis].units - @point[axis].units
 }
 
-// Whether the label's marker jumps on its way into the frame `at`.
-pub fn jumps_at(frames: [Frame], at: Int, label: Size, tolerance: Int) -> Bool {
-  join(frames, at, label, label) is some(joined) and joined.is_jump(tolerance)
-}
-
 // The most that the marker's velocity changes at one of its sightings, in micrometers a frame.
 pub fn sharpest_turn(frames: [Frame], label: Size) -> Int {
   var sightings = List<Sighting>(), sharpest = 0
