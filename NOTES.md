@@ -2,10 +2,20 @@
 
 ## Open questions
 
-- Should a swap over a whole take need more than a slim lead? The movement can't tell there, so the
-  best fit is proposed. A wrist whose labels are all right can then be mirrored throughout, if a
-  bend just breaks one distance and its calibration fits a millimeter or two better the other way
-  round. That's kept, since the rule for where the movement can't tell was to stay as it is.
+- Should a swap over a whole take need more than a slim lead? Two of your rules disagree here. A
+  marker that moves steadily under its own label is to keep it, but the best fit is proposed where
+  the movement can't tell, and that rule was to stay as it is. So a wrist whose labels are all right
+  can be mirrored throughout, or from a gap to an end of the take, if a bend just breaks one
+  distance and its calibration fits a millimeter or two better the other way round. That happened
+  in 2 of 192 simulated duets of 20 seconds, once for all of it. The alternative is to propose such
+  a swap only if it mends more than a bend, and leave a real mix-up of close markers as it is.
+- Should the service warn of labels that it can't put right? Two performers who have each other's
+  labels for a whole take get no repair, though their distances are off in every frame, and they're
+  exported as each other. The alternative is to list the distances that are still off after the
+  repairs, which would add to the replies.
+- Should joining need an invitation? Anyone who can reach the server may join under any free name.
+  If a stranger takes a performer's name first, and the crew calibrates it, the stranger sees that
+  performer's takes and can flag their repairs. The alternative is for a supervisor to add members.
 
 ## Rules that must always hold
 
@@ -34,8 +44,9 @@
 - A take keeps the calibrations that it was uploaded with. To use new ones, upload it again.
 - A swap may pass a marker to an empty label. Gaps are measured after the swaps.
 - A marker that's missing at the start or the end of a take isn't filled there.
-- A fill keeps up its marker's speed at each end of the gap, unless that step looks like a glitch: it
-  heads more than a tolerance a frame off the straight line, and doesn't keep the marker's distances.
+- A fill keeps up its marker's speed at each end of the gap, unless that step looks like a glitch:
+  it heads more than a tolerance a frame off the straight line, and doesn't keep the marker's
+  distances.
 - One mistake is one swap, from its first frame to its last, so that one flag stops it. That holds
   for a marker that borrowed a hidden one's label too. Mistakes that overlap may take more swaps.
 - The swaps for the stretches of one mix-up don't build on each other. A flag on one leaves the

@@ -67,14 +67,15 @@ A list returns up to `limit` items (50, at most 200). Pass its `next` as `from` 
 **An upload** has one entry in each frame for each label: `[x, y, z]` in millimeters, or `null`. It
 may set `max_gap`, the most frames in a row to fill (10), and `tolerance_mm`, how far a distance may
 be from its calibration before a swap is looked for (20). It can have 1,000 labels, and 2,000,000
-frames times labels. One of that size takes about a second to stage, or up to a minute if its labels
-are wrong throughout, and four if most of it is hidden as well. The server needs about 1 GB for it.
+frames times labels. One of that size takes about a second to stage, or 20 if many of its distances
+bend past the tolerance. It can take a minute if its labels are wrong throughout, and four if most
+of it is hidden as well. Staging is given up after five. The server needs about 1 GB for it.
 
 **A repair** is a `swap` or a `fill`, over frames that are numbered from 0. Its `status` is
 `remains`, `flagged`, or `held` if it builds on a swap that doesn't remain. `needs` names the swaps
 that it builds on. A swap's `reduction_mm` is what it takes off the *disagreement*, which is the sum,
 over every frame and every calibrated pair that's seen in it, of how far the pair's distance is from
-its calibration.
+its calibration. Distances are rounded down to whole micrometers.
 
 **Movement** is followed across up to 30 frames in which a marker is hidden. It's *steady* where the
 marker turns up within the tolerance of where it was heading.
@@ -120,6 +121,7 @@ Each proof is about calls that return, and takes the server library's word for h
   for each label.
 - Each proposed swap, made after those before it, reduces the disagreement by the amount that it
   states. That's checked for every swap that the search comes up with, and any other is dropped.
+  It doesn't make a swap right: one that only leaves fewer pairs to measure reduces it too.
 - Each gap within the limit that's left after those swaps gets exactly one fill, and nothing else
   gets any.
 - A repair `needs` just the last swaps to touch its labels, and the labels that they're calibrated
@@ -141,7 +143,7 @@ Each proof is about calls that return, and takes the server library's word for h
   uploaded for that frame. Every other position is marked as filled.
 - A gap that's longer than the limit stays empty. Nothing is filled in place of a fill that's
   flagged or held.
-- An export has no label twice, and each frame has one entry for each label.
+- No two of an export's labels are spelled alike, and each frame has one entry for each label.
 - A supervisor's export of a take is refused just when it hasn't been accepted. A preview is refused
   just when the caller is neither crew nor in the take, or its first frame is past the end.
 
@@ -169,18 +171,20 @@ The rules in the first two of those lines are also checked on every write.
 
 - That the search finds the right swaps, and how close the fills come. A search that found nothing
   would keep every claim. The tests use simulated dancers, and no real capture data. Over 99.9% of
-  their mislabeled entries are put right, and a fill of ten frames is within 5 mm.
+  their mislabeled entries are put right, and a fill of ten frames is within 5 mm, or 15 mm if its
+  marker glitched two frames from the gap.
 - Everything that's said above about movement, and that one mistake gets one swap. The tests draw
-  borrowed labels with and without a bend, bends next to hidden markers, traded heads, and mix-ups
-  of a wrist or a foot that change partway through.
+  borrowed labels with and without a bend, bends next to hidden markers and to other mistakes,
+  traded heads and bodies, and mix-ups of a wrist or a foot that change partway through.
 - That a fill which remains has the points that it would have been given without the swaps that
   don't.
-- Matching labels with calibrations, how the list of repairs describes each one, and reading and
-  writing the JSON.
-- That a flag is saved for the repair that was named, and who may flag it. Who may export, and who
-  may see a calibration or a take, other than by its preview.
+- Matching labels with calibrations, and refusing one marker under two spellings of its performer's
+  name. How the list of repairs describes each one, and reading and writing the JSON.
+- That a flag is saved for the repair that was named, and who may flag it. Who may give a role or
+  export, and who may see a calibration or a take, other than by its preview.
 - That no reply tells a performer of another's calibration, or of a take that they aren't in. How
   long a reply takes isn't compared.
+- That a long take is staged in time, and that many previews at once fit in memory.
 - That a valid write is accepted, and what survives a race, a crash or a bad disk.
 
 ## The code
