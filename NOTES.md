@@ -9,13 +9,6 @@
   distance and its calibration fits a millimeter or two better the other way round. That happened
   in 2 of 192 simulated duets of 20 seconds, once for all of it. The alternative is to propose such
   a swap only if it mends more than a bend, and leave a real mix-up of close markers as it is.
-- Should the service warn of labels that it can't put right? Two performers who have each other's
-  labels for a whole take get no repair, though their distances are off in every frame, and they're
-  exported as each other. The alternative is to list the distances that are still off after the
-  repairs, which would add to the replies.
-- Should joining need an invitation? Anyone who can reach the server may join under any free name.
-  If a stranger takes a performer's name first, and the crew calibrates it, the stranger sees that
-  performer's takes and can flag their repairs. The alternative is for a supervisor to add members.
 
 ## Rules that must always hold
 
@@ -29,8 +22,8 @@
 
 ## Other rules that a user would notice
 
-- One server is one studio. Anyone who can reach it may join, so calibrate or promote a name only
-  once its owner has said that it's theirs. Accounts aren't deleted.
+- One server is one studio. Calibrate or promote a name only once its owner has said that it's
+  theirs. Accounts aren't deleted.
 - A member's name ignores case. One that looks like an email address can't be calibrated or given a
   role, since nothing confirms the address.
 - A supervisor can't change their own role.

@@ -45,7 +45,8 @@ The export has the swap, and leaves the flagged gap empty.
 ## Routes
 
 Everyone joins as a performer, who sees only their own calibration and the takes that they're in.
-The *crew* are the technicians and supervisors, who see them all.
+The *crew* are the technicians and supervisors, who see them all. Joining is open to anyone who can
+reach the server, since it's meant for a studio's own network.
 
 | Route | Who | What it does |
 |-|-|-|
@@ -69,7 +70,8 @@ may set `max_gap`, the most frames in a row to fill (10), and `tolerance_mm`, ho
 be from its calibration before a swap is looked for (20). It can have 1,000 labels, and 2,000,000
 frames times labels. One of that size takes about a second to stage, or 20 if many of its distances
 bend past the tolerance. It can take a minute if its labels are wrong throughout, and four if most
-of it is hidden as well. Staging is given up after five. The server needs about 1 GB for it.
+of it is hidden as well. Staging is given up after five. The server needs about 1 GB for it, and
+with that much, several of the largest uploads or exports at once may get 503.
 
 **A repair** is a `swap` or a `fill`, over frames that are numbered from 0. Its `status` is
 `remains`, `flagged`, or `held` if it builds on a swap that doesn't remain. `needs` names the swaps
@@ -106,6 +108,9 @@ marker turns up within the tolerance of where it was heading.
   or not at all, and a marker that bends from one such gap to the next may be given a hidden
   neighbor's label. A marker that changes course during a shorter gap can mislead the search in the
   same ways, so performers should preview the swaps next to gaps.
+
+**Nothing warns of labels that can't be put right.** Two performers who have each other's labels for
+a whole take get no repair, and are exported as each other.
 
 **An export** has the upload's labels and frames. Each entry is `{"measured": [x, y, z]}`,
 `{"filled": [x, y, z]}` or `null`.
