@@ -798,6 +798,78 @@ test "a bent leg whose labels are right only has its knee filled" {
   })
 }
 
+// ## Slim leads
+
+// Ann's inner marker is 250 mm from her elbow, and the outer one 225.
+fn uneven_wrist(frame_count: Size) -> List<Frame> {
+  List.filled_by(frame_count, t => [point(0, t, 0), point(-70, t, 240), point(63, t, 216)])
+}
+
+fn Studio.stage_wrist(self, frames: List<Frame>, to_inner: Int, to_outer: Int) -> Text {
+  @calibrate("ann", [
+    ("elbow", "inner", to_inner),
+    ("elbow", "outer", to_outer),
+    ("inner", "outer", 135),
+  ])
+  @stage_frames(["ann:elbow", "ann:inner", "ann:outer"], frames)
+}
+
+fn with_long_gap(take frames: List<Frame>) -> List<Frame> {
+  hidden(hidden(frames, inner, 10, 49), outer, 10, 49)
+}
+
+test "a lead of up to a tolerance a frame doesn't mirror a whole take" {
+  to_outer = each(235, 239)  // The mirror image gains 12 mm a frame, or exactly 20.
+  with_server(() => {
+    studio = set_up_studio()
+    path = studio.stage_wrist(uneven_wrist(30), 229, to_outer)
+    expect studio.repairs(path).is_empty()
+    expect studio.accept_and_export(path) == as_measured(uneven_wrist(30))
+  })
+}
+
+test "a lead of more than a tolerance a frame exchanges two markers for a whole take" {
+  with_server(() => {
+    studio = set_up_studio()
+    path = studio.stage_wrist(uneven_wrist(30), 229, 240)
+    expect studio.repairs(path).map(repair => repair.swap)
+      == [Span { first_frame: 0, last_frame: 29, reduction_mm: 660 }]
+    expect studio.accept_and_export(path)
+      == as_measured(mixed_up(uneven_wrist(30), [(:mirror, 0, 29)]))
+  })
+}
+
+test "a slim lead doesn't mirror a wrist from a long gap to the end of the take" {
+  var frames = with_long_gap(uneven_wrist(80))
+  for t in 0..10 {
+    frames[t] = [point(0, t, 0), point(-70, t, 218), point(65, t, 226)]
+  }
+
+  with_server(() => {
+    studio = set_up_studio()
+    expect studio.repairs(studio.stage_wrist(frames, 229, 235)).is_empty()
+  })
+}
+
+test "the frames in which a swap moves nothing don't count against its lead" {
+  with_server(() => {
+    (studio, frames) = (set_up_studio(), with_long_gap(uneven_wrist(80)))
+    path = studio.stage_wrist(frames, 229, 240)
+    expect studio.repairs(path).filter_map(repair => repair.swap?.reduction_mm).sum() == 880
+    expect studio.accept_and_export(path) == as_measured(mixed_up(frames, [(:mirror, 0, 79)]))
+  })
+}
+
+test "a slim lead is enough for a swap whose ends the movement shows" {
+  with_server(() => {
+    studio = set_up_studio()
+    path = studio.stage_wrist(mixed_up(uneven_wrist(30), [(:mirror, 10, 19)]), 246, 240)
+    expect studio.repairs(path).map(repair => repair.swap)
+      == [Span { first_frame: 10, last_frame: 19, reduction_mm: 120 }]
+    expect studio.accept_and_export(path) == as_measured(uneven_wrist(30))
+  })
+}
+
 // ## Previews
 
 test "a performer can compare a stretch of the take before and after its repairs" {
