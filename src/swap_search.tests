@@ -546,3 +546,55 @@ test "a marker keeps its own label between two mirrored stretches, also in a ben
     expect frames[start..end] == recorded.frames[start..end]
   }
 }
+
+// ## Slim leads
+
+// Where the movement can't tell, a real trade looks just like right labels and a stale calibration.
+// So this checks both: the trade is undone just when one end shows it, or its lead is clear.
+test "a swap needs an end that the movement shows, or more than a tolerance a frame" {
+  var rng = random.new(each(0..600))
+
+  // The sides are 250 and 225 mm from the elbow. Traded, they fit from 2 to 50 mm worse.
+  var recorded = Capture {
+    links: [
+      Link { a: 0, b: inner, length: mm(rng.between(246, 250)) },
+      Link { a: 0, b: outer, length: mm(rng.between(225, 245)) },
+    ],
+    frames: List.filled_by(200, at => [point(at, 0), point(at - 70, 240), point(at + 63, 216)]),
+  }
+
+  // Each end is at an end of the take, or in a gap of about 30 frames or of just a few. The two
+  // markers needn't go out of sight together.
+  (start, end) = (rng.below(2) * 50, 200 - rng.below(2) * 50)
+  cuts = [start, end].filter(cut => 0 < cut < 200)
+  for cut in cuts {
+    for label in [inner, outer] {
+      length = if rng.chance(0.1) { rng.below(5) } else { rng.between(30, 36) }
+      first = cut - rng.between(0, length)
+      hide(edit recorded, label, first, first + length)
+    }
+  }
+
+  // Frames in which neither is seen don't count, and those in which just one is do.
+  for label in [inner, outer] { hide(edit recorded, label, 95, 95 + rng.below(15)) }
+  trade = swap_of(start, end, [(inner, outer)])
+  var uploaded = copy recorded.frames
+  trade.apply(edit uploaded)
+  moved = uploaded[start..end].count(frame => frame[inner] is not none or frame[outer] is not none)
+  is_shown = cuts.any(cut => [inner, outer].any(label => {
+    min(gap_at(recorded.frames, label, cut), gap_at(uploaded, label, cut)) <= 30
+  }))
+
+  is_clear = trade.reduction(recorded.links, uploaded) > 20_000 * moved
+  expect search(recorded, [trade]).1
+    == if is_shown or is_clear { recorded.frames } else { uploaded }
+}
+
+// How many frames in a row the label is empty for, around the start of the frame `cut`.
+fn gap_at(frames: [Frame], label: Size, cut: Size) -> Int {
+  last = frames[..cut].find_last_where(frame => frame[label] is not none) else panic("it's seen")
+  next = frames[cut..].find_where(frame => frame[label] is not none) else panic("it's seen again")
+  cut + next - last - 1
+}
+
+fn mm(whole: Int) -> geometry.Millimeters { geometry.Millimeters.units(whole * 1_000) }
