@@ -2,13 +2,10 @@
 
 ## Open questions
 
-- Should a swap over a whole take need more than a slim lead? Two of your rules disagree here. A
-  marker that moves steadily under its own label is to keep it, but the best fit is proposed where
-  the movement can't tell, and that rule was to stay as it is. So a wrist whose labels are all right
-  can be mirrored throughout, or from a gap to an end of the take, if a bend just breaks one
-  distance and its calibration fits a millimeter or two better the other way round. That happened
-  in 2 of 192 simulated duets of 20 seconds, once for all of it. The alternative is to propose such
-  a swap only if it mends more than a bend, and leave a real mix-up of close markers as it is.
+- Should each part of a swap need its own clear lead? Your rule weighs a swap whole, and so does the
+  code. So a slim mirror image can still ride along with a real mix-up: as one more exchange in a
+  whole-take swap, or as the stretch beyond a long gap. The alternative is to weigh each exchange
+  and each stretch between long gaps alone, which would leave more real mix-ups as uploaded.
 
 ## Rules that must always hold
 
@@ -50,6 +47,8 @@
   if that reduces the disagreement at all.
 - A marker that moves steadily under its own label keeps it, however long a bend lasts. README.md
   gives the limits.
+- The movement tells at a swap's end if one of its labels is seen on both sides of that end, or a
+  marker carries on steadily from one of them to another, with at most 30 frames hidden in between.
 - Labelings whose distances are all within the tolerance fit equally well, and the one that carries
   on the movement at the swap's ends is proposed. If the two ends disagree, a mirrored stretch next
   to one of them settles it, and otherwise the earlier end counts for a little more.

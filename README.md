@@ -102,12 +102,15 @@ marker turns up within the tolerance of where it was heading.
   plain the movement is. Nor is one looked for if the wrong labels put no distance outside the
   tolerance. So if just the two sides of a wrist trade labels, the wrist stays mirrored, and nothing
   warns of it. A borrowed label stays too, if a bend makes it fit as well as the right one.
-- **Where the movement can't tell, the distances alone decide:** of the swaps that the search finds,
-  the best fit is proposed, however slim its lead. That's so if each end of the swap is at an end of
-  the take, or in a gap of more than 30 frames. Traded heads may then come back facing the wrong way
-  or not at all, and a marker that bends from one such gap to the next may be given a hidden
-  neighbor's label. A marker that changes course during a shorter gap can mislead the search in the
-  same ways, so performers should preview the swaps next to gaps.
+- **Where the movement can't tell, a swap needs a clear lead.** That's so if each end of the swap is
+  at an end of the take, or in a gap of more than 30 frames. Its reduction then has to be more than
+  the tolerance times the number of frames in which it moves a measured position. So a calibration
+  that's a little stale doesn't mirror a whole take, but **a real mix-up with so slim a lead stays as
+  uploaded.** Of the swaps that the search finds there, the best fit is the one that's weighed.
+  Traded heads may come back facing the wrong way or not at all, and a marker that bends far from
+  one such gap to the next may be given a hidden neighbor's label.
+- A marker that changes course during a shorter gap can mislead the search in the same ways, so
+  performers should preview the swaps next to gaps.
 
 **Nothing warns of labels that can't be put right.** Two performers who have each other's labels for
 a whole take get no repair, and are exported as each other.
@@ -180,7 +183,7 @@ The rules in the first two of those lines are also checked on every write.
   marker glitched two frames from the gap.
 - Everything that's said above about movement, and that one mistake gets one swap. The tests draw
   borrowed labels with and without a bend, bends next to hidden markers and to other mistakes,
-  traded heads and bodies, and mix-ups of a wrist or a foot that change partway through.
+  traded heads and bodies, mix-ups of a wrist or a foot that change partway through, and slim leads.
 - That a fill which remains has the points that it would have been given without the swaps that
   don't.
 - Matching labels with calibrations, and refusing one marker under two spellings of its performer's

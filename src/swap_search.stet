@@ -32,7 +32,7 @@ pub fn find_swaps(body: Skeleton, links: [Link], edit frames: List<Frame>) -> Li
         if guess.seed.score > 0 and not may_be_a_bend(body, frames, lead, guess) {
           for stretch in guess.swaps {
             reduction = stretch.reduction(links, frames)
-            if reduction > 0 {
+            if reduction > 0 and swap_span.is_well_founded(body, frames, stretch, reduction) {
               stretch.apply(edit frames)
               found.push(FoundSwap { swap: stretch, reduction })
             }
@@ -67,7 +67,7 @@ fn Lead.rules_out(self, way: [Exchange]) -> Bool {
 }
 
 // The distances make a first guess, and the movement may offer rivals. If it offers none, the guess
-// stands, however little better it fits than another labeling.
+// stands.
 fn guess_swaps(body: Skeleton, frames: [Frame], lead: Lead) -> Chain? {
   guesses = body.untangle(frames[lead.at], lead.broken)
     .filter(way => not lead.rules_out(way))

@@ -105,6 +105,18 @@ pub fn shows_in_distances(body: Skeleton, frames: [Frame], stretch: Swap) -> Boo
   )
 }
 
+// Where the movement can't tell, a stale calibration may be all that speaks for a swap.
+pub fn is_well_founded(body: Skeleton, frames: [Frame], stretch: Swap, reduction: Int) -> Bool {
+  Direction.all.any(direction => Cut.of(stretch, direction).tells(body, frames, stretch.exchanges))
+    or is_clear_lead(body, frames, stretch, reduction)
+}
+
+// Whether `lead` is more than a tolerance for each frame in which the swap moves a position.
+pub fn is_clear_lead(body: Skeleton, frames: [Frame], stretch: Swap, lead: Int) -> Bool {
+  (inside, labels) = (frames[stretch.start..stretch.end], swap.labels_of(stretch.exchanges))
+  lead > body.tolerance * inside.count(frame => labels.any(label => frame[label] is not none))
+}
+
 // A long bend gains enough in distances to pay for any jump. So a swap that would take a marker's
 // own label from it needs a distance that no bend explains, whatever its score.
 pub fn Candidate.may_be_a_bend(self, body: Skeleton, frames: [Frame]) -> Bool {
@@ -191,6 +203,16 @@ pub fn Cut.healed(self, body: Skeleton, frames: [Frame], exchanges: [Exchange]) 
   swap.labels_of(exchanges).sum(label => {
     source = swap.source_of(exchanges, label)
     @misfit(body, frames, label, label) - @misfit(body, frames, label, source)
+  })
+}
+
+// Whether the movement can be followed across the cut: under one of the labels, or from one to
+// another. It can't at an end of the take, or in a long gap.
+pub fn Cut.tells(self, body: Skeleton, frames: [Frame], exchanges: [Exchange]) -> Bool {
+  swap.labels_of(exchanges).any(label => {
+    swapped = @join(frames, label, swap.source_of(exchanges, label))
+    @join(frames, label, label) is not none
+      or (swapped is some(it) and it.is_steady(body.tolerance))
   })
 }
 
