@@ -798,6 +798,93 @@ test "a bent leg whose labels are right only has its knee filled" {
   })
 }
 
+// ## Tangled feet
+
+const feet_labels: List<Text> = [
+  "ann:heel", "ann:toe", "ann:inner", "ann:outer", "bob:heel", "bob:toe", "bob:inner", "bob:outer",
+]
+
+fn foot_label(name: Str) -> Size { feet_labels.find(name) else panic("it's on a foot") }
+
+fn feet() -> List<Frame> {
+  anns = [(0, 0), (0, 200), (-50, 160), (50, 150)]
+  bobs = [(150, 0), (150, 240), (90, 190), (210, 180)]
+  List.filled_by(100, t => (anns[..] + bobs).map(((x, z)) => point(x, t, z)))
+}
+
+// Each trade has two labels, its first frame and its last. Expects every measured position back
+// under its own label, by swaps whose reductions add up to `total`, and no fills.
+fn expect_feet_back(truth: List<Frame>, trades: [(Str, Str, Int, Int)], total: Millimeters) {
+  var frames = copy truth
+  for (ours, theirs, first, last) in trades {
+    for edit frame in frames[first..last + 1] { frame.swap(foot_label(ours), foot_label(theirs)) }
+  }
+
+  (studio, _) = (set_up_studio(), sign_up("bob"))
+  for (name, lengths) in [
+    ("ann", [200, 168, 158, 64, 71, 100]),
+    ("bob", [240, 199, 190, 78, 85, 120]),
+  ] {
+    studio.calibrate(name, [
+      ("heel", "toe", lengths[0]),
+      ("heel", "inner", lengths[1]),
+      ("heel", "outer", lengths[2]),
+      ("toe", "inner", lengths[3]),
+      ("toe", "outer", lengths[4]),
+      ("inner", "outer", lengths[5]),
+    ])
+  }
+
+  path = studio.stage_frames(feet_labels, frames)
+  expect studio.accept_and_export(path) == as_measured(truth)
+  repairs = studio.repairs(path)
+  expect repairs.all(repair => repair.swap is some(made) and made.reduction_mm > 0)
+  expect repairs.filter_map(repair => repair.swap?.reduction_mm).sum() == total
+}
+
+test "a foot isn't mirrored after a short tangle in which its heel is traded" {
+  with_server(
+    () => expect_feet_back(
+      feet(),
+      [
+        ("ann:toe", "bob:outer", 10, 89),
+        ("ann:heel", "bob:inner", 25, 29),
+        ("ann:inner", "bob:inner", 20, 29),
+        ("ann:heel", "bob:heel", 10, 14),
+      ],
+      45159.93,
+    )
+  )
+}
+
+test "a foot isn't mirrored after a short tangle in which one side is hidden" {
+  with_server(
+    () => expect_feet_back(
+      hidden(feet(), foot_label("ann:inner"), 8, 22),
+      [
+        ("ann:inner", "bob:outer", 15, 29),
+        ("ann:inner", "bob:heel", 20, 34),
+        ("ann:inner", "bob:toe", 10, 89),
+      ],
+      39970.417,
+    )
+  )
+}
+
+test "a foot isn't mirrored by a short tangle in the middle of a long trade of one side" {
+  with_server(
+    () => expect_feet_back(
+      feet(),
+      [
+        ("ann:outer", "bob:outer", 10, 89),
+        ("ann:heel", "bob:inner", 20, 34),
+        ("ann:inner", "bob:toe", 25, 39),
+      ],
+      46750.715,
+    )
+  )
+}
+
 // ## Slim leads
 
 // Ann's inner marker is 250 mm from her elbow, and the outer one 225.
