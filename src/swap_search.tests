@@ -547,6 +547,51 @@ test "a marker keeps its own label between two mirrored stretches, also in a ben
   }
 }
 
+// ## Tangled feet
+
+// A heel, a toe and two sides, which fit within the tolerance either way round.
+const feet: List<Shape> = [
+  [[0.0, 0.0, 0.0], [0.0, 0.0, 200.0], [-50.0, 0.0, 160.0], [50.0, 0.0, 150.0]],
+  [[0.0, 0.0, 0.0], [0.0, 0.0, 240.0], [-60.0, 0.0, 190.0], [60.0, 0.0, 180.0]],
+]
+
+fn two_feet(edit rng: random.Rng, frame_count: Size) -> Capture {
+  dancers.sway(edit rng, frame_count, feet, _ => feet)
+}
+
+fn trade_on_feet(edit rng: random.Rng, start: Size, end: Size) -> Swap {
+  swap_of(start, end, [(rng.below(4), 4 + rng.below(4))])
+}
+
+// The entries that are under another label of the foot that they belong to.
+fn count_mirrored(truth: [Frame], frames: [Frame]) -> Int {
+  var count = 0
+  for at, frame in frames {
+    for label, entry in frame {
+      owner = truth[at].find(entry else continue) else panic("positions are only relabeled")
+      if owner != label and owner / 4 == label / 4 { count += 1 }
+    }
+  }
+
+  count
+}
+
+test "however two feet are tangled, neither comes back mirrored" {
+  var rng = random.new(each(0..2_000)), recorded = two_feet(edit rng, 80)
+
+  // One trade lasts, perhaps to an end of the take, and a few short ones overlap it.
+  (start, end) = (if rng.chance(0.2) { 0 } else { 10 }, if rng.chance(0.3) { 80 } else { 70 })
+  var tangles: List<Swap> = [trade_on_feet(edit rng, start, end)]
+  for _ in 0..rng.between(2, 4) {
+    first = 5 * rng.between(2, 6)
+    tangles.push(trade_on_feet(edit rng, first, first + 5 * rng.between(1, 3)))
+  }
+
+  rng.shuffle(edit tangles)
+  if rng.chance(0.4) { hide(edit recorded, rng.below(8), 8, 23) }
+  expect count_mirrored(recorded.frames, search(recorded, tangles).1) == 0
+}
+
 // ## Slim leads
 
 // Where the movement can't tell, a real trade looks just like right labels and a stale calibration.
