@@ -4,7 +4,7 @@ import ./dependency { are_needs_of }
 import ./fill { Fill, are_fills_for }
 import ./skeleton { Skeleton }
 import ./swap
-import ./swap_search { FoundSwap, each_reduces, replayed }
+import ./swap_search { FoundSwap, Relabeling, each_reduces, replayed }
 
 // Repairs are numbered from 0 in the order that they're made, so the swaps come first. For each
 // repair, `needs` has the numbers of the earlier swaps whose results it was worked out from.
@@ -30,8 +30,7 @@ pub fn propose(recorded: Capture, label_count: Size, limits: Limits) -> Plan {
   claim result.is_right_for(recorded, limits.max_gap)
 
   body = Skeleton(label_count, recorded.links, limits.tolerance)
-  var frames = copy recorded.frames
-  swaps = swap_search.find_swaps(body, recorded.links, edit frames)
+  Relabeling { swaps, frames } = swap_search.find_swaps(body, recorded)
   fills = fill.find_fills(body, frames, limits.max_gap)
   needs = dependency.find_needs(body, recorded.links, swaps, fills, frames.size, label_count)
   Plan { swaps, fills, needs }

@@ -1,5 +1,5 @@
 // Finds the swaps to propose for a take.
-import ./capture { Frame, Link }
+import ./capture { Capture, Frame, Link }
 import ./handover
 import ./round_trip
 import ./skeleton { Skeleton }
@@ -11,43 +11,57 @@ import ./swap_trace { max_traced }
 // `reduction` is what the swap takes off the disagreement, in micrometers.
 pub data FoundSwap { swap: Swap, reduction: Int }
 
-// Returns the swaps in the order that they have to be made, and makes them in `frames`.
-pub fn find_swaps(body: Skeleton, links: [Link], edit frames: List<Frame>) -> List<FoundSwap> {
-  claim frames == replayed(old frames, result)
-  claim each_reduces(links, old frames, result)
+// The swaps in the order that they have to be made, and the frames that they leave.
+pub data Relabeling { swaps: List<FoundSwap>, frames: List<Frame> }
 
-  var found = List<FoundSwap>(), failed_at = List<Int?>.filled(links.size, none)
-  var rejected = List<Swap>()
-  for at in 0..frames.size {
-    invariant frames == replayed(old frames, found) and each_reduces(links, old frames, found)
+pub fn find_swaps(body: Skeleton, uploaded: Capture) -> Relabeling {
+  claim result.is_right_for(uploaded)
+
+  var found = Relabeling { swaps: [], frames: uploaded.frames }
+  found.mend_distances(body, uploaded)
+  found
+}
+
+fn Relabeling.mend_distances(edit self, body: Skeleton, uploaded: Capture) {
+  proved require @is_right_for(uploaded)
+  claim @is_right_for(uploaded)
+
+  links = uploaded.links
+  var failed_at = List<Int?>.filled(links.size, none), rejected = List<Swap>()
+  for at in 0..@frames.size {
+    invariant @is_right_for(uploaded)
 
     rejected.retain(seed => at < seed.end)
-    delay = retry_delay(links.count(link => body.is_broken(link, frames[at])))
+    delay = retry_delay(links.count(link => body.is_broken(link, @frames[at])))
     for index, link in links {
       if failed_at[index] is some(last_try) and at - last_try < delay { continue }
-      if not body.is_broken(link, frames[at]) { continue }
+      if not body.is_broken(link, @frames[at]) { continue }
       lead = Lead { at, broken: link, last_try: failed_at[index] else 0, delay, rejected }
-      if guess_swaps(body, frames, lead) is some(guess) {
-        known_count = found.size
-        if guess.seed.score > 0 and not may_be_a_bend(body, frames, lead, guess) {
-          for stretch in guess.swaps {
-            reduction = stretch.reduction(links, frames)
-            if reduction > 0 and swap_span.is_well_founded(body, frames, stretch, reduction) {
-              stretch.apply(edit frames)
-              found.push(FoundSwap { swap: stretch, reduction })
-            }
-          }
+      if guess_swaps(body, @frames, lead) is some(guess) {
+        known_count = @swaps.size
+        if guess.seed.score > 0 and not may_be_a_bend(body, @frames, lead, guess) {
+          for stretch in guess.swaps { @consider(body, uploaded, stretch) }
         }
 
-        if found.size > known_count { continue }
+        if @swaps.size > known_count { continue }
         rejected.push(guess.seed.swap)
       }
 
       failed_at[index] = at
     }
   }
+}
 
-  found
+// Makes the swap if it gains enough.
+fn Relabeling.consider(edit self, body: Skeleton, uploaded: Capture, stretch: Swap) {
+  proved require @is_right_for(uploaded)
+  claim @is_right_for(uploaded)
+
+  reduction = stretch.reduction(uploaded.links, @frames)
+  if reduction > 0 and swap_span.is_well_founded(body, @frames, stretch, reduction) {
+    stretch.apply(edit @frames)
+    @swaps.push(FoundSwap { swap: stretch, reduction })
+  }
 }
 
 // How many frames to wait before another try at a distance that couldn't be mended. A search costs
@@ -163,6 +177,12 @@ fn likely_cuts(body: Skeleton, frames: [Frame], lead: Lead) -> List<Cut> {
 }
 
 // ## The terms that claims use
+
+// The frames are what the swaps make of the upload, and each swap reduces the disagreement.
+pub spec fn Relabeling.is_right_for(self, uploaded: Capture) -> Bool {
+  @frames == replayed(uploaded.frames, @swaps)
+    and each_reduces(uploaded.links, uploaded.frames, @swaps)
+}
 
 pub spec fn replayed(frames: [Frame], swaps: [FoundSwap]) -> [Frame] {
   last = swaps.last() else return frames

@@ -1,5 +1,4 @@
 import random
-import ./capture { Capture }
 import ./dancers { Shape, biceps, elbow, pinky, right, second, thumb, wrist }
 import ./geometry { Coordinate }
 import ./swap { Exchange }
@@ -12,8 +11,9 @@ fn swap_of(start: Size, end: Size, pairs: [(Int, Int)]) -> Swap {
 fn search(recorded: Capture, tangles: [Swap]) -> (List<FoundSwap>, List<Frame>) {
   var frames = copy recorded.frames
   for tangle in tangles { tangle.apply(edit frames) }
-  found = find_swaps(Skeleton(frames[0].size, recorded.links, 20), recorded.links, edit frames)
-  (found, frames)
+  body = Skeleton(frames[0].size, recorded.links, 20)
+  found = find_swaps(body, Capture { ..recorded, frames })
+  (found.swaps, found.frames)
 }
 
 // Expects to get the dance back, by one swap for each tangle.
