@@ -43,8 +43,11 @@
   others, which still give their own frames the right labels.
 - A swap that would add more in jumps than it gains in distances isn't proposed, even next to empty
   entries. Nor is one found if the wrong labels never put a distance outside the tolerance. The
-  exception is a mirrored stretch of up to 600 frames at either end of a mix-up, which gets a swap
-  if that reduces the disagreement at all.
+  exception is a pair that's mirrored in a swap's frames or next to them.
+- Such a pair is turned back by a swap of its own, if they're calibrated against each other or
+  against the same marker. Any reduction will do if the movement shows both ends. Where the frames
+  before or after one flip could be the mirrored ones, a slim lead only counts for the side that has
+  both ends, or else for the one that leaves more of the upload as it was.
 - A marker that moves steadily under its own label keeps it, however long a bend lasts. README.md
   gives the limits.
 - The movement tells at a swap's end if one of its labels is seen on both sides of that end, or a

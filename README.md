@@ -94,14 +94,20 @@ marker turns up within the tolerance of where it was heading.
   that carries on the movement. One end of the whole mix-up is enough. A change can be missed if the
   markers that it moves are all hidden then, and change course meanwhile. So can a stretch of just a
   frame or two.
+- The swaps don't leave two of a performer's markers under each other's labels, if exchanging them
+  back reduces the disagreement and carries on their movement. That holds within the tolerance too,
+  and inside a swap that gains plenty from its other markers. If the movement shows only one end,
+  and the exchange would take more markers from their uploaded labels than it gives back, it needs
+  a clear lead (see below), since the labels on the other side of that end may be the wrong ones.
 - A marker that carries on under a borrowed label gets its own back, also while a bend keeps its
   distances outside the tolerance. If the movement shows both ends of the mistake, at most 600
   frames apart, the bend may be of any depth. Otherwise it may be up to five tolerances, and the
   right label has to fit more than a tolerance better.
 - **Where the distances would fit no better with the labels put right, there's no swap,** however
   plain the movement is. Nor is one looked for if the wrong labels put no distance outside the
-  tolerance. So if just the two sides of a wrist trade labels, the wrist stays mirrored, and nothing
-  warns of it. A borrowed label stays too, if a bend makes it fit as well as the right one.
+  tolerance, unless they're in another swap or next to it. So if just the two sides of a wrist trade
+  labels, the wrist stays mirrored. A borrowed label stays too, if a bend makes it fit as well as
+  the right one.
 - **Where the movement can't tell, a swap needs a clear lead.** That's so if each end of the swap is
   at an end of the take, or in a gap of more than 30 frames. Its reduction then has to be more than
   the tolerance times the number of frames in which it moves a measured position. So a calibration
@@ -183,7 +189,8 @@ The rules in the first two of those lines are also checked on every write.
   marker glitched two frames from the gap.
 - Everything that's said above about movement, and that one mistake gets one swap. The tests draw
   borrowed labels with and without a bend, bends next to hidden markers and to other mistakes,
-  traded heads and bodies, mix-ups of a wrist or a foot that change partway through, and slim leads.
+  traded heads and bodies, mix-ups of a wrist or a foot that change partway through, tangles of two
+  feet, and slim leads.
 - That a fill which remains has the points that it would have been given without the swaps that
   don't.
 - Matching labels with calibrations, and refusing one marker under two spellings of its performer's
@@ -201,9 +208,10 @@ The rules in the first two of those lines are also checked on every write.
   and `handover` notices where one carries on under another label. `swap_span` decides when a swap
   begins and ends, `swap_trace` follows the markers across those ends, `round_trip` finds a label
   that's taken and given back, and `swap_chain` follows a mix-up from one stretch to the next.
-  `swap_search` chooses the swaps and checks them. `fill` and `estimate` fill gaps, `dependency`
-  works out what each repair needs, and `plan` puts them together. `new_take` makes the rows that
-  are stored for an upload.
+  `mirror` turns back a pair that the swaps would leave under each other's labels. `swap_search`
+  chooses the swaps and checks them. `fill` and `estimate` fill gaps, `dependency` works out what
+  each repair needs, and `plan` puts them together. `new_take` makes the rows that are stored for an
+  upload.
 - Making them: `verdict` decides which remain, and `clean` makes those. `promises` says what's true
   of any cleaned take, and the longer proofs are in src/proofs/.
 - The routes are in `accounts`, `performers`, `takes`, `review` and `exports`. `access` says who may

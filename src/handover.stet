@@ -25,14 +25,20 @@ pub fn stops_walk(body: Skeleton, frames: [Frame], labels: [Size], from: Size, c
 }
 
 // The exchanges inside the cut that undo the labels' handovers, and any that those lead to. Returns
-// none if there's nothing to undo, or too much.
-pub fn undo(body: Skeleton, frames: [Frame], labels: [Size], cut: Cut) -> List<Exchange>? {
+// none if there's nothing to undo, or it would take more than `limit`.
+pub fn undo(
+  body: Skeleton,
+  frames: [Frame],
+  labels: [Size],
+  cut: Cut,
+  limit: Size = max_exchanges,
+) -> List<Exchange>? {
   var suspects = copy labels, exchanges = List<Exchange>()
   while suspects.pop() is some(label) {
     for it in find(body, frames, label, cut) {
       holder = swap.source_of(exchanges.reversed(), it.inner)
       if holder == it.outer { continue }
-      if exchanges.size == max_exchanges { return none }
+      if exchanges.size == limit { return none }
       exchanges.push(Exchange { a: it.outer, b: holder })
       suspects.push(if it.outer == label { it.inner } else { it.outer })
     }
@@ -51,7 +57,7 @@ pub fn breaks_off(body: Skeleton, frames: [Frame], labels: [Size], cut: Cut) -> 
   })
 }
 
-fn is_steady(body: Skeleton, frames: [Frame], label: Size, cut: Cut) -> Bool {
+pub fn is_steady(body: Skeleton, frames: [Frame], label: Size, cut: Cut) -> Bool {
   cut.join(frames, label, label) is some(own) and own.is_steady(body.tolerance)
 }
 

@@ -20,7 +20,7 @@ pub fn grow(body: Skeleton, frames: [Frame], seed: Candidate) -> Chain {
   clear_score = clear_gain(body, frames, seed.swap)
   var chain = Chain { seed, swaps: [seed.swap], ends: [], clear_score }
   for cut in seed.cuts() { chain.carry_on(body, frames, cut) }
-  chain.swaps = chain.swaps.filter_map(it => it.trimmed(frames)).sorted_by(it => it.start)
+  chain.swaps.sort_by(it => it.start)
   chain
 }
 

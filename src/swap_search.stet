@@ -1,6 +1,7 @@
 // Finds the swaps to propose for a take.
 import ./capture { Capture, Frame, Link }
 import ./handover
+import ./mirror
 import ./round_trip
 import ./skeleton { Skeleton }
 import ./swap { Exchange, Swap, disagreement }
@@ -19,6 +20,7 @@ pub fn find_swaps(body: Skeleton, uploaded: Capture) -> Relabeling {
 
   var found = Relabeling { swaps: [], frames: uploaded.frames }
   found.mend_distances(body, uploaded)
+  found.turn_back_mirrors(body, uploaded)
   found
 }
 
@@ -52,11 +54,30 @@ fn Relabeling.mend_distances(edit self, body: Skeleton, uploaded: Capture) {
   }
 }
 
-// Makes the swap if it gains enough.
-fn Relabeling.consider(edit self, body: Skeleton, uploaded: Capture, stretch: Swap) {
+// This comes last, since a neighbor that's still mislabeled can make a mirror image fit better.
+fn Relabeling.turn_back_mirrors(edit self, body: Skeleton, uploaded: Capture) {
   proved require @is_right_for(uploaded)
   claim @is_right_for(uploaded)
 
+  for made in @swaps.map(it => it.swap) {
+    for label in swap.labels_of(made.exchanges) {
+      for end in [Cut.of(made, :earlier), Cut.of(made, :later)] {
+        back = mirror.left_at(body, uploaded.frames, @frames, end, label) else continue
+        @consider(body, uploaded, back)
+      }
+
+      back = mirror.left_between_gaps(body, @frames, made.start, label) else continue
+      @consider(body, uploaded, back)
+    }
+  }
+}
+
+// Makes the swap if it gains enough.
+fn Relabeling.consider(edit self, body: Skeleton, uploaded: Capture, guess: Swap) {
+  proved require @is_right_for(uploaded)
+  claim @is_right_for(uploaded)
+
+  stretch = guess.trimmed(@frames) else return
   reduction = stretch.reduction(uploaded.links, @frames)
   if reduction > 0 and swap_span.is_well_founded(body, @frames, stretch, reduction) {
     stretch.apply(edit @frames)

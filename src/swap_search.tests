@@ -592,6 +592,68 @@ test "however two feet are tangled, neither comes back mirrored" {
   expect count_mirrored(recorded.frames, search(recorded, tangles).1) == 0
 }
 
+// The two feet stand still, and each trade has two labels, a start and an end.
+fn tangled_feet(frame_count: Size, trades: [(Int, Int, Int, Int)]) -> (Capture, List<Swap>) {
+  var rng = random.new(0)
+  places = [(0, 0), (0, 200), (-50, 160), (50, 150), (150, 0), (150, 240), (90, 190), (210, 180)]
+  standing = Capture {
+    links: two_feet(edit rng, 1).links,
+    frames: List.filled_by(frame_count, _ => places[..].map(((x, y)) => point(x, y))),
+  }
+
+  (standing, trades.map(((a, b, start, end)) => swap_of(start, end, [(a, b)])))
+}
+
+test "a foot that's mirrored partway through a tangle is turned back, however long that lasts" {
+  (frame_count, end) = each((100, 90), (100, 100), (2_000, 1_990))
+  (standing, tangles) =
+    tangled_feet(frame_count, [(3, 4, 10, end), (3, 7, 25, 40), (0, 5, 25, 30), (2, 6, 20, 30)])
+  expect search(standing, tangles).1 == standing.frames
+}
+
+test "a foot is turned back from where the tracker mirrored it, if a later swap carries that on" {
+  (standing, tangles) = tangled_feet(100, [(2, 7, 23, 39), (2, 6, 32, 54), (2, 7, 10, 100)])
+  expect search(standing, tangles).1 == standing.frames
+}
+
+test "a foot that the swaps would leave mirrored for the whole take is turned back" {
+  (standing, tangles) =
+    tangled_feet(100, [(2, 4, 25, 33), (1, 4, 22, 38), (1, 7, 0, 100), (2, 7, 28, 36)])
+  expect search(standing, tangles).1 == standing.frames
+}
+
+// The first foot's sides are calibrated so that its mirror image fits a little better.
+fn stale_feet(edit rng: random.Rng, frame_count: Size) -> Capture {
+  var calibrated = copy feet
+  (calibrated[0][2][2], calibrated[0][3][2]) = (153.0, 157.0)
+  dancers.sway(edit rng, frame_count, calibrated, _ => feet)
+}
+
+test "a stale calibration doesn't spread a mirrored end of the take to the right labels" {
+  var rng = random.new(each(0..200)), recorded = stale_feet(edit rng, 200)
+  trade = swap_of(70, 130, [(rng.between(2, 3), 4 + rng.below(4))])
+  length = if rng.chance(0.5) { 70 } else { rng.between(1, 70) }
+  (start, end) = each((0, length), (200 - length, 200))
+  frames = search(recorded, [trade, swap_of(start, end, [(2, 3)])]).1
+  for at in 0..200 {
+    if not (start <= at < end or 70 <= at < 130) { expect frames[at] == recorded.frames[at] }
+  }
+}
+
+// This would run out of time if each swap led to a walk along the whole take.
+test "a foot whose mirror image fits a little better isn't searched again after each swap" {
+  var rng = random.new(0), recorded = stale_feet(edit rng, 40_000), trades = List<Swap>()
+  has_long_gaps = each(false, true)
+  for start in 40..40_000 by 50 {
+    trades.push(swap_of(start, start + 5, [(2, 4)]))
+    if has_long_gaps {
+      for label in 0..8 { hide(edit recorded, label, start - 35, start) }
+    }
+  }
+
+  expect_untangled(recorded, trades)
+}
+
 // ## Slim leads
 
 // Where the movement can't tell, a real trade looks just like right labels and a stale calibration.

@@ -1,0 +1,116 @@
+// Keeps the swaps from leaving two of a performer's markers under each other's labels. The sides of
+// a foot nearly fit either way round, so no broken distance shows that they're mirrored, and a swap
+// that has them wrong still gains plenty from its other markers.
+import ./capture { Frame }
+import ./handover
+import ./movement { Join }
+import ./round_trip
+import ./skeleton { Skeleton }
+import ./swap { Exchange, Swap }
+import ./swap_span { Cut, is_clear_lead }
+
+// A cut at which two markers are handed to each other's labels. They're wrong on one side of it.
+data Flip { cut: Cut, pair: Exchange }
+
+// `swap` would exchange the pair on one side of a flip, and `is_closed` says that they flip again
+// at its far end. `restored` is how many more positions would then have their uploaded labels.
+data Side { swap: Swap, is_closed: Bool, restored: Int }
+
+// The swap that turns back a pair with this label, if the swap that has this `end` left one
+// mirrored, in its own frames or next to them.
+pub fn left_at(body: Skeleton, uploaded: [Frame], frames: [Frame], end: Cut, label: Size) -> Swap? {
+  Flip { cut, pair } = try next_flip(body, uploaded, frames, end, label)
+  sides = [cut, cut.reversed()].filter_map(entry => side_from(body, uploaded, frames, entry, pair))
+  likeliest = try sides.max_by(side => (side.is_closed, side.restored))
+  for side in sides {
+    // A flip that's further off is another mistake's, unless it mirrors the swap's own frames.
+    if cut != end and not side.swap.start <= end.inner_frame() < side.swap.end { continue }
+
+    // With a stale calibration, it's the side with the right labels that has a slim lead.
+    is_likely = side == likeliest and (side.is_closed or side.restored >= 0)
+    reduction = side.swap.reduction(body.links_touching([pair.a, pair.b]), frames)
+    if (is_likely and reduction > 0) or is_clear_lead(body, frames, side.swap, reduction) {
+      return side.swap
+    }
+  }
+
+  none
+}
+
+// The label's flip at a swap's end, or else where its steady movement next stops, since the swap
+// may have carried on labels that were uploaded mirrored.
+fn next_flip(body: Skeleton, uploaded: [Frame], frames: [Frame], end: Cut, label: Size) -> Flip? {
+  var cut = end
+  for _ in 0..handover.reach {
+    beyond = cut.reversed().inner_frame()
+    if not 0 <= beyond < frames.size { break }
+    is_steady = handover.is_steady(body, frames, label, cut)
+    if (cut == end or not is_steady) and flip_at(body, frames, cut, label) is some(flip) {
+      return flip
+    }
+
+    // Another swap has its own ends to look from.
+    if not is_steady or frames[beyond][label] != uploaded[beyond][label] { break }
+    cut = Cut.past(beyond, cut.direction)
+  }
+
+  none
+}
+
+fn flip_at(body: Skeleton, frames: [Frame], cut: Cut, label: Size) -> Flip? {
+  // Trying the labels within two distances first saves most of the work in a scrambled take.
+  is_passed_on = Set.of(body.labels_near(body.labels_near([label]))).any(other => {
+    joins = [cut.join(frames, label, other), cut.join(frames, other, label)]
+    other != label and steady_count(body, joins) > 0
+  })
+
+  if not is_passed_on { return none }
+  [pair] = try handover.undo(body, frames, [label], cut, limit: 1) else return none
+  Flip { cut, pair }
+}
+
+fn steady_count(body: Skeleton, joins: [Join?]) -> Int {
+  joins.count(joined => joined is some(it) and it.is_steady(body.tolerance))
+}
+
+// Returns none if the exchange would only move the jump to the side's far end.
+fn side_from(
+  body: Skeleton,
+  uploaded: [Frame],
+  frames: [Frame],
+  entry: Cut,
+  pair: Exchange,
+) -> Side? {
+  stretch = round_trip.find(body, frames, entry, [pair])
+    else swap_span.extend_from(body, frames, entry, [pair]).swap
+  exit = Cut.of(stretch, entry.reversed().direction)
+  if exit.healed(body, frames, [pair]) < -body.tolerance { return none }
+
+  var restored = 0
+  for at in stretch.start..stretch.end {
+    for (label, other) in [(pair.a, pair.b), (pair.b, pair.a)] {
+      position = frames[at][label] else continue
+      if uploaded[at][other] == position { restored += 1 }
+      if uploaded[at][label] == position { restored -= 1 }
+    }
+  }
+
+  Side { swap: stretch, is_closed: exit.is_mended(body, frames, [pair]), restored }
+}
+
+// The swap that turns back a pair with this label, if it's mirrored from `start` on, and from one
+// long gap or end of the take to the next. No flip shows that, so the distances have to.
+pub fn left_between_gaps(body: Skeleton, frames: [Frame], start: Size, label: Size) -> Swap? {
+  entry = Cut.past(start, :earlier)
+  for link in body.links_from(label) {
+    pair = [Exchange { a: label, b: link.b }]
+    if entry.tells(body, frames, pair) or link.measure(frames[start]) is none { continue }
+    if body.gain(frames[start], pair) <= body.tolerance { continue }
+    exit = entry.first_exit(frames, frames.size, cut => not cut.tells(body, frames, pair))
+    end = exit?.at else frames.size
+    whole = swap_span.extend_from(body, frames[..end], entry, pair).swap
+    if whole.end == end { return whole }
+  }
+
+  none
+}
