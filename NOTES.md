@@ -44,10 +44,12 @@
 - A swap that would add more in jumps than it gains in distances isn't proposed, even next to empty
   entries. Nor is one found if the wrong labels never put a distance outside the tolerance. The
   exception is a pair that's mirrored in a swap's frames or next to them.
-- Such a pair is turned back by a swap of its own, if they're calibrated against each other or
-  against the same marker. Any reduction will do if the movement shows both ends. Where the frames
-  before or after one flip could be the mirrored ones, a slim lead only counts for the side that has
-  both ends, or else for the one that leaves more of the upload as it was.
+- A pair that a mix-up's own swaps would mirror throughout is put right in those swaps, so no flag
+  can leave it mirrored. Any other is turned back by one more swap, which builds on them, if its two
+  markers are calibrated against each other or against the same marker.
+- Where two markers flip labels, the frames on either side could be the mirrored ones. A slim lead
+  only counts for the side that ends in another flip, or else for the one whose exchange leaves more
+  positions under their uploaded labels.
 - A marker that moves steadily under its own label keeps it, however long a bend lasts. README.md
   gives the limits.
 - The movement tells at a swap's end if one of its labels is seen on both sides of that end, or a

@@ -9,6 +9,60 @@ import ./skeleton { Skeleton }
 import ./swap { Exchange, Swap }
 import ./swap_span { Cut, is_clear_lead }
 
+// ## Before a mix-up's swaps are made
+
+// Takes the stretches of one mix-up, in order. Each carries on its neighbor's labeling, so a pair
+// that's mirrored in one is mirrored in them all. This turns any such pair back.
+pub fn straightened(body: Skeleton, frames: [Frame], take stretches: List<Swap>) -> List<Swap> {
+  labels = swap.labels_of(stretches.flat_map(stretch => stretch.exchanges))
+  for index, a in labels {
+    for b in labels[..index] {
+      pair = Exchange { a, b }
+      if would_mirror(body, frames, stretches, pair) { stretches = turned(stretches, pair) }
+    }
+  }
+
+  stretches
+}
+
+fn turned(stretches: [Swap], pair: Exchange) -> List<Swap> {
+  stretches.map(it => Swap { ..it, exchanges: swap.simplified(it.exchanges + [pair]) })
+}
+
+// Three things can speak for turning the pair: steadier movement at an end, fewer entries moved and
+// a better fit. It takes two of them, and neither the movement nor a clear lead may be against it.
+fn would_mirror(body: Skeleton, frames: [Frame], stretches: [Swap], pair: Exchange) -> Bool {
+  (first, last) = (stretches[0], stretches[stretches.size - 1])
+  var is_steadier = false
+  for (stretch, cut) in [(first, Cut.of(first, :earlier)), (last, Cut.of(last, :later))] {
+    (a, b) = (swap.source_of(stretch.exchanges, pair.a), swap.source_of(stretch.exchanges, pair.b))
+    kept = steady_count(body, [cut.join(frames, pair.a, a), cut.join(frames, pair.b, b)])
+    crossed = steady_count(body, [cut.join(frames, pair.a, b), cut.join(frames, pair.b, a)])
+    if crossed < kept { return false }
+    if crossed > kept { is_steadier = true }
+  }
+
+  others = turned(stretches, pair)
+  moves_fewer = moved_count(others) < moved_count(stretches)
+  if not is_steadier and not moves_fewer { return false }
+
+  links = body.links_touching([pair.a, pair.b])
+  gain =
+    others.sum(it => it.reduction(links, frames)) - stretches.sum(it => it.reduction(links, frames))
+  whole = Swap { start: first.start, end: last.end, exchanges: [pair] }
+  gain > 0 or (is_steadier and moves_fewer and not is_clear_lead(body, frames, whole, -gain))
+}
+
+fn steady_count(body: Skeleton, joins: [Join?]) -> Int {
+  joins.count(joined => joined is some(it) and it.is_steady(body.tolerance))
+}
+
+fn moved_count(stretches: [Swap]) -> Int {
+  stretches.sum(it => swap.labels_of(it.exchanges).size * (it.end - it.start))
+}
+
+// ## After all the swaps are made
+
 // A cut at which two markers are handed to each other's labels. They're wrong on one side of it.
 data Flip { cut: Cut, pair: Exchange }
 
@@ -67,10 +121,6 @@ fn flip_at(body: Skeleton, frames: [Frame], cut: Cut, label: Size) -> Flip? {
   if not is_passed_on { return none }
   [pair] = try handover.undo(body, frames, [label], cut, limit: 1) else return none
   Flip { cut, pair }
-}
-
-fn steady_count(body: Skeleton, joins: [Join?]) -> Int {
-  joins.count(joined => joined is some(it) and it.is_steady(body.tolerance))
 }
 
 // Returns none if the exchange would only move the jump to the side's far end.

@@ -42,7 +42,8 @@ fn Relabeling.mend_distances(edit self, body: Skeleton, uploaded: Capture) {
       if guess_swaps(body, @frames, lead) is some(guess) {
         known_count = @swaps.size
         if guess.seed.score > 0 and not may_be_a_bend(body, @frames, lead, guess) {
-          for stretch in guess.swaps { @consider(body, uploaded, stretch) }
+          stretches = mirror.straightened(body, @frames, guess.swaps)
+          for stretch in stretches { @consider(body, uploaded, stretch) }
         }
 
         if @swaps.size > known_count { continue }

@@ -622,6 +622,19 @@ test "a foot that the swaps would leave mirrored for the whole take is turned ba
   expect search(standing, tangles).1 == standing.frames
 }
 
+// If one swap mirrored it and another turned it back, a flag on either would leave it mirrored.
+test "no swap of a tangle moves a side of the foot that has its own label throughout" {
+  (standing, tangles) = tangled_feet(
+    100,
+    each(
+      [(1, 7, 10, 90), (0, 6, 25, 30), (2, 6, 20, 30), (0, 4, 10, 15)],
+      [(2, 6, 0, 100), (0, 6, 20, 35), (1, 5, 25, 40)],
+    ),
+  )
+
+  expect search(standing, tangles).0.all(it => not swap.labels_of(it.swap.exchanges).has(3))
+}
+
 // The first foot's sides are calibrated so that its mirror image fits a little better.
 fn stale_feet(edit rng: random.Rng, frame_count: Size) -> Capture {
   var calibrated = copy feet
@@ -638,6 +651,20 @@ test "a stale calibration doesn't spread a mirrored end of the take to the right
   for at in 0..200 {
     if not (start <= at < end or 70 <= at < 130) { expect frames[at] == recorded.frames[at] }
   }
+}
+
+test "a steady side keeps its label through a tangle, though its mirror image fits a little better" {
+  var rng = random.new(each(0..300)), recorded = stale_feet(edit rng, 80)
+  (start, end) = each((0, 70), (10, 80), (10, 70))
+  var tangles: List<Swap> = [swap_of(start, end, [(2, 4 + rng.below(4))])]
+  for _ in 0..2 {
+    first = 5 * rng.between(2, 6)
+    tangles.push(swap_of(first, first + 5 * rng.between(1, 3), [(rng.below(3), 4 + rng.below(4))]))
+  }
+
+  rng.shuffle(edit tangles)
+  expect search(recorded, tangles).1.map(frame => frame[3])
+    == recorded.frames.map(frame => frame[3])
 }
 
 // This would run out of time if each swap led to a walk along the whole take.
