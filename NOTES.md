@@ -6,6 +6,12 @@
   code. So a slim mirror image can still ride along with a real mix-up: as one more exchange in a
   whole-take swap, or as the stretch beyond a long gap. The alternative is to weigh each exchange
   and each stretch between long gaps alone, which would leave more real mix-ups as uploaded.
+- Is a slim lead enough to turn a pair back if the movement shows just one end? Say that two markers
+  flip labels once, next to a mix-up, and fit within the tolerance either way round. The frames
+  before the flip may be the wrong ones, or those after it, and a stale calibration favors
+  exchanging the right ones. So that steady markers keep their labels, an exchange there that takes
+  more uploaded labels than it gives back needs a clear lead. The alternative is to trust any
+  reduction, and sometimes mirror the rest of a take.
 
 ## Rules that must always hold
 
@@ -45,8 +51,8 @@
   entries. Nor is one found if the wrong labels never put a distance outside the tolerance. The
   exception is a pair that's mirrored in a swap's frames or next to them.
 - A pair that a mix-up's own swaps would mirror throughout is put right in those swaps, so no flag
-  can leave it mirrored. Any other is turned back by one more swap, which builds on them, if its two
-  markers are calibrated against each other or against the same marker.
+  can leave it mirrored. Any other is turned back by one more swap, if its two markers are
+  calibrated against each other or against the same marker.
 - Where two markers flip labels, the frames on either side could be the mirrored ones. A slim lead
   only counts for the side that ends in another flip, or else for the one whose exchange leaves more
   positions under their uploaded labels.

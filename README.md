@@ -98,7 +98,8 @@ marker turns up within the tolerance of where it was heading.
   back reduces the disagreement and carries on their movement. That holds within the tolerance too,
   and inside a swap that gains plenty from its other markers. If the movement shows only one end,
   and the exchange would take more markers from their uploaded labels than it gives back, it needs
-  a clear lead (see below), since the labels on the other side of that end may be the wrong ones.
+  a clear lead (see below), since the labels on the other side of that end may be the wrong ones. A
+  pair can still be missed next to a long gap, or in a short stretch that no swap touches.
 - A marker that carries on under a borrowed label gets its own back, also while a bend keeps its
   distances outside the tolerance. If the movement shows both ends of the mistake, at most 600
   frames apart, the bend may be of any depth. Otherwise it may be up to five tolerances, and the
@@ -111,10 +112,10 @@ marker turns up within the tolerance of where it was heading.
 - **Where the movement can't tell, a swap needs a clear lead.** That's so if each end of the swap is
   at an end of the take, or in a gap of more than 30 frames. Its reduction then has to be more than
   the tolerance times the number of frames in which it moves a measured position. So a calibration
-  that's a little stale doesn't mirror a whole take, but **a real mix-up with so slim a lead stays as
-  uploaded.** Of the swaps that the search finds there, the best fit is the one that's weighed.
-  Traded heads may come back facing the wrong way or not at all, and a marker that bends far from
-  one such gap to the next may be given a hidden neighbor's label.
+  that's a little stale doesn't mirror a whole take, but **a real mix-up with so slim a lead stays
+  as uploaded.** Of the swaps that the search finds there, the best fit is the one that's weighed,
+  and it's weighed whole. Traded heads may come back facing the wrong way or not at all, and a
+  marker that bends far from one such gap to the next may be given a hidden neighbor's label.
 - A marker that changes course during a shorter gap can mislead the search in the same ways, so
   performers should preview the swaps next to gaps.
 
