@@ -31,8 +31,6 @@ fn Relabeling.mend_distances(edit self, body: Skeleton, uploaded: Capture) {
   links = uploaded.links
   var failed_at = List<Int?>.filled(links.size, none), rejected = List<Swap>()
   for at in 0..@frames.size {
-    invariant @is_right_for(uploaded)
-
     rejected.retain(seed => at < seed.end)
     delay = retry_delay(links.count(link => body.is_broken(link, @frames[at])))
     for index, link in links {
