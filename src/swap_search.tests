@@ -724,6 +724,30 @@ test "a swap needs an end that the movement shows, or more than a tolerance a fr
     == if is_shown or is_clear { recorded.frames } else { uploaded }
 }
 
+// The elbow only seems to fit once its broken distance to the inner marker is mended too.
+test "a slim lead doesn't mirror a wrist as part of its elbow's swap for the whole take" {
+  to_outer = each(226..=239)
+  places = [(0, 0), (-70, 240), (63, 216), (400, 0), (400, 400), (700, 0)]
+  recorded = Capture {
+    links: [
+      Link { a: 0, b: inner, length: 229 },
+      Link { a: 0, b: outer, length: mm(to_outer) },
+      Link { a: inner, b: outer, length: 135 },
+      Link { a: 3, b: 4, length: 400 },
+      Link { a: 3, b: 5, length: 300 },
+    ],
+    frames: List.filled_by(30, at => places[..].map(((x, y)) => point(x + at, y))),
+  }
+
+  frames = search(recorded, [swap_of(0, 30, [(0, 3)])]).1
+  for at, frame in frames {
+    expect frame[inner..outer + 1] == recorded.frames[at][inner..outer + 1]
+  }
+
+  // Below 230, the wrist fits neither way round, so the search has no guess for the elbow.
+  if to_outer >= 230 { expect frames == recorded.frames }
+}
+
 // How many frames in a row the label is empty for, around the start of the frame `cut`.
 fn gap_at(frames: [Frame], label: Size, cut: Size) -> Int {
   last = frames[..cut].find_last_where(frame => frame[label] is not none) else panic("it's seen")
