@@ -2,10 +2,9 @@
 
 ## Open questions
 
-- Should each part of a swap need its own clear lead? Your rule weighs a swap whole, and so does the
-  code. So a slim mirror image can still ride along with a real mix-up: as one more exchange in a
-  whole-take swap, or as the stretch beyond a long gap. The alternative is to weigh each exchange
-  and each stretch between long gaps alone, which would leave more real mix-ups as uploaded.
+- Should each stretch between long gaps need its own clear lead? Your rule weighs a swap from end to
+  end, and so does the code. So a real mix-up on one side of a long gap can carry a slim mirror
+  image on the other, or be outweighed by it. The alternative is to end every swap at a long gap.
 - Is a slim lead enough to turn a pair back if the movement shows just one end? Say that two markers
   flip labels once, next to a mix-up, and fit within the tolerance either way round. The frames
   before the flip may be the wrong ones, or those after it, and a stale calibration favors
@@ -60,6 +59,8 @@
   gives the limits.
 - The movement tells at a swap's end if one of its labels is seen on both sides of that end, or a
   marker carries on steadily from one of them to another, with at most 30 frames hidden in between.
+- Two labels that a larger swap simply exchanges need their own clear lead too, if their movement
+  can't tell at either end. Otherwise the swap leaves them out.
 - Labelings whose distances are all within the tolerance fit equally well, and the one that carries
   on the movement at the swap's ends is proposed. If the two ends disagree, a mirrored stretch next
   to one of them settles it, and otherwise the earlier end counts for a little more.

@@ -113,9 +113,9 @@ marker turns up within the tolerance of where it was heading.
   at an end of the take, or in a gap of more than 30 frames. Its reduction then has to be more than
   the tolerance times the number of frames in which it moves a measured position. So a calibration
   that's a little stale doesn't mirror a whole take, but **a real mix-up with so slim a lead stays
-  as uploaded.** Of the swaps that the search finds there, the best fit is the one that's weighed,
-  and it's weighed whole. Traded heads may come back facing the wrong way or not at all, and a
-  marker that bends far from one such gap to the next may be given a hidden neighbor's label.
+  as uploaded.** Of the swaps that the search finds there, the best fit is the one that's weighed.
+  Traded heads may come back facing the wrong way or not at all, and a marker that bends far from
+  one such gap to the next may be given a hidden neighbor's label.
 - A marker that changes course during a shorter gap can mislead the search in the same ways, so
   performers should preview the swaps next to gaps.
 

@@ -7,7 +7,7 @@ import ./movement { Join }
 import ./round_trip
 import ./skeleton { Skeleton }
 import ./swap { Exchange, Swap }
-import ./swap_span { Cut, is_clear_lead }
+import ./swap_span { Cut, is_clear_lead, is_well_founded }
 
 // ## Before a mix-up's swaps are made
 
@@ -29,8 +29,7 @@ fn turned(stretches: [Swap], pair: Exchange) -> List<Swap> {
   stretches.map(it => Swap { ..it, exchanges: swap.simplified(it.exchanges + [pair]) })
 }
 
-// Three things can speak for turning the pair: steadier movement at an end, fewer entries moved and
-// a better fit. It takes two of them, and neither the movement nor a clear lead may be against it.
+// Whether the stretches would be better with the pair turned. Never if that breaks its movement.
 fn would_mirror(body: Skeleton, frames: [Frame], stretches: [Swap], pair: Exchange) -> Bool {
   (first, last) = (stretches[0], stretches[stretches.size - 1])
   var is_steadier = false
@@ -50,7 +49,19 @@ fn would_mirror(body: Skeleton, frames: [Frame], stretches: [Swap], pair: Exchan
   gain =
     others.sum(it => it.reduction(links, frames)) - stretches.sum(it => it.reduction(links, frames))
   whole = Swap { start: first.start, end: last.end, exchanges: [pair] }
+
+  // A pair that's simply exchanged along the way needs what a swap of its own would.
+  if stretches.all(it => trades(it, pair)) and not is_well_founded(body, frames, whole, -gain) {
+    return true
+  }
+
+  // Otherwise it takes two of three: steadier movement, fewer entries moved and a better fit.
   gain > 0 or (is_steadier and moves_fewer and not is_clear_lead(body, frames, whole, -gain))
+}
+
+fn trades(stretch: Swap, pair: Exchange) -> Bool {
+  swap.source_of(stretch.exchanges, pair.a) == pair.b
+    and swap.source_of(stretch.exchanges, pair.b) == pair.a
 }
 
 fn steady_count(body: Skeleton, joins: [Join?]) -> Int {
