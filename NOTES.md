@@ -2,25 +2,23 @@
 
 ## Open questions
 
-- Should each stretch between long gaps need its own clear lead? Your rule weighs a swap from end to
-  end, and so does the code. So a real mix-up on one side of a long gap can carry a slim mirror
-  image on the other, or be outweighed by it. The alternative is to end every swap at a long gap.
-- Is a slim lead enough to turn a pair back if the movement shows just one end? Say that two markers
-  flip labels once, next to a mix-up, and fit within the tolerance either way round. The frames
-  before the flip may be the wrong ones, or those after it, and a stale calibration favors
-  exchanging the right ones. So that steady markers keep their labels, an exchange there that takes
-  more uploaded labels than it gives back needs a clear lead. The alternative is to trust any
-  reduction, and sometimes mirror the rest of a take.
+- Should a flag on a fill follow its marker to another label? A fill is held by a flagged fill with
+  its own label, as the ticket says. So if a hand swap moves a whole gap to another label, that
+  label gets a new fill, in much the same place, which remains until it's flagged too.
 
 ## Rules that must always hold
 
 1. Relabeling never moves, loses or invents a position that the cameras measured.
 2. No label appears twice in a frame.
 3. A filled position is always marked as filled.
-4. A gap that's longer than the take's limit stays empty.
-5. A swap is proposed only if it reduces the disagreement with the calibrated distances.
-6. A repair that a performer has flagged is never exported, and nor is one that builds on it.
+4. A gap that's longer than the take's limit stays empty, whatever is flagged or taken back.
+5. A swap is proposed, or added by hand, only if it reduces the disagreement with the calibrated
+   distances. Each one that remains still does, whatever is flagged or taken back.
+6. A repair that a performer has flagged is never exported, under its own number or a new one, and
+   nor is one that builds on it.
 7. Only a supervisor accepts a take, nothing is exported before that, and its export never changes.
+8. A repair's number always means the same repair.
+9. The problems that are listed for a take are exactly those of its export.
 
 ## Other rules that a user would notice
 
@@ -59,6 +57,7 @@
   gives the limits.
 - The movement tells at a swap's end if one of its labels is seen on both sides of that end, or a
   marker carries on steadily from one of them to another, with at most 30 frames hidden in between.
+- A swap's lead is weighed from its first frame to its last, across any long gaps.
 - Two labels that a larger swap simply exchanges need their own clear lead too, if their movement
   can't tell at either end. Otherwise the swap leaves them out.
 - Labelings whose distances are all within the tolerance fit equally well, and the one that carries
@@ -70,6 +69,15 @@
   aren't calibrated against each other get a swap each.
 - A repair that's flagged by two performers stays flagged until both withdraw. Flagging it again
   replaces the reason, which has at most 1,000 bytes.
-- Previews, lists of repairs and flags take turns if their takes together are larger than the
-  largest one allowed. One that has waited two minutes gets 503.
+- A hand swap covers just the frames that were given, even if it moves nothing in some. Its moves
+  spell each label exactly as the take does, and may come in any order.
+- A faulty hand swap gets 400 even if its take is accepted.
+- Only a hand swap has a `by`, and its fills don't. Any of the crew may take it back.
+- `over_mm` is 0 or more, with at most three decimals. Errors are rounded down to whole micrometers
+  before they're compared with it, or with the tolerance.
+- The `next` of a list of problems is a place in the take, and not a count. So mending earlier
+  problems doesn't make the next page skip any.
+- Previews, lists of repairs or problems, flags and hand swaps take turns if their takes together
+  are larger than the largest one allowed. One take's hand swaps are made and taken back one at a
+  time. A request that has waited two minutes for either gets 503.
 - A performer sees all of a take that they're in, including the others' markers and flags.
