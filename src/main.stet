@@ -14,6 +14,7 @@ import ./access
 import ./accounts
 import ./exports
 import ./performers
+import ./problems
 import ./review
 import ./state { database }
 import ./takes
@@ -23,6 +24,7 @@ fn add_routes(edit router: http.Router<Text>) {
   performers.add_routes(edit router)
   takes.add_routes(edit router)
   review.add_routes(edit router)
+  problems.add_routes(edit router)
   exports.add_routes(edit router)
   router.health("/healthz", () => true)
 }

@@ -2,7 +2,6 @@
 import error
 import json { Json }
 import server/http { Request, Response, SignedIn }
-import server/slots
 import server/verbs { Verbs }
 import ./access
 import ./capture { Frame }
@@ -12,7 +11,6 @@ import ./plan { Repair }
 import ./state { database, Flag, Reason, State, Take }
 import ./swap { Exchange }
 import ./takes { PageSize }
-import ./upload
 import ./verdict { Verdict }
 
 pub fn add_routes(edit router: http.Router<Text>) {
@@ -25,13 +23,8 @@ pub fn add_routes(edit router: http.Router<Text>) {
   router.write("DELETE /takes/:id/repairs/:number/flag", withdraw_flag)
 }
 
-// Runs a read that loads a take's frames or repairs, however little of them it shows. Such reads
-// take turns, so that together they hold no more memory than one of the largest take does.
-fn in_turn<R>(caller: SignedIn<Text>, id: Str, read_take: fn() -> R fails error.Error) -> R {
-  staged = access.find_take(database.state(), caller, id)
-  entries = staged.frame_count * staged.labels.size
-  slots.run_when_free_by_size("takes", entries, upload.max_entries, 2m, read_take)
-    else fail error.unavailable("too many takes are being read", code: "busy")
+fn in_turn<R: Owned>(caller: SignedIn<Text>, id: Str, read_take: fn() -> R fails error.Error) -> R {
+  takes.in_turn(access.find_take(database.state(), caller, id), read_take)
 }
 
 // The marker that has the label `from` is given the label `to`.

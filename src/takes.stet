@@ -3,6 +3,7 @@ import error
 import json { Json }
 import time
 import server/http { Created, Reply, Request, Response, SignedIn }
+import server/slots
 import server/verbs { Verbs }
 import ./access { Crew }
 import ./geometry { Length }
@@ -20,6 +21,14 @@ pub fn add_routes(edit router: http.Router<Text>) {
   router.with(http.Options { ..whole_take, max_body: 100_000_000 }, group => {
     group.write("POST /days/:day/takes", stage)
   })
+}
+
+// Runs a read that loads a take's frames or repairs, however little of them it shows. Such reads
+// take turns, so that together they hold no more memory than one of the largest take does.
+pub fn in_turn<R>(staged: Take, read_take: fn() -> R fails error.Error) -> R {
+  entries = staged.frame_count * staged.labels.size
+  slots.run_when_free_by_size("takes", entries, upload.max_entries, 2m, read_take)
+    else fail error.unavailable("too many takes are being read", code: "busy")
 }
 
 data Accepted { by: Text, at: Moment }
