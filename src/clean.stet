@@ -4,13 +4,13 @@ part proofs/clean
 part promises
 
 import ./capture { Capture, Frame, Link, agree_at, have_same_shape, is_near, is_seen }
-import ./dependency { are_latest_near, are_needs_of, fill_needs, is_last_to_touch }
+import ./dependency { are_latest_near, fill_needs, is_last_to_touch, swap_needs }
 import ./fill { Fill }
 import ./geometry { Point }
-import ./plan { Plan }
+import ./listing { ListedFill, ListedSwap, Listing, as_found }
 import ./swap { disagreement }
 import ./swap_search { FoundSwap, each_reduces, replayed }
-import ./verdict { Verdict, have_their_needs }
+import ./verdict { Verdict, Verdicts, suit_swaps }
 
 // There's no way to get at a position without saying which kind it is.
 pub type Position = measured(Point) | filled(Point)
@@ -18,15 +18,14 @@ pub type CleanFrame = List<Position?>
 
 pub fn clean(
   uploaded: [Frame],
-  proposed: Plan,
-  verdicts: [Verdict],
+  repairs: Listing,
+  verdicts: Verdicts,
   max_gap: Size,
 ) -> List<CleanFrame> {
-  require verdicts.size == proposed.swaps.size + proposed.fills.size
-  claim is_cleaned(result, uploaded, proposed, verdicts, max_gap)
+  claim is_cleaned(result, uploaded, repairs, verdicts, max_gap)
 
-  frames = make_swaps(uploaded, proposed.swaps, verdicts)
-  cleaned = make_fills(frames, proposed.fills, verdicts[proposed.swaps.size..], max_gap)
+  frames = make_swaps(uploaded, repairs.swaps.map(listed => listed.found), verdicts.of_swaps)
+  cleaned = make_fills(frames, repairs.fills, verdicts.of_fills, max_gap)
   prove every at in 0..cleaned.size { measured_in(cleaned[at]) == frames[at] }
   cleaned
 }
@@ -44,7 +43,7 @@ fn make_swaps(uploaded: [Frame], swaps: [FoundSwap], verdicts: [Verdict]) -> Lis
 
 fn make_fills(
   frames: [Frame],
-  fills: [Fill],
+  fills: [ListedFill],
   verdicts: [Verdict],
   max_gap: Size,
 ) -> List<CleanFrame> {
@@ -52,8 +51,9 @@ fn make_fills(
   claim are_made(result, fills, verdicts)
 
   var cleaned = frames.map(frame => mark_measured(frame))
-  for index, filled in fills {
+  for index, listed in fills {
     if verdicts[index] is not :remains { continue }
+    filled = listed.filled
     if not filled.covers_short_gap(frames, max_gap) { panic("a fill remains only if its gap does") }
     for step, point in filled.points { cleaned[filled.start + step][filled.label] = :filled(point) }
   }
@@ -69,35 +69,27 @@ fn mark_measured(frame: [Point?]) -> CleanFrame {
 // remains still has its gap.
 pub proof fn needs_are_complete(
   recorded: Capture,
-  proposed: Plan,
-  verdicts: [Verdict],
+  repairs: Listing,
+  verdicts: Verdicts,
   max_gap: Size,
 ) {
-  require proposed.is_right_for(recorded, max_gap)
-  require have_their_needs(verdicts, proposed.needs)
-  claim each_still_reduces(recorded.links, recorded.frames, proposed.swaps, verdicts)
-  claim every index, filled in proposed.fills {
-    if verdicts[proposed.swaps.size + index] is :remains {
-      filled.is_in_short_gap(relabeled(recorded.frames, proposed.swaps, verdicts), max_gap)
-    }
+  require repairs.is_right_for(recorded, max_gap) and verdicts.follow_from_flags(repairs)
+
+  spec swaps = as_found(repairs.swaps)
+  spec frames = relabeled(recorded.frames, swaps, verdicts.of_swaps)
+  claim each_still_reduces(recorded.links, recorded.frames, swaps, verdicts.of_swaps)
+  claim every index, listed in repairs.fills {
+    if verdicts.of_fills[index] is :remains { listed.filled.is_in_short_gap(frames, max_gap) }
   }
 
-  (links, uploaded, swaps) = (recorded.links, recorded.frames, proposed.swaps)
-  swaps_are_grounded(links, proposed, verdicts, swaps.size)
-  swaps_still_reduce(links, uploaded, swaps, verdicts)
-  prove every index, filled in proposed.fills {
-    if verdicts[swaps.size + index] is :remains {
-      filled.is_in_short_gap(relabeled(uploaded, swaps, verdicts), max_gap)
-    }
+  (links, uploaded) = (recorded.links, recorded.frames)
+  swaps_are_grounded(links, repairs.swaps, verdicts.of_swaps, swaps.size)
+  swaps_still_reduce(links, uploaded, swaps, verdicts.of_swaps)
+  prove every index, listed in repairs.fills {
+    if verdicts.of_fills[index] is :remains { listed.filled.is_in_short_gap(frames, max_gap) }
   } by {
     gap_is_still_there(
-      links,
-      uploaded,
-      swaps,
-      verdicts,
-      filled,
-      proposed.needs[swaps.size + index],
-      max_gap,
+      links, uploaded, swaps, verdicts.of_swaps, listed.filled, listed.needs, max_gap,
     )
   }
 }
@@ -108,12 +100,11 @@ pub proof fn needs_are_complete(
 pub spec fn is_cleaned(
   cleaned: [CleanFrame],
   uploaded: [Frame],
-  proposed: Plan,
-  verdicts: [Verdict],
+  repairs: Listing,
+  verdicts: Verdicts,
   max_gap: Size,
 ) -> Bool {
-  if cleaned.size != uploaded.size or verdicts.size != proposed.needs.size { return false }
-  of_fills = verdicts[proposed.swaps.size..]
+  if cleaned.size != uploaded.size { return false }
 
   // In each frame, what's marked as measured is just what the cameras measured.
   (every at in 0..cleaned.size { is_permutation(measured_in(cleaned[at]), uploaded[at]) })
@@ -121,13 +112,13 @@ pub spec fn is_cleaned(
     // from a fill that remains, in a gap that isn't longer than the limit.
     and is_accounted_for(
       cleaned,
-      relabeled(uploaded, proposed.swaps, verdicts),
-      proposed.fills,
-      of_fills,
+      relabeled(uploaded, as_found(repairs.swaps), verdicts.of_swaps),
+      repairs.fills,
+      verdicts.of_fills,
       max_gap,
     )
     // No fill that remains is left out.
-    and are_made(cleaned, proposed.fills, of_fills)
+    and are_made(cleaned, repairs.fills, verdicts.of_fills)
 }
 
 spec fn measured_in(frame: [Position?]) -> [Point?] {
@@ -166,7 +157,7 @@ spec fn each_still_reduces(
 spec fn is_accounted_for(
   cleaned: [CleanFrame],
   frames: [Frame],
-  fills: [Fill],
+  fills: [ListedFill],
   verdicts: [Verdict],
   max_gap: Int,
 ) -> Bool {
@@ -177,7 +168,7 @@ spec fn is_accounted_for(
         some(:measured(point)) => frames[at][label] == some(point)
         some(:filled(point)) => frames[at][label] is none and any index in 0..fills.size {
           verdicts.get(index) is some(:remains)
-            and fills_short_gap(fills[index], frames, max_gap, at, label, point)
+            and fills_short_gap(fills[index].filled, frames, max_gap, at, label, point)
         }
       }
     }
@@ -202,8 +193,9 @@ spec fn fills_short_gap(
 }
 
 // Each entry of each fill that remains is filled. `verdicts` has one for each fill.
-spec fn are_made(cleaned: [CleanFrame], fills: [Fill], verdicts: [Verdict]) -> Bool {
-  every index, filled in fills {
+spec fn are_made(cleaned: [CleanFrame], fills: [ListedFill], verdicts: [Verdict]) -> Bool {
+  every index, listed in fills {
+    filled = listed.filled
     if verdicts.get(index) is some(:remains) {
       every at in filled.start..filled.start + filled.points.size {
         entry_at(cleaned, at, filled.label) is some(:filled(_))

@@ -3,6 +3,7 @@ import ./capture { Capture, Limits, Link }
 import ./dancers
 import ./skeleton
 import ./swap { Exchange, Swap }
+import ./plan
 
 // A dance with many gaps and swaps, all on top of each other.
 fn messy_dance(edit rng: random.Rng) -> Capture {
@@ -40,8 +41,9 @@ fn expect_rules_hold(recorded: Capture, max_gap: Size, edit rng: random.Rng) {
   label_count = recorded.frames[0].size
   proposed = plan.propose(recorded, label_count, Limits { max_gap, tolerance: 20 })
   flagged = Set.of(List.filled_by(proposed.needs.size, n => Int(n)).filter(_ => rng.chance(0.2)))
-  verdicts = verdict.decide(proposed.needs, flagged)
-  cleaned = clean(recorded.frames, proposed, verdicts, max_gap)
+  repairs = Listing(proposed)
+  verdicts = verdict.decide(repairs, flagged)
+  cleaned = clean(recorded.frames, repairs, verdicts, max_gap)
 
   for at, frame in cleaned {
     expect frame.filter_map(measured).sorted() == recorded.frames[at].filter_map(it => it).sorted()
@@ -52,13 +54,13 @@ fn expect_rules_hold(recorded: Capture, max_gap: Size, edit rng: random.Rng) {
   body = skeleton.Skeleton(label_count, recorded.links, 20)
   afresh = fill.find_fills(body, cleaned.map(frame => frame.map(measured)), max_gap)
   var promised = 0, filled_count = 0
-  for number, status in verdicts {
-    if status is not :remains { continue }
-    match proposed.repair(number) else panic("each verdict is for a repair") {
-      :swap(found) => promised += found.reduction
-      :fill(filled) => {
-        expect afresh.has(filled)
-        filled_count += filled.points.size
+  for (_, place) in repairs.places() {
+    if verdicts.at(place) is not :remains { continue }
+    match place {
+      :swap(index) => promised += repairs.swaps[index].found.reduction
+      :fill(index) => {
+        expect afresh.has(repairs.fills[index].filled)
+        filled_count += repairs.fills[index].filled.points.size
       }
     }
   }

@@ -3,28 +3,12 @@ import ./capture { Capture, Frame, Limits }
 import ./dependency { are_needs_of }
 import ./fill { Fill, are_fills_for }
 import ./skeleton { Skeleton }
-import ./swap
 import ./swap_search { FoundSwap, Relabeling, each_reduces, replayed }
 
 // Repairs are numbered from 0 in the order that they're made, so the swaps come first. For each
 // repair, `needs` has the numbers of the earlier swaps whose results it was worked out from.
 pub data Plan { swaps: List<FoundSwap>, fills: List<Fill>, needs: List<List<Size>> }
   where needs.size == swaps.size + fills.size
-
-pub type Repair = swap(FoundSwap) | fill(Fill)
-
-pub fn Plan.repair(self, number: Size) -> Repair? {
-  if number < @swaps.size { return :swap(@swaps[number]) }
-  :fill(try @fills.get(number - @swaps.size))
-}
-
-// The labels whose entries it changes.
-pub fn Repair.labels(self) -> List<Size> {
-  match self {
-    :swap(found) => swap.labels_of(found.swap.exchanges)
-    :fill(filled) => [filled.label]
-  }
-}
 
 pub fn propose(recorded: Capture, label_count: Size, limits: Limits) -> Plan {
   claim result.is_right_for(recorded, limits.max_gap)

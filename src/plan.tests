@@ -1,4 +1,5 @@
 import ./dancers { head, right, second, thumb, wrist }
+import ./listing
 import ./swap { Exchange, Swap }
 
 fn tangle(edit frames: List<Frame>, start: Size, end: Size, label: Size) {
@@ -21,7 +22,8 @@ test "a repair needs the swaps that it was worked out from, and no others" {
 
   found = propose(dance, dancers.label_count, Limits { max_gap: 10, tolerance: 20 })
   expect found.needs == [[], [], [0], [], [0], [], [3]]
-  expect found.repair(2)?.labels().sorted() == [thumb, second + thumb]
-  expect found.repair(5)?.labels() == [head]
-  expect found.repair(7) is none
+  listed = listing.Listing(found)
+  expect listed.labels_of(2)?.sorted() == [thumb, second + thumb]
+  expect listed.labels_of(5) == [head]
+  expect listed.labels_of(7) is none
 }

@@ -1,20 +1,20 @@
 // What someone can rely on in any cleaned take, whichever repairs were flagged. The claims on an
 // export and a preview say that their frames meet `is_cleaned`, and `State.is_valid` says that a
-// stored plan is right for its take.
+// take's repairs are right for it.
 part of clean
 
 // Wherever a label isn't measured for longer than the limit, it's empty.
 pub proof fn long_gaps_stay_empty(
   cleaned: [CleanFrame],
   uploaded: [Frame],
-  proposed: Plan,
-  verdicts: [Verdict],
+  repairs: Listing,
+  verdicts: Verdicts,
   max_gap: Size,
   label: Size,
   start: Size,
   end: Size,
 ) {
-  require is_cleaned(cleaned, uploaded, proposed, verdicts, max_gap)
+  require is_cleaned(cleaned, uploaded, repairs, verdicts, max_gap)
   require end - start > max_gap
   require every at in start..end { entry_at(cleaned, at, label) is not some(:measured(_)) }
   claim every at in start..end { entry_at(cleaned, at, label) is none }
@@ -25,16 +25,17 @@ pub proof fn long_gaps_stay_empty(
 pub proof fn fills_follow_their_verdicts(
   cleaned: [CleanFrame],
   recorded: Capture,
-  proposed: Plan,
-  verdicts: [Verdict],
+  repairs: Listing,
+  verdicts: Verdicts,
   max_gap: Size,
   index: Size,
 ) {
-  require is_cleaned(cleaned, recorded.frames, proposed, verdicts, max_gap)
-  require proposed.is_right_for(recorded, max_gap) and index < proposed.fills.size
-  claim every step, point in proposed.fills[index].points {
-    entry = entry_at(cleaned, proposed.fills[index].start + step, proposed.fills[index].label)
-    if verdicts[proposed.swaps.size + index] is :remains {
+  require is_cleaned(cleaned, recorded.frames, repairs, verdicts, max_gap)
+  require repairs.is_right_for(recorded, max_gap) and index < repairs.fills.size
+  claim every step, point in repairs.fills[index].filled.points {
+    entry =
+      entry_at(cleaned, repairs.fills[index].filled.start + step, repairs.fills[index].filled.label)
+    if verdicts.of_fills[index] is :remains {
       entry == some(:filled(point))
     } else {
       entry is not some(:filled(_))
@@ -46,19 +47,19 @@ pub proof fn fills_follow_their_verdicts(
 pub proof fn never_fits_worse(
   cleaned: [CleanFrame],
   recorded: Capture,
-  proposed: Plan,
-  verdicts: [Verdict],
+  repairs: Listing,
+  verdicts: Verdicts,
   max_gap: Size,
 ) {
-  require is_cleaned(cleaned, recorded.frames, proposed, verdicts, max_gap)
-  require proposed.is_right_for(recorded, max_gap) and have_their_needs(verdicts, proposed.needs)
+  require is_cleaned(cleaned, recorded.frames, repairs, verdicts, max_gap)
+  require repairs.is_right_for(recorded, max_gap) and verdicts.follow_from_flags(repairs)
   claim disagreement(recorded.links, cleaned.map(frame => measured_in(frame)))
     <= disagreement(recorded.links, recorded.frames)
 
-  needs_are_complete(recorded, proposed, verdicts, max_gap)
-  reductions_add_up(recorded.links, recorded.frames, proposed.swaps, verdicts)
+  needs_are_complete(recorded, repairs, verdicts, max_gap)
+  reductions_add_up(recorded.links, recorded.frames, as_found(repairs.swaps), verdicts.of_swaps)
   prove cleaned.map(frame => measured_in(frame))
-    == relabeled(recorded.frames, proposed.swaps, verdicts)
+    == relabeled(recorded.frames, as_found(repairs.swaps), verdicts.of_swaps)
 }
 
 // There's only one way to clean a take, so nothing else that's stored can change its export.
@@ -66,13 +67,13 @@ pub proof fn has_one_answer(
   ours: [CleanFrame],
   theirs: [CleanFrame],
   recorded: Capture,
-  proposed: Plan,
-  verdicts: [Verdict],
+  repairs: Listing,
+  verdicts: Verdicts,
   max_gap: Size,
 ) {
-  require is_cleaned(ours, recorded.frames, proposed, verdicts, max_gap)
-  require is_cleaned(theirs, recorded.frames, proposed, verdicts, max_gap)
-  require proposed.is_right_for(recorded, max_gap)
+  require is_cleaned(ours, recorded.frames, repairs, verdicts, max_gap)
+  require is_cleaned(theirs, recorded.frames, repairs, verdicts, max_gap)
+  require repairs.is_right_for(recorded, max_gap)
   claim ours == theirs
 }
 

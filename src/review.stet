@@ -7,7 +7,7 @@ import ./access
 import ./capture { Frame }
 import ./clean { CleanFrame }
 import ./geometry { Millimeters }
-import ./plan { Repair }
+import ./listing { ListedFill, ListedSwap }
 import ./state { database, Flag, Reason, State, Take }
 import ./swap { Exchange }
 import ./takes { PageSize }
@@ -38,26 +38,36 @@ data FlagView { performer: Text, reason: Text }
 // It has either a swap or a fill.
 data RepairView is Json {
   number: Size,
-  status: Verdict,
+  status: Verdict = :remains,
   swap: SwapView? = none,
   fill: FillView? = none,
   needs: List<Size>,
-  flags: List<FlagView>,
+  flags: List<FlagView> = [],
 }
 
-fn RepairView.describe(edit self, repair: Repair, labels: [Text]) {
-  match repair {
-    :swap(found) => @swap = SwapView {
-      first_frame: found.swap.start,
-      last_frame: found.swap.end - 1,
-      moves: moves(labels, found.swap.exchanges),
-      reduction_mm: Millimeters.units(found.reduction),
-    }
-    :fill(filled) => @fill = FillView {
-      first_frame: filled.start,
-      last_frame: filled.end() - 1,
-      label: labels[filled.label],
-    }
+// `swaps` has the swaps before it, and may have more.
+fn describe_swap(listed: ListedSwap, swaps: [ListedSwap], labels: [Text]) -> RepairView {
+  RepairView {
+    number: listed.number,
+    swap: SwapView {
+      first_frame: listed.found.swap.start,
+      last_frame: listed.found.swap.end - 1,
+      moves: moves(labels, listed.found.swap.exchanges),
+      reduction_mm: Millimeters.units(listed.found.reduction),
+    },
+    needs: listed.needs.map(index => swaps[index].number),
+  }
+}
+
+fn describe_fill(listed: ListedFill, swaps: [ListedSwap], labels: [Text]) -> RepairView {
+  RepairView {
+    number: listed.number,
+    fill: FillView {
+      first_frame: listed.filled.start,
+      last_frame: listed.filled.end() - 1,
+      label: labels[listed.filled.label],
+    },
+    needs: listed.needs.map(index => swaps[index].number),
   }
 }
 
@@ -83,23 +93,28 @@ RepairsPage is Json { writes_null = true }
 fn list(caller: SignedIn<Text>, request: Request, id: Str, wanted: Wanted) -> RepairsPage {
   in_turn(caller, id, () => database.read(request, state => {
     staged = access.find_take(state, caller, id)
-    proposed = state.plan_of(id)
-    verdicts = state.verdicts(id, proposed)
+    listed = state.listing_of(id)
+    verdicts = state.verdicts(id, listed)
     var repairs = List<RepairView>()
-    for number in wanted.from..verdicts.size {
-      status = verdicts[number]
-      if wanted.status is some(only) and status != only { continue }
-      repair = proposed.repair(number) else panic("each verdict is for a repair")
-      if wanted.mine and not access.wears_any(staged, caller.id, repair.labels()) { continue }
+    for (number, place) in listed.places() {
+      status = verdicts.at(place)
+      if number < wanted.from or (wanted.status is some(only) and status != only) { continue }
+      if wanted.mine and not access.wears_any(staged, caller.id, listed.labels_at(place)) {
+        continue
+      }
+
       if repairs.size == wanted.limit { return RepairsPage { repairs, next: number } }
 
       flags = state.flags.all()
         .under((id, number))
         .values()
         .map(it => FlagView { performer: it.performer, reason: it.reason })
-      var view = RepairView { number, status, needs: proposed.needs[number], flags }
-      view.describe(repair, staged.labels)
-      repairs.push(view)
+      view = match place {
+        :swap(index) => describe_swap(listed.swaps[index], listed.swaps, staged.labels)
+        :fill(index) => describe_fill(listed.fills[index], listed.swaps, staged.labels)
+      }
+
+      repairs.push(RepairView { ..view, status, flags })
     }
 
     RepairsPage { repairs, next: none }
@@ -155,7 +170,7 @@ fn flag(caller: SignedIn<Text>, request: Request, id: Str, number: Size, new: Ne
   // A plan never changes, and may be large, so it's read where other writers needn't wait for it.
   labels = in_turn(caller, id, () => database.read(request, state => {
     _ = access.find_take(state, caller, id)
-    error.found(state.plan_of(id).repair(number)).labels()
+    error.found(state.listing_of(id).labels_of(number))
   }))
 
   database.write(request, caller, (state, tx) => {

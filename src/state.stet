@@ -7,10 +7,11 @@ import ./access
 import ./calibration { Calibration }
 import ./capture { Capture, Labels, Limits, have_width }
 import ./clean { CleanFrame, is_cleaned }
+import ./listing { Listing }
 import ./new_take { NewTake }
 import ./plan { Plan }
 import ./upload { FrameRate, TakeName }
-import ./verdict { Verdict, have_their_needs, is_right }
+import ./verdict { Verdict, Verdicts }
 
 pub data Take {
   day: time.Date,
@@ -64,6 +65,12 @@ pub fn State.plan_of(self, id: Str) -> Plan {
   @plans.get(id) else panic("each take has a plan")
 }
 
+pub fn State.listing_of(self, id: Str) -> Listing {
+  claim @is_listing(id, result)
+
+  Listing(@plan_of(id))
+}
+
 // The numbers of the take's repairs that have a flag.
 fn State.flagged_in(self, id: Str) -> Set<Int> {
   claim every number: Int { result.has(number) == @is_flagged(id, number) }
@@ -75,11 +82,10 @@ fn State.flagged_in(self, id: Str) -> Set<Int> {
 }
 
 // A verdict for each of the take's repairs.
-pub fn State.verdicts(self, id: Str, proposed: Plan) -> List<Verdict> {
-  proved require @plans.row(id) == some(proposed)
-  claim @are_verdicts(id, result)
+pub fn State.verdicts(self, id: Str, repairs: Listing) -> Verdicts {
+  claim @are_verdicts(id, repairs, result)
 
-  verdict.decide(proposed.needs, @flagged_in(id))
+  verdict.decide(repairs, @flagged_in(id))
 }
 
 // The take's frames, with the repairs that remain made to them.
@@ -88,8 +94,8 @@ pub fn State.cleaned(self, id: Str, recorded: Capture, limits: Limits) -> List<C
   proved require @takes.row(id) is some(staged) and staged.limits == limits
   claim @is_cleaned(id, result)
 
-  proposed = @plan_of(id)
-  clean.clean(recorded.frames, proposed, @verdicts(id, proposed), limits.max_gap)
+  repairs = @listing_of(id)
+  clean.clean(recorded.frames, repairs, @verdicts(id, repairs), limits.max_gap)
 }
 
 pub fn State.check_still_open(self, id: Str) {
@@ -188,30 +194,43 @@ fn comes_or_goes(before: State, after: State, id: Str) -> Bool {
 pub proof fn new_state_is_valid() { claim State {}.is_valid() }
 
 // What's claimed of an export or a preview is all that promises.stet needs.
-pub proof fn promises_apply(state: State, id: Str, verdicts: [Verdict], frames: [CleanFrame]) {
-  require state.is_valid() and state.is_cleaned(id, frames) and state.are_verdicts(id, verdicts)
+pub proof fn promises_apply(
+  state: State,
+  id: Str,
+  repairs: Listing,
+  verdicts: Verdicts,
+  frames: [CleanFrame],
+) {
+  require state.is_valid() and state.is_cleaned(id, frames)
+  require state.is_listing(id, repairs) and state.are_verdicts(id, repairs, verdicts)
   claim state.takes.row(id) is some(staged)
     and state.captures.row(id) is some(recorded)
-    and state.plans.row(id) is some(proposed)
-    and proposed.is_right_for(recorded, staged.limits.max_gap)
-    and have_their_needs(verdicts, proposed.needs)
-    and is_cleaned(frames, recorded.frames, proposed, verdicts, staged.limits.max_gap)
+    and repairs.is_right_for(recorded, staged.limits.max_gap)
+    and verdicts.follow_from_flags(repairs)
+    and is_cleaned(frames, recorded.frames, repairs, verdicts, staged.limits.max_gap)
     and frames.size == staged.frame_count
     and every frame in frames { frame.size == staged.labels.size }
 
-  prove every other: List<Verdict> {
-    if state.are_verdicts(id, other) { other == verdicts }
+  prove every other: Verdicts {
+    if state.are_verdicts(id, repairs, other) { other == verdicts }
   } by {
-    if state.are_verdicts(id, other) { verdicts_agree(state, id, verdicts, other, verdicts.size) }
+    verdicts_agree(state, id, repairs, verdicts, other, repairs.swaps.size)
   }
 }
 
-proof fn verdicts_agree(state: State, id: Str, ours: [Verdict], theirs: [Verdict], count: Int) {
-  require state.are_verdicts(id, ours) and state.are_verdicts(id, theirs)
-  require 0 <= count <= ours.size
-  claim every number in 0..count { ours[number] == theirs[number] }
+proof fn verdicts_agree(
+  state: State,
+  id: Str,
+  repairs: Listing,
+  ours: Verdicts,
+  theirs: Verdicts,
+  count: Int,
+) {
+  require state.are_verdicts(id, repairs, ours) and state.are_verdicts(id, repairs, theirs)
+  require 0 <= count <= repairs.swaps.size
+  claim every index in 0..count { ours.of_swaps[index] == theirs.of_swaps[index] }
 
-  if count > 0 { verdicts_agree(state, id, ours, theirs, count - 1) }
+  if count > 0 { verdicts_agree(state, id, repairs, ours, theirs, count - 1) }
 }
 
 // ## The terms that claims use
@@ -246,12 +265,19 @@ pub spec fn State.is_flagged(self, id: Str, number: Int) -> Bool {
   any performer_id: Text { @flags.row((id, number, performer_id)) is not none }
 }
 
-// These are the verdicts that the take's own flags give its own repairs.
-pub spec fn State.are_verdicts(self, id: Str, verdicts: [Verdict]) -> Bool {
-  @plans.row(id) is some(proposed)
-    and verdicts.size == proposed.needs.size
-    and every number, needed in proposed.needs {
-      is_right(verdicts, number, needed, @is_flagged(id, number))
+// These are the take's own repairs.
+pub spec fn State.is_listing(self, id: Str, repairs: Listing) -> Bool {
+  @plans.row(id) is some(proposed) and repairs.is_of(proposed)
+}
+
+// These are the verdicts that the take's own flags give those repairs.
+pub spec fn State.are_verdicts(self, id: Str, repairs: Listing, verdicts: Verdicts) -> Bool {
+  verdicts.follow_from_flags(repairs)
+    and (every index, listed in repairs.swaps {
+      (verdicts.of_swaps[index] is :flagged) == @is_flagged(id, listed.number)
+    })
+    and every index, listed in repairs.fills {
+      (verdicts.of_fills[index] is :flagged) == @is_flagged(id, listed.number)
     }
 }
 
@@ -259,9 +285,9 @@ pub spec fn State.are_verdicts(self, id: Str, verdicts: [Verdict]) -> Bool {
 pub spec fn State.is_cleaned(self, id: Str, frames: [CleanFrame]) -> Bool {
   @takes.row(id) is some(staged)
     and @captures.row(id) is some(recorded)
-    and @plans.row(id) is some(proposed)
-    and any verdicts: List<Verdict> {
-      @are_verdicts(id, verdicts)
-        and is_cleaned(frames, recorded.frames, proposed, verdicts, staged.limits.max_gap)
+    and any repairs: Listing, verdicts: Verdicts {
+      @is_listing(id, repairs)
+        and @are_verdicts(id, repairs, verdicts)
+        and is_cleaned(frames, recorded.frames, repairs, verdicts, staged.limits.max_gap)
     }
 }

@@ -49,14 +49,16 @@ proof fn needs_settle_what_is_read(
   claim reads_settled(links, earlier, verdicts, start, end, labels)
 }
 
-proof fn swaps_are_grounded(links: [Link], proposed: Plan, verdicts: [Verdict], count: Int) {
-  require are_needs_of(proposed.needs, links, proposed.swaps, proposed.fills)
-  require have_their_needs(verdicts, proposed.needs)
-  require 0 <= count <= proposed.swaps.size
-  claim are_grounded(links, proposed.swaps[..count], verdicts)
+proof fn swaps_are_grounded(links: [Link], swaps: [ListedSwap], verdicts: [Verdict], count: Int) {
+  require every index, listed in swaps {
+    swap_needs(listed.needs, links, as_found(swaps)[..index], listed.found)
+  }
+
+  require suit_swaps(verdicts, swaps) and 0 <= count <= swaps.size
+  claim are_grounded(links, as_found(swaps)[..count], verdicts)
 
   number = count - 1
-  if number >= 0 { swaps_are_grounded(links, proposed, verdicts, number) }
+  if number >= 0 { swaps_are_grounded(links, swaps, verdicts, number) }
 }
 
 proof fn settled_entries_agree(

@@ -1,0 +1,99 @@
+// All of a take's repairs, each with its number.
+import ./capture { Capture, Link }
+import ./dependency { fill_needs, swap_needs }
+import ./fill { Fill }
+import ./plan { Plan }
+import ./swap
+import ./swap_search { FoundSwap, each_reduces, replayed }
+
+// In both of these, `needs` has indexes into the take's swaps, and not their numbers.
+pub data ListedSwap { number: Size, found: FoundSwap, needs: List<Size> }
+
+// It was worked out from the frames that the first `swaps_before` swaps leave.
+pub data ListedFill { number: Size, filled: Fill, needs: List<Size>, swaps_before: Size }
+
+// Each list is in the order of its numbers, which is the order that the swaps are made in.
+pub data Listing { swaps: List<ListedSwap>, fills: List<ListedFill> }
+
+pub fn Listing.new(take proposed: Plan) -> Listing {
+  claim result.is_of(proposed)
+
+  Plan { swaps, fills, needs } = take proposed
+  var listed = Listing { swaps: [], fills: [] }
+  for number, found in swaps {
+    listed.swaps.push(ListedSwap { number, found, needs: needs[number] })
+  }
+
+  for index, filled in take fills {
+    number = swaps.size + index
+    listed.fills.push(ListedFill { number, filled, needs: needs[number], swaps_before: swaps.size })
+  }
+
+  listed
+}
+
+// An index into the swaps or the fills.
+pub type Place = swap(Size) | fill(Size)
+
+// Each repair's number and place, in the order of the numbers.
+pub fn Listing.places(self) -> List<(Size, Place)> {
+  var places = List.filled_by(@swaps.size, index => (@swaps[index].number, Place.swap(index)))
+  for index, listed in @fills { places.push((listed.number, :fill(index))) }
+  places.sort_by_int(((number, _)) => number)
+  places
+}
+
+// The labels whose entries the repair changes.
+pub fn Listing.labels_at(self, place: Place) -> List<Size> {
+  match place {
+    :swap(index) => swap.labels_of(@swaps[index].found.swap.exchanges)
+    :fill(index) => [@fills[index].filled.label]
+  }
+}
+
+// The same, for the repair with this number, if there is one.
+pub fn Listing.labels_of(self, number: Size) -> List<Size>? {
+  (_, place) = try @places().first_where(((listed, _)) => listed == number)
+  @labels_at(place)
+}
+
+// ## The terms that claims use
+
+pub spec fn as_found(swaps: [ListedSwap]) -> [FoundSwap] { swaps.map(listed => listed.found) }
+
+// It has just the plan's repairs, under the plan's numbers.
+pub spec fn Listing.is_of(self, proposed: Plan) -> Bool {
+  as_found(@swaps) == proposed.swaps
+    and (every index, listed in @swaps {
+      listed.number == index and listed.needs == proposed.needs[index]
+    })
+    and @fills.size == proposed.fills.size
+    and every index, listed in @fills {
+      listed.number == proposed.swaps.size + index
+        and listed.filled == proposed.fills[index]
+        and listed.needs == proposed.needs[listed.number]
+        and listed.swaps_before == proposed.swaps.size
+    }
+}
+
+// Each swap reduces the disagreement, each fill has a short gap to itself after the swaps before
+// it, and each repair needs just the swaps that it builds on.
+pub spec fn Listing.is_right_for(self, recorded: Capture, max_gap: Size) -> Bool {
+  swaps = as_found(@swaps)
+  each_reduces(recorded.links, recorded.frames, swaps)
+    and (every index, listed in @swaps {
+      swap_needs(listed.needs, recorded.links, swaps[..index], listed.found)
+    })
+    and (every listed in @fills {
+      listed.swaps_before == swaps.size
+        and listed.filled.is_in_short_gap(replayed(recorded.frames, swaps), max_gap)
+        and fill_needs(listed.needs, recorded.links, swaps, listed.filled)
+    })
+    and every ours in @fills {
+      every theirs in @fills {
+        ours == theirs
+          or ours.filled.label != theirs.filled.label
+          or ours.filled.start != theirs.filled.start
+      }
+    }
+}
