@@ -21,9 +21,23 @@ pub fn Fill.covers_short_gap(self, frames: [Frame], max_gap: Size) -> Bool {
     and every at in @start..@end() { frames[at][@label] is none }
 }
 
-// Returns the fills in the order that their gaps end.
-pub fn find_fills(body: Skeleton, frames: [Frame], max_gap: Size) -> List<Fill> {
-  claim are_fills_for(result, frames, max_gap)
+// A swap's frames, with its labels and those that are calibrated against them.
+pub data Reach { start: Size, end: Size, labels: List<Size> }
+
+// Whether the swap touches an entry that this gap's fill is estimated from.
+pub fn Reach.disturbs(self, label: Size, start: Size, end: Size) -> Bool {
+  start - 2 < @end and @start < end + 2 and @labels.has(label)
+}
+
+// Returns the fills in the order that their gaps end. Given a swap's reach, it returns only those
+// that the swap disturbs.
+pub fn find_fills(
+  body: Skeleton,
+  frames: [Frame],
+  max_gap: Size,
+  only: Reach? = none,
+) -> List<Fill> {
+  claim are_fills_for(result, frames, max_gap, only)
 
   first = frames.first() else return []
   var fills = List<Fill>(), last_seen = List<Size?>.filled(first.size, none)
@@ -33,10 +47,12 @@ pub fn find_fills(body: Skeleton, frames: [Frame], max_gap: Size) -> List<Fill> 
         is_last_sighting(last_seen[other], frames, other, if other < label { at + 1 } else { at })
       }
 
-      invariant are_fills_up_to(fills, frames, max_gap, at, label)
+      invariant are_fills_up_to(fills, frames, max_gap, only, at, label)
 
       if entry is none { continue }
-      if last_seen[label] is some(seen) and 0 < at - seen - 1 <= max_gap {
+      if last_seen[label] is some(seen)
+          and 0 < at - seen - 1 <= max_gap
+          and is_wanted(only, label, seen + 1, at) {
         points = estimate.path(body, frames, label, seen, at)
         fills.push(Fill { label, start: seen + 1, points })
       }
@@ -46,6 +62,10 @@ pub fn find_fills(body: Skeleton, frames: [Frame], max_gap: Size) -> List<Fill> 
   }
 
   fills
+}
+
+fn is_wanted(only: Reach?, label: Size, start: Size, end: Size) -> Bool {
+  if only is some(reach) { reach.disturbs(label, start, end) } else { true }
 }
 
 // ## The terms that claims use
@@ -67,15 +87,24 @@ pub spec fn Fill.is_for(self, label: Int, start: Int, end: Int) -> Bool {
   @label == label and @start == start and @start + @points.size == end
 }
 
-// Each short gap has exactly one fill, and nothing else has any.
-pub spec fn are_fills_for(fills: [Fill], frames: [Frame], max_gap: Int) -> Bool {
-  (every filled in fills { filled.is_in_short_gap(frames, max_gap) })
+// Each short gap that's wanted has exactly one fill, and nothing else has any.
+pub spec fn are_fills_for(fills: [Fill], frames: [Frame], max_gap: Int, only: Reach?) -> Bool {
+  (every filled in fills {
+    filled.is_in_short_gap(frames, max_gap)
+      and is_within(only, filled.label, filled.start, filled.start + filled.points.size)
+  })
     and are_distinct(fills)
     and every label: Size, start: Size, end: Size {
-      if is_short_gap(frames, label, start, end, max_gap) {
+      if is_short_gap(frames, label, start, end, max_gap) and is_within(only, label, start, end) {
         any filled in fills { filled.is_for(label, start, end) }
       }
     }
+}
+
+// The reach, if there is one, has this label in these frames or within two of them.
+pub spec fn is_within(only: Reach?, label: Size, start: Int, end: Int) -> Bool {
+  reach = only else return true
+  reach.labels.has(label) and reach.start <= (end - 1) + 2 and start - 2 <= reach.end - 1
 }
 
 spec fn are_distinct(fills: [Fill]) -> Bool {
@@ -87,14 +116,24 @@ spec fn are_distinct(fills: [Fill]) -> Bool {
 }
 
 // The same, for the gaps that end before this entry.
-spec fn are_fills_up_to(fills: [Fill], frames: [Frame], max_gap: Int, at: Int, next: Int) -> Bool {
+spec fn are_fills_up_to(
+  fills: [Fill],
+  frames: [Frame],
+  max_gap: Int,
+  only: Reach?,
+  at: Int,
+  next: Int,
+) -> Bool {
   (every filled in fills {
     filled.is_in_short_gap(frames, max_gap)
+      and is_within(only, filled.label, filled.start, filled.start + filled.points.size)
       and comes_before(filled.start + filled.points.size, filled.label, at, next)
   })
     and are_distinct(fills)
     and every label: Size, start: Size, end: Size {
-      if is_short_gap(frames, label, start, end, max_gap) and comes_before(end, label, at, next) {
+      if is_short_gap(frames, label, start, end, max_gap)
+          and is_within(only, label, start, end)
+          and comes_before(end, label, at, next) {
         any filled in fills { filled.is_for(label, start, end) }
       }
     }

@@ -1,13 +1,21 @@
 // All of a take's repairs, each with its number.
-import ./capture { Capture, Link }
+import ./capture { Capture, Link, is_near }
 import ./dependency { fill_needs, swap_needs }
-import ./fill { Fill }
+import ./fill { Fill, Reach }
 import ./plan { Plan }
 import ./swap
 import ./swap_search { FoundSwap, each_reduces, replayed }
 
 // In both of these, `needs` has indexes into the take's swaps, and not their numbers.
-pub data ListedSwap { number: Size, found: FoundSwap, needs: List<Size> }
+pub data ListedSwap {
+  number: Size,
+  found: FoundSwap,
+  needs: List<Size>,
+
+  // Only a hand swap has these. `by` is a name.
+  by: Text? = none,
+  reach: Reach? = none,
+}
 
 // It was worked out from the frames that the first `swaps_before` swaps leave.
 pub data ListedFill { number: Size, filled: Fill, needs: List<Size>, swaps_before: Size }
@@ -19,14 +27,33 @@ pub fn Listing.new(take proposed: Plan) -> Listing {
   claim result.is_of(proposed)
 
   Plan { swaps, fills, needs } = take proposed
-  var listed = Listing { swaps: [], fills: [] }
-  for number, found in swaps {
-    listed.swaps.push(ListedSwap { number, found, needs: needs[number] })
+  Listing {
+    swaps: List.filled_by(swaps.size, number => {
+      ListedSwap { number, found: swaps[number], needs: needs[number] }
+    }),
+    fills: numbered(fills, needs[swaps.size..], swaps.size, swaps.size),
+  }
+}
+
+// Numbers the fills from `first` on. `needs` has one list for each.
+pub fn numbered(
+  take fills: List<Fill>,
+  needs: [List<Size>],
+  first: Size,
+  swaps_before: Size,
+) -> List<ListedFill> {
+  require needs.size == fills.size
+  claim result.size == fills.size
+  claim every index, it in result {
+    it.number == first + index
+      and it.filled == fills[index]
+      and it.needs == needs[index]
+      and it.swaps_before == swaps_before
   }
 
+  var listed = List<ListedFill>()
   for index, filled in take fills {
-    number = swaps.size + index
-    listed.fills.push(ListedFill { number, filled, needs: needs[number], swaps_before: swaps.size })
+    listed.push(ListedFill { number: first + index, filled, needs: needs[index], swaps_before })
   }
 
   listed
@@ -60,6 +87,17 @@ pub fn Listing.labels_of(self, number: Size) -> List<Size>? {
 // ## The terms that claims use
 
 pub spec fn as_found(swaps: [ListedSwap]) -> [FoundSwap] { swaps.map(listed => listed.found) }
+
+// It has a reach, which is its own.
+pub spec fn ListedSwap.knows_its_reach(self, links: [Link]) -> Bool {
+  made = @found.swap
+  @reach is some(reach)
+    and reach.start == made.start
+    and reach.end == made.end
+    and every label: Size {
+      reach.labels.has(label) == is_near(links, made.labels(), label)
+    }
+}
 
 // It has just the plan's repairs, under the plan's numbers.
 pub spec fn Listing.is_of(self, proposed: Plan) -> Bool {

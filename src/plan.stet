@@ -26,6 +26,6 @@ pub fn propose(recorded: Capture, label_count: Size, limits: Limits) -> Plan {
 // repair needs just the swaps that it builds on.
 pub spec fn Plan.is_right_for(self, recorded: Capture, max_gap: Size) -> Bool {
   each_reduces(recorded.links, recorded.frames, @swaps)
-    and are_fills_for(@fills, replayed(recorded.frames, @swaps), max_gap)
+    and are_fills_for(@fills, replayed(recorded.frames, @swaps), max_gap, none)
     and are_needs_of(@needs, recorded.links, @swaps, @fills)
 }

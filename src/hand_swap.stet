@@ -1,0 +1,90 @@
+// Works out a swap that one of the crew asks for, and the fills that come with it.
+import ./capture { Capture, Frame, Limits, Link, is_near }
+import ./dependency { fill_needs, swap_needs }
+import ./fill { Reach, are_fills_for }
+import ./listing { ListedFill, ListedSwap, as_found }
+import ./skeleton { Skeleton }
+import ./swap { Swap, disagreement }
+import ./swap_search { FoundSwap, replayed }
+
+// All that a hand swap is worked out from. `swaps` has the take's listed swaps, whether or not they
+// remain, and `number` is its next unused one.
+pub data Basis {
+  recorded: Capture,
+  label_count: Size,
+  limits: Limits,
+  swaps: List<ListedSwap>,
+  number: Size,
+}
+
+// A hand swap that may yet be refused. Only `Draft.new` can make one.
+pub type Draft {
+  pub readonly basis: Basis,
+  pub readonly swap: ListedSwap,
+  pub readonly fills: List<ListedFill>,
+}
+  claim @swap.number == @basis.number
+  claim are_right_after(
+    as_found(@basis.swaps),
+    @swap,
+    @fills,
+    @basis.recorded,
+    @basis.limits.max_gap,
+  )
+
+pub fn Draft.new(take basis: Basis, asked: Swap, by: Text) -> Draft {
+  claim result.basis == basis and result.swap.found.swap == asked and result.swap.by == some(by)
+
+  (links, earlier) = (basis.recorded.links, basis.swaps.map(listed => listed.found))
+  var frames = replay(basis.recorded.frames, earlier)
+  found = FoundSwap { swap: asked, reduction: asked.reduction(links, frames) }
+  asked.apply(edit frames)
+
+  body = Skeleton(basis.label_count, links, basis.limits.tolerance)
+  reach = reach_of(body, asked)
+  fills = fill.find_fills(body, frames, basis.limits.max_gap, reach)
+  swaps = earlier + [found]
+  needs = dependency.find_needs(body, links, swaps, fills, frames.size, basis.label_count)
+
+  made = ListedSwap { number: basis.number, found, needs: needs[earlier.size], by, reach }
+  listed = listing.numbered(fills, needs[swaps.size..], basis.number + 1, swaps.size)
+  Draft { basis, swap: made, fills: listed }
+}
+
+fn replay(uploaded: [Frame], swaps: [FoundSwap]) -> List<Frame> {
+  claim result == replayed(uploaded, swaps)
+
+  var frames = copy uploaded
+  for found in swaps { found.swap.apply(edit frames) }
+  frames
+}
+
+fn reach_of(body: Skeleton, made: Swap) -> Reach {
+  labels = Set.of(body.labels_near(swap.labels_of(made.exchanges))).keys()
+  Reach { start: made.start, end: made.end, labels }
+}
+
+// ## The terms that claims use
+
+// The swap states what it takes off the disagreement after the earlier ones. Each short gap that's
+// then left has one of the fills, if the swap disturbs it. Each repair needs just the swaps that it
+// builds on.
+pub spec fn are_right_after(
+  earlier: [FoundSwap],
+  made: ListedSwap,
+  fills: [ListedFill],
+  recorded: Capture,
+  max_gap: Size,
+) -> Bool {
+  swaps = earlier + [made.found]
+  (before, after) = (replayed(recorded.frames, earlier), replayed(recorded.frames, swaps))
+  made.found.reduction == disagreement(recorded.links, before) - disagreement(recorded.links, after)
+    and swap_needs(made.needs, recorded.links, earlier, made.found)
+    and made.knows_its_reach(recorded.links)
+    and are_fills_for(fills.map(listed => listed.filled), after, max_gap, made.reach)
+    and every index, listed in fills {
+      listed.number == made.number + 1 + index
+        and listed.swaps_before == swaps.size
+        and fill_needs(listed.needs, recorded.links, swaps, listed.filled)
+    }
+}
