@@ -1,6 +1,7 @@
 import random
 import ./capture { Capture, Limits, Link }
 import ./dancers
+import ./hand_swap { Basis, Draft }
 import ./skeleton
 import ./swap { Exchange, Swap }
 import ./plan
@@ -37,12 +38,84 @@ fn plain_disagreement(links: [Link], frames: [CleanFrame]) -> F64 {
   }))
 }
 
+// Tries swaps of two or three labels at random, and lists those that reduce the disagreement.
+fn swap_by_hand(edit repairs: Listing, recorded: Capture, limits: Limits, edit rng: random.Rng) {
+  (frame_count, label_count) = (recorded.frames.size, recorded.frames[0].size)
+  for _ in 0..12 {
+    var labels = List.filled_by(label_count, label => label)
+    rng.shuffle(edit labels)
+    exchanges = labels[1..].first_items(1 + rng.below(2)).map(b => Exchange { a: labels[0], b })
+    start = rng.below(frame_count)
+    asked = Swap { start, end: start + 1 + rng.below(frame_count - start), exchanges }
+    number = repairs.swaps.size + repairs.fills.size
+    draft =
+      Draft(Basis { recorded, label_count, limits, swaps: repairs.swaps, number }, asked, "tom")
+    if draft.swap.found.reduction > 0 { repairs.add(draft.swap, draft.fills) }
+  }
+}
+
+fn plainly_disturbs(made: Swap, filled: Fill, links: [Link]) -> Bool {
+  touched = swap.labels_of(made.exchanges)
+  is_linked = links.any(link => {
+    (link.a == filled.label and touched.has(link.b))
+      or (link.b == filled.label and touched.has(link.a))
+  })
+
+  (touched.has(filled.label) or is_linked) and any at in made.start..made.end {
+    any own in filled.start..filled.end() { (at - own).abs() <= 2 }
+  }
+}
+
+// A fill's verdict, worked out from the ticket's words.
+fn plain_verdict(
+  listed: ListedFill,
+  repairs: Listing,
+  of_swaps: [Verdict],
+  flagged: Set<Int>,
+  links: [Link],
+) -> Verdict {
+  if flagged.has(listed.number) { return :flagged }
+  for index, later in repairs.swaps {
+    if later.number < listed.number or of_swaps[index] is not :remains { continue }
+    if plainly_disturbs(later.found.swap, listed.filled, links) { return :replaced }
+  }
+
+  for other in repairs.fills {
+    if not flagged.has(other.number) or other.filled.label != listed.filled.label { continue }
+    if other.filled.start < listed.filled.end() and listed.filled.start < other.filled.end() {
+      return :held
+    }
+  }
+
+  if listed.needs.all(index => of_swaps[index] is :remains) { :remains } else { :held }
+}
+
+// Checks the upload's repairs, and then those after some hand swaps.
 fn expect_rules_hold(recorded: Capture, max_gap: Size, edit rng: random.Rng) {
+  limits = Limits { max_gap, tolerance: 20 }
+  var repairs = Listing(plan.propose(recorded, recorded.frames[0].size, limits))
+  expect_rules_hold_for(repairs, 0.2, recorded, max_gap, edit rng)
+  swap_by_hand(edit repairs, recorded, limits, edit rng)
+  for share in [0.0, 0.1, 0.3] {
+    expect_rules_hold_for(repairs, share, recorded, max_gap, edit rng)
+  }
+}
+
+// `share` is how many of the repairs are flagged.
+fn expect_rules_hold_for(
+  repairs: Listing,
+  share: F64,
+  recorded: Capture,
+  max_gap: Size,
+  edit rng: random.Rng,
+) {
   label_count = recorded.frames[0].size
-  proposed = plan.propose(recorded, label_count, Limits { max_gap, tolerance: 20 })
-  flagged = Set.of(List.filled_by(proposed.needs.size, n => Int(n)).filter(_ => rng.chance(0.2)))
-  repairs = Listing(proposed)
+  numbers = repairs.places().map(((number, _)) => Int(number))
+  flagged = Set.of(numbers.filter(_ => rng.chance(share)))
   verdicts = verdict.decide(repairs, flagged)
+  expect verdicts.of_fills == repairs.fills.map(
+    it => plain_verdict(it, repairs, verdicts.of_swaps, flagged, recorded.links)
+  )
   cleaned = clean(recorded.frames, repairs, verdicts, max_gap)
 
   for at, frame in cleaned {
@@ -62,6 +135,17 @@ fn expect_rules_hold(recorded: Capture, max_gap: Size, edit rng: random.Rng) {
         expect afresh.has(repairs.fills[index].filled)
         filled_count += repairs.fills[index].filled.points.size
       }
+    }
+  }
+
+  // With no flags, no gap is left without a fill.
+  if flagged.is_empty() {
+    expect afresh.sum(filled => filled.points.size) == filled_count
+  }
+
+  for listed in repairs.fills.filter(it => flagged.has(it.number)) {
+    for frame in cleaned[listed.filled.start..listed.filled.end()] {
+      expect frame[listed.filled.label] is not some(:filled(_))
     }
   }
 

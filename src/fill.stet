@@ -83,6 +83,16 @@ pub spec fn Fill.is_in_short_gap(self, frames: [Frame], max_gap: Int) -> Bool {
   is_short_gap(frames, @label, @start, @start + @points.size, max_gap)
 }
 
+pub spec fn Fill.covers(self, at: Int, label: Size) -> Bool {
+  @label == label and @start <= at < @start + @points.size
+}
+
+// They have the same label, and a frame in common.
+pub spec fn Fill.overlaps(self, other: Fill) -> Bool {
+  @label == other.label
+    and max(@start, other.start) < min(@start + @points.size, other.start + other.points.size)
+}
+
 pub spec fn Fill.is_for(self, label: Int, start: Int, end: Int) -> Bool {
   @label == label and @start == start and @start + @points.size == end
 }

@@ -1,7 +1,7 @@
 // All of a take's repairs, each with its number.
 import ./capture { Capture, Link, is_near }
 import ./dependency { fill_needs, swap_needs }
-import ./fill { Fill, Reach }
+import ./fill { Fill, Reach, is_within }
 import ./plan { Plan }
 import ./swap
 import ./swap_search { FoundSwap, each_reduces, replayed }
@@ -59,6 +59,12 @@ pub fn numbered(
   listed
 }
 
+// Lists a hand swap, and the fills that came with it.
+pub fn Listing.add(edit self, take made: ListedSwap, take fills: List<ListedFill>) {
+  @swaps.push(made)
+  @fills.append(fills)
+}
+
 // An index into the swaps or the fills.
 pub type Place = swap(Size) | fill(Size)
 
@@ -99,6 +105,11 @@ pub spec fn ListedSwap.knows_its_reach(self, links: [Link]) -> Bool {
     }
 }
 
+pub spec fn ListedSwap.disturbs(self, filled: Fill) -> Bool {
+  @reach is not none
+    and is_within(@reach, filled.label, filled.start, filled.start + filled.points.size)
+}
+
 // It has just the plan's repairs, under the plan's numbers.
 pub spec fn Listing.is_of(self, proposed: Plan) -> Bool {
   as_found(@swaps) == proposed.swaps
@@ -122,16 +133,33 @@ pub spec fn Listing.is_right_for(self, recorded: Capture, max_gap: Size) -> Bool
     and (every index, listed in @swaps {
       swap_needs(listed.needs, recorded.links, swaps[..index], listed.found)
     })
-    and (every listed in @fills {
-      listed.swaps_before == swaps.size
-        and listed.filled.is_in_short_gap(replayed(recorded.frames, swaps), max_gap)
-        and fill_needs(listed.needs, recorded.links, swaps, listed.filled)
-    })
+    and (every listed in @fills { listed.is_right_among(@swaps, recorded, max_gap) })
     and every ours in @fills {
-      every theirs in @fills {
-        ours == theirs
-          or ours.filled.label != theirs.filled.label
-          or ours.filled.start != theirs.filled.start
-      }
+      every theirs in @fills { ours == theirs or ours.comes_apart_from(theirs, @swaps) }
     }
+}
+
+// Each swap that came after the fill knows whether it disturbs it.
+pub spec fn ListedFill.is_right_among(
+  self,
+  swaps: [ListedSwap],
+  recorded: Capture,
+  max_gap: Size,
+) -> Bool {
+  if @swaps_before > swaps.size { return false }
+  earlier = as_found(swaps)[..@swaps_before]
+  @filled.is_in_short_gap(replayed(recorded.frames, earlier), max_gap)
+    and fill_needs(@needs, recorded.links, earlier, @filled)
+    and every later in @swaps_before..swaps.size { swaps[later].knows_its_reach(recorded.links) }
+}
+
+// Fills that came together are for different gaps, and a later one came with a swap that disturbs
+// it.
+pub spec fn ListedFill.comes_apart_from(self, other: ListedFill, swaps: [ListedSwap]) -> Bool {
+  if @swaps_before == other.swaps_before {
+    @filled.label != other.filled.label or @filled.start != other.filled.start
+  } else {
+    @swaps_before < other.swaps_before
+      or (swaps.get(@swaps_before - 1) is some(made) and made.disturbs(@filled))
+  }
 }

@@ -1,9 +1,11 @@
 // Decides which repairs remain, given the performers' flags.
+import ./fill { Fill }
 import ./listing { ListedFill, ListedSwap, Listing, Place }
 
 // A repair is held if it builds on a swap that's flagged or held. Without that swap, it could make
-// the take worse.
-pub type Verdict = remains | flagged | held
+// the take worse. A fill is also held if it would stand in for one that's flagged, and it's
+// replaced while a later swap that disturbs it remains.
+pub type Verdict = remains | flagged | replaced | held
 
 // One for each of a listing's swaps, and one for each of its fills.
 pub data Verdicts { of_swaps: List<Verdict>, of_fills: List<Verdict> }
@@ -27,7 +29,14 @@ pub fn decide(repairs: Listing, flagged: Set<Int>) -> Verdicts {
   }
 
   of_swaps = decide_swaps(repairs.swaps, flagged)
-  of_fills = repairs.fills.map(listed => by_needs(listed.number, listed.needs, of_swaps, flagged))
+  objected = flagged_entries(repairs.fills, flagged)
+  of_fills = repairs.fills.map(listed => {
+    if flagged.has(listed.number) { return Verdict.flagged }
+    if has_replacement(listed, repairs.swaps, of_swaps) { return :replaced }
+    if covers_any(listed.filled, objected) { return :held }
+    by_needs(listed.needs, of_swaps)
+  })
+
   Verdicts { of_swaps, of_fills }
 }
 
@@ -37,16 +46,46 @@ pub fn decide_swaps(swaps: [ListedSwap], flagged: Set<Int>) -> List<Verdict> {
 
   var verdicts = List<Verdict>()
   for listed in swaps {
-    verdicts.push(by_needs(listed.number, listed.needs, verdicts, flagged))
+    status = by_needs(listed.needs, verdicts)
+    verdicts.push(if flagged.has(listed.number) { :flagged } else { status })
   }
 
   verdicts
 }
 
-fn by_needs(number: Size, needs: [Size], earlier: [Verdict], flagged: Set<Int>) -> Verdict {
+fn by_needs(needs: [Size], earlier: [Verdict]) -> Verdict {
   if needs.any(swap => swap >= earlier.size) { panic("a repair needs only earlier swaps") }
-  has_its_needs = needs.all(swap => earlier[swap] is :remains)
-  if flagged.has(number) { :flagged } else if has_its_needs { :remains } else { :held }
+  if needs.all(swap => earlier[swap] is :remains) { :remains } else { :held }
+}
+
+fn has_replacement(listed: ListedFill, swaps: [ListedSwap], verdicts: [Verdict]) -> Bool {
+  filled = listed.filled
+  any later in listed.swaps_before..swaps.size {
+    verdicts[later] is :remains
+      and swaps[later].reach is some(reach)
+      and reach.disturbs(filled.label, filled.start, filled.end())
+  }
+}
+
+// The frame and the label of each entry that a flagged fill has.
+fn flagged_entries(fills: [ListedFill], flagged: Set<Int>) -> Set<(Int, Size)> {
+  claim every at: Int, label: Size {
+    result.has((at, label)) == any listed in fills {
+      flagged.has(listed.number) and listed.filled.covers(at, label)
+    }
+  }
+
+  var entries = Set<(Int, Size)>()
+  for listed in fills {
+    if not flagged.has(listed.number) { continue }
+    for at in listed.filled.start..listed.filled.end() { entries.add((at, listed.filled.label)) }
+  }
+
+  entries
+}
+
+fn covers_any(filled: Fill, entries: Set<(Int, Size)>) -> Bool {
+  any at in filled.start..filled.end() { entries.has((at, filled.label)) }
 }
 
 // ## The terms that claims use
@@ -56,9 +95,24 @@ pub spec fn Verdicts.follow_from_flags(self, repairs: Listing) -> Bool {
   suit_swaps(@of_swaps, repairs.swaps)
     and @of_fills.size == repairs.fills.size
     and every index, listed in repairs.fills {
-      @of_fills[index] is :flagged
-        or @of_fills[index] == if all_remain(listed.needs, @of_swaps) { :remains } else { :held }
+      @of_fills[index] is :flagged or @of_fills[index] == @for_unflagged(repairs, listed)
     }
+}
+
+spec fn Verdicts.for_unflagged(self, repairs: Listing, listed: ListedFill) -> Verdict {
+  if is_replaced(listed, repairs.swaps, @of_swaps) { return :replaced }
+  meets_flagged = any index, other in repairs.fills {
+    @of_fills.get(index) is some(:flagged) and other.filled.overlaps(listed.filled)
+  }
+
+  if all_remain(listed.needs, @of_swaps) and not meets_flagged { :remains } else { :held }
+}
+
+// A swap that came after the fill disturbs it, and remains.
+pub spec fn is_replaced(listed: ListedFill, swaps: [ListedSwap], verdicts: [Verdict]) -> Bool {
+  any later in listed.swaps_before..swaps.size {
+    verdicts.get(later) is some(:remains) and swaps[later].disturbs(listed.filled)
+  }
 }
 
 // A swap remains unless it's flagged, or needs one that doesn't remain.
