@@ -51,6 +51,23 @@ pub fn Draft.new(take basis: Basis, asked: Swap, by: Text) -> Draft {
   Draft { basis, swap: made, fills: listed }
 }
 
+// A listed hand swap. Its fills have the numbers that follow its own.
+pub data HandSwap { swap: ListedSwap, fill_count: Size }
+
+// The first number after its fills'.
+pub fn HandSwap.end(self) -> Int { @swap.number + 1 + @fill_count }
+
+// A take's listed hand swaps, from the earliest, and its next unused number.
+pub data HandSwaps { listed: List<HandSwap>, next_number: Size }
+
+// Whether this is `earlier` with one more hand swap, under unused numbers.
+pub fn HandSwaps.adds_one_to(self, earlier: HandSwaps) -> Bool {
+  @listed.last() is some(added)
+    and @listed[..@listed.size - 1] == earlier.listed
+    and added.swap.number == earlier.next_number
+    and @next_number == added.end()
+}
+
 fn replay(uploaded: [Frame], swaps: [FoundSwap]) -> List<Frame> {
   claim result == replayed(uploaded, swaps)
 

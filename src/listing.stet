@@ -26,13 +26,15 @@ pub data Listing { swaps: List<ListedSwap>, fills: List<ListedFill> }
 pub fn Listing.new(take proposed: Plan) -> Listing {
   claim result.is_of(proposed)
 
-  Plan { swaps, fills, needs } = take proposed
-  Listing {
-    swaps: List.filled_by(swaps.size, number => {
-      ListedSwap { number, found: swaps[number], needs: needs[number] }
-    }),
-    fills: numbered(fills, needs[swaps.size..], swaps.size, swaps.size),
-  }
+  swaps = swaps_of(proposed)
+  Plan { fills, needs, .. } = take proposed
+  Listing { fills: numbered(fills, needs[swaps.size..], swaps.size, swaps.size), swaps }
+}
+
+pub fn swaps_of(proposed: Plan) -> List<ListedSwap> {
+  List.filled_by(proposed.swaps.size, number => {
+    ListedSwap { number, found: proposed.swaps[number], needs: proposed.needs[number] }
+  })
 }
 
 // Numbers the fills from `first` on. `needs` has one list for each.

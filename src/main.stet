@@ -13,6 +13,7 @@ import server/saved_state_disk
 import ./access
 import ./accounts
 import ./exports
+import ./hand_swaps
 import ./performers
 import ./problems
 import ./review
@@ -25,6 +26,7 @@ fn add_routes(edit router: http.Router<Text>) {
   takes.add_routes(edit router)
   review.add_routes(edit router)
   problems.add_routes(edit router)
+  hand_swaps.add_routes(edit router)
   exports.add_routes(edit router)
   router.health("/healthz", () => true)
 }

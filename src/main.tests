@@ -1078,6 +1078,80 @@ test "problems follow the flags, and don't prevent accepting" {
   })
 }
 
+// ## Hand swaps
+
+fn swap_body(first: Int, last: Int, moves: [(Str, Str)]) -> Text {
+  listed = moves.map(((from, to)) => json.object().put("from", from).put("to", to).finish())
+  "\{\"first_frame\":{first},\"last_frame\":{last},\"moves\":[{listed.join(",")}]}"
+}
+
+fn exchange(first: Int, last: Int, ours: Str, theirs: Str) -> Text {
+  swap_body(first, last, [(ours, theirs), (theirs, ours)])
+}
+
+fn wrist_swap(first: Int, last: Int) -> Text { exchange(first, last, "ann:inner", "ann:outer") }
+
+// Has Tom send the swap. Returns the new repair's number, needs and reduction, or else the refusal.
+fn Studio.swap(self, path: Str, body: Str) -> Text {
+  reply = @tom.post("{path}/swaps", body)
+  if reply.status() != 201 { return "{reply.status()} {reply.text_at("error")}" }
+  reduction = reply.json_at("swap.reduction_mm").without_trailing_zeros()
+  "{reply.int_at("number")} needs {reply.json_at("needs")} gains {reduction}"
+}
+
+test "a hand swap that reduces the disagreement is listed and exported" {
+  with_server(() => {
+    studio = set_up_studio()
+    path = studio.stage_case(take_a())
+    expect studio.swap(path, wrist_swap(5, 14)) == "409 no_reduction"
+
+    made = studio.tom.post("{path}/swaps", wrist_swap(10, 19))
+    expect made.status() == 201
+    expect made.body
+      == `{"number":0,"status":"remains","by":"tom","swap":{"first_frame":10,"last_frame":19,`
+        + wrist_moves
+        + `,"reduction_mm":100.000},"needs":[],"flags":[]}`
+    expect studio.ann.get("{path}/repairs").json_at("repairs") == "[{made.body}]"
+    expect studio.problems(path).is_empty() and studio.tom.get(path).int_at("swap_count") == 1
+    expect studio.swap(path, wrist_swap(10, 19)) == "409 no_reduction"
+
+    kill()
+    start([])
+    expect studio.accept_and_export(path) == as_measured(uneven_wrist(30))
+    expect studio.swap(path, wrist_swap(0, 5)) == "409 accepted"
+    expect studio.problems(path).is_empty()
+  })
+}
+
+test "a faulty hand swap is refused, and so is a performer's" {
+  with_server(() => {
+    studio = set_up_studio()
+    path = studio.stage_case(take_a())
+    inward = ("ann:outer", "ann:inner")
+    outward = ("ann:inner", "ann:outer")
+    for (body, field) in [
+      (wrist_swap(10, 30), "last_frame"),
+      (wrist_swap(19, 10), "first_frame"),
+      (wrist_swap(-1, 10), "first_frame"),
+      (swap_body(10, 19, []), "moves"),
+      (swap_body(10, 19, [inward]), "moves"),
+      (swap_body(10, 19, [inward, outward, ("ann:elbow", "ann:elbow")]), "moves[2]"),
+      (swap_body(10, 19, [inward, outward, inward, outward]), "moves[2].to"),
+      (swap_body(10, 19, [inward, outward, ("ann:inner", "ann:elbow")]), "moves"),
+      (swap_body(10, 19, [outward, ("ann:outer", "ann:elbow")]), "moves"),
+      (exchange(10, 19, "ann:inner", "bob:m0"), "moves[0].to"),
+    ] {
+      reply = studio.tom.post("{path}/swaps", body)
+      expect reply.status() == 400 and reply.text_at("field") == field
+    }
+
+    expect studio.ann.post("{path}/swaps", wrist_swap(10, 19)).status() == 403
+    expect studio.tom.post("/takes/other/swaps", wrist_swap(10, 19)).status() == 404
+    expect studio.repairs(path).is_empty()
+    expect studio.swap(path, wrist_swap(10, 19)) == "0 needs [] gains 100"
+  })
+}
+
 // ## Deleting
 
 test "a technician can delete a take until it's accepted, and a supervisor at any time" {
@@ -1118,11 +1192,18 @@ test "a performer can't tell that there's a take which they aren't in" {
     (studio, cy) = (set_up_studio(), sign_up("cy"))
     expect studio.tom.put("/performers/cy/calibration", forearm).status() == 204
     expect studio.tom.post(day_path, handshake.replace("bo:", "cy:")).status() == 201
-    _ = worlds.secretly(
+    secret = worlds.secretly(
       owner: studio.tom,
       outsiders: [cy, anonymous()],
       () => studio.tom.post(day_path, handshake),
     )
+    for outsider in [cy, anonymous()] {
+      _ = outsider.post(
+        "/takes/{secret.text_at("id")}/swaps",
+        exchange(0, 1, "ann:wrist", "bo:wrist"),
+      )
+    }
+
     worlds.also_get([day_path, "{day_path}?limit=1"])
   })
 }
@@ -1154,17 +1235,29 @@ test "whatever fails, a flag that was acknowledged is honored" {
   })
 }
 
-// A customer here is one performer, who has a staged take with a flag, and an accepted take.
+// A customer here is one performer, who has a staged take with a flag, an accepted take, and one
+// with hand swaps.
 fn set_up_performer(name: Str) -> Customer {
   (performer, spare) = (sign_up(name), log_in(name))
   (technician, supervisor) = (hire("{name}-crew", "technician"), log_in("sue"))
-  expect technician.put("/performers/{name}/calibration", forearm).status() == 204
+  with_thumb = forearm.replace("}]", `},{"from":"elbow","to":"thumb","mm":240}]`)
+  expect technician.put("/performers/{name}/calibration", with_thumb).status() == 204
 
   solo = "\{\"name\":\"{name}'s solo\",\"labels\":[\"{name}:elbow\",\"{name}:wrist\"],"
     + `"frames_per_second":120,"frames":[[[0,0,0],[250,0,0]],[[0,0,1],null],[[0,0,2],[250,0,2]]]}`
   paths = [0, 1].map(_ => "/takes/{technician.post(day_path, solo).text_at("id")}")
   expect flag(performer, paths[0], 0) == 204
   expect accept(supervisor, paths[1]) == 200
+
+  // The wrist and the thumb have each other's labels throughout.
+  (wrist, thumb) = ("{name}:wrist", "{name}:thumb")
+  frames: List<Frame> = List.filled_by(4, t => [point(0, t, 0), point(240, t, 0), point(250, t, 0)])
+  labels: List<Text> = ["{name}:elbow", wrist, thumb]
+  sent = Upload { name: "{name}'s wave", frames_per_second: 120, labels, frames }
+  swaps = "/takes/{technician.post(day_path, json.encode(sent)).text_at("id")}/swaps"
+  for at in 0..2 {
+    expect technician.post(swaps, exchange(at, at, wrist, thumb)).status() == 201
+  }
 
   Customer {
     people: [performer],
@@ -1177,6 +1270,7 @@ fn set_up_performer(name: Str) -> Customer {
       "POST /takes/:id/accept",
       "GET /takes/:id/export",
       "GET /takes/:id/problems",
+      "POST /takes/:id/swaps",
     ],
     leavers: [(spare, spare.new_request("POST", "/logout", ""))],
   }

@@ -28,17 +28,24 @@ fn in_turn<R: Owned>(caller: SignedIn<Text>, id: Str, read_take: fn() -> R fails
 }
 
 // The marker that has the label `from` is given the label `to`.
-data Move { from: Text, to: Text }
+pub data Move { from: Text, to: Text }
 
-data SwapView { first_frame: Int, last_frame: Int, moves: List<Move>, reduction_mm: Millimeters }
-data FillView { first_frame: Int, last_frame: Int, label: Text }
+pub data SwapView {
+  first_frame: Int,
+  last_frame: Int,
+  moves: List<Move>,
+  reduction_mm: Millimeters,
+}
 
-data FlagView { performer: Text, reason: Text }
+pub data FillView { first_frame: Int, last_frame: Int, label: Text }
 
-// It has either a swap or a fill.
-data RepairView is Json {
+pub data FlagView { performer: Text, reason: Text }
+
+// It has either a swap or a fill. Only a hand swap has `by`.
+pub data RepairView is Json {
   number: Size,
   status: Verdict = :remains,
+  by: Text? = none,
   swap: SwapView? = none,
   fill: FillView? = none,
   needs: List<Size>,
@@ -46,9 +53,10 @@ data RepairView is Json {
 }
 
 // `swaps` has the swaps before it, and may have more.
-fn describe_swap(listed: ListedSwap, swaps: [ListedSwap], labels: [Text]) -> RepairView {
+pub fn describe_swap(listed: ListedSwap, swaps: [ListedSwap], labels: [Text]) -> RepairView {
   RepairView {
     number: listed.number,
+    by: listed.by,
     swap: SwapView {
       first_frame: listed.found.swap.start,
       last_frame: listed.found.swap.end - 1,

@@ -7,7 +7,8 @@ import ./access
 import ./calibration { Calibration }
 import ./capture { Capture, Labels, Limits, have_width }
 import ./clean { CleanFrame, is_cleaned }
-import ./listing { Listing }
+import ./hand_swap { Basis, Draft, HandSwap, HandSwaps }
+import ./listing { ListedFill, ListedSwap, Listing }
 import ./new_take { NewTake }
 import ./plan { Plan }
 import ./upload { FrameRate, TakeName }
@@ -18,7 +19,7 @@ pub data Take {
   name: TakeName,
   frames_per_second: FrameRate,
   frame_count: Size,
-  swap_count: Size,
+  swap_count: Size,  // These two count only what was proposed for the upload.
   fill_count: Size,
   limits: Limits,
   labels: Labels,
@@ -45,6 +46,11 @@ pub type State {
   pub plans: store.Table<Text, Plan, store.OnDisk> = store.Table(),
   pub acceptances: store.Table<Text, Acceptance> = store.Table(),
 
+  // A take has a row in the first once it has had a hand swap. The second is by the take's id and a
+  // hand swap's number.
+  pub hand_swaps: store.Table<Text, HandSwaps> = store.Table(),
+  pub hand_fills: store.Table<(Text, Int), List<ListedFill>, store.OnDisk> = store.Table(),
+
   // By the take's id, the repair's number and the performer's id.
   pub flags: store.Table<(Text, Int, Text), Flag> = store.Table(),
 }
@@ -65,10 +71,39 @@ pub fn State.plan_of(self, id: Str) -> Plan {
   @plans.get(id) else panic("each take has a plan")
 }
 
+pub fn State.hand_swaps_of(self, id: Str, staged: Take) -> HandSwaps {
+  @hand_swaps.get(id)
+    else HandSwaps { listed: [], next_number: staged.swap_count + staged.fill_count }
+}
+
+fn State.has_hand_swap(self, id: Str, number: Int) -> Bool {
+  @hand_swaps.get(id) is some(by_hand) and by_hand.listed.any(made => made.swap.number == number)
+}
+
 pub fn State.listing_of(self, id: Str) -> Listing {
   claim @is_listing(id, result)
 
-  Listing(@plan_of(id))
+  var repairs = Listing(@plan_of(id))
+  by_hand = @hand_swaps.get(id) else return repairs
+  for made in by_hand.listed {
+    fills = @hand_fills.get((id, made.swap.number)) else panic("each hand swap has its fills")
+    repairs.add(made.swap, fills)
+  }
+
+  repairs
+}
+
+// What the take's next hand swap is worked out from.
+pub fn State.basis_of(self, id: Str) -> Basis {
+  staged = error.found(@takes.get(id))
+  by_hand = @hand_swaps_of(id, staged)
+  Basis {
+    recorded: @capture_of(id),
+    label_count: staged.labels.size,
+    limits: staged.limits,
+    swaps: listing.swaps_of(@plan_of(id)) + by_hand.listed.map(made => made.swap),
+    number: by_hand.next_number,
+  }
 }
 
 // The numbers of the take's repairs that have a flag.
@@ -113,11 +148,33 @@ pub fn State.add_take(edit self, id: Str, new: NewTake) {
   @plans.insert(id, new.proposed)
 }
 
+pub fn State.add_hand_swap(edit self, id: Str, draft: Draft) {
+  staged = error.found(@takes.get(id))
+  @check_still_open(id)
+  if @basis_of(id) != draft.basis { panic("a take's hand swaps are changed one at a time") }
+
+  verdicts = verdict.decide_swaps(draft.basis.swaps, @flagged_in(id))
+  if draft.swap.needs.any(index => verdicts[index] is not :remains) {
+    fail error.conflict("this would build on a swap that doesn't remain", code: "held")
+  }
+
+  if draft.swap.found.reduction <= 0 {
+    fail error.conflict("this wouldn't reduce the disagreement", code: "no_reduction")
+  }
+
+  added = HandSwap { swap: draft.swap, fill_count: draft.fills.size }
+  listed = @hand_swaps_of(id, staged).listed + [added]
+  @hand_swaps.put(id, HandSwaps { listed, next_number: added.end() })
+  @hand_fills.insert((id, added.swap.number), draft.fills)
+}
+
 pub fn State.remove_take(edit self, id: Str) {
   @takes.remove(id)
   @captures.remove(id)
   @plans.remove(id)
   @acceptances.remove(id)
+  @hand_swaps.remove(id)
+  _ = @hand_fills.remove_range(:under(id))
   _ = @flags.remove_range(:under(id))
 }
 
@@ -126,7 +183,8 @@ pub State is saved_state.Stored {
 
   fn rules(before: State, after: State, edit tx: Tx) {
     // A new table won't compile until it's listed here.
-    State { calibrations, takes, captures, plans, acceptances, flags } = after
+    State { calibrations, takes, captures, plans, acceptances, hand_swaps, hand_fills, flags } =
+      after
     is_crew = tx.role >= access.technician_rank
     is_supervisor = tx.role >= access.supervisor_rank
 
@@ -146,10 +204,35 @@ pub State is saved_state.Stored {
       tx.keeps_rule("a take, its frames and its proposed repairs never change", take_is_fixed)
     proved require kept_take_is_fixed
 
+    crew_swaps = hand_swaps.all_changes(before.hand_swaps, (id, _, _) => {
+      is_crew and not acceptances.has(id)
+    })
+
+    kept_crew_swaps =
+      tx.keeps_rule("only the crew swaps by hand, until a take is accepted", crew_swaps)
+    proved require kept_crew_swaps
+
+    numbers_are_kept = hand_swaps.all_changes(before.hand_swaps, (id, _, now) => {
+      staged = takes.get(id) else return now is none
+      now is some(by_hand) and by_hand.adds_one_to(before.hand_swaps_of(id, staged))
+    })
+
+    kept_numbers_are_kept =
+      tx.keeps_rule("a hand swap never changes, and has unused numbers", numbers_are_kept)
+    proved require kept_numbers_are_kept
+
+    fills_go_along = hand_fills.all_changes(before.hand_fills, ((id, number), _, _) => {
+      before.has_hand_swap(id, number) != after.has_hand_swap(id, number)
+    })
+
+    tx.guard_rule("a hand swap's fills come and go only with it", fills_go_along)
+
     // Only a supervisor can remove an acceptance, so this keeps others from deleting its take.
     deleted_whole = takes.all_changes(before.takes, (id, _, now) => {
       if now is not none { return true }
-      not (captures.has(id) or plans.has(id) or acceptances.has(id)) and flags.count_under(id) == 0
+      not (captures.has(id) or plans.has(id) or acceptances.has(id) or hand_swaps.has(id))
+        and hand_fills.count_under(id) == 0
+        and flags.count_under(id) == 0
     })
 
     kept_deleted_whole = tx.keeps_rule("a take is deleted whole", deleted_whole)
@@ -182,6 +265,7 @@ pub State is saved_state.Stored {
     // This one is only proved, since testing it would mean staging each take twice.
     if not tx.skips_proof {
       proved require if before.is_valid() { after.is_valid() }
+      proved require if before.is_valid() { fills_go_along }
     }
   }
 }

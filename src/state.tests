@@ -2,6 +2,8 @@
 // would notice if a rule were weakened or removed.
 import ./calibration { Distance }
 import ./fill
+import ./swap { Swap }
+import ./swap_search { FoundSwap }
 
 // Returns whether the rules let this member make this edit.
 fn is_allowed(before: State, user_id: Str, rank: Int, make_edit: fn(edit State)) -> Bool {
@@ -92,6 +94,40 @@ test "only a supervisor accepts a take, and that's final" {
   expect not is_allowed(with_accepted_take(), "sue", 2, state => state.acceptances.remove("t"))
 }
 
+// Lists a hand swap with no fills.
+fn swap_by_hand(edit state: State, number: Size) {
+  found = FoundSwap { swap: Swap { start: 0, end: 1, exchanges: [] }, reduction: 1 }
+  added = HandSwap { swap: ListedSwap { number, found, needs: [] }, fill_count: 0 }
+  listed = (state.hand_swaps.get("t")?.listed else []) + [added]
+  state.hand_swaps.put("t", HandSwaps { listed, next_number: added.end() })
+  state.hand_fills.put(("t", number), [])
+}
+
+fn with_hand_swaps() -> State {
+  var state = with_take()
+  for number in 0..2 { swap_by_hand(edit state, number) }
+  state
+}
+
+test "only the crew swaps by hand, until a take is accepted" {
+  expect is_allowed(with_take(), "tom", 1, state => swap_by_hand(edit state, 0))
+  expect not is_allowed(with_take(), "ann", 0, state => swap_by_hand(edit state, 0))
+  expect not is_allowed(with_accepted_take(), "sue", 2, state => swap_by_hand(edit state, 0))
+  expect not is_allowed(State {}, "sue", 2, state => swap_by_hand(edit state, 0))
+}
+
+test "a hand swap and its fills never change, and have unused numbers" {
+  expect is_allowed(with_hand_swaps(), "tom", 1, state => swap_by_hand(edit state, 2))
+  expect not is_allowed(with_hand_swaps(), "tom", 1, state => swap_by_hand(edit state, 1))
+  expect not is_allowed(with_hand_swaps(), "tom", 1, state => {
+    _ = state.hand_swaps.update("t", row => { row.listed[1].swap.found.reduction = 2 })
+  })
+
+  filled = fill.Fill { label: 0, start: 1, points: [] }
+  other = [ListedFill { number: 2, filled, needs: [], swaps_before: 2 }]
+  expect not is_allowed(with_hand_swaps(), "tom", 1, state => state.hand_fills.put(("t", 1), other))
+}
+
 test "a take's own row never changes" {
   expect not is_allowed(with_take(), "sue", 2, state => {
     _ = state.takes.update("t", row => { row.limits.max_gap = 99 })
@@ -99,7 +135,7 @@ test "a take's own row never changes" {
 }
 
 test "a take is deleted whole, and by a supervisor if it was accepted" {
-  var flagged = with_take()
+  var flagged = with_hand_swaps()
   add_flag(edit flagged, "ann")
   expect is_allowed(flagged, "tom", 1, state => state.remove_take("t"))
   expect not is_allowed(flagged, "ann", 0, state => state.remove_take("t"))
@@ -107,13 +143,15 @@ test "a take is deleted whole, and by a supervisor if it was accepted" {
   expect not is_allowed(with_accepted_take(), "tom", 1, state => state.remove_take("t"))
 
   accept(edit flagged, "sue")
-  for keep in [0, 1, 2, 3] {
+  for keep in 0..6 {
     expect not is_allowed(flagged, "sue", 2, state => {
       state.takes.remove("t")
       if keep != 0 { state.captures.remove("t") }
       if keep != 1 { state.plans.remove("t") }
       if keep != 2 { state.acceptances.remove("t") }
       if keep != 3 { state.flags.remove(("t", 0, "ann")) }
+      if keep != 4 { state.hand_swaps.remove("t") }
+      if keep != 5 { _ = state.hand_fills.remove_range(:under("t")) }
     })
   }
 
@@ -121,4 +159,5 @@ test "a take is deleted whole, and by a supervisor if it was accepted" {
   flagged.remove_take("t")
   expect flagged.takes.size() + flagged.captures.size() + flagged.plans.size() == 0
   expect flagged.acceptances.size() + flagged.flags.size() == 0
+  expect flagged.hand_swaps.size() + flagged.hand_fills.size() == 0
 }

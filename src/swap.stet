@@ -40,10 +40,14 @@ pub fn source_of(exchanges: [Exchange], label: Size) -> Size {
 
 // The fewest exchanges that do the same. They don't mention a label that gets its own entry back.
 pub fn simplified(exchanges: [Exchange]) -> List<Exchange> {
-  labels = labels_of(exchanges)
+  arranging(labels_of(exchanges), label => source_of(exchanges, label))
+}
+
+// The fewest exchanges that give each of the labels the entry of its source, which is one of them.
+pub fn arranging(labels: [Size], source: fn(Size) -> Size) -> List<Exchange> {
   var sources = copy labels, fewest = List<Exchange>()
   for index, label in labels {
-    holder = sources.find(source_of(exchanges, label)) else panic("exchanges only reorder entries")
+    holder = sources.find(source(label)) else panic("exchanges only reorder entries")
     if holder != index {
       sources.swap(index, holder)
       fewest.push(Exchange { a: label, b: labels[holder] })

@@ -48,14 +48,15 @@ pub data Summary is Json {
 }
 
 pub fn summarize(state: State, id: Str, found: Take) -> Summary {
+  by_hand = state.hand_swaps_of(id, found).listed
   Summary {
     id,
     day: found.day,
     name: found.name,
     frames_per_second: found.frames_per_second,
     frame_count: found.frame_count,
-    swap_count: found.swap_count,
-    fill_count: found.fill_count,
+    swap_count: found.swap_count + by_hand.size,
+    fill_count: found.fill_count + by_hand.sum(made => made.fill_count),
     max_gap: found.limits.max_gap,
     tolerance_mm: found.limits.tolerance,
     labels: found.labels,
