@@ -7,7 +7,7 @@ import server/scenarios { TestClient, anonymous, as_user, kill, power_loss, star
 import server/two_worlds
 import ./capture { Frame }
 import ./clean { CleanFrame, Position }
-import ./geometry { Coordinate, Millimeters, Point }
+import ./geometry { Coordinate, Length, Millimeters, Point }
 import ./upload { Upload }
 
 with scenarios
@@ -982,7 +982,17 @@ test "a performer can compare a stretch of the take before and after its repairs
 // Ann's wrist is mirrored in frames 10 to 19, which puts no distance outside the tolerance.
 fn take_a() -> List<Frame> { mixed_up(uneven_wrist(30), [(:mirror, 10, 19)]) }
 
-fn Studio.stage_case(self, frames: List<Frame>) -> Text { @stage_wrist(frames, 240, 235) }
+fn Studio.stage_case(
+  self,
+  frames: List<Frame>,
+  max_gap: Size = 10,
+  tolerance_mm: Length = 20,
+) -> Text {
+  @calibrate("ann", [("elbow", "inner", 240), ("elbow", "outer", 235), ("inner", "outer", 135)])
+  labels: List<Text> = ["ann:elbow", "ann:inner", "ann:outer"]
+  sent = Upload { name: "case", frames_per_second: 120, max_gap, tolerance_mm, labels, frames }
+  "/takes/{@tom.post(day_path, json.encode(sent)).text_at("id")}"
+}
 
 data Shown is Json {
   kind: Text,
@@ -1149,6 +1159,131 @@ test "a faulty hand swap is refused, and so is a performer's" {
     expect studio.tom.post("/takes/other/swaps", wrist_swap(10, 19)).status() == 404
     expect studio.repairs(path).is_empty()
     expect studio.swap(path, wrist_swap(10, 19)) == "0 needs [] gains 100"
+  })
+}
+
+test "one hand swap gives two performers their labels back, until it's flagged" {
+  with_server(() => {
+    (studio, bob) = (set_up_studio(), sign_up("bob"))
+    markers = List.filled_by(10, marker => "m{marker}")
+    var labels = List<Text>(), wrong = List<Text>()
+    for (name, length) in [("ann", 100), ("bob", 150)] {
+      labels.extend(markers.map(marker => "{name}:{marker}"))
+      studio.calibrate(name, List.filled_by(9, i => (markers[i][..], markers[i + 1][..], length)))
+      for i in 0..9 {
+        wrong.push("distance {name}:m{i} {name}:m{i + 1} 0-29 by 50")
+      }
+    }
+
+    path = studio.stage_frames(labels, List.filled_by(30, t => {
+      List.filled_by(10, i => point(150 * i, t, 2000))
+        + List.filled_by(10, i => point(100 * i, t, 0))
+    }))
+
+    expect studio.repairs(path).is_empty() and studio.problems(path) == wrong
+    moves = List.filled_by(20, i => (labels[i][..], labels[(i + 10) % 20][..]))
+    expect studio.swap(path, swap_body(0, 29, moves)) == "0 needs [] gains 27000"
+    expect studio.problems(path).is_empty()
+    expect flag(studio.bo, path, 0) == 404 and flag(studio.tom, path, 0) == 403
+    expect flag(bob, path, 0) == 204
+    expect studio.problems(path) == wrong
+  })
+}
+
+test "a hand swap gives each marker the label that its move names" {
+  var frames = uneven_wrist(3)
+  for edit frame in frames { frame = [frame[1], frame[2], frame[0]] }
+  with_server(() => {
+    studio = set_up_studio()
+    path = studio.stage_case(frames, tolerance_mm: 500)
+    ring = [("ann:outer", "ann:elbow"), ("ann:elbow", "ann:inner"), ("ann:inner", "ann:outer")]
+    made = studio.tom.post("{path}/swaps", swap_body(0, 2, ring.reversed()))
+    expect swap_body(0, 2, ring).ends_with("{made.json_at("swap.moves")}}")
+    expect studio.accept_and_export(path) == as_measured(uneven_wrist(3))
+  })
+}
+
+// ## The fills that follow a hand swap
+
+// Take A, with the inner marker hidden across the mirror's end.
+fn take_b() -> List<Frame> {
+  mixed_up(hidden(uneven_wrist(30), inner, 18, 21), [(:mirror, 10, 19)])
+}
+
+// Each repair's number and status.
+fn Studio.verdicts(self, path: Str, query: Str = "") -> Text {
+  listed = @tom.get("{path}/repairs?{query}")
+  List
+    .filled_by(listed.int_at("repairs.size"), index => {
+      "{listed.int_at("repairs.{index}.number")} {listed.text_at("repairs.{index}.status")}"
+    })
+    .join(", ")
+}
+
+fn Studio.preview(self, path: Str) -> Text { @ann.get("{path}/preview").json_at("repaired") }
+
+test "a hand swap replaces the fills that it disturbs, and brings its own" {
+  with_server(() => {
+    studio = set_up_studio()
+    path = studio.stage_case(take_b())
+    expect studio.swap(path, wrist_swap(10, 19)) == "2 needs [] gains 90"
+    expect studio.repairs(path).filter_map(repair => repair.fill?.text()) == [
+      `{"first_frame":18,"last_frame":19,"label":"ann:outer"}`,
+      `{"first_frame":20,"last_frame":21,"label":"ann:inner"}`,
+      `{"first_frame":18,"last_frame":21,"label":"ann:inner"}`,
+    ]
+    expect studio.verdicts(path) == "0 replaced, 1 replaced, 2 remains, 3 remains"
+    expect studio.verdicts(path, "status=replaced&from=1") == "1 replaced"
+    expect studio.ann.get("{path}/repairs").json_at("repairs.3.needs") == "[2]"
+    expect studio.tom.get(path).int_at("fill_count") == 3 and studio.problems(path).is_empty()
+    expect studio.ann.get(day_path).json_at("takes.0") == studio.tom.get(path).body
+
+    var exported = studio.accept_and_export(path)
+    for t in 18..=21 {
+      expect exported[t][inner].take() is some(:filled(filled))
+        and geometry.distance(filled, [-70, mm(t), 240]) <= 1_000
+    }
+
+    expect exported == as_measured(hidden(uneven_wrist(30), inner, 18, 21))
+  })
+}
+
+test "a gap that a hand swap makes longer than the limit stays empty" {
+  with_server(() => {
+    studio = set_up_studio()
+    path = studio.stage_case(take_b(), max_gap: 3)
+    expect studio.verdicts(path) == "0 remains, 1 remains"
+    expect studio.swap(path, wrist_swap(10, 19)) == "2 needs [] gains 90"
+    expect studio.verdicts(path) == "0 replaced, 1 replaced, 2 remains"
+    expect studio.problems(path) == ["empty ann:inner 18-21"]
+    expect studio.accept_and_export(path) == as_measured(hidden(uneven_wrist(30), inner, 18, 21))
+  })
+}
+
+test "flagging a hand swap brings the old fills back, unless its own fill is flagged too" {
+  with_server(() => {
+    studio = set_up_studio()
+    path = studio.stage_case(take_b())
+    before = studio.preview(path)
+    expect studio.swap(path, wrist_swap(10, 19)) == "2 needs [] gains 90"
+    expect flag(studio.ann, path, 2) == 204
+    expect studio.verdicts(path) == "0 remains, 1 remains, 2 flagged, 3 held"
+    expect studio.preview(path) == before
+    expect flag(studio.ann, path, 3) == 204
+    expect studio.verdicts(path) == "0 remains, 1 held, 2 flagged, 3 flagged"
+  })
+}
+
+test "a flagged fill doesn't come back under a new number" {
+  is_flagged_first = each(true, false)
+  with_server(() => {
+    studio = set_up_studio()
+    path = studio.stage_case(take_b())
+    if is_flagged_first { expect flag(studio.ann, path, 1) == 204 }
+    expect studio.swap(path, wrist_swap(10, 19)) == "2 needs [] gains 90"
+    if not is_flagged_first { expect flag(studio.ann, path, 1) == 204 }
+    expect studio.verdicts(path) == "0 replaced, 1 flagged, 2 remains, 3 held"
+    expect studio.accept_and_export(path) == as_measured(hidden(uneven_wrist(30), inner, 18, 21))
   })
 }
 
