@@ -57,6 +57,9 @@ pub data HandSwap { swap: ListedSwap, fill_count: Size }
 // The first number after its fills'.
 pub fn HandSwap.end(self) -> Int { @swap.number + 1 + @fill_count }
 
+// Whether the number is its own, or one of its fills'.
+pub fn HandSwap.has_number(self, number: Int) -> Bool { @swap.number <= number < @end() }
+
 // A take's listed hand swaps, from the earliest, and its next unused number.
 pub data HandSwaps { listed: List<HandSwap>, next_number: Size }
 
@@ -66,6 +69,13 @@ pub fn HandSwaps.adds_one_to(self, earlier: HandSwaps) -> Bool {
     and @listed[..@listed.size - 1] == earlier.listed
     and added.swap.number == earlier.next_number
     and @next_number == added.end()
+}
+
+// Whether this is `earlier` without its latest hand swap, whose numbers stay used.
+pub fn HandSwaps.takes_one_from(self, earlier: HandSwaps) -> Bool {
+  not earlier.listed.is_empty()
+    and @listed == earlier.listed[..earlier.listed.size - 1]
+    and @next_number == earlier.next_number
 }
 
 fn replay(uploaded: [Frame], swaps: [FoundSwap]) -> List<Frame> {

@@ -1,4 +1,4 @@
-// The routes by which the crew swaps labels by hand.
+// The routes by which the crew swaps labels by hand, and takes those swaps back.
 import error
 import json { Json }
 import server/http { Created, Reply, Request, Response }
@@ -15,6 +15,7 @@ pub fn add_routes(edit router: http.Router<Text>) {
   // This has room to move every label, however it's spelled.
   router.with(http.Options { ..takes.whole_take, max_body: 4_000_000 }, group => {
     group.write("POST /takes/:id/swaps", add)
+    group.write("DELETE /takes/:id/swaps/:number", take_back)
   })
 }
 
@@ -68,5 +69,12 @@ fn add(crew: Crew, request: Request, id: Str, asked: Asked) -> Response {
       state.add_hand_swap(id, draft)
       Created(review.describe_swap(draft.swap, draft.basis.swaps, staged.labels)).respond()
     })
+  }))
+}
+
+fn take_back(crew: Crew, request: Request, id: Str, number: Size) -> Response {
+  one_at_a_time(id, () => database.write(request, crew, (state, _) => {
+    state.take_back(id, number)
+    http.empty(204)
   }))
 }

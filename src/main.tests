@@ -1129,6 +1129,7 @@ test "a hand swap that reduces the disagreement is listed and exported" {
     start([])
     expect studio.accept_and_export(path) == as_measured(uneven_wrist(30))
     expect studio.swap(path, wrist_swap(0, 5)) == "409 accepted"
+    expect studio.take_back(path, 0) == "409 accepted"
     expect studio.problems(path).is_empty()
   })
 }
@@ -1287,6 +1288,79 @@ test "a flagged fill doesn't come back under a new number" {
   })
 }
 
+// ## Taking a hand swap back
+
+// Has Tom take the swap back. Returns the status, and the code of any refusal.
+fn Studio.take_back(self, path: Str, number: Int) -> Text {
+  reply = @tom.delete("{path}/swaps/{number}")
+  if reply.status() == 409 { "409 {reply.text_at("error")}" } else { "{reply.status()}" }
+}
+
+// The take's counts, repairs and preview.
+fn Studio.look_at(self, path: Str) -> List<Text> {
+  [@tom.get(path).body, @tom.get("{path}/repairs").body, @preview(path)]
+}
+
+test "taking a hand swap back leaves the take as it was, and its numbers aren't reused" {
+  with_server(() => {
+    studio = set_up_studio()
+    path = studio.stage_case(take_b())
+    uploaded = studio.look_at(path)
+    expect studio.swap(path, wrist_swap(10, 19)) == "2 needs [] gains 90"
+    for number in [0, 3, 4] { expect studio.take_back(path, number) == "404" }
+    for number in [2, 3] {
+      expect flag(studio.ann, path, number) == 204
+      expect studio.take_back(path, 2) == "409 flagged"
+      expect studio.ann.delete("{path}/repairs/{number}/flag").status() == 204
+    }
+
+    expect studio.ann.delete("{path}/swaps/2").status() == 403
+    expect studio.take_back(path, 2) == "204"
+    expect studio.look_at(path) == uploaded
+    expect flag(studio.ann, path, 2) == 404 and studio.take_back(path, 2) == "404"
+
+    kill()
+    start([])
+    expect studio.swap(path, wrist_swap(10, 19)) == "4 needs [] gains 90"
+    expect studio.verdicts(path) == "0 replaced, 1 replaced, 4 remains, 5 remains"
+    expect studio.tom.get("{path}/repairs").json_at("repairs.3.needs") == "[4]"
+    expect studio.tom.get("{path}/repairs?limit=2").int_at("next") == 4
+    expect studio.verdicts(path, "from=3&limit=1") == "4 remains"
+    expect flag(studio.ann, path, 3) == 404 and flag(studio.ann, path, 5) == 204
+    expect studio.verdicts(path) == "0 replaced, 1 replaced, 4 remains, 5 flagged"
+  })
+}
+
+data Previewed is Json { repaired: List<CleanFrame> }
+
+test "a hand swap can't build on a flagged swap, and only the latest is taken back" {
+  var take_c = take_a()
+  for edit frame in take_c[3..=5] { frame.swap(0, inner) }
+  with_server(() => {
+    studio = set_up_studio()
+    path = studio.stage_case(take_c)
+    expect studio.swap(path, wrist_swap(5, 19)) == "1 needs [0] gains 50"
+    expect flag(studio.ann, path, 0) == 204
+    expect studio.verdicts(path) == "0 flagged, 1 held"
+    expect json.decode<Previewed>(studio.ann.get("{path}/preview").body).repaired
+      == as_measured(take_c)
+    expect studio.take_back(path, 0) == "404" and studio.take_back(path, 1) == "204"
+
+    expect studio.swap(path, wrist_swap(5, 19)) == "409 held"
+    expect studio.swap(path, exchange(3, 5, "ann:elbow", "ann:inner")) == "409 held"
+    expect studio.swap(path, wrist_swap(10, 14)) == "2 needs [] gains 50"
+    expect studio.swap(path, wrist_swap(15, 19)) == "3 needs [] gains 50"
+    expect studio.take_back(path, 2) == "409 not_latest"
+
+    // Where several refusals apply, the ticket gives their order.
+    expect flag(studio.ann, path, 2) == 204
+    expect studio.take_back(path, 2) == "409 not_latest"
+    expect accept(studio.sue, path) == 200
+    expect studio.swap(path, wrist_swap(5, 19)) == "409 accepted"
+    expect studio.take_back(path, 2) == "409 accepted" and studio.take_back(path, 1) == "404"
+  })
+}
+
 // ## Deleting
 
 test "a technician can delete a take until it's accepted, and a supervisor at any time" {
@@ -1394,6 +1468,8 @@ fn set_up_performer(name: Str) -> Customer {
     expect technician.post(swaps, exchange(at, at, wrist, thumb)).status() == 201
   }
 
+  expect technician.delete("{swaps}/1").status() == 204
+
   Customer {
     people: [performer],
     staff: [supervisor, technician],
@@ -1406,6 +1482,7 @@ fn set_up_performer(name: Str) -> Customer {
       "GET /takes/:id/export",
       "GET /takes/:id/problems",
       "POST /takes/:id/swaps",
+      "DELETE /takes/:id/swaps/:number",
     ],
     leavers: [(spare, spare.new_request("POST", "/logout", ""))],
   }

@@ -175,7 +175,8 @@ fn preview_of(state: State, caller: SignedIn<Text>, id: Str, window: Window) -> 
 data NewFlag is Json { reason: Reason = "" }
 
 fn flag(caller: SignedIn<Text>, request: Request, id: Str, number: Size, new: NewFlag) -> Response {
-  // A plan never changes, and may be large, so it's read where other writers needn't wait for it.
+  // A number always means the same repair, and a take may have many, so they're read where other
+  // writers needn't wait for them.
   labels = in_turn(caller, id, () => database.read(request, state => {
     _ = access.find_take(state, caller, id)
     error.found(state.listing_of(id).labels_of(number))
@@ -183,6 +184,7 @@ fn flag(caller: SignedIn<Text>, request: Request, id: Str, number: Size, new: Ne
 
   database.write(request, caller, (state, tx) => {
     staged = access.find_take(state, caller, id)
+    if not state.has_repair(id, staged, number) { fail error.not_found() }  // It was taken back.
     if not access.wears_any(staged, tx.user_id, labels) {
       fail error.forbidden("this repair changes none of your markers", code: "not_yours")
     }

@@ -80,6 +80,11 @@ fn State.has_hand_swap(self, id: Str, number: Int) -> Bool {
   @hand_swaps.get(id) is some(by_hand) and by_hand.listed.any(made => made.swap.number == number)
 }
 
+pub fn State.has_repair(self, id: Str, staged: Take, number: Size) -> Bool {
+  number < staged.swap_count + staged.fill_count
+    or @hand_swaps_of(id, staged).listed.any(made => made.has_number(number))
+}
+
 pub fn State.listing_of(self, id: Str) -> Listing {
   claim @is_listing(id, result)
 
@@ -114,6 +119,13 @@ fn State.flagged_in(self, id: Str) -> Set<Int> {
   prove every key in keys { key.0 == id and @flags.row(key) is not none }
   prove every key in keys { @is_flagged(id, key.1) }
   Set.of(keys.map(((_, number, _)) => number))
+}
+
+// Whether the hand swap or one of its fills is flagged.
+fn State.has_flag_on(self, id: Str, made: HandSwap) -> Bool {
+  claim result == any number: Int { made.has_number(number) and @is_flagged(id, number) }
+
+  @flagged_in(id).any(number => made.has_number(number))
 }
 
 // A verdict for each of the take's repairs.
@@ -168,6 +180,22 @@ pub fn State.add_hand_swap(edit self, id: Str, draft: Draft) {
   @hand_fills.insert((id, added.swap.number), draft.fills)
 }
 
+pub fn State.take_back(edit self, id: Str, number: Size) {
+  by_hand = @hand_swaps_of(id, error.found(@takes.get(id)))
+  index = error.found(by_hand.listed.find_where(made => made.swap.number == number))
+  @check_still_open(id)
+  if index < by_hand.listed.size - 1 {
+    fail error.conflict("a later hand swap has to be taken back first", code: "not_latest")
+  }
+
+  if @has_flag_on(id, by_hand.listed[index]) {
+    fail error.conflict("this swap or one of its fills is flagged", code: "flagged")
+  }
+
+  @hand_swaps.put(id, HandSwaps { ..by_hand, listed: by_hand.listed[..index] })
+  @hand_fills.remove((id, number))
+}
+
 pub fn State.remove_take(edit self, id: Str) {
   @takes.remove(id)
   @captures.remove(id)
@@ -214,12 +242,23 @@ pub State is saved_state.Stored {
 
     numbers_are_kept = hand_swaps.all_changes(before.hand_swaps, (id, _, now) => {
       staged = takes.get(id) else return now is none
-      now is some(by_hand) and by_hand.adds_one_to(before.hand_swaps_of(id, staged))
+      earlier = before.hand_swaps_of(id, staged)
+      now is some(by_hand) and (by_hand.adds_one_to(earlier) or by_hand.takes_one_from(earlier))
     })
 
     kept_numbers_are_kept =
-      tx.keeps_rule("a hand swap never changes, and has unused numbers", numbers_are_kept)
+      tx.keeps_rule("a hand swap never changes, and no number is reused", numbers_are_kept)
     proved require kept_numbers_are_kept
+
+    // Otherwise the same swap could be made again, without the flag.
+    flagged_stay = hand_swaps.all_changes(before.hand_swaps, (id, earlier, now) => {
+      (some(was), some(by_hand)) = (earlier, now) else return true
+      gone = was.listed.get(by_hand.listed.size) else return true
+      not before.has_flag_on(id, gone)
+    })
+
+    kept_flagged_stay = tx.keeps_rule("a flagged repair isn't taken back", flagged_stay)
+    proved require kept_flagged_stay
 
     fills_go_along = hand_fills.all_changes(before.hand_fills, ((id, number), _, _) => {
       before.has_hand_swap(id, number) != after.has_hand_swap(id, number)

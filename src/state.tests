@@ -128,6 +128,29 @@ test "a hand swap and its fills never change, and have unused numbers" {
   expect not is_allowed(with_hand_swaps(), "tom", 1, state => state.hand_fills.put(("t", 1), other))
 }
 
+// Keeps only the first `count` hand swaps.
+fn cut_back(edit state: State, count: Size, next_number: Size) {
+  listed = state.hand_swaps.get("t")?.listed else []
+  state.hand_swaps.put("t", HandSwaps { listed: listed[..count], next_number })
+  for made in listed[count..] { state.hand_fills.remove(("t", made.swap.number)) }
+}
+
+test "a hand swap's numbers stay used once it's taken back" {
+  expect is_allowed(with_hand_swaps(), "tom", 1, state => cut_back(edit state, 1, 2))
+  expect not is_allowed(with_hand_swaps(), "ann", 0, state => cut_back(edit state, 1, 2))
+  expect not is_allowed(with_hand_swaps(), "tom", 1, state => cut_back(edit state, 1, 1))
+  expect not is_allowed(with_hand_swaps(), "tom", 1, state => cut_back(edit state, 0, 2))
+  expect not is_allowed(with_hand_swaps(), "tom", 1, state => state.hand_swaps.remove("t"))
+}
+
+test "a flagged hand swap isn't taken back" {
+  var flagged = with_hand_swaps()
+  add_flag(edit flagged, "ann")
+  expect is_allowed(flagged, "tom", 1, state => cut_back(edit state, 1, 2))
+  cut_back(edit flagged, 1, 2)
+  expect not is_allowed(flagged, "tom", 1, state => cut_back(edit state, 0, 2))
+}
+
 test "a take's own row never changes" {
   expect not is_allowed(with_take(), "sue", 2, state => {
     _ = state.takes.update("t", row => { row.limits.max_gap = 99 })
