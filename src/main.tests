@@ -1361,6 +1361,80 @@ test "a hand swap can't build on a flagged swap, and only the latest is taken ba
   })
 }
 
+// ## Hand swaps that race
+
+test "hand swaps that are sent at once are each weighed after the one before" {
+  with_server(() => {
+    studio = set_up_studio()
+    path = studio.stage_case(take_a())
+    bodies = [wrist_swap(10, 14), wrist_swap(10, 14), wrist_swap(15, 19)]
+    replies = simulate(only: [], () => tasks.map_index(3, i => studio.swap(path, bodies[i])))
+
+    expect replies.sorted() == ["0 needs [] gains 50", "1 needs [] gains 50", "409 no_reduction"]
+    expect studio.accept_and_export(path) == as_measured(uneven_wrist(30))
+  })
+}
+
+test "a flag that races with taking its swap back either stops that or is refused" {
+  number = each(2, 3)
+  with_server(() => {
+    studio = set_up_studio()
+    path = studio.stage_case(take_b())
+    expect studio.swap(path, wrist_swap(10, 19)) == "2 needs [] gains 90"
+    replies = simulate(only: [], () => tasks.map_index(2, i => {
+      if i == 0 { "{flag(studio.ann, path, number)}" } else { studio.take_back(path, 2) }
+    }))
+
+    expect replies == ["204", "409 flagged"] or replies == ["404", "204"]
+  })
+}
+
+test "a hand swap that races with taking another back never builds on a missing one" {
+  with_server(() => {
+    studio = set_up_studio()
+    path = studio.stage_case(take_a())
+    expect studio.swap(path, wrist_swap(9, 12)) == "0 needs [] gains 20"
+    replies = simulate(only: [], () => tasks.map_index(2, i => {
+      if i == 0 { studio.swap(path, wrist_swap(12, 19)) } else { studio.take_back(path, 0) }
+    }))
+
+    expect replies == ["1 needs [0] gains 60", "409 not_latest"]
+      or replies == ["1 needs [] gains 80", "204"]
+  })
+}
+
+test "a hand swap that races with the acceptance is either exported or refused" {
+  with_server(() => {
+    studio = set_up_studio()
+    path = studio.stage_case(take_a())
+    replies = simulate(only: [], () => tasks.map_index(2, i => {
+      if i == 0 { return studio.swap(path, wrist_swap(10, 19)) }
+      expect accept(studio.sue, path) == 200
+      studio.sue.get("{path}/export").body
+    }))
+
+    expect studio.sue.get("{path}/export").body == replies[1]
+    is_swapped = json.decode<Exported>(replies[1]).frames == as_measured(uneven_wrist(30))
+    expect replies[0] == if is_swapped { "0 needs [] gains 100" } else { "409 accepted" }
+  })
+}
+
+test "a hand swap that races with its take's deletion is made or gets 404" {
+  with_server(() => {
+    studio = set_up_studio()
+    path = studio.stage_case(take_b())
+    replies = simulate(only: [], () => tasks.map_index(2, i => {
+      if i == 0 {
+        studio.tom.post("{path}/swaps", wrist_swap(10, 19))
+      } else {
+        studio.sue.delete(path)
+      }
+    }))
+
+    expect replies[0].status() is 201 | 404 and replies[1].status() == 204
+  })
+}
+
 // ## Deleting
 
 test "a technician can delete a take until it's accepted, and a supervisor at any time" {
@@ -1441,6 +1515,20 @@ test "whatever fails, a flag that was acknowledged is honored" {
     expect accept(studio.sue, path) == 200
     exported = studio.sue.get("{path}/export")
     if reply.end is :status(204) { expect exported.json_at("frames.3.0") == "null" }
+  })
+}
+
+test "whatever fails, a hand swap that's retried is made once, with its fills" {
+  with_server(() => {
+    studio = set_up_studio()
+    path = studio.stage_case(take_b())
+    tom = studio.tom.with_header("idempotency-key", "wrist")
+    first = simulate(() => tom.post("{path}/swaps", wrist_swap(10, 19)))
+
+    again = tom.post("{path}/swaps", wrist_swap(10, 19))
+    expect again.status() == 201 and again.int_at("number") == 2
+    if first.end is :status(201) { expect first.body == again.body }
+    expect studio.verdicts(path) == "0 replaced, 1 replaced, 2 remains, 3 remains"
   })
 }
 
