@@ -63,6 +63,8 @@ pub fn HandSwap.has_number(self, number: Int) -> Bool { @swap.number <= number <
 // A take's listed hand swaps, from the earliest, and its next unused number.
 pub data HandSwaps { listed: List<HandSwap>, next_number: Size }
 
+pub fn HandSwaps.fill_count(self) -> Int { @listed.sum(made => made.fill_count) }
+
 // Whether this is `earlier` with one more hand swap, under unused numbers.
 pub fn HandSwaps.adds_one_to(self, earlier: HandSwaps) -> Bool {
   @listed.last() is some(added)

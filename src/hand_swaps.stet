@@ -60,9 +60,8 @@ fn add(crew: Crew, request: Request, id: Str, asked: Asked) -> Response {
   staged = error.found(database.state().takes.get(id))
   made = asked.to_swap(staged)
   member = database.members().get(crew.id) else panic("the caller is a member")
-  one_at_a_time(id, () => takes.in_turn(staged, () => {
-    basis = database.read(request, state => state.basis_of(id))
-    draft = request.compute(() => Draft(basis, made, member.name))
+  one_at_a_time(id, () => takes.in_turn(id, () => {
+    draft = database.read(request, state => Draft(state.basis_of(id), made, member.name))
 
     // The 409s come from in here, so that a repeat of the request gets its first reply instead.
     database.write(request, crew, (state, _) => {

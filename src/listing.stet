@@ -88,8 +88,11 @@ pub fn Listing.labels_at(self, place: Place) -> List<Size> {
 
 // The same, for the repair with this number, if there is one.
 pub fn Listing.labels_of(self, number: Size) -> List<Size>? {
-  (_, place) = try @places().first_where(((listed, _)) => listed == number)
-  @labels_at(place)
+  if @swaps.find_where(listed => listed.number == number) is some(index) {
+    return @labels_at(:swap(index))
+  }
+
+  @labels_at(:fill(try @fills.find_where(listed => listed.number == number)))
 }
 
 // ## The terms that claims use

@@ -35,8 +35,7 @@ data ProblemsPage { problems: List<ProblemView>, next: Size? }
 ProblemsPage is Json { writes_null = true }
 
 fn list(_: Crew, request: Request, id: Str, wanted: Wanted) -> ProblemsPage {
-  staged = error.found(database.state().takes.get(id))
-  takes.in_turn(staged, () => database.read(request, state => page_of(state, id, wanted)))
+  takes.in_turn(id, () => database.read(request, state => page_of(state, id, wanted)))
 }
 
 fn page_of(state: State, id: Str, wanted: Wanted) -> ProblemsPage {

@@ -23,8 +23,10 @@ pub fn add_routes(edit router: http.Router<Text>) {
   router.write("DELETE /takes/:id/repairs/:number/flag", withdraw_flag)
 }
 
+// Only someone who may see the take gets to wait for it.
 fn in_turn<R: Owned>(caller: SignedIn<Text>, id: Str, read_take: fn() -> R fails error.Error) -> R {
-  takes.in_turn(access.find_take(database.state(), caller, id), read_take)
+  _ = access.find_take(database.state(), caller, id)
+  takes.in_turn(id, read_take)
 }
 
 // The marker that has the label `from` is given the label `to`.

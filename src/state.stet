@@ -76,10 +76,6 @@ pub fn State.hand_swaps_of(self, id: Str, staged: Take) -> HandSwaps {
     else HandSwaps { listed: [], next_number: staged.swap_count + staged.fill_count }
 }
 
-fn State.has_hand_swap(self, id: Str, number: Int) -> Bool {
-  @hand_swaps.get(id) is some(by_hand) and by_hand.listed.any(made => made.swap.number == number)
-}
-
 pub fn State.has_repair(self, id: Str, staged: Take, number: Size) -> Bool {
   number < staged.swap_count + staged.fill_count
     or @hand_swaps_of(id, staged).listed.any(made => made.has_number(number))
@@ -202,7 +198,9 @@ pub fn State.remove_take(edit self, id: Str) {
   @plans.remove(id)
   @acceptances.remove(id)
   @hand_swaps.remove(id)
-  _ = @hand_fills.remove_range(:under(id))
+
+  // `remove_range` would read these rows, which may be large.
+  for key in @hand_fills.keys_in(:under(id)) { @hand_fills.remove(key) }
   _ = @flags.remove_range(:under(id))
 }
 
@@ -260,12 +258,6 @@ pub State is saved_state.Stored {
     kept_flagged_stay = tx.keeps_rule("a flagged repair isn't taken back", flagged_stay)
     proved require kept_flagged_stay
 
-    fills_go_along = hand_fills.all_changes(before.hand_fills, ((id, number), _, _) => {
-      before.has_hand_swap(id, number) != after.has_hand_swap(id, number)
-    })
-
-    tx.guard_rule("a hand swap's fills come and go only with it", fills_go_along)
-
     // Only a supervisor can remove an acceptance, so this keeps others from deleting its take.
     deleted_whole = takes.all_changes(before.takes, (id, _, now) => {
       if now is not none { return true }
@@ -301,10 +293,11 @@ pub State is saved_state.Stored {
       tx.keeps_rule("only a supervisor accepts a take, and that's final", accepted_once)
     proved require kept_accepted_once
 
-    // This one is only proved, since testing it would mean staging each take twice.
+    // These are only proved. Testing them would mean staging each take twice, and reading all of a
+    // take's fills to delete it.
     if not tx.skips_proof {
       proved require if before.is_valid() { after.is_valid() }
-      proved require if before.is_valid() { fills_go_along }
+      proved require if before.is_valid() { fills_come_and_go_with_swaps(before, after) }
     }
   }
 }
@@ -381,6 +374,18 @@ pub spec fn Take.goes_with(self, recorded: Capture, proposed: Plan) -> Bool {
     and @swap_count == proposed.swaps.size
     and @fill_count == proposed.fills.size
     and proposed.is_right_for(recorded, @limits.max_gap)
+}
+
+spec fn State.has_hand_swap(self, id: Str, number: Int) -> Bool {
+  @hand_swaps.row(id) is some(by_hand) and by_hand.listed.any(made => made.swap.number == number)
+}
+
+// A hand swap's fills don't change while it's listed.
+spec fn fills_come_and_go_with_swaps(before: State, after: State) -> Bool {
+  every id: Text, number: Int {
+    after.hand_fills.row((id, number)) == before.hand_fills.row((id, number))
+      or after.has_hand_swap(id, number) != before.has_hand_swap(id, number)
+  }
 }
 
 // Whether any performer has flagged this repair of this take.

@@ -116,16 +116,12 @@ test "only the crew swaps by hand, until a take is accepted" {
   expect not is_allowed(State {}, "sue", 2, state => swap_by_hand(edit state, 0))
 }
 
-test "a hand swap and its fills never change, and have unused numbers" {
+test "a hand swap never changes, and has unused numbers" {
   expect is_allowed(with_hand_swaps(), "tom", 1, state => swap_by_hand(edit state, 2))
   expect not is_allowed(with_hand_swaps(), "tom", 1, state => swap_by_hand(edit state, 1))
   expect not is_allowed(with_hand_swaps(), "tom", 1, state => {
     _ = state.hand_swaps.update("t", row => { row.listed[1].swap.found.reduction = 2 })
   })
-
-  filled = fill.Fill { label: 0, start: 1, points: [] }
-  other = [ListedFill { number: 2, filled, needs: [], swaps_before: 2 }]
-  expect not is_allowed(with_hand_swaps(), "tom", 1, state => state.hand_fills.put(("t", 1), other))
 }
 
 // Keeps only the first `count` hand swaps.

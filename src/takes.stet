@@ -17,7 +17,7 @@ pub const whole_take: http.Options = http.Options { cpu: 60s, time_limit: 5m, me
 pub fn add_routes(edit router: http.Router<Text>) {
   router.read("GET /days/:day/takes", list)
   router.read("GET /takes/:id", show)
-  router.write("DELETE /takes/:id", delete)
+  router.with(whole_take, group => { group.write("DELETE /takes/:id", delete) })
   router.with(http.Options { ..whole_take, max_body: 100_000_000 }, group => {
     group.write("POST /days/:day/takes", stage)
   })
@@ -25,10 +25,16 @@ pub fn add_routes(edit router: http.Router<Text>) {
 
 // Runs a read that loads a take's frames or repairs, however little of them it shows. Such reads
 // take turns, so that together they hold no more memory than one of the largest take does.
-pub fn in_turn<R>(staged: Take, read_take: fn() -> R fails error.Error) -> R {
-  entries = staged.frame_count * staged.labels.size
+pub fn in_turn<R>(id: Str, read_take: fn() -> R fails error.Error) -> R {
+  entries = load_of(database.state(), id)
   slots.run_when_free_by_size("takes", entries, upload.max_entries, 2m, read_take)
     else fail error.unavailable("too many takes are being read", code: "busy")
+}
+
+// A take's entries, and one more for each fill that its hand swaps have brought.
+fn load_of(state: State, id: Str) -> Size {
+  staged = error.found(state.takes.get(id))
+  staged.frame_count * staged.labels.size + state.hand_swaps_of(id, staged).fill_count()
 }
 
 data Accepted { by: Text, at: Moment }
@@ -48,15 +54,15 @@ pub data Summary is Json {
 }
 
 pub fn summarize(state: State, id: Str, found: Take) -> Summary {
-  by_hand = state.hand_swaps_of(id, found).listed
+  by_hand = state.hand_swaps_of(id, found)
   Summary {
     id,
     day: found.day,
     name: found.name,
     frames_per_second: found.frames_per_second,
     frame_count: found.frame_count,
-    swap_count: found.swap_count + by_hand.size,
-    fill_count: found.fill_count + by_hand.sum(made => made.fill_count),
+    swap_count: found.swap_count + by_hand.listed.size,
+    fill_count: found.fill_count + by_hand.fill_count(),
     max_gap: found.limits.max_gap,
     tolerance_mm: found.limits.tolerance,
     labels: found.labels,
