@@ -1,10 +1,12 @@
 #!/usr/bin/env python3
 """Sends the largest take that's allowed through the built server, and checks its export.
+Then it mends another of that size by hand.
 
 PROGRAM is the server, and URL is where it will listen.
 """
 import json, math, os, random, subprocess, time, urllib.error, urllib.request
 from concurrent.futures import ThreadPoolExecutor
+from itertools import groupby
 
 PERFORMERS, MARKERS, FRAMES = ["ann", "bo"], 50, 20_000
 LABELS = [f"{name}:m{marker}" for name in PERFORMERS for marker in range(MARKERS)]
@@ -111,6 +113,45 @@ def check_export(frames, truth, seen, tangled):
     assert errors[len(errors) * 99 // 100] < 5
 
 
+def check_problems(token, path, frames):
+    """Compares the empty stretches with the export's, and reads a page of the longest list."""
+    listed, start = [], 0
+    while start is not None:
+        page = call(token, "GET", f"{path}/problems?kind=empty&limit=200&from={start}")
+        listed += [(it["first_frame"], LABELS.index(it["labels"][0]), it["last_frame"])
+                   for it in page["problems"]]
+        start = page["next"]
+
+    expected = []
+    for label in range(len(LABELS)):
+        for is_empty, run in groupby(range(FRAMES), lambda at: frames[at][label] is None):
+            if is_empty:
+                run = list(run)
+                expected.append((run[0], label, run[-1]))
+    assert listed == sorted(expected)
+    assert len(call(token, "GET", f"{path}/problems?over_mm=0&limit=200")["problems"]) == 200
+
+
+def swap_whole_take(sue, day, take, truth, seen):
+    """The performers have each other's labels throughout, and one hand swap gives them back."""
+    traded = [frame[MARKERS:] + frame[:MARKERS] for frame in seen]
+    staged = call(sue, "POST", day, take | {"frames": traded, "tolerance_mm": 500}, 201)
+    path = "/takes/" + staged["id"]
+    assert call(sue, "GET", f"{path}/problems?kind=distance&over_mm=40")["problems"]
+
+    moves = [{"from": LABELS[index - MARKERS], "to": label} for index, label in enumerate(LABELS)]
+    swap = {"first_frame": 0, "last_frame": FRAMES - 1, "moves": moves}
+    number = call(sue, "POST", f"{path}/swaps", swap, 201)["number"]
+    call(sue, "DELETE", f"{path}/swaps/{number}", status=204)
+    assert call(sue, "GET", path) == staged
+    assert call(sue, "POST", f"{path}/swaps", swap, 201)["number"] == 2 * number + 1
+    assert not call(sue, "GET", f"{path}/problems?kind=distance&over_mm=100")["problems"]
+
+    call(sue, "POST", f"{path}/accept")
+    check_export(call(sue, "GET", f"{path}/export")["frames"], truth, seen, traded)
+    call(sue, "DELETE", path, status=204)
+
+
 def main():
     dance = [pose(frame) for frame in range(PERIOD)]
     truth = dance * (FRAMES // PERIOD)
@@ -147,7 +188,9 @@ def main():
             assert preview["repaired"] == exported[preview["first_frame"]:][:120]
 
         check_export(exported, truth, seen, tangled)
+        check_problems(sue, path, exported)
         call(sue, "DELETE", path, status=204)
+        swap_whole_take(sue, day, take, truth, seen)
 
         server.terminate()
         assert server.wait(30) == 0, "the server didn't stop cleanly"
