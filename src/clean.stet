@@ -10,7 +10,7 @@ import ./geometry { Point }
 import ./listing { ListedFill, ListedSwap, Listing, as_found }
 import ./swap { disagreement }
 import ./swap_search { FoundSwap, each_reduces, replayed }
-import ./verdict { Verdict, Verdicts, suit_swaps }
+import ./verdict { Verdict, Verdicts, is_replaced, suit_swaps }
 
 // There's no way to get at a position without saying which kind it is.
 pub type Position = measured(Point) | filled(Point)
@@ -88,9 +88,7 @@ pub proof fn needs_are_complete(
   prove every index, listed in repairs.fills {
     if verdicts.of_fills[index] is :remains { listed.filled.is_in_short_gap(frames, max_gap) }
   } by {
-    gap_is_still_there(
-      links, uploaded, swaps, verdicts.of_swaps, listed.filled, listed.needs, max_gap,
-    )
+    fill_keeps_its_gap(recorded, repairs, verdicts, max_gap, index)
   }
 }
 

@@ -2,7 +2,7 @@
 import ./capture { Capture, Frame, Limits, Link, is_near }
 import ./dependency { fill_needs, swap_needs }
 import ./fill { Reach, are_fills_for }
-import ./listing { ListedFill, ListedSwap, as_found }
+import ./listing { ListedFill, ListedSwap, are_right_for, as_found }
 import ./skeleton { Skeleton }
 import ./swap { Swap, disagreement }
 import ./swap_search { FoundSwap, replayed }
@@ -41,7 +41,7 @@ pub fn Draft.new(take basis: Basis, asked: Swap, by: Text) -> Draft {
   asked.apply(edit frames)
 
   body = Skeleton(basis.label_count, links, basis.limits.tolerance)
-  reach = reach_of(body, asked)
+  reach = reach_of(body, links, asked)
   fills = fill.find_fills(body, frames, basis.limits.max_gap, reach)
   swaps = earlier + [found]
   needs = dependency.find_needs(body, links, swaps, fills, frames.size, basis.label_count)
@@ -88,12 +88,53 @@ fn replay(uploaded: [Frame], swaps: [FoundSwap]) -> List<Frame> {
   frames
 }
 
-fn reach_of(body: Skeleton, made: Swap) -> Reach {
-  labels = Set.of(body.labels_near(swap.labels_of(made.exchanges))).keys()
-  Reach { start: made.start, end: made.end, labels }
+fn reach_of(body: Skeleton, links: [Link], made: Swap) -> Reach {
+  proved require body.is_made_of(links)
+  claim result.start == made.start and result.end == made.end
+  claim every label: Size {
+    result.labels.has(label) == is_near(links, made.labels(), label)
+  }
+
+  nearby = body.labels_near(swap.labels_of(made.exchanges))
+  prove every label: Size { nearby.has(label) == is_near(links, made.labels(), label) }
+  Reach { start: made.start, end: made.end, labels: Set.of(nearby).keys() }
+}
+
+// A take's repairs are still right once a hand swap's are added to them.
+pub proof fn keeps_them_right(
+  swaps: [ListedSwap],
+  fills: [ListedFill],
+  made: ListedSwap,
+  brought: [ListedFill],
+  recorded: Capture,
+  max_gap: Size,
+) {
+  require are_right_for(swaps, fills, recorded, max_gap) and made.found.reduction > 0
+  require are_right_after(as_found(swaps), made, brought, recorded, max_gap)
+  claim are_right_for(swaps + [made], fills + brought, recorded, max_gap)
+
+  all = swaps + [made]
+  prove as_found(all) == as_found(swaps) + [made.found]
+  prove every count in 0..=swaps.size { as_found(all)[..count] == as_found(swaps)[..count] }
+  prove every listed in fills { listed.is_right_among(all, recorded, max_gap) }
+  prove every index, listed in brought { brought.map(it => it.filled)[index] == listed.filled }
+  prove every listed in brought {
+    listed.is_right_among(all, recorded, max_gap) and made.disturbs(listed.filled)
+  }
 }
 
 // ## The terms that claims use
+
+pub spec fn as_listed(by_hand: [HandSwap]) -> [ListedSwap] { by_hand.map(made => made.swap) }
+
+// No two of its repairs have the same number, and each is from `first` on and has been used.
+pub spec fn HandSwaps.are_numbered_from(self, first: Int) -> Bool {
+  first <= @next_number and every index, made in @listed {
+    first <= made.swap.number
+      and made.end() <= @next_number
+      and every earlier in 0..index { @listed[earlier].end() <= made.swap.number }
+  }
+}
 
 // The swap states what it takes off the disagreement after the earlier ones. Each short gap that's
 // then left has one of the fills, if the swap disturbs it. Each repair needs just the swaps that it
@@ -105,6 +146,7 @@ pub spec fn are_right_after(
   recorded: Capture,
   max_gap: Size,
 ) -> Bool {
+  opaque
   swaps = earlier + [made.found]
   (before, after) = (replayed(recorded.frames, earlier), replayed(recorded.frames, swaps))
   made.found.reduction == disagreement(recorded.links, before) - disagreement(recorded.links, after)

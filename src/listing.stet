@@ -24,7 +24,7 @@ pub data ListedFill { number: Size, filled: Fill, needs: List<Size>, swaps_befor
 pub data Listing { swaps: List<ListedSwap>, fills: List<ListedFill> }
 
 pub fn Listing.new(take proposed: Plan) -> Listing {
-  claim result.is_of(proposed)
+  claim are_swaps_of(result.swaps, proposed) and are_fills_of(result.fills, proposed)
 
   swaps = swaps_of(proposed)
   Plan { fills, needs, .. } = take proposed
@@ -32,6 +32,8 @@ pub fn Listing.new(take proposed: Plan) -> Listing {
 }
 
 pub fn swaps_of(proposed: Plan) -> List<ListedSwap> {
+  claim are_swaps_of(result, proposed)
+
   List.filled_by(proposed.swaps.size, number => {
     ListedSwap { number, found: proposed.swaps[number], needs: proposed.needs[number] }
   })
@@ -95,6 +97,20 @@ pub fn Listing.labels_of(self, number: Size) -> List<Size>? {
   @labels_at(:fill(try @fills.find_where(listed => listed.number == number)))
 }
 
+pub proof fn upload_is_right(
+  swaps: [ListedSwap],
+  fills: [ListedFill],
+  proposed: Plan,
+  recorded: Capture,
+  max_gap: Size,
+) {
+  require proposed.is_right_for(recorded, max_gap)
+  require are_swaps_of(swaps, proposed) and are_fills_of(fills, proposed)
+  claim are_right_for(swaps, fills, recorded, max_gap)
+
+  prove as_found(swaps) == proposed.swaps
+}
+
 // ## The terms that claims use
 
 pub spec fn as_found(swaps: [ListedSwap]) -> [FoundSwap] { swaps.map(listed => listed.found) }
@@ -115,32 +131,45 @@ pub spec fn ListedSwap.disturbs(self, filled: Fill) -> Bool {
     and is_within(@reach, filled.label, filled.start, filled.start + filled.points.size)
 }
 
-// It has just the plan's repairs, under the plan's numbers.
-pub spec fn Listing.is_of(self, proposed: Plan) -> Bool {
-  as_found(@swaps) == proposed.swaps
-    and (every index, listed in @swaps {
-      listed.number == index and listed.needs == proposed.needs[index]
-    })
-    and @fills.size == proposed.fills.size
-    and every index, listed in @fills {
-      listed.number == proposed.swaps.size + index
-        and listed.filled == proposed.fills[index]
-        and listed.needs == proposed.needs[listed.number]
-        and listed.swaps_before == proposed.swaps.size
-    }
+// These are just the plan's swaps, under the plan's numbers.
+pub spec fn are_swaps_of(swaps: [ListedSwap], proposed: Plan) -> Bool {
+  swaps.size == proposed.swaps.size and every index, listed in swaps {
+    listed.number == index
+      and listed.found == proposed.swaps[index]
+      and listed.needs == proposed.needs[index]
+      and listed.by is none
+      and listed.reach is none
+  }
+}
+
+pub spec fn are_fills_of(fills: [ListedFill], proposed: Plan) -> Bool {
+  fills.size == proposed.fills.size and every index, listed in fills {
+    listed.number == proposed.swaps.size + index
+      and listed.filled == proposed.fills[index]
+      and listed.needs == proposed.needs[proposed.swaps.size + index]
+      and listed.swaps_before == proposed.swaps.size
+  }
 }
 
 // Each swap reduces the disagreement, each fill has a short gap to itself after the swaps before
 // it, and each repair needs just the swaps that it builds on.
 pub spec fn Listing.is_right_for(self, recorded: Capture, max_gap: Size) -> Bool {
-  swaps = as_found(@swaps)
-  each_reduces(recorded.links, recorded.frames, swaps)
-    and (every index, listed in @swaps {
-      swap_needs(listed.needs, recorded.links, swaps[..index], listed.found)
+  are_right_for(@swaps, @fills, recorded, max_gap)
+}
+
+pub spec fn are_right_for(
+  swaps: [ListedSwap],
+  fills: [ListedFill],
+  recorded: Capture,
+  max_gap: Size,
+) -> Bool {
+  each_reduces(recorded.links, recorded.frames, as_found(swaps))
+    and (every index, listed in swaps {
+      swap_needs(listed.needs, recorded.links, as_found(swaps)[..index], listed.found)
     })
-    and (every listed in @fills { listed.is_right_among(@swaps, recorded, max_gap) })
-    and every ours in @fills {
-      every theirs in @fills { ours == theirs or ours.comes_apart_from(theirs, @swaps) }
+    and (every listed in fills { listed.is_right_among(swaps, recorded, max_gap) })
+    and every ours in fills {
+      every theirs in fills { ours == theirs or ours.comes_apart_from(theirs, swaps) }
     }
 }
 

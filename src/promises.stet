@@ -20,8 +20,9 @@ pub proof fn long_gaps_stay_empty(
   claim every at in start..end { entry_at(cleaned, at, label) is none }
 }
 
-// A fill that remains puts just its own points in its gap. One that's flagged or held has nothing
-// filled in its place.
+// A fill that remains puts just its own points in its gap. One that's flagged has nothing filled in
+// its place, under any number. Nor has any other, except by a fill from before or after a hand
+// swap.
 pub proof fn fills_follow_their_verdicts(
   cleaned: [CleanFrame],
   recorded: Capture,
@@ -31,15 +32,29 @@ pub proof fn fills_follow_their_verdicts(
   index: Size,
 ) {
   require is_cleaned(cleaned, recorded.frames, repairs, verdicts, max_gap)
-  require repairs.is_right_for(recorded, max_gap) and index < repairs.fills.size
-  claim every step, point in repairs.fills[index].filled.points {
-    entry =
-      entry_at(cleaned, repairs.fills[index].filled.start + step, repairs.fills[index].filled.label)
-    if verdicts.of_fills[index] is :remains {
-      entry == some(:filled(point))
-    } else {
-      entry is not some(:filled(_))
+  require repairs.is_right_for(recorded, max_gap) and verdicts.follow_from_flags(repairs)
+  require index < repairs.fills.size
+
+  spec listed = repairs.fills[index]
+  claim every step, point in listed.filled.points {
+    entry = entry_at(cleaned, listed.filled.start + step, listed.filled.label)
+    match verdicts.of_fills[index] {
+      :remains => entry == some(:filled(point))
+      :flagged => entry is not some(:filled(_))
+      :replaced | :held => entry is not some(:filled(_)) or any other in repairs.fills {
+        other.swaps_before != listed.swaps_before and other.filled.overlaps(listed.filled)
+      }
     }
+  }
+
+  remaining_fills_are_apart(recorded, repairs, verdicts, max_gap)
+  prove every other in repairs.fills {
+    if other.swaps_before == listed.swaps_before and other.filled.overlaps(listed.filled) {
+      other == listed
+    }
+  } by {
+    frames = replayed(recorded.frames, as_found(repairs.swaps)[..listed.swaps_before])
+    gaps_that_overlap_are_one(frames, other.filled, listed.filled, max_gap)
   }
 }
 
@@ -73,8 +88,10 @@ pub proof fn has_one_answer(
 ) {
   require is_cleaned(ours, recorded.frames, repairs, verdicts, max_gap)
   require is_cleaned(theirs, recorded.frames, repairs, verdicts, max_gap)
-  require repairs.is_right_for(recorded, max_gap)
+  require repairs.is_right_for(recorded, max_gap) and verdicts.follow_from_flags(repairs)
   claim ours == theirs
+
+  remaining_fills_are_apart(recorded, repairs, verdicts, max_gap)
 }
 
 proof fn reductions_add_up(

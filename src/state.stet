@@ -7,8 +7,8 @@ import ./access
 import ./calibration { Calibration }
 import ./capture { Capture, Labels, Limits, have_width }
 import ./clean { CleanFrame, is_cleaned }
-import ./hand_swap { Basis, Draft, HandSwap, HandSwaps }
-import ./listing { ListedFill, ListedSwap, Listing }
+import ./hand_swap { Basis, Draft, HandSwap, HandSwaps, are_right_after, as_listed }
+import ./listing { ListedFill, ListedSwap, Listing, are_fills_of, are_swaps_of, as_found }
 import ./new_take { NewTake }
 import ./plan { Plan }
 import ./upload { FrameRate, TakeName }
@@ -86,7 +86,9 @@ pub fn State.listing_of(self, id: Str) -> Listing {
 
   var repairs = Listing(@plan_of(id))
   by_hand = @hand_swaps.get(id) else return repairs
-  for made in by_hand.listed {
+  for done, made in by_hand.listed {
+    invariant @is_listing_with(id, repairs.swaps, repairs.fills, by_hand.listed[..done])
+
     fills = @hand_fills.get((id, made.swap.number)) else panic("each hand swap has its fills")
     repairs.add(made.swap, fills)
   }
@@ -198,9 +200,7 @@ pub fn State.remove_take(edit self, id: Str) {
   @plans.remove(id)
   @acceptances.remove(id)
   @hand_swaps.remove(id)
-
-  // `remove_range` would read these rows, which may be large.
-  for key in @hand_fills.keys_in(:under(id)) { @hand_fills.remove(key) }
+  _ = @hand_fills.remove_range(:under(id))
   _ = @flags.remove_range(:under(id))
 }
 
@@ -327,10 +327,47 @@ pub proof fn promises_apply(
     and frames.size == staged.frame_count
     and every frame in frames { frame.size == staged.labels.size }
 
+  listing_is_right(state, id, repairs.swaps, repairs.fills, state.listed_by_hand(id).size)
+  prove every other: Listing {
+    if state.is_listing(id, other) { other == repairs }
+  }
+
   prove every other: Verdicts {
     if state.are_verdicts(id, repairs, other) { other == verdicts }
   } by {
     verdicts_agree(state, id, repairs, verdicts, other, repairs.swaps.size)
+  }
+}
+
+// The upload's repairs are right, and so are they together with the first `count` hand swaps'.
+proof fn listing_is_right(
+  state: State,
+  id: Str,
+  swaps: [ListedSwap],
+  fills: [ListedFill],
+  count: Int,
+) {
+  require state.is_valid() and 0 <= count <= state.listed_by_hand(id).size
+  require state.is_listing_with(id, swaps, fills, state.listed_by_hand(id)[..count])
+  claim state.takes.row(id) is some(staged)
+    and state.captures.row(id) is some(recorded)
+    and listing.are_right_for(swaps, fills, recorded, staged.limits.max_gap)
+
+  if state.takes.row(id) is some(staged)
+      and state.captures.row(id) is some(recorded)
+      and state.plans.row(id) is some(proposed) {
+    if count == 0 {
+      listing.upload_is_right(swaps, fills, proposed, recorded, staged.limits.max_gap)
+    } else {
+      by_hand = state.listed_by_hand(id)
+      made = by_hand[count - 1].swap
+      brought = state.hand_fills.row((id, made.number)) else []
+      (earlier, older) = (swaps[..swaps.size - 1], fills[..fills.size - brought.size])
+      prove swaps == earlier + [made] and fills == older + brought
+      prove as_found(earlier) == proposed.swaps + as_found(as_listed(by_hand[..count - 1]))
+      listing_is_right(state, id, earlier, older, count - 1)
+      hand_swap.keeps_them_right(earlier, older, made, brought, recorded, staged.limits.max_gap)
+    }
   }
 }
 
@@ -358,10 +395,13 @@ pub spec fn State.is_valid(self) -> Bool {
       @captures.row(id) is some(recorded)
         and @plans.row(id) is some(proposed)
         and staged.goes_with(recorded, proposed)
+        and @has_right_hand_swaps(id, recorded, proposed, staged.limits.max_gap)
     } else {
       @captures.row(id) is none
         and @plans.row(id) is none
         and @acceptances.row(id) is none
+        and @hand_swaps.row(id) is none
+        and (every number: Int { @hand_fills.row((id, number)) is none })
         and every number: Int { not @is_flagged(id, number) }
     }
   }
@@ -376,8 +416,41 @@ pub spec fn Take.goes_with(self, recorded: Capture, proposed: Plan) -> Bool {
     and proposed.is_right_for(recorded, @limits.max_gap)
 }
 
+// Each hand swap reduces the disagreement, and is stored with the fills that are right for it.
+spec fn State.has_right_hand_swaps(
+  self,
+  id: Str,
+  recorded: Capture,
+  proposed: Plan,
+  max_gap: Size,
+) -> Bool {
+  by_hand = @listed_by_hand(id)
+  (if @hand_swaps.row(id) is some(row) { row.are_numbered_from(proposed.needs.size) })
+    and (every number: Int {
+      if @hand_fills.row((id, number)) is not none { @has_hand_swap(id, number) }
+    })
+    and every index, made in by_hand {
+      earlier = proposed.swaps + as_found(as_listed(by_hand[..index]))
+      made.swap.found.reduction > 0
+        and @hand_fills.row((id, made.swap.number)) is some(fills)
+        and made.fill_count == fills.size
+        and are_right_after(earlier, made.swap, fills, recorded, max_gap)
+    }
+}
+
+spec fn State.listed_by_hand(self, id: Str) -> [HandSwap] {
+  if @hand_swaps.row(id) is some(by_hand) { by_hand.listed } else { [] }
+}
+
+// The fills that came with these hand swaps.
+spec fn State.fills_with(self, id: Str, by_hand: [HandSwap]) -> [ListedFill] {
+  last = by_hand.last() else return []
+  fills = @hand_fills.row((id, last.swap.number)) else []
+  @fills_with(id, by_hand[..by_hand.size - 1]) + fills
+}
+
 spec fn State.has_hand_swap(self, id: Str, number: Int) -> Bool {
-  @hand_swaps.row(id) is some(by_hand) and by_hand.listed.any(made => made.swap.number == number)
+  any made in @listed_by_hand(id) { made.swap.number == number }
 }
 
 // A hand swap's fills don't change while it's listed.
@@ -393,9 +466,25 @@ pub spec fn State.is_flagged(self, id: Str, number: Int) -> Bool {
   any performer_id: Text { @flags.row((id, number, performer_id)) is not none }
 }
 
-// These are the take's own repairs.
+// These are the take's own repairs: those of its upload, and then those of its hand swaps.
 pub spec fn State.is_listing(self, id: Str, repairs: Listing) -> Bool {
-  @plans.row(id) is some(proposed) and repairs.is_of(proposed)
+  @is_listing_with(id, repairs.swaps, repairs.fills, @listed_by_hand(id))
+}
+
+spec fn State.is_listing_with(
+  self,
+  id: Str,
+  swaps: [ListedSwap],
+  fills: [ListedFill],
+  by_hand: [HandSwap],
+) -> Bool {
+  @plans.row(id) is some(proposed)
+    and proposed.swaps.size <= swaps.size
+    and proposed.fills.size <= fills.size
+    and are_swaps_of(swaps[..proposed.swaps.size], proposed)
+    and are_fills_of(fills[..proposed.fills.size], proposed)
+    and swaps[proposed.swaps.size..] == as_listed(by_hand)
+    and fills[proposed.fills.size..] == @fills_with(id, by_hand)
 }
 
 // These are the verdicts that the take's own flags give those repairs.

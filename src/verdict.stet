@@ -30,12 +30,12 @@ pub fn decide(repairs: Listing, flagged: Set<Int>) -> Verdicts {
 
   of_swaps = decide_swaps(repairs.swaps, flagged)
   objected = flagged_entries(repairs.fills, flagged)
-  of_fills = repairs.fills.map(listed => {
-    if flagged.has(listed.number) { return Verdict.flagged }
-    if has_replacement(listed, repairs.swaps, of_swaps) { return :replaced }
-    if covers_any(listed.filled, objected) { return :held }
-    by_needs(listed.needs, of_swaps)
-  })
+  of_fills = repairs.fills.map(listed => decide_fill(listed, repairs, of_swaps, flagged, objected))
+  prove every listed in repairs.fills {
+    meets_flagged(listed.filled, repairs.fills, flagged) == any index, other in repairs.fills {
+      of_fills.get(index) is some(:flagged) and other.filled.overlaps(listed.filled)
+    }
+  }
 
   Verdicts { of_swaps, of_fills }
 }
@@ -53,12 +53,47 @@ pub fn decide_swaps(swaps: [ListedSwap], flagged: Set<Int>) -> List<Verdict> {
   verdicts
 }
 
+// `objected` has the entries of the flagged fills.
+fn decide_fill(
+  listed: ListedFill,
+  repairs: Listing,
+  of_swaps: [Verdict],
+  flagged: Set<Int>,
+  objected: Set<(Int, Size)>,
+) -> Verdict {
+  proved require every at: Int, label: Size {
+    objected.has((at, label)) == is_objected_to(repairs.fills, flagged, at, label)
+  }
+
+  claim result
+    == if flagged.has(listed.number) {
+      :flagged
+    } else if is_replaced(listed, repairs.swaps, of_swaps) {
+      :replaced
+    } else if all_remain(listed.needs, of_swaps)
+        and not meets_flagged(listed.filled, repairs.fills, flagged) {
+          :remains
+        } else {
+          :held
+        }
+
+  if flagged.has(listed.number) { return :flagged }
+  if has_replacement(listed, repairs.swaps, of_swaps) { return :replaced }
+  proof overlaps_share_an_entry(listed.filled, repairs.fills, flagged)
+  if covers_any(listed.filled, objected) { :held } else { by_needs(listed.needs, of_swaps) }
+}
+
 fn by_needs(needs: [Size], earlier: [Verdict]) -> Verdict {
+  claim needs.all(swap => swap < earlier.size)
+  claim result == if all_remain(needs, earlier) { :remains } else { :held }
+
   if needs.any(swap => swap >= earlier.size) { panic("a repair needs only earlier swaps") }
   if needs.all(swap => earlier[swap] is :remains) { :remains } else { :held }
 }
 
 fn has_replacement(listed: ListedFill, swaps: [ListedSwap], verdicts: [Verdict]) -> Bool {
+  claim result == is_replaced(listed, swaps, verdicts)
+
   filled = listed.filled
   any later in listed.swaps_before..swaps.size {
     verdicts[later] is :remains
@@ -70,21 +105,35 @@ fn has_replacement(listed: ListedFill, swaps: [ListedSwap], verdicts: [Verdict])
 // The frame and the label of each entry that a flagged fill has.
 fn flagged_entries(fills: [ListedFill], flagged: Set<Int>) -> Set<(Int, Size)> {
   claim every at: Int, label: Size {
-    result.has((at, label)) == any listed in fills {
-      flagged.has(listed.number) and listed.filled.covers(at, label)
-    }
+    result.has((at, label)) == is_objected_to(fills, flagged, at, label)
   }
 
   var entries = Set<(Int, Size)>()
-  for listed in fills {
+  for done, listed in fills {
+    invariant every at: Int, label: Size {
+      entries.has((at, label)) == is_objected_to(fills[..done], flagged, at, label)
+    }
+
     if not flagged.has(listed.number) { continue }
-    for at in listed.filled.start..listed.filled.end() { entries.add((at, listed.filled.label)) }
+    filled = listed.filled
+    for next in filled.start..filled.end() {
+      invariant every at: Int, label: Size {
+        entries.has((at, label))
+          == (is_objected_to(fills[..done], flagged, at, label)
+            or (filled.covers(at, label) and at < next))
+      }
+
+      entries.add((next, filled.label))
+    }
   }
 
   entries
 }
 
 fn covers_any(filled: Fill, entries: Set<(Int, Size)>) -> Bool {
+  claim result
+    == any at in filled.start..filled.start + filled.points.size { entries.has((at, filled.label)) }
+
   any at in filled.start..filled.end() { entries.has((at, filled.label)) }
 }
 
@@ -101,11 +150,11 @@ pub spec fn Verdicts.follow_from_flags(self, repairs: Listing) -> Bool {
 
 spec fn Verdicts.for_unflagged(self, repairs: Listing, listed: ListedFill) -> Verdict {
   if is_replaced(listed, repairs.swaps, @of_swaps) { return :replaced }
-  meets_flagged = any index, other in repairs.fills {
+  is_in_the_way = any index, other in repairs.fills {
     @of_fills.get(index) is some(:flagged) and other.filled.overlaps(listed.filled)
   }
 
-  if all_remain(listed.needs, @of_swaps) and not meets_flagged { :remains } else { :held }
+  if all_remain(listed.needs, @of_swaps) and not is_in_the_way { :remains } else { :held }
 }
 
 // A swap that came after the fill disturbs it, and remains.
@@ -126,4 +175,27 @@ pub spec fn suit_swaps(verdicts: [Verdict], swaps: [ListedSwap]) -> Bool {
 
 pub spec fn all_remain(needs: [Size], verdicts: [Verdict]) -> Bool {
   every swap in needs { verdicts.get(swap) is some(:remains) }
+}
+
+spec fn is_objected_to(fills: [ListedFill], flagged: Set<Int>, at: Int, label: Size) -> Bool {
+  any listed in fills {
+    flagged.has(listed.number) and listed.filled.covers(at, label)
+  }
+}
+
+spec fn meets_flagged(filled: Fill, fills: [ListedFill], flagged: Set<Int>) -> Bool {
+  any other in fills { flagged.has(other.number) and other.filled.overlaps(filled) }
+}
+
+proof fn overlaps_share_an_entry(filled: Fill, fills: [ListedFill], flagged: Set<Int>) {
+  claim meets_flagged(filled, fills, flagged)
+    == any at in filled.start..filled.start + filled.points.size {
+      is_objected_to(fills, flagged, at, filled.label)
+    }
+
+  prove every other in fills {
+    if flagged.has(other.number) and other.filled.overlaps(filled) {
+      is_objected_to(fills, flagged, max(other.filled.start, filled.start), filled.label)
+    }
+  }
 }

@@ -134,3 +134,120 @@ proof fn gap_is_still_there(
     is_seen(ours, at, filled.label) == is_seen(theirs, at, filled.label)
   }
 }
+
+proof fn fill_keeps_its_gap(
+  recorded: Capture,
+  repairs: Listing,
+  verdicts: Verdicts,
+  max_gap: Size,
+  index: Int,
+) {
+  require repairs.is_right_for(recorded, max_gap) and verdicts.follow_from_flags(repairs)
+  require verdicts.of_fills.get(index) is some(:remains)
+  claim repairs.fills[index].filled.is_in_short_gap(
+    relabeled(recorded.frames, as_found(repairs.swaps), verdicts.of_swaps),
+    max_gap,
+  )
+
+  (listed, of_swaps) = (repairs.fills[index], verdicts.of_swaps)
+  earlier = as_found(repairs.swaps)[..listed.swaps_before]
+  swaps_are_grounded(recorded.links, repairs.swaps, of_swaps, listed.swaps_before)
+  gap_is_still_there(
+    recorded.links, recorded.frames, earlier, of_swaps, listed.filled, listed.needs, max_gap,
+  )
+  later_swaps_spare_gap(recorded, repairs.swaps, of_swaps, listed, max_gap, repairs.swaps.size)
+}
+
+// The swaps that came after a fill leave its gap alone, unless they replace it.
+proof fn later_swaps_spare_gap(
+  recorded: Capture,
+  swaps: [ListedSwap],
+  verdicts: [Verdict],
+  listed: ListedFill,
+  max_gap: Size,
+  count: Int,
+) {
+  require listed.swaps_before <= count <= swaps.size and not is_replaced(listed, swaps, verdicts)
+  require every later in listed.swaps_before..swaps.size {
+    swaps[later].knows_its_reach(recorded.links)
+  }
+
+  require listed.filled.is_in_short_gap(
+    relabeled(recorded.frames, as_found(swaps)[..listed.swaps_before], verdicts),
+    max_gap,
+  )
+  claim listed.filled.is_in_short_gap(
+    relabeled(recorded.frames, as_found(swaps)[..count], verdicts),
+    max_gap,
+  )
+
+  if count > listed.swaps_before {
+    later_swaps_spare_gap(recorded, swaps, verdicts, listed, max_gap, count - 1)
+    (made, filled) = (swaps[count - 1].found.swap, listed.filled)
+    before = relabeled(recorded.frames, as_found(swaps)[..count - 1], verdicts)
+    if verdicts.get(count - 1) is some(:remains) {
+      made.leaves_the_rest(before)
+      prove not swaps[count - 1].disturbs(filled)
+      prove every at in filled.start - 1..filled.start + filled.points.size + 1 {
+        not made.touches(at, filled.label)
+          and is_seen(made.applied_to(before), at, filled.label)
+            == is_seen(before, at, filled.label)
+      }
+    }
+  }
+}
+
+// Two fills that remain have no entry in common. They'd have the same gap, so the swap that brought
+// the later one would have replaced the earlier.
+proof fn remaining_fills_are_apart(
+  recorded: Capture,
+  repairs: Listing,
+  verdicts: Verdicts,
+  max_gap: Size,
+) {
+  require repairs.is_right_for(recorded, max_gap) and verdicts.follow_from_flags(repairs)
+  claim every i, ours in repairs.fills {
+    every j, theirs in repairs.fills {
+      if verdicts.of_fills[i] is :remains
+          and verdicts.of_fills[j] is :remains
+          and ours.filled.overlaps(theirs.filled) {
+        ours == theirs
+      }
+    }
+  } by {
+    frames = relabeled(recorded.frames, as_found(repairs.swaps), verdicts.of_swaps)
+    fill_keeps_its_gap(recorded, repairs, verdicts, max_gap, i)
+    fill_keeps_its_gap(recorded, repairs, verdicts, max_gap, j)
+    gaps_that_overlap_are_one(frames, ours.filled, theirs.filled, max_gap)
+    if ours.swaps_before < theirs.swaps_before {
+      fill_needs_its_swap(recorded.links, repairs.swaps, theirs)
+    } else if theirs.swaps_before < ours.swaps_before {
+      fill_needs_its_swap(recorded.links, repairs.swaps, ours)
+    }
+  }
+}
+
+proof fn gaps_that_overlap_are_one(frames: [Frame], ours: Fill, theirs: Fill, max_gap: Int) {
+  require ours.is_in_short_gap(frames, max_gap) and theirs.is_in_short_gap(frames, max_gap)
+  require ours.overlaps(theirs)
+  claim ours.start == theirs.start and ours.points.size == theirs.points.size
+}
+
+// A fill needs the hand swap that brought it.
+proof fn fill_needs_its_swap(links: [Link], swaps: [ListedSwap], listed: ListedFill) {
+  require 0 < listed.swaps_before <= swaps.size
+  require swaps[listed.swaps_before - 1].knows_its_reach(links)
+  require swaps[listed.swaps_before - 1].disturbs(listed.filled)
+  require fill_needs(listed.needs, links, as_found(swaps)[..listed.swaps_before], listed.filled)
+  claim listed.needs.has(listed.swaps_before - 1)
+
+  (last, filled) = (listed.swaps_before - 1, listed.filled)
+  made = swaps[last].found.swap
+  at = max(made.start, filled.start - 2)
+  prove is_near(links, made.labels(), filled.label)
+  prove every label in made.labels() {
+    is_last_to_touch(last, as_found(swaps)[..listed.swaps_before], at, label)
+  }
+
+  prove any label in made.labels() { is_near(links, [filled.label], label) }
+}
