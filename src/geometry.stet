@@ -23,6 +23,7 @@ pub fn distance(p: Point, q: Point) -> Int {
 // get there from `p`, and `to_r` more to get to `r`.
 pub fn acceleration(p: Point, q: Point, r: Point, to_q: Int = 1, to_r: Int = 1) -> Int {
   require to_q > 0 and to_r > 0
+  claim if to_q == 1 and to_r == 1 { result == miss(p, q, r) }
 
   [0, 1, 2]
     .sum(axis => {
@@ -30,6 +31,15 @@ pub fn acceleration(p: Point, q: Point, r: Point, to_q: Int = 1, to_r: Int = 1) 
       (after / to_r - before / to_q).pow(2)
     })
     .isqrt()
+}
+
+// How far `r` is from where repeating the step from `p` to `q` would put it, rounded down.
+pub spec fn miss(p: Point, q: Point, r: Point) -> Int {
+  (
+    square(r[0].units - (2 * q[0].units - p[0].units))
+      + square(r[1].units - (2 * q[1].units - p[1].units))
+      + square(r[2].units - (2 * q[2].units - p[2].units))
+  ).isqrt()
 }
 
 spec fn squared_distance(p: Point, q: Point) -> Int {

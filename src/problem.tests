@@ -112,5 +112,5 @@ test "the largest jump that the volume allows is measured" {
   frames: List<CleanFrame> = [[far], [near], [far]]
   search = Search { kind: none, over: 0, tolerance: 20_000 }
   expect search.page(frames, checks_for([], 1), Cursor { at: 0, index: 0 }, 9).problems
-    == [Problem { check: :jump(0), start: 2, end: 3, worst: 692_820_323 }]
+    == [Problem { check: :jump(0), index: 0, start: 2, end: 3, worst: 692_820_323 }]
 }

@@ -39,6 +39,14 @@ fn list(_: Crew, request: Request, id: Str, wanted: Wanted) -> ProblemsPage {
 }
 
 fn page_of(state: State, id: Str, wanted: Wanted) -> ProblemsPage {
+  // All of the take's checks are made, on the very frames that it would export.
+  claim before Search.page(_, frames, made, _, _) {
+    state.is_cleaned(id, frames)
+      and state.takes.row(id) is some(row)
+      and state.captures.row(id) is some(stored)
+      and problem.are_checks_for(made, stored.links, row.labels.size)
+  }
+
   staged = error.found(state.takes.get(id))
   recorded = state.capture_of(id)
   tolerance = staged.limits.tolerance.units
