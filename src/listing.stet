@@ -151,6 +151,18 @@ pub spec fn are_fills_of(fills: [ListedFill], proposed: Plan) -> Bool {
   }
 }
 
+pub spec fn have_own_numbers(swaps: [ListedSwap], fills: [ListedFill]) -> Bool {
+  (every j in 0..swaps.size {
+    every i in 0..j { swaps[i].number < swaps[j].number }
+  })
+    and (every j in 0..fills.size {
+      every i in 0..j { fills[i].number < fills[j].number }
+    })
+    and every made in swaps {
+      every listed in fills { made.number != listed.number }
+    }
+}
+
 // Each swap reduces the disagreement, each fill has a short gap to itself after the swaps before
 // it, and each repair needs just the swaps that it builds on.
 pub spec fn Listing.is_right_for(self, recorded: Capture, max_gap: Size) -> Bool {

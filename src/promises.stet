@@ -58,6 +58,37 @@ pub proof fn fills_follow_their_verdicts(
   }
 }
 
+// A flagged swap can't come back under a new number. No later swap that remains touches any of its
+// entries.
+pub proof fn flagged_swaps_stay_out(
+  recorded: Capture,
+  repairs: Listing,
+  verdicts: Verdicts,
+  max_gap: Size,
+  index: Size,
+  at: Int,
+  label: Size,
+) {
+  require repairs.is_right_for(recorded, max_gap) and verdicts.follow_from_flags(repairs)
+  require verdicts.of_swaps.get(index) is some(:flagged)
+  require repairs.swaps[index].found.swap.touches(at, label)
+  claim every later in index..repairs.swaps.size {
+    if verdicts.of_swaps[later] is :remains {
+      not repairs.swaps[later].found.swap.touches(at, label)
+    }
+  }
+
+  swaps_are_grounded(recorded.links, repairs.swaps, verdicts.of_swaps, repairs.swaps.size)
+  entry_stays_unsettled(
+    recorded.links,
+    as_found(repairs.swaps),
+    verdicts.of_swaps,
+    index,
+    at,
+    label,
+  )
+}
+
 // The measured positions agree with the calibration at least as well as they did in the upload.
 pub proof fn never_fits_worse(
   cleaned: [CleanFrame],

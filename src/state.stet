@@ -339,6 +339,33 @@ pub proof fn promises_apply(
   }
 }
 
+// No two of a take's repairs have the same number, so a flag is for just one of them.
+pub proof fn numbers_are_distinct(state: State, id: Str, repairs: Listing) {
+  require state.is_valid() and state.is_listing(id, repairs)
+  claim listing.have_own_numbers(repairs.swaps, repairs.fills)
+
+  numbers_rise(state, id, repairs.swaps, repairs.fills, state.listed_by_hand(id).size)
+}
+
+proof fn numbers_rise(state: State, id: Str, swaps: [ListedSwap], fills: [ListedFill], count: Int) {
+  require state.is_valid() and 0 <= count <= state.listed_by_hand(id).size
+  require state.is_listing_with(id, swaps, fills, state.listed_by_hand(id)[..count])
+  claim listing.have_own_numbers(swaps, fills)
+  claim every later in state.listed_by_hand(id)[count..] {
+    (every listed in swaps { listed.number < later.swap.number })
+      and every listed in fills { listed.number < later.swap.number }
+  }
+
+  if count > 0 {
+    made = state.listed_by_hand(id)[count - 1].swap
+    brought = state.hand_fills.row((id, made.number)) else []
+    (earlier, older) = (swaps[..swaps.size - 1], fills[..fills.size - brought.size])
+    prove swaps == earlier + [made] and fills == older + brought
+    prove every index, listed in brought { listed.number == made.number + 1 + index }
+    numbers_rise(state, id, earlier, older, count - 1)
+  }
+}
+
 // The upload's repairs are right, and so are they together with the first `count` hand swaps'.
 proof fn listing_is_right(
   state: State,

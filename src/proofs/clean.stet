@@ -109,6 +109,30 @@ proof fn swaps_still_reduce(
   }
 }
 
+// Once a swap that doesn't remain has touched an entry, each later one that touches it is left out.
+proof fn entry_stays_unsettled(
+  links: [Link],
+  swaps: [FoundSwap],
+  verdicts: [Verdict],
+  index: Size,
+  at: Int,
+  label: Size,
+) {
+  require are_grounded(links, swaps, verdicts) and index < swaps.size
+  require swaps[index].swap.touches(at, label) and verdicts.get(index) is not some(:remains)
+  claim not is_settled(swaps, verdicts, at, label)
+  claim every later in index..swaps.size {
+    if swaps[later].swap.touches(at, label) { verdicts.get(later) is not some(:remains) }
+  }
+
+  last = swaps.size - 1
+  if index < last {
+    entry_stays_unsettled(links, swaps[..last], verdicts, index, at, label)
+  }
+
+  prove if swaps[last].swap.touches(at, label) { is_last_to_touch(last, swaps, at, label) }
+}
+
 proof fn gap_is_still_there(
   links: [Link],
   uploaded: [Frame],
