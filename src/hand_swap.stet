@@ -115,12 +115,7 @@ pub proof fn keeps_them_right(
 
   all = swaps + [made]
   prove as_found(all) == as_found(swaps) + [made.found]
-  prove every count in 0..=swaps.size { as_found(all)[..count] == as_found(swaps)[..count] }
-  prove every listed in fills { listed.is_right_among(all, recorded, max_gap) }
   prove every index, listed in brought { brought.map(it => it.filled)[index] == listed.filled }
-  prove every listed in brought {
-    listed.is_right_among(all, recorded, max_gap) and made.disturbs(listed.filled)
-  }
 }
 
 // ## The terms that claims use

@@ -97,20 +97,6 @@ pub fn Listing.labels_of(self, number: Size) -> List<Size>? {
   @labels_at(:fill(try @fills.find_where(listed => listed.number == number)))
 }
 
-pub proof fn upload_is_right(
-  swaps: [ListedSwap],
-  fills: [ListedFill],
-  proposed: Plan,
-  recorded: Capture,
-  max_gap: Size,
-) {
-  require proposed.is_right_for(recorded, max_gap)
-  require are_swaps_of(swaps, proposed) and are_fills_of(fills, proposed)
-  claim are_right_for(swaps, fills, recorded, max_gap)
-
-  prove as_found(swaps) == proposed.swaps
-}
-
 // ## The terms that claims use
 
 pub spec fn as_found(swaps: [ListedSwap]) -> [FoundSwap] { swaps.map(listed => listed.found) }

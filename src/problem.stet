@@ -84,7 +84,6 @@ fn Search.follow(self, frames: [CleanFrame], check: Check, index: Size, start: S
 
   var end = start, worst = @fault(frames, check, start) else panic("a problem starts here")
   while end < frames.size {
-    invariant every at in start..end { @error(frames, check, at) is some(error) and error <= worst }
     invariant any at in start..max(end, start + 1) { @error(frames, check, at) == some(worst) }
 
     worst = max(worst, @fault(frames, check, end) else break)

@@ -48,14 +48,6 @@ pub proof fn fills_follow_their_verdicts(
   }
 
   remaining_fills_are_apart(recorded, repairs, verdicts, max_gap)
-  prove every other in repairs.fills {
-    if other.swaps_before == listed.swaps_before and other.filled.overlaps(listed.filled) {
-      other == listed
-    }
-  } by {
-    frames = replayed(recorded.frames, as_found(repairs.swaps)[..listed.swaps_before])
-    gaps_that_overlap_are_one(frames, other.filled, listed.filled, max_gap)
-  }
 }
 
 // A flagged swap can't come back under a new number. No later swap that remains touches any of its

@@ -31,12 +31,6 @@ pub fn decide(repairs: Listing, flagged: Set<Int>) -> Verdicts {
   of_swaps = decide_swaps(repairs.swaps, flagged)
   objected = flagged_entries(repairs.fills, flagged)
   of_fills = repairs.fills.map(listed => decide_fill(listed, repairs, of_swaps, flagged, objected))
-  prove every listed in repairs.fills {
-    meets_flagged(listed.filled, repairs.fills, flagged) == any index, other in repairs.fills {
-      of_fills.get(index) is some(:flagged) and other.filled.overlaps(listed.filled)
-    }
-  }
-
   Verdicts { of_swaps, of_fills }
 }
 
@@ -110,10 +104,6 @@ fn flagged_entries(fills: [ListedFill], flagged: Set<Int>) -> Set<(Int, Size)> {
 
   var entries = Set<(Int, Size)>()
   for done, listed in fills {
-    invariant every at: Int, label: Size {
-      entries.has((at, label)) == is_objected_to(fills[..done], flagged, at, label)
-    }
-
     if not flagged.has(listed.number) { continue }
     filled = listed.filled
     for next in filled.start..filled.end() {

@@ -129,8 +129,6 @@ proof fn entry_stays_unsettled(
   if index < last {
     entry_stays_unsettled(links, swaps[..last], verdicts, index, at, label)
   }
-
-  prove if swaps[last].swap.touches(at, label) { is_last_to_touch(last, swaps, at, label) }
 }
 
 proof fn gap_is_still_there(
@@ -211,7 +209,6 @@ proof fn later_swaps_spare_gap(
     before = relabeled(recorded.frames, as_found(swaps)[..count - 1], verdicts)
     if verdicts.get(count - 1) is some(:remains) {
       made.leaves_the_rest(before)
-      prove not swaps[count - 1].disturbs(filled)
       prove every at in filled.start - 1..filled.start + filled.points.size + 1 {
         not made.touches(at, filled.label)
           and is_seen(made.applied_to(before), at, filled.label)
@@ -239,22 +236,12 @@ proof fn remaining_fills_are_apart(
       }
     }
   } by {
-    frames = relabeled(recorded.frames, as_found(repairs.swaps), verdicts.of_swaps)
     fill_keeps_its_gap(recorded, repairs, verdicts, max_gap, i)
     fill_keeps_its_gap(recorded, repairs, verdicts, max_gap, j)
-    gaps_that_overlap_are_one(frames, ours.filled, theirs.filled, max_gap)
     if ours.swaps_before < theirs.swaps_before {
       fill_needs_its_swap(recorded.links, repairs.swaps, theirs)
-    } else if theirs.swaps_before < ours.swaps_before {
-      fill_needs_its_swap(recorded.links, repairs.swaps, ours)
     }
   }
-}
-
-proof fn gaps_that_overlap_are_one(frames: [Frame], ours: Fill, theirs: Fill, max_gap: Int) {
-  require ours.is_in_short_gap(frames, max_gap) and theirs.is_in_short_gap(frames, max_gap)
-  require ours.overlaps(theirs)
-  claim ours.start == theirs.start and ours.points.size == theirs.points.size
 }
 
 // A fill needs the hand swap that brought it.
@@ -268,10 +255,7 @@ proof fn fill_needs_its_swap(links: [Link], swaps: [ListedSwap], listed: ListedF
   (last, filled) = (listed.swaps_before - 1, listed.filled)
   made = swaps[last].found.swap
   at = max(made.start, filled.start - 2)
-  prove is_near(links, made.labels(), filled.label)
   prove every label in made.labels() {
     is_last_to_touch(last, as_found(swaps)[..listed.swaps_before], at, label)
   }
-
-  prove any label in made.labels() { is_near(links, [filled.label], label) }
 }

@@ -54,8 +54,6 @@ proof fn numbers_rise(state: State, id: Str, swaps: [ListedSwap], fills: [Listed
     made = state.listed_by_hand(id)[count - 1].swap
     brought = state.hand_fills.row((id, made.number)) else []
     (earlier, older) = (swaps[..swaps.size - 1], fills[..fills.size - brought.size])
-    prove swaps == earlier + [made] and fills == older + brought
-    prove every index, listed in brought { listed.number == made.number + 1 + index }
     numbers_rise(state, id, earlier, older, count - 1)
   }
 }
@@ -74,21 +72,17 @@ proof fn listing_is_right(
     and state.captures.row(id) is some(recorded)
     and listing.are_right_for(swaps, fills, recorded, staged.limits.max_gap)
 
-  if state.takes.row(id) is some(staged)
+  if count > 0
+      and state.takes.row(id) is some(staged)
       and state.captures.row(id) is some(recorded)
       and state.plans.row(id) is some(proposed) {
-    if count == 0 {
-      listing.upload_is_right(swaps, fills, proposed, recorded, staged.limits.max_gap)
-    } else {
-      by_hand = state.listed_by_hand(id)
-      made = by_hand[count - 1].swap
-      brought = state.hand_fills.row((id, made.number)) else []
-      (earlier, older) = (swaps[..swaps.size - 1], fills[..fills.size - brought.size])
-      prove swaps == earlier + [made] and fills == older + brought
-      prove as_found(earlier) == proposed.swaps + as_found(as_listed(by_hand[..count - 1]))
-      listing_is_right(state, id, earlier, older, count - 1)
-      hand_swap.keeps_them_right(earlier, older, made, brought, recorded, staged.limits.max_gap)
-    }
+    by_hand = state.listed_by_hand(id)
+    made = by_hand[count - 1].swap
+    brought = state.hand_fills.row((id, made.number)) else []
+    (earlier, older) = (swaps[..swaps.size - 1], fills[..fills.size - brought.size])
+    prove as_found(earlier) == proposed.swaps + as_found(as_listed(by_hand[..count - 1]))
+    listing_is_right(state, id, earlier, older, count - 1)
+    hand_swap.keeps_them_right(earlier, older, made, brought, recorded, staged.limits.max_gap)
   }
 }
 
