@@ -130,6 +130,7 @@ fn State.has_flag_on(self, id: Str, made: HandSwap) -> Bool {
 
 // A verdict for each of the take's repairs.
 pub fn State.verdicts(self, id: Str, repairs: Listing) -> Verdicts {
+  proved require @is_listing(id, repairs)
   claim @are_verdicts(id, repairs, result)
 
   verdict.decide(repairs, @flagged_in(id))
@@ -163,6 +164,8 @@ pub fn State.add_take(edit self, id: Str, new: NewTake) {
 pub fn State.add_hand_swap(edit self, id: Str, draft: Draft) {
   staged = error.found(@takes.get(id))
   @check_still_open(id)
+
+  // The route's lock ensures this. Testing it lets the proof of `State.is_valid` rely on the draft.
   if @basis_of(id) != draft.basis { panic("a take's hand swaps are changed one at a time") }
 
   verdicts = verdict.decide_swaps(draft.basis.swaps, @flagged_in(id))
