@@ -3,8 +3,8 @@
 ## Open questions
 
 - Should a flag on a fill follow its marker to another label? A fill is held by a flagged fill with
-  its own label, as the ticket says. So if a hand swap moves a whole gap to another label, that
-  label gets a new fill, in much the same place, which remains until it's flagged too.
+  its own label, as the ticket says. So if a hand swap moves a gap to another label, that label
+  gets a new fill, in much the same place, which remains until it's flagged too.
 
 ## Rules that must always hold
 

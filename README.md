@@ -2,8 +2,9 @@
 
 An HTTP service that stages repairs to a day's motion capture takes. A technician uploads each take.
 The service proposes label swaps and fills for short gaps, from each performer's calibrated
-distances and the continuity of movement. Performers flag the repairs that spoil a movement, and a
-supervisor accepts the rest and exports the cleaned take.
+distances and the continuity of movement. The crew can list what's still wrong, and add swaps by
+hand. Performers flag the repairs that spoil a movement, and a supervisor accepts the rest and
+exports the cleaned take.
 
 ## Running it
 
@@ -59,7 +60,10 @@ reach the server, since it's meant for a studio's own network.
 | `GET /takes/:id/repairs` | crew, its performers | Lists its repairs. `status=` and `mine=true` narrow the list |
 | `GET /takes/:id/preview` | crew, its performers | Shows `count` frames (120, at most 600) from `first_frame`, as uploaded and as repaired |
 | `PUT`, `DELETE /takes/:id/repairs/:number/flag` | a performer whose marker it changes | Flags a repair, with an optional `reason`, or withdraws the flag |
-| `POST /takes/:id/accept` | supervisor | Accepts the repairs that remain, and closes the take to flags |
+| `GET /takes/:id/problems` | crew | Lists what would still be wrong with its export. `kind=` narrows the list |
+| `POST /takes/:id/swaps` | crew | Adds a hand swap, given its `first_frame`, `last_frame` and `moves` |
+| `DELETE /takes/:id/swaps/:number` | crew | Takes back the latest hand swap, and the fills that came with it |
+| `POST /takes/:id/accept` | supervisor | Accepts the repairs that remain, and closes the take to flags and hand swaps |
 | `GET /takes/:id/export` | supervisor | Returns an accepted take, cleaned |
 | `DELETE /takes/:id` | crew, or a supervisor once it's accepted | Deletes a take |
 
@@ -74,10 +78,11 @@ of it is hidden as well. Staging is given up after five. The server needs about 
 with that much, several of the largest uploads or exports at once may get 503.
 
 **A repair** is a `swap` or a `fill`, over frames that are numbered from 0. Its `status` is
-`remains`, `flagged`, or `held` if it builds on a swap that doesn't remain. `needs` names the swaps
-that it builds on. A swap's `reduction_mm` is what it takes off the *disagreement*, which is the sum,
-over every frame and every calibrated pair that's seen in it, of how far the pair's distance is from
-its calibration. Distances are rounded down to whole micrometers.
+`remains`, `flagged`, `replaced` (see below), or `held` if it builds on a swap that doesn't remain.
+`needs` names the swaps that it builds on. A swap's `reduction_mm` is what it takes off the
+*disagreement*, which is the sum, over every frame and every calibrated pair that's seen in it, of
+how far the pair's distance is from its calibration. Distances are rounded down to whole
+micrometers. A take's `swap_count` and `fill_count` cover all its listed repairs.
 
 **Movement** is followed across up to 30 frames in which a marker is hidden. It's *steady* where the
 marker turns up within the tolerance of where it was heading.
@@ -119,8 +124,40 @@ marker turns up within the tolerance of where it was heading.
 - A marker that changes course during a shorter gap can mislead the search in the same ways, so
   performers should preview the swaps next to gaps.
 
-**Nothing warns of labels that can't be put right.** Two performers who have each other's labels for
-a whole take get no repair, and are exported as each other.
+**A problem** is a longest run of frames in which something would be wrong with the export, filled
+positions included. It has a `kind`, `labels`, `first_frame` and `last_frame`.
+
+- `distance`: a calibrated pair is more than `over_mm` from its calibration. That query parameter
+  defaults to twice the take's tolerance.
+- `jump`: a label has positions in this frame and the two before, and is more than the tolerance
+  from where repeating their step would put it.
+- `empty`: a label has no position.
+
+The first two give their largest error as `worst_mm`. The list is sorted by first frame, then kind,
+then labels in the upload's order. Problems don't prevent accepting. Wrong labels that neither jump
+nor put a distance over `over_mm` aren't listed, so try a smaller one for a wrist that may be
+mirrored for a whole take.
+
+**A hand swap** has `moves` such as `{"from": "ann:inner", "to": "ann:outer"}`, which rearrange two
+or more of the take's labels, each once and none to itself. It's made after all the listed swaps,
+gets the next unused number, and has its maker's name as `by`. Any reduction is enough, whatever the
+movement. It gets 409 with the first of these that applies: `accepted`, `held` if it would need a
+swap that doesn't remain, or `no_reduction`.
+
+- It *disturbs* a fill if it touches the fill's label, or one that's calibrated against it, in the
+  fill's frames or within two of them. An earlier fill that it disturbs is `replaced` while the swap
+  remains, and isn't exported. Each gap within the limit that it leaves and disturbs gets a new
+  fill, and those are numbered next, by last frame and then label.
+- A fill is also `held` while a flagged fill has its label and any of its frames. `flagged` outranks
+  `replaced`, which outranks `held`.
+- Taking one back leaves the take as it would be without the swap and its fills, but their numbers
+  are never reused. That gets 409 with the first of these that applies: `accepted`, `not_latest`, or
+  `flagged` if the swap or one of its fills is.
+- On the largest take, a hand swap or a page of problems takes about a second, or up to five if
+  every other frame is hidden. Replaced fills are kept, and a million fills take about 130 MB to
+  read. So with 1 GB, a third hand swap that disturbs all of such a take's million fills gets 507.
+  A take that lists some six million gets 507 from its list, and soon from its preview and export
+  too, whatever the server has. Taking a swap back still works then, until the take is accepted.
 
 **An export** has the upload's labels and frames. Each entry is `{"measured": [x, y, z]}`,
 `{"filled": [x, y, z]}` or `null`.
@@ -142,12 +179,23 @@ Each proof is about calls that return, and takes the server library's word for h
 - A repair `needs` just the last swaps to touch its labels, and the labels that they're calibrated
   against, in its own frames. For a fill, that includes two frames on each side.
 
+**Swapping by hand**
+
+- Each stored hand swap, made after all the swaps before it, reduces the disagreement by the amount
+  that it states. Each gap within the limit that it leaves and disturbs has exactly one of its
+  fills, and it has no others. They all have their `needs` by the rule above.
+- No two of a take's repairs have the same number. A repair never changes while it's listed, and no
+  number is used again.
+- Only the latest hand swap is taken back, and not while it or one of its fills is flagged.
+
 **Flagging**
 
-- A repair remains just when nobody has flagged it in that take, and all that it needs remain.
-- Whatever is flagged, each swap that remains still gives its whole reduction, and each fill that
-  remains still has its gap. So the measured positions never fit the calibration worse than the
-  upload did.
+- A swap remains just when nobody has flagged it in that take, and all that it needs remain. So does
+  a fill, unless a later swap that remains disturbs it, or a flagged fill has any of its entries.
+- No swap that remains touches an entry of an earlier one that's flagged.
+- Whatever is flagged or taken back, each swap that remains still gives its whole reduction, and
+  each fill that remains still has its gap. So the measured positions never fit the calibration
+  worse than the upload did.
 
 **Exporting and previewing**
 
@@ -157,20 +205,28 @@ Each proof is about calls that return, and takes the server library's word for h
 - In each cleaned frame, the positions that are marked as measured are exactly those that were
   uploaded for that frame. Every other position is marked as filled.
 - A gap that's longer than the limit stays empty. Nothing is filled in place of a fill that's
-  flagged or held.
+  flagged. Only a fill from before or after a hand swap can stand in for one that's held or replaced.
 - No two of an export's labels are spelled alike, and each frame has one entry for each label.
 - A supervisor's export of a take is refused just when it hasn't been accepted. A preview is refused
   just when the caller is neither crew nor in the take, or its first frame is past the end.
 
+**Listing problems**
+
+- The problems are looked for in the very frames that the take would export, for each of its
+  calibrated pairs and each of its labels.
+- A page has every problem from its start up to its `next`, once, by first frame. Each is a longest
+  run, with its largest error, and the page has nothing else.
+
 **Every route**
 
-- Only the crew changes a calibration, or adds or deletes a take. Only a supervisor accepts a take,
-  or deletes one that's accepted. A take is deleted whole.
-- No route changes a stored take's frames or proposed repairs, or its flags once it's accepted,
-  short of deleting the take. Nor does one let a member set or withdraw another's flag.
+- Only the crew changes a calibration, adds or deletes a take, or adds or takes back a hand swap.
+  Only a supervisor accepts a take, or deletes one that's accepted. A take is deleted whole.
+- No route changes a stored take's frames or proposed repairs, or its flags or hand swaps once it's
+  accepted, short of deleting the take. Nor does one let a member set or withdraw another's flag.
 - No route leaves a take without its frames, or with repairs that don't fit the rules above.
 
-The rules in the first two of those lines are also checked on every write.
+The rules in the first two of those lines are also checked on every write, except that a hand
+swap's fills stay as they are.
 
 ### Where the proofs stop
 
@@ -194,10 +250,14 @@ The rules in the first two of those lines are also checked on every write.
   feet, and slim leads.
 - That a fill which remains has the points that it would have been given without the swaps that
   don't.
+- Reading a hand swap's frames and moves, which refusal it gets, and that a valid one is made. The
+  order of its fills, a take's counts, and that a take with no flags has a fill in each short gap.
+- Reading `over_mm`, `kind` and `from`, the order of the problems that start in one frame, and how
+  the list describes each one.
 - Matching labels with calibrations, and refusing one marker under two spellings of its performer's
   name. How the list of repairs describes each one, and reading and writing the JSON.
 - That a flag is saved for the repair that was named, and who may flag it. Who may give a role or
-  export, and who may see a calibration or a take, other than by its preview.
+  export, and who may see a calibration, a take's problems, or a take other than by its preview.
 - That no reply tells a performer of another's calibration, or of a take that they aren't in. How
   long a reply takes isn't compared.
 - That a long take is staged in time, and that many previews at once fit in memory.
@@ -213,7 +273,9 @@ The rules in the first two of those lines are also checked on every write.
   chooses the swaps and checks them. `fill` and `estimate` fill gaps, `dependency` works out what
   each repair needs, and `plan` puts them together. `new_take` makes the rows that are stored for an
   upload.
+- Swapping by hand: `hand_swap` works out a swap and its fills, and `listing` puts them together with
+  the upload's repairs.
 - Making them: `verdict` decides which remain, and `clean` makes those. `promises` says what's true
-  of any cleaned take, and the longer proofs are in src/proofs/.
-- The routes are in `accounts`, `performers`, `takes`, `review` and `exports`. `access` says who may
-  do what, and `state` has the stored data and its rules.
+  of any cleaned take, and the longer proofs are in src/proofs/. `problem` finds what's still wrong.
+- The routes are in `accounts`, `performers`, `takes`, `review`, `problems`, `hand_swaps` and
+  `exports`. `access` says who may do what, and `state` has the stored data and its rules.
