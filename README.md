@@ -205,7 +205,8 @@ Each proof is about calls that return, and takes the server library's word for h
 - In each cleaned frame, the positions that are marked as measured are exactly those that were
   uploaded for that frame. Every other position is marked as filled.
 - A gap that's longer than the limit stays empty. Nothing is filled in place of a fill that's
-  flagged. Only a fill from before or after a hand swap can stand in for one that's held or replaced.
+  flagged. Only a fill from before or after a hand swap can stand in for one that's held or
+  replaced.
 - No two of an export's labels are spelled alike, and each frame has one entry for each label.
 - A supervisor's export of a take is refused just when it hasn't been accepted. A preview is refused
   just when the caller is neither crew nor in the take, or its first frame is past the end.
@@ -273,8 +274,8 @@ swap's fills stay as they are.
   chooses the swaps and checks them. `fill` and `estimate` fill gaps, `dependency` works out what
   each repair needs, and `plan` puts them together. `new_take` makes the rows that are stored for an
   upload.
-- Swapping by hand: `hand_swap` works out a swap and its fills, and `listing` puts them together with
-  the upload's repairs.
+- Swapping by hand: `hand_swap` works out a swap and its fills, and `listing` puts them together
+  with the upload's repairs.
 - Making them: `verdict` decides which remain, and `clean` makes those. `promises` says what's true
   of any cleaned take, and the longer proofs are in src/proofs/. `problem` finds what's still wrong.
 - The routes are in `accounts`, `performers`, `takes`, `review`, `problems`, `hand_swaps` and
