@@ -2,15 +2,18 @@
 
 ## Open questions
 
-- Should a flag on a fill follow its marker to another label? A fill is held by a flagged fill with
-  its own label, as the ticket says. So if a hand swap moves a gap to another label, that label
-  gets a new fill, in much the same place, which remains until it's flagged too.
+- Is a `LABEL.filled` column the right way to mark fills in a CSV? The ticket gives no mark, but
+  rule 3 and SPEC.md ask for one. So each label that has a filled position gets such a column, after
+  all of the ticket's. An export with no filled position has just the ticket's columns.
+- Should a member's name be allowed to start with `=`, `+`, `-` or `@`? It is today, and a CSV's
+  headings have each label exactly as it was uploaded, so a spreadsheet may run one as a formula.
+  The crew would first have to calibrate that name, and upload a take with it.
 
 ## Rules that must always hold
 
 1. Relabeling never moves, loses or invents a position that the cameras measured.
 2. No label appears twice in a frame.
-3. A filled position is always marked as filled.
+3. A filled position is always marked as filled, in a CSV too.
 4. A gap that's longer than the take's limit stays empty, whatever is flagged or taken back.
 5. A swap is proposed, or added by hand, only if it reduces the disagreement with the calibrated
    distances. Each one that remains still does, whatever is flagged or taken back.
@@ -19,6 +22,9 @@
 7. Only a supervisor accepts a take, nothing is exported before that, and its export never changes.
 8. A repair's number always means the same repair.
 9. The problems that are listed for a take are exactly those of its export.
+10. The CSV and the JSON export agree on every position, to the last digit, under the same label and
+    in the same frame.
+11. Every line of a CSV has as many cells as there are headings, and no two headings are alike.
 
 ## Other rules that a user would notice
 
@@ -69,6 +75,8 @@
   aren't calibrated against each other get a swap each.
 - A repair that's flagged by two performers stays flagged until both withdraw. Flagging it again
   replaces the reason, which has at most 1,000 bytes.
+- A flag on a fill stays with its label, and doesn't follow a marker to another. So if a hand swap
+  moves a gap to another label, that label gets a new fill, which remains until it's flagged too.
 - A hand swap covers just the frames that were given, even if it moves nothing in some. Its moves
   spell each label exactly as the take does, and may come in any order.
 - A faulty hand swap gets 400 even if its take is accepted.
@@ -81,3 +89,5 @@
   are larger than the largest one allowed. One take's hand swaps are made and taken back one at a
   time. A request that has waited two minutes for either gets 503.
 - A performer sees all of a take that they're in, including the others' markers and flags.
+- An export's `format` is in lower case, and an empty one gets 400. A supervisor gets that 400 even
+  if the take is missing or hasn't been accepted.
