@@ -27,3 +27,19 @@ test "a heading is quoted just when it has a comma, a quote or a line break" {
     expect write([label], 120, []) == "frame,seconds,{label}.x,{label}.y,{label}.z\r\n"
   }
 }
+
+test "a label with a filled position gets a column that marks it, after all the positions" {
+  (seen, guessed) = (Position.measured([1, 2, 3]), Position.filled([4, 5, 6]))
+  frames: List<CleanFrame> = [[seen, seen, guessed], [guessed, none, none]]
+  expect write(["c", "b", "a"], 1, frames).lines() == [
+    "frame,seconds,c.x,c.y,c.z,b.x,b.y,b.z,a.x,a.y,a.z,c.filled,a.filled",
+    "0,0.000000,1.000,2.000,3.000,1.000,2.000,3.000,4.000,5.000,6.000,0,1",
+    "1,1.000000,4.000,5.000,6.000,,,,,,,1,",
+  ]
+}
+
+test "a label that ends like a heading doesn't make two headings alike" {
+  labels: List<Text> = ["a", "a.x", "a.filled", "frame"]
+  frame: CleanFrame = labels.map(_ => some(Position.filled([0, 0, 0])))
+  expect Set.of(csv.rows(write(labels, 120, [frame]), ',')[0]).size == 18
+}
