@@ -6,6 +6,7 @@ import server/http { Request, Response }
 import server/verbs { Verbs }
 import ./access { Supervisor }
 import ./clean { CleanFrame }
+import ./sheet
 import ./state { database, Acceptance, State }
 import ./takes
 import ./upload { FrameRate }
@@ -57,10 +58,22 @@ fn export_of(state: State, id: Str) -> Export {
   }
 }
 
-fn download(_: Supervisor, request: Request, id: Str) -> Response {
+type Format = json | csv
+data Wanted is http.Query { format: Format = :json }
+
+fn download(_: Supervisor, request: Request, id: Str, wanted: Wanted) -> Response {
   claim before http.json_of<Export>(_, sent) { export_of(_, id) returned sent }
 
-  database.read(request, state => http.json_of(200, export_of(state, id)))
+  database.read(request, state => {
+    exported = export_of(state, id)
+    match wanted.format {
+      :json => http.json_of(200, exported)
+      :csv => {
+        text = sheet.write(exported.labels, exported.frames_per_second, exported.frames)
+        http.bytes(200, "text/csv; charset=utf-8", text.into_bytes())
+      }
+    }
+  })
 }
 
 // ## The terms that claims use
