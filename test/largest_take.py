@@ -79,6 +79,8 @@ def call(token, method, path, body=None, status=200):
     text = reply.read()
     print(f"{time.monotonic() - began:6.2f} s  {reply.status} {method} {path}")
     assert reply.status == status, text[:500]
+    if reply.headers["content-type"] == "text/csv; charset=utf-8":
+        return text.decode()
     return json.loads(text) if text else None
 
 
