@@ -64,6 +64,17 @@ data Wanted is http.Query { format: Format = :json }
 fn download(_: Supervisor, request: Request, id: Str, wanted: Wanted) -> Response {
   claim before http.json_of<Export>(_, sent) { export_of(_, id) returned sent }
 
+  // A CSV is written from the same export that would be sent as JSON, and is sent unchanged.
+  claim before sheet.write(labels, rate, frames) {
+    any export_of(_, asked) returned it {
+      asked == id and labels == it.labels and rate == it.frames_per_second and frames == it.frames
+    }
+  }
+
+  claim before http.bytes(_, _, body) {
+    any sheet.write(_, _, _) returned written { body == written }
+  }
+
   database.read(request, state => {
     exported = export_of(state, id)
     match wanted.format {
