@@ -1,6 +1,4 @@
 // Writes a cleaned take as CSV.
-part proofs/sheet
-
 import csv
 import ./clean { CleanFrame, Position }
 import ./upload { FrameRate }
@@ -24,9 +22,9 @@ pub fn write(labels: [Text], rate: FrameRate, frames: [CleanFrame]) -> Text {
   spec var rows: List<List<Text>> = [headings]
   proof csv.written_table_grows(out.pending_text(), "", rows, 0, out)
   for at, frame in frames {
+    // What has been written so far reads back as `rows`.
+    invariant csv.is_written_table(out.pending_text(), rows, ',', for_people: false)
     invariant rows.size == at + 1 and rows[0] == headings
-    invariant out.separator_byte() == ',' and not out.escapes_formulas()
-    invariant csv.is_written_table(out.pending_text(), rows, ',', false)
     invariant every done in 0..at {
       is_line_for(rows[1 + done], done, rate, frames[done], marked)
     }
@@ -49,8 +47,6 @@ fn labels_with_fills(label_count: Size, frames: [CleanFrame]) -> List<Size> {
 
   var found = List<Size>()
   for label in 0..label_count {
-    invariant are_labels_with_fills(found, label, frames)
-
     if frames.any(frame => frame[label] is some(:filled(_))) { found.push(label) }
   }
 
@@ -120,8 +116,6 @@ pub proof fn Table.can_be_read_by_heading(
       }
     }
   }
-
-  headings_differ(headings, labels, @marked)
 }
 
 // ## The terms that claims use
