@@ -4,7 +4,7 @@ An HTTP service that stages repairs to a day's motion capture takes. A technicia
 The service proposes label swaps and fills for short gaps, from each performer's calibrated
 distances and the continuity of movement. The crew can list what's still wrong, and add swaps by
 hand. Performers flag the repairs that spoil a movement, and a supervisor accepts the rest and
-exports the cleaned take.
+exports the cleaned take, as JSON or CSV.
 
 ## Running it
 
@@ -39,6 +39,7 @@ curl -s $take/repairs -H "$ann"
 curl -s -X PUT $take/repairs/1/flag -H "$ann" --json '{"reason": "I flicked my wrist there"}'
 curl -s -X POST $take/accept -H "$sue"
 curl -s $take/export -H "$sue"
+curl -s "$take/export?format=csv" -H "$sue"
 ```
 
 The export has the swap, and leaves the flagged gap empty.
@@ -64,7 +65,7 @@ reach the server, since it's meant for a studio's own network.
 | `POST /takes/:id/swaps` | crew | Adds a hand swap, given its `first_frame`, `last_frame` and `moves` |
 | `DELETE /takes/:id/swaps/:number` | crew | Takes back the latest hand swap, and the fills that came with it |
 | `POST /takes/:id/accept` | supervisor | Accepts the repairs that remain, and closes the take to flags and hand swaps |
-| `GET /takes/:id/export` | supervisor | Returns an accepted take, cleaned |
+| `GET /takes/:id/export` | supervisor | Returns an accepted take, cleaned. `format=` is `json` (the default) or `csv` |
 | `DELETE /takes/:id` | crew, or a supervisor once it's accepted | Deletes a take |
 
 A list returns up to `limit` items (50, at most 200). Pass its `next` as `from` to get the rest.
@@ -75,7 +76,7 @@ be from its calibration before a swap is looked for (20). It can have 1,000 labe
 frames times labels. One of that size takes about a second to stage, or 20 if many of its distances
 bend past the tolerance. It can take a minute if its labels are wrong throughout, and four if most
 of it is hidden as well. Staging is given up after five. The server needs about 1 GB for it, and
-with that much, several of the largest uploads or exports at once may get 503.
+with that much, several of the largest uploads or exports at once may get 503 or 507.
 
 **A repair** is a `swap` or a `fill`, over frames that are numbered from 0. Its `status` is
 `remains`, `flagged`, `replaced` (see below), or `held` if it builds on a swap that doesn't remain.
@@ -162,6 +163,29 @@ swap that doesn't remain, or `no_reduction`.
 **An export** has the upload's labels and frames. Each entry is `{"measured": [x, y, z]}`,
 `{"filled": [x, y, z]}` or `null`.
 
+**A CSV export** has the same positions, with a line of headings and then one for each frame. In
+this one, the wrist is filled in frame 1, and has no position in frame 3.
+
+```csv
+frame,seconds,ann:wrist.x,ann:wrist.y,ann:wrist.z,ann:elbow.x,ann:elbow.y,ann:elbow.z,ann:wrist.filled
+0,0.000000,250.000,0.000,0.000,0.000,0.000,0.000,0
+1,0.008333,250.000,1.000,0.000,0.000,1.000,0.000,1
+2,0.016667,250.000,2.000,0.000,0.000,2.000,0.000,0
+3,0.025000,,,,0.000,3.000,0.000,
+```
+
+- `seconds` is the frame's number divided by the frame rate, rounded to six decimals, and a half up.
+- Each label has an `.x`, a `.y` and a `.z`, in the upload's order. They're millimeters with three
+  decimals, or empty if it has no position.
+- After all of those, each label that has a filled position in this export gets a `.filled` column,
+  in the same order. It's `1` where the position is filled, `0` where it's measured, and empty where
+  there's none. A label without that column has nothing filled.
+- It's UTF-8 with no byte order mark, and every line ends in CR LF. A cell is quoted only if it has
+  a comma, a double quote, a CR or an LF.
+- Labels are written exactly as they were uploaded. So if a performer's name starts with `=`, `+`,
+  `-` or `@`, a spreadsheet may take their headings for formulas.
+- The largest take's CSV takes a second or two, and about as much memory as its JSON.
+
 ## What's proved
 
 Each proof is about calls that return, and takes the server library's word for how rows are stored.
@@ -211,6 +235,15 @@ Each proof is about calls that return, and takes the server library's word for h
 - A supervisor's export of a take is refused just when it hasn't been accepted. A preview is refused
   just when the caller is neither crew nor in the take, or its first frame is past the end.
 
+**Exporting as CSV**
+
+- A CSV is written from the same export as the JSON. It reads back as the headings above, and then
+  one line for each frame, with its number, its rounded time, and each of that export's positions to
+  the last digit, under its own label.
+- Every filled position is marked as filled, and no other is.
+- Every line has as many cells as there are headings, and no two headings are alike. That relies on
+  each frame having one entry for each label, which is checked on every call.
+
 **Listing problems**
 
 - The problems are looked for in the very frames that the take would export, for each of its
@@ -232,8 +265,9 @@ swap's fills stay as they are.
 ### Where the proofs stop
 
 - They run from the upload as it was parsed to the export or preview that's handed to the JSON
-  writer. A new route that stored or sent frames would need claims of its own. What's said about
-  refusals is proved of `export_of` and `preview_of`, and not of the server around them.
+  writer, or to the text of a CSV. A new route that stored or sent frames would need claims of its
+  own. What's said about refusals is proved of `export_of` and `preview_of`, and not of the server
+  around them.
 - Nothing checks that a stored take's repairs fit the rules. So for a take that was stored by an
   earlier version, what's said of its repairs is assumed. Every export and preview does check that
   each fill it makes lies in an empty gap within the limit, and gives 500 if one doesn't.
@@ -257,11 +291,13 @@ swap's fills stay as they are.
   the list describes each one.
 - Matching labels with calibrations, and refusing one marker under two spellings of its performer's
   name. How the list of repairs describes each one, and reading and writing the JSON.
+- That `format` chooses the export's format. A CSV's content type and line endings, and that no cell
+  is quoted needlessly.
 - That a flag is saved for the repair that was named, and who may flag it. Who may give a role or
   export, and who may see a calibration, a take's problems, or a take other than by its preview.
 - That no reply tells a performer of another's calibration, or of a take that they aren't in. How
   long a reply takes isn't compared.
-- That a long take is staged in time, and that many previews at once fit in memory.
+- That a long take is staged in time, and that its CSV, or many previews at once, fit in memory.
 - That a valid write is accepted, and what survives a race, a crash or a bad disk.
 
 ## The code
@@ -277,6 +313,7 @@ swap's fills stay as they are.
 - Swapping by hand: `hand_swap` works out a swap and its fills, and `listing` puts them together
   with the upload's repairs.
 - Making them: `verdict` decides which remain, and `clean` makes those. `promises` says what's true
-  of any cleaned take, and the longer proofs are in src/proofs/. `problem` finds what's still wrong.
+  of any cleaned take, and the longer proofs are in src/proofs/. `problem` finds what's still wrong,
+  and `sheet` writes a cleaned take as CSV.
 - The routes are in `accounts`, `performers`, `takes`, `review`, `problems`, `hand_swaps` and
   `exports`. `access` says who may do what, and `state` has the stored data and its rules.
