@@ -1,0 +1,112 @@
+# Reviews
+
+## 2027-01-08, of a2cb338
+
+Four bugs, all seen in the built server. None breaks a claim. Below, t is the frame's number, and
+uploads have 120 frames a second and the default limits unless it says otherwise.
+
+### 1. When a marker falls off, a marker that's still on loses its label to it
+
+Ann's calibration is shoulder–outer 303, upper–outer 151, wrist–outer 253, inner–outer 80,
+upper–inner 180 and shoulder–upper 162. For 240 frames, `ann:shoulder` is at [0, 0, 1400],
+`ann:upper` at [0, 60, 1250], `ann:outer` at [0, 40, 1100], `ann:inner` at [0, -40, 1100] and
+`ann:wrist` at [250, 0, 1100]. From frame 20, outer drops to the floor: its z is
+max(0, 1100 - (t - 20)² / 3), with the division rounded down. Every label is right.
+
+- **Right:** no swap. Inner never moves, neither marker jumps at frame 28, and upper–inner fits in
+  every frame. README.md does let a swap break steady movement to mend a distance that's five
+  tolerances off, but this one only passes the fault to a good marker.
+- **Seen:** a swap of inner and outer in frames 28 to 239. Both jump 82 mm, `ann:inner` is exported
+  on the floor as measured, and upper–inner is up to 1,070 mm off. The crew can't undo it: the
+  opposite hand swap gets 409 `no_reduction`, and only Ann can flag it.
+
+The fallen marker can go to another performer too. Ann has head–neck 200, and Bo heel–toe 200. For
+240 frames, `ann:neck` is at [0, 0, 1500], and `ann:head` falls from [0, 0, 1700] in the same way.
+`bo:heel` is at [200, 0, 0], and `bo:toe` at [400, 0, 0], but null in frames 150 to 159. The toe
+should be filled at [400, 0, 0]. Instead, a swap exports Ann's marker at [0, 0, 0] as Bo's measured
+toe in frames 150 to 158.
+
+In 100 simulated duets with right labels and one fallen marker, 9 got wrong swaps, which relabeled
+8 to 584 right entries each. With no fallen marker, none did.
+
+### 2. One stray sighting of a hidden neighbor throws a fill far off
+
+Ann has elbow–wrist 250. For 31 frames, `ann:elbow` is at [0, t, 0] and `ann:wrist` at [250, t, 0].
+The wrist is null in frames 14 to 16. The elbow is null in 3 to 27, except for a reflection at
+[2000, 15, 0] in frame 15.
+
+- **Right:** the wrist is filled at [250, 15, 0] in frame 15. It moves in a straight line on both
+  sides of its gap, and that's the fill that it gets without the reflection.
+- **Seen:** [250, 14, 0], **[1750, 15, 0]** and [250, 16, 0], so it goes 1.5 m and back in two
+  frames. The problems list the wrist's jump, but not the stray elbow.
+
+Good neighbors don't prevent it. On a whole body, a finger that showed once, 500 mm out of place,
+put the wrist's fill 303 to 470 mm off in 30 takes of 30. Without that sighting it was within 3 mm.
+
+### 3. A label that's borrowed for ten frames of a bend is spread to the rest of the take
+
+Ann has hip–knee 400 and hip–thigh 340. For 600 frames, `ann:hip` is at [0, t, 0], `ann:knee` is at
+[0, t, 400 - min(t, 50)], and `ann:thigh` is null. In frames 60 to 69 alone, the knee's position is
+uploaded under `ann:thigh`, and `ann:knee` is null.
+
+- **Right:** frames 70 to 599 keep their labels. The marker is the knee from frame 0, and "a marker
+  that moves steadily under its own label keeps it, however long a bend lasts" (NOTES.md). At worst
+  the ten borrowed frames stay as uploaded, as README.md allows.
+- **Seen:** a swap of knee and thigh in frames 70 to 599. Those 530 right positions are exported as
+  the thigh, and the knee is empty from frame 60 on. There's no swap if the label isn't borrowed, or
+  if the bend ends before the take does.
+
+### 4. With 1 GB, hand swaps can leave a take that can't be read or deleted
+
+This takes an extreme upload. Run with `STET_MEMORY=1G`. Ann has m0–m1, m1–m2, … m98–m99, each 100.
+Upload 19,999 frames with `tolerance_mm` 10000. Odd frames are all null, and even ones have marker i
+at [100 i, 0, 0], but with the labels of 1 and 2, 11 and 12, 21 and 22, and 31 and 32 traded. Add
+four hand swaps over all frames, each of which reverses the chain and mends one pair. Accept it.
+
+- **Right:** a hand swap that the server has no room for is refused, as README.md says the third is.
+  A supervisor can delete the take in any case.
+- **Seen:** all four get 201, and accepting gets 200. The list of repairs and both exports get 507,
+  and so does `DELETE /takes/:id`, even after a restart. With more memory, the JSON export and the
+  deletion work.
+
+### For the owner to decide
+
+README.md or NOTES.md names most of these gaps. Each was tried, and could hurt a user.
+
+- **Should a technician be able to delete a take that has flags?** They can, and uploading it again,
+  as NOTES.md advises for a new calibration, brings the flagged repairs back as `remains`. Nothing
+  tells the performer or the supervisor.
+- **A flagged fill can come back under another label.** Ann flagged a fill of `ann:inner`. A hand
+  swap moved the gap to `ann:outer`, and the same hidden marker was exported as filled.
+- **A wrist whose sides fit equally well can't be put right.** Traded for ten frames, it's listed as
+  jumps, but it gets no swap, and a hand swap gets `no_reduction`.
+- **Some wrong labels pass without a swap or a distance or jump problem.** A wrist that's mirrored
+  for a whole take, with a slim lead, has none. Nor has a wrist with right labels that turned over
+  in a 20-frame gap and came back bent by 22 mm, which a swap then mirrored. A knee that's bent by
+  60 mm throughout is given its hidden thigh's label, and only the empty knee is listed.
+- **Performers who have each other's labels for a whole take get no swap.** Problems are listed.
+- **Hiding a distance counts as a reduction.** A hand swap that gave Ann's wrist, 1 mm off its
+  calibration, to another performer's empty label got 201.
+- **A CSV heading can be a formula.** Anyone can join under any free name. Once `=1+1` is
+  calibrated, its take's CSV has the heading `=1+1:e.x`.
+- **A take that can't be exported can be accepted.** With eight million fills, both exports got 507
+  with no memory limit set, and the hand swaps could no longer be taken back.
+- **1 GB isn't always enough.** Of four of the largest exports at once, three got 503 or 507, in
+  either format. One upload by itself got 507: one label over 2,000,000 frames, every other one
+  null, and the rest [-99999.999, -99999.999, -99999.999].
+
+### Tried, and found nothing
+
+- 5,300 random takes with 3,900 hand swaps, and with flags, withdrawals and take-backs. Their
+  reductions, previews, problems, JSON and CSV all matched a separate model.
+- Odd names and markers in a CSV (quotes, line breaks, NUL, a byte order mark, `x.filled`), odd
+  numbers, ties in the times, extreme rates, and faulty queries.
+- Strangers and other performers on a take's routes, one upload sent six times at once under one
+  key, flags that race with accepting, and killing the server during uploads.
+- The largest takes with 2, 100 and 1,000 labels, with 1 GB. The CSV was the same after a restart.
+- Simulated duets with gaps and swaps, at 30 to 120 frames a second. No right label was changed, and
+  over 99% of the wrong ones were put right. No real capture data was tried.
+- Staging 20,000 frames with fallen markers, zeros for hidden ones, wrong units or a 1 mm tolerance.
+  Each took under 25 s.
+
+Takes that were stored by an earlier version weren't tried.
