@@ -188,7 +188,8 @@ frame,seconds,ann:wrist.x,ann:wrist.y,ann:wrist.z,ann:elbow.x,ann:elbow.y,ann:el
 
 ## What's proved
 
-Each proof is about calls that return, and takes the server library's word for how rows are stored.
+These rules say how repairs are made, and not that they're the right ones. "Where the proofs stop",
+below, has the limits that they share.
 
 **Uploading**
 
@@ -197,29 +198,31 @@ Each proof is about calls that return, and takes the server library's word for h
   for each label.
 - Each proposed swap, made after those before it, reduces the disagreement by the amount that it
   states. That's checked for every swap that the search comes up with, and any other is dropped.
-  It doesn't make a swap right: one that only leaves fewer pairs to measure reduces it too.
 - Each gap within the limit that's left after those swaps gets exactly one fill, and nothing else
   gets any.
-- A repair `needs` just the last swaps to touch its labels, and the labels that they're calibrated
-  against, in its own frames. For a fill, that includes two frames on each side.
+- A repair's `needs` are exactly the swaps that it builds on: the last one to touch each of its
+  labels, or a label that's calibrated against one, in each of its frames. For a fill, two frames on
+  each side count too.
 
 **Swapping by hand**
 
 - Each stored hand swap, made after all the swaps before it, reduces the disagreement by the amount
-  that it states. Each gap within the limit that it leaves and disturbs has exactly one of its
-  fills, and it has no others. They all have their `needs` by the rule above.
+  that it states.
+- It brings one fill for each gap within the limit that it leaves and disturbs, and no others. The
+  swap and its fills have their `needs` by the rule above.
 - No two of a take's repairs have the same number. A repair never changes while it's listed, and no
   number is used again.
 - Only the latest hand swap is taken back, and not while it or one of its fills is flagged.
 
 **Flagging**
 
-- A swap remains just when nobody has flagged it in that take, and all that it needs remain. So does
-  a fill, unless a later swap that remains disturbs it, or a flagged fill has any of its entries.
-- No swap that remains touches an entry of an earlier one that's flagged.
+- A repair remains if nobody has flagged it and all the swaps that it needs remain, and not
+  otherwise. But a fill is also stopped by a remaining hand swap that replaces it, or by a flagged
+  fill that has its label and any of its frames.
+- Once a swap is flagged, no later swap that remains touches its labels in its frames.
 - Whatever is flagged or taken back, each swap that remains still gives its whole reduction, and
-  each fill that remains still has its gap. So the measured positions never fit the calibration
-  worse than the upload did.
+  each fill that remains still has its gap. So the measured positions' total disagreement is never
+  more than the upload's. A single pair or frame may still fit much worse.
 
 **Exporting and previewing**
 
@@ -228,12 +231,12 @@ Each proof is about calls that return, and takes the server library's word for h
   and no others are.
 - In each cleaned frame, the positions that are marked as measured are exactly those that were
   uploaded for that frame. Every other position is marked as filled.
-- A gap that's longer than the limit stays empty. Nothing is filled in place of a fill that's
-  flagged. Only a fill from before or after a hand swap can stand in for one that's held or
-  replaced.
+- A gap that's longer than the limit stays empty. Gaps are measured after the swaps that remain.
+- Where a fill is flagged, nothing is filled under its label in its frames. The same goes for one
+  that's held or replaced, unless a hand swap has left two fills there and the other one remains.
 - No two of an export's labels are spelled alike, and each frame has one entry for each label.
-- A supervisor's export of a take is refused just when it hasn't been accepted. A preview is refused
-  just when the caller is neither crew nor in the take, or its first frame is past the end.
+- A supervisor can export a take once it's accepted, and not before. The crew and a take's
+  performers can preview it from any of its frames, and nobody else can.
 
 **Exporting as CSV**
 
@@ -248,30 +251,35 @@ Each proof is about calls that return, and takes the server library's word for h
 
 - The problems are looked for in the very frames that the take would export, for each of its
   calibrated pairs and each of its labels.
-- A page has every problem from its start up to its `next`, once, by first frame. Each is a longest
-  run, with its largest error, and the page has nothing else.
+- A page has every problem from its start up to its `next`, once each and in order of first frame,
+  and nothing else. Each has its whole run of frames, and its largest error.
 
 **Every route**
 
 - Only the crew changes a calibration, adds or deletes a take, or adds or takes back a hand swap.
   Only a supervisor accepts a take, or deletes one that's accepted. A take is deleted whole.
-- No route changes a stored take's frames or proposed repairs, or its flags or hand swaps once it's
-  accepted, short of deleting the take. Nor does one let a member set or withdraw another's flag.
+- Until a take is deleted, its frames and proposed repairs never change, and nobody can set or
+  withdraw another's flag on it. Once it's accepted, its flags and hand swaps never change either.
 - No route leaves a take without its frames, or with repairs that don't fit the rules above.
 
-The rules in the first two of those lines are also checked on every write, except that a hand
-swap's fills stay as they are.
+The first two of those are also checked on every write, apart from changes to a hand swap's fills.
 
 ### Where the proofs stop
 
-- They run from the upload as it was parsed to the export or preview that's handed to the JSON
-  writer, or to the text of a CSV. A new route that stored or sent frames would need claims of its
-  own. What's said about refusals is proved of `export_of` and `preview_of`, and not of the server
-  around them.
+- **A repair can keep every rule and still be wrong.** A swap may reduce the disagreement just by
+  hiding a distance, or by giving a good marker's label to one that has fallen off. Nothing is
+  proved about how near a fill is to its marker. REVIEWS.md has examples, so preview the repairs.
+- **A flag stays with its label, in its own take.** If a hand swap moves a gap to another label,
+  it's filled there, even if its old fill is flagged. If the crew deletes a take and uploads it
+  again, the new take has no flags.
+- **It isn't proved that a request succeeds.** Any may run out of time or memory, or panic. So a
+  very large take can be accepted, and then get 507 from its export.
+- The proofs begin once an upload has been parsed, and end before a reply is written as JSON, or
+  with the text of a CSV. They take the server library's word for how rows are stored. A new route
+  that stored or sent frames would need claims of its own.
 - Nothing checks that a stored take's repairs fit the rules. So for a take that was stored by an
   earlier version, what's said of its repairs is assumed. Every export and preview does check that
   each fill it makes lies in an empty gap within the limit, and gives 500 if one doesn't.
-- It isn't proved that a request finishes, or can't panic in some other way.
 
 ## What's only tested
 
@@ -287,8 +295,8 @@ swap's fills stay as they are.
   don't.
 - Reading a hand swap's frames and moves, which refusal it gets, and that a valid one is made. The
   order of its fills, a take's counts, and that a take with no flags has a fill in each short gap.
-- Reading `over_mm`, `kind` and `from`, the order of the problems that start in one frame, and how
-  the list describes each one.
+- Reading `over_mm`, `kind` and `from`, that problems are judged by the take's own tolerance, the
+  order of those that start in one frame, and how the list describes each one.
 - Matching labels with calibrations, and refusing one marker under two spellings of its performer's
   name. How the list of repairs describes each one, and reading and writing the JSON.
 - That `format` chooses the export's format. A CSV's content type and line endings, and that no cell
