@@ -110,3 +110,93 @@ README.md or NOTES.md names most of these gaps. Each was tried, and could hurt a
   Each took under 25 s.
 
 Takes that were stored by an earlier version weren't tried.
+
+## 2027-01-08, of 4e303d6
+
+A second review of the same code, which looked where the first didn't. Three more bugs, all seen in
+the built server. None breaks a claim. The conventions are as above.
+
+### 5. With a stale calibration, ten wrong frames get a wrist mirrored for the whole take
+
+Ann's calibration is elbow–inner 229, elbow–outer 235 and inner–outer 135. For 600 frames,
+`ann:elbow` is at [0, t, 0], `ann:inner` at [-70, t, 240] and `ann:outer` at [63, t, 216], so the
+mirror image leads by 12 mm a frame. Bo's same three distances are 300, 375 and 202, and his markers
+are at [1000, t, 0], [916, t, 288] and [1105, t, 360]. In frames 300 to 309 alone, each of Ann's
+labels is traded with Bo's of the same name.
+
+- **Right:** one swap in frames 300 to 309, which gives each marker its own label. The other frames
+  are right and steady, and they get no swap without the trade. README.md says that "a calibration
+  that's a little stale doesn't mirror a whole take". It also asks for a clear lead, of over 20 mm a
+  frame, where the movement shows one end and a pair would lose its uploaded labels.
+- **Seen:** three swaps, in frames 0 to 299, 300 to 309 and 310 to 599, which export Ann's inner and
+  outer under each other's labels in **all 600 frames**. The upload had 60 wrong entries, and the
+  export has 1,200. **No problem is listed.** The opposite hand swap gets 409 `no_reduction`. If Ann
+  flags the first and last swaps, her wrist is still mirrored in the middle one.
+
+Trading just `ann:inner` and `ann:outer` in those ten frames also gets the other 590 mirrored. In
+one simulated duet of 30, a ten-frame trade of two bodies got a head mirrored for the whole take.
+
+### 6. A short gap keeps two performers who trade labels from getting them back
+
+The labels are `ann:m0` to `ann:m9`, and then `bo:m0` to `bo:m9`. Each marker is calibrated against
+the next, at 100 for Ann and 150 for Bo. For 60 frames, Ann's marker i is at [100 i, t, 0], and Bo's
+at [150 i, t, 2000]. Either of these uploads shows it:
+
+1. Frame 19 is all null, and the two have each other's labels from frame 20 on.
+2. They have each other's labels in frames 20 to 29, and Ann's marker 3 is hidden in those frames,
+   so `bo:m3` is null there.
+
+- **Right:** one swap gives them back, as it does if nothing is hidden. NOTES.md promises that
+  "unless they've traded for the whole take, or from one long gap to the next", and README.md says
+  that movement is followed across 30 hidden frames. The reductions are 36,000 and 8,000 mm.
+- **Seen:** no swap, so each is exported as the other. In the first upload, frame 19 is also filled
+  between the two bodies, with `ann:m0` at [0, 19, 1000]. Problems are listed, and a hand swap of 20
+  moves mends either take.
+
+In 30 simulated duets with 49 markers a body, a trade after one dropped frame was left in 11. A
+ten-frame trade among ordinary gaps was left in 4. With nothing hidden, neither was ever left.
+
+### 7. With a stale calibration, a long take takes minutes to stage, or can't be uploaded
+
+Ann has bug 5's calibration. `ann:elbow` is at [0, 0, 0], `ann:inner` at [-70, 0, 240] and
+`ann:outer` at [63, 0, 216]. Elbow and inner are traded in frames 100 to 109, 300 to 309, and so on,
+every 200 frames.
+
+- **Right:** a few seconds. README.md gives 20 s for 2,000,000 entries with many distances past the
+  tolerance. With elbow–inner 250 and elbow–outer 225, the two longest uploads below take 2 s each.
+- **Seen:** 12 s for 54,000 frames, 45 s for 108,000, and **167 s** for 216,000, which is half an
+  hour and a third of the size limit. With 360,000 frames, the upload gets **503** "it can't be done
+  now" after five minutes, and isn't stored.
+
+It needs a long take with few labels. Stale duets of 20,000 frames and 98 labels took under 30 s.
+
+### For the owner to decide
+
+- **Should a part of a body be given back with the rest, even if it's within the tolerance?** Ann
+  has head–neck 200 and heel–toe 200, and Bo has 210 and 260. They stand 1 m apart, and trade all
+  their labels from frame 20 on. Only the feet are given back, so each is exported with the other's
+  head, and just jumps in frames 20 and 21 are listed. README.md allows that, though NOTES.md says
+  that such parts "get a swap each". With heads, trunks, hips and legs calibrated separately, 20 of
+  30 simulated trades were only partly undone.
+- **Should a password be changeable?** No route changes one or disables an account, and a restart
+  with a new `SUPERVISOR_PASSWORD` leaves the old one working. A performer who forgets theirs can't
+  flag their stored takes, and nobody can flag for them.
+
+### Tried, and found nothing
+
+- Twelve takes with flags, half of them accepted, that were stored by the first version (9d0a64f).
+  After a kill and an upgrade, their repairs, previews and exports were the same, and their problems
+  and CSVs could be read.
+- A journal that was cut short, damaged or removed, and a second server on the same data. The server
+  refused to start each time, and said why.
+- A day of 40 takes of nearly the largest size, with 1 GB. All were uploaded, and after a kill all
+  were accepted, exported and deleted.
+- A login, an upload, a preview and a flag during seven slow uploads. Each took under a second. A
+  technician who was demoted during their upload got 403.
+- Names with a colon, a space, `%`, `+`, `?` or letters outside ASCII, in paths and labels, and huge
+  numbers in queries.
+- Simulated duets in which markers trade labels for good where the two pass, one's legs or feet are
+  traded, or one enters late. Stray, frozen and doubled sightings were tried too. No right label was
+  changed, though those sightings put some fills up to 364 mm off, much as in bug 2.
+
+No real capture data was tried.
