@@ -962,6 +962,39 @@ test "a slim lead is enough for a swap whose ends the movement shows" {
   })
 }
 
+// ## Small mishaps
+
+// Expects the label to be filled from `first` to `last`, within 1 mm of the truth, and empties it.
+fn take_fill(
+  edit exported: List<CleanFrame>,
+  truth: [Frame],
+  label: Size,
+  first: Size,
+  last: Size,
+) {
+  for t in first..=last {
+    expect exported[t][label].take() is some(:filled(filled))
+      and truth[t][label] is some(real)
+      and geometry.distance(filled, real) <= 1_000
+  }
+}
+
+test "one stray sighting of a hidden elbow doesn't throw the wrist's fill off" {
+  truth = List<Frame>.filled_by(31, t => [point(0, t, 0), point(250, t, 0)])
+  var frames = hidden(hidden(truth, 1, 14, 16), 0, 3, 27)
+  frames[15][0] = point(2_000, 15, 0)
+  with_server(() => {
+    studio = set_up_studio()
+    path = studio.stage_frames(["ann:elbow", "ann:wrist"], frames)
+    expect studio.repairs(path).map(repair => repair.fill?.text())
+      == [`{"first_frame":14,"last_frame":16,"label":"ann:wrist"}`]
+
+    var exported = studio.accept_and_export(path)
+    take_fill(edit exported, truth, 1, 14, 16)
+    expect exported == as_measured(frames)
+  })
+}
+
 // ## Previews
 
 test "a performer can compare a stretch of the take before and after its repairs" {
