@@ -1,6 +1,6 @@
 import random
 import ./capture { Link }
-import ./dancers { elbow, second, wrist }
+import ./dancers { elbow, pinky, second, thumb, wrist }
 
 // The fills for one marker with no calibrated distances.
 fn fills_for(track: [Point?], max_gap: Size) -> List<Fill> {
@@ -83,6 +83,66 @@ test "nor does a neighbor that's hidden on either side of its jump" {
   })
 
   expect error < 5
+}
+
+// Hides the label in up to three stretches in or around the wrist's gap.
+fn hide_at_times(edit frames: List<Frame>, label: Size, edit rng: random.Rng) {
+  for _ in 0..rng.below(4) {
+    start = rng.between(35, 65)
+    for edit frame in frames[start..start + rng.between(1, 30)] { frame[label] = none }
+  }
+}
+
+fn shifted(point: Point?, axis: Size, micrometers: Int) -> Point {
+  var moved = copy point else panic("the dancers are seen")
+  moved[axis] += geometry.Millimeters.units(micrometers)
+  moved
+}
+
+test "a fill stays close, wherever a neighbor strays for a moment and whenever it's hidden" {
+  var rng = random.new(each(0..500))
+  dance = dancers.dance(rng.below(1_000), 120)
+  neighbor = rng.choice([elbow, thumb, pinky]) else panic("there are three")
+  (first, axis) = (rng.between(48, 61), rng.below(3))
+  offset = rng.between(50, if rng.chance(0.5) { 150 } else { 2_000 }) * 1_000
+  error = worst_error(dance.frames, dance.links, 10, frames => {
+    hide_at_times(edit frames, neighbor, edit rng)
+    for at in first..first + rng.between(1, 3) {
+      frames[at][neighbor] = shifted(dance.frames[at][neighbor], axis, offset)
+    }
+  })
+
+  unaided = worst_error(dance.frames, dance.links, 10, frames => {
+    for edit frame in frames { frame[neighbor] = none }
+  })
+
+  expect error < 5 or error == unaided
+}
+
+// A marker that has only just come off still fits its distance, so it can pull a little.
+test "a fill stays within the tolerance, whenever a neighbor falls off and whenever it's hidden" {
+  var rng = random.new(each(0..500))
+  dance = dancers.dance(rng.below(1_000), 120)
+  neighbor = rng.choice([elbow, thumb, pinky]) else panic("there are three")
+  start = rng.between(20, 60)
+  error = worst_error(dance.frames, dance.links, 10, frames => {
+    for at in start..frames.size {
+      frames[at][neighbor] = shifted(frames[at][neighbor], 2, -340 * (at - start).pow(2))
+    }
+
+    hide_at_times(edit frames, neighbor, edit rng)
+  })
+
+  expect error < 20
+}
+
+test "a neighbor that's hidden for a moment still holds a long fill in place" {
+  dance = dancers.dance(each(0..10), 120)
+  error = worst_error(dance.frames, dance.links, 40, frames => {
+    for label in [elbow, thumb, pinky] { frames[51][label] = none }
+  })
+
+  expect error < 10
 }
 
 test "a glitch just before a gap doesn't fling its fill" {
