@@ -125,6 +125,17 @@ marker turns up within the tolerance of where it was heading.
 - A marker that changes course during a shorter gap can mislead the search in the same ways, so
   performers should preview the swaps next to gaps.
 
+**A fill** follows its marker's movement, and is then moved to the right distance from the calibrated
+neighbors that it trusts. It trusts one that's seen at both ends of the gap, keeps its distance and
+doesn't jump. That is, the distances at the two ends and the calibrated one agree within the
+tolerance, and no sighting from one end to the other is more than two tolerances from where the two
+before or after it were heading. Any other neighbor is ignored, and still exported as measured.
+
+- The rule's limit is that a wrong sighting which passes it is taken for real. So one stray sighting
+  can pull a fill by up to two tolerances, and a neighbor that slides away smoothly, and fits again
+  at the gap's end, by as far as it slides.
+- A good neighbor that's hidden at an end of the gap is no help, so a long fill may drift more then.
+
 **A problem** is a longest run of frames in which something would be wrong with the export, filled
 positions included. It has a `kind`, `labels`, `first_frame` and `last_frame`.
 

@@ -68,16 +68,15 @@ fn keeps_distances(body: Skeleton, label: Size, one: [Point?], other: [Point?]) 
   2 * changes.count(change => change <= body.tolerance / 4) > changes.size
 }
 
-// Returns none if the neighbor looks misplaced, as it does if it jumps during the gap.
+// A neighbor is trusted only if it's seen at both ends of the gap, keeps its calibrated distance
+// there, and doesn't jump in between. Any other may be a reflection, or be falling off.
 fn anchor(body: Skeleton, frames: [Frame], link: Link, before: Size, after: Size) -> Anchor? {
-  if body.is_broken(link, frames[before]) or body.is_broken(link, frames[after]) { return none }
-  if movement.sharpest_turn(frames[before..after + 1], link.b) > 2 * body.tolerance { return none }
+  (first, last) = (try link.measure(frames[before]), try link.measure(frames[after]))
+  lengths = [link.length.units, first, last]
+  if lengths.any(one => lengths.any(other => one - other > body.tolerance)) { return none }
+  if movement.largest_miss(frames[before..after + 1], link.b) > 2 * body.tolerance { return none }
 
-  Anchor {
-    label: link.b,
-    before: F64(link.measure(frames[before]) else link.length.units),
-    after: F64(link.measure(frames[after]) else link.length.units),
-  }
+  Anchor { label: link.b, before: F64(first), after: F64(last) }
 }
 
 // Each round moves the guess to the right distance from each neighbor in turn. `share` is how far

@@ -95,18 +95,20 @@ fn Sighting.offset_to(self, other: Sighting, axis: Size) -> Int {
   other.point[axis].units - @point[axis].units
 }
 
-// The most that the marker's velocity changes at one of its sightings, in micrometers a frame.
-pub fn sharpest_turn(frames: [Frame], label: Size) -> Int {
-  var sightings = List<Sighting>(), sharpest = 0
+// The furthest that one of the marker's sightings is from where the two before it, or the two after
+// it, were heading. It's in micrometers, so hidden frames don't make a jump look any smaller.
+pub fn largest_miss(frames: [Frame], label: Size) -> Int {
+  var sightings = List<Sighting>(), largest = 0
   for at, frame in frames {
     sightings.push(Sighting { at, point: frame[label] else continue })
   }
 
   for i in 2..sightings.size {
-    sharpest = max(sharpest, acceleration(sightings[i - 2], sightings[i - 1], sightings[i]))
+    (p, q, r) = (sightings[i - 2], sightings[i - 1], sightings[i])
+    largest = max(largest, max(q.at - p.at, r.at - q.at) * acceleration(p, q, r))
   }
 
-  sharpest
+  largest
 }
 
 // Looks from the frame `from`, forward if `step` is 1 and backward if it's -1.
