@@ -995,6 +995,62 @@ test "one stray sighting of a hidden elbow doesn't throw the wrist's fill off" {
   })
 }
 
+// Ann and Bob each have ten markers in a row.
+fn two_rows() -> List<Frame> {
+  List.filled_by(60, t => {
+    List.filled_by(10, i => point(100 * i, t, 0))
+      + List.filled_by(10, i => point(150 * i, t, 2_000))
+  })
+}
+
+// The two have each other's labels from `first` to `last`.
+fn Studio.stage_rows(self, take frames: List<Frame>, first: Size, last: Size) -> Text {
+  _ = sign_up("bob")
+  var labels = List<Text>()
+  for (name, length) in [("ann", 100), ("bob", 150)] {
+    markers = List.filled_by(10, marker => "m{marker}")
+    labels.extend(markers.map(marker => "{name}:{marker}"))
+    @calibrate(name, List.filled_by(9, i => (markers[i][..], markers[i + 1][..], length)))
+  }
+
+  for edit frame in frames[first..last + 1] {
+    for label in 0..10 { frame.swap(label, label + 10) }
+  }
+
+  @stage_frames(labels, frames)
+}
+
+test "two performers who trade labels after a dropped frame get them back" {
+  var seen = two_rows()
+  for edit entry in seen[19] { entry = none }
+  with_server(() => {
+    studio = set_up_studio()
+    path = studio.stage_rows(seen, 20, 59)
+    repairs = studio.repairs(path)
+    expect repairs.filter_map(repair => repair.swap)
+      == [Span { first_frame: 20, last_frame: 59, reduction_mm: 36_000 }]
+    expect repairs.size == 21
+
+    var exported = studio.accept_and_export(path)
+    for label in 0..20 { take_fill(edit exported, two_rows(), label, 19, 19) }
+    expect exported == as_measured(seen)
+  })
+}
+
+test "two performers who trade labels while one marker is hidden get them back" {
+  seen = hidden(two_rows(), 3, 20, 29)
+  with_server(() => {
+    studio = set_up_studio()
+    path = studio.stage_rows(seen, 20, 29)
+    expect studio.repairs(path).map(repair => repair.swap)
+      == [Span { first_frame: 20, last_frame: 29, reduction_mm: 8_000 }, none]
+
+    var exported = studio.accept_and_export(path)
+    take_fill(edit exported, two_rows(), 3, 20, 29)
+    expect exported == as_measured(seen)
+  })
+}
+
 // ## Previews
 
 test "a performer can compare a stretch of the take before and after its repairs" {
