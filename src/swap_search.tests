@@ -353,6 +353,57 @@ test "any part of two bodies that's traded is given back, if the movement shows 
   expect search(recorded, [traded]).1 == recorded.frames
 }
 
+// The markers of two bodies that glide along at their own speeds, with no noise. Each is calibrated
+// against the next, and perhaps the two after that.
+fn gliding_bodies(edit rng: random.Rng, size: Size) -> Capture {
+  (speeds, reach) = ([rng.between(-9, 9), rng.between(-9, 9)], rng.between(1, 3))
+  frames = List<Frame>.filled_by(140, at => List.filled_by(2 * size, label => {
+    (body, marker) = (label / size, label % size)
+    point((100 + 50 * body) * marker + speeds[body] * at, 2_000 * body + at)
+  }))
+
+  var links = List<Link>()
+  for a in 0..2 * size {
+    for b in max(a - reach, a - a % size)..a {
+      links.push(Link { a, b, length: mm((100 + 50 * (a / size)) * (a - b)) })
+    }
+  }
+
+  Capture { links, frames }
+}
+
+// Hides all the markers, one body's, a half of them or just a few, for up to `longest` frames that
+// begin, end or lie around the frame `cut`.
+fn hide_around(edit recorded: Capture, cut: Int, longest: Int, edit rng: random.Rng) {
+  length = if rng.chance(0.3) { longest } else { rng.between(1, longest) }
+  first = cut - (rng.choice([0, length, rng.below(length)]) else panic("there are three"))
+  (count, kind) = (recorded.frames[0].size, rng.below(4))
+  for label in 0..count {
+    is_hidden = [true, label < count / 2, rng.chance(0.5), rng.chance(0.1)][kind]
+    if is_hidden { hide(edit recorded, label, first, first + length) }
+  }
+}
+
+test "two traded bodies are given back across any gap that their markers cross steadily" {
+  var rng = random.new(each(0..150))
+  size = rng.between(9, 30)
+  var recorded = gliding_bodies(edit rng, size)
+  (start, end) = each((40, 140), (0, 100), (40, 100), (40, 50))
+  cut = rng.choice([start, end, (start + end) / 2]) else panic("there are three")
+  hide_around(edit recorded, cut, 30, edit rng)
+  traded = swap_of(start, end, List.filled_by(size, label => (label, size + label)))
+  expect search(recorded, [traded]).1 == recorded.frames
+}
+
+test "two swaying bodies that trade labels in a short gap are given back" {
+  var rng = random.new(each(0..30))
+  var recorded = two_bodies(edit rng, 43)
+  (start, end) = each((20, 40), (20, 60), (0, 40))
+  for cut in [20, 40] { hide_around(edit recorded, cut, 10, edit rng) }
+  traded = swap_of(start, end, List.filled_by(43, label => (label, 43 + label)))
+  expect search(recorded, [traded]).1 == recorded.frames
+}
+
 // ## Mix-ups that change partway through
 
 // A wrist and a foot. On each, the markers 1 and 2 are mirror images.
