@@ -71,8 +71,9 @@
   to one of them settles it, and otherwise the earlier end counts for a little more.
 - One swap makes up to 64 exchanges of two labels if the movement leads into it or out of it from
   labels that are right, and otherwise up to eight. So two whole performers who trade labels get
-  them back, unless they've traded for the whole take, or from one long gap to the next. Parts that
-  aren't calibrated against each other get a swap each.
+  them back, also across a gap of up to 30 frames, unless they've traded for the whole take, or from
+  one long gap to the next. Parts that aren't calibrated against each other get a swap each, but
+  only those that have a distance outside the tolerance.
 - A repair that's flagged by two performers stays flagged until both withdraw. Flagging it again
   replaces the reason, which has at most 1,000 bytes.
 - A flag on a fill stays with its label, and doesn't follow a marker to another. So if a hand swap

@@ -86,7 +86,8 @@ how far the pair's distance is from its calibration. Distances are rounded down 
 micrometers. A take's `swap_count` and `fill_count` cover all its listed repairs.
 
 **Movement** is followed across up to 30 frames in which a marker is hidden. It's *steady* where the
-marker turns up within the tolerance of where it was heading.
+marker turns up within the tolerance of where it was heading, or of where an even turn across the
+gap would bring it.
 
 - A swap doesn't begin or end by breaking steady movement, unless one of its markers already jumps
   there, or it mends a distance that's more than five tolerances off, which no bend explains. Short
@@ -96,6 +97,10 @@ marker turns up within the tolerance of where it was heading.
   distances were so far off, and the marker at the other end is no more to blame.
 - Where the distances fit several labelings, as they do for a headband that's turned around, the one
   that carries on the movement at the swap's ends is proposed. One end is enough.
+- Two performers who trade labels get them back across dropped frames and hidden markers too. A few
+  markers that changed course meanwhile are labeled by their distances, so a wrist may come back
+  mirrored. If most did, the trade stays as uploaded. So can a part whose distances are hidden for
+  the whole trade.
 - Where the wrong labels change partway through, each stretch gets its own swap, with the labeling
   that carries on the movement. One end of the whole mix-up is enough. A change can be missed if the
   markers that it moves are all hidden then, and change course meanwhile. So can a stretch of just a

@@ -52,19 +52,15 @@ pub fn undo(
 pub fn breaks_off(body: Skeleton, frames: [Frame], labels: [Size], cut: Cut) -> Bool {
   labels.any(label => {
     frames[cut.inner_frame()][label] is not none
-      and not is_steady(body, frames, label, cut)
+      and not cut.is_steady(body, frames, label, label)
       and not find(body, frames, label, cut).is_empty()
   })
-}
-
-pub fn is_steady(body: Skeleton, frames: [Frame], label: Size, cut: Cut) -> Bool {
-  cut.join(frames, label, label) is some(own) and own.is_steady(body.tolerance)
 }
 
 // The handover to the label and the one from it, or whichever of those there are.
 fn find(body: Skeleton, frames: [Frame], label: Size, cut: Cut) -> List<Handover> {
   var looks_out = true, looks_in = true
-  if is_steady(body, frames, label, cut) {
+  if cut.is_steady(body, frames, label, label) {
     // A marker that goes out of sight and comes back may have worn another label meanwhile.
     (inside, outside) =
       (frames[cut.inner_frame()][label], frames[cut.reversed().inner_frame()][label])
@@ -86,7 +82,7 @@ fn find(body: Skeleton, frames: [Frame], label: Size, cut: Cut) -> List<Handover
 
 // The label outside the cut of the marker that has this one inside it. Each has to be the other's
 // best match, since a marker may well pass through the place where a hidden one was last seen.
-fn partner(body: Skeleton, frames: [Frame], label: Size, cut: Cut) -> Size? {
+pub fn partner(body: Skeleton, frames: [Frame], label: Size, cut: Cut) -> Size? {
   (inside, step) = (cut.inner_frame(), cut.direction.step)
   outer = try movement.best_match(frames, label, inside, step, body.tolerance)
   if outer == label { return none }

@@ -109,7 +109,7 @@ fn next_flip(body: Skeleton, uploaded: [Frame], frames: [Frame], end: Cut, label
   for _ in 0..handover.reach {
     beyond = cut.reversed().inner_frame()
     if not 0 <= beyond < frames.size { break }
-    is_steady = handover.is_steady(body, frames, label, cut)
+    is_steady = cut.is_steady(body, frames, label, label)
     if (cut == end or not is_steady) and flip_at(body, frames, cut, label) is some(flip) {
       return flip
     }

@@ -3,7 +3,7 @@ import ./capture { Frame }
 import ./geometry { Point }
 
 // Movement says nothing about a marker that's been hidden for more frames than this.
-const longest_gap = 30
+pub const longest_gap = 30
 
 pub data Sighting { at: Int, point: Point }
 
@@ -28,15 +28,28 @@ pub fn join(frames: [Frame], cut: Int, earlier: Size, later: Size) -> Join? {
   // The speed on either side may be another jump's, so the smallest of three misses counts: that
   // of standing still, of carrying on from before, and of going back from after.
   var miss = geometry.distance(last.point, first.point)
-  if nearest(frames, earlier, last.at - 1, -1) is some(before) {
-    miss = min(miss, span * acceleration(before, last, first))
-  }
+  (behind, ahead) =
+    (nearest(frames, earlier, last.at - 1, -1), nearest(frames, later, first.at + 1, 1))
+  if behind is some(before) { miss = min(miss, span * acceleration(before, last, first)) }
+  if ahead is some(after) { miss = min(miss, span * acceleration(last, first, after)) }
 
-  if nearest(frames, later, first.at + 1, 1) is some(after) {
-    miss = min(miss, span * acceleration(last, first, after))
+  // Across a gap, it may also have turned evenly from the one speed to the other.
+  if span > 1 and behind is some(before) and ahead is some(after) {
+    miss = min(miss, curved_miss(before, last, first, after))
   }
 
   Join { miss, span }
+}
+
+// How far `r` is from where the mean of the speeds before `q` and after `r` would put it.
+fn curved_miss(p: Sighting, q: Sighting, r: Sighting, s: Sighting) -> Int {
+  span = r.at - q.at
+  [0, 1, 2]
+    .sum(axis => {
+      speeds = p.offset_to(q, axis) / (q.at - p.at) + r.offset_to(s, axis) / (s.at - r.at)
+      (q.offset_to(r, axis) - span * speeds / 2).pow(2)
+    })
+    .isqrt()
 }
 
 // How far a join is outside the tolerance, which is negative if the movement is steady. It counts

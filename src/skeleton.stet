@@ -131,6 +131,21 @@ fn Skeleton.follow_up(self, frame: Frame, first: Exchange) -> List<Exchange>? {
   }
 }
 
+// Exchanges these labels with each other, for as long as that fits the distances clearly better.
+pub fn Skeleton.rearrange(self, take frame: Frame, labels: [Size]) -> List<Exchange> {
+  var exchanges = List<Exchange>()
+  for _ in 0..max_exchanges {
+    misplaced = labels.filter(label => @links_from(label).any(link => @is_broken(link, frame)))
+    ways = misplaced.flat_map(a => labels.map(b => Exchange { a, b }))
+    best = ways.max_by(way => @gain(frame, [way])) else break
+    if @gain(frame, [best]) <= @tolerance { break }
+    frame.swap(best.a, best.b)
+    exchanges.push(best)
+  }
+
+  exchanges
+}
+
 // For exchanges that the movement suggests. The distances needn't vouch for every marker, since its
 // neighbors may be hidden in this frame, but they mustn't speak against one. Those that a bend
 // could explain don't.

@@ -4,7 +4,7 @@ import ./capture { Frame }
 import ./handover
 import ./movement { Join }
 import ./round_trip
-import ./skeleton { Skeleton }
+import ./skeleton { Skeleton, max_exchanges }
 import ./swap { Exchange, Swap }
 
 // A jump happens once, while a distance's error is counted again in each frame.
@@ -47,6 +47,16 @@ pub fn Cut.first_exit(self, frames: [Frame], limit: Int, passes: fn(Cut) -> Bool
     cut = Cut.past(@inner_frame() + walked * direction.step, direction)
     if not 0 < cut.at < frames.size { break }
     if passes(cut) { return cut }
+  }
+
+  none
+}
+
+// The nearest frame inside the cut that passes the test, as far as movement is followed.
+pub fn Cut.nearest_frame(self, frames: [Frame], passes: fn(Frame) -> Bool) -> Size? {
+  for skipped in 0..=movement.longest_gap {
+    at = @inner_frame() - skipped * @direction.step
+    if passes(try frames.get(at)) { return at }
   }
 
   none
@@ -164,7 +174,8 @@ fn find_edge(
 
     // Past a handover, other exchanges are needed, even if these would fit the distances. A jump
     // that's left there isn't charged to this swap, since the next stretch's can mend it.
-    if handover.stops_walk(body, frames, labels, from, cut) {
+    if handover.stops_walk(body, frames, labels, from, cut)
+        and not cut.is_outvoted(body, frames, exchanges) {
       last = Edge { cut, score: gained + jump_weight * max(healed, 0) }
       return if best is some(known) and known.score > last.score { known } else { last }
     }
@@ -194,6 +205,10 @@ pub fn Cut.join(self, frames: [Frame], label: Size, source: Size) -> Join? {
   }
 }
 
+pub fn Cut.is_steady(self, body: Skeleton, frames: [Frame], label: Size, source: Size) -> Bool {
+  @join(frames, label, source) is some(joined) and joined.is_steady(body.tolerance)
+}
+
 pub fn Cut.misfit(self, body: Skeleton, frames: [Frame], label: Size, source: Size) -> Int {
   movement.misfit(@join(frames, label, source), body.tolerance)
 }
@@ -214,6 +229,16 @@ pub fn Cut.tells(self, body: Skeleton, frames: [Frame], exchanges: [Exchange]) -
     @join(frames, label, label) is not none
       or (swapped is some(it) and it.is_steady(body.tolerance))
   })
+}
+
+// Among a whole body's markers, one may well turn up after a gap where another was heading. That
+// doesn't end a large swap, if none is seen to jump and they carry on best as they are.
+fn Cut.is_outvoted(self, body: Skeleton, frames: [Frame], exchanges: [Exchange]) -> Bool {
+  exchanges.size > max_exchanges
+    and @healed(body, frames, exchanges) < 0
+    and not swap.labels_of(exchanges).any(label => {
+      @join(frames, label, label) is some(own) and own.span == 1 and own.is_jump(body.tolerance)
+    })
 }
 
 // Whether their labels are handed over at the cut, in just the way that the exchanges undo.

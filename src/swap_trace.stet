@@ -1,6 +1,7 @@
 // Follows markers across one end of a swap, for the labeling that carries on their movement. The
 // distances can't tell which way round a symmetric part goes, such as a headband, but this can.
 import ./capture { Frame, Link }
+import ./handover
 import ./movement
 import ./skeleton { Skeleton, max_exchanges }
 import ./swap { Exchange }
@@ -18,48 +19,95 @@ pub fn follow(
   broken: Link,
   known: [Exchange],
 ) -> List<Exchange>? {
-  var exchanges = copy known, step = try next_step(body, frames, cut, broken, known)
   limit = if is_right_outside(body, frames, cut, broken) { max_traced } else { max_exchanges }
+  var exchanges = copy known, step_count = 0, steady_count = 0
   loop {
-    exchanges = swap.simplified(exchanges + [step])
+    earlier_count = step_count
+    for label in suspects(body, frames[cut.inner_frame()], broken, exchanges) {
+      step = step_for(body, frames, cut, exchanges, label) else continue
+      exchanges = swap.simplified(exchanges + [step])
+      step_count += 1
+      if cut.is_steady(body, frames, label, swap.source_of(exchanges, label)) { steady_count += 1 }
 
-    // Undoing a wrong guess can take more exchanges on the way than are left in the end.
-    if exchanges.size > known.size + limit { return none }
-    step = next_step(body, frames, cut, broken, exchanges) else break
+      // Undoing a wrong guess can take more exchanges on the way than are left in the end. But if
+      // hardly a marker carried on steadily across a gap, the steps are only guesses.
+      if exchanges.size > known.size + min(limit, max_exchanges * (1 + steady_count)) {
+        return none
+      }
+    }
+
+    if step_count == earlier_count { break }
   }
 
+  if step_count == 0 { return none }
+  if exchanges.size > max_exchanges { exchanges = completed(body, frames, cut, broken, exchanges) }
   if exchanges.size <= limit { exchanges } else { none }
 }
 
 // A long trace is only worth its cost if it carries on labels that are right. In a take that's
 // scrambled throughout, every cut would lead to one.
 fn is_right_outside(body: Skeleton, frames: [Frame], cut: Cut, broken: Link) -> Bool {
-  outside = frames.get(cut.reversed().inner_frame()) else return false
-  [broken.a, broken.b].all(label => body.support(outside, label) > 0)
+  [broken.a, broken.b].all(label => {
+    cut.reversed().nearest_frame(frames, frame => body.support(frame, label) != 0) is some(at)
+      and body.support(frames[at], label) > 0
+  })
 }
 
-// It only starts from the labels that are broken or moved, and those that they're calibrated
-// against, so a mistake elsewhere in the same frame is left for a swap of its own.
-fn next_step(
+// A few of a body's markers may have changed course in a gap, or been hidden for too long to
+// follow. So that they don't cost it the whole swap, the distances choose their labels.
+fn completed(
   body: Skeleton,
   frames: [Frame],
   cut: Cut,
   broken: Link,
-  exchanges: [Exchange],
-) -> Exchange? {
-  var suspects = swap.labels_of(exchanges)
-  suspects.push_unique(broken.a)
-  for link in body.links_touching(suspects) { suspects.push_unique(link.b) }
+  traced: [Exchange],
+) -> List<Exchange> {
+  at = cut.nearest_frame(frames, frame => broken.measure(frame) is not none) else return traced
+  unsettled = Set.of(body.labels_near(swap.labels_of(traced)))
+    .keys()
+    .filter(label => not cut.is_steady(body, frames, label, swap.source_of(traced, label)))
+  swap.simplified(traced + body.rearrange(swap.relabel(frames[at], traced), unsettled))
+}
 
-  for label in suspects {
-    // A label that the exchanges leave empty may have had a marker that was carrying on.
-    source = swap.source_of(exchanges, label)
-    is_settled = cut.join(frames, label, source)?.is_steady(body.tolerance) else (source == label)
-    if is_settled or is_unsteady_outside(body, frames, cut, label) { continue }
-    if best_trade(body, frames, cut, exchanges, label) is some(trade) { return trade }
+// The labels that are broken or moved, and those that they're calibrated against, so a mistake
+// elsewhere in the same frame is left for a swap of its own. A whole part's goes on past hidden
+// ones.
+fn suspects(body: Skeleton, frame: Frame, broken: Link, exchanges: [Exchange]) -> List<Size> {
+  var found = swap.labels_of(exchanges)
+  found.push_unique(broken.a)
+  var latest = copy found
+  while not latest.is_empty() {
+    known_count = found.size
+    for link in body.links_touching(latest) { found.push_unique(link.b) }
+    if exchanges.size <= 1 { break }
+    latest = found[known_count..].filter(label => frame[label] is none)
   }
 
-  none
+  found
+}
+
+fn step_for(
+  body: Skeleton,
+  frames: [Frame],
+  cut: Cut,
+  exchanges: [Exchange],
+  label: Size,
+) -> Exchange? {
+  source = swap.source_of(exchanges, label)
+  joined = cut.join(frames, label, source)
+  if joined is some(it) and it.is_steady(body.tolerance) { return none }
+  if is_unsteady_outside(body, frames, cut, label) { return none }
+
+  // A label that the exchanges leave empty may have had a marker that was carrying on.
+  if (joined is not none or source != label)
+      and best_trade(body, frames, cut, exchanges, label) is some(trade) {
+    return trade
+  }
+
+  // A hidden marker has no movement to carry on, but the one that has taken its label does.
+  trade = Exchange { a: label, b: try handover.partner(body, frames, source, cut) }
+  is_steadier = cut.healed(body, frames, exchanges + [trade]) > cut.healed(body, frames, exchanges)
+  if is_steadier { trade } else { none }
 }
 
 // If the label isn't steady just outside the swap either, it has no movement to carry on. That
@@ -90,8 +138,8 @@ fn best_trade(
     theirs = swap.source_of(exchanges, other)
 
     // A marker that the label would jump to doesn't carry on its movement, however near it is.
-    taken = cut.join(frames, label, theirs)
-    if taken is some(joined) and joined.is_jump(body.tolerance) { continue }
+    taken = cut.join(frames, label, theirs) else continue
+    if taken.is_jump(body.tolerance) { continue }
     before = our_misfit + cut.misfit(body, frames, other, theirs)
     after = movement.misfit(taken, body.tolerance) + cut.misfit(body, frames, other, ours)
     if before - after > most_healed {
