@@ -1051,6 +1051,64 @@ test "two performers who trade labels while one marker is hidden get them back" 
   })
 }
 
+// How high a marker is that falls from frame 20 on.
+fn falling(height: Int, t: Int) -> Int { max(0, height - max(t - 20, 0).pow(2) / 3) }
+
+test "a marker that falls off doesn't take the label of one that's still on" {
+  frames = List<Frame>.filled_by(240, t => [
+    point(0, 0, 1_400),
+    point(0, 60, 1_250),
+    point(0, 40, falling(1_100, t)),
+    point(0, -40, 1_100),
+    point(250, 0, 1_100),
+  ])
+
+  with_server(() => {
+    studio = set_up_studio()
+    studio.calibrate("ann", [
+      ("shoulder", "outer", 303),
+      ("upper", "outer", 151),
+      ("wrist", "outer", 253),
+      ("inner", "outer", 80),
+      ("upper", "inner", 180),
+      ("shoulder", "upper", 162),
+    ])
+    path = studio.stage_frames(
+      ["ann:shoulder", "ann:upper", "ann:outer", "ann:inner", "ann:wrist"],
+      frames,
+    )
+    expect studio.repairs(path).is_empty()
+    listed = json.decode<Problems>(studio.tom.get("{path}/problems").body).problems
+    expect listed.map(it => "{it.kind} {it.labels.join(" ")} to {it.last_frame}").sorted() == [
+      "distance ann:outer ann:inner to 239",
+      "distance ann:outer ann:wrist to 239",
+      "distance ann:shoulder ann:outer to 239",
+      "distance ann:upper ann:outer to 239",
+      "jump ann:outer to 78",
+    ]
+  })
+}
+
+test "a marker that has fallen off isn't given a hidden one's label" {
+  truth = List<Frame>.filled_by(240, t => {
+    [point(0, 0, 1_500), point(0, 0, falling(1_700, t)), point(200, 0, 0), point(400, 0, 0)]
+  })
+
+  seen = hidden(truth, 3, 150, 159)
+  with_server(() => {
+    (studio, _) = (set_up_studio(), sign_up("bob"))
+    studio.calibrate("ann", [("head", "neck", 200)])
+    studio.calibrate("bob", [("heel", "toe", 200)])
+    path = studio.stage_frames(["ann:neck", "ann:head", "bob:heel", "bob:toe"], seen)
+    expect studio.repairs(path).map(repair => repair.fill?.text())
+      == [`{"first_frame":150,"last_frame":159,"label":"bob:toe"}`]
+
+    var exported = studio.accept_and_export(path)
+    take_fill(edit exported, truth, 3, 150, 159)
+    expect exported == as_measured(seen)
+  })
+}
+
 // ## Previews
 
 test "a performer can compare a stretch of the take before and after its repairs" {
