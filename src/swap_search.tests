@@ -1,6 +1,6 @@
 import random
 import ./dancers { Shape, biceps, elbow, pinky, right, second, thumb, wrist }
-import ./geometry { Coordinate }
+import ./geometry { Coordinate, Point }
 import ./swap { Exchange }
 
 fn swap_of(start: Size, end: Size, pairs: [(Int, Int)]) -> Swap {
@@ -730,6 +730,92 @@ test "a foot whose mirror image fits a little better isn't searched again after 
   }
 
   expect_untangled(recorded, trades)
+}
+
+// ## Strays
+
+// From the frame `start`, the marker falls to the floor, which is at `floor`. It gains `pull`
+// micrometers a frame in each frame.
+fn let_fall(edit recorded: Capture, label: Size, start: Size, floor: Int, pull: Int) {
+  from = recorded.frames[start][label] else panic("it's seen as it comes off")
+  for step, edit frame in recorded.frames[start..] {
+    height = geometry.Millimeters.units(max(from[2].units - pull * step * step / 2, floor * 1_000))
+    frame[label] = [from[0], from[1], height]
+  }
+}
+
+test "a dancer's marker that falls off leads to no swap, whatever is hidden" {
+  var rng = random.new(each(0..100)), dance = dancers.dance(rng.below(1_000), 160)
+  let_fall(edit dance, rng.below(dancers.label_count), rng.between(5, 40), rng.below(2) * 600, 680)
+  for _ in 0..rng.below(12) {
+    start = rng.below(160)
+    hide(edit dance, rng.below(dancers.label_count), start, start + rng.between(1, 60))
+  }
+
+  expect_untangled(dance, [])
+}
+
+// Markers that stand still on a coarse grid, so that many distances are alike, with only some of
+// those calibrated.
+fn crowded_markers(edit rng: random.Rng) -> Capture {
+  var places = List<Point?>(), links = List<Link>()
+  while places.size < 6 {
+    places.push_unique([mm(80 * rng.below(3)), mm(80 * rng.below(2)), mm(600 + 120 * rng.below(3))])
+  }
+
+  for a in 1..places.size {
+    anchor = rng.below(a)
+    for b in 0..a {
+      length = Link { a, b, length: 1 }.measure(places) else panic("they're all seen")
+      if b == anchor or rng.chance(0.3) {
+        links.push(Link { a, b, length: geometry.Millimeters.units(length) })
+      }
+    }
+  }
+
+  Capture { links, frames: List.filled(120, places) }
+}
+
+test "a marker that falls past its neighbors takes none of their labels" {
+  var rng = random.new(each(0..400)), recorded = crowded_markers(edit rng)
+  let_fall(edit recorded, rng.below(6), 20, 0, each(680, 2_700))
+  if rng.chance(0.5) {
+    start = rng.between(1, 90)
+    hide(edit recorded, rng.below(6), start, start + rng.between(1, 25))
+  }
+
+  expect_untangled(recorded, [])
+}
+
+test "a fallen marker keeps its label where a hidden one would fit, however long that's hidden" {
+  var rng = random.new(each(0..200))
+  (neck, head, heel, toe) = (0, 1, 2, 3)
+  var recorded = Capture {
+    links: [Link { a: neck, b: head, length: 200 }, Link { a: heel, b: toe, length: 200 }],
+    frames: List.filled(200, [[0, 0, 1_500], [0, 0, 1_700], [200, 0, 0], [400, 0, 0]]),
+  }
+
+  // At 120, 60 or 30 frames a second. It may be out of sight for a moment, too.
+  let_fall(edit recorded, head, 20, 0, each(680, 2_700, 10_900))
+  (start, blink) = (rng.below(190) * rng.below(2), rng.between(20, 180))
+  hide(edit recorded, toe, start, start + rng.between(1, if rng.chance(0.5) { 30 } else { 400 }))
+  hide(edit recorded, head, blink, blink + rng.below(10))
+  expect_untangled(recorded, [])
+}
+
+test "a reflection that fits a hidden marker's distances leads to no swap" {
+  var rng = random.new(each(0..400)), recorded = crowded_markers(edit rng)
+  (shown, owner) = (rng.below(6), rng.below(6))
+  hide(edit recorded, shown, 60 - rng.below(50), 61 + rng.below(50))
+  hide(edit recorded, owner, 60 - rng.below(3), 60 + rng.below(4))
+
+  // It's between the grid's heights, so it isn't any real marker's position.
+  recorded.frames[60][shown] = [
+    mm(80 * rng.between(-2, 4)),
+    mm(80 * rng.below(2)),
+    mm(540 + 120 * rng.below(4)),
+  ]
+  expect_untangled(recorded, [])
 }
 
 // ## Slim leads
