@@ -61,6 +61,10 @@
   positions under their uploaded labels.
 - A marker that moves steadily under its own label keeps it, however long a bend lasts. README.md
   gives the limits.
+- A swap is put down to a stray, and isn't proposed, if two of these hold. No marker changes labels
+  at either end, among its own and their neighbors. At an end where none does, it throws a marker
+  off its course, or moves one that's a stray outside it too. Strays give it most of its lead, or
+  are what makes that clear.
 - The movement tells at a swap's end if one of its labels is seen on both sides of that end, or a
   marker carries on steadily from one of them to another, with at most 30 frames hidden in between.
 - A swap's lead is weighed from its first frame to its last, across any long gaps.

@@ -93,6 +93,11 @@ gap would bring it.
   there, or it mends a distance that's more than five tolerances off, which no bend explains. Short
   of such a distance, a swap that leads into a mix-up isn't proposed if the mix-up's far end shows
   that one of its markers had the right label.
+- A marker that falls off keeps its label, and its distances are listed as problems. It takes no
+  other's, seen or hidden, and nor does a reflection. Such a *stray* has most of its distances more
+  than five tolerances off. It can still be given a label that has been hidden for more than 30
+  frames, if it fits that label's distances and its fall doesn't show: it fell out of sight, or fit
+  that label all the way down. If a fallen marker really does trade labels, that may stay.
 - Emptying a label hides its distances. That counts as mending one only if most of that marker's
   distances were so far off, and the marker at the other end is no more to blame.
 - Where the distances fit several labelings, as they do for a headband that's turned around, the one

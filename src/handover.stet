@@ -57,6 +57,11 @@ pub fn breaks_off(body: Skeleton, frames: [Frame], labels: [Size], cut: Cut) -> 
   })
 }
 
+// Whether one of the labels has a handover at the cut.
+pub fn happens_at(body: Skeleton, frames: [Frame], labels: [Size], cut: Cut) -> Bool {
+  labels.any(label => not find(body, frames, label, cut).is_empty())
+}
+
 // The handover to the label and the one from it, or whichever of those there are.
 fn find(body: Skeleton, frames: [Frame], label: Size, cut: Cut) -> List<Handover> {
   var looks_out = true, looks_in = true

@@ -6,6 +6,7 @@ import ./handover
 import ./movement { Join }
 import ./round_trip
 import ./skeleton { Skeleton }
+import ./stray
 import ./swap { Exchange, Swap }
 import ./swap_span { Cut, is_clear_lead, is_well_founded }
 
@@ -170,7 +171,7 @@ pub fn left_between_gaps(body: Skeleton, frames: [Frame], start: Size, label: Si
     exit = entry.first_exit(frames, frames.size, cut => not cut.tells(body, frames, pair))
     end = exit?.at else frames.size
     whole = swap_span.extend_from(body, frames[..end], entry, pair).swap
-    if whole.end == end { return whole }
+    if whole.end == end and not stray.may_be_behind(body, frames, whole) { return whole }
   }
 
   none

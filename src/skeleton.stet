@@ -30,6 +30,9 @@ pub fn Skeleton.new(label_count: Size, links: [Link], tolerance: Length) -> Skel
   Skeleton { links_by_label, tolerance: tolerance.units }
 }
 
+// The most that a bend explains, in micrometers.
+pub fn Skeleton.bend(self) -> Int { largest_bend * @tolerance }
+
 // The label's links, each turned so that the label is its `a`.
 pub fn Skeleton.links_from(self, label: Size) -> [Link] { @links_by_label[label] }
 
@@ -90,8 +93,9 @@ pub fn Skeleton.mends_more_than_a_bend(self, frame: Frame, exchanges: [Exchange]
   mends_one and not @has_more_than_a_bend(@links_touching(labels), after)
 }
 
-// How many more of the label's distances are too far off for a bend than aren't.
-fn Skeleton.blame(self, frame: Frame, label: Size) -> Int {
+// How many more of the label's distances are too far off for a bend than aren't. If that's
+// positive, its marker is astray.
+pub fn Skeleton.blame(self, frame: Frame, label: Size) -> Int {
   @links_from(label)
     .filter(link => link.error(frame) is not none)
     .sum(link => if @is_more_than_a_bend(link, frame) { 1 } else { -1 })
@@ -102,7 +106,7 @@ fn Skeleton.has_more_than_a_bend(self, links: [Link], frame: [Point?]) -> Bool {
 }
 
 fn Skeleton.is_more_than_a_bend(self, link: Link, frame: [Point?]) -> Bool {
-  link.error(frame) is some(error) and error > largest_bend * @tolerance
+  link.error(frame) is some(error) and error > @bend()
 }
 
 // Returns the ways to mend `broken` that leave each moved marker where it fits. One frame can't

@@ -4,6 +4,7 @@ import ./handover
 import ./mirror
 import ./round_trip
 import ./skeleton { Skeleton }
+import ./stray
 import ./swap { Exchange, Swap, disagreement }
 import ./swap_chain { Chain }
 import ./swap_span { Candidate, Cut }
@@ -39,7 +40,9 @@ fn Relabeling.mend_distances(edit self, body: Skeleton, uploaded: Capture) {
       lead = Lead { at, broken: link, last_try: failed_at[index] else 0, delay, rejected }
       if guess_swaps(body, @frames, lead) is some(guess) {
         known_count = @swaps.size
-        if guess.seed.score > 0 and not may_be_a_bend(body, @frames, lead, guess) {
+        if guess.seed.score > 0
+            and not may_be_a_bend(body, @frames, lead, guess)
+            and not stray.may_be_behind(body, @frames, guess.seed.swap) {
           stretches = mirror.straightened(body, @frames, guess.swaps)
           for stretch in stretches { @consider(body, uploaded, stretch) }
         }
@@ -60,7 +63,7 @@ fn Relabeling.turn_back_mirrors(edit self, body: Skeleton, uploaded: Capture) {
 
   for made in @swaps.map(it => it.swap) {
     for label in swap.labels_of(made.exchanges) {
-      for end in [Cut.of(made, :earlier), Cut.of(made, :later)] {
+      for end in Cut.ends_of(made) {
         back = mirror.left_at(body, uploaded.frames, @frames, end, label) else continue
         @consider(body, uploaded, back)
       }

@@ -25,6 +25,10 @@ pub fn Cut.of(stretch: Swap, direction: Direction) -> Cut {
   Cut { at: if direction is :earlier { stretch.start } else { stretch.end }, direction }
 }
 
+pub fn Cut.ends_of(stretch: Swap) -> List<Cut> {
+  Direction.all.map(direction => Cut.of(stretch, direction))
+}
+
 // The cut that has this frame just inside it.
 pub fn Cut.past(frame: Int, direction: Direction) -> Cut {
   Cut { at: if direction is :earlier { frame } else { frame + 1 }, direction }
@@ -117,7 +121,7 @@ pub fn shows_in_distances(body: Skeleton, frames: [Frame], stretch: Swap) -> Boo
 
 // Where the movement can't tell, a stale calibration may be all that speaks for a swap.
 pub fn is_well_founded(body: Skeleton, frames: [Frame], stretch: Swap, reduction: Int) -> Bool {
-  Direction.all.any(direction => Cut.of(stretch, direction).tells(body, frames, stretch.exchanges))
+  Cut.ends_of(stretch).any(cut => cut.tells(body, frames, stretch.exchanges))
     or is_clear_lead(body, frames, stretch, reduction)
 }
 
@@ -155,9 +159,7 @@ fn Candidate.spreads_a_mistake(self, body: Skeleton, frames: [Frame]) -> Bool {
     and mended.all(cut => round_trip.find(body, frames, cut.reversed(), exchanges) is not none)
 }
 
-pub fn Candidate.cuts(self) -> List<Cut> {
-  Direction.all.map(direction => Cut.of(@swap, direction))
-}
+pub fn Candidate.cuts(self) -> List<Cut> { Cut.ends_of(@swap) }
 
 fn find_edge(
   body: Skeleton,
