@@ -35,21 +35,22 @@ pub fn join(frames: [Frame], cut: Int, earlier: Size, later: Size) -> Join? {
 
   // Across a gap, it may also have turned evenly from the one speed to the other.
   if span > 1 and behind is some(before) and ahead is some(after) {
-    miss = min(miss, curved_miss(before, last, first, after))
+    miss = min(miss, span * unevenness(before, last, first, after))
   }
 
   Join { miss, span }
 }
 
-// How far `r` is from where the mean of the speeds before `q` and after `r` would put it.
-fn curved_miss(p: Sighting, q: Sighting, r: Sighting, s: Sighting) -> Int {
-  span = r.at - q.at
+// How far the speed from `q` to `r` is from the mean of those before and after, in micrometers a
+// frame.
+fn unevenness(p: Sighting, q: Sighting, r: Sighting, s: Sighting) -> Int {
   [0, 1, 2]
-    .sum(axis => {
-      speeds = p.offset_to(q, axis) / (q.at - p.at) + r.offset_to(s, axis) / (s.at - r.at)
-      (q.offset_to(r, axis) - span * speeds / 2).pow(2)
-    })
+    .sum(axis => (q.speed_to(r, axis) - (p.speed_to(q, axis) + r.speed_to(s, axis)) / 2).pow(2))
     .isqrt()
+}
+
+fn Sighting.speed_to(self, later: Sighting, axis: Size) -> Int {
+  @offset_to(later, axis) / (later.at - @at)
 }
 
 // How far a join is outside the tolerance, which is negative if the movement is steady. It counts

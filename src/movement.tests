@@ -28,3 +28,10 @@ test "a marker's best match is the label under which it carries on, in either di
   expect best_match(frames, 0, 1, 1, 20_000) == 0
   expect best_match(frames, 1, 2, 1, 20_000) is none
 }
+
+test "an even turn across a gap is steady, and the largest leaps can be measured" {
+  expect join(track([0, 0, none, none, none, 200, 300]), 2, 0, 0) == Join { miss: 0, span: 4 }
+  far = 100_000
+  leaps = track([-far, far] + List<Int?>.filled(30, none) + [-far, far])
+  expect join(leaps, 2, 0, 0) == Join { miss: 2_000 * far, span: 31 }
+}
