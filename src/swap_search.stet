@@ -33,7 +33,7 @@ fn Relabeling.mend_distances(edit self, body: Skeleton, uploaded: Capture) {
   var failed_at = List<Int?>.filled(links.size, none), rejected = List<Swap>()
   for at in 0..@frames.size {
     rejected.retain(seed => at < seed.end)
-    delay = retry_delay(links.count(link => body.is_broken(link, @frames[at])))
+    delay = retry_delay(body, links, @frames[at])
     for index, link in links {
       if failed_at[index] is some(last_try) and at - last_try < delay { continue }
       if not body.is_broken(link, @frames[at]) { continue }
@@ -90,7 +90,15 @@ fn Relabeling.consider(edit self, body: Skeleton, uploaded: Capture, guess: Swap
 // How many frames to wait before another try at a distance that couldn't be mended. A search costs
 // more, and is less likely to work, the more that's broken in this frame. A swap that's noticed
 // late is still extended back to where it began.
-fn retry_delay(broken_count: Int) -> Int { broken_count + broken_count * broken_count / 64 }
+fn retry_delay(body: Skeleton, links: [Link], frame: Frame) -> Int {
+  broken_count = links.count(link => body.is_broken(link, frame))
+  if broken_count == 0 { return 0 }
+
+  // If most distances are hidden, as large a share of those is likely to be broken.
+  seen_count = links.count(link => frame[link.a] is not none and frame[link.b] is not none)
+  likely_count = broken_count * (links.size / seen_count)
+  broken_count + likely_count * likely_count / 64
+}
 
 // A distance that's broken in the frame `at`. The search for it has covered the frames up to
 // `last_try`, and if this try fails, the next is `delay` frames on. `rejected` has the earlier
