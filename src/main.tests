@@ -1109,6 +1109,69 @@ test "a marker that has fallen off isn't given a hidden one's label" {
   })
 }
 
+// Ann's calibration is stale, so her wrist's mirror image leads by 12 mm a frame.
+fn Studio.stage_stale_duet(self, frames: List<Frame>) -> Text {
+  _ = sign_up("bob")
+  var labels = List<Text>()
+  for (name, to_inner, to_outer, across) in [("ann", 229, 235, 135), ("bob", 300, 375, 202)] {
+    labels.extend(["elbow", "inner", "outer"].map(marker => "{name}:{marker}"))
+    @calibrate(name, [
+      ("elbow", "inner", to_inner),
+      ("elbow", "outer", to_outer),
+      ("inner", "outer", across),
+    ])
+  }
+
+  @stage_frames(labels, frames)
+}
+
+fn stale_duet() -> List<Frame> {
+  places = [(0, 0), (-70, 240), (63, 216), (1_000, 0), (916, 288), (1_105, 360)]
+  List.filled_by(600, t => places.map(((x, z)) => point(x, t, z)))
+}
+
+test "a short trade doesn't get a wrist with a stale calibration mirrored" {
+  var traded = stale_duet()
+  for edit frame in traded[300..310] {
+    for label in 0..3 { frame.swap(label, label + 3) }
+  }
+
+  with_server(() => {
+    studio = set_up_studio()
+    path = studio.stage_stale_duet(traded)
+    expect studio.repairs(path).map(repair => repair.swap)
+      == [Span { first_frame: 300, last_frame: 309, reduction_mm: 5137.04 }]
+    expect studio.accept_and_export(path) == as_measured(stale_duet())
+  })
+}
+
+test "ten mirrored frames don't get the rest of a wrist with a stale calibration mirrored" {
+  frames = mixed_up(stale_duet(), [(:mirror, 300, 309)])
+  with_server(() => {
+    studio = set_up_studio()
+    path = studio.stage_stale_duet(frames)
+    expect studio.repairs(path).is_empty()
+    expect studio.accept_and_export(path) == as_measured(frames)
+  })
+}
+
+test "a label that's borrowed for ten frames of a bend isn't spread to the rest of the take" {
+  var frames =
+    List<Frame>.filled_by(600, t => [point(0, t, 0), point(0, t, 400 - min(t, 50)), none])
+  for edit frame in frames[60..70] { frame.swap(1, 2) }
+  with_server(() => {
+    studio = set_up_studio()
+    studio.calibrate("ann", [("hip", "knee", 400), ("hip", "thigh", 340)])
+    path = studio.stage_frames(["ann:hip", "ann:knee", "ann:thigh"], frames)
+    expect studio.repairs(path).map(repair => repair.fill?.text())
+      == [`{"first_frame":60,"last_frame":69,"label":"ann:knee"}`]
+
+    var exported = studio.accept_and_export(path)
+    for t in 60..70 { expect exported[t][1].take() is some(:filled(_)) }
+    expect exported == as_measured(frames)
+  })
+}
+
 // ## Previews
 
 test "a performer can compare a stretch of the take before and after its repairs" {
