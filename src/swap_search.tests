@@ -818,6 +818,143 @@ test "a reflection that fits a hidden marker's distances leads to no swap" {
   expect_untangled(recorded, [])
 }
 
+// ## Short mistakes
+
+// A wrist whose sides are 250 and 225 mm from the elbow, and someone else's arm. The calibration
+// makes the first one's mirror image fit better by `lead` mm a frame, which is even.
+fn stale_arms(lead: Int, frame_count: Size) -> Capture {
+  places = [(0, 0), (-70, 240), (63, 216), (1_000, 0), (916, 288), (1_105, 360)]
+  Capture {
+    links: [
+      Link { a: 0, b: inner, length: 226 },
+      Link { a: 0, b: outer, length: mm(226 + lead / 2) },
+      Link { a: inner, b: outer, length: 135 },
+      Link { a: 3, b: 4, length: 300 },
+      Link { a: 3, b: 5, length: 375 },
+      Link { a: 4, b: 5, length: 202 },
+    ],
+    frames: List.filled_by(frame_count, at => places[..].map(((x, y)) => point(x + at, y))),
+  }
+}
+
+// One to four mistakes of the given kinds, which last up to 12 frames each, between the frames 5
+// and 235. A marker may be hidden for a moment where one begins or ends.
+fn short_mistakes(
+  edit recorded: Capture,
+  kinds: [List<(Int, Int)>],
+  edit rng: random.Rng,
+) -> List<Swap> {
+  var mistakes = List<Swap>(), start = rng.between(5, 200)
+  for _ in 0..rng.between(1, 4) {
+    end = start + rng.between(1, 12)
+    if end > 235 { break }
+    mistakes.push(swap_of(start, end, kinds[rng.below(kinds.size)]))
+    if rng.chance(0.3) {
+      cut = if rng.chance(0.5) { start } else { end }
+      hide(edit recorded, rng.below(3), cut - rng.below(3), cut + rng.below(3))
+    }
+
+    start = end + rng.between(20, 60)
+  }
+
+  mistakes
+}
+
+fn expect_rest_kept(recorded: Capture, mistakes: [Swap]) {
+  frames = search(recorded, mistakes).1
+  for at, frame in frames {
+    if not mistakes.any(it => it.start <= at < it.end) { expect frame == recorded.frames[at] }
+  }
+}
+
+const arm_trades: List<List<(Int, Int)>> = [
+  [(0, 3), (1, 4), (2, 5)],
+  [(1, 4), (2, 5)],
+  [(1, 4)],
+  [(2, 3)],
+  [(0, 3)],
+  [(0, 1)],
+]
+
+test "short mistakes don't cost the frames around them their labels, whatever the slim lead" {
+  var rng = random.new(each(0..400)), recorded = stale_arms(2 * rng.between(1, 9), 240)
+  mistakes = short_mistakes(edit recorded, arm_trades + [[(inner, outer)]], edit rng)
+  expect_rest_kept(recorded, mistakes)
+}
+
+test "nor does a label that flickers" {
+  var rng = random.new(each(0..100)), flickers = List<Swap>()
+  recorded = each(stale_arms(12, 240), lasting_bend(edit rng))
+  var start = rng.between(5, 150)
+  for _ in 0..rng.between(2, 7) {
+    end = start + rng.between(1, 6)
+    flickers.push(swap_of(start, end, [(1, 2)]))
+    start = end + rng.between(1, 6)
+  }
+
+  expect_rest_kept(recorded, flickers)
+}
+
+test "a trade is given back whichever way round a stale wrist fits, also at an end of the take" {
+  var rng = random.new(each(0..100)), recorded = stale_arms(2 * rng.between(1, 9), 240)
+  (start, end) = each((0, 10), (100, 110), (230, 240))
+  expect_untangled(recorded, [swap_of(start, end, arm_trades[rng.below(arm_trades.size)])])
+}
+
+test "a clear lead still mirrors a wrist on both sides of ten frames that are the other way round" {
+  lead = each(20, 22)
+  (recorded, flip) = (stale_arms(lead, 240), swap_of(100, 110, [(inner, outer)]))
+  expect search(recorded, [flip]).0.map(it => (it.swap.start, it.swap.end))
+    == if lead > 20 { [(0, 100), (110, 240)] } else { [] }
+}
+
+test "a slim lead is still enough for a long mistake that shows its end beyond a short one" {
+  var recorded = stale_arms(each(8, 18), 240)
+  swap_of(0, 240, [(inner, outer)]).apply(edit recorded.frames)
+  (start, end) = each((0, 200), (40, 240), (40, 200))
+  trade = swap_of(100, 110, arm_trades[each(0..arm_trades.size)])
+  expect search(recorded, [swap_of(start, end, [(inner, outer)]), trade]).1 == recorded.frames
+}
+
+// The knee bends to about where the hidden thigh would fit, and stays there to an end of the take.
+// The last three markers are someone else's.
+fn lasting_bend(edit rng: random.Rng) -> Capture {
+  (depth, start, is_reversed) = (rng.between(35, 95), rng.between(10, 100), rng.chance(0.5))
+  frames = List<Frame>.filled_by(240, at => {
+    bend = ((if is_reversed { 239 - at } else { at }) - start).clamp(0, depth)
+    [point(at, 0), none, point(at, 400 - bend), point(900, 0), point(900, 600), point(1_400, 0)]
+  })
+
+  links = [
+    Link { a: 0, b: knee, length: 400 },
+    Link { a: 0, b: thigh, length: mm(400 - depth + rng.between(-15, 10)) },
+    Link { a: 3, b: 4, length: 600 },
+    Link { a: 3, b: 5, length: 500 },
+  ]
+
+  Capture { links, frames }
+}
+
+test "a marker that comes back to its own label keeps it, in a bend that lasts to an end" {
+  var rng = random.new(each(0..400)), recorded = lasting_bend(edit rng)
+  kinds: List<List<(Int, Int)>> = [
+    [(knee, thigh)],
+    [(knee, thigh)],
+    [(knee, 4)],
+    [(knee, 0)],
+    [(0, 3)],
+  ]
+  mistakes = short_mistakes(edit recorded, kinds, edit rng)
+  expect_rest_kept(recorded, mistakes)
+}
+
+// This would run out of time if each mistake led to a walk along the whole take.
+test "a long take with many short mistakes isn't searched again after each" {
+  recorded = stale_arms(12, 20_000)
+  kind = each(arm_trades[0], arm_trades[5])
+  expect_untangled(recorded, List.filled_by(199, i => swap_of(100 * i + 50, 100 * i + 60, kind)))
+}
+
 // ## Slim leads
 
 // Where the movement can't tell, a real trade looks just like right labels and a stale calibration.
