@@ -132,6 +132,16 @@ gap would bring it.
   as uploaded.** Of the swaps that the search finds there, the best fit is the one that's weighed.
   Traded heads may come back facing the wrong way or not at all, and a marker that bends far from
   one such gap to the next may be given a hidden neighbor's label.
+- **A short mistake doesn't cost the steady frames around it their labels.** Its markers are followed
+  through it, for up to 600 frames and eight labels. If they come back to the labels that they had,
+  a swap next to it is judged as if they had never left. So a bend of up to five tolerances keeps its
+  label to the end of the take, and a wrist with a slim lead stays as uploaded on both sides of ten
+  mirrored frames. If they go anywhere but to the labels that the swap would give them, it has to
+  mend a distance that no bend explains.
+- That has limits. A flip that reaches an end of the take or a long gap, or that's longer than the
+  frames on both sides together, looks just like right labels next to a mistake. A slim lead can
+  then mirror the other side. So it can if a marker is hidden from one mistake into the next, or
+  changes course while it's hidden.
 - A marker that changes course during a shorter gap can mislead the search in the same ways, so
   performers should preview the swaps next to gaps.
 

@@ -2,6 +2,7 @@
 // a foot nearly fit either way round, so no broken distance shows that they're mirrored, and a swap
 // that has them wrong still gains plenty from its other markers.
 import ./capture { Frame }
+import ./detour
 import ./handover
 import ./movement { Join }
 import ./round_trip
@@ -95,9 +96,8 @@ pub fn left_at(body: Skeleton, uploaded: [Frame], frames: [Frame], end: Cut, lab
     // With a stale calibration, it's the side with the right labels that has a slim lead.
     is_likely = side == likeliest and (side.is_closed or side.restored >= 0)
     reduction = side.swap.reduction(body.links_touching([pair.a, pair.b]), frames)
-    if (is_likely and reduction > 0) or is_clear_lead(body, frames, side.swap, reduction) {
-      return side.swap
-    }
+    is_better = (is_likely and reduction > 0) or is_clear_lead(body, frames, side.swap, reduction)
+    if is_better and detour.spread_of(body, frames, side.swap) is none { return side.swap }
   }
 
   none

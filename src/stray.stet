@@ -18,9 +18,9 @@ pub fn may_be_behind(body: Skeleton, frames: [Frame], stretch: Swap) -> Bool {
   }))
 
   if unexplained.size == cuts.size {
-    has_odd_end or leans_on_strays(body, frames, stretch)
+    has_odd_end or gives_lead(body, frames, stretch)
   } else {
-    has_odd_end and leans_on_strays(body, frames, stretch)
+    has_odd_end and gives_lead(body, frames, stretch)
   }
 }
 
@@ -49,12 +49,13 @@ fn stays_astray(body: Skeleton, frames: [Frame], cut: Cut, label: Size) -> Bool 
 }
 
 // Whether strays give the swap most of its lead, or are what makes that clear.
-fn leans_on_strays(body: Skeleton, frames: [Frame], stretch: Swap) -> Bool {
+pub fn gives_lead(body: Skeleton, frames: [Frame], stretch: Swap) -> Bool {
   links = body.links_touching(swap.labels_of(stretch.exchanges))
+  one_frame = Swap { ..stretch, start: 0, end: 1 }
   own_lead = frames[stretch.start..stretch.end].sum(frame => {
     var rest = copy frame
     for label in strays(body, frame, stretch.exchanges) { rest[label] = none }
-    Swap { ..stretch, start: 0, end: 1 }.reduction(links, [rest])
+    one_frame.reduction(links, [rest])
   })
 
   added = stretch.reduction(links, frames) - own_lead

@@ -2,6 +2,7 @@
 // swap of its own, which carries on the movement of the stretch next to it. They're weighed
 // together, since a mirrored wrist fits its distances, and may only show at the mix-up's far end.
 import ./capture { Frame }
+import ./detour
 import ./handover
 import ./skeleton { Skeleton, max_exchanges }
 import ./swap { Exchange, Swap }
@@ -38,6 +39,8 @@ fn Chain.carry_on(edit self, body: Skeleton, frames: [Frame], from: Cut) {
     next =
       stretch_from(body, frames, entry, swap.simplified(undone + copy end.exchanges)) else break
     exit = Cut.of(next, from.direction)
+    is_new = not @swaps.any(known => swap.are_alike(known.exchanges, next.exchanges))
+    if is_new and detour.spread_of(body, frames, next) is not none { break }
 
     // A stretch that fits as it is may be mirrored, or it may be right and the chain mirrored. So
     // it only counts if its far end shows that it's wrong too, and a shorter one is likelier.

@@ -1,5 +1,6 @@
 // Finds the swaps to propose for a take.
 import ./capture { Capture, Frame, Link }
+import ./detour
 import ./handover
 import ./mirror
 import ./round_trip
@@ -40,15 +41,19 @@ fn Relabeling.mend_distances(edit self, body: Skeleton, uploaded: Capture) {
       lead = Lead { at, broken: link, last_try: failed_at[index] else 0, delay, rejected }
       if guess_swaps(body, @frames, lead) is some(guess) {
         known_count = @swaps.size
+        var spread: Swap? = none
         if guess.seed.score > 0
             and not may_be_a_bend(body, @frames, lead, guess)
             and not stray.may_be_behind(body, @frames, guess.seed.swap) {
-          stretches = mirror.straightened(body, @frames, guess.swaps)
-          for stretch in stretches { @consider(body, uploaded, stretch) }
+          spread = detour.spread_of(body, @frames, guess.seed.swap)
+          if spread is none {
+            stretches = mirror.straightened(body, @frames, guess.swaps)
+            for stretch in stretches { @consider(body, uploaded, stretch) }
+          }
         }
 
         if @swaps.size > known_count { continue }
-        rejected.push(guess.seed.swap)
+        rejected.push(spread else guess.seed.swap)
       }
 
       failed_at[index] = at
@@ -155,7 +160,7 @@ fn rivals(body: Skeleton, frames: [Frame], lead: Lead, chain: Chain) -> List<Can
 // labeling. It's only at the chain's end that the movement shows whether its own labels were right.
 fn may_be_a_bend(body: Skeleton, frames: [Frame], lead: Lead, chain: Chain) -> Bool {
   if chain.seed.may_be_a_bend(body, frames) { return true }
-  not chain.seed.mends_more_than_a_bend(body, frames) and chain.ends.any(end => {
+  not swap_span.mends_more_than_a_bend(body, frames, chain.seed.swap) and chain.ends.any(end => {
     way = swap_trace.follow(body, frames, end.cut, lead.broken, end.exchanges) else return false
     wrong_labels = swap.labels_of(chain.seed_for(end, way))
     swap.labels_of(chain.seed.swap.exchanges).any(label => not wrong_labels.has(label))

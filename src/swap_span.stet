@@ -43,6 +43,9 @@ pub fn Cut.reversed(self) -> Cut {
   Cut { at: @at, direction: if @direction is :earlier { :later } else { :earlier } }
 }
 
+// The cut that's one frame further out.
+pub fn Cut.further(self) -> Cut { Cut { at: @at + @direction.step, direction: @direction } }
+
 // Of the cuts at which a swap that has this one could have its other end, the nearest that passes
 // the test. It's at most `limit` frames away.
 pub fn Cut.first_exit(self, frames: [Frame], limit: Int, passes: fn(Cut) -> Bool) -> Cut? {
@@ -125,21 +128,27 @@ pub fn is_well_founded(body: Skeleton, frames: [Frame], stretch: Swap, reduction
     or is_clear_lead(body, frames, stretch, reduction)
 }
 
-// Whether `lead` is more than a tolerance for each frame in which the swap moves a position.
 pub fn is_clear_lead(body: Skeleton, frames: [Frame], stretch: Swap, lead: Int) -> Bool {
+  lead > slim_lead(body, frames, stretch)
+}
+
+// The largest lead that isn't clear: a tolerance for each frame in which the swap moves a position.
+pub fn slim_lead(body: Skeleton, frames: [Frame], stretch: Swap) -> Int {
   (inside, labels) = (frames[stretch.start..stretch.end], swap.labels_of(stretch.exchanges))
-  lead > body.tolerance * inside.count(frame => labels.any(label => frame[label] is not none))
+  body.tolerance * inside.count(frame => labels.any(label => frame[label] is not none))
 }
 
 // A long bend gains enough in distances to pay for any jump. So a swap that would take a marker's
 // own label from it needs a distance that no bend explains, whatever its score.
 pub fn Candidate.may_be_a_bend(self, body: Skeleton, frames: [Frame]) -> Bool {
-  if @mends_more_than_a_bend(body, frames) { return false }
+  if mends_more_than_a_bend(body, frames, @swap) { return false }
   @breaks_steady_movement(body, frames) or @spreads_a_mistake(body, frames)
 }
 
-pub fn Candidate.mends_more_than_a_bend(self, body: Skeleton, frames: [Frame]) -> Bool {
-  frames[@swap.start..@swap.end].any(frame => body.mends_more_than_a_bend(frame, @swap.exchanges))
+pub fn mends_more_than_a_bend(body: Skeleton, frames: [Frame], stretch: Swap) -> Bool {
+  frames[stretch.start..stretch.end].any(
+    frame => body.mends_more_than_a_bend(frame, stretch.exchanges)
+  )
 }
 
 pub fn Candidate.breaks_steady_movement(self, body: Skeleton, frames: [Frame]) -> Bool {
@@ -251,7 +260,7 @@ pub fn Cut.is_mended(self, body: Skeleton, frames: [Frame], exchanges: [Exchange
 
 // Where one of the labels jumps already, the cut may be part of a tangle that takes several swaps,
 // and the first of those can leave the movement worse.
-fn Cut.breaks_steady_movement(
+pub fn Cut.breaks_steady_movement(
   self,
   body: Skeleton,
   frames: [Frame],

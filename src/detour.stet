@@ -1,0 +1,145 @@
+// Keeps a short mistake from spreading to the right labels around it. It ends any swap that reaches
+// it, and such an end looks like evidence. So this follows the markers through the mistake, and
+// judges the swap as if they had made no detour.
+import ./capture { Frame }
+import ./handover
+import ./movement
+import ./skeleton { Skeleton }
+import ./stray
+import ./swap { Exchange, Swap }
+import ./swap_span { Cut, slim_lead }
+
+// How many labels a marker is followed through. In a scrambled take, there's no end to them.
+const max_handovers = 8
+
+// Where a marker goes from a handover at a swap's end. It may get the label that the swap would
+// give it, come back to the one that it has, or do neither.
+type Fate = confirms | returns(Return) | unknown
+
+// The marker is back just inside `entry`. Meanwhile it had the swap's label for `confirming`
+// frames.
+data Return { entry: Cut, confirming: Int }
+
+// A marker is first seen under the label just inside `entry`.
+data Worn { label: Size, entry: Cut }
+
+// If the swap would spread a mistake, returns all the frames that it would be spread to.
+pub fn spread_of(body: Skeleton, frames: [Frame], stretch: Swap) -> Swap? {
+  if swap_span.mends_more_than_a_bend(body, frames, stretch)
+      and not stray.gives_lead(body, frames, stretch) {
+    return none
+  }
+
+  exchanges = stretch.exchanges
+  var pieces: List<Swap> = [stretch], meets_a_mistake = false, may_be_a_bend = false, confirming = 0
+  for end in Cut.ends_of(stretch) {
+    var cut = end
+    loop {
+      fates = fates_at(body, frames, cut, exchanges)
+      if fates.has(:confirms) { return none }
+      if fates.is_empty() {
+        is_steady = cut.breaks_steady_movement(body, frames, exchanges)
+        if not is_steady and cut.tells(body, frames, exchanges) { return none }
+        may_be_a_bend = may_be_a_bend or is_steady
+        break
+      }
+
+      meets_a_mistake = true
+      back = last_return(fates, end.direction.step) else {
+        may_be_a_bend = true
+        break
+      }
+
+      piece = swap_span.extend_from(body, frames, back.entry, exchanges).swap
+      pieces.push(piece)
+      confirming += back.confirming
+      cut = Cut.of(piece, end.direction)
+    }
+  }
+
+  // If the detours are the longer part, it's the pieces that are the short mistakes.
+  if not meets_a_mistake or confirming >= pieces.sum(it => it.end - it.start) { return none }
+  if not may_be_a_bend and have_clear_lead(body, frames, pieces) { return none }
+
+  pieces.sort_by(piece => piece.start)
+  Swap { start: pieces[0].start, end: pieces[pieces.size - 1].end, exchanges }
+}
+
+fn have_clear_lead(body: Skeleton, frames: [Frame], pieces: [Swap]) -> Bool {
+  links = body.links_touching(swap.labels_of(pieces[0].exchanges))
+  pieces.sum(piece => piece.reduction(links, frames) - slim_lead(body, frames, piece)) > 0
+    and not pieces.any(piece => stray.gives_lead(body, frames, piece))
+}
+
+// Where the last of the markers is back, if they all come back.
+fn last_return(fates: [Fate], step: Int) -> Return? {
+  if fates.has(:unknown) { return none }
+  fates
+    .filter_map(fate => if fate is :returns(back) { back } else { none })
+    .max_by(back => back.entry.at * step)
+}
+
+// The fates of the swap's markers that are handed over at the cut, up to one that confirms it.
+fn fates_at(body: Skeleton, frames: [Frame], cut: Cut, exchanges: [Exchange]) -> List<Fate> {
+  var fates = List<Fate>()
+  for label in swap.labels_of(exchanges) {
+    wanted = swap.source_of(exchanges.reversed(), label)
+    fate = fate_of(body, frames, cut, label, wanted) else continue
+    fates.push(fate)
+    if fate is :confirms { break }
+  }
+
+  fates
+}
+
+// Follows the marker that has the label `own` inside the cut, and that the swap would give
+// `wanted`.
+fn fate_of(body: Skeleton, frames: [Frame], cut: Cut, own: Size, wanted: Size) -> Fate? {
+  // While it's hidden, its label may be taken at any cut up to that label's next sighting.
+  step = cut.direction.step
+  next = movement.nearest(frames, own, cut.reversed().inner_frame(), step)
+  last = next.map(seen => Cut.past(seen.at - step, cut.direction)) else cut
+  var worn = next_label(body, frames, own, cut, (last.at - cut.at).abs() + 1) else {
+    return if handover.happens_at(body, frames, [own], last) { :unknown } else { none }
+  }
+
+  var confirming = 0
+  for _ in 0..max_handovers {
+    if worn.label == own { return :returns(Return { entry: worn.entry, confirming }) }
+    (onward, away) = (worn.entry.reversed().further(), (worn.entry.at - cut.at).abs())
+    then = next_label(body, frames, worn.label, onward, handover.reach - away) else {
+      return if worn.label == wanted or confirming > 0 { :confirms } else { :unknown }
+    }
+
+    if worn.label == wanted { confirming += (then.entry.at - worn.entry.at).abs() }
+    worn = then
+  }
+
+  if confirming > 0 { :confirms } else { :unknown }
+}
+
+// The marker's next handover, at `from` or at one of the cuts after it. It looks at `limit` in all.
+fn next_label(body: Skeleton, frames: [Frame], label: Size, from: Cut, limit: Int) -> Worn? {
+  var cut = from
+  for _ in 0..limit {
+    if not 0 < cut.at < frames.size { break }
+    if (cut == from or may_hand_over(body, frames, label, cut))
+        and handover.partner(body, frames, label, cut) is some(outer) {
+      seen = try movement.nearest(frames, outer, cut.reversed().inner_frame(), cut.direction.step)
+      return Worn { label: outer, entry: Cut.past(seen.at, cut.reversed().direction) }
+    }
+
+    cut = cut.further()
+  }
+
+  none
+}
+
+// This rules out the middle of a gap, and plain movement, for much less than a search costs.
+fn may_hand_over(body: Skeleton, frames: [Frame], label: Size, cut: Cut) -> Bool {
+  match frames[cut.at - 1..cut.at + 1].count(frame => frame[label] is not none) {
+    0 => false
+    1 => true
+    else => not cut.is_steady(body, frames, label, label)
+  }
+}
