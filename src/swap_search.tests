@@ -895,6 +895,13 @@ test "nor does a label that flickers" {
   expect_rest_kept(recorded, flickers)
 }
 
+test "nor does a short flip at either end of the take, unless the lead is clear" {
+  (lead, length) = (each(8, 20, 22), each(1, 10, 20))
+  (start, end) = each((0, length), (240 - length, 240))
+  (recorded, flip) = (stale_arms(lead, 240), swap_of(start, end, [(inner, outer)]))
+  expect search(recorded, [flip]).0.size == if lead > 20 { 1 } else { 0 }
+}
+
 test "a trade is given back whichever way round a stale wrist fits, also at an end of the take" {
   var rng = random.new(each(0..100)), recorded = stale_arms(2 * rng.between(1, 9), 240)
   (start, end) = each((0, 10), (100, 110), (230, 240))
