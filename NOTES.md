@@ -68,7 +68,8 @@
 - The movement tells at a swap's end if one of its labels is seen on both sides of that end, or a
   marker carries on steadily from one of them to another, with at most 30 frames hidden in between.
 - A short mistake next to a swap doesn't count as that swap's end. The stretches on its two sides are
-  weighed together, without its own frames.
+  weighed together, without its own frames. A swap also needs a clear lead if the movement shows
+  just one of its ends, and the take has under a tenth as many frames beyond that.
 - A swap's lead is weighed from its first frame to its last, across any long gaps.
 - Two labels that a larger swap simply exchanges need their own clear lead too, if their movement
   can't tell at either end. Otherwise the swap leaves them out.

@@ -138,10 +138,11 @@ gap would bring it.
   label to the end of the take, and a wrist with a slim lead stays as uploaded on both sides of ten
   mirrored frames. If they go anywhere but to the labels that the swap would give them, it has to
   mend a distance that no bend explains.
-- That has limits. A flip that reaches an end of the take or a long gap, or that's longer than the
-  frames on both sides together, looks just like right labels next to a mistake. A slim lead can
-  then mirror the other side. So it can if a marker is hidden from one mistake into the next, or
-  changes course while it's hidden.
+- That has limits, since a flip can look just like right labels next to a mistake. A slim lead can
+  still mirror the other side of a flip that reaches a long gap, or is as long as the frames on both
+  sides together, or reaches an end of the take and is a tenth as long as the rest. So it can if the
+  take both begins and ends with a flip. A short mistake can also spread if a marker is hidden from
+  it into the next one, or changes course while it's hidden.
 - A marker that changes course during a shorter gap can mislead the search in the same ways, so
   performers should preview the swaps next to gaps.
 

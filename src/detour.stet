@@ -31,12 +31,18 @@ pub fn spread_of(body: Skeleton, frames: [Frame], stretch: Swap) -> Swap? {
   }
 
   exchanges = stretch.exchanges
-  var pieces: List<Swap> = [stretch], meets_a_mistake = false, may_be_a_bend = false, confirming = 0
+  var pieces: List<Swap> = [stretch], confirming = 0
+  var meets_a_mistake = false, may_be_a_bend = false, is_barely_confirmed = false
   for end in Cut.ends_of(stretch) {
     var cut = end
     loop {
       fates = fates_at(body, frames, cut, exchanges)
-      if fates.has(:confirms) { return none }
+      if fates.has(:confirms) {
+        if is_barely_confirmed or not is_near_take_end(frames, cut, pieces) { return none }
+        (is_barely_confirmed, meets_a_mistake) = (true, true)
+        break
+      }
+
       if fates.is_empty() {
         is_steady = cut.breaks_steady_movement(body, frames, exchanges)
         if not is_steady and cut.tells(body, frames, exchanges) { return none }
@@ -58,12 +64,19 @@ pub fn spread_of(body: Skeleton, frames: [Frame], stretch: Swap) -> Swap? {
   }
 
   // If the detours are the longer part, it's the pieces that are the short mistakes.
-  if not meets_a_mistake or confirming >= pieces.sum(it => it.end - it.start) { return none }
+  if not meets_a_mistake or confirming >= length_of(pieces) { return none }
   if not may_be_a_bend and have_clear_lead(body, frames, pieces) { return none }
 
   pieces.sort_by(piece => piece.start)
   Swap { start: pieces[0].start, end: pieces[pieces.size - 1].end, exchanges }
 }
+
+// Whether so few frames lie beyond the cut that they may be a short mistake with no time to end.
+fn is_near_take_end(frames: [Frame], cut: Cut, pieces: [Swap]) -> Bool {
+  10 * (if cut.direction is :earlier { cut.at } else { frames.size - cut.at }) < length_of(pieces)
+}
+
+fn length_of(pieces: [Swap]) -> Int { pieces.sum(piece => piece.end - piece.start) }
 
 fn have_clear_lead(body: Skeleton, frames: [Frame], pieces: [Swap]) -> Bool {
   links = body.links_touching(swap.labels_of(pieces[0].exchanges))

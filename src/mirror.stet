@@ -97,7 +97,9 @@ pub fn left_at(body: Skeleton, uploaded: [Frame], frames: [Frame], end: Cut, lab
     is_likely = side == likeliest and (side.is_closed or side.restored >= 0)
     reduction = side.swap.reduction(body.links_touching([pair.a, pair.b]), frames)
     is_better = (is_likely and reduction > 0) or is_clear_lead(body, frames, side.swap, reduction)
-    if is_better and detour.spread_of(body, frames, side.swap) is none { return side.swap }
+    if is_better and (side.restored > 0 or detour.spread_of(body, frames, side.swap) is none) {
+      return side.swap
+    }
   }
 
   none
