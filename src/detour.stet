@@ -23,6 +23,14 @@ data Return { entry: Cut, confirming: Int }
 // A marker is first seen under the label just inside `entry`.
 data Worn { label: Size, entry: Cut }
 
+// What the movement says at the far end of a run. It's only `barely_shown` if so few frames lie
+// beyond that they may be a short mistake with no time to end. At a `doubtful` end, a bend may be
+// all that speaks for the swap.
+type End = shown | barely_shown | blind | doubtful
+
+// A swap, and the stretches beyond its markers' detours that the same exchanges would suit.
+data Run { pieces: List<Swap>, confirming: Int = 0, meets_a_mistake: Bool = false }
+
 // If the swap would spread a mistake, returns all the frames that it would be spread to.
 pub fn spread_of(body: Skeleton, frames: [Frame], stretch: Swap) -> Swap? {
   if swap_span.mends_more_than_a_bend(body, frames, stretch)
@@ -30,58 +38,52 @@ pub fn spread_of(body: Skeleton, frames: [Frame], stretch: Swap) -> Swap? {
     return none
   }
 
-  exchanges = stretch.exchanges
-  var pieces: List<Swap> = [stretch], confirming = 0
-  var meets_a_mistake = false, may_be_a_bend = false, is_barely_confirmed = false
-  for end in Cut.ends_of(stretch) {
-    var cut = end
-    loop {
-      fates = fates_at(body, frames, cut, exchanges)
-      if fates.has(:confirms) {
-        if is_barely_confirmed or not is_near_take_end(frames, cut, pieces) { return none }
-        (is_barely_confirmed, meets_a_mistake) = (true, true)
-        break
-      }
-
-      if fates.is_empty() {
-        is_steady = cut.breaks_steady_movement(body, frames, exchanges)
-        if not is_steady and cut.tells(body, frames, exchanges) { return none }
-        may_be_a_bend = may_be_a_bend or is_steady
-        break
-      }
-
-      meets_a_mistake = true
-      back = last_return(fates, end.direction.step) else {
-        may_be_a_bend = true
-        break
-      }
-
-      piece = swap_span.extend_from(body, frames, back.entry, exchanges).swap
-      pieces.push(piece)
-      confirming += back.confirming
-      cut = Cut.of(piece, end.direction)
-    }
+  var run = Run { pieces: [stretch] }, ends = List<End>()
+  for cut in Cut.ends_of(stretch) {
+    ends.push(run.carry_on(body, frames, cut))
+    if ends.has(:shown) { return none }
   }
 
+  if not run.meets_a_mistake or ends.all(end => end is :barely_shown) { return none }
+
   // If the detours are the longer part, it's the pieces that are the short mistakes.
-  if not meets_a_mistake or confirming >= length_of(pieces) { return none }
-  if not may_be_a_bend and have_clear_lead(body, frames, pieces) { return none }
+  if run.confirming >= run.length() { return none }
+  if not ends.has(:doubtful) and run.has_clear_lead(body, frames) { return none }
 
-  pieces.sort_by(piece => piece.start)
-  Swap { start: pieces[0].start, end: pieces[pieces.size - 1].end, exchanges }
+  pieces = run.pieces.sorted_by(piece => piece.start)
+  Swap { ..stretch, start: pieces[0].start, end: pieces[pieces.size - 1].end }
 }
 
-// Whether so few frames lie beyond the cut that they may be a short mistake with no time to end.
-fn is_near_take_end(frames: [Frame], cut: Cut, pieces: [Swap]) -> Bool {
-  10 * (if cut.direction is :earlier { cut.at } else { frames.size - cut.at }) < length_of(pieces)
+fn Run.carry_on(edit self, body: Skeleton, frames: [Frame], from: Cut) -> End {
+  exchanges = copy @pieces[0].exchanges
+  var cut = from
+  loop {
+    fates = fates_at(body, frames, cut, exchanges)
+    if fates.is_empty() {
+      if cut.breaks_steady_movement(body, frames, exchanges) { return :doubtful }
+      return if cut.tells(body, frames, exchanges) { :shown } else { :blind }
+    }
+
+    @meets_a_mistake = true
+    if fates.has(:confirms) {
+      beyond = if cut.direction is :earlier { cut.at } else { frames.size - cut.at }
+      return if 10 * beyond < @length() { :barely_shown } else { :shown }
+    }
+
+    back = last_return(fates, cut.direction.step) else return :doubtful
+    piece = swap_span.extend_from(body, frames, back.entry, exchanges).swap
+    cut = Cut.of(piece, cut.direction)
+    @pieces.push(piece)
+    @confirming += back.confirming
+  }
 }
 
-fn length_of(pieces: [Swap]) -> Int { pieces.sum(piece => piece.end - piece.start) }
+fn Run.length(self) -> Int { @pieces.sum(piece => piece.end - piece.start) }
 
-fn have_clear_lead(body: Skeleton, frames: [Frame], pieces: [Swap]) -> Bool {
-  links = body.links_touching(swap.labels_of(pieces[0].exchanges))
-  pieces.sum(piece => piece.reduction(links, frames) - slim_lead(body, frames, piece)) > 0
-    and not pieces.any(piece => stray.gives_lead(body, frames, piece))
+fn Run.has_clear_lead(self, body: Skeleton, frames: [Frame]) -> Bool {
+  links = body.links_touching(swap.labels_of(@pieces[0].exchanges))
+  @pieces.sum(piece => piece.reduction(links, frames) - slim_lead(body, frames, piece)) > 0
+    and not @pieces.any(piece => stray.gives_lead(body, frames, piece))
 }
 
 // Where the last of the markers is back, if they all come back.
