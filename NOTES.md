@@ -2,12 +2,7 @@
 
 ## Open questions
 
-- Is a `LABEL.filled` column the right way to mark fills in a CSV? The ticket gives no mark, but
-  rule 3 and SPEC.md ask for one. So each label that has a filled position gets such a column, after
-  all of the ticket's. An export with no filled position has just the ticket's columns.
-- Should a member's name be allowed to start with `=`, `+`, `-` or `@`? It is today, and a CSV's
-  headings have each label exactly as it was uploaded, so a spreadsheet may run one as a formula.
-  The crew would first have to calibrate that name, and upload a take with it.
+None.
 
 ## Rules that must always hold
 
@@ -25,6 +20,12 @@
 10. The CSV and the JSON export agree on every position, to the last digit, under the same label and
     in the same frame.
 11. Every line of a CSV has as many cells as there are headings, and no two headings are alike.
+12. Within the limits in README.md, a short mistake doesn't cost the right, steady frames around it
+    their labels.
+13. A marker that falls off, or shows once in the wrong place, doesn't spoil a steady neighbor's
+    label or fill. README.md says when the input can't tell which is which.
+14. A take that's already stored keeps its repairs, and an accepted one keeps its export, to the
+    last digit, however the search and the fills change.
 
 ## Other rules that a user would notice
 
@@ -55,7 +56,7 @@
   exception is a pair that's mirrored in a swap's frames or next to them.
 - A pair that a mix-up's own swaps would mirror throughout is put right in those swaps, so no flag
   can leave it mirrored. Any other is turned back by one more swap, if its two markers are
-  calibrated against each other or against the same marker.
+  calibrated against each other or against the same marker, though a dense tangle can hide it.
 - Where two markers flip labels, the frames on either side could be the mirrored ones. A slim lead
   only counts for the side that ends in another flip, or else for the one whose exchange leaves more
   positions under their uploaded labels.
@@ -67,8 +68,8 @@
   are what makes that clear.
 - The movement tells at a swap's end if one of its labels is seen on both sides of that end, or a
   marker carries on steadily from one of them to another, with at most 30 frames hidden in between.
-- A short mistake next to a swap doesn't count as that swap's end. The stretches on its two sides are
-  weighed together, without its own frames. A swap also needs a clear lead if the movement shows
+- A short mistake next to a swap doesn't count as that swap's end. The stretches on its two sides
+  are weighed together, without its own frames. A swap also needs a clear lead if the movement shows
   just one of its ends, and the take has under a tenth as many frames beyond that.
 - A swap's lead is weighed from its first frame to its last, across any long gaps.
 - Two labels that a larger swap simply exchanges need their own clear lead too, if their movement

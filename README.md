@@ -48,7 +48,7 @@ The export has the swap, and leaves the flagged gap empty.
 
 Everyone joins as a performer, who sees only their own calibration and the takes that they're in.
 The *crew* are the technicians and supervisors, who see them all. Joining is open to anyone who can
-reach the server, since it's meant for a studio's own network.
+reach the server, since it's meant for a studio's own network. No password can be changed or reset.
 
 | Route | Who | What it does |
 |-|-|-|
@@ -73,10 +73,13 @@ A list returns up to `limit` items (50, at most 200). Pass its `next` as `from` 
 **An upload** has one entry in each frame for each label: `[x, y, z]` in millimeters, or `null`. It
 may set `max_gap`, the most frames in a row to fill (10), and `tolerance_mm`, how far a distance may
 be from its calibration before a swap is looked for (20). It can have 1,000 labels, and 2,000,000
-frames times labels. One of that size takes about a second to stage, or 20 if many of its distances
-bend past the tolerance. It can take a minute if its labels are wrong throughout, and four if most
-of it is hidden as well. Staging is given up after five. The server needs about 1 GB for it, and
-with that much, several of the largest uploads or exports at once may get 503 or 507.
+frames times labels. A simulated duet of that size takes about a second to stage, or 25 if many of
+its distances bend past the tolerance, and minutes if its labels are wrong throughout. **Those times
+aren't a bound.** With a stale calibration and regular short mistakes, the time can grow with the
+square of a take's length: half an hour of three markers takes about three minutes. Staging is given
+up after five, with 503. The server usually needs about 1 GB for the largest take. With that much,
+several such uploads or exports at once may get 503 or 507, and one with a million gaps can get 507
+by itself.
 
 **A repair** is a `swap` or a `fill`, over frames that are numbered from 0. Its `status` is
 `remains`, `flagged`, `replaced` (see below), or `held` if it builds on a swap that doesn't remain.
@@ -95,9 +98,10 @@ gap would bring it.
   that one of its markers had the right label.
 - A marker that falls off keeps its label, and its distances are listed as problems. It takes no
   other's, seen or hidden, and nor does a reflection. Such a *stray* has most of its distances more
-  than five tolerances off. It can still be given a label that has been hidden for more than 30
-  frames, if it fits that label's distances and its fall doesn't show: it fell out of sight, or fit
-  that label all the way down. If a fallen marker really does trade labels, that may stay.
+  than five tolerances off. It can still be given a hidden marker's label whose distances it fits,
+  if the movement can't tell them apart: it fell out of sight or fit that label all the way down, or
+  it shows just once while the other is in a long gap or changes course. If a fallen marker really
+  does trade labels, that may stay as uploaded.
 - Emptying a label hides its distances. That counts as mending one only if most of that marker's
   distances were so far off, and the marker at the other end is no more to blame.
 - Where the distances fit several labelings, as they do for a headband that's turned around, the one
@@ -105,17 +109,19 @@ gap would bring it.
 - Two performers who trade labels get them back across dropped frames and hidden markers too. A few
   markers that changed course meanwhile are labeled by their distances, so a wrist may come back
   mirrored. If most did, the trade stays as uploaded. So can a part whose distances are hidden for
-  the whole trade.
+  the whole trade, or one that's calibrated by itself and fits either performer.
 - Where the wrong labels change partway through, each stretch gets its own swap, with the labeling
   that carries on the movement. One end of the whole mix-up is enough. A change can be missed if the
   markers that it moves are all hidden then, and change course meanwhile. So can a stretch of just a
   frame or two.
-- The swaps don't leave two of a performer's markers under each other's labels, if exchanging them
+- The swaps seldom leave two of a performer's markers under each other's labels, if exchanging them
   back reduces the disagreement and carries on their movement. That holds within the tolerance too,
   and inside a swap that gains plenty from its other markers. If the movement shows only one end,
   and the exchange would take more markers from their uploaded labels than it gives back, it needs
   a clear lead (see below), since the labels on the other side of that end may be the wrong ones. A
-  pair can still be missed next to a long gap, or in a short stretch that no swap touches.
+  pair can still be missed next to a long gap, or in a short stretch that no swap touches. **After a
+  dense tangle, two markers of one foot can stay under each other's labels for hundreds of frames,**
+  even where exchanging them has a clear lead.
 - A marker that carries on under a borrowed label gets its own back, also while a bend keeps its
   distances outside the tolerance. If the movement shows both ends of the mistake, at most 600
   frames apart, the bend may be of any depth. Otherwise it may be up to five tolerances, and the
@@ -132,12 +138,12 @@ gap would bring it.
   as uploaded.** Of the swaps that the search finds there, the best fit is the one that's weighed.
   Traded heads may come back facing the wrong way or not at all, and a marker that bends far from
   one such gap to the next may be given a hidden neighbor's label.
-- **A short mistake doesn't cost the steady frames around it their labels.** Its markers are followed
-  through it, for up to 600 frames and eight labels. If they come back to the labels that they had,
-  a swap next to it is judged as if they had never left. So a bend of up to five tolerances keeps its
-  label to the end of the take, and a wrist with a slim lead stays as uploaded on both sides of ten
-  mirrored frames. If they go anywhere but to the labels that the swap would give them, it has to
-  mend a distance that no bend explains.
+- **A short mistake doesn't cost the steady frames around it their labels.** Its markers are
+  followed through it, for up to 600 frames and eight labels. If they come back to the labels that
+  they had, a swap next to it is judged as if they had never left. So a bend of up to five
+  tolerances keeps its label to the end of the take, and a wrist with a slim lead stays as uploaded
+  on both sides of ten mirrored frames. If they go anywhere but to the labels that the swap would
+  give them, it has to mend a distance that no bend explains.
 - That has limits, since a flip can look just like right labels next to a mistake. A slim lead can
   still mirror the other side of a flip that reaches a long gap, or is as long as the frames on both
   sides together, or reaches an end of the take and is a tenth as long as the rest. So it can if the
@@ -146,11 +152,12 @@ gap would bring it.
 - A marker that changes course during a shorter gap can mislead the search in the same ways, so
   performers should preview the swaps next to gaps.
 
-**A fill** follows its marker's movement, and is then moved to the right distance from the calibrated
-neighbors that it trusts. It trusts one that's seen at both ends of the gap, keeps its distance and
-doesn't jump. That is, the distances at the two ends and the calibrated one agree within the
-tolerance, and no sighting from one end to the other is more than two tolerances from where the two
-before or after it were heading. Any other neighbor is ignored, and still exported as measured.
+**A fill** follows its marker's movement, and is then moved to the right distance from the
+calibrated neighbors that it trusts. It trusts one that's seen at both ends of the gap, keeps its
+distance and doesn't jump. That is, the distances at the two ends and the calibrated one agree
+within the tolerance, and no sighting from one end to the other is more than two tolerances from
+where the two before or after it were heading. Any other neighbor is ignored, and still exported as
+measured.
 
 - The rule's limit is that a wrong sighting which passes it is taken for real. So one stray sighting
   can pull a fill by up to two tolerances, and a neighbor that slides away smoothly, and fits again
@@ -188,9 +195,10 @@ swap that doesn't remain, or `no_reduction`.
   `flagged` if the swap or one of its fills is.
 - On the largest take, a hand swap or a page of problems takes about a second, or up to five if
   every other frame is hidden. Replaced fills are kept, and a million fills take about 130 MB to
-  read. So with 1 GB, a third hand swap that disturbs all of such a take's million fills gets 507.
-  A take that lists some six million gets 507 from its list, and soon from its preview and export
-  too, whatever the server has. Taking a swap back still works then, until the take is accepted.
+  read. **A hand swap isn't refused for making a take too large to read.** So with 1 GB, a few that
+  each disturb a million fills can leave a take that can still be accepted, but gets 507 from its
+  list, its exports and its deletion, until the server has more memory. One that lists some six
+  million gets 507 from its list, and soon from its preview and export too, whatever the server has.
 
 **An export** has the upload's labels and frames. Each entry is `{"measured": [x, y, z]}`,
 `{"filled": [x, y, z]}` or `null`.
@@ -299,8 +307,8 @@ The first two of those are also checked on every write, apart from changes to a 
 ### Where the proofs stop
 
 - **A repair can keep every rule and still be wrong.** A swap may reduce the disagreement just by
-  hiding a distance, or by giving a good marker's label to one that has fallen off. Nothing is
-  proved about how near a fill is to its marker. REVIEWS.md has examples, so preview the repairs.
+  hiding a distance. That it spares a steady marker, or a fallen one, is only tested. Nothing is
+  proved about how near a fill is to its marker. So preview the repairs.
 - **A flag stays with its label, in its own take.** If a hand swap moves a gap to another label,
   it's filled there, even if its old fill is flagged. If the crew deletes a take and uploads it
   again, the new take has no flags.
@@ -322,7 +330,9 @@ The first two of those are also checked on every write, apart from changes to a 
 - Everything that's said above about movement, and that one mistake gets one swap. The tests draw
   borrowed labels with and without a bend, bends next to hidden markers and to other mistakes,
   traded heads and bodies, mix-ups of a wrist or a foot that change partway through, tangles of two
-  feet, and slim leads.
+  feet, and slim leads. They also draw trades next to gaps, fallen markers, reflections, and short
+  mistakes next to a stale calibration or a lasting bend.
+- Which neighbors a fill trusts. The tests draw ones that stray, fall off and are hidden.
 - That a fill which remains has the points that it would have been given without the swaps that
   don't.
 - Reading a hand swap's frames and moves, which refusal it gets, and that a valid one is made. The
@@ -337,7 +347,8 @@ The first two of those are also checked on every write, apart from changes to a 
   export, and who may see a calibration, a take's problems, or a take other than by its preview.
 - That no reply tells a performer of another's calibration, or of a take that they aren't in. How
   long a reply takes isn't compared.
-- That a long take is staged in time, and that its CSV, or many previews at once, fit in memory.
+- That some long takes are staged in time, and that the CSV of one, or many previews at once, fit in
+  memory.
 - That a valid write is accepted, and what survives a race, a crash or a bad disk.
 
 ## The code
@@ -346,10 +357,11 @@ The first two of those are also checked on every write, apart from changes to a 
   and `handover` notices where one carries on under another label. `swap_span` decides when a swap
   begins and ends, `swap_trace` follows the markers across those ends, `round_trip` finds a label
   that's taken and given back, and `swap_chain` follows a mix-up from one stretch to the next.
-  `mirror` turns back a pair that the swaps would leave under each other's labels. `swap_search`
-  chooses the swaps and checks them. `fill` and `estimate` fill gaps, `dependency` works out what
-  each repair needs, and `plan` puts them together. `new_take` makes the rows that are stored for an
-  upload.
+  `mirror` turns back a pair that the swaps would leave under each other's labels. `stray` keeps a
+  fallen marker from leading to a swap, and `detour` keeps a short mistake from spreading.
+  `swap_search` chooses the swaps and checks them. `fill` and `estimate` fill gaps, `dependency`
+  works out what each repair needs, and `plan` puts them together. `new_take` makes the rows that
+  are stored for an upload.
 - Swapping by hand: `hand_swap` works out a swap and its fills, and `listing` puts them together
   with the upload's repairs.
 - Making them: `verdict` decides which remain, and `clean` makes those. `promises` says what's true

@@ -1,5 +1,7 @@
 # Reviews
 
+Bugs 1, 2, 3, 5 and 6 have been fixed. The owner keeps the other findings as built.
+
 ## 2027-01-08, of a2cb338
 
 Four bugs, all seen in the built server. None breaks a claim. Below, t is the frame's number, and
