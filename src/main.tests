@@ -93,6 +93,16 @@ test "a calibration that makes no sense is refused" {
   })
 }
 
+test "a marker's name has 1 to 64 bytes" {
+  with_server(() => {
+    (sue, longest) = (log_in("sue"), "ä".repeat(32))
+    for (name, status) in [(longest[..], 204), ("{longest}a", 400), ("", 400)] {
+      expect sue.put("/performers/sue/calibration", forearm.replace("wrist", name)).status()
+        == status
+    }
+  })
+}
+
 test "a calibration is seen only by its performer and the crew" {
   with_server(() => {
     (tom, ann, bo) = (hire("tom", "technician"), sign_up("ann"), sign_up("bo"))
@@ -201,6 +211,26 @@ test "a faulty upload is refused, and the reply says where" {
   })
 }
 
+test "a take's name has 1 to 200 bytes" {
+  with_server(() => {
+    (studio, longest) = (set_up_studio(), "ä".repeat(100))
+    for (name, status) in [(longest[..], 201), ("{longest}a", 400), ("", 400)] {
+      expect studio.tom.post(day_path, handshake.replace("handshake", name)).status() == status
+    }
+  })
+}
+
+test "a take keeps the calibration that it was uploaded with, and a new upload gets the new one" {
+  with_server(() => {
+    studio = set_up_studio()
+    path = studio.stage_case(take_a())
+    later = studio.stage_wrist(uneven_wrist(30), 300, 235)
+    expect studio.swap(path, wrist_swap(10, 19)) == "0 needs [] gains 100"
+    expect studio.problems(path).is_empty()
+    expect studio.problems(later) == ["distance ann:elbow ann:inner 0-29 by 50"]
+  })
+}
+
 // ## Repairs
 
 test "an upload proposes swaps and fills" {
@@ -282,6 +312,21 @@ test "only a performer whose markers a repair changes can flag it" {
     expect flag(studio.ann, path, 1) == 204
     expect statuses(studio.sue, path) == ["remains", "flagged", "remains"]
     expect statuses(studio.sue, other) == ["remains", "remains", "remains"]
+  })
+}
+
+test "flagging a repair again replaces the reason, which has at most 1,000 bytes" {
+  with_server(() => {
+    studio = set_up_studio()
+    path = studio.stage_case(hidden(uneven_wrist(601), inner, 12, 14))
+    longest = "a".repeat(1_000)
+    for (reason, status) in [(longest[..], 204), ("twist", 204), ("{longest}a", 400)] {
+      body = json.object().put("reason", reason).finish()
+      expect studio.ann.put("{path}/repairs/0/flag", body).status() == status
+    }
+
+    expect studio.ann.get("{path}/repairs").json_at("repairs.0.flags")
+      == `[{"performer":"ann","reason":"twist"}]`
   })
 }
 
@@ -995,6 +1040,24 @@ test "one stray sighting of a hidden elbow doesn't throw the wrist's fill off" {
   })
 }
 
+// A step aside of 20 mm puts the elbow just two tolerances from where it was heading.
+test "a fill follows a neighbor that misses its course by two tolerances, and no further" {
+  cases: List<(Coordinate, Int)> = [(20, 270), (20.001, 250)]
+  (aside, filled_x) = cases[each(0..cases.size)]
+  var frames = hidden(List.filled_by(31, t => [point(0, t, 0), point(250, t, 0)]), 1, 14, 16)
+  frames[15][0] = [aside, 15, 0]
+  with_server(() => {
+    studio = set_up_studio()
+    path = studio.stage_frames(["ann:elbow", "ann:wrist"], frames)
+    expect studio.repairs(path).map(repair => repair.fill?.text())
+      == [`{"first_frame":14,"last_frame":16,"label":"ann:wrist"}`]
+
+    wanted = [point(250, 14, 0), point(filled_x, 15, 0), point(250, 16, 0)]
+    expect studio.accept_and_export(path)[14..=16].map(frame => frame[1])
+      == wanted.map(entry => entry.map(it => Position.filled(it)))
+  })
+}
+
 // Ann and Bob each have ten markers in a row.
 fn two_rows() -> List<Frame> {
   List.filled_by(60, t => {
@@ -1155,6 +1218,20 @@ test "ten mirrored frames don't get the rest of a wrist with a stale calibration
   })
 }
 
+test "a slim lead mirrors the rest of a take if the flip at its start is a tenth as long" {
+  with_server(() => {
+    studio = set_up_studio()
+    longer = studio.stage_wrist(mixed_up(uneven_wrist(221), [(:mirror, 0, 19)]), 229, 235)
+    expect studio.repairs(longer).is_empty()
+
+    path = studio.stage_wrist(mixed_up(uneven_wrist(220), [(:mirror, 0, 19)]), 229, 235)
+    listed = studio.ann.get("{path}/repairs")
+    expect listed.int_at("repairs.size") == 1
+    expect listed.json_at("repairs.0.swap")
+      == `{"first_frame":20,"last_frame":219,` + wrist_moves + `,"reduction_mm":2400.000}`
+  })
+}
+
 test "a label that's borrowed for ten frames of a bend isn't spread to the rest of the take" {
   var frames =
     List<Frame>.filled_by(600, t => [point(0, t, 0), point(0, t, 400 - min(t, 50)), none])
@@ -1189,6 +1266,21 @@ test "a performer can compare a stretch of the take before and after its repairs
     expect studio.ann.get("{path}/preview?first_frame=8").int_at("repaired.size") == 1
     expect studio.ann.get("{path}/preview?first_frame=9").status() == 400
     expect cy.get("{path}/preview").status() == 404
+  })
+}
+
+test "a preview has 120 frames, or the 1 to 600 that are asked for" {
+  with_server(() => {
+    studio = set_up_studio()
+    path = "{studio.stage_case(hidden(uneven_wrist(601), inner, 12, 14))}/preview"
+    for (query, count) in [("", 120), ("?count=600", 600)] {
+      shown = studio.ann.get("{path}{query}")
+      expect shown.int_at("uploaded.size") == count and shown.int_at("repaired.size") == count
+    }
+
+    for count in [0, 601] {
+      expect studio.ann.get("{path}?count={count}").status() == 400
+    }
   })
 }
 
@@ -1269,6 +1361,24 @@ test "problems come in pages, for the crew alone" {
     expect studio.problems(path, "from=99999999999").is_empty()
     expect studio.ann.get("{path}/problems").status() == 403
     expect studio.tom.get("/takes/other/problems").status() == 404
+  })
+}
+
+test "mending earlier problems doesn't make the next page skip any" {
+  with_server(() => {
+    studio = set_up_studio()
+    path = studio.stage_case(mixed_up(uneven_wrist(50), [(:mirror, 10, 19), (:mirror, 30, 39)]))
+    expect studio.repairs(path).is_empty() and studio.problems(path, "limit=4") == mirror_jumps
+    rest = "limit=4&from={studio.tom.get("{path}/problems?limit=4").int_at("next")}"
+
+    expect studio.swap(path, wrist_swap(10, 19)) == "0 needs [] gains 100"
+    expect studio.problems(path, rest) == [
+      "jump ann:inner 30-31 by 135.148",
+      "jump ann:outer 30-31 by 135.148",
+      "jump ann:inner 40-41 by 135.148",
+      "jump ann:outer 40-41 by 135.148",
+    ]
+    expect studio.tom.get("{path}/problems?{rest}").json_at("next") == "null"
   })
 }
 
@@ -1503,6 +1613,20 @@ test "a flagged fill doesn't come back under a new number" {
   })
 }
 
+test "a flag on a fill stays with its label when a hand swap moves the gap to another" {
+  with_server(() => {
+    studio = set_up_studio()
+    path = studio.stage_case(mixed_up(hidden(uneven_wrist(30), outer, 12, 14), [(:mirror, 10, 19)]))
+    expect flag(studio.ann, path, 0) == 204
+    expect studio.swap(path, wrist_swap(10, 19)) == "1 needs [] gains 85"
+    expect studio.verdicts(path) == "0 flagged, 1 remains, 2 remains"
+    expect studio.repairs(path).filter_map(repair => repair.fill?.text()) == [
+      `{"first_frame":12,"last_frame":14,"label":"ann:inner"}`,
+      `{"first_frame":12,"last_frame":14,"label":"ann:outer"}`,
+    ]
+  })
+}
+
 // ## Taking a hand swap back
 
 // Has Tom take the swap back. Returns the status, and the code of any refusal.
@@ -1543,6 +1667,20 @@ test "taking a hand swap back leaves the take as it was, and its numbers aren't 
     expect studio.verdicts(path, "from=3&limit=1") == "4 remains"
     expect flag(studio.ann, path, 3) == 404 and flag(studio.ann, path, 5) == 204
     expect studio.verdicts(path) == "0 replaced, 1 replaced, 4 remains, 5 flagged"
+  })
+}
+
+test "any of the crew takes a hand swap back, and a faulty one gets 400 even after accepting" {
+  with_server(() => {
+    studio = set_up_studio()
+    path = studio.stage_case(take_a())
+    expect studio.swap(path, wrist_swap(10, 19)) == "0 needs [] gains 100"
+    expect studio.sue.delete("{path}/swaps/0").status() == 204
+    expect accept(studio.sue, path) == 200
+
+    faulty = studio.tom.post("{path}/swaps", wrist_swap(10, 30))
+    expect faulty.status() == 400 and faulty.text_at("field") == "last_frame"
+    expect studio.swap(path, wrist_swap(10, 19)) == "409 accepted"
   })
 }
 
