@@ -367,5 +367,5 @@ The first two of those are also checked on every write, apart from changes to a 
 - Making them: `verdict` decides which remain, and `clean` makes those. `promises` says what's true
   of any cleaned take, and the longer proofs are in src/proofs/. `problem` finds what's still wrong,
   and `sheet` writes a cleaned take as CSV.
-- The routes are in `accounts`, `performers`, `takes`, `review`, `problems`, `hand_swaps` and
-  `exports`. `access` says who may do what, and `state` has the stored data and its rules.
+- The routes are in the modules whose names end in `_routes`.
+  `access` says who may do what, and `state` has the stored data and its rules.

@@ -11,23 +11,23 @@ import server/members
 import server/saved_state
 import server/saved_state_disk
 import ./access
-import ./accounts
-import ./exports
-import ./hand_swaps
-import ./performers
-import ./problems
-import ./review
+import ./account_routes
+import ./export_routes
+import ./hand_swap_routes
+import ./calibration_routes
+import ./problem_routes
+import ./repair_routes
 import ./state { database }
-import ./takes
+import ./take_routes
 
 fn add_routes(edit router: http.Router<Text>) {
-  accounts.add_routes(edit router)
-  performers.add_routes(edit router)
-  takes.add_routes(edit router)
-  review.add_routes(edit router)
-  problems.add_routes(edit router)
-  hand_swaps.add_routes(edit router)
-  exports.add_routes(edit router)
+  account_routes.add_routes(edit router)
+  calibration_routes.add_routes(edit router)
+  take_routes.add_routes(edit router)
+  repair_routes.add_routes(edit router)
+  problem_routes.add_routes(edit router)
+  hand_swap_routes.add_routes(edit router)
+  export_routes.add_routes(edit router)
   router.health("/healthz", () => true)
 }
 

@@ -8,12 +8,12 @@ import ./access { Supervisor }
 import ./clean { CleanFrame }
 import ./sheet
 import ./state { database, Acceptance, State }
-import ./takes
+import ./take_routes
 import ./upload { FrameRate }
 
 pub fn add_routes(edit router: http.Router<Text>) {
   router.write("POST /takes/:id/accept", accept)
-  router.with(takes.whole_take, group => { group.read("GET /takes/:id/export", download) })
+  router.with(take_routes.whole_take, group => { group.read("GET /takes/:id/export", download) })
 }
 
 // This freezes the take's flags, and so settles which repairs remain.
@@ -24,7 +24,7 @@ fn accept(supervisor: Supervisor, request: Request, id: Str) -> Response {
     state.check_still_open(id)
     member = tx.members.get(tx.user_id) else panic("the caller is a member")
     state.acceptances.insert(id, Acceptance { supervisor: member.name, at: tx.now })
-    http.json_of(200, takes.summarize(state, id, staged))
+    http.json_of(200, take_routes.summarize(state, id, staged))
   })
 }
 

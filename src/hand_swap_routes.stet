@@ -6,14 +6,14 @@ import server/slots
 import server/verbs { Verbs }
 import ./access { Crew }
 import ./hand_swap { Draft }
-import ./review { Move }
+import ./repair_routes { Move }
 import ./state { database, Take }
 import ./swap { Swap }
-import ./takes
+import ./take_routes
 
 pub fn add_routes(edit router: http.Router<Text>) {
   // This has room to move every label, however it's spelled.
-  router.with(http.Options { ..takes.whole_take, max_body: 4_000_000 }, group => {
+  router.with(http.Options { ..take_routes.whole_take, max_body: 4_000_000 }, group => {
     group.write("POST /takes/:id/swaps", add)
     group.write("DELETE /takes/:id/swaps/:number", take_back)
   })
@@ -60,13 +60,13 @@ fn add(crew: Crew, request: Request, id: Str, asked: Asked) -> Response {
   staged = error.found(database.state().takes.get(id))
   made = asked.to_swap(staged)
   member = database.members().get(crew.id) else panic("the caller is a member")
-  one_at_a_time(id, () => takes.in_turn(id, () => {
+  one_at_a_time(id, () => take_routes.in_turn(id, () => {
     draft = database.read(request, state => Draft(state.basis_of(id), made, member.name))
 
     // The 409s come from in here, so that a repeat of the request gets its first reply instead.
     database.write(request, crew, (state, _) => {
       state.add_hand_swap(id, draft)
-      Created(review.describe_swap(draft.swap, draft.basis.swaps, staged.labels)).respond()
+      Created(repair_routes.describe_swap(draft.swap, draft.basis.swaps, staged.labels)).respond()
     })
   }))
 }

@@ -7,10 +7,10 @@ import ./access { Crew }
 import ./geometry { Millimeters }
 import ./problem { Cursor, Kind, Problem, Search }
 import ./state { database, State }
-import ./takes { PageSize }
+import ./take_routes { PageSize }
 
 pub fn add_routes(edit router: http.Router<Text>) {
-  router.with(takes.whole_take, group => { group.read("GET /takes/:id/problems", list) })
+  router.with(take_routes.whole_take, group => { group.read("GET /takes/:id/problems", list) })
 }
 
 type Allowance = Millimeters where it >= 0
@@ -35,7 +35,7 @@ data ProblemsPage { problems: List<ProblemView>, next: Size? }
 ProblemsPage is Json { writes_null = true }
 
 fn list(_: Crew, request: Request, id: Str, wanted: Wanted) -> ProblemsPage {
-  takes.in_turn(id, () => database.read(request, state => page_of(state, id, wanted)))
+  take_routes.in_turn(id, () => database.read(request, state => page_of(state, id, wanted)))
 }
 
 fn page_of(state: State, id: Str, wanted: Wanted) -> ProblemsPage {

@@ -10,11 +10,11 @@ import ./geometry { Millimeters }
 import ./listing { ListedFill, ListedSwap }
 import ./state { database, Flag, Reason, State, Take }
 import ./swap { Exchange }
-import ./takes { PageSize }
+import ./take_routes { PageSize }
 import ./verdict { Verdict }
 
 pub fn add_routes(edit router: http.Router<Text>) {
-  router.with(takes.whole_take, group => {
+  router.with(take_routes.whole_take, group => {
     group.read("GET /takes/:id/repairs", list)
     group.read("GET /takes/:id/preview", preview)
     group.write("PUT /takes/:id/repairs/:number/flag", flag)
@@ -26,7 +26,7 @@ pub fn add_routes(edit router: http.Router<Text>) {
 // Only someone who may see the take gets to wait for it.
 fn in_turn<R: Owned>(caller: SignedIn<Text>, id: Str, read_take: fn() -> R fails error.Error) -> R {
   _ = access.find_take(database.state(), caller, id)
-  takes.in_turn(id, read_take)
+  take_routes.in_turn(id, read_take)
 }
 
 // The marker that has the label `from` is given the label `to`.
