@@ -10,10 +10,11 @@ import ./sheet
 import ./state { database, Acceptance, State }
 import ./take_routes
 import ./upload { FrameRate }
+import ./whole_take
 
 pub fn add_routes(edit router: http.Router<Text>) {
   router.write("POST /takes/:id/accept", accept)
-  router.with(take_routes.whole_take, group => { group.read("GET /takes/:id/export", download) })
+  router.with(whole_take.options, group => { group.read("GET /takes/:id/export", download) })
 }
 
 // This freezes the take's flags, and so settles which repairs remain.

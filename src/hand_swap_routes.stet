@@ -6,14 +6,15 @@ import server/slots
 import server/verbs { Verbs }
 import ./access { Crew }
 import ./hand_swap { Draft }
+import ./inputs { refusal }
 import ./repair_routes { Move }
 import ./state { database, Take }
 import ./swap { Swap }
-import ./take_routes
+import ./whole_take
 
 pub fn add_routes(edit router: http.Router<Text>) {
   // This has room to move every label, however it's spelled.
-  router.with(http.Options { ..take_routes.whole_take, max_body: 4_000_000 }, group => {
+  router.with(http.Options { ..whole_take.options, max_body: 4_000_000 }, group => {
     group.write("POST /takes/:id/swaps", add)
     group.write("DELETE /takes/:id/swaps/:number", take_back)
   })
@@ -45,10 +46,6 @@ fn Asked.to_swap(self, staged: Take) -> Swap {
   Swap { start: @first_frame, end: @last_frame + 1, exchanges }
 }
 
-fn refusal(field: Str, reason: error.Sentence) -> error.Error {
-  error.with_field(error.bad_request(reason), field)
-}
-
 // A hand swap takes too long to work out while other writers wait. So it's drafted first, and this
 // keeps the take's other hand swaps from changing until it's saved.
 fn one_at_a_time(id: Str, change: fn() -> Response fails error.Error) -> Response {
@@ -60,7 +57,7 @@ fn add(crew: Crew, request: Request, id: Str, asked: Asked) -> Response {
   staged = error.found(database.state().takes.get(id))
   made = asked.to_swap(staged)
   member = database.members().get(crew.id) else panic("the caller is a member")
-  one_at_a_time(id, () => take_routes.in_turn(id, () => {
+  one_at_a_time(id, () => whole_take.in_turn(id, () => {
     draft = database.read(request, state => Draft(state.basis_of(id), made, member.name))
 
     // The 409s come from in here, so that a repeat of the request gets its first reply instead.

@@ -5,12 +5,13 @@ import server/http { Request }
 import server/verbs { Verbs }
 import ./access { Crew }
 import ./geometry { Millimeters }
+import ./inputs { PageSize }
 import ./problem { Cursor, Kind, Problem, Search }
 import ./state { database, State }
-import ./take_routes { PageSize }
+import ./whole_take
 
 pub fn add_routes(edit router: http.Router<Text>) {
-  router.with(take_routes.whole_take, group => { group.read("GET /takes/:id/problems", list) })
+  router.with(whole_take.options, group => { group.read("GET /takes/:id/problems", list) })
 }
 
 type Allowance = Millimeters where it >= 0
@@ -35,7 +36,7 @@ data ProblemsPage { problems: List<ProblemView>, next: Size? }
 ProblemsPage is Json { writes_null = true }
 
 fn list(_: Crew, request: Request, id: Str, wanted: Wanted) -> ProblemsPage {
-  take_routes.in_turn(id, () => database.read(request, state => page_of(state, id, wanted)))
+  whole_take.in_turn(id, () => database.read(request, state => page_of(state, id, wanted)))
 }
 
 fn page_of(state: State, id: Str, wanted: Wanted) -> ProblemsPage {

@@ -7,26 +7,21 @@ import ./access
 import ./capture { Frame }
 import ./clean { CleanFrame }
 import ./geometry { Millimeters }
+import ./inputs { PageSize, refusal }
 import ./listing { ListedFill, ListedSwap }
 import ./state { database, Flag, Reason, State, Take }
 import ./swap { Exchange }
-import ./take_routes { PageSize }
 import ./verdict { Verdict }
+import ./whole_take
 
 pub fn add_routes(edit router: http.Router<Text>) {
-  router.with(take_routes.whole_take, group => {
+  router.with(whole_take.options, group => {
     group.read("GET /takes/:id/repairs", list)
     group.read("GET /takes/:id/preview", preview)
     group.write("PUT /takes/:id/repairs/:number/flag", flag)
   })
 
   router.write("DELETE /takes/:id/repairs/:number/flag", withdraw_flag)
-}
-
-// Only someone who may see the take gets to wait for it.
-fn in_turn<R: Owned>(caller: SignedIn<Text>, id: Str, read_take: fn() -> R fails error.Error) -> R {
-  _ = access.find_take(database.state(), caller, id)
-  take_routes.in_turn(id, read_take)
 }
 
 // The marker that has the label `from` is given the label `to`.
@@ -101,7 +96,7 @@ data RepairsPage { repairs: List<RepairView>, next: Size? }
 RepairsPage is Json { writes_null = true }
 
 fn list(caller: SignedIn<Text>, request: Request, id: Str, wanted: Wanted) -> RepairsPage {
-  in_turn(caller, id, () => database.read(request, state => {
+  whole_take.in_turn_if_visible(caller, id, () => database.read(request, state => {
     staged = access.find_take(state, caller, id)
     listed = state.listing_of(id)
     verdicts = state.verdicts(id, listed)
@@ -146,7 +141,7 @@ data Preview is Json {
 fn preview(caller: SignedIn<Text>, request: Request, id: Str, window: Window) -> Response {
   claim before http.json_of<Preview>(_, sent) { preview_of(_, caller, id, window) returned sent }
 
-  in_turn(caller, id, () => {
+  whole_take.in_turn_if_visible(caller, id, () => {
     database.read(request, state => http.json_of(200, preview_of(state, caller, id, window)))
   })
 }
@@ -160,9 +155,7 @@ fn preview_of(state: State, caller: SignedIn<Text>, id: Str, window: Window) -> 
 
   staged = access.find_take(state, caller, id)
   start = window.first_frame
-  if start >= staged.frame_count {
-    fail error.with_field(error.bad_request("is past the end of the take"), "first_frame")
-  }
+  if start >= staged.frame_count { fail refusal("first_frame", "is past the end of the take") }
 
   end = min(start + window.count, staged.frame_count)
   recorded = state.capture_of(id)
@@ -179,7 +172,7 @@ data NewFlag is Json { reason: Reason = "" }
 fn flag(caller: SignedIn<Text>, request: Request, id: Str, number: Size, new: NewFlag) -> Response {
   // A number always means the same repair, and a take may have many, so they're read where other
   // writers needn't wait for them.
-  labels = in_turn(caller, id, () => database.read(request, state => {
+  labels = whole_take.in_turn_if_visible(caller, id, () => database.read(request, state => {
     _ = access.find_take(state, caller, id)
     error.found(state.listing_of(id).labels_of(number))
   }))

@@ -3,38 +3,22 @@ import error
 import json { Json }
 import time
 import server/http { Created, Reply, Request, Response, SignedIn }
-import server/slots
 import server/verbs { Verbs }
 import ./access { Crew }
 import ./geometry { Length }
+import ./inputs { PageSize }
 import ./new_take { NewTake }
 import ./state { database, State, Take }
 import ./upload { FrameRate, Performer, Upload }
-
-// For the routes that handle all of a take's frames.
-pub const whole_take: http.Options = http.Options { cpu: 60s, time_limit: 5m, memory: 1 << 30 }
+import ./whole_take
 
 pub fn add_routes(edit router: http.Router<Text>) {
   router.read("GET /days/:day/takes", list)
   router.read("GET /takes/:id", show)
-  router.with(whole_take, group => { group.write("DELETE /takes/:id", delete) })
-  router.with(http.Options { ..whole_take, max_body: 100_000_000 }, group => {
+  router.with(whole_take.options, group => { group.write("DELETE /takes/:id", delete) })
+  router.with(http.Options { ..whole_take.options, max_body: 100_000_000 }, group => {
     group.write("POST /days/:day/takes", stage)
   })
-}
-
-// Runs a read that loads a take's frames or repairs, however little of them it shows. Such reads
-// take turns, so that together they hold no more memory than one of the largest take does.
-pub fn in_turn<R>(id: Str, read_take: fn() -> R fails error.Error) -> R {
-  entries = load_of(database.state(), id)
-  slots.run_when_free_by_size("takes", entries, upload.max_entries, 2m, read_take)
-    else fail error.unavailable("too many takes are being read", code: "busy")
-}
-
-// A take's entries, and one more for each fill that its hand swaps have brought.
-fn load_of(state: State, id: Str) -> Size {
-  staged = error.found(state.takes.get(id))
-  staged.frame_count * staged.labels.size + state.hand_swaps_of(id, staged).fill_count()
 }
 
 data Accepted { by: Text, at: Moment }
@@ -94,7 +78,6 @@ fn stage(crew: Crew, request: Request, day: time.Date, body: http.Later<Upload>)
   })
 }
 
-pub type PageSize = Int where 1 <= it <= 200
 data Wanted is http.Query { from: Text = "", limit: PageSize = 50 }
 
 data TakesPage { takes: List<Summary>, next: Text? }

@@ -4,6 +4,7 @@ import json { Json }
 import ./calibration { Calibration }
 import ./capture { Frame, Labels, Link, have_width }
 import ./geometry { Length }
+import ./inputs { refusal }
 
 // The most frames times labels in a take. That's over two and a half minutes of two performers with
 // 53 markers each, at 120 frames a second.
@@ -71,10 +72,6 @@ pub fn find_cast(labels: [Text], find_performer: fn(Str) -> Performer?) -> Cast 
   }
 
   Cast { performer_ids, links }
-}
-
-fn refusal(field: Str, reason: error.Sentence) -> error.Error {
-  error.with_field(error.bad_request(reason), field)
 }
 
 // ## The terms that claims use
