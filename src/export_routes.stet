@@ -8,8 +8,8 @@ import ./access { Supervisor }
 import ./clean { CleanFrame }
 import ./sheet
 import ./state { database, Acceptance, State }
-import ./take_routes
 import ./upload { FrameRate }
+import ./views
 import ./whole_take
 
 pub fn add_routes(edit router: http.Router<Text>) {
@@ -25,7 +25,7 @@ fn accept(supervisor: Supervisor, request: Request, id: Str) -> Response {
     state.check_still_open(id)
     member = tx.members.get(tx.user_id) else panic("the caller is a member")
     state.acceptances.insert(id, Acceptance { supervisor: member.name, at: tx.now })
-    http.json_of(200, take_routes.summarize(state, id, staged))
+    http.json_of(200, views.summarize(state, id, staged))
   })
 }
 

@@ -7,9 +7,9 @@ import server/verbs { Verbs }
 import ./access { Crew }
 import ./hand_swap { Draft }
 import ./inputs { refusal }
-import ./repair_routes { Move }
 import ./state { database, Take }
 import ./swap { Swap }
+import ./views { Move }
 import ./whole_take
 
 pub fn add_routes(edit router: http.Router<Text>) {
@@ -63,7 +63,7 @@ fn add(crew: Crew, request: Request, id: Str, asked: Asked) -> Response {
     // The 409s come from in here, so that a repeat of the request gets its first reply instead.
     database.write(request, crew, (state, _) => {
       state.add_hand_swap(id, draft)
-      Created(repair_routes.describe_swap(draft.swap, draft.basis.swaps, staged.labels)).respond()
+      Created(views.describe_swap(draft.swap, draft.basis.swaps, staged.labels)).respond()
     })
   }))
 }

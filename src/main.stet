@@ -12,9 +12,11 @@ import server/saved_state
 import server/saved_state_disk
 import ./access
 import ./account_routes
-import ./export_routes
-import ./hand_swap_routes
 import ./calibration_routes
+import ./export_routes
+import ./flag_routes
+import ./hand_swap_routes
+import ./preview_routes
 import ./problem_routes
 import ./repair_routes
 import ./state { database }
@@ -25,6 +27,8 @@ fn add_routes(edit router: http.Router<Text>) {
   calibration_routes.add_routes(edit router)
   take_routes.add_routes(edit router)
   repair_routes.add_routes(edit router)
+  preview_routes.add_routes(edit router)
+  flag_routes.add_routes(edit router)
   problem_routes.add_routes(edit router)
   hand_swap_routes.add_routes(edit router)
   export_routes.add_routes(edit router)

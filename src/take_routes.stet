@@ -5,11 +5,11 @@ import time
 import server/http { Created, Reply, Request, Response, SignedIn }
 import server/verbs { Verbs }
 import ./access { Crew }
-import ./geometry { Length }
 import ./inputs { PageSize }
 import ./new_take { NewTake }
-import ./state { database, State, Take }
-import ./upload { FrameRate, Performer, Upload }
+import ./state { database, State }
+import ./upload { Performer, Upload }
+import ./views { Summary, summarize }
 import ./whole_take
 
 pub fn add_routes(edit router: http.Router<Text>) {
@@ -19,39 +19,6 @@ pub fn add_routes(edit router: http.Router<Text>) {
   router.with(http.Options { ..whole_take.options, max_body: 100_000_000 }, group => {
     group.write("POST /days/:day/takes", stage)
   })
-}
-
-data Accepted { by: Text, at: Moment }
-
-pub data Summary is Json {
-  id: Text,
-  day: time.Date,
-  name: Text,
-  frames_per_second: FrameRate,
-  frame_count: Size,
-  swap_count: Size,
-  fill_count: Size,
-  max_gap: Size,
-  tolerance_mm: Length,
-  labels: List<Text>,
-  accepted: Accepted?,
-}
-
-pub fn summarize(state: State, id: Str, found: Take) -> Summary {
-  by_hand = state.hand_swaps_of(id, found)
-  Summary {
-    id,
-    day: found.day,
-    name: found.name,
-    frames_per_second: found.frames_per_second,
-    frame_count: found.frame_count,
-    swap_count: found.swap_count + by_hand.listed.size,
-    fill_count: found.fill_count + by_hand.fill_count(),
-    max_gap: found.limits.max_gap,
-    tolerance_mm: found.limits.tolerance,
-    labels: found.labels,
-    accepted: state.acceptances.get(id).map(it => Accepted { by: it.supervisor, at: it.at }),
-  }
 }
 
 fn find_performer(name: Str) -> Performer? {
