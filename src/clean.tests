@@ -2,6 +2,7 @@ import random
 import ./capture { Capture, Limits, Link }
 import ./dancers
 import ./hand_swap { Basis, Draft }
+import ./markers { hide, swap_of }
 import ./skeleton
 import ./swap { Exchange, Swap }
 import ./plan
@@ -11,13 +12,13 @@ fn messy_dance(edit rng: random.Rng) -> Capture {
   var dance = dancers.dance(rng.below(1_000), 60)
   for _ in 0..30 {
     (start, label) = (rng.below(50), rng.below(dancers.label_count))
-    for edit frame in dance.frames[start..start + rng.below(10)] { frame[label] = none }
+    hide(edit dance.frames, label, start, start + rng.below(10))
   }
 
   for _ in 0..10 {
     start = rng.below(40)
-    exchange = Exchange { a: rng.below(dancers.label_count), b: rng.below(dancers.label_count) }
-    Swap { start, end: start + 1 + rng.below(20), exchanges: [exchange] }.apply(edit dance.frames)
+    pair = (rng.below(dancers.label_count), rng.below(dancers.label_count))
+    swap_of(start, start + 1 + rng.below(20), [pair]).apply(edit dance.frames)
   }
 
   dance
@@ -66,7 +67,7 @@ fn plainly_disturbs(made: Swap, filled: Fill, links: [Link]) -> Bool {
   }
 }
 
-// A fill's verdict, worked out from the ticket's words.
+// A fill's verdict, worked out from README.md's words on repairs and hand swaps.
 fn plain_verdict(
   listed: ListedFill,
   repairs: Listing,

@@ -18,6 +18,9 @@ pub const label_count = 28
 
 const hip = 1
 
+// Pairs one of the first dancer's labels with the same one of the other's.
+pub fn counterparts(label: Size) -> List<(Int, Int)> { [(label, second + label)] }
+
 pub type Vector = [F64; 3]
 
 // Where the markers are on one part of a body, in millimeters.

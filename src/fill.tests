@@ -1,6 +1,7 @@
 import random
 import ./capture { Link }
 import ./dancers { elbow, pinky, second, thumb, wrist }
+import ./markers { hide }
 
 // The fills for one marker with no calibrated distances.
 fn fills_for(track: [Point?], max_gap: Size) -> List<Fill> {
@@ -44,7 +45,7 @@ test "just the short gaps are filled, wherever the marker goes" (
 // Hides a wrist for `size` frames, and returns how far its fill strays, in whole millimeters.
 fn worst_error(truth: [Frame], links: [Link], size: Size, disturb: fn(edit List<Frame>)) -> Int {
   var frames = copy truth
-  for edit frame in frames[50..50 + size] { frame[wrist] = none }
+  hide(edit frames, wrist, 50, 50 + size)
   disturb(edit frames)
 
   var worst = 0
@@ -78,7 +79,7 @@ test "nor does a neighbor that's hidden on either side of its jump" {
   (before, after) = (each(0..3), each(0..3))
   error = worst_error(dance.frames, dance.links, 10, frames => {
     stray = frames[55][second]
-    for edit frame in frames[55 - before..56 + after] { frame[elbow] = none }
+    hide(edit frames, elbow, 55 - before, 56 + after)
     frames[55][elbow] = stray
   })
 
@@ -89,7 +90,7 @@ test "nor does a neighbor that's hidden on either side of its jump" {
 fn hide_at_times(edit frames: List<Frame>, label: Size, edit rng: random.Rng) {
   for _ in 0..rng.below(4) {
     start = rng.between(35, 65)
-    for edit frame in frames[start..start + rng.between(1, 30)] { frame[label] = none }
+    hide(edit frames, label, start, start + rng.between(1, 30))
   }
 }
 
@@ -113,7 +114,7 @@ test "a fill stays close, wherever a neighbor strays for a moment and whenever i
   })
 
   unaided = worst_error(dance.frames, dance.links, 10, frames => {
-    for edit frame in frames { frame[neighbor] = none }
+    hide(edit frames, neighbor, 0, frames.size)
   })
 
   expect error < 5 or error == unaided

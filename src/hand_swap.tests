@@ -1,13 +1,9 @@
-import ./dancers { head, right, second, thumb, wrist }
+import ./dancers { counterparts, head, right, second, thumb, wrist }
 import ./listing { Listing }
+import ./markers { hide, swap_of }
 import ./plan
-import ./swap { Exchange }
 
 const limits = Limits { max_gap: 10, tolerance: 20 }
-
-fn trade(start: Size, end: Size, label: Size) -> Swap {
-  Swap { start, end, exchanges: [Exchange { a: label, b: second + label }] }
-}
 
 fn draft_for(recorded: Capture, asked: Swap) -> Draft {
   swaps = Listing(plan.propose(recorded, dancers.label_count, limits)).swaps
@@ -17,15 +13,15 @@ fn draft_for(recorded: Capture, asked: Swap) -> Draft {
 
 test "a hand swap is weighed after the listed swaps, and needs those that it builds on" {
   var dance = dancers.dance(0, 120)
-  trade(10, 60, wrist).apply(edit dance.frames)
+  swap_of(10, 60, counterparts(wrist)).apply(edit dance.frames)
   swaps = plan.propose(dance, dancers.label_count, limits).swaps
   expect swaps.size == 1
 
-  undone = draft_for(dance, trade(10, 60, wrist)).swap
+  undone = draft_for(dance, swap_of(10, 60, counterparts(wrist))).swap
   expect undone.found.reduction == -swaps[0].reduction and undone.needs == [0]
-  expect draft_for(dance, trade(59, 70, thumb)).swap.needs == [0]
-  expect draft_for(dance, trade(60, 70, thumb)).swap.needs == []
-  expect draft_for(dance, trade(10, 60, right + thumb)).swap.needs == []
+  expect draft_for(dance, swap_of(59, 70, counterparts(thumb))).swap.needs == [0]
+  expect draft_for(dance, swap_of(60, 70, counterparts(thumb))).swap.needs == []
+  expect draft_for(dance, swap_of(10, 60, counterparts(right + thumb))).swap.needs == []
 }
 
 test "a hand swap brings a fill for each short gap that it disturbs, by last frame and label" {
@@ -41,10 +37,10 @@ test "a hand swap brings a fill for each short gap that it disturbs, by last fra
     (wrist, 61, 63),           // This starts two frames after the swap.
     (second + wrist, 62, 64),  // This starts three after.
   ] {
-    for edit frame in dance.frames[start..end] { frame[label] = none }
+    hide(edit dance.frames, label, start, end)
   }
 
-  fills = draft_for(dance, trade(40, 60, thumb)).fills
+  fills = draft_for(dance, swap_of(40, 60, counterparts(thumb))).fills
   expect fills.map(it => (it.number, it.filled.label, it.filled.start, it.filled.end())) == [
     (51, second + wrist, 35, 39),
     (52, dancers.pinky, 42, 50),

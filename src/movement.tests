@@ -1,6 +1,8 @@
+import ./markers { mm }
+
 // One marker that goes along a line, in whole millimeters.
 fn track(places: [Int?]) -> List<Frame> {
-  places.map<Frame>(place => [place.map<Point>(x => [geometry.Millimeters.units(x * 1_000), 0, 0])])
+  places.map<Frame>(place => [place.map<Point>(x => [mm(x), 0, 0])])
 }
 
 test "steady movement has no miss, however fast, and across a gap" {

@@ -35,7 +35,7 @@ fn runs(kind: Kind, labels: List<Size>, errors: List<Int?>) -> List<Row> {
   rows
 }
 
-// Every problem at once, worked out from the ticket's words.
+// Every problem at once, worked out from README.md's words on problems.
 fn plain_problems(frames: [CleanFrame], links: [Link], search: Search) -> List<Row> {
   var rows = List<Row>()
   for link in links {

@@ -1,35 +1,32 @@
 import ./dancers { elbow, head, pinky, right, second, thumb, wrist }
-
-fn trade(a: Size, b: Size) -> Exchange { Exchange { a, b } }
+import ./markers { exchanges_of }
 
 // Hides some markers in one frame of a dance and tangles it, and expects to get it back.
-fn expect_untangled(tangle: [Exchange], hidden: [Size] = []) {
+fn expect_untangled(pairs: [(Int, Int)], hidden: [Size] = []) {
   dance = dancers.dance(each(0..5), 1)
   skeleton = Skeleton(dancers.label_count, dance.links, 20)
   var truth = copy dance.frames[0]
   for label in hidden { truth[label] = none }
 
-  tangled = swap.relabel(truth, tangle)
+  tangled = swap.relabel(truth, exchanges_of(pairs))
   broken =
     dance.links.first_where(link => skeleton.is_broken(link, tangled)) else panic("it's tangled")
   best = skeleton.untangle(tangled, broken).max_by(way => skeleton.gain(tangled, way))
   expect best.map(way => swap.relabel(tangled, way)) == truth
 }
 
-test "two swapped markers are exchanged" {
-  expect_untangled([trade(wrist, second + right + wrist)])
-}
+test "two swapped markers are exchanged" { expect_untangled([(wrist, second + right + wrist)]) }
 
 test "a whole hand is given back" {
-  expect_untangled([wrist, thumb, pinky].map(label => trade(label, second + right + label)))
+  expect_untangled([wrist, thumb, pinky].map(label => (label, second + right + label)))
 }
 
 test "three tangled markers are rotated" {
-  expect_untangled([trade(wrist, second + elbow), trade(wrist, second + right + thumb)])
+  expect_untangled([(wrist, second + elbow), (wrist, second + right + thumb)])
 }
 
 test "a marker that took a hidden one's label gets its own back" {
-  expect_untangled([trade(wrist, second + wrist)], hidden: [wrist])
+  expect_untangled([(wrist, second + wrist)], hidden: [wrist])
 }
 
 test "a stray marker isn't passed to an empty label where it doesn't fit" {

@@ -1,11 +1,7 @@
 import random
-import ./dancers { Shape, biceps, elbow, pinky, right, second, thumb, wrist }
-import ./geometry { Coordinate, Point }
-import ./swap { Exchange }
-
-fn swap_of(start: Size, end: Size, pairs: [(Int, Int)]) -> Swap {
-  Swap { start, end, exchanges: pairs.map(((a, b)) => Exchange { a, b }) }
-}
+import ./dancers { Shape, biceps, counterparts, elbow, pinky, right, second, thumb, wrist }
+import ./geometry { Point }
+import ./markers { hide, mm, point, swap_of, whole_bodies }
 
 // Returns the swaps that are found, and the frames that they leave.
 fn search(recorded: Capture, tangles: [Swap]) -> (List<FoundSwap>, List<Frame>) {
@@ -27,7 +23,7 @@ test "a clean take needs no swaps" { expect_untangled(dancers.dance(each(0..5), 
 
 test "a swap is found to the frame, wherever it is in the take" {
   (start, end) = each((100, 170), (0, 30), (200, 240), (0, 240), (120, 121))
-  expect_untangled(dancers.dance(each(0..3), 240), [swap_of(start, end, [(wrist, second + wrist)])])
+  expect_untangled(dancers.dance(each(0..3), 240), [swap_of(start, end, counterparts(wrist))])
 }
 
 test "a whole hand is given back by one swap" {
@@ -45,19 +41,8 @@ test "two swaps of the same labels leave the frames between them alone" {
 
 test "a swap that begins while both markers are hidden is found" {
   var dance = dancers.dance(each(0..5), 240)
-  for edit frame in dance.frames[100..130] {
-    frame[wrist] = none
-    frame[second + wrist] = none
-  }
-
-  expect search(dance, [swap_of(110, 200, [(wrist, second + wrist)])]).1 == dance.frames
-}
-
-// Hides the label from `start` up to `end`, or in as much of that as the take has.
-fn hide(edit recorded: Capture, label: Size, start: Int, end: Int) {
-  for edit frame in recorded.frames[max(start, 0)..min(end, recorded.frames.size)] {
-    frame[label] = none
-  }
+  for label in [wrist, second + wrist] { hide(edit dance.frames, label, 100, 130) }
+  expect search(dance, [swap_of(110, 200, counterparts(wrist))]).1 == dance.frames
 }
 
 test "each time that a marker borrows a hidden one's label, one swap gives it all back" {
@@ -73,7 +58,7 @@ test "each time that a marker borrows a hidden one's label, one swap gives it al
 
     // The owner may be hidden for longer than its label is borrowed.
     (before, after) = (rng.below(2) * rng.below(40), rng.below(2) * rng.below(40))
-    hide(edit dance, owner, start - before, end + after)
+    hide(edit dance.frames, owner, start - before, end + after)
     start = end + rng.between(1, 5)
   }
 
@@ -83,15 +68,7 @@ test "each time that a marker borrows a hidden one's label, one swap gives it al
 test "one scrambled frame doesn't hide a swap that comes soon after it" {
   var dance = dancers.dance(each(0..5), 60)
   for edit entry in dance.frames[10] { entry = [0, 0, 0] }
-  expect_untangled(dance, [swap_of(25, 35, [(wrist, second + wrist)])])
-}
-
-fn point(x: Int, y: Int) -> geometry.Point? {
-  [
-    Coordinate(geometry.Millimeters.units(x * 1_000)),
-    Coordinate(geometry.Millimeters.units(y * 1_000)),
-    0,
-  ]
+  expect_untangled(dance, [swap_of(25, 35, counterparts(wrist))])
 }
 
 // Two wrists, which are labels 1 and 3, start 30 mm apart. Each is as far from the other's elbow as
@@ -141,10 +118,10 @@ test "a marker that moves steadily keeps its label, however long it bends and wh
   middle = rng.between(40, 200)
   var recorded = bending_forearm(edit rng, middle)
   reach = if rng.chance(0.5) { 15 } else { 240 }
-  hide(edit recorded, inner, middle - rng.below(reach), middle + 1 + rng.below(reach))
+  hide(edit recorded.frames, inner, middle - rng.below(reach), middle + 1 + rng.below(reach))
   for _ in 0..rng.below(10) {
     start = rng.below(240)
-    hide(edit recorded, rng.below(3), start, start + rng.between(1, 5))
+    hide(edit recorded.frames, rng.below(3), start, start + rng.between(1, 5))
   }
 
   expect_untangled(recorded, [])
@@ -158,7 +135,7 @@ fn slipped_forearm(frame_count: Size) -> Capture {
     forearm(F64((at - 100).clamp(0, 30))) + forearm(0.0)
   })
 
-  hide(edit recorded, inner, 0, frame_count)
+  hide(edit recorded.frames, inner, 0, frame_count)
   recorded
 }
 
@@ -184,7 +161,7 @@ test "whatever keeps happening to a neighbor, a long bend is searched in time" {
   var at = 200
   while at < 19_900 {
     match rng.below(4) {
-      0 => hide(edit recorded, 0, at, at + rng.between(1, 5))
+      0 => hide(edit recorded.frames, 0, at, at + rng.between(1, 5))
       1 => for step in 0..rng.between(2, 5) { glitch(edit recorded, at + step, 0) }
       else => glitch(edit recorded, at, 0)
     }
@@ -210,7 +187,7 @@ test "a wrist that fits as well either way round isn't searched again at each be
 
 test "a label that's borrowed in the middle of a bend is still given back" {
   var recorded = slipped_forearm(240)
-  hide(edit recorded, 0, 200, 220)
+  hide(edit recorded.frames, 0, 200, 220)
   expect_untangled(recorded, [swap_of(200, 220, [(0, 3)])])
 }
 
@@ -230,7 +207,7 @@ test "a marker isn't given a hidden one's label to cover up its neighbor's mista
   // The finger is calibrated against the outer marker, and perhaps the elbow.
   anchors: List<Size> = if rng.chance(0.5) { [outer] } else { [outer, 0] }
   recorded.links.retain(link => link.a != finger or anchors.has(link.b))
-  hide(edit recorded, inner, rng.below(100), 240 - rng.below(80))
+  hide(edit recorded.frames, inner, rng.below(100), 240 - rng.below(80))
   start = rng.between(100, 140)
   expect_untangled(recorded, [swap_of(start, start + rng.between(1, 40), [(finger, stranger)])])
 }
@@ -245,8 +222,8 @@ test "a label that's handed over without a jump is given back once no bend expla
     }),
   }
 
-  hide(edit recorded, 3, 0, 11)
-  hide(edit recorded, 1, 11, 40)
+  hide(edit recorded.frames, 3, 0, 11)
+  hide(edit recorded.frames, 1, 11, 40)
   expect_untangled(recorded, [swap_of(11, 40, [(1, 3)])])
 }
 
@@ -264,23 +241,19 @@ fn two_heads(edit rng: random.Rng, frame_count: Size) -> Capture {
   dancers.sway(edit rng, frame_count, calibrated, _ => worn)
 }
 
-fn trade_heads(start: Size, end: Size) -> Swap {
-  swap_of(start, end, [(0, 4), (1, 5), (2, 6), (3, 7)])
-}
-
 test "of the labelings that fit a head, the one that carries on its movement is proposed" {
   var rng = random.new(each(0..200)), heads = two_heads(edit rng, 120)
   (start, end) = (rng.between(10, 50), rng.between(51, 110))
 
   // One end of the swap is enough, and it may be next to frames in which nothing was seen.
-  for label in 0..8 { hide(edit heads, label, start - rng.below(6), start) }
+  for label in 0..8 { hide(edit heads.frames, label, start - rng.below(6), start) }
   (first, after_last) = each((start, end), (0, end), (start, 120))
-  expect_untangled(heads, [trade_heads(first, after_last)])
+  expect_untangled(heads, [swap_of(first, after_last, whole_bodies(4))])
 }
 
 test "a slightly better fit doesn't turn a head around, however long it adds up" {
   var rng = random.new(each(0..10))
-  expect_untangled(two_heads(edit rng, 5_000), [trade_heads(10, 4_990)])
+  expect_untangled(two_heads(edit rng, 5_000), [swap_of(10, 4_990, whole_bodies(4))])
 }
 
 test "two swapped markers on a head are swapped back, and not their mirror images" {
@@ -291,8 +264,8 @@ test "two swapped markers on a head are swapped back, and not their mirror image
 
 test "two mistakes on one arm aren't mended by trading it for its mirror image" {
   var dance = dancers.dance(346, 240)
-  hide(edit dance, each(0..second), 18, 32)
-  hide(edit dance, each(0..second), 20, 27)
+  hide(edit dance.frames, each(0..second), 18, 32)
+  hide(edit dance.frames, each(0..second), 20, 27)
   tangles = [
     swap_of(23, 34, [(biceps, second + right + elbow)]),
     swap_of(23, 62, [(wrist, second + right + thumb)]),
@@ -307,7 +280,7 @@ test "nearly every entry of a badly tangled dance gets its label back" {
     var rng = random.new(seed), dance = dancers.dance(seed, 240), tangles = List<Swap>()
     for _ in 0..20 {
       (start, label) = (rng.below(220), rng.below(dancers.label_count))
-      for edit frame in dance.frames[start..start + rng.below(20)] { frame[label] = none }
+      hide(edit dance.frames, label, start, start + rng.below(20))
     }
 
     for _ in 0..6 {
@@ -345,11 +318,11 @@ test "any part of two bodies that's traded is given back, if the movement shows 
   var recorded = two_bodies(edit rng, size)
   for _ in 0..rng.below(10) {
     start = rng.below(60)
-    hide(edit recorded, rng.below(2 * size), start, start + rng.between(1, 8))
+    hide(edit recorded.frames, rng.below(2 * size), start, start + rng.between(1, 8))
   }
 
   (start, end) = each((20, 40), (20, 60), (0, 40))
-  traded = swap_of(start, end, List.filled_by(count, label => (label, size + label)))
+  traded = swap_of(start, end, whole_bodies(size)[..count])
   expect search(recorded, [traded]).1 == recorded.frames
 }
 
@@ -380,7 +353,7 @@ fn hide_around(edit recorded: Capture, cut: Int, longest: Int, edit rng: random.
   (count, kind) = (recorded.frames[0].size, rng.below(4))
   for label in 0..count {
     is_hidden = [true, label < count / 2, rng.chance(0.5), rng.chance(0.1)][kind]
-    if is_hidden { hide(edit recorded, label, first, first + length) }
+    if is_hidden { hide(edit recorded.frames, label, first, first + length) }
   }
 }
 
@@ -391,7 +364,7 @@ test "two traded bodies are given back across any gap that their markers cross s
   (start, end) = each((40, 140), (0, 100), (40, 100), (40, 50))
   cut = rng.choice([start, end, (start + end) / 2]) else panic("there are three")
   hide_around(edit recorded, cut, 30, edit rng)
-  traded = swap_of(start, end, List.filled_by(size, label => (label, size + label)))
+  traded = swap_of(start, end, whole_bodies(size))
   expect search(recorded, [traded]).1 == recorded.frames
 }
 
@@ -400,7 +373,7 @@ test "two swaying bodies that trade labels in a short gap are given back" {
   var recorded = two_bodies(edit rng, 43)
   (start, end) = each((20, 40), (20, 60), (0, 40))
   for cut in [20, 40] { hide_around(edit recorded, cut, 10, edit rng) }
-  traded = swap_of(start, end, List.filled_by(43, label => (label, 43 + label)))
+  traded = swap_of(start, end, whole_bodies(43))
   expect search(recorded, [traded]).1 == recorded.frames
 }
 
@@ -452,14 +425,14 @@ test "a mix-up may change while one of its markers is hidden" {
   var rng = random.new(each(0..200)), recorded = passing_pair(edit rng, 200)
   stretches = changing_mix_up(edit rng, recorded, rng.between(10, 40))
   change = stretches[rng.between(1, stretches.size - 1)].start
-  hide(edit recorded, rng.between(1, 2), change - rng.below(6), change + rng.below(6))
+  hide(edit recorded.frames, rng.between(1, 2), change - rng.below(6), change + rng.below(6))
   expect search(recorded, stretches).1 == recorded.frames
 }
 
 test "a mix-up that begins with the take, or in a long gap, is put right from its far end" {
   var rng = random.new(each(0..200)), recorded = passing_pair(edit rng, 240)
   start = each(0, 50)
-  for label in 0..recorded.frames[0].size { hide(edit recorded, label, start - 40, start) }
+  for label in 0..recorded.frames[0].size { hide(edit recorded.frames, label, start - 40, start) }
   expect_untangled(recorded, changing_mix_up(edit rng, recorded, start))
 }
 
@@ -531,7 +504,7 @@ test "a borrowed label is given back by one swap, however deep a bend is" {
   start = 120 - rng.below(30)
   end = start + rng.between(1, if rng.chance(0.3) { 3 } else { 60 })
   hide(
-    edit recorded,
+    edit recorded.frames,
     owner,
     start - rng.below(2) * rng.below(50),
     end + rng.below(2) * rng.below(50),
@@ -539,9 +512,12 @@ test "a borrowed label is given back by one swap, however deep a bend is" {
 
   // The borrower may turn up under the wrong label after a gap, or the marker that shows that the
   // label is wrong may be hidden at first.
-  if rng.chance(0.3) { hide(edit recorded, borrower, start - rng.below(4), start) }
   if rng.chance(0.3) {
-    hide(edit recorded, if owner == knee { 3 } else { 0 }, start, (start + end) / 2)
+    hide(edit recorded.frames, borrower, start - rng.below(4), start)
+  }
+
+  if rng.chance(0.3) {
+    hide(edit recorded.frames, if owner == knee { 3 } else { 0 }, start, (start + end) / 2)
   }
 
   tangle = swap_of(start, end, [(borrower, owner)])
@@ -560,7 +536,7 @@ test "a borrowed label is given back just when that fits the distances better" {
   bend = each(165.0, 175.0)  // Under the knee's label, the thigh is 170 mm too far from the ankle.
   var recorded = dancers.sway(edit rng, 60, leg(0.0), _ => leg(bend))
   recorded.links.retain(link => link.a == link.b + 1)
-  hide(edit recorded, knee, 20, 40)
+  hide(edit recorded.frames, knee, 20, 40)
   found = search(recorded, [swap_of(20, 40, [(thigh, knee)])]).0
   expect found.size == if bend < 170.0 { 1 } else { 0 }
 }
@@ -568,7 +544,7 @@ test "a borrowed label is given back just when that fits the distances better" {
 test "a label that's borrowed in a bend up to an end of the take is given back" {
   var rng = random.new(each(0..100)), recorded = bending_leg(edit rng, 95)
   (start, end) = each((0, 120), (120, 240))
-  hide(edit recorded, knee, start, end)
+  hide(edit recorded.frames, knee, start, end)
   expect_untangled(recorded, [swap_of(start, end, [(thigh, knee)])])
 }
 
@@ -576,7 +552,7 @@ test "a marker keeps its own label next to a borrowed one that a bend makes fit 
   var rng = random.new(each(0..200)), recorded = bending_forearm(edit rng, 120)
   (start, end) = (120 - rng.between(1, 10), 120 + rng.between(1, 10))
   hide(
-    edit recorded,
+    edit recorded.frames,
     inner,
     start - rng.below(2) * rng.below(60),
     end + rng.below(2) * rng.below(60),
@@ -591,7 +567,7 @@ test "a marker keeps its own label between two mirrored stretches, also in a ben
   bent[1][2] += F64(rng.between(30, 60))
   var recorded = dancers.sway(edit rng, 120, [symmetric_parts[0]], _ => [bent])
   recorded.links[0].length += geometry.Millimeters.units(rng.between(-3_000, 3_000))
-  if rng.chance(0.5) { hide(edit recorded, 2, 10, 110) }
+  if rng.chance(0.5) { hide(edit recorded.frames, 2, 10, 110) }
   frames = search(recorded, [swap_of(20, 40, [(1, 2)]), swap_of(80, 100, [(1, 2)])]).1
   for (start, end) in [(0, 20), (40, 80), (100, 120)] {
     expect frames[start..end] == recorded.frames[start..end]
@@ -639,7 +615,7 @@ test "however two feet are tangled, neither comes back mirrored" {
   }
 
   rng.shuffle(edit tangles)
-  if rng.chance(0.4) { hide(edit recorded, rng.below(8), 8, 23) }
+  if rng.chance(0.4) { hide(edit recorded.frames, rng.below(8), 8, 23) }
   expect count_mirrored(recorded.frames, search(recorded, tangles).1) == 0
 }
 
@@ -725,7 +701,7 @@ test "a foot whose mirror image fits a little better isn't searched again after 
   for start in 40..40_000 by 50 {
     trades.push(swap_of(start, start + 5, [(2, 4)]))
     if has_long_gaps {
-      for label in 0..8 { hide(edit recorded, label, start - 35, start) }
+      for label in 0..8 { hide(edit recorded.frames, label, start - 35, start) }
     }
   }
 
@@ -749,7 +725,7 @@ test "a dancer's marker that falls off leads to no swap, whatever is hidden" {
   let_fall(edit dance, rng.below(dancers.label_count), rng.between(5, 40), rng.below(2) * 600, 680)
   for _ in 0..rng.below(12) {
     start = rng.below(160)
-    hide(edit dance, rng.below(dancers.label_count), start, start + rng.between(1, 60))
+    hide(edit dance.frames, rng.below(dancers.label_count), start, start + rng.between(1, 60))
   }
 
   expect_untangled(dance, [])
@@ -781,7 +757,7 @@ test "a marker that falls past its neighbors takes none of their labels" {
   let_fall(edit recorded, rng.below(6), 20, 0, each(680, 2_700))
   if rng.chance(0.5) {
     start = rng.between(1, 90)
-    hide(edit recorded, rng.below(6), start, start + rng.between(1, 25))
+    hide(edit recorded.frames, rng.below(6), start, start + rng.between(1, 25))
   }
 
   expect_untangled(recorded, [])
@@ -798,16 +774,21 @@ test "a fallen marker keeps its label where a hidden one would fit, however long
   // At 120, 60 or 30 frames a second. It may be out of sight for a moment, too.
   let_fall(edit recorded, head, 20, 0, each(680, 2_700, 10_900))
   (start, blink) = (rng.below(190) * rng.below(2), rng.between(20, 180))
-  hide(edit recorded, toe, start, start + rng.between(1, if rng.chance(0.5) { 30 } else { 400 }))
-  hide(edit recorded, head, blink, blink + rng.below(10))
+  hide(
+    edit recorded.frames,
+    toe,
+    start,
+    start + rng.between(1, if rng.chance(0.5) { 30 } else { 400 }),
+  )
+  hide(edit recorded.frames, head, blink, blink + rng.below(10))
   expect_untangled(recorded, [])
 }
 
 test "a reflection that fits a hidden marker's distances leads to no swap" {
   var rng = random.new(each(0..400)), recorded = crowded_markers(edit rng)
   (shown, owner) = (rng.below(6), rng.below(6))
-  hide(edit recorded, shown, 60 - rng.below(50), 61 + rng.below(50))
-  hide(edit recorded, owner, 60 - rng.below(3), 60 + rng.below(4))
+  hide(edit recorded.frames, shown, 60 - rng.below(50), 61 + rng.below(50))
+  hide(edit recorded.frames, owner, 60 - rng.below(3), 60 + rng.below(4))
 
   // It's between the grid's heights, so it isn't any real marker's position.
   recorded.frames[60][shown] = [
@@ -851,7 +832,7 @@ fn short_mistakes(
     mistakes.push(swap_of(start, end, kinds[rng.below(kinds.size)]))
     if rng.chance(0.3) {
       cut = if rng.chance(0.5) { start } else { end }
-      hide(edit recorded, rng.below(3), cut - rng.below(3), cut + rng.below(3))
+      hide(edit recorded.frames, rng.below(3), cut - rng.below(3), cut + rng.below(3))
     }
 
     start = end + rng.between(20, 60)
@@ -986,12 +967,12 @@ test "a swap needs an end that the movement shows, or more than a tolerance a fr
     for label in [inner, outer] {
       length = if rng.chance(0.1) { rng.below(5) } else { rng.between(30, 36) }
       first = cut - rng.between(0, length)
-      hide(edit recorded, label, first, first + length)
+      hide(edit recorded.frames, label, first, first + length)
     }
   }
 
   // Frames in which neither is seen don't count, and those in which just one is do.
-  for label in [inner, outer] { hide(edit recorded, label, 95, 95 + rng.below(15)) }
+  for label in [inner, outer] { hide(edit recorded.frames, label, 95, 95 + rng.below(15)) }
   trade = swap_of(start, end, [(inner, outer)])
   var uploaded = copy recorded.frames
   trade.apply(edit uploaded)
@@ -1035,5 +1016,3 @@ fn gap_at(frames: [Frame], label: Size, cut: Size) -> Int {
   next = frames[cut..].find_where(frame => frame[label] is not none) else panic("it's seen again")
   cut + next - last - 1
 }
-
-fn mm(whole: Int) -> geometry.Millimeters { geometry.Millimeters.units(whole * 1_000) }
