@@ -3,11 +3,12 @@ import json { Json }
 import tasks
 import server/access_test { Customer }
 import server/request_search
-import server/scenarios { TestClient, anonymous, as_user, kill, power_loss, start }
+import server/scenarios { TestClient, anonymous, as_user, kill, power_loss }
 import server/two_worlds
 import ./capture { Frame }
 import ./clean { CleanFrame, Position }
 import ./geometry { Coordinate, Length, Millimeters, Point }
+import ./markers { hidden, mm, point, swapped, whole_bodies }
 import ./upload { FrameRate, Upload }
 
 with scenarios
@@ -161,7 +162,7 @@ test "a take is listed under its day, for the crew and its performers alone" {
     expect studio.ann.post(day_path, handshake).status() == 403
     path = studio.stage()
     kill()
-    start([])
+    scenarios.start([])
 
     for client in [studio.sue, studio.tom, studio.ann, studio.bo] {
       expect client.get(path).int_at("frame_count") == 9
@@ -318,7 +319,7 @@ test "only a performer whose markers a repair changes can flag it" {
 test "flagging a repair again replaces the reason, which has at most 1,000 bytes" {
   with_server(() => {
     studio = set_up_studio()
-    path = studio.stage_case(hidden(uneven_wrist(601), inner, 12, 14))
+    path = studio.stage_case(hidden(uneven_wrist(601), inner, 12, 15))
     longest = "a".repeat(1_000)
     for (reason, status) in [(longest[..], 204), ("twist", 204), ("{longest}a", 400)] {
       body = json.object().put("reason", reason).finish()
@@ -433,7 +434,7 @@ test "nothing changes an export once its take is accepted" {
     expect studio.tom.put("/performers/ann/calibration", forearm.replace("250", "350")).status()
       == 204
     power_loss()
-    start([])
+    scenarios.start([])
     expect studio.sue.get("{path}/export").body == exported
   })
 }
@@ -454,9 +455,6 @@ test "a flag that races with the acceptance is either honored or refused" {
 }
 
 // ## Steady movement
-
-fn point(x: Int, y: Int, z: Int) -> Point? { [mm(x), mm(y), mm(z)] }
-fn mm(whole: Int) -> Coordinate { Millimeters.units(whole * 1_000) }
 
 fn as_measured(frames: [Frame]) -> List<CleanFrame> {
   frames.map(frame => frame.map(seen => seen.map(it => Position.measured(it))))
@@ -502,16 +500,14 @@ fn Studio.stage_arm(self, frames: List<Frame>) -> Text {
   @stage_frames(["ann:elbow", "ann:inner", "ann:outer"], frames)
 }
 
-fn hidden(take frames: List<Frame>, label: Size, first: Size, last: Size) -> List<Frame> {
-  for edit frame in frames[first..last + 1] { frame[label] = none }
-  frames
+// The two sides of the wrist have each other's labels.
+fn mirrored(frames: List<Frame>, start: Size, end: Size) -> List<Frame> {
+  swapped(frames, start, end, [(inner, outer)])
 }
 
-// The outer marker is hidden from `first` to `last`, and the inner one wears its label.
-fn borrowed(frame_count: Size, first: Size, last: Size) -> List<Frame> {
-  var frames = hidden(arm(frame_count), outer, first, last)
-  for edit frame in frames[first..last + 1] { frame.swap(inner, outer) }
-  frames
+// The outer marker is hidden in the stretch, and the inner one wears its label.
+fn borrowed(frame_count: Size, start: Size, end: Size) -> List<Frame> {
+  mirrored(hidden(arm(frame_count), outer, start, end), start, end)
 }
 
 const wrist_moves =
@@ -520,7 +516,7 @@ const wrist_moves =
 test "a borrowed label is given back by one swap, and its owner is filled where it was" {
   with_server(() => {
     studio = set_up_studio()
-    path = studio.stage_arm(borrowed(9, 3, 5))
+    path = studio.stage_arm(borrowed(9, 3, 6))
     listed = studio.ann.get("{path}/repairs")
     expect listed.int_at("repairs.size") == 2
     expect listed.json_at("repairs.0.swap")
@@ -534,29 +530,29 @@ test "a borrowed label is given back by one swap, and its owner is filled where 
         and geometry.distance(filled, [0, mm(t), 220]) <= 1_000
     }
 
-    expect exported == as_measured(hidden(arm(9), outer, 3, 5))
+    expect exported == as_measured(hidden(arm(9), outer, 3, 6))
   })
 }
 
 test "one flag stops the whole repair of a borrowed label" {
   with_server(() => {
     studio = set_up_studio()
-    path = studio.stage_arm(borrowed(9, 3, 5))
+    path = studio.stage_arm(borrowed(9, 3, 6))
     expect flag(studio.ann, path, 0) == 204
     expect studio.ann.get("{path}/repairs").text_at("repairs.1.status") == "held"
-    expect studio.accept_and_export(path) == as_measured(borrowed(9, 3, 5))
+    expect studio.accept_and_export(path) == as_measured(borrowed(9, 3, 6))
   })
 }
 
 test "giving back a label that was borrowed for long leaves its owner's gap empty" {
   with_server(() => {
     studio = set_up_studio()
-    path = studio.stage_arm(borrowed(40, 10, 29))
+    path = studio.stage_arm(borrowed(40, 10, 30))
     listed = studio.ann.get("{path}/repairs")
     expect listed.int_at("repairs.size") == 1
     expect listed.json_at("repairs.0.swap")
       == `{"first_frame":10,"last_frame":29,` + wrist_moves + `,"reduction_mm":593.560}`
-    expect studio.accept_and_export(path) == as_measured(hidden(arm(40), outer, 10, 29))
+    expect studio.accept_and_export(path) == as_measured(hidden(arm(40), outer, 10, 30))
   })
 }
 
@@ -572,7 +568,7 @@ fn bent_arm() -> List<Frame> {
 
 test "a marker that bends keeps its label, and its neighbor's long gap stays empty" {
   with_server(() => {
-    (studio, frames) = (set_up_studio(), hidden(bent_arm(), inner, 2, 16))
+    (studio, frames) = (set_up_studio(), hidden(bent_arm(), inner, 2, 17))
     path = studio.stage_arm(frames)
     expect studio.ann.get("{path}/repairs").int_at("repairs.size") == 0
     expect studio.accept_and_export(path) == as_measured(frames)
@@ -582,7 +578,7 @@ test "a marker that bends keeps its label, and its neighbor's long gap stays emp
 test "a marker that bends keeps its label, and its neighbor's short gap is filled" {
   with_server(() => {
     studio = set_up_studio()
-    listed = studio.ann.get("{studio.stage_arm(hidden(bent_arm(), inner, 5, 13))}/repairs")
+    listed = studio.ann.get("{studio.stage_arm(hidden(bent_arm(), inner, 5, 14))}/repairs")
     expect listed.int_at("repairs.size") == 1
     expect listed.json_at("repairs.0.fill")
       == `{"first_frame":5,"last_frame":13,"label":"ann:inner"}`
@@ -592,15 +588,13 @@ test "a marker that bends keeps its label, and its neighbor's short gap is fille
 test "a marker that bends keeps its label when its neighbor's is swapped" {
   // Only the outer marker is calibrated against her finger, which trades labels with Bo's wrist.
   (finger, bo_wrist) = (3, 5)
-  var frames = hidden(bent_arm(), inner, 0, 18)
+  var frames = hidden(bent_arm(), inner, 0, 19)
   for t, edit frame in frames {
     if t > 9 { frame[outer] = point(0, t, 242) }  // The bend lasts.
     frame.extend([point(0, t, 330), point(600, t, 0), point(600, t, 250)])
   }
 
-  var tangled = copy frames
-  for edit frame in tangled[11..17] { frame.swap(finger, bo_wrist) }
-
+  tangled = swapped(frames, 11, 17, [(finger, bo_wrist)])
   with_server(() => {
     studio = set_up_studio()
     studio.calibrate("ann", [
@@ -639,11 +633,7 @@ test "two heads that traded labels come back facing the right way" {
     }
 
     truth = List.filled_by(30, t => places.map(((x, y)) => point(x, y, t)))
-    var traded = copy truth
-    for edit frame in traded[10..20] {
-      for label in 0..4 { frame.swap(label, label + 4) }
-    }
-
+    traded = swapped(truth, 10, 20, whole_bodies(4))
     expect studio.accept_and_export(studio.stage_frames(labels, traded)) == as_measured(truth)
   })
 }
@@ -662,11 +652,7 @@ test "two whole performers who traded labels get their own back" {
       List.filled_by(9, i => point(0, t, 100 * i)) + List.filled_by(9, i => point(400, t, 150 * i))
     })
 
-    var traded = copy truth
-    for edit frame in traded[10..20] {
-      for label in 0..9 { frame.swap(label, label + 9) }
-    }
-
+    traded = swapped(truth, 10, 20, whole_bodies(9))
     expect studio.accept_and_export(studio.stage_frames(labels, traded)) == as_measured(truth)
   })
 }
@@ -694,15 +680,14 @@ fn Studio.stage_duet(self, frames: List<Frame>, skew: Int = 0) -> Text {
   @stage_frames(labels.map(label => "{label}"), frames)
 }
 
-type Mistake = pair | ring | mirror
+// Ann's outer marker trades labels with Bob's hip, or those two and her inner one pass theirs on.
+type Mistake = pair | ring
 
-// Each mistake comes with its first frame and its last.
+// Each mistake comes with its start and its end.
 fn mixed_up(take frames: List<Frame>, mistakes: [(Mistake, Int, Int)]) -> List<Frame> {
-  for (mistake, first, last) in mistakes {
-    for edit frame in frames[first..last + 1] {
-      if mistake is :ring | :mirror { frame.swap(inner, outer) }
-      if mistake is :ring | :pair { frame.swap(outer, hip) }
-    }
+  for (mistake, start, end) in mistakes {
+    if mistake is :ring { frames = mirrored(frames, start, end) }
+    frames = swapped(frames, start, end, [(outer, hip)])
   }
 
   frames
@@ -717,8 +702,8 @@ fn Studio.repairs(self, path: Str) -> List<Listed> {
 }
 
 const changing_mix_ups: List<List<(Mistake, Int, Int)>> = [
-  [(:ring, 5, 14), (:pair, 15, 24)],
-  [(:pair, 5, 9), (:ring, 10, 19), (:pair, 20, 24)],
+  [(:ring, 5, 15), (:pair, 15, 25)],
+  [(:pair, 5, 10), (:ring, 10, 20), (:pair, 20, 25)],
 ]
 
 test "a wrist isn't mirrored when its mix-up changes partway through" {
@@ -734,8 +719,8 @@ test "a wrist isn't mirrored when its mix-up changes partway through" {
 
 test "a wrist isn't mirrored when its mix-up changes while one side is hidden" {
   with_server(() => {
-    (studio, seen) = (set_up_studio(), hidden(duet(), inner, 13, 16))
-    path = studio.stage_duet(mixed_up(seen, [(:pair, 5, 14), (:ring, 15, 24)]))
+    (studio, seen) = (set_up_studio(), hidden(duet(), inner, 13, 17))
+    path = studio.stage_duet(mixed_up(seen, [(:pair, 5, 15), (:ring, 15, 25)]))
     var exported = studio.accept_and_export(path)
     for t in 13..=16 {
       expect exported[t][inner].take() is some(:filled(filled))
@@ -761,7 +746,7 @@ test "a flag stops the repair of one stretch of a mix-up, and the other is still
 test "a mirrored wrist whose distances fit just as well gets no swap" {
   with_server(() => {
     studio = set_up_studio()
-    expect studio.repairs(studio.stage_duet(mixed_up(duet(), [(:mirror, 10, 19)]))).is_empty()
+    expect studio.repairs(studio.stage_duet(mirrored(duet(), 10, 20))).is_empty()
   })
 }
 
@@ -771,7 +756,7 @@ test "a wrist that bends before a mix-up keeps its labels" {
   for step, z in [247, 254, 261, 254, 247] { bent[3 + step][inner] = point(-70, 3 + step, z) }
   with_server(() => {
     studio = set_up_studio()
-    path = studio.stage_duet(mixed_up(bent, [(:pair, 15, 24)]), skew: 1)
+    path = studio.stage_duet(mixed_up(bent, [(:pair, 15, 25)]), skew: 1)
     expect studio.repairs(path).map(it => (it.swap?.first_frame, it.swap?.last_frame)) == [(15, 24)]
     expect studio.accept_and_export(path) == as_measured(bent)
   })
@@ -782,10 +767,10 @@ test "a wrist that bends before a mix-up keeps its labels" {
 const thigh = 1
 const knee = 2
 
-// Ann's leg, with her thigh 25 mm too far from her hip, and her knee hidden from `first` to `last`.
-fn bent_leg(frame_count: Size, first: Size, last: Size) -> List<Frame> {
+// Ann's leg, with her thigh 25 mm too far from her hip, and her knee hidden in the stretch.
+fn bent_leg(frame_count: Size, start: Size, end: Size) -> List<Frame> {
   frames = List.filled_by(frame_count, t => [0, 275, 445, 845].map(z => point(0, t, z)))
-  hidden(frames, knee, first, last)
+  hidden(frames, knee, start, end)
 }
 
 // The thigh wears the knee's label while that's hidden.
@@ -810,7 +795,7 @@ const knee_fill = `{"first_frame":3,"last_frame":5,"label":"ann:knee"}`
 test "a label that's borrowed while a joint is bent is given back, and its owner is filled" {
   with_server(() => {
     studio = set_up_studio()
-    path = studio.stage_leg(knee_on_thigh(bent_leg(9, 3, 5)))
+    path = studio.stage_leg(knee_on_thigh(bent_leg(9, 3, 6)))
     listed = studio.ann.get("{path}/repairs")
     expect listed.int_at("repairs.size") == 2
     expect listed.json_at("repairs.0.swap")
@@ -823,26 +808,26 @@ test "a label that's borrowed while a joint is bent is given back, and its owner
         and geometry.distance(filled, [0, mm(t), 445]) <= 1_000
     }
 
-    expect exported == as_measured(bent_leg(9, 3, 5))
+    expect exported == as_measured(bent_leg(9, 3, 6))
   })
 }
 
 test "a label that's borrowed for long in a bend is given back, and its owner's gap stays empty" {
   with_server(() => {
     studio = set_up_studio()
-    path = studio.stage_leg(knee_on_thigh(bent_leg(40, 10, 29)))
+    path = studio.stage_leg(knee_on_thigh(bent_leg(40, 10, 30)))
     listed = studio.ann.get("{path}/repairs")
     expect listed.int_at("repairs.size") == 1
     expect listed.json_at("repairs.0.swap")
       == `{"first_frame":10,"last_frame":29,` + leg_moves + `,"reduction_mm":2900.000}`
-    expect studio.accept_and_export(path) == as_measured(bent_leg(40, 10, 29))
+    expect studio.accept_and_export(path) == as_measured(bent_leg(40, 10, 30))
   })
 }
 
 test "a bent leg whose labels are right only has its knee filled" {
   with_server(() => {
     studio = set_up_studio()
-    listed = studio.ann.get("{studio.stage_leg(bent_leg(9, 3, 5))}/repairs")
+    listed = studio.ann.get("{studio.stage_leg(bent_leg(9, 3, 6))}/repairs")
     expect listed.int_at("repairs.size") == 1
     expect listed.json_at("repairs.0.fill") == knee_fill
   })
@@ -862,12 +847,12 @@ fn feet() -> List<Frame> {
   List.filled_by(100, t => (anns[..] + bobs).map(((x, z)) => point(x, t, z)))
 }
 
-// Each trade has two labels, its first frame and its last. Expects every measured position back
+// Each trade has two labels, a start and an end. Expects every measured position back
 // under its own label, by swaps whose reductions add up to `total`, and no fills.
 fn expect_feet_back(truth: List<Frame>, trades: [(Str, Str, Int, Int)], total: Millimeters) {
   var frames = copy truth
-  for (ours, theirs, first, last) in trades {
-    for edit frame in frames[first..last + 1] { frame.swap(foot_label(ours), foot_label(theirs)) }
+  for (ours, theirs, start, end) in trades {
+    frames = swapped(frames, start, end, [(foot_label(ours), foot_label(theirs))])
   }
 
   (studio, _) = (set_up_studio(), sign_up("bob"))
@@ -897,10 +882,10 @@ test "a foot isn't mirrored after a short tangle in which its heel is traded" {
     () => expect_feet_back(
       feet(),
       [
-        ("ann:toe", "bob:outer", 10, 89),
-        ("ann:heel", "bob:inner", 25, 29),
-        ("ann:inner", "bob:inner", 20, 29),
-        ("ann:heel", "bob:heel", 10, 14),
+        ("ann:toe", "bob:outer", 10, 90),
+        ("ann:heel", "bob:inner", 25, 30),
+        ("ann:inner", "bob:inner", 20, 30),
+        ("ann:heel", "bob:heel", 10, 15),
       ],
       45159.93,
     )
@@ -910,11 +895,11 @@ test "a foot isn't mirrored after a short tangle in which its heel is traded" {
 test "a foot isn't mirrored after a short tangle in which one side is hidden" {
   with_server(
     () => expect_feet_back(
-      hidden(feet(), foot_label("ann:inner"), 8, 22),
+      hidden(feet(), foot_label("ann:inner"), 8, 23),
       [
-        ("ann:inner", "bob:outer", 15, 29),
-        ("ann:inner", "bob:heel", 20, 34),
-        ("ann:inner", "bob:toe", 10, 89),
+        ("ann:inner", "bob:outer", 15, 30),
+        ("ann:inner", "bob:heel", 20, 35),
+        ("ann:inner", "bob:toe", 10, 90),
       ],
       39970.417,
     )
@@ -926,9 +911,9 @@ test "a foot isn't mirrored by a short tangle in the middle of a long trade of o
     () => expect_feet_back(
       feet(),
       [
-        ("ann:outer", "bob:outer", 10, 89),
-        ("ann:heel", "bob:inner", 20, 34),
-        ("ann:inner", "bob:toe", 25, 39),
+        ("ann:outer", "bob:outer", 10, 90),
+        ("ann:heel", "bob:inner", 20, 35),
+        ("ann:inner", "bob:toe", 25, 40),
       ],
       46750.715,
     )
@@ -952,7 +937,7 @@ fn Studio.stage_wrist(self, frames: List<Frame>, to_inner: Int, to_outer: Int) -
 }
 
 fn with_long_gap(take frames: List<Frame>) -> List<Frame> {
-  hidden(hidden(frames, inner, 10, 49), outer, 10, 49)
+  hidden(hidden(frames, inner, 10, 50), outer, 10, 50)
 }
 
 test "a lead of up to a tolerance a frame doesn't mirror a whole take" {
@@ -971,8 +956,7 @@ test "a lead of more than a tolerance a frame exchanges two markers for a whole 
     path = studio.stage_wrist(uneven_wrist(30), 229, 240)
     expect studio.repairs(path).map(repair => repair.swap)
       == [Span { first_frame: 0, last_frame: 29, reduction_mm: 660 }]
-    expect studio.accept_and_export(path)
-      == as_measured(mixed_up(uneven_wrist(30), [(:mirror, 0, 29)]))
+    expect studio.accept_and_export(path) == as_measured(mirrored(uneven_wrist(30), 0, 30))
   })
 }
 
@@ -993,14 +977,14 @@ test "the frames in which a swap moves nothing don't count against its lead" {
     (studio, frames) = (set_up_studio(), with_long_gap(uneven_wrist(80)))
     path = studio.stage_wrist(frames, 229, 240)
     expect studio.repairs(path).filter_map(repair => repair.swap?.reduction_mm).sum() == 880
-    expect studio.accept_and_export(path) == as_measured(mixed_up(frames, [(:mirror, 0, 79)]))
+    expect studio.accept_and_export(path) == as_measured(mirrored(frames, 0, 80))
   })
 }
 
 test "a slim lead is enough for a swap whose ends the movement shows" {
   with_server(() => {
     studio = set_up_studio()
-    path = studio.stage_wrist(mixed_up(uneven_wrist(30), [(:mirror, 10, 19)]), 246, 240)
+    path = studio.stage_wrist(mirrored(uneven_wrist(30), 10, 20), 246, 240)
     expect studio.repairs(path).map(repair => repair.swap)
       == [Span { first_frame: 10, last_frame: 19, reduction_mm: 120 }]
     expect studio.accept_and_export(path) == as_measured(uneven_wrist(30))
@@ -1026,7 +1010,7 @@ fn take_fill(
 
 test "one stray sighting of a hidden elbow doesn't throw the wrist's fill off" {
   truth = List<Frame>.filled_by(31, t => [point(0, t, 0), point(250, t, 0)])
-  var frames = hidden(hidden(truth, 1, 14, 16), 0, 3, 27)
+  var frames = hidden(hidden(truth, 1, 14, 17), 0, 3, 28)
   frames[15][0] = point(2_000, 15, 0)
   with_server(() => {
     studio = set_up_studio()
@@ -1044,7 +1028,7 @@ test "one stray sighting of a hidden elbow doesn't throw the wrist's fill off" {
 test "a fill follows a neighbor that misses its course by two tolerances, and no further" {
   cases: List<(Coordinate, Int)> = [(20, 270), (20.001, 250)]
   (aside, filled_x) = cases[each(0..cases.size)]
-  var frames = hidden(List.filled_by(31, t => [point(0, t, 0), point(250, t, 0)]), 1, 14, 16)
+  var frames = hidden(List.filled_by(31, t => [point(0, t, 0), point(250, t, 0)]), 1, 14, 17)
   frames[15][0] = [aside, 15, 0]
   with_server(() => {
     studio = set_up_studio()
@@ -1066,8 +1050,8 @@ fn two_rows() -> List<Frame> {
   })
 }
 
-// The two have each other's labels from `first` to `last`.
-fn Studio.stage_rows(self, take frames: List<Frame>, first: Size, last: Size) -> Text {
+// The two have each other's labels in the stretch.
+fn Studio.stage_rows(self, frames: List<Frame>, start: Size, end: Size) -> Text {
   _ = sign_up("bob")
   var labels = List<Text>()
   for (name, length) in [("ann", 100), ("bob", 150)] {
@@ -1076,11 +1060,7 @@ fn Studio.stage_rows(self, take frames: List<Frame>, first: Size, last: Size) ->
     @calibrate(name, List.filled_by(9, i => (markers[i][..], markers[i + 1][..], length)))
   }
 
-  for edit frame in frames[first..last + 1] {
-    for label in 0..10 { frame.swap(label, label + 10) }
-  }
-
-  @stage_frames(labels, frames)
+  @stage_frames(labels, swapped(frames, start, end, whole_bodies(10)))
 }
 
 test "two performers who trade labels after a dropped frame get them back" {
@@ -1088,7 +1068,7 @@ test "two performers who trade labels after a dropped frame get them back" {
   for edit entry in seen[19] { entry = none }
   with_server(() => {
     studio = set_up_studio()
-    path = studio.stage_rows(seen, 20, 59)
+    path = studio.stage_rows(seen, 20, 60)
     repairs = studio.repairs(path)
     expect repairs.filter_map(repair => repair.swap)
       == [Span { first_frame: 20, last_frame: 59, reduction_mm: 36_000 }]
@@ -1101,10 +1081,10 @@ test "two performers who trade labels after a dropped frame get them back" {
 }
 
 test "two performers who trade labels while one marker is hidden get them back" {
-  seen = hidden(two_rows(), 3, 20, 29)
+  seen = hidden(two_rows(), 3, 20, 30)
   with_server(() => {
     studio = set_up_studio()
-    path = studio.stage_rows(seen, 20, 29)
+    path = studio.stage_rows(seen, 20, 30)
     expect studio.repairs(path).map(repair => repair.swap)
       == [Span { first_frame: 20, last_frame: 29, reduction_mm: 8_000 }, none]
 
@@ -1157,7 +1137,7 @@ test "a marker that has fallen off isn't given a hidden one's label" {
     [point(0, 0, 1_500), point(0, 0, falling(1_700, t)), point(200, 0, 0), point(400, 0, 0)]
   })
 
-  seen = hidden(truth, 3, 150, 159)
+  seen = hidden(truth, 3, 150, 160)
   with_server(() => {
     (studio, _) = (set_up_studio(), sign_up("bob"))
     studio.calibrate("ann", [("head", "neck", 200)])
@@ -1194,11 +1174,7 @@ fn stale_duet() -> List<Frame> {
 }
 
 test "a short trade doesn't get a wrist with a stale calibration mirrored" {
-  var traded = stale_duet()
-  for edit frame in traded[300..310] {
-    for label in 0..3 { frame.swap(label, label + 3) }
-  }
-
+  traded = swapped(stale_duet(), 300, 310, whole_bodies(3))
   with_server(() => {
     studio = set_up_studio()
     path = studio.stage_stale_duet(traded)
@@ -1209,7 +1185,7 @@ test "a short trade doesn't get a wrist with a stale calibration mirrored" {
 }
 
 test "ten mirrored frames don't get the rest of a wrist with a stale calibration mirrored" {
-  frames = mixed_up(stale_duet(), [(:mirror, 300, 309)])
+  frames = mirrored(stale_duet(), 300, 310)
   with_server(() => {
     studio = set_up_studio()
     path = studio.stage_stale_duet(frames)
@@ -1221,10 +1197,10 @@ test "ten mirrored frames don't get the rest of a wrist with a stale calibration
 test "a slim lead mirrors the rest of a take if the flip at its start is a tenth as long" {
   with_server(() => {
     studio = set_up_studio()
-    longer = studio.stage_wrist(mixed_up(uneven_wrist(221), [(:mirror, 0, 19)]), 229, 235)
+    longer = studio.stage_wrist(mirrored(uneven_wrist(221), 0, 20), 229, 235)
     expect studio.repairs(longer).is_empty()
 
-    path = studio.stage_wrist(mixed_up(uneven_wrist(220), [(:mirror, 0, 19)]), 229, 235)
+    path = studio.stage_wrist(mirrored(uneven_wrist(220), 0, 20), 229, 235)
     listed = studio.ann.get("{path}/repairs")
     expect listed.int_at("repairs.size") == 1
     expect listed.json_at("repairs.0.swap")
@@ -1233,9 +1209,8 @@ test "a slim lead mirrors the rest of a take if the flip at its start is a tenth
 }
 
 test "a label that's borrowed for ten frames of a bend isn't spread to the rest of the take" {
-  var frames =
-    List<Frame>.filled_by(600, t => [point(0, t, 0), point(0, t, 400 - min(t, 50)), none])
-  for edit frame in frames[60..70] { frame.swap(1, 2) }
+  seen = List<Frame>.filled_by(600, t => [point(0, t, 0), point(0, t, 400 - min(t, 50)), none])
+  frames = swapped(seen, 60, 70, [(1, 2)])
   with_server(() => {
     studio = set_up_studio()
     studio.calibrate("ann", [("hip", "knee", 400), ("hip", "thigh", 340)])
@@ -1272,7 +1247,7 @@ test "a performer can compare a stretch of the take before and after its repairs
 test "a preview has 120 frames, or the 1 to 600 that are asked for" {
   with_server(() => {
     studio = set_up_studio()
-    path = "{studio.stage_case(hidden(uneven_wrist(601), inner, 12, 14))}/preview"
+    path = "{studio.stage_case(hidden(uneven_wrist(601), inner, 12, 15))}/preview"
     for (query, count) in [("", 120), ("?count=600", 600)] {
       shown = studio.ann.get("{path}{query}")
       expect shown.int_at("uploaded.size") == count and shown.int_at("repaired.size") == count
@@ -1287,7 +1262,7 @@ test "a preview has 120 frames, or the 1 to 600 that are asked for" {
 // ## Problems
 
 // Ann's wrist is mirrored in frames 10 to 19, which puts no distance outside the tolerance.
-fn take_a() -> List<Frame> { mixed_up(uneven_wrist(30), [(:mirror, 10, 19)]) }
+fn take_a() -> List<Frame> { mirrored(uneven_wrist(30), 10, 20) }
 
 fn Studio.stage_case(
   self,
@@ -1367,7 +1342,7 @@ test "problems come in pages, for the crew alone" {
 test "mending earlier problems doesn't make the next page skip any" {
   with_server(() => {
     studio = set_up_studio()
-    path = studio.stage_case(mixed_up(uneven_wrist(50), [(:mirror, 10, 19), (:mirror, 30, 39)]))
+    path = studio.stage_case(mirrored(mirrored(uneven_wrist(50), 10, 20), 30, 40))
     expect studio.repairs(path).is_empty() and studio.problems(path, "limit=4") == mirror_jumps
     rest = "limit=4&from={studio.tom.get("{path}/problems?limit=4").int_at("next")}"
 
@@ -1451,7 +1426,7 @@ test "a hand swap that reduces the disagreement is listed and exported" {
     expect studio.swap(path, wrist_swap(10, 19)) == "409 no_reduction"
 
     kill()
-    start([])
+    scenarios.start([])
     expect studio.accept_and_export(path) == as_measured(uneven_wrist(30))
     expect studio.swap(path, wrist_swap(0, 5)) == "409 accepted"
     expect studio.take_back(path, 0) == "409 accepted"
@@ -1532,9 +1507,7 @@ test "a hand swap gives each marker the label that its move names" {
 // ## The fills that follow a hand swap
 
 // Take A, with the inner marker hidden across the mirror's end.
-fn take_b() -> List<Frame> {
-  mixed_up(hidden(uneven_wrist(30), inner, 18, 21), [(:mirror, 10, 19)])
-}
+fn take_b() -> List<Frame> { mirrored(hidden(uneven_wrist(30), inner, 18, 22), 10, 20) }
 
 // Each repair's number and status.
 fn Studio.verdicts(self, path: Str, query: Str = "") -> Text {
@@ -1570,7 +1543,7 @@ test "a hand swap replaces the fills that it disturbs, and brings its own" {
         and geometry.distance(filled, [-70, mm(t), 240]) <= 1_000
     }
 
-    expect exported == as_measured(hidden(uneven_wrist(30), inner, 18, 21))
+    expect exported == as_measured(hidden(uneven_wrist(30), inner, 18, 22))
   })
 }
 
@@ -1582,7 +1555,7 @@ test "a gap that a hand swap makes longer than the limit stays empty" {
     expect studio.swap(path, wrist_swap(10, 19)) == "2 needs [] gains 90"
     expect studio.verdicts(path) == "0 replaced, 1 replaced, 2 remains"
     expect studio.problems(path) == ["empty ann:inner 18-21"]
-    expect studio.accept_and_export(path) == as_measured(hidden(uneven_wrist(30), inner, 18, 21))
+    expect studio.accept_and_export(path) == as_measured(hidden(uneven_wrist(30), inner, 18, 22))
   })
 }
 
@@ -1609,14 +1582,14 @@ test "a flagged fill doesn't come back under a new number" {
     expect studio.swap(path, wrist_swap(10, 19)) == "2 needs [] gains 90"
     if not is_flagged_first { expect flag(studio.ann, path, 1) == 204 }
     expect studio.verdicts(path) == "0 replaced, 1 flagged, 2 remains, 3 held"
-    expect studio.accept_and_export(path) == as_measured(hidden(uneven_wrist(30), inner, 18, 21))
+    expect studio.accept_and_export(path) == as_measured(hidden(uneven_wrist(30), inner, 18, 22))
   })
 }
 
 test "a flag on a fill stays with its label when a hand swap moves the gap to another" {
   with_server(() => {
     studio = set_up_studio()
-    path = studio.stage_case(mixed_up(hidden(uneven_wrist(30), outer, 12, 14), [(:mirror, 10, 19)]))
+    path = studio.stage_case(mirrored(hidden(uneven_wrist(30), outer, 12, 15), 10, 20))
     expect flag(studio.ann, path, 0) == 204
     expect studio.swap(path, wrist_swap(10, 19)) == "1 needs [] gains 85"
     expect studio.verdicts(path) == "0 flagged, 1 remains, 2 remains"
@@ -1659,7 +1632,7 @@ test "taking a hand swap back leaves the take as it was, and its numbers aren't 
     expect flag(studio.ann, path, 2) == 404 and studio.take_back(path, 2) == "404"
 
     kill()
-    start([])
+    scenarios.start([])
     expect studio.swap(path, wrist_swap(10, 19)) == "4 needs [] gains 90"
     expect studio.verdicts(path) == "0 replaced, 1 replaced, 4 remains, 5 remains"
     expect studio.tom.get("{path}/repairs").json_at("repairs.3.needs") == "[4]"
@@ -1687,8 +1660,7 @@ test "any of the crew takes a hand swap back, and a faulty one gets 400 even aft
 data Previewed is Json { repaired: List<CleanFrame> }
 
 test "a hand swap can't build on a flagged swap, and only the latest is taken back" {
-  var take_c = take_a()
-  for edit frame in take_c[3..=5] { frame.swap(0, inner) }
+  take_c = swapped(take_a(), 3, 6, [(0, inner)])
   with_server(() => {
     studio = set_up_studio()
     path = studio.stage_case(take_c)
@@ -1851,8 +1823,7 @@ test "a CSV has empty cells where the export has no position" {
 }
 
 test "a CSV has a hand swap, and leaves out a flagged swap" {
-  var frames = take_a()
-  for edit frame in frames[3..=5] { frame.swap(0, inner) }
+  frames = swapped(take_a(), 3, 6, [(0, inner)])
   with_server(() => {
     studio = set_up_studio()
     path = studio.stage_case(frames)
@@ -1927,7 +1898,7 @@ test "a CSV is refused as the JSON is, and is the same after a restart" {
     expect missing.status() == 404 and missing.text_at("error") == "not_found"
 
     kill()
-    start([])
+    scenarios.start([])
     expect studio.sue.get(as_csv).body == text
   })
 }
