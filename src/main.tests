@@ -8,7 +8,7 @@ import server/two_worlds
 import ./capture { Frame }
 import ./clean { CleanFrame, Position }
 import ./geometry { Coordinate, Length, Millimeters, Point }
-import ./markers { hidden, mm, point, swapped, whole_bodies }
+import ./markers { hidden, point, swapped, whole_bodies }
 import ./upload { FrameRate, Upload }
 
 with scenarios
@@ -154,13 +154,13 @@ fn set_up_studio() -> Studio {
 }
 
 // Uploads the handshake, and returns its path.
-fn Studio.stage(self) -> Text { "/takes/{@tom.post(day_path, handshake).text_at("id")}" }
+fn Studio.stage_handshake(self) -> Text { "/takes/{@tom.post(day_path, handshake).text_at("id")}" }
 
 test "a take is listed under its day, for the crew and its performers alone" {
   with_server(() => {
     (studio, cy) = (set_up_studio(), sign_up("cy"))
     expect studio.ann.post(day_path, handshake).status() == 403
-    path = studio.stage()
+    path = studio.stage_handshake()
     kill()
     scenarios.start([])
 
@@ -178,7 +178,7 @@ test "a take is listed under its day, for the crew and its performers alone" {
 test "a day's takes come in pages, in the order of their upload" {
   with_server(() => {
     studio = set_up_studio()
-    paths = [studio.stage(), studio.stage()]
+    paths = [studio.stage_handshake(), studio.stage_handshake()]
     first = studio.tom.get("{day_path}?limit=1")
     second = studio.tom.get("{day_path}?limit=1&from={first.text_at("next")}")
     expect [first, second].map(page => "/takes/{page.text_at("takes.0.id")}") == paths
@@ -224,7 +224,7 @@ test "a take's name has 1 to 200 bytes" {
 test "a take keeps the calibration that it was uploaded with, and a new upload gets the new one" {
   with_server(() => {
     studio = set_up_studio()
-    path = studio.stage_case(take_a())
+    path = studio.stage_wrist(mirrored_wrist())
     later = studio.stage_wrist(uneven_wrist(30), 300, 235)
     expect studio.swap(path, wrist_swap(10, 19)) == "0 needs [] gains 100"
     expect studio.problems(path).is_empty()
@@ -237,7 +237,7 @@ test "a take keeps the calibration that it was uploaded with, and a new upload g
 test "an upload proposes swaps and fills" {
   with_server(() => {
     (studio, cy) = (set_up_studio(), sign_up("cy"))
-    path = studio.stage()
+    path = studio.stage_handshake()
     expect studio.ann.get(path).int_at("swap_count") == 1
     expect studio.ann.get(path).int_at("fill_count") == 2
 
@@ -256,7 +256,7 @@ test "an upload proposes swaps and fills" {
 test "repairs come in pages" {
   with_server(() => {
     studio = set_up_studio()
-    path = "{studio.stage()}/repairs?limit=2"
+    path = "{studio.stage_handshake()}/repairs?limit=2"
     expect studio.tom.get(path).int_at("next") == 2
     expect studio.tom.get("{path}&from=2").int_at("repairs.0.number") == 2
     expect studio.tom.get("{path}&from=1").json_at("next") == "null"
@@ -288,7 +288,7 @@ fn statuses(client: TestClient, path: Str) -> List<Text> {
 test "a flag stops a repair, and those that build on it, until every performer withdraws theirs" {
   with_server(() => {
     studio = set_up_studio()
-    path = studio.stage()
+    path = studio.stage_handshake()
     for performer in [studio.ann, studio.ann, studio.bo] { expect flag(performer, path, 0) == 204 }
     expect statuses(studio.sue, path) == ["flagged", "held", "remains"]
 
@@ -306,7 +306,7 @@ test "a flag stops a repair, and those that build on it, until every performer w
 test "only a performer whose markers a repair changes can flag it" {
   with_server(() => {
     (studio, cy) = (set_up_studio(), sign_up("cy"))
-    (path, other) = (studio.stage(), studio.stage())
+    (path, other) = (studio.stage_handshake(), studio.stage_handshake())
     for client in [studio.bo, studio.tom, studio.sue] { expect flag(client, path, 1) == 403 }
     expect flag(cy, path, 1) == 404
     expect flag(studio.ann, path, 3) == 404
@@ -319,7 +319,7 @@ test "only a performer whose markers a repair changes can flag it" {
 test "flagging a repair again replaces the reason, which has at most 1,000 bytes" {
   with_server(() => {
     studio = set_up_studio()
-    path = studio.stage_case(hidden(uneven_wrist(601), inner, 12, 15))
+    path = studio.stage_wrist(hidden(uneven_wrist(601), inner, 12, 15))
     longest = "a".repeat(1_000)
     for (reason, status) in [(longest[..], 204), ("twist", 204), ("{longest}a", 400)] {
       body = json.object().put("reason", reason).finish()
@@ -334,7 +334,7 @@ test "flagging a repair again replaces the reason, which has at most 1,000 bytes
 test "repairs can be listed by status, or as those that the caller could flag" {
   with_server(() => {
     studio = set_up_studio()
-    path = studio.stage()
+    path = studio.stage_handshake()
     expect flag(studio.bo, path, 0) == 204
 
     held = studio.sue.get("{path}/repairs?status=held")
@@ -349,12 +349,14 @@ test "repairs can be listed by status, or as those that the caller could flag" {
 fn accept(client: TestClient, path: Str) -> Int { client.post("{path}/accept", "").status() }
 
 // An exported entry of the handshake, whose z is its frame's number.
-fn entry(kind: Str, x: Int, frame: Int) -> Text { "\{\"{kind}\":[{x}.000,0.000,{frame}.000]}" }
+fn handshake_entry(kind: Str, x: Int, frame: Int) -> Text {
+  "\{\"{kind}\":[{x}.000,0.000,{frame}.000]}"
+}
 
 test "an accepted take is exported with its labels untangled and its fills marked" {
   with_server(() => {
     studio = set_up_studio()
-    path = studio.stage()
+    path = studio.stage_handshake()
     expect accept(studio.sue, path) == 200
     expect studio.ann.get(path).text_at("accepted.by") == "sue"
 
@@ -364,7 +366,7 @@ test "an accepted take is exported with its labels untangled and its fills marke
     for frame in 0..9 {
       for label, x in [0, 250, 600, 350] {
         kind = if (frame, label) is (3, 0) | (7, 2) { "filled" } else { "measured" }
-        expect exported.json_at("frames.{frame}.{label}") == entry(kind, x, frame)
+        expect exported.json_at("frames.{frame}.{label}") == handshake_entry(kind, x, frame)
       }
     }
   })
@@ -373,35 +375,35 @@ test "an accepted take is exported with its labels untangled and its fills marke
 test "an export leaves out a flagged repair, and one that builds on it" {
   with_server(() => {
     studio = set_up_studio()
-    path = studio.stage()
+    path = studio.stage_handshake()
     expect flag(studio.bo, path, 0) == 204
     expect accept(studio.sue, path) == 200
 
     exported = studio.sue.get("{path}/export")
-    expect exported.json_at("frames.3.1") == entry("measured", 350, 3)
+    expect exported.json_at("frames.3.1") == handshake_entry("measured", 350, 3)
     expect exported.json_at("frames.3.0") == "null"
-    expect exported.json_at("frames.7.2") == entry("filled", 600, 7)
+    expect exported.json_at("frames.7.2") == handshake_entry("filled", 600, 7)
   })
 }
 
 test "each take is previewed and exported with its own frames, flags and limit" {
   with_server(() => {
     studio = set_up_studio()
-    (flagged, plain) = (studio.stage(), studio.stage())
+    (flagged, plain) = (studio.stage_handshake(), studio.stage_handshake())
     other = handshake.replace(`"name"`, `"max_gap": 0, "name"`).replace("[0,0,0]", "[1,0,0]")
     strict = "/takes/{studio.tom.post(day_path, other).text_at("id")}"
     expect flag(studio.bo, flagged, 2) == 204
 
     for (path, first_x, ann_elbow, bo_elbow) in [
-      (flagged, 0, entry("filled", 0, 3), "null"),
-      (plain, 0, entry("filled", 0, 3), entry("filled", 600, 7)),
+      (flagged, 0, handshake_entry("filled", 0, 3), "null"),
+      (plain, 0, handshake_entry("filled", 0, 3), handshake_entry("filled", 600, 7)),
       (strict, 1, "null", "null"),
     ] {
       previewed = studio.ann.get("{path}/preview").json_at("repaired")
       expect accept(studio.sue, path) == 200
       exported = studio.sue.get("{path}/export")
       expect exported.json_at("frames") == previewed
-      expect exported.json_at("frames.0.0") == entry("measured", first_x, 0)
+      expect exported.json_at("frames.0.0") == handshake_entry("measured", first_x, 0)
       expect exported.json_at("frames.3.0") == ann_elbow
       expect exported.json_at("frames.7.2") == bo_elbow
     }
@@ -411,7 +413,7 @@ test "each take is previewed and exported with its own frames, flags and limit" 
 test "only a supervisor accepts and exports, and in that order" {
   with_server(() => {
     studio = set_up_studio()
-    path = studio.stage()
+    path = studio.stage_handshake()
     expect studio.sue.get("{path}/export").status() == 409
     expect accept(studio.tom, path) == 403 and accept(studio.ann, path) == 403
     expect accept(studio.sue, "/takes/other") == 404
@@ -423,7 +425,7 @@ test "only a supervisor accepts and exports, and in that order" {
 test "nothing changes an export once its take is accepted" {
   with_server(() => {
     studio = set_up_studio()
-    path = studio.stage()
+    path = studio.stage_handshake()
     expect flag(studio.bo, path, 2) == 204
     expect accept(studio.sue, path) == 200
     exported = studio.sue.get("{path}/export").body
@@ -442,7 +444,7 @@ test "nothing changes an export once its take is accepted" {
 test "a flag that races with the acceptance is either honored or refused" {
   with_server(() => {
     studio = set_up_studio()
-    path = studio.stage()
+    path = studio.stage_handshake()
     replies = simulate(only: [], () => tasks.map_index(2, i => {
       if i == 0 { return studio.ann.put("{path}/repairs/1/flag", "\{}") }
       expect accept(studio.sue, path) == 200
@@ -460,6 +462,26 @@ fn as_measured(frames: [Frame]) -> List<CleanFrame> {
   frames.map(frame => frame.map(seen => seen.map(it => Position.measured(it))))
 }
 
+// Expects the export to have the truth as measured, except that these labels are filled in the
+// stretch, within 1 mm of it.
+fn expect_filled(
+  take exported: List<CleanFrame>,
+  take truth: List<Frame>,
+  labels: [Size],
+  start: Size,
+  end: Size,
+) {
+  for label in labels {
+    for t in start..end {
+      expect exported[t][label].take() is some(:filled(filled))
+        and truth[t][label].take() is some(real)
+        and geometry.distance(filled, real) <= 1_000
+    }
+  }
+
+  expect exported == as_measured(truth)
+}
+
 fn Studio.calibrate(self, name: Str, distances: [(Str, Str, Int)]) {
   listed = distances.map(((from, to, length)) => {
     json.object().put("from", from).put("to", to).put("mm", length).finish()
@@ -469,14 +491,29 @@ fn Studio.calibrate(self, name: Str, distances: [(Str, Str, Int)]) {
   expect @tom.put("/performers/{name}/calibration", body).status() == 204
 }
 
+// Bob has to have joined. He and Ann each get a row of `size` markers, which are 100 mm apart on
+// her and 150 on him. Returns their labels.
+fn Studio.calibrate_rows(self, size: Size) -> List<Text> {
+  markers = List.filled_by(size, marker => "m{marker}")
+  var labels = List<Text>()
+  for (name, length) in [("ann", 100), ("bob", 150)] {
+    labels.extend(markers.map(marker => "{name}:{marker}"))
+    @calibrate(name, List.filled_by(size - 1, i => (markers[i][..], markers[i + 1][..], length)))
+  }
+
+  labels
+}
+
 // Returns the take's path.
 fn Studio.stage_frames(
   self,
   labels: List<Text>,
   frames: List<Frame>,
   rate: FrameRate = 120,
+  max_gap: Size = 10,
+  tolerance_mm: Length = 20,
 ) -> Text {
-  sent = Upload { name: "steady", frames_per_second: rate, labels, frames }
+  sent = Upload { name: "sample", frames_per_second: rate, max_gap, tolerance_mm, labels, frames }
   "/takes/{@tom.post(day_path, json.encode(sent)).text_at("id")}"
 }
 
@@ -524,13 +561,7 @@ test "a borrowed label is given back by one swap, and its owner is filled where 
     expect listed.json_at("repairs.1.fill")
       == `{"first_frame":3,"last_frame":5,"label":"ann:outer"}`
 
-    var exported = studio.accept_and_export(path)
-    for t in 3..=5 {
-      expect exported[t][outer].take() is some(:filled(filled))
-        and geometry.distance(filled, [0, mm(t), 220]) <= 1_000
-    }
-
-    expect exported == as_measured(hidden(arm(9), outer, 3, 6))
+    expect_filled(studio.accept_and_export(path), arm(9), [outer], 3, 6)
   })
 }
 
@@ -640,14 +671,8 @@ test "two heads that traded labels come back facing the right way" {
 
 test "two whole performers who traded labels get their own back" {
   with_server(() => {
-    studio = set_up_studio()
-    var labels = List<Text>()
-    for (name, length) in [("ann", 100), ("bo", 150)] {
-      markers = List.filled_by(9, marker => "m{marker}")
-      labels.extend(markers.map(marker => "{name}:{marker}"))
-      studio.calibrate(name, List.filled_by(8, i => (markers[i][..], markers[i + 1][..], length)))
-    }
-
+    (studio, _) = (set_up_studio(), sign_up("bob"))
+    labels = studio.calibrate_rows(9)
     truth = List.filled_by(30, t => {
       List.filled_by(9, i => point(0, t, 100 * i)) + List.filled_by(9, i => point(400, t, 150 * i))
     })
@@ -694,11 +719,11 @@ fn mixed_up(take frames: List<Frame>, mistakes: [(Mistake, Int, Int)]) -> List<F
 }
 
 data Span is Json { first_frame: Int, last_frame: Int, reduction_mm: Millimeters }
-data Listed is Json { status: Text, swap: Span?, fill: json.RawJson? }
-data Listing is Json { repairs: List<Listed> }
+data ListedRepair is Json { status: Text, swap: Span?, fill: json.RawJson? }
+data Repairs is Json { repairs: List<ListedRepair> }
 
-fn Studio.repairs(self, path: Str) -> List<Listed> {
-  json.decode<Listing>(@ann.get("{path}/repairs").body).repairs
+fn Studio.repairs(self, path: Str) -> List<ListedRepair> {
+  json.decode<Repairs>(@ann.get("{path}/repairs").body).repairs
 }
 
 const changing_mix_ups: List<List<(Mistake, Int, Int)>> = [
@@ -721,13 +746,7 @@ test "a wrist isn't mirrored when its mix-up changes while one side is hidden" {
   with_server(() => {
     (studio, seen) = (set_up_studio(), hidden(duet(), inner, 13, 17))
     path = studio.stage_duet(mixed_up(seen, [(:pair, 5, 15), (:ring, 15, 25)]))
-    var exported = studio.accept_and_export(path)
-    for t in 13..=16 {
-      expect exported[t][inner].take() is some(:filled(filled))
-        and geometry.distance(filled, [-70, mm(t), 240]) <= 1_000
-    }
-
-    expect exported == as_measured(seen)
+    expect_filled(studio.accept_and_export(path), duet(), [inner], 13, 17)
     expect studio.repairs(path).filter_map(repair => repair.fill?.text())
       == [`{"first_frame":13,"last_frame":16,"label":"ann:inner"}`]
   })
@@ -767,19 +786,14 @@ test "a wrist that bends before a mix-up keeps its labels" {
 const thigh = 1
 const knee = 2
 
-// Ann's leg, with her thigh 25 mm too far from her hip, and her knee hidden in the stretch.
-fn bent_leg(frame_count: Size, start: Size, end: Size) -> List<Frame> {
-  frames = List.filled_by(frame_count, t => [0, 275, 445, 845].map(z => point(0, t, z)))
-  hidden(frames, knee, start, end)
+// Ann's leg, with her thigh 25 mm too far from her hip.
+fn bent_leg(frame_count: Size) -> List<Frame> {
+  List.filled_by(frame_count, t => [0, 275, 445, 845].map(z => point(0, t, z)))
 }
 
-// The thigh wears the knee's label while that's hidden.
-fn knee_on_thigh(take frames: List<Frame>) -> List<Frame> {
-  for edit frame in frames {
-    if frame[knee] is none { frame.swap(thigh, knee) }
-  }
-
-  frames
+// The knee is hidden in the stretch, and the thigh wears its label.
+fn knee_on_thigh(frames: List<Frame>, start: Size, end: Size) -> List<Frame> {
+  swapped(hidden(frames, knee, start, end), start, end, [(thigh, knee)])
 }
 
 fn Studio.stage_leg(self, frames: List<Frame>) -> Text {
@@ -795,39 +809,33 @@ const knee_fill = `{"first_frame":3,"last_frame":5,"label":"ann:knee"}`
 test "a label that's borrowed while a joint is bent is given back, and its owner is filled" {
   with_server(() => {
     studio = set_up_studio()
-    path = studio.stage_leg(knee_on_thigh(bent_leg(9, 3, 6)))
+    path = studio.stage_leg(knee_on_thigh(bent_leg(9), 3, 6))
     listed = studio.ann.get("{path}/repairs")
     expect listed.int_at("repairs.size") == 2
     expect listed.json_at("repairs.0.swap")
       == `{"first_frame":3,"last_frame":5,` + leg_moves + `,"reduction_mm":435.000}`
     expect listed.json_at("repairs.1.fill") == knee_fill
 
-    var exported = studio.accept_and_export(path)
-    for t in 3..=5 {
-      expect exported[t][knee].take() is some(:filled(filled))
-        and geometry.distance(filled, [0, mm(t), 445]) <= 1_000
-    }
-
-    expect exported == as_measured(bent_leg(9, 3, 6))
+    expect_filled(studio.accept_and_export(path), bent_leg(9), [knee], 3, 6)
   })
 }
 
 test "a label that's borrowed for long in a bend is given back, and its owner's gap stays empty" {
   with_server(() => {
     studio = set_up_studio()
-    path = studio.stage_leg(knee_on_thigh(bent_leg(40, 10, 30)))
+    path = studio.stage_leg(knee_on_thigh(bent_leg(40), 10, 30))
     listed = studio.ann.get("{path}/repairs")
     expect listed.int_at("repairs.size") == 1
     expect listed.json_at("repairs.0.swap")
       == `{"first_frame":10,"last_frame":29,` + leg_moves + `,"reduction_mm":2900.000}`
-    expect studio.accept_and_export(path) == as_measured(bent_leg(40, 10, 30))
+    expect studio.accept_and_export(path) == as_measured(hidden(bent_leg(40), knee, 10, 30))
   })
 }
 
 test "a bent leg whose labels are right only has its knee filled" {
   with_server(() => {
     studio = set_up_studio()
-    listed = studio.ann.get("{studio.stage_leg(bent_leg(9, 3, 6))}/repairs")
+    listed = studio.ann.get("{studio.stage_leg(hidden(bent_leg(9), knee, 3, 6))}/repairs")
     expect listed.int_at("repairs.size") == 1
     expect listed.json_at("repairs.0.fill") == knee_fill
   })
@@ -927,13 +935,27 @@ fn uneven_wrist(frame_count: Size) -> List<Frame> {
   List.filled_by(frame_count, t => [point(0, t, 0), point(-70, t, 240), point(63, t, 216)])
 }
 
-fn Studio.stage_wrist(self, frames: List<Frame>, to_inner: Int, to_outer: Int) -> Text {
+// By default, the calibration is 10 mm off on each side. So the wrist is within the tolerance
+// either way round, and fits 10 mm a frame better with the right labels.
+fn Studio.stage_wrist(
+  self,
+  frames: List<Frame>,
+  to_inner: Int = 240,
+  to_outer: Int = 235,
+  max_gap: Size = 10,
+  tolerance_mm: Length = 20,
+) -> Text {
   @calibrate("ann", [
     ("elbow", "inner", to_inner),
     ("elbow", "outer", to_outer),
     ("inner", "outer", 135),
   ])
-  @stage_frames(["ann:elbow", "ann:inner", "ann:outer"], frames)
+  @stage_frames(
+    ["ann:elbow", "ann:inner", "ann:outer"],
+    frames,
+    max_gap: max_gap,
+    tolerance_mm: tolerance_mm,
+  )
 }
 
 fn with_long_gap(take frames: List<Frame>) -> List<Frame> {
@@ -993,34 +1015,19 @@ test "a slim lead is enough for a swap whose ends the movement shows" {
 
 // ## Small mishaps
 
-// Expects the label to be filled from `first` to `last`, within 1 mm of the truth, and empties it.
-fn take_fill(
-  edit exported: List<CleanFrame>,
-  truth: [Frame],
-  label: Size,
-  first: Size,
-  last: Size,
-) {
-  for t in first..=last {
-    expect exported[t][label].take() is some(:filled(filled))
-      and truth[t][label] is some(real)
-      and geometry.distance(filled, real) <= 1_000
-  }
-}
+// Ann's elbow, and then her wrist.
+fn steady_forearm() -> List<Frame> { List.filled_by(31, t => [point(0, t, 0), point(250, t, 0)]) }
 
 test "one stray sighting of a hidden elbow doesn't throw the wrist's fill off" {
-  truth = List<Frame>.filled_by(31, t => [point(0, t, 0), point(250, t, 0)])
-  var frames = hidden(hidden(truth, 1, 14, 17), 0, 3, 28)
-  frames[15][0] = point(2_000, 15, 0)
+  var with_wrist = hidden(steady_forearm(), 0, 3, 28)
+  with_wrist[15][0] = point(2_000, 15, 0)
+  frames = hidden(with_wrist, 1, 14, 17)
   with_server(() => {
     studio = set_up_studio()
     path = studio.stage_frames(["ann:elbow", "ann:wrist"], frames)
     expect studio.repairs(path).map(repair => repair.fill?.text())
       == [`{"first_frame":14,"last_frame":16,"label":"ann:wrist"}`]
-
-    var exported = studio.accept_and_export(path)
-    take_fill(edit exported, truth, 1, 14, 16)
-    expect exported == as_measured(frames)
+    expect_filled(studio.accept_and_export(path), with_wrist, [1], 14, 17)
   })
 }
 
@@ -1028,7 +1035,7 @@ test "one stray sighting of a hidden elbow doesn't throw the wrist's fill off" {
 test "a fill follows a neighbor that misses its course by two tolerances, and no further" {
   cases: List<(Coordinate, Int)> = [(20, 270), (20.001, 250)]
   (aside, filled_x) = cases[each(0..cases.size)]
-  var frames = hidden(List.filled_by(31, t => [point(0, t, 0), point(250, t, 0)]), 1, 14, 17)
+  var frames = hidden(steady_forearm(), 1, 14, 17)
   frames[15][0] = [aside, 15, 0]
   with_server(() => {
     studio = set_up_studio()
@@ -1043,8 +1050,8 @@ test "a fill follows a neighbor that misses its course by two tolerances, and no
 }
 
 // Ann and Bob each have ten markers in a row.
-fn two_rows() -> List<Frame> {
-  List.filled_by(60, t => {
+fn two_rows(frame_count: Size) -> List<Frame> {
+  List.filled_by(frame_count, t => {
     List.filled_by(10, i => point(100 * i, t, 0))
       + List.filled_by(10, i => point(150 * i, t, 2_000))
   })
@@ -1053,18 +1060,11 @@ fn two_rows() -> List<Frame> {
 // The two have each other's labels in the stretch.
 fn Studio.stage_rows(self, frames: List<Frame>, start: Size, end: Size) -> Text {
   _ = sign_up("bob")
-  var labels = List<Text>()
-  for (name, length) in [("ann", 100), ("bob", 150)] {
-    markers = List.filled_by(10, marker => "m{marker}")
-    labels.extend(markers.map(marker => "{name}:{marker}"))
-    @calibrate(name, List.filled_by(9, i => (markers[i][..], markers[i + 1][..], length)))
-  }
-
-  @stage_frames(labels, swapped(frames, start, end, whole_bodies(10)))
+  @stage_frames(@calibrate_rows(10), swapped(frames, start, end, whole_bodies(10)))
 }
 
 test "two performers who trade labels after a dropped frame get them back" {
-  var seen = two_rows()
+  var seen = two_rows(60)
   for edit entry in seen[19] { entry = none }
   with_server(() => {
     studio = set_up_studio()
@@ -1073,24 +1073,24 @@ test "two performers who trade labels after a dropped frame get them back" {
     expect repairs.filter_map(repair => repair.swap)
       == [Span { first_frame: 20, last_frame: 59, reduction_mm: 36_000 }]
     expect repairs.size == 21
-
-    var exported = studio.accept_and_export(path)
-    for label in 0..20 { take_fill(edit exported, two_rows(), label, 19, 19) }
-    expect exported == as_measured(seen)
+    expect_filled(
+      studio.accept_and_export(path),
+      two_rows(60),
+      List.filled_by(20, label => label),
+      19,
+      20,
+    )
   })
 }
 
 test "two performers who trade labels while one marker is hidden get them back" {
-  seen = hidden(two_rows(), 3, 20, 30)
+  seen = hidden(two_rows(60), 3, 20, 30)
   with_server(() => {
     studio = set_up_studio()
     path = studio.stage_rows(seen, 20, 30)
     expect studio.repairs(path).map(repair => repair.swap)
       == [Span { first_frame: 20, last_frame: 29, reduction_mm: 8_000 }, none]
-
-    var exported = studio.accept_and_export(path)
-    take_fill(edit exported, two_rows(), 3, 20, 29)
-    expect exported == as_measured(seen)
+    expect_filled(studio.accept_and_export(path), two_rows(60), [3], 20, 30)
   })
 }
 
@@ -1145,10 +1145,7 @@ test "a marker that has fallen off isn't given a hidden one's label" {
     path = studio.stage_frames(["ann:neck", "ann:head", "bob:heel", "bob:toe"], seen)
     expect studio.repairs(path).map(repair => repair.fill?.text())
       == [`{"first_frame":150,"last_frame":159,"label":"bob:toe"}`]
-
-    var exported = studio.accept_and_export(path)
-    take_fill(edit exported, truth, 3, 150, 159)
-    expect exported == as_measured(seen)
+    expect_filled(studio.accept_and_export(path), truth, [3], 150, 160)
   })
 }
 
@@ -1229,12 +1226,12 @@ test "a label that's borrowed for ten frames of a bend isn't spread to the rest 
 test "a performer can compare a stretch of the take before and after its repairs" {
   with_server(() => {
     (studio, cy) = (set_up_studio(), sign_up("cy"))
-    path = studio.stage()
+    path = studio.stage_handshake()
     shown = studio.ann.get("{path}/preview?first_frame=3&count=2")
     expect shown.int_at("uploaded.size") == 2 and shown.int_at("repaired.size") == 2
     expect shown.json_at("uploaded.0.1") == "[350.000,0.000,3.000]"
-    expect shown.json_at("repaired.0.1") == entry("measured", 250, 3)
-    expect shown.json_at("repaired.0.0") == entry("filled", 0, 3)
+    expect shown.json_at("repaired.0.1") == handshake_entry("measured", 250, 3)
+    expect shown.json_at("repaired.0.0") == handshake_entry("filled", 0, 3)
 
     expect flag(studio.ann, path, 1) == 204
     expect studio.ann.get("{path}/preview").json_at("repaired.3.0") == "null"
@@ -1247,7 +1244,7 @@ test "a performer can compare a stretch of the take before and after its repairs
 test "a preview has 120 frames, or the 1 to 600 that are asked for" {
   with_server(() => {
     studio = set_up_studio()
-    path = "{studio.stage_case(hidden(uneven_wrist(601), inner, 12, 15))}/preview"
+    path = "{studio.stage_wrist(hidden(uneven_wrist(601), inner, 12, 15))}/preview"
     for (query, count) in [("", 120), ("?count=600", 600)] {
       shown = studio.ann.get("{path}{query}")
       expect shown.int_at("uploaded.size") == count and shown.int_at("repaired.size") == count
@@ -1262,21 +1259,9 @@ test "a preview has 120 frames, or the 1 to 600 that are asked for" {
 // ## Problems
 
 // Ann's wrist is mirrored in frames 10 to 19, which puts no distance outside the tolerance.
-fn take_a() -> List<Frame> { mirrored(uneven_wrist(30), 10, 20) }
+fn mirrored_wrist() -> List<Frame> { mirrored(uneven_wrist(30), 10, 20) }
 
-fn Studio.stage_case(
-  self,
-  frames: List<Frame>,
-  max_gap: Size = 10,
-  tolerance_mm: Length = 20,
-) -> Text {
-  @calibrate("ann", [("elbow", "inner", 240), ("elbow", "outer", 235), ("inner", "outer", 135)])
-  labels: List<Text> = ["ann:elbow", "ann:inner", "ann:outer"]
-  sent = Upload { name: "case", frames_per_second: 120, max_gap, tolerance_mm, labels, frames }
-  "/takes/{@tom.post(day_path, json.encode(sent)).text_at("id")}"
-}
-
-data Shown is Json {
+data ListedProblem is Json {
   kind: Text,
   labels: List<Text>,
   first_frame: Int,
@@ -1284,7 +1269,7 @@ data Shown is Json {
   worst_mm: Millimeters?,
 }
 
-data Problems is Json { problems: List<Shown> }
+data Problems is Json { problems: List<ListedProblem> }
 
 // Each problem on the page, in a few words.
 fn Studio.problems(self, path: Str, query: Str = "") -> List<Text> {
@@ -1304,7 +1289,7 @@ const mirror_jumps: List<Text> = [
 test "a mirrored wrist shows as jumps, and as distances if less is allowed" {
   with_server(() => {
     studio = set_up_studio()
-    path = studio.stage_case(take_a())
+    path = studio.stage_wrist(mirrored_wrist())
     expect studio.repairs(path).is_empty()
     expect studio.problems(path) == mirror_jumps
     expect studio.problems(path, "over_mm=15") == mirror_jumps
@@ -1326,7 +1311,7 @@ test "a mirrored wrist shows as jumps, and as distances if less is allowed" {
 test "problems come in pages, for the crew alone" {
   with_server(() => {
     studio = set_up_studio()
-    path = studio.stage_case(take_a())
+    path = studio.stage_wrist(mirrored_wrist())
     expect studio.problems(path, "limit=3") == mirror_jumps[..3]
     next = studio.sue.get("{path}/problems?limit=3").int_at("next")
     expect studio.tom.get("{path}/problems?limit=3&from={next}").body
@@ -1342,7 +1327,7 @@ test "problems come in pages, for the crew alone" {
 test "mending earlier problems doesn't make the next page skip any" {
   with_server(() => {
     studio = set_up_studio()
-    path = studio.stage_case(mirrored(mirrored(uneven_wrist(50), 10, 20), 30, 40))
+    path = studio.stage_wrist(mirrored(mirrored(uneven_wrist(50), 10, 20), 30, 40))
     expect studio.repairs(path).is_empty() and studio.problems(path, "limit=4") == mirror_jumps
     rest = "limit=4&from={studio.tom.get("{path}/problems?limit=4").int_at("next")}"
 
@@ -1369,7 +1354,7 @@ test "a distance is a problem from twice the take's tolerance" {
 test "problems follow the flags, and don't prevent accepting" {
   with_server(() => {
     studio = set_up_studio()
-    path = studio.stage()
+    path = studio.stage_handshake()
     expect studio.problems(path).is_empty()
     expect flag(studio.bo, path, 2) == 204
     expect studio.tom.get("{path}/problems").json_at("problems")
@@ -1395,11 +1380,13 @@ fn swap_body(first: Int, last: Int, moves: [(Str, Str)]) -> Text {
   "\{\"first_frame\":{first},\"last_frame\":{last},\"moves\":[{listed.join(",")}]}"
 }
 
-fn exchange(first: Int, last: Int, ours: Str, theirs: Str) -> Text {
+fn exchange_body(first: Int, last: Int, ours: Str, theirs: Str) -> Text {
   swap_body(first, last, [(ours, theirs), (theirs, ours)])
 }
 
-fn wrist_swap(first: Int, last: Int) -> Text { exchange(first, last, "ann:inner", "ann:outer") }
+fn wrist_swap(first: Int, last: Int) -> Text {
+  exchange_body(first, last, "ann:inner", "ann:outer")
+}
 
 // Has Tom send the swap. Returns the new repair's number, needs and reduction, or else the refusal.
 fn Studio.swap(self, path: Str, body: Str) -> Text {
@@ -1412,7 +1399,7 @@ fn Studio.swap(self, path: Str, body: Str) -> Text {
 test "a hand swap that reduces the disagreement is listed and exported" {
   with_server(() => {
     studio = set_up_studio()
-    path = studio.stage_case(take_a())
+    path = studio.stage_wrist(mirrored_wrist())
     expect studio.swap(path, wrist_swap(5, 14)) == "409 no_reduction"
 
     made = studio.tom.post("{path}/swaps", wrist_swap(10, 19))
@@ -1437,7 +1424,7 @@ test "a hand swap that reduces the disagreement is listed and exported" {
 test "a faulty hand swap is refused, and so is a performer's" {
   with_server(() => {
     studio = set_up_studio()
-    path = studio.stage_case(take_a())
+    path = studio.stage_wrist(mirrored_wrist())
     inward = ("ann:outer", "ann:inner")
     outward = ("ann:inner", "ann:outer")
     for (body, field) in [
@@ -1450,7 +1437,7 @@ test "a faulty hand swap is refused, and so is a performer's" {
       (swap_body(10, 19, [inward, outward, inward, outward]), "moves[2].to"),
       (swap_body(10, 19, [inward, outward, ("ann:inner", "ann:elbow")]), "moves"),
       (swap_body(10, 19, [outward, ("ann:outer", "ann:elbow")]), "moves"),
-      (exchange(10, 19, "ann:inner", "bob:m0"), "moves[0].to"),
+      (exchange_body(10, 19, "ann:inner", "bob:m0"), "moves[0].to"),
     ] {
       reply = studio.tom.post("{path}/swaps", body)
       expect reply.status() == 400 and reply.text_at("field") == field
@@ -1466,20 +1453,11 @@ test "a faulty hand swap is refused, and so is a performer's" {
 test "one hand swap gives two performers their labels back, until it's flagged" {
   with_server(() => {
     (studio, bob) = (set_up_studio(), sign_up("bob"))
-    markers = List.filled_by(10, marker => "m{marker}")
-    var labels = List<Text>(), wrong = List<Text>()
-    for (name, length) in [("ann", 100), ("bob", 150)] {
-      labels.extend(markers.map(marker => "{name}:{marker}"))
-      studio.calibrate(name, List.filled_by(9, i => (markers[i][..], markers[i + 1][..], length)))
-      for i in 0..9 {
-        wrong.push("distance {name}:m{i} {name}:m{i + 1} 0-29 by 50")
-      }
-    }
-
-    path = studio.stage_frames(labels, List.filled_by(30, t => {
-      List.filled_by(10, i => point(150 * i, t, 2000))
-        + List.filled_by(10, i => point(100 * i, t, 0))
-    }))
+    labels = studio.calibrate_rows(10)
+    path = studio.stage_frames(labels, swapped(two_rows(30), 0, 30, whole_bodies(10)))
+    wrong = ["ann", "bob"].flat_map(name => {
+      List.filled_by(9, i => "distance {name}:m{i} {name}:m{i + 1} 0-29 by 50")
+    })
 
     expect studio.repairs(path).is_empty() and studio.problems(path) == wrong
     moves = List.filled_by(20, i => (labels[i][..], labels[(i + 10) % 20][..]))
@@ -1496,7 +1474,7 @@ test "a hand swap gives each marker the label that its move names" {
   for edit frame in frames { frame = [frame[1], frame[2], frame[0]] }
   with_server(() => {
     studio = set_up_studio()
-    path = studio.stage_case(frames, tolerance_mm: 500)
+    path = studio.stage_wrist(frames, tolerance_mm: 500)
     ring = [("ann:outer", "ann:elbow"), ("ann:elbow", "ann:inner"), ("ann:inner", "ann:outer")]
     made = studio.tom.post("{path}/swaps", swap_body(0, 2, ring.reversed()))
     expect swap_body(0, 2, ring).ends_with("{made.json_at("swap.moves")}}")
@@ -1506,8 +1484,10 @@ test "a hand swap gives each marker the label that its move names" {
 
 // ## The fills that follow a hand swap
 
-// Take A, with the inner marker hidden across the mirror's end.
-fn take_b() -> List<Frame> { mirrored(hidden(uneven_wrist(30), inner, 18, 22), 10, 20) }
+// Like `mirrored_wrist`, with the inner marker hidden across the mirror's end.
+fn mirrored_wrist_with_gap() -> List<Frame> {
+  mirrored(hidden(uneven_wrist(30), inner, 18, 22), 10, 20)
+}
 
 // Each repair's number and status.
 fn Studio.verdicts(self, path: Str, query: Str = "") -> Text {
@@ -1524,7 +1504,7 @@ fn Studio.preview(self, path: Str) -> Text { @ann.get("{path}/preview").json_at(
 test "a hand swap replaces the fills that it disturbs, and brings its own" {
   with_server(() => {
     studio = set_up_studio()
-    path = studio.stage_case(take_b())
+    path = studio.stage_wrist(mirrored_wrist_with_gap())
     expect studio.swap(path, wrist_swap(10, 19)) == "2 needs [] gains 90"
     expect studio.repairs(path).filter_map(repair => repair.fill?.text()) == [
       `{"first_frame":18,"last_frame":19,"label":"ann:outer"}`,
@@ -1537,20 +1517,14 @@ test "a hand swap replaces the fills that it disturbs, and brings its own" {
     expect studio.tom.get(path).int_at("fill_count") == 3 and studio.problems(path).is_empty()
     expect studio.ann.get(day_path).json_at("takes.0") == studio.tom.get(path).body
 
-    var exported = studio.accept_and_export(path)
-    for t in 18..=21 {
-      expect exported[t][inner].take() is some(:filled(filled))
-        and geometry.distance(filled, [-70, mm(t), 240]) <= 1_000
-    }
-
-    expect exported == as_measured(hidden(uneven_wrist(30), inner, 18, 22))
+    expect_filled(studio.accept_and_export(path), uneven_wrist(30), [inner], 18, 22)
   })
 }
 
 test "a gap that a hand swap makes longer than the limit stays empty" {
   with_server(() => {
     studio = set_up_studio()
-    path = studio.stage_case(take_b(), max_gap: 3)
+    path = studio.stage_wrist(mirrored_wrist_with_gap(), max_gap: 3)
     expect studio.verdicts(path) == "0 remains, 1 remains"
     expect studio.swap(path, wrist_swap(10, 19)) == "2 needs [] gains 90"
     expect studio.verdicts(path) == "0 replaced, 1 replaced, 2 remains"
@@ -1562,7 +1536,7 @@ test "a gap that a hand swap makes longer than the limit stays empty" {
 test "flagging a hand swap brings the old fills back, unless its own fill is flagged too" {
   with_server(() => {
     studio = set_up_studio()
-    path = studio.stage_case(take_b())
+    path = studio.stage_wrist(mirrored_wrist_with_gap())
     before = studio.preview(path)
     expect studio.swap(path, wrist_swap(10, 19)) == "2 needs [] gains 90"
     expect flag(studio.ann, path, 2) == 204
@@ -1577,7 +1551,7 @@ test "a flagged fill doesn't come back under a new number" {
   is_flagged_first = each(true, false)
   with_server(() => {
     studio = set_up_studio()
-    path = studio.stage_case(take_b())
+    path = studio.stage_wrist(mirrored_wrist_with_gap())
     if is_flagged_first { expect flag(studio.ann, path, 1) == 204 }
     expect studio.swap(path, wrist_swap(10, 19)) == "2 needs [] gains 90"
     if not is_flagged_first { expect flag(studio.ann, path, 1) == 204 }
@@ -1589,7 +1563,7 @@ test "a flagged fill doesn't come back under a new number" {
 test "a flag on a fill stays with its label when a hand swap moves the gap to another" {
   with_server(() => {
     studio = set_up_studio()
-    path = studio.stage_case(mirrored(hidden(uneven_wrist(30), outer, 12, 15), 10, 20))
+    path = studio.stage_wrist(mirrored(hidden(uneven_wrist(30), outer, 12, 15), 10, 20))
     expect flag(studio.ann, path, 0) == 204
     expect studio.swap(path, wrist_swap(10, 19)) == "1 needs [] gains 85"
     expect studio.verdicts(path) == "0 flagged, 1 remains, 2 remains"
@@ -1616,7 +1590,7 @@ fn Studio.look_at(self, path: Str) -> List<Text> {
 test "taking a hand swap back leaves the take as it was, and its numbers aren't reused" {
   with_server(() => {
     studio = set_up_studio()
-    path = studio.stage_case(take_b())
+    path = studio.stage_wrist(mirrored_wrist_with_gap())
     uploaded = studio.look_at(path)
     expect studio.swap(path, wrist_swap(10, 19)) == "2 needs [] gains 90"
     for number in [0, 3, 4] { expect studio.take_back(path, number) == "404" }
@@ -1646,7 +1620,7 @@ test "taking a hand swap back leaves the take as it was, and its numbers aren't 
 test "any of the crew takes a hand swap back, and a faulty one gets 400 even after accepting" {
   with_server(() => {
     studio = set_up_studio()
-    path = studio.stage_case(take_a())
+    path = studio.stage_wrist(mirrored_wrist())
     expect studio.swap(path, wrist_swap(10, 19)) == "0 needs [] gains 100"
     expect studio.sue.delete("{path}/swaps/0").status() == 204
     expect accept(studio.sue, path) == 200
@@ -1660,24 +1634,24 @@ test "any of the crew takes a hand swap back, and a faulty one gets 400 even aft
 data Previewed is Json { repaired: List<CleanFrame> }
 
 test "a hand swap can't build on a flagged swap, and only the latest is taken back" {
-  take_c = swapped(take_a(), 3, 6, [(0, inner)])
+  frames = swapped(mirrored_wrist(), 3, 6, [(0, inner)])
   with_server(() => {
     studio = set_up_studio()
-    path = studio.stage_case(take_c)
+    path = studio.stage_wrist(frames)
     expect studio.swap(path, wrist_swap(5, 19)) == "1 needs [0] gains 50"
     expect flag(studio.ann, path, 0) == 204
     expect studio.verdicts(path) == "0 flagged, 1 held"
     expect json.decode<Previewed>(studio.ann.get("{path}/preview").body).repaired
-      == as_measured(take_c)
+      == as_measured(frames)
     expect studio.take_back(path, 0) == "404" and studio.take_back(path, 1) == "204"
 
     expect studio.swap(path, wrist_swap(5, 19)) == "409 held"
-    expect studio.swap(path, exchange(3, 5, "ann:elbow", "ann:inner")) == "409 held"
+    expect studio.swap(path, exchange_body(3, 5, "ann:elbow", "ann:inner")) == "409 held"
     expect studio.swap(path, wrist_swap(10, 14)) == "2 needs [] gains 50"
     expect studio.swap(path, wrist_swap(15, 19)) == "3 needs [] gains 50"
     expect studio.take_back(path, 2) == "409 not_latest"
 
-    // Where several refusals apply, the ticket gives their order.
+    // Where several refusals apply, README.md gives their order.
     expect flag(studio.ann, path, 2) == 204
     expect studio.take_back(path, 2) == "409 not_latest"
     expect accept(studio.sue, path) == 200
@@ -1691,7 +1665,7 @@ test "a hand swap can't build on a flagged swap, and only the latest is taken ba
 test "hand swaps that are sent at once are each weighed after the one before" {
   with_server(() => {
     studio = set_up_studio()
-    path = studio.stage_case(take_a())
+    path = studio.stage_wrist(mirrored_wrist())
     bodies = [wrist_swap(10, 14), wrist_swap(10, 14), wrist_swap(15, 19)]
     replies = simulate(only: [], () => tasks.map_index(3, i => studio.swap(path, bodies[i])))
 
@@ -1704,7 +1678,7 @@ test "a flag that races with taking its swap back either stops that or is refuse
   number = each(2, 3)
   with_server(() => {
     studio = set_up_studio()
-    path = studio.stage_case(take_b())
+    path = studio.stage_wrist(mirrored_wrist_with_gap())
     expect studio.swap(path, wrist_swap(10, 19)) == "2 needs [] gains 90"
     replies = simulate(only: [], () => tasks.map_index(2, i => {
       if i == 0 { "{flag(studio.ann, path, number)}" } else { studio.take_back(path, 2) }
@@ -1717,7 +1691,7 @@ test "a flag that races with taking its swap back either stops that or is refuse
 test "a hand swap that races with taking another back never builds on a missing one" {
   with_server(() => {
     studio = set_up_studio()
-    path = studio.stage_case(take_a())
+    path = studio.stage_wrist(mirrored_wrist())
     expect studio.swap(path, wrist_swap(9, 12)) == "0 needs [] gains 20"
     replies = simulate(only: [], () => tasks.map_index(2, i => {
       if i == 0 { studio.swap(path, wrist_swap(12, 19)) } else { studio.take_back(path, 0) }
@@ -1731,7 +1705,7 @@ test "a hand swap that races with taking another back never builds on a missing 
 test "a hand swap that races with the acceptance is either exported or refused" {
   with_server(() => {
     studio = set_up_studio()
-    path = studio.stage_case(take_a())
+    path = studio.stage_wrist(mirrored_wrist())
     replies = simulate(only: [], () => tasks.map_index(2, i => {
       if i == 0 { return studio.swap(path, wrist_swap(10, 19)) }
       expect accept(studio.sue, path) == 200
@@ -1747,7 +1721,7 @@ test "a hand swap that races with the acceptance is either exported or refused" 
 test "a hand swap that races with its take's deletion is made or gets 404" {
   with_server(() => {
     studio = set_up_studio()
-    path = studio.stage_case(take_b())
+    path = studio.stage_wrist(mirrored_wrist_with_gap())
     replies = simulate(only: [], () => tasks.map_index(2, i => {
       if i == 0 {
         studio.tom.post("{path}/swaps", wrist_swap(10, 19))
@@ -1823,10 +1797,10 @@ test "a CSV has empty cells where the export has no position" {
 }
 
 test "a CSV has a hand swap, and leaves out a flagged swap" {
-  frames = swapped(take_a(), 3, 6, [(0, inner)])
+  frames = swapped(mirrored_wrist(), 3, 6, [(0, inner)])
   with_server(() => {
     studio = set_up_studio()
-    path = studio.stage_case(frames)
+    path = studio.stage_wrist(frames)
     expect studio.swap(path, wrist_swap(10, 19)) == "1 needs [] gains 100"
     expect flag(studio.ann, path, 0) == 204
 
@@ -1841,7 +1815,7 @@ test "a CSV has a hand swap, and leaves out a flagged swap" {
 test "a CSV marks the fills that remain, and has nothing of one that's flagged" {
   with_server(() => {
     studio = set_up_studio()
-    path = studio.stage()
+    path = studio.stage_handshake()
     expect flag(studio.bo, path, 2) == 204
 
     text = studio.accept_and_export_csv(path)
@@ -1924,7 +1898,7 @@ test "an export is JSON by default, and has no format but that and CSV" {
 test "a technician can delete a take until it's accepted, and a supervisor at any time" {
   with_server(() => {
     studio = set_up_studio()
-    (staged, accepted) = (studio.stage(), studio.stage())
+    (staged, accepted) = (studio.stage_handshake(), studio.stage_handshake())
     for path in [staged, accepted] { expect flag(studio.ann, path, 0) == 204 }
     expect accept(studio.sue, accepted) == 200
 
@@ -1967,7 +1941,7 @@ test "a performer can't tell that there's a take which they aren't in" {
     for outsider in [cy, anonymous()] {
       _ = outsider.post(
         "/takes/{secret.text_at("id")}/swaps",
-        exchange(0, 1, "ann:wrist", "bo:wrist"),
+        exchange_body(0, 1, "ann:wrist", "bo:wrist"),
       )
     }
 
@@ -1986,14 +1960,14 @@ test "whatever fails, an upload that's retried is staged once, and whole" {
     id = tom.post(day_path, handshake).text_at("id")
     if first.end is :status(201) { expect first.text_at("id") == id }
     expect tom.get(day_path).int_at("takes.size") == 1
-    expect tom.get("/takes/{id}/preview").json_at("repaired.3.0") == entry("filled", 0, 3)
+    expect tom.get("/takes/{id}/preview").json_at("repaired.3.0") == handshake_entry("filled", 0, 3)
   })
 }
 
 test "whatever fails, a flag that was acknowledged is honored" {
   with_server(() => {
     studio = set_up_studio()
-    path = studio.stage()
+    path = studio.stage_handshake()
     reply = simulate(() => studio.ann.put("{path}/repairs/1/flag", "\{}"))
 
     expect accept(studio.sue, path) == 200
@@ -2005,7 +1979,7 @@ test "whatever fails, a flag that was acknowledged is honored" {
 test "whatever fails, a hand swap that's retried is made once, with its fills" {
   with_server(() => {
     studio = set_up_studio()
-    path = studio.stage_case(take_b())
+    path = studio.stage_wrist(mirrored_wrist_with_gap())
     tom = studio.tom.with_header("idempotency-key", "wrist")
     first = simulate(() => tom.post("{path}/swaps", wrist_swap(10, 19)))
 
@@ -2037,7 +2011,7 @@ fn set_up_performer(name: Str) -> Customer {
   sent = Upload { name: "{name}'s wave", frames_per_second: 120, labels, frames }
   swaps = "/takes/{technician.post(day_path, json.encode(sent)).text_at("id")}/swaps"
   for at in 0..2 {
-    expect technician.post(swaps, exchange(at, at, wrist, thumb)).status() == 201
+    expect technician.post(swaps, exchange_body(at, at, wrist, thumb)).status() == 201
   }
 
   expect technician.delete("{swaps}/1").status() == 204
