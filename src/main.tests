@@ -3,38 +3,26 @@ import json { Json }
 import tasks
 import server/access_test { Customer }
 import server/request_search
-import server/scenarios { TestClient, anonymous, as_user, kill, power_loss }
+import server/scenarios { anonymous, kill, power_loss }
 import server/two_worlds
 import ./capture { Frame }
 import ./clean { CleanFrame, Position }
-import ./geometry { Coordinate, Length, Millimeters, Point }
+import ./geometry { Coordinate, Millimeters }
 import ./markers { hidden, point, swapped, whole_bodies }
 import ./upload { FrameRate, Upload }
+import ./scenes/helpers {
+  Exported, Problems, Span, Studio, accept, as_measured, day_path, exchange_body, expect_filled,
+  flag, hire, log_in, set_role, set_up_studio, sign_up, statuses, swap_body, wrist_swap,
+}
+import ./scenes/samples {
+  forearm, handshake, handshake_entry, inner, mirrored, mirrored_wrist, mirrored_wrist_with_gap,
+  outer, two_rows, uneven_wrist, wrist_moves,
+}
 
 with scenarios
 
-fn with_server(scene: fn()) {
+pub fn with_server(scene: fn()) {
   scenarios.run(main, settings: ["SUPERVISOR_NAME=sue", "SUPERVISOR_PASSWORD=sue password"], scene)
-}
-
-fn sign_up(name: Str) -> TestClient {
-  as_user(name).with_login(anonymous().post("/join", "name={name}&password={name}+password", :form))
-}
-
-fn log_in(name: Str) -> TestClient {
-  as_user(name)
-    .with_login(anonymous().post("/login", "name={name}&password={name}+password", :form))
-}
-
-// Signs someone up, and has Sue, the first supervisor, give them a role.
-fn hire(name: Str, role: Str) -> TestClient {
-  member = sign_up(name)
-  expect set_role(log_in("sue"), name, role) == 204
-  member
-}
-
-fn set_role(client: TestClient, name: Str, role: Str) -> Int {
-  client.put("/members/{name}/role", json.object().put("role", role).finish()).status()
 }
 
 // ## Roles
@@ -65,8 +53,6 @@ test "when two supervisors demote each other at once, one is left" {
 }
 
 // ## Calibrations
-
-const forearm = `{"distances":[{"from":"elbow","to":"wrist","mm":250}]}`
 
 test "the crew calibrates a performer who has joined" {
   with_server(() => {
@@ -117,44 +103,6 @@ test "a calibration is seen only by its performer and the crew" {
 }
 
 // ## Takes
-
-const day_path = "/days/2027-01-07/takes"
-
-// Ann and Bo each raise a forearm. Their wrists' labels are swapped in frames 2 and 3, and Ann's
-// elbow is hidden in frame 3. Bo's elbow is hidden in frame 7.
-const handshake = """
-  \{
-    "name": "handshake",
-    "frames_per_second": 120,
-    "labels": ["ann:elbow", "ann:wrist", "bo:elbow", "bo:wrist"],
-    "frames": [
-      [[0,0,0], [250,0,0], [600,0,0], [350,0,0]],
-      [[0,0,1], [250,0,1], [600,0,1], [350,0,1]],
-      [[0,0,2], [350,0,2], [600,0,2], [250,0,2]],
-      [null,    [350,0,3], [600,0,3], [250,0,3]],
-      [[0,0,4], [250,0,4], [600,0,4], [350,0,4]],
-      [[0,0,5], [250,0,5], [600,0,5], [350,0,5]],
-      [[0,0,6], [250,0,6], [600,0,6], [350,0,6]],
-      [[0,0,7], [250,0,7], null,      [350,0,7]],
-      [[0,0,8], [250,0,8], [600,0,8], [350,0,8]]
-    ]
-  }
-  """
-
-data Studio { sue: TestClient, tom: TestClient, ann: TestClient, bo: TestClient }
-
-// Sue supervises, Tom is the technician, and Ann and Bo are calibrated performers.
-fn set_up_studio() -> Studio {
-  (tom, ann, bo) = (hire("tom", "technician"), sign_up("ann"), sign_up("bo"))
-  for name in ["ann", "bo"] {
-    expect tom.put("/performers/{name}/calibration", forearm).status() == 204
-  }
-
-  Studio { sue: log_in("sue"), tom, ann, bo }
-}
-
-// Uploads the handshake, and returns its path.
-fn Studio.stage_handshake(self) -> Text { "/takes/{@tom.post(day_path, handshake).text_at("id")}" }
 
 test "a take is listed under its day, for the crew and its performers alone" {
   with_server(() => {
@@ -275,16 +223,6 @@ test "a take's own limit and tolerance decide what's proposed" {
 
 // ## Flags
 
-fn flag(client: TestClient, path: Str, number: Int) -> Int {
-  client.put("{path}/repairs/{number}/flag", `{"reason":"I meant that"}`).status()
-}
-
-// The statuses of the handshake's three repairs.
-fn statuses(client: TestClient, path: Str) -> List<Text> {
-  listed = client.get("{path}/repairs")
-  [0, 1, 2].map(number => listed.text_at("repairs.{number}.status"))
-}
-
 test "a flag stops a repair, and those that build on it, until every performer withdraws theirs" {
   with_server(() => {
     studio = set_up_studio()
@@ -345,13 +283,6 @@ test "repairs can be listed by status, or as those that the caller could flag" {
 }
 
 // ## Accepting and exporting
-
-fn accept(client: TestClient, path: Str) -> Int { client.post("{path}/accept", "").status() }
-
-// An exported entry of the handshake, whose z is its frame's number.
-fn handshake_entry(kind: Str, x: Int, frame: Int) -> Text {
-  "\{\"{kind}\":[{x}.000,0.000,{frame}.000]}"
-}
 
 test "an accepted take is exported with its labels untangled and its fills marked" {
   with_server(() => {
@@ -458,75 +389,6 @@ test "a flag that races with the acceptance is either honored or refused" {
 
 // ## Steady movement
 
-fn as_measured(frames: [Frame]) -> List<CleanFrame> {
-  frames.map(frame => frame.map(seen => seen.map(it => Position.measured(it))))
-}
-
-// Expects the export to have the truth as measured, except that these labels are filled in the
-// stretch, within 1 mm of it.
-fn expect_filled(
-  take exported: List<CleanFrame>,
-  take truth: List<Frame>,
-  labels: [Size],
-  start: Size,
-  end: Size,
-) {
-  for label in labels {
-    for t in start..end {
-      expect exported[t][label].take() is some(:filled(filled))
-        and truth[t][label].take() is some(real)
-        and geometry.distance(filled, real) <= 1_000
-    }
-  }
-
-  expect exported == as_measured(truth)
-}
-
-fn Studio.calibrate(self, name: Str, distances: [(Str, Str, Int)]) {
-  listed = distances.map(((from, to, length)) => {
-    json.object().put("from", from).put("to", to).put("mm", length).finish()
-  })
-
-  body = "\{\"distances\":[{listed.join(",")}]}"
-  expect @tom.put("/performers/{name}/calibration", body).status() == 204
-}
-
-// Bob has to have joined. He and Ann each get a row of `size` markers, which are 100 mm apart on
-// her and 150 on him. Returns their labels.
-fn Studio.calibrate_rows(self, size: Size) -> List<Text> {
-  markers = List.filled_by(size, marker => "m{marker}")
-  var labels = List<Text>()
-  for (name, length) in [("ann", 100), ("bob", 150)] {
-    labels.extend(markers.map(marker => "{name}:{marker}"))
-    @calibrate(name, List.filled_by(size - 1, i => (markers[i][..], markers[i + 1][..], length)))
-  }
-
-  labels
-}
-
-// Returns the take's path.
-fn Studio.stage_frames(
-  self,
-  labels: List<Text>,
-  frames: List<Frame>,
-  rate: FrameRate = 120,
-  max_gap: Size = 10,
-  tolerance_mm: Length = 20,
-) -> Text {
-  sent = Upload { name: "sample", frames_per_second: rate, max_gap, tolerance_mm, labels, frames }
-  "/takes/{@tom.post(day_path, json.encode(sent)).text_at("id")}"
-}
-
-data Exported is Json { frames: List<CleanFrame> }
-
-fn Studio.accept_and_export(self, path: Str) -> List<CleanFrame> {
-  expect accept(@sue, path) == 200
-  json.decode<Exported>(@sue.get("{path}/export").body).frames
-}
-
-const inner = 1
-const outer = 2
-
 // Ann's elbow and the two markers on her wrist, moving steadily.
 fn arm(frame_count: Size) -> List<Frame> {
   List.filled_by(frame_count, t => [point(0, t, 0), point(76, t, 238), point(0, t, 220)])
@@ -537,18 +399,10 @@ fn Studio.stage_arm(self, frames: List<Frame>) -> Text {
   @stage_frames(["ann:elbow", "ann:inner", "ann:outer"], frames)
 }
 
-// The two sides of the wrist have each other's labels.
-fn mirrored(frames: List<Frame>, start: Size, end: Size) -> List<Frame> {
-  swapped(frames, start, end, [(inner, outer)])
-}
-
 // The outer marker is hidden in the stretch, and the inner one wears its label.
 fn borrowed(frame_count: Size, start: Size, end: Size) -> List<Frame> {
   mirrored(hidden(arm(frame_count), outer, start, end), start, end)
 }
-
-const wrist_moves =
-  `"moves":[{"from":"ann:outer","to":"ann:inner"},{"from":"ann:inner","to":"ann:outer"}]`
 
 test "a borrowed label is given back by one swap, and its owner is filled where it was" {
   with_server(() => {
@@ -716,14 +570,6 @@ fn mixed_up(take frames: List<Frame>, mistakes: [(Mistake, Int, Int)]) -> List<F
   }
 
   frames
-}
-
-data Span is Json { first_frame: Int, last_frame: Int, reduction_mm: Millimeters }
-data ListedRepair is Json { status: Text, swap: Span?, fill: json.RawJson? }
-data Repairs is Json { repairs: List<ListedRepair> }
-
-fn Studio.repairs(self, path: Str) -> List<ListedRepair> {
-  json.decode<Repairs>(@ann.get("{path}/repairs").body).repairs
 }
 
 const changing_mix_ups: List<List<(Mistake, Int, Int)>> = [
@@ -930,34 +776,6 @@ test "a foot isn't mirrored by a short tangle in the middle of a long trade of o
 
 // ## Slim leads
 
-// Ann's inner marker is 250 mm from her elbow, and the outer one 225.
-fn uneven_wrist(frame_count: Size) -> List<Frame> {
-  List.filled_by(frame_count, t => [point(0, t, 0), point(-70, t, 240), point(63, t, 216)])
-}
-
-// By default, the calibration is 10 mm off on each side. So the wrist is within the tolerance
-// either way round, and fits 10 mm a frame better with the right labels.
-fn Studio.stage_wrist(
-  self,
-  frames: List<Frame>,
-  to_inner: Int = 240,
-  to_outer: Int = 235,
-  max_gap: Size = 10,
-  tolerance_mm: Length = 20,
-) -> Text {
-  @calibrate("ann", [
-    ("elbow", "inner", to_inner),
-    ("elbow", "outer", to_outer),
-    ("inner", "outer", 135),
-  ])
-  @stage_frames(
-    ["ann:elbow", "ann:inner", "ann:outer"],
-    frames,
-    max_gap: max_gap,
-    tolerance_mm: tolerance_mm,
-  )
-}
-
 fn with_long_gap(take frames: List<Frame>) -> List<Frame> {
   hidden(hidden(frames, inner, 10, 50), outer, 10, 50)
 }
@@ -1046,14 +864,6 @@ test "a fill follows a neighbor that misses its course by two tolerances, and no
     wanted = [point(250, 14, 0), point(filled_x, 15, 0), point(250, 16, 0)]
     expect studio.accept_and_export(path)[14..=16].map(frame => frame[1])
       == wanted.map(entry => entry.map(it => Position.filled(it)))
-  })
-}
-
-// Ann and Bob each have ten markers in a row.
-fn two_rows(frame_count: Size) -> List<Frame> {
-  List.filled_by(frame_count, t => {
-    List.filled_by(10, i => point(100 * i, t, 0))
-      + List.filled_by(10, i => point(150 * i, t, 2_000))
   })
 }
 
@@ -1258,27 +1068,6 @@ test "a preview has 120 frames, or the 1 to 600 that are asked for" {
 
 // ## Problems
 
-// Ann's wrist is mirrored in frames 10 to 19, which puts no distance outside the tolerance.
-fn mirrored_wrist() -> List<Frame> { mirrored(uneven_wrist(30), 10, 20) }
-
-data ListedProblem is Json {
-  kind: Text,
-  labels: List<Text>,
-  first_frame: Int,
-  last_frame: Int,
-  worst_mm: Millimeters?,
-}
-
-data Problems is Json { problems: List<ListedProblem> }
-
-// Each problem on the page, in a few words.
-fn Studio.problems(self, path: Str, query: Str = "") -> List<Text> {
-  json.decode<Problems>(@tom.get("{path}/problems?{query}").body).problems.map(it => {
-    worst = it.worst_mm.map(error => " by {error.text().without_trailing_zeros()}") else ""
-    "{it.kind} {it.labels.join(" ")} {it.first_frame}-{it.last_frame}{worst}"
-  })
-}
-
 const mirror_jumps: List<Text> = [
   "jump ann:inner 10-11 by 135.148",
   "jump ann:outer 10-11 by 135.148",
@@ -1375,27 +1164,6 @@ test "problems follow the flags, and don't prevent accepting" {
 
 // ## Hand swaps
 
-fn swap_body(first: Int, last: Int, moves: [(Str, Str)]) -> Text {
-  listed = moves.map(((from, to)) => json.object().put("from", from).put("to", to).finish())
-  "\{\"first_frame\":{first},\"last_frame\":{last},\"moves\":[{listed.join(",")}]}"
-}
-
-fn exchange_body(first: Int, last: Int, ours: Str, theirs: Str) -> Text {
-  swap_body(first, last, [(ours, theirs), (theirs, ours)])
-}
-
-fn wrist_swap(first: Int, last: Int) -> Text {
-  exchange_body(first, last, "ann:inner", "ann:outer")
-}
-
-// Has Tom send the swap. Returns the new repair's number, needs and reduction, or else the refusal.
-fn Studio.swap(self, path: Str, body: Str) -> Text {
-  reply = @tom.post("{path}/swaps", body)
-  if reply.status() != 201 { return "{reply.status()} {reply.text_at("error")}" }
-  reduction = reply.json_at("swap.reduction_mm").without_trailing_zeros()
-  "{reply.int_at("number")} needs {reply.json_at("needs")} gains {reduction}"
-}
-
 test "a hand swap that reduces the disagreement is listed and exported" {
   with_server(() => {
     studio = set_up_studio()
@@ -1483,21 +1251,6 @@ test "a hand swap gives each marker the label that its move names" {
 }
 
 // ## The fills that follow a hand swap
-
-// Like `mirrored_wrist`, with the inner marker hidden across the mirror's end.
-fn mirrored_wrist_with_gap() -> List<Frame> {
-  mirrored(hidden(uneven_wrist(30), inner, 18, 22), 10, 20)
-}
-
-// Each repair's number and status.
-fn Studio.verdicts(self, path: Str, query: Str = "") -> Text {
-  listed = @tom.get("{path}/repairs?{query}")
-  List
-    .filled_by(listed.int_at("repairs.size"), index => {
-      "{listed.int_at("repairs.{index}.number")} {listed.text_at("repairs.{index}.status")}"
-    })
-    .join(", ")
-}
 
 fn Studio.preview(self, path: Str) -> Text { @ann.get("{path}/preview").json_at("repaired") }
 
