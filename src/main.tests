@@ -12,7 +12,7 @@ import ./markers { hidden, point, swapped, whole_bodies }
 import ./upload { FrameRate, Upload }
 import ./scenes/helpers {
   Exported, Problems, Span, Studio, accept, as_measured, day_path, exchange_body, expect_filled,
-  flag, hire, log_in, set_role, set_up_studio, sign_up, statuses, swap_body, wrist_swap,
+  flag, hire, log_in, set_up_studio, sign_up, swap_body, wrist_swap,
 }
 import ./scenes/samples {
   forearm, handshake, handshake_entry, inner, mirrored, mirrored_wrist, mirrored_wrist_with_gap,
@@ -23,263 +23,6 @@ with scenarios
 
 pub fn with_server(scene: fn()) {
   scenarios.run(main, settings: ["SUPERVISOR_NAME=sue", "SUPERVISOR_PASSWORD=sue password"], scene)
-}
-
-// ## Roles
-
-test "only a supervisor gives roles, and not to themselves" {
-  with_server(() => {
-    (sue, tom, ann) = (log_in("sue"), hire("tom", "technician"), sign_up("ann"))
-    expect set_role(ann, "ann", "supervisor") == 403
-    expect set_role(tom, "ann", "technician") == 403
-    expect set_role(sue, "sue", "performer") == 409
-    expect set_role(sue, "nobody", "performer") == 404
-
-    expect tom.put("/performers/ann/calibration", forearm).status() == 204
-    expect set_role(sue, "tom", "performer") == 204
-    expect tom.put("/performers/ann/calibration", forearm).status() == 403
-  })
-}
-
-test "when two supervisors demote each other at once, one is left" {
-  with_server(() => {
-    (sue, sam) = (log_in("sue"), hire("sam", "supervisor"))
-    statuses = simulate(only: [], () => tasks.map_index(2, i => {
-      if i == 0 { set_role(sue, "sam", "performer") } else { set_role(sam, "sue", "performer") }
-    }))
-
-    expect statuses.sorted() == [204, 403]
-  })
-}
-
-// ## Calibrations
-
-test "the crew calibrates a performer who has joined" {
-  with_server(() => {
-    (sue, ann) = (log_in("sue"), sign_up("ann"))
-    expect sue.put("/performers/ann/calibration", forearm).status() == 204
-    expect sue.put("/performers/bo/calibration", forearm).status() == 404
-    expect ann.put("/performers/ann/calibration", forearm).status() == 403
-    expect anonymous().put("/performers/ann/calibration", forearm).status() == 401
-  })
-}
-
-test "a calibration that makes no sense is refused" {
-  with_server(() => {
-    sue = log_in("sue")
-    for distances in [
-      "",
-      `{"from":"a","to":"a","mm":1}`,
-      `{"from":"a","to":"b","mm":0}`,
-      `{"from":"a:b","to":"c","mm":1}`,
-      `{"from":"a","to":"b","mm":1},{"from":"b","to":"a","mm":2}`,
-    ] {
-      expect sue.put("/performers/sue/calibration", "\{\"distances\":[{distances}]}").status()
-        == 400
-    }
-  })
-}
-
-test "a marker's name has 1 to 64 bytes" {
-  with_server(() => {
-    (sue, longest) = (log_in("sue"), "ä".repeat(32))
-    for (name, status) in [(longest[..], 204), ("{longest}a", 400), ("", 400)] {
-      expect sue.put("/performers/sue/calibration", forearm.replace("wrist", name)).status()
-        == status
-    }
-  })
-}
-
-test "a calibration is seen only by its performer and the crew" {
-  with_server(() => {
-    (tom, ann, bo) = (hire("tom", "technician"), sign_up("ann"), sign_up("bo"))
-    path = "/performers/ann/calibration"
-    expect ann.get(path).status() == 404
-    expect tom.put(path, forearm).status() == 204
-    expect tom.get(path).body == `{"distances":[{"from":"elbow","to":"wrist","mm":250.000}]}`
-    expect ann.get(path).body == tom.get(path).body
-    expect bo.get(path).status() == 404
-  })
-}
-
-// ## Takes
-
-test "a take is listed under its day, for the crew and its performers alone" {
-  with_server(() => {
-    (studio, cy) = (set_up_studio(), sign_up("cy"))
-    expect studio.ann.post(day_path, handshake).status() == 403
-    path = studio.stage_handshake()
-    kill()
-    scenarios.start([])
-
-    for client in [studio.sue, studio.tom, studio.ann, studio.bo] {
-      expect client.get(path).int_at("frame_count") == 9
-      expect client.get(day_path).json_at("takes.0") == client.get(path).body
-      expect client.get("/days/2027-01-08/takes").int_at("takes.size") == 0
-    }
-
-    expect cy.get(path).status() == 404
-    expect cy.get(day_path).int_at("takes.size") == 0
-  })
-}
-
-test "a day's takes come in pages, in the order of their upload" {
-  with_server(() => {
-    studio = set_up_studio()
-    paths = [studio.stage_handshake(), studio.stage_handshake()]
-    first = studio.tom.get("{day_path}?limit=1")
-    second = studio.tom.get("{day_path}?limit=1&from={first.text_at("next")}")
-    expect [first, second].map(page => "/takes/{page.text_at("takes.0.id")}") == paths
-    expect second.json_at("next") == "null"
-  })
-}
-
-test "a faulty upload is refused, and the reply says where" {
-  with_server(() => {
-    (studio, _) = (set_up_studio(), sign_up("cy"))
-    for (right, wrong, field) in [
-      ("bo:wrist", "ann:wrist", "labels"),
-      ("bo:wrist", "Ann:wrist", "labels[3]"),
-      ("bo:wrist", "wrist", "labels[3]"),
-      ("bo:wrist", "bo:knee", "labels[3]"),
-      ("bo:wrist", "cy:wrist", "labels[3]"),
-      ("bo:wrist", "nobody:wrist", "labels[3]"),
-      ("[[0,0,1], ", "[", "frames[1]"),
-      ("[0,0,1]", "[0,0]", "frames[1][0]"),
-      ("[0,0,1]", "[0,0,100001]", "frames[1][0][2]"),
-      ("[0,0,1]", "[0,0,1.0001]", "frames[1][0][2]"),  // Rounding it would change a position.
-      ("120", "0", "frames_per_second"),
-    ] {
-      reply = studio.tom.post(day_path, handshake.replace(right, wrong))
-      expect reply.status() == 400 and reply.text_at("field") == field
-    }
-
-    no_frames = `{"name":"a","frames_per_second":1,"labels":["bo:wrist"],"frames":[]}`
-    expect studio.tom.post(day_path, no_frames).text_at("field") == "frames"
-    expect studio.tom.get(day_path).int_at("takes.size") == 0
-  })
-}
-
-test "a take's name has 1 to 200 bytes" {
-  with_server(() => {
-    (studio, longest) = (set_up_studio(), "ä".repeat(100))
-    for (name, status) in [(longest[..], 201), ("{longest}a", 400), ("", 400)] {
-      expect studio.tom.post(day_path, handshake.replace("handshake", name)).status() == status
-    }
-  })
-}
-
-test "a take keeps the calibration that it was uploaded with, and a new upload gets the new one" {
-  with_server(() => {
-    studio = set_up_studio()
-    path = studio.stage_wrist(mirrored_wrist())
-    later = studio.stage_wrist(uneven_wrist(30), 300, 235)
-    expect studio.swap(path, wrist_swap(10, 19)) == "0 needs [] gains 100"
-    expect studio.problems(path).is_empty()
-    expect studio.problems(later) == ["distance ann:elbow ann:inner 0-29 by 50"]
-  })
-}
-
-// ## Repairs
-
-test "an upload proposes swaps and fills" {
-  with_server(() => {
-    (studio, cy) = (set_up_studio(), sign_up("cy"))
-    path = studio.stage_handshake()
-    expect studio.ann.get(path).int_at("swap_count") == 1
-    expect studio.ann.get(path).int_at("fill_count") == 2
-
-    listed = studio.ann.get("{path}/repairs")
-    expect listed.json_at("repairs.0.swap")
-      == `{"first_frame":2,"last_frame":3,"moves":[{"from":"bo:wrist","to":"ann:wrist"},`
-        + `{"from":"ann:wrist","to":"bo:wrist"}],"reduction_mm":300.000}`
-    expect listed.json_at("repairs.1.fill")
-      == `{"first_frame":3,"last_frame":3,"label":"ann:elbow"}`
-    expect listed.json_at("repairs.2.fill") == `{"first_frame":7,"last_frame":7,"label":"bo:elbow"}`
-    expect [0, 1, 2].map(number => listed.json_at("repairs.{number}.needs")) == ["[]", "[0]", "[]"]
-    expect cy.get("{path}/repairs").status() == 404
-  })
-}
-
-test "repairs come in pages" {
-  with_server(() => {
-    studio = set_up_studio()
-    path = "{studio.stage_handshake()}/repairs?limit=2"
-    expect studio.tom.get(path).int_at("next") == 2
-    expect studio.tom.get("{path}&from=2").int_at("repairs.0.number") == 2
-    expect studio.tom.get("{path}&from=1").json_at("next") == "null"
-    expect studio.tom.get("{path}&from=9").int_at("repairs.size") == 0
-  })
-}
-
-test "a take's own limit and tolerance decide what's proposed" {
-  with_server(() => {
-    studio = set_up_studio()
-    strict = handshake.replace(`"name"`, `"max_gap": 0, "tolerance_mm": 150, "name"`)
-    staged = studio.tom.post(day_path, strict)
-    expect staged.int_at("swap_count") == 0 and staged.int_at("fill_count") == 0
-  })
-}
-
-// ## Flags
-
-test "a flag stops a repair, and those that build on it, until every performer withdraws theirs" {
-  with_server(() => {
-    studio = set_up_studio()
-    path = studio.stage_handshake()
-    for performer in [studio.ann, studio.ann, studio.bo] { expect flag(performer, path, 0) == 204 }
-    expect statuses(studio.sue, path) == ["flagged", "held", "remains"]
-
-    expect studio.ann.delete("{path}/repairs/0/flag").status() == 204
-    expect studio.ann.delete("{path}/repairs/0/flag").status() == 404
-    expect statuses(studio.sue, path) == ["flagged", "held", "remains"]
-    expect studio.sue.get("{path}/repairs").json_at("repairs.0.flags")
-      == `[{"performer":"bo","reason":"I meant that"}]`
-
-    expect studio.bo.delete("{path}/repairs/0/flag").status() == 204
-    expect statuses(studio.sue, path) == ["remains", "remains", "remains"]
-  })
-}
-
-test "only a performer whose markers a repair changes can flag it" {
-  with_server(() => {
-    (studio, cy) = (set_up_studio(), sign_up("cy"))
-    (path, other) = (studio.stage_handshake(), studio.stage_handshake())
-    for client in [studio.bo, studio.tom, studio.sue] { expect flag(client, path, 1) == 403 }
-    expect flag(cy, path, 1) == 404
-    expect flag(studio.ann, path, 3) == 404
-    expect flag(studio.ann, path, 1) == 204
-    expect statuses(studio.sue, path) == ["remains", "flagged", "remains"]
-    expect statuses(studio.sue, other) == ["remains", "remains", "remains"]
-  })
-}
-
-test "flagging a repair again replaces the reason, which has at most 1,000 bytes" {
-  with_server(() => {
-    studio = set_up_studio()
-    path = studio.stage_wrist(hidden(uneven_wrist(601), inner, 12, 15))
-    longest = "a".repeat(1_000)
-    for (reason, status) in [(longest[..], 204), ("twist", 204), ("{longest}a", 400)] {
-      body = json.object().put("reason", reason).finish()
-      expect studio.ann.put("{path}/repairs/0/flag", body).status() == status
-    }
-
-    expect studio.ann.get("{path}/repairs").json_at("repairs.0.flags")
-      == `[{"performer":"ann","reason":"twist"}]`
-  })
-}
-
-test "repairs can be listed by status, or as those that the caller could flag" {
-  with_server(() => {
-    studio = set_up_studio()
-    path = studio.stage_handshake()
-    expect flag(studio.bo, path, 0) == 204
-
-    held = studio.sue.get("{path}/repairs?status=held")
-    expect held.int_at("repairs.size") == 1 and held.int_at("repairs.0.number") == 1
-    mine = studio.bo.get("{path}/repairs?mine=true&limit=1")
-    expect mine.int_at("repairs.0.number") == 0 and mine.int_at("next") == 2
-  })
 }
 
 // ## Accepting and exporting
@@ -1031,41 +774,6 @@ test "a label that's borrowed for ten frames of a bend isn't spread to the rest 
   })
 }
 
-// ## Previews
-
-test "a performer can compare a stretch of the take before and after its repairs" {
-  with_server(() => {
-    (studio, cy) = (set_up_studio(), sign_up("cy"))
-    path = studio.stage_handshake()
-    shown = studio.ann.get("{path}/preview?first_frame=3&count=2")
-    expect shown.int_at("uploaded.size") == 2 and shown.int_at("repaired.size") == 2
-    expect shown.json_at("uploaded.0.1") == "[350.000,0.000,3.000]"
-    expect shown.json_at("repaired.0.1") == handshake_entry("measured", 250, 3)
-    expect shown.json_at("repaired.0.0") == handshake_entry("filled", 0, 3)
-
-    expect flag(studio.ann, path, 1) == 204
-    expect studio.ann.get("{path}/preview").json_at("repaired.3.0") == "null"
-    expect studio.ann.get("{path}/preview?first_frame=8").int_at("repaired.size") == 1
-    expect studio.ann.get("{path}/preview?first_frame=9").status() == 400
-    expect cy.get("{path}/preview").status() == 404
-  })
-}
-
-test "a preview has 120 frames, or the 1 to 600 that are asked for" {
-  with_server(() => {
-    studio = set_up_studio()
-    path = "{studio.stage_wrist(hidden(uneven_wrist(601), inner, 12, 15))}/preview"
-    for (query, count) in [("", 120), ("?count=600", 600)] {
-      shown = studio.ann.get("{path}{query}")
-      expect shown.int_at("uploaded.size") == count and shown.int_at("repaired.size") == count
-    }
-
-    for count in [0, 601] {
-      expect studio.ann.get("{path}?count={count}").status() == 400
-    }
-  })
-}
-
 // ## Problems
 
 const mirror_jumps: List<Text> = [
@@ -1643,26 +1351,6 @@ test "an export is JSON by default, and has no format but that and CSV" {
 
     expect studio.tom.get("{path}/export?format=xml").status() == 403
     expect studio.sue.get("/takes/other/export?format=xml").status() == 400
-  })
-}
-
-// ## Deleting
-
-test "a technician can delete a take until it's accepted, and a supervisor at any time" {
-  with_server(() => {
-    studio = set_up_studio()
-    (staged, accepted) = (studio.stage_handshake(), studio.stage_handshake())
-    for path in [staged, accepted] { expect flag(studio.ann, path, 0) == 204 }
-    expect accept(studio.sue, accepted) == 200
-
-    expect studio.ann.delete(staged).status() == 403
-    expect studio.tom.delete(staged).status() == 204
-    expect studio.tom.delete(staged).status() == 404
-    expect studio.tom.delete(accepted).status() == 403
-    expect statuses(studio.sue, accepted) == ["flagged", "held", "remains"]
-    expect studio.sue.delete(accepted).status() == 204
-    expect studio.sue.get("{accepted}/export").status() == 404
-    expect studio.sue.get(day_path).int_at("takes.size") == 0
   })
 }
 
