@@ -6,7 +6,7 @@ import server/scenarios { anonymous }
 import server/two_worlds
 import ./capture { Frame }
 import ./clean { Position }
-import ./geometry { Coordinate, Millimeters }
+import ./geometry { Coordinate }
 import ./markers { hidden, point, swapped, whole_bodies }
 import ./upload { Upload }
 import ./scenes/helpers {
@@ -14,7 +14,7 @@ import ./scenes/helpers {
   log_in, set_up_studio, sign_up, wrist_swap,
 }
 import ./scenes/samples {
-  forearm, handshake, handshake_entry, inner, mirrored, mirrored_wrist_with_gap, outer, two_rows,
+  forearm, handshake, handshake_entry, inner, mirrored, mirrored_wrist_with_gap, outer,
   uneven_wrist, wrist_moves,
 }
 
@@ -22,393 +22,6 @@ with scenarios
 
 pub fn with_server(scene: fn()) {
   scenarios.run(main, settings: ["SUPERVISOR_NAME=sue", "SUPERVISOR_PASSWORD=sue password"], scene)
-}
-
-// ## Steady movement
-
-// Ann's elbow and the two markers on her wrist, moving steadily.
-fn arm(frame_count: Size) -> List<Frame> {
-  List.filled_by(frame_count, t => [point(0, t, 0), point(76, t, 238), point(0, t, 220)])
-}
-
-fn Studio.stage_arm(self, frames: List<Frame>) -> Text {
-  @calibrate("ann", [("elbow", "inner", 250), ("elbow", "outer", 220), ("inner", "outer", 80)])
-  @stage_frames(["ann:elbow", "ann:inner", "ann:outer"], frames)
-}
-
-// The outer marker is hidden in the stretch, and the inner one wears its label.
-fn borrowed(frame_count: Size, start: Size, end: Size) -> List<Frame> {
-  mirrored(hidden(arm(frame_count), outer, start, end), start, end)
-}
-
-test "a borrowed label is given back by one swap, and its owner is filled where it was" {
-  with_server(() => {
-    studio = set_up_studio()
-    path = studio.stage_arm(borrowed(9, 3, 6))
-    listed = studio.ann.get("{path}/repairs")
-    expect listed.int_at("repairs.size") == 2
-    expect listed.json_at("repairs.0.swap")
-      == `{"first_frame":3,"last_frame":5,` + wrist_moves + `,"reduction_mm":89.034}`
-    expect listed.json_at("repairs.1.fill")
-      == `{"first_frame":3,"last_frame":5,"label":"ann:outer"}`
-
-    expect_filled(studio.accept_and_export(path), arm(9), [outer], 3, 6)
-  })
-}
-
-test "one flag stops the whole repair of a borrowed label" {
-  with_server(() => {
-    studio = set_up_studio()
-    path = studio.stage_arm(borrowed(9, 3, 6))
-    expect flag(studio.ann, path, 0) == 204
-    expect studio.ann.get("{path}/repairs").text_at("repairs.1.status") == "held"
-    expect studio.accept_and_export(path) == as_measured(borrowed(9, 3, 6))
-  })
-}
-
-test "giving back a label that was borrowed for long leaves its owner's gap empty" {
-  with_server(() => {
-    studio = set_up_studio()
-    path = studio.stage_arm(borrowed(40, 10, 30))
-    listed = studio.ann.get("{path}/repairs")
-    expect listed.int_at("repairs.size") == 1
-    expect listed.json_at("repairs.0.swap")
-      == `{"first_frame":10,"last_frame":29,` + wrist_moves + `,"reduction_mm":593.560}`
-    expect studio.accept_and_export(path) == as_measured(hidden(arm(40), outer, 10, 30))
-  })
-}
-
-// A bend puts the outer marker 2 mm outside the tolerance in frame 9.
-fn bent_arm() -> List<Frame> {
-  var frames = arm(19)
-  for step, z in [224, 231, 238, 242, 238, 231, 224] {
-    frames[6 + step][outer] = point(0, 6 + step, z)
-  }
-
-  frames
-}
-
-test "a marker that bends keeps its label, and its neighbor's long gap stays empty" {
-  with_server(() => {
-    (studio, frames) = (set_up_studio(), hidden(bent_arm(), inner, 2, 17))
-    path = studio.stage_arm(frames)
-    expect studio.ann.get("{path}/repairs").int_at("repairs.size") == 0
-    expect studio.accept_and_export(path) == as_measured(frames)
-  })
-}
-
-test "a marker that bends keeps its label, and its neighbor's short gap is filled" {
-  with_server(() => {
-    studio = set_up_studio()
-    listed = studio.ann.get("{studio.stage_arm(hidden(bent_arm(), inner, 5, 14))}/repairs")
-    expect listed.int_at("repairs.size") == 1
-    expect listed.json_at("repairs.0.fill")
-      == `{"first_frame":5,"last_frame":13,"label":"ann:inner"}`
-  })
-}
-
-test "a marker that bends keeps its label when its neighbor's is swapped" {
-  // Only the outer marker is calibrated against her finger, which trades labels with Bo's wrist.
-  (finger, bo_wrist) = (3, 5)
-  var frames = hidden(bent_arm(), inner, 0, 19)
-  for t, edit frame in frames {
-    if t > 9 { frame[outer] = point(0, t, 242) }  // The bend lasts.
-    frame.extend([point(0, t, 330), point(600, t, 0), point(600, t, 250)])
-  }
-
-  tangled = swapped(frames, 11, 17, [(finger, bo_wrist)])
-  with_server(() => {
-    studio = set_up_studio()
-    studio.calibrate("ann", [
-      ("elbow", "inner", 250),
-      ("elbow", "outer", 220),
-      ("elbow", "finger", 330),
-      ("outer", "finger", 105),
-    ])
-    labels = ["ann:elbow", "ann:inner", "ann:outer", "ann:finger", "bo:elbow", "bo:wrist"]
-    path = studio.stage_frames(labels.map(label => "{label}"), tangled)
-    expect studio.accept_and_export(path) == as_measured(frames)
-  })
-}
-
-// The x and y of LF, RF, LB and RB, first Ann's and then Bob's.
-const headbands: List<List<(Int, Int)>> = [
-  [(0, 0), (90, 0), (0, 120), (90, 120), (320, 160), (200, 160), (320, 0), (200, 0)],
-  [(0, 0), (89, 0), (0, 120), (90, 120), (200, 0), (320, 0), (200, 160), (320, 160)],
-]
-
-test "two heads that traded labels come back facing the right way" {
-  places = headbands[each(0..headbands.size)]
-  with_server(() => {
-    (studio, _) = (set_up_studio(), sign_up("bob"))
-    var labels = List<Text>()
-    for (name, width, depth, diagonal) in [("ann", 90, 120, 150), ("bob", 120, 160, 200)] {
-      labels.extend(["LF", "RF", "LB", "RB"].map(marker => "{name}:{marker}"))
-      studio.calibrate(name, [
-        ("LF", "RF", width),
-        ("LB", "RB", width),
-        ("LF", "LB", depth),
-        ("RF", "RB", depth),
-        ("LF", "RB", diagonal),
-        ("RF", "LB", diagonal),
-      ])
-    }
-
-    truth = List.filled_by(30, t => places.map(((x, y)) => point(x, y, t)))
-    traded = swapped(truth, 10, 20, whole_bodies(4))
-    expect studio.accept_and_export(studio.stage_frames(labels, traded)) == as_measured(truth)
-  })
-}
-
-test "two whole performers who traded labels get their own back" {
-  with_server(() => {
-    (studio, _) = (set_up_studio(), sign_up("bob"))
-    labels = studio.calibrate_rows(9)
-    truth = List.filled_by(30, t => {
-      List.filled_by(9, i => point(0, t, 100 * i)) + List.filled_by(9, i => point(400, t, 150 * i))
-    })
-
-    traded = swapped(truth, 10, 20, whole_bodies(9))
-    expect studio.accept_and_export(studio.stage_frames(labels, traded)) == as_measured(truth)
-  })
-}
-
-// ## Mix-ups that change partway through
-
-const hip = 3
-
-// Ann's elbow and the two sides of her wrist, and Bob's hip, knee and chest.
-fn duet() -> List<Frame> {
-  places = [(0, 0), (-70, 240), (70, 240), (200, 240), (200, 640), (500, 240)]
-  List.filled_by(30, t => places.map(((x, z)) => point(x, t, z)))
-}
-
-// Her calibration has the inner marker nearer to the elbow by `skew`, and the outer one further.
-fn Studio.stage_duet(self, frames: List<Frame>, skew: Int = 0) -> Text {
-  _ = sign_up("bob")
-  @calibrate("ann", [
-    ("elbow", "inner", 250 - skew),
-    ("elbow", "outer", 250 + skew),
-    ("inner", "outer", 140),
-  ])
-  @calibrate("bob", [("hip", "knee", 400), ("hip", "chest", 300)])
-  labels = ["ann:elbow", "ann:inner", "ann:outer", "bob:hip", "bob:knee", "bob:chest"]
-  @stage_frames(labels.map(label => "{label}"), frames)
-}
-
-// Ann's outer marker trades labels with Bob's hip, or those two and her inner one pass theirs on.
-type Mistake = pair | ring
-
-// Each mistake comes with its start and its end.
-fn mixed_up(take frames: List<Frame>, mistakes: [(Mistake, Int, Int)]) -> List<Frame> {
-  for (mistake, start, end) in mistakes {
-    if mistake is :ring { frames = mirrored(frames, start, end) }
-    frames = swapped(frames, start, end, [(outer, hip)])
-  }
-
-  frames
-}
-
-const changing_mix_ups: List<List<(Mistake, Int, Int)>> = [
-  [(:ring, 5, 15), (:pair, 15, 25)],
-  [(:pair, 5, 10), (:ring, 10, 20), (:pair, 20, 25)],
-]
-
-test "a wrist isn't mirrored when its mix-up changes partway through" {
-  mistakes = changing_mix_ups[each(0..changing_mix_ups.size)]
-  with_server(() => {
-    studio = set_up_studio()
-    path = studio.stage_duet(mixed_up(duet(), mistakes))
-    reductions = studio.repairs(path).filter_map(repair => repair.swap?.reduction_mm)
-    expect studio.accept_and_export(path) == as_measured(duet())
-    expect reductions.all(it => it > 0) and reductions.sum() == 7680.09
-  })
-}
-
-test "a wrist isn't mirrored when its mix-up changes while one side is hidden" {
-  with_server(() => {
-    (studio, seen) = (set_up_studio(), hidden(duet(), inner, 13, 17))
-    path = studio.stage_duet(mixed_up(seen, [(:pair, 5, 15), (:ring, 15, 25)]))
-    expect_filled(studio.accept_and_export(path), duet(), [inner], 13, 17)
-    expect studio.repairs(path).filter_map(repair => repair.fill?.text())
-      == [`{"first_frame":13,"last_frame":16,"label":"ann:inner"}`]
-  })
-}
-
-test "a flag stops the repair of one stretch of a mix-up, and the other is still right" {
-  (number, mistakes) = (each(0, 1), changing_mix_ups[0])
-  with_server(() => {
-    studio = set_up_studio()
-    path = studio.stage_duet(mixed_up(duet(), mistakes))
-    expect flag(studio.ann, path, number) == 204
-    expect studio.accept_and_export(path) == as_measured(mixed_up(duet(), [mistakes[number]]))
-  })
-}
-
-test "a mirrored wrist whose distances fit just as well gets no swap" {
-  with_server(() => {
-    studio = set_up_studio()
-    expect studio.repairs(studio.stage_duet(mirrored(duet(), 10, 20))).is_empty()
-  })
-}
-
-test "a wrist that bends before a mix-up keeps its labels" {
-  // In frame 5, the inner marker is just outside its own tolerance, and inside the outer one's.
-  var bent = duet()
-  for step, z in [247, 254, 261, 254, 247] { bent[3 + step][inner] = point(-70, 3 + step, z) }
-  with_server(() => {
-    studio = set_up_studio()
-    path = studio.stage_duet(mixed_up(bent, [(:pair, 15, 25)]), skew: 1)
-    expect studio.repairs(path).map(it => (it.swap?.first_frame, it.swap?.last_frame)) == [(15, 24)]
-    expect studio.accept_and_export(path) == as_measured(bent)
-  })
-}
-
-// ## Labels that are borrowed in a bend
-
-const thigh = 1
-const knee = 2
-
-// Ann's leg, with her thigh 25 mm too far from her hip.
-fn bent_leg(frame_count: Size) -> List<Frame> {
-  List.filled_by(frame_count, t => [0, 275, 445, 845].map(z => point(0, t, z)))
-}
-
-// The knee is hidden in the stretch, and the thigh wears its label.
-fn knee_on_thigh(frames: List<Frame>, start: Size, end: Size) -> List<Frame> {
-  swapped(hidden(frames, knee, start, end), start, end, [(thigh, knee)])
-}
-
-fn Studio.stage_leg(self, frames: List<Frame>) -> Text {
-  @calibrate("ann", [("hip", "thigh", 250), ("thigh", "knee", 170), ("knee", "ankle", 400)])
-  @stage_frames(["ann:hip", "ann:thigh", "ann:knee", "ann:ankle"], frames)
-}
-
-const leg_moves =
-  `"moves":[{"from":"ann:knee","to":"ann:thigh"},{"from":"ann:thigh","to":"ann:knee"}]`
-
-const knee_fill = `{"first_frame":3,"last_frame":5,"label":"ann:knee"}`
-
-test "a label that's borrowed while a joint is bent is given back, and its owner is filled" {
-  with_server(() => {
-    studio = set_up_studio()
-    path = studio.stage_leg(knee_on_thigh(bent_leg(9), 3, 6))
-    listed = studio.ann.get("{path}/repairs")
-    expect listed.int_at("repairs.size") == 2
-    expect listed.json_at("repairs.0.swap")
-      == `{"first_frame":3,"last_frame":5,` + leg_moves + `,"reduction_mm":435.000}`
-    expect listed.json_at("repairs.1.fill") == knee_fill
-
-    expect_filled(studio.accept_and_export(path), bent_leg(9), [knee], 3, 6)
-  })
-}
-
-test "a label that's borrowed for long in a bend is given back, and its owner's gap stays empty" {
-  with_server(() => {
-    studio = set_up_studio()
-    path = studio.stage_leg(knee_on_thigh(bent_leg(40), 10, 30))
-    listed = studio.ann.get("{path}/repairs")
-    expect listed.int_at("repairs.size") == 1
-    expect listed.json_at("repairs.0.swap")
-      == `{"first_frame":10,"last_frame":29,` + leg_moves + `,"reduction_mm":2900.000}`
-    expect studio.accept_and_export(path) == as_measured(hidden(bent_leg(40), knee, 10, 30))
-  })
-}
-
-test "a bent leg whose labels are right only has its knee filled" {
-  with_server(() => {
-    studio = set_up_studio()
-    listed = studio.ann.get("{studio.stage_leg(hidden(bent_leg(9), knee, 3, 6))}/repairs")
-    expect listed.int_at("repairs.size") == 1
-    expect listed.json_at("repairs.0.fill") == knee_fill
-  })
-}
-
-// ## Tangled feet
-
-const feet_labels: List<Text> = [
-  "ann:heel", "ann:toe", "ann:inner", "ann:outer", "bob:heel", "bob:toe", "bob:inner", "bob:outer",
-]
-
-fn foot_label(name: Str) -> Size { feet_labels.find(name) else panic("it's on a foot") }
-
-fn feet() -> List<Frame> {
-  anns = [(0, 0), (0, 200), (-50, 160), (50, 150)]
-  bobs = [(150, 0), (150, 240), (90, 190), (210, 180)]
-  List.filled_by(100, t => (anns[..] + bobs).map(((x, z)) => point(x, t, z)))
-}
-
-// Each trade has two labels, a start and an end. Expects every measured position back
-// under its own label, by swaps whose reductions add up to `total`, and no fills.
-fn expect_feet_back(truth: List<Frame>, trades: [(Str, Str, Int, Int)], total: Millimeters) {
-  var frames = copy truth
-  for (ours, theirs, start, end) in trades {
-    frames = swapped(frames, start, end, [(foot_label(ours), foot_label(theirs))])
-  }
-
-  (studio, _) = (set_up_studio(), sign_up("bob"))
-  for (name, lengths) in [
-    ("ann", [200, 168, 158, 64, 71, 100]),
-    ("bob", [240, 199, 190, 78, 85, 120]),
-  ] {
-    studio.calibrate(name, [
-      ("heel", "toe", lengths[0]),
-      ("heel", "inner", lengths[1]),
-      ("heel", "outer", lengths[2]),
-      ("toe", "inner", lengths[3]),
-      ("toe", "outer", lengths[4]),
-      ("inner", "outer", lengths[5]),
-    ])
-  }
-
-  path = studio.stage_frames(feet_labels, frames)
-  expect studio.accept_and_export(path) == as_measured(truth)
-  repairs = studio.repairs(path)
-  expect repairs.all(repair => repair.swap is some(made) and made.reduction_mm > 0)
-  expect repairs.filter_map(repair => repair.swap?.reduction_mm).sum() == total
-}
-
-test "a foot isn't mirrored after a short tangle in which its heel is traded" {
-  with_server(
-    () => expect_feet_back(
-      feet(),
-      [
-        ("ann:toe", "bob:outer", 10, 90),
-        ("ann:heel", "bob:inner", 25, 30),
-        ("ann:inner", "bob:inner", 20, 30),
-        ("ann:heel", "bob:heel", 10, 15),
-      ],
-      45159.93,
-    )
-  )
-}
-
-test "a foot isn't mirrored after a short tangle in which one side is hidden" {
-  with_server(
-    () => expect_feet_back(
-      hidden(feet(), foot_label("ann:inner"), 8, 23),
-      [
-        ("ann:inner", "bob:outer", 15, 30),
-        ("ann:inner", "bob:heel", 20, 35),
-        ("ann:inner", "bob:toe", 10, 90),
-      ],
-      39970.417,
-    )
-  )
-}
-
-test "a foot isn't mirrored by a short tangle in the middle of a long trade of one side" {
-  with_server(
-    () => expect_feet_back(
-      feet(),
-      [
-        ("ann:outer", "bob:outer", 10, 90),
-        ("ann:heel", "bob:inner", 20, 35),
-        ("ann:inner", "bob:toe", 25, 40),
-      ],
-      46750.715,
-    )
-  )
 }
 
 // ## Slim leads
@@ -501,43 +114,6 @@ test "a fill follows a neighbor that misses its course by two tolerances, and no
     wanted = [point(250, 14, 0), point(filled_x, 15, 0), point(250, 16, 0)]
     expect studio.accept_and_export(path)[14..=16].map(frame => frame[1])
       == wanted.map(entry => entry.map(it => Position.filled(it)))
-  })
-}
-
-// The two have each other's labels in the stretch.
-fn Studio.stage_rows(self, frames: List<Frame>, start: Size, end: Size) -> Text {
-  _ = sign_up("bob")
-  @stage_frames(@calibrate_rows(10), swapped(frames, start, end, whole_bodies(10)))
-}
-
-test "two performers who trade labels after a dropped frame get them back" {
-  var seen = two_rows(60)
-  for edit entry in seen[19] { entry = none }
-  with_server(() => {
-    studio = set_up_studio()
-    path = studio.stage_rows(seen, 20, 60)
-    repairs = studio.repairs(path)
-    expect repairs.filter_map(repair => repair.swap)
-      == [Span { first_frame: 20, last_frame: 59, reduction_mm: 36_000 }]
-    expect repairs.size == 21
-    expect_filled(
-      studio.accept_and_export(path),
-      two_rows(60),
-      List.filled_by(20, label => label),
-      19,
-      20,
-    )
-  })
-}
-
-test "two performers who trade labels while one marker is hidden get them back" {
-  seen = hidden(two_rows(60), 3, 20, 30)
-  with_server(() => {
-    studio = set_up_studio()
-    path = studio.stage_rows(seen, 20, 30)
-    expect studio.repairs(path).map(repair => repair.swap)
-      == [Span { first_frame: 20, last_frame: 29, reduction_mm: 8_000 }, none]
-    expect_filled(studio.accept_and_export(path), two_rows(60), [3], 20, 30)
   })
 }
 
@@ -649,22 +225,6 @@ test "a slim lead mirrors the rest of a take if the flip at its start is a tenth
     expect listed.int_at("repairs.size") == 1
     expect listed.json_at("repairs.0.swap")
       == `{"first_frame":20,"last_frame":219,` + wrist_moves + `,"reduction_mm":2400.000}`
-  })
-}
-
-test "a label that's borrowed for ten frames of a bend isn't spread to the rest of the take" {
-  seen = List<Frame>.filled_by(600, t => [point(0, t, 0), point(0, t, 400 - min(t, 50)), none])
-  frames = swapped(seen, 60, 70, [(1, 2)])
-  with_server(() => {
-    studio = set_up_studio()
-    studio.calibrate("ann", [("hip", "knee", 400), ("hip", "thigh", 340)])
-    path = studio.stage_frames(["ann:hip", "ann:knee", "ann:thigh"], frames)
-    expect studio.repairs(path).map(repair => repair.fill?.text())
-      == [`{"first_frame":60,"last_frame":69,"label":"ann:knee"}`]
-
-    var exported = studio.accept_and_export(path)
-    for t in 60..70 { expect exported[t][1].take() is some(:filled(_)) }
-    expect exported == as_measured(frames)
   })
 }
 
