@@ -72,16 +72,18 @@ pub fn Studio.stage_handshake(self) -> Text {
   "/takes/{@tom.post(day_path, handshake).text_at("id")}"
 }
 
-// Returns the take's path.
+// Returns the take's path. A limit that isn't given has the server's own default.
 pub fn Studio.stage_frames(
   self,
   labels: List<Text>,
   frames: List<Frame>,
   rate: FrameRate = 120,
-  max_gap: Size = 10,
-  tolerance_mm: Length = 20,
+  max_gap: Size? = none,
+  tolerance_mm: Length? = none,
 ) -> Text {
-  sent = Upload { name: "sample", frames_per_second: rate, max_gap, tolerance_mm, labels, frames }
+  var sent = Upload { name: "sample", frames_per_second: rate, labels, frames }
+  sent.max_gap = max_gap else sent.max_gap
+  sent.tolerance_mm = tolerance_mm else sent.tolerance_mm
   "/takes/{@tom.post(day_path, json.encode(sent)).text_at("id")}"
 }
 
@@ -92,8 +94,8 @@ pub fn Studio.stage_wrist(
   frames: List<Frame>,
   to_inner: Int = 240,
   to_outer: Int = 235,
-  max_gap: Size = 10,
-  tolerance_mm: Length = 20,
+  max_gap: Size? = none,
+  tolerance_mm: Length? = none,
 ) -> Text {
   @calibrate("ann", [
     ("elbow", "inner", to_inner),
