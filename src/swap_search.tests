@@ -1,3 +1,5 @@
+// Each test makes a take with right labels, mixes some of them up, and looks at what the search
+// makes of that. src/scenes/ has fixed examples that go through the server.
 import random
 import ./dancers { Shape, biceps, counterparts, elbow, pinky, right, second, thumb, wrist }
 import ./geometry { Point }
@@ -18,6 +20,8 @@ fn expect_untangled(dance: Capture, tangles: [Swap]) {
   expect found.map(it => (it.swap.start, it.swap.end)) == tangles.map(it => (it.start, it.end))
   expect frames == dance.frames
 }
+
+// ## Plain swaps and borrowed labels
 
 test "a clean take needs no swaps" { expect_untangled(dancers.dance(each(0..5), 240), []) }
 
@@ -65,11 +69,54 @@ test "each time that a marker borrows a hidden one's label, one swap gives it al
   expect_untangled(dance, tangles)
 }
 
+// ## Several mistakes at once
+
 test "one scrambled frame doesn't hide a swap that comes soon after it" {
   var dance = dancers.dance(each(0..5), 60)
   for edit entry in dance.frames[10] { entry = [0, 0, 0] }
   expect_untangled(dance, [swap_of(25, 35, counterparts(wrist))])
 }
+
+test "two mistakes on one arm aren't mended by trading it for its mirror image" {
+  var dance = dancers.dance(346, 240)
+  hide(edit dance.frames, each(0..second), 18, 32)
+  hide(edit dance.frames, each(0..second), 20, 27)
+  tangles = [
+    swap_of(23, 34, [(biceps, second + right + elbow)]),
+    swap_of(23, 62, [(wrist, second + right + thumb)]),
+  ]
+
+  expect search(dance, tangles).1 == dance.frames
+}
+
+test "nearly every entry of a badly tangled dance gets its label back" {
+  var tangled_count = 0, wrong_count = 0
+  for seed in 0..40 {
+    var rng = random.new(seed), dance = dancers.dance(seed, 240), tangles = List<Swap>()
+    for _ in 0..20 {
+      (start, label) = (rng.below(220), rng.below(dancers.label_count))
+      hide(edit dance.frames, label, start, start + rng.below(20))
+    }
+
+    for _ in 0..6 {
+      start = rng.below(180)
+      tangles.push(swap_of(start, start + 1 + rng.below(60), [
+        (rng.below(second), second + rng.below(second)),
+      ]))
+    }
+
+    tangled_count += tangles.sum(tangle => 2 * (tangle.end - tangle.start))
+    for at, frame in search(dance, tangles).1 {
+      for label, entry in frame {
+        if entry != dance.frames[at][label] { wrong_count += 1 }
+      }
+    }
+  }
+
+  expect wrong_count * 1_000 < tangled_count
+}
+
+// ## Where a swap begins and ends
 
 // Two wrists, which are labels 1 and 3, start 30 mm apart. Each is as far from the other's elbow as
 // from its own until frame 10, when they move apart.
@@ -96,6 +143,23 @@ test "smooth movement isn't broken for one frame's better distances" {
   expect search(recorded, []).0.is_empty()
 }
 
+test "a label that's handed over without a jump is given back once no bend explains it" {
+  // One wrist comes into sight just where the other goes out of it, and takes its label.
+  var recorded = Capture {
+    links: parting_wrists().links,
+    frames: List.filled_by(40, at => {
+      x = 5 * (at - 10).abs()
+      [point(-250 - x, 0), point(-x, 0), point(250 + x, 0), point(x, 0)]
+    }),
+  }
+
+  hide(edit recorded.frames, 3, 0, 11)
+  hide(edit recorded.frames, 1, 11, 40)
+  expect_untangled(recorded, [swap_of(11, 40, [(1, 3)])])
+}
+
+// ## Bends
+
 const inner = 1
 const outer = 2
 
@@ -104,6 +168,9 @@ const outer = 2
 fn forearm(bend: F64) -> List<Shape> {
   [[[0.0, 0.0, 0.0], [76.0, 0.0, 238.0], [0.0, 0.0, 220.0 + bend]]]
 }
+
+// Three markers on someone else.
+const passerby: Shape = [[0.0, 0.0, 0.0], [0.0, 30.0, 400.0], [300.0, 0.0, 0.0]]
 
 // The wrist bends out of the tolerance and back around the frame `middle`, quickly or slowly.
 fn bending_forearm(edit rng: random.Rng, middle: Int) -> Capture {
@@ -138,6 +205,35 @@ fn slipped_forearm(frame_count: Size) -> Capture {
   hide(edit recorded.frames, inner, 0, frame_count)
   recorded
 }
+
+test "a label that's borrowed in the middle of a bend is still given back" {
+  var recorded = slipped_forearm(240)
+  hide(edit recorded.frames, 0, 200, 220)
+  expect_untangled(recorded, [swap_of(200, 220, [(0, 3)])])
+}
+
+// A forearm, and a finger that moves with the outer marker.
+fn hand(bend: F64) -> Shape { forearm(bend)[0] + [[0.0, 90.0, 220.0 + bend / 2.0]] }
+
+// Under a hidden marker's label, the bent one would no longer be measured against its neighbor, and
+// that would take the neighbor's whole error off the disagreement.
+test "a marker isn't given a hidden one's label to cover up its neighbor's mistake" {
+  var rng = random.new(each(0..300))
+  (finger, stranger) = (3, rng.between(4, 6))
+  (width, depth) = (F64(rng.between(10, 60)), F64(rng.between(22, 40)))
+  var recorded = dancers.sway(edit rng, 240, [hand(0.0), passerby], at => {
+    [hand(depth * (-(F64(at - 120) / width).powi(2)).exp()), passerby]
+  })
+
+  // The finger is calibrated against the outer marker, and perhaps the elbow.
+  anchors: List<Size> = if rng.chance(0.5) { [outer] } else { [outer, 0] }
+  recorded.links.retain(link => link.a != finger or anchors.has(link.b))
+  hide(edit recorded.frames, inner, rng.below(100), 240 - rng.below(80))
+  start = rng.between(100, 140)
+  expect_untangled(recorded, [swap_of(start, start + rng.between(1, 40), [(finger, stranger)])])
+}
+
+// ## Long bends are searched in time
 
 // Puts a marker 40 mm out of place for one frame.
 fn glitch(edit recorded: Capture, at: Size, label: Size) {
@@ -185,47 +281,7 @@ test "a wrist that fits as well either way round isn't searched again at each be
   expect_untangled(Capture { links, frames }, [])
 }
 
-test "a label that's borrowed in the middle of a bend is still given back" {
-  var recorded = slipped_forearm(240)
-  hide(edit recorded.frames, 0, 200, 220)
-  expect_untangled(recorded, [swap_of(200, 220, [(0, 3)])])
-}
-
-// A forearm, and a finger that moves with the outer marker.
-fn hand(bend: F64) -> Shape { forearm(bend)[0] + [[0.0, 90.0, 220.0 + bend / 2.0]] }
-
-// Under a hidden marker's label, the bent one would no longer be measured against its neighbor, and
-// that would take the neighbor's whole error off the disagreement.
-test "a marker isn't given a hidden one's label to cover up its neighbor's mistake" {
-  var rng = random.new(each(0..300))
-  (finger, stranger) = (3, rng.between(4, 6))
-  (width, depth) = (F64(rng.between(10, 60)), F64(rng.between(22, 40)))
-  var recorded = dancers.sway(edit rng, 240, [hand(0.0), passerby], at => {
-    [hand(depth * (-(F64(at - 120) / width).powi(2)).exp()), passerby]
-  })
-
-  // The finger is calibrated against the outer marker, and perhaps the elbow.
-  anchors: List<Size> = if rng.chance(0.5) { [outer] } else { [outer, 0] }
-  recorded.links.retain(link => link.a != finger or anchors.has(link.b))
-  hide(edit recorded.frames, inner, rng.below(100), 240 - rng.below(80))
-  start = rng.between(100, 140)
-  expect_untangled(recorded, [swap_of(start, start + rng.between(1, 40), [(finger, stranger)])])
-}
-
-test "a label that's handed over without a jump is given back once no bend explains it" {
-  // One wrist comes into sight just where the other goes out of it, and takes its label.
-  var recorded = Capture {
-    links: parting_wrists().links,
-    frames: List.filled_by(40, at => {
-      x = 5 * (at - 10).abs()
-      [point(-250 - x, 0), point(-x, 0), point(250 + x, 0), point(x, 0)]
-    }),
-  }
-
-  hide(edit recorded.frames, 3, 0, 11)
-  hide(edit recorded.frames, 1, 11, 40)
-  expect_untangled(recorded, [swap_of(11, 40, [(1, 3)])])
-}
+// ## Heads, which fit either way round
 
 // The front may be a little wider than the back.
 fn headband(width: F64, depth: F64, taper: F64) -> Shape {
@@ -262,44 +318,7 @@ test "two swapped markers on a head are swapped back, and not their mirror image
   expect_untangled(two_heads(edit rng, 60), [swap_of(20, 40, [pair])])
 }
 
-test "two mistakes on one arm aren't mended by trading it for its mirror image" {
-  var dance = dancers.dance(346, 240)
-  hide(edit dance.frames, each(0..second), 18, 32)
-  hide(edit dance.frames, each(0..second), 20, 27)
-  tangles = [
-    swap_of(23, 34, [(biceps, second + right + elbow)]),
-    swap_of(23, 62, [(wrist, second + right + thumb)]),
-  ]
-
-  expect search(dance, tangles).1 == dance.frames
-}
-
-test "nearly every entry of a badly tangled dance gets its label back" {
-  var tangled_count = 0, wrong_count = 0
-  for seed in 0..40 {
-    var rng = random.new(seed), dance = dancers.dance(seed, 240), tangles = List<Swap>()
-    for _ in 0..20 {
-      (start, label) = (rng.below(220), rng.below(dancers.label_count))
-      hide(edit dance.frames, label, start, start + rng.below(20))
-    }
-
-    for _ in 0..6 {
-      start = rng.below(180)
-      tangles.push(swap_of(start, start + 1 + rng.below(60), [
-        (rng.below(second), second + rng.below(second)),
-      ]))
-    }
-
-    tangled_count += tangles.sum(tangle => 2 * (tangle.end - tangle.start))
-    for at, frame in search(dance, tangles).1 {
-      for label, entry in frame {
-        if entry != dance.frames[at][label] { wrong_count += 1 }
-      }
-    }
-  }
-
-  expect wrong_count * 1_000 < tangled_count
-}
+// ## Whole bodies
 
 // Two bodies with `size` markers each, of which the second is a fifth larger. A marker is
 // calibrated against the three before it.
@@ -385,9 +404,7 @@ const symmetric_parts: List<Shape> = [
   [[0.0, 0.0, 0.0], [120.0, -50.0, -60.0], [120.0, 50.0, -60.0], [190.0, 0.0, -60.0]],
 ]
 
-const passerby: Shape = [[0.0, 0.0, 0.0], [0.0, 30.0, 400.0], [300.0, 0.0, 0.0]]
-
-// One of those parts, and three markers on someone else, who has the last labels.
+// One of those parts, and the passerby, who has the last labels.
 fn passing_pair(edit rng: random.Rng, frame_count: Size) -> Capture {
   part = rng.choice(symmetric_parts) else panic("there are two")
   shapes: List<Shape> = [part, passerby]
