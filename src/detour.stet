@@ -3,7 +3,7 @@
 // judges the swap as if they had made no detour.
 import ./capture { Frame }
 import ./handover
-import ./movement
+import ./movement { Direction }
 import ./skeleton { Skeleton }
 import ./stray
 import ./swap { Exchange, Swap }
@@ -70,7 +70,7 @@ fn Run.carry_on(edit self, body: Skeleton, frames: [Frame], from: Cut) -> End {
       return if 10 * beyond < @length() { :barely_shown } else { :shown }
     }
 
-    back = last_return(fates, cut.direction.step) else return :doubtful
+    back = last_return(fates, cut.direction) else return :doubtful
     piece = swap_span.extend_from(body, frames, back.entry, exchanges).swap
     cut = Cut.of(piece, cut.direction)
     @pieces.push(piece)
@@ -87,18 +87,18 @@ fn Run.has_clear_lead(self, body: Skeleton, frames: [Frame]) -> Bool {
 }
 
 // Where the last of the markers is back, if they all come back.
-fn last_return(fates: [Fate], step: Int) -> Return? {
+fn last_return(fates: [Fate], direction: Direction) -> Return? {
   if fates.has(:unknown) { return none }
   fates
     .filter_map(fate => if fate is :returns(back) { back } else { none })
-    .max_by(back => back.entry.at * step)
+    .max_by(back => back.entry.at * direction.step)
 }
 
 // The fates of the swap's markers that are handed over at the cut, up to one that confirms it.
 fn fates_at(body: Skeleton, frames: [Frame], cut: Cut, exchanges: [Exchange]) -> List<Fate> {
   var fates = List<Fate>()
   for label in swap.labels_of(exchanges) {
-    wanted = swap.source_of(exchanges.reversed(), label)
+    wanted = swap.destination_of(exchanges, label)
     fate = fate_of(body, frames, cut, label, wanted) else continue
     fates.push(fate)
     if fate is :confirms { break }
@@ -111,9 +111,8 @@ fn fates_at(body: Skeleton, frames: [Frame], cut: Cut, exchanges: [Exchange]) ->
 // `wanted`.
 fn fate_of(body: Skeleton, frames: [Frame], cut: Cut, own: Size, wanted: Size) -> Fate? {
   // While it's hidden, its label may be taken at any cut up to that label's next sighting.
-  step = cut.direction.step
-  next = movement.nearest(frames, own, cut.reversed().inner_frame(), step)
-  last = next.map(seen => Cut.past(seen.at - step, cut.direction)) else cut
+  next = movement.nearest(frames, own, cut.reversed().inner_frame(), cut.direction)
+  last = next.map(seen => Cut.past(seen.at - cut.direction.step, cut.direction)) else cut
   var worn = next_label(body, frames, own, cut, (last.at - cut.at).abs() + 1) else {
     return if handover.happens_at(body, frames, [own], last) { :unknown } else { none }
   }
@@ -140,7 +139,7 @@ fn next_label(body: Skeleton, frames: [Frame], label: Size, from: Cut, limit: In
     if not 0 < cut.at < frames.size { break }
     if (cut == from or may_hand_over(body, frames, label, cut))
         and handover.partner(body, frames, label, cut) is some(outer) {
-      seen = try movement.nearest(frames, outer, cut.reversed().inner_frame(), cut.direction.step)
+      seen = try movement.nearest(frames, outer, cut.reversed().inner_frame(), cut.direction)
       return Worn { label: outer, entry: Cut.past(seen.at, cut.reversed().direction) }
     }
 

@@ -36,7 +36,7 @@ pub fn undo(
   var suspects = copy labels, exchanges = List<Exchange>()
   while suspects.pop() is some(label) {
     for it in find(body, frames, label, cut) {
-      holder = swap.source_of(exchanges.reversed(), it.inner)
+      holder = swap.destination_of(exchanges, it.inner)
       if holder == it.outer { continue }
       if exchanges.size == limit { return none }
       exchanges.push(Exchange { a: it.outer, b: holder })
@@ -88,9 +88,9 @@ fn find(body: Skeleton, frames: [Frame], label: Size, cut: Cut) -> List<Handover
 // The label outside the cut of the marker that has this one inside it. Each has to be the other's
 // best match, since a marker may well pass through the place where a hidden one was last seen.
 pub fn partner(body: Skeleton, frames: [Frame], label: Size, cut: Cut) -> Size? {
-  (inside, step) = (cut.inner_frame(), cut.direction.step)
-  outer = try movement.best_match(frames, label, inside, step, body.tolerance)
+  outer = try movement.best_match(frames, label, cut.inner_frame(), cut.direction, body.tolerance)
   if outer == label { return none }
-  inner = try movement.best_match(frames, outer, inside + step, -step, body.tolerance)
+  back = cut.reversed()
+  inner = try movement.best_match(frames, outer, back.inner_frame(), back.direction, body.tolerance)
   if inner == label { outer } else { none }
 }

@@ -5,6 +5,16 @@ import ./geometry { Point }
 // Movement says nothing about a marker that's been hidden for more frames than this.
 pub const longest_gap = 30
 
+// A way through the take. Adding `step` to a frame's number gives the next one that way.
+pub table Direction | step: Int {
+  earlier           | -1
+  later             | 1
+}
+
+pub fn Direction.reversed(self) -> Direction {
+  if self is :earlier { :later } else { :earlier }
+}
+
 pub data Sighting { at: Int, point: Point }
 
 // Two sightings that are `span` frames apart, taken to be of one marker. `miss` is how far one is
@@ -20,8 +30,8 @@ pub fn Join.is_jump(self, tolerance: Int) -> Bool { @miss > tolerance * @span }
 // Joins the last sighting of `earlier` before the frame `cut` to the first of `later` from there
 // on. Returns none if there are no such sightings, or they're too far apart in time.
 pub fn join(frames: [Frame], cut: Int, earlier: Size, later: Size) -> Join? {
-  last = try nearest(frames, earlier, cut - 1, -1)
-  first = try nearest(frames, later, cut, 1)
+  last = try nearest(frames, earlier, cut - 1, :earlier)
+  first = try nearest(frames, later, cut, :later)
   span = first.at - last.at
   if span - 1 > longest_gap { return none }
 
@@ -29,7 +39,7 @@ pub fn join(frames: [Frame], cut: Int, earlier: Size, later: Size) -> Join? {
   // of standing still, of carrying on from before, and of going back from after.
   var miss = geometry.distance(last.point, first.point)
   (behind, ahead) =
-    (nearest(frames, earlier, last.at - 1, -1), nearest(frames, later, first.at + 1, 1))
+    (nearest(frames, earlier, last.at - 1, :earlier), nearest(frames, later, first.at + 1, :later))
   if behind is some(before) { miss = min(miss, span * acceleration(before, last, first)) }
   if ahead is some(after) { miss = min(miss, span * acceleration(last, first, after)) }
 
@@ -61,18 +71,25 @@ pub fn misfit(joined: Join?, tolerance: Int) -> Int {
 }
 
 // Of the markers that are next seen beyond the frame `from`, the label of the one that best carries
-// on this label's movement, if any does so steadily. `step` is 1 for later frames, or -1.
-pub fn best_match(frames: [Frame], label: Size, from: Int, step: Int, tolerance: Int) -> Size? {
-  ours = try heading(frames, label, from, -step)
+// on this label's movement, if any does so steadily.
+pub fn best_match(
+  frames: [Frame],
+  label: Size,
+  from: Int,
+  direction: Direction,
+  tolerance: Int,
+) -> Size? {
+  ours = try heading(frames, label, from, direction.reversed())
+  beyond = from + direction.step
   var best: Size? = none, least = 0
   for other in 0..frames[0].size {
-    theirs = heading(frames, other, from + step, step) else continue
+    theirs = heading(frames, other, beyond, direction) else continue
     if not ours.may_reach(theirs.seen, tolerance) and not theirs.may_reach(ours.seen, tolerance) {
       continue
     }
 
-    (earlier, later) = if step > 0 { (label, other) } else { (other, label) }
-    here = misfit(join(frames, max(from, from + step), earlier, later), tolerance)
+    (earlier, later) = if direction is :later { (label, other) } else { (other, label) }
+    here = misfit(join(frames, max(from, beyond), earlier, later), tolerance)
     if here >= least { continue }
 
     // A sighting in between may be of the same marker, and then it changed labels at another cut.
@@ -89,19 +106,19 @@ pub fn best_match(frames: [Frame], label: Size, from: Int, step: Int, tolerance:
 // A marker's nearest sighting, and the next one beyond that.
 data Heading { seen: Sighting, further: Sighting }
 
-fn heading(frames: [Frame], label: Size, from: Int, step: Int) -> Heading? {
-  seen = try nearest(frames, label, from, step)
-  Heading { seen, further: nearest(frames, label, seen.at + step, step) else seen }
+fn heading(frames: [Frame], label: Size, from: Int, direction: Direction) -> Heading? {
+  seen = try nearest(frames, label, from, direction)
+  Heading { seen, further: nearest(frames, label, seen.at + direction.step, direction) else seen }
 }
 
 // Whether standing still or carrying on would bring it within the tolerance of the target on each
 // axis. This rules out nearly every marker, for a fraction of what `join` costs.
 fn Heading.may_reach(self, target: Sighting, tolerance: Int) -> Bool {
-  (span, lead) = (target.at - @seen.at, @seen.at - @further.at)
+  (span, last_span) = (target.at - @seen.at, @seen.at - @further.at)
   [0, 1, 2].all(axis => @seen.offset_to(target, axis).abs() <= tolerance)
-    or (lead != 0 and [0, 1, 2].all(axis => {
-      miss = @seen.offset_to(target, axis) * lead - @further.offset_to(@seen, axis) * span
-      miss.abs() <= tolerance * lead.abs()
+    or (last_span != 0 and [0, 1, 2].all(axis => {
+      miss = @seen.offset_to(target, axis) * last_span - @further.offset_to(@seen, axis) * span
+      miss.abs() <= tolerance * last_span.abs()
     }))
 }
 
@@ -125,10 +142,10 @@ pub fn largest_miss(frames: [Frame], label: Size) -> Int {
   largest
 }
 
-// Looks from the frame `from`, forward if `step` is 1 and backward if it's -1.
-pub fn nearest(frames: [Frame], label: Size, from: Int, step: Int) -> Sighting? {
+// The label's first sighting from the frame `from` on, as far as movement is followed.
+pub fn nearest(frames: [Frame], label: Size, from: Int, direction: Direction) -> Sighting? {
   for hidden in 0..=longest_gap {
-    at = from + hidden * step
+    at = from + hidden * direction.step
     frame = try frames.get(at)
     if frame[label] is some(point) { return Sighting { at, point } }
   }

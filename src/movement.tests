@@ -26,9 +26,10 @@ test "movement says nothing at the ends of a take, or across more than 30 hidden
 test "a marker's best match is the label under which it carries on, in either direction" {
   (first, second) = (track([0, 50, 100, none, none]), track([none, 400, 400, 150, 200]))
   frames = List.filled_by(5, at => first[at] + second[at])
-  expect best_match(frames, 0, 2, 1, 20_000) == 1 and best_match(frames, 1, 3, -1, 20_000) == 0
-  expect best_match(frames, 0, 1, 1, 20_000) == 0
-  expect best_match(frames, 1, 2, 1, 20_000) is none
+  expect best_match(frames, 0, 2, :later, 20_000) == 1
+    and best_match(frames, 1, 3, :earlier, 20_000) == 0
+  expect best_match(frames, 0, 1, :later, 20_000) == 0
+  expect best_match(frames, 1, 2, :later, 20_000) is none
 }
 
 test "an even turn across a gap is steady, and the largest leaps can be measured" {

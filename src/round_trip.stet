@@ -4,7 +4,7 @@ import ./capture { Frame }
 import ./handover
 import ./skeleton { Skeleton }
 import ./swap { Exchange, Swap }
-import ./swap_span { Candidate, Cut, Direction, jump_weight }
+import ./swap_span { Candidate, Cut, jump_weight }
 
 // Returns none unless the swap reduces the disagreement. For a borrowed label any reduction will
 // do, but two markers that are both seen may be mirror images.
@@ -16,7 +16,7 @@ pub fn guess(body: Skeleton, frames: [Frame], entry: Cut, exchanges: [Exchange])
 
   reduction = trip.reduction(body.links_touching(labels), frames)
   if reduction <= 0 { return none }
-  healed = Direction.all.sum(direction => Cut.of(trip, direction).healed(body, frames, exchanges))
+  healed = Cut.ends_of(trip).sum(cut => cut.healed(body, frames, exchanges))
   Candidate { swap: trip, score: reduction + jump_weight * healed }
 }
 

@@ -71,7 +71,6 @@ fn strays(body: Skeleton, frame: Frame, exchanges: [Exchange]) -> List<Size> {
       label == moved or body.blame(frame, label) > body.blame(frame, moved)
     }))
     .filter(label => {
-      body.blame(frame, label) > 0
-        and body.blame(after, swap.source_of(exchanges.reversed(), label)) >= 0
+      body.blame(frame, label) > 0 and body.blame(after, swap.destination_of(exchanges, label)) >= 0
     })
 }

@@ -38,6 +38,11 @@ pub fn source_of(exchanges: [Exchange], label: Size) -> Size {
   source
 }
 
+// The label to which the exchanges take the entry of `label`, which is the one its marker is given.
+pub fn destination_of(exchanges: [Exchange], label: Size) -> Size {
+  source_of(exchanges.reversed(), label)
+}
+
 // The fewest exchanges that do the same. They don't mention a label that gets its own entry back.
 pub fn simplified(exchanges: [Exchange]) -> List<Exchange> {
   arranging(labels_of(exchanges), label => source_of(exchanges, label))

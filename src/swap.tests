@@ -18,6 +18,7 @@ test "two exchanges rotate three labels" {
   expect relabel([at(0), at(1), at(2)], exchanges) == [at(1), at(2), at(0)]
   expect labels_of(exchanges) == [0, 1, 2]
   expect [0, 1, 2, 3].map(label => source_of(exchanges, label)) == [1, 2, 0, 3]
+  expect [0, 1, 2, 3].map(label => destination_of(exchanges, label)) == [2, 0, 1, 3]
 }
 
 type FewLabels = Size where it < 5

@@ -2,7 +2,7 @@
 // is where the distances say least, so the continuity of movement counts too.
 import ./capture { Frame }
 import ./handover
-import ./movement { Join }
+import ./movement { Direction, Join }
 import ./round_trip
 import ./skeleton { Skeleton, max_exchanges }
 import ./swap { Exchange, Swap }
@@ -12,11 +12,6 @@ pub const jump_weight = 8
 
 // The search gives up once it has lost this many tolerances since the best frame that it saw.
 const patience = 20
-
-pub table Direction | step: Int {
-  earlier           | -1
-  later             | 1
-}
 
 // A swap's boundary in one direction. `at` is the frame after it.
 pub data Cut { at: Int, direction: Direction }
@@ -39,9 +34,7 @@ pub fn Cut.inner_frame(self) -> Int {
 }
 
 // The same boundary, for a swap on its other side.
-pub fn Cut.reversed(self) -> Cut {
-  Cut { at: @at, direction: if @direction is :earlier { :later } else { :earlier } }
-}
+pub fn Cut.reversed(self) -> Cut { Cut { at: @at, direction: @direction.reversed() } }
 
 // The cut that's one frame further out.
 pub fn Cut.further(self) -> Cut { Cut { at: @at + @direction.step, direction: @direction } }

@@ -114,8 +114,8 @@ fn step_for(
 // saves most of the work in a take that's scrambled throughout.
 fn is_unsteady_outside(body: Skeleton, frames: [Frame], cut: Cut, label: Size) -> Bool {
   outer_cut = match cut.direction {
-    :earlier => movement.nearest(frames, label, cut.at - 1, -1)?.at
-    :later => movement.nearest(frames, label, cut.at, 1).map(seen => seen.at + 1)
+    :earlier => movement.nearest(frames, label, cut.at - 1, :earlier)?.at
+    :later => movement.nearest(frames, label, cut.at, :later).map(seen => seen.at + 1)
   }
 
   outer_cut is some(at)
