@@ -2,12 +2,13 @@
 // it, and such an end looks like evidence. So this follows the markers through the mistake, and
 // judges the swap as if they had made no detour.
 import ./capture { Frame }
+import ./cut { Cut }
 import ./handover
 import ./movement { Direction }
 import ./skeleton { Skeleton }
 import ./stray
 import ./swap { Exchange, Swap }
-import ./swap_span { Cut, slim_lead }
+import ./swap_span { slim_lead }
 
 // How many labels a marker is followed through. In a scrambled take, there's no end to them.
 const max_handovers = 8
@@ -111,7 +112,7 @@ fn fates_at(body: Skeleton, frames: [Frame], cut: Cut, exchanges: [Exchange]) ->
 // `wanted`.
 fn fate_of(body: Skeleton, frames: [Frame], cut: Cut, own: Size, wanted: Size) -> Fate? {
   // While it's hidden, its label may be taken at any cut up to that label's next sighting.
-  next = movement.nearest(frames, own, cut.reversed().inner_frame(), cut.direction)
+  next = movement.nearest(frames, own, cut.outer_frame(), cut.direction)
   last = next.map(seen => Cut.past(seen.at - cut.direction.step, cut.direction)) else cut
   var worn = next_label(body, frames, own, cut, (last.at - cut.at).abs() + 1) else {
     return if handover.happens_at(body, frames, [own], last) { :unknown } else { none }
@@ -139,8 +140,8 @@ fn next_label(body: Skeleton, frames: [Frame], label: Size, from: Cut, limit: In
     if not 0 < cut.at < frames.size { break }
     if (cut == from or may_hand_over(body, frames, label, cut))
         and handover.partner(body, frames, label, cut) is some(outer) {
-      seen = try movement.nearest(frames, outer, cut.reversed().inner_frame(), cut.direction)
-      return Worn { label: outer, entry: Cut.past(seen.at, cut.reversed().direction) }
+      seen = try movement.nearest(frames, outer, cut.outer_frame(), cut.direction)
+      return Worn { label: outer, entry: Cut.past(seen.at, cut.direction.reversed()) }
     }
 
     cut = cut.further()

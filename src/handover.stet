@@ -1,10 +1,10 @@
 // Notices handovers, where a marker leaves one label and carries on its movement under another.
 // That's how a mistake begins and ends, and how it changes partway through.
 import ./capture { Frame }
+import ./cut { Cut }
 import ./movement
 import ./skeleton { Skeleton, max_exchanges }
 import ./swap { Exchange }
-import ./swap_span { Cut }
 
 // How many frames away a handover is looked for.
 pub const reach = 600
@@ -16,7 +16,7 @@ data Handover { outer: Size, inner: Size }
 // cut. While its markers are hidden, a handover could be at any of several cuts. So the walk goes
 // on to the last of those, and ignores one whose marker it hasn't seen, which may be behind it.
 pub fn stops_walk(body: Skeleton, frames: [Frame], labels: [Size], from: Size, cut: Cut) -> Bool {
-  beyond = frames.get(cut.reversed().inner_frame()) else return false
+  beyond = frames.get(cut.outer_frame()) else return false
   walked = frames[min(from, cut.at)..max(from + 1, cut.at)]
   labels.any(label => find(body, frames, label, cut).any(it => {
     (beyond[it.outer] is not none or beyond[it.inner] is not none)
@@ -47,6 +47,12 @@ pub fn undo(
   if exchanges.is_empty() { none } else { exchanges }
 }
 
+// Whether their labels are handed over at the cut, in just the way that the exchanges undo.
+pub fn is_undone_by(body: Skeleton, frames: [Frame], cut: Cut, exchanges: [Exchange]) -> Bool {
+  undo(body, frames, swap.labels_of(exchanges), cut) is some(undone)
+    and swap.are_alike(undone, exchanges)
+}
+
 // Whether one of the labels is seen just inside the cut, and its steady movement ends there in a
 // handover.
 pub fn breaks_off(body: Skeleton, frames: [Frame], labels: [Size], cut: Cut) -> Bool {
@@ -67,8 +73,7 @@ fn find(body: Skeleton, frames: [Frame], label: Size, cut: Cut) -> List<Handover
   var looks_out = true, looks_in = true
   if cut.is_steady(body, frames, label, label) {
     // A marker that goes out of sight and comes back may have worn another label meanwhile.
-    (inside, outside) =
-      (frames[cut.inner_frame()][label], frames[cut.reversed().inner_frame()][label])
+    (inside, outside) = (frames[cut.inner_frame()][label], frames[cut.outer_frame()][label])
     looks_out = inside is not none and outside is none
     looks_in = inside is none and outside is not none
   }

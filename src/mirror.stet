@@ -2,6 +2,7 @@
 // a foot nearly fit either way round, so no broken distance shows that they're mirrored, and a swap
 // that has them wrong still gains plenty from its other markers.
 import ./capture { Frame }
+import ./cut { Cut }
 import ./detour
 import ./handover
 import ./movement { Join }
@@ -9,7 +10,7 @@ import ./round_trip
 import ./skeleton { Skeleton }
 import ./stray
 import ./swap { Exchange, Swap }
-import ./swap_span { Cut, is_clear_lead, is_well_founded }
+import ./swap_span { is_clear_lead, is_well_founded }
 
 // ## Before a mix-up's swaps are made
 
@@ -110,7 +111,7 @@ pub fn left_at(body: Skeleton, uploaded: [Frame], frames: [Frame], end: Cut, lab
 fn next_flip(body: Skeleton, uploaded: [Frame], frames: [Frame], end: Cut, label: Size) -> Flip? {
   var cut = end
   for _ in 0..handover.reach {
-    beyond = cut.reversed().inner_frame()
+    beyond = cut.outer_frame()
     if not 0 <= beyond < frames.size { break }
     is_steady = cut.is_steady(body, frames, label, label)
     if (cut == end or not is_steady) and flip_at(body, frames, cut, label) is some(flip) {
@@ -147,7 +148,7 @@ fn side_from(
 ) -> Side? {
   stretch = round_trip.find(body, frames, entry, [pair])
     else swap_span.extend_from(body, frames, entry, [pair]).swap
-  exit = Cut.of(stretch, entry.reversed().direction)
+  exit = entry.far_end(stretch)
   if exit.healed(body, frames, [pair]) < -body.tolerance { return none }
 
   var restored = 0
@@ -159,7 +160,7 @@ fn side_from(
     }
   }
 
-  Side { swap: stretch, is_closed: exit.is_mended(body, frames, [pair]), restored }
+  Side { swap: stretch, is_closed: handover.is_undone_by(body, frames, exit, [pair]), restored }
 }
 
 // The swap that turns back a pair with this label, if it's mirrored from `start` on, and from one

@@ -1,10 +1,11 @@
 // Finds where a marker takes another label, and later gives it back. Its movement then shows the
 // whole swap, so the distances only have to be better in all, however deep a bend is.
 import ./capture { Frame }
+import ./cut { Cut }
 import ./handover
 import ./skeleton { Skeleton }
 import ./swap { Exchange, Swap }
-import ./swap_span { Candidate, Cut, jump_weight }
+import ./swap_span { Candidate, jump_weight }
 
 // Returns none unless the swap reduces the disagreement. For a borrowed label any reduction will
 // do, but two markers that are both seen may be mirror images.
@@ -31,6 +32,6 @@ pub fn find(body: Skeleton, frames: [Frame], entry: Cut, exchanges: [Exchange]) 
   })
 
   trip = try swap_span.up_to_handover(body, frames, entry, exchanges)
-  exit = Cut.of(trip, entry.reversed().direction)
-  if exit.is_mended(body, frames, exchanges) { trip } else { none }
+  exit = entry.far_end(trip)
+  if handover.is_undone_by(body, frames, exit, exchanges) { trip } else { none }
 }

@@ -1,10 +1,11 @@
 // Keeps a stray from leading to a swap. That's a marker which has fallen off, or a reflection. Its
 // distances are so far off that moving it, or a neighbor, can gain more than a real swap does.
 import ./capture { Frame }
+import ./cut { Cut }
 import ./handover
 import ./skeleton { Skeleton }
 import ./swap { Exchange, Swap }
-import ./swap_span { Cut, is_clear_lead }
+import ./swap_span { is_clear_lead }
 
 // It takes two of three: no handover at either end, an odd end, and a lead that's due to strays. A
 // real swap may have any one of them. In a tangle, it may also end at a neighbor's handover.

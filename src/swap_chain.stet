@@ -2,11 +2,12 @@
 // swap of its own, which carries on the movement of the stretch next to it. They're weighed
 // together, since a mirrored wrist fits its distances, and may only show at the mix-up's far end.
 import ./capture { Frame }
+import ./cut { Cut }
 import ./detour
 import ./handover
 import ./skeleton { Skeleton, max_exchanges }
 import ./swap { Exchange, Swap }
-import ./swap_span { Candidate, Cut, jump_weight }
+import ./swap_span { Candidate, jump_weight }
 
 // One end of a chain, and the exchanges that are made up to it.
 pub data End { cut: Cut, exchanges: List<Exchange> }
@@ -45,7 +46,7 @@ fn Chain.carry_on(edit self, body: Skeleton, frames: [Frame], from: Cut) {
     // A stretch that fits as it is may be mirrored, or it may be right and the chain mirrored. So
     // it only counts if its far end shows that it's wrong too, and a shorter one is likelier.
     if not swap_span.shows_in_distances(body, frames, next) {
-      if exit.is_mended(body, frames, next.exchanges) {
+      if handover.is_undone_by(body, frames, exit, next.exchanges) {
         healed = entry.healed(body, frames, undone) - (next.end - next.start)
         @swaps.push(next)
       }

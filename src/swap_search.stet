@@ -1,5 +1,6 @@
 // Finds the swaps to propose for a take.
 import ./capture { Capture, Frame, Link }
+import ./cut { Cut }
 import ./detour
 import ./handover
 import ./mirror
@@ -8,7 +9,7 @@ import ./skeleton { Skeleton }
 import ./stray
 import ./swap { Exchange, Swap, disagreement }
 import ./swap_chain { Chain }
-import ./swap_span { Candidate, Cut }
+import ./swap_span { Candidate }
 import ./swap_trace { max_traced }
 
 // `reduction` is what the swap takes off the disagreement, in micrometers.

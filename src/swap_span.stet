@@ -1,8 +1,9 @@
 // Decides when a swap begins and ends. Labels get swapped where markers are close together, which
 // is where the distances say least, so the continuity of movement counts too.
 import ./capture { Frame }
+import ./cut { Cut }
 import ./handover
-import ./movement { Direction, Join }
+import ./movement { Direction }
 import ./round_trip
 import ./skeleton { Skeleton, max_exchanges }
 import ./swap { Exchange, Swap }
@@ -12,55 +13,6 @@ pub const jump_weight = 8
 
 // The search gives up once it has lost this many tolerances since the best frame that it saw.
 const patience = 20
-
-// A swap's boundary in one direction. `at` is the frame after it.
-pub data Cut { at: Int, direction: Direction }
-
-pub fn Cut.of(stretch: Swap, direction: Direction) -> Cut {
-  Cut { at: if direction is :earlier { stretch.start } else { stretch.end }, direction }
-}
-
-pub fn Cut.ends_of(stretch: Swap) -> List<Cut> {
-  Direction.all.map(direction => Cut.of(stretch, direction))
-}
-
-// The cut that has this frame just inside it.
-pub fn Cut.past(frame: Int, direction: Direction) -> Cut {
-  Cut { at: if direction is :earlier { frame } else { frame + 1 }, direction }
-}
-
-pub fn Cut.inner_frame(self) -> Int {
-  if @direction is :earlier { @at } else { @at - 1 }
-}
-
-// The same boundary, for a swap on its other side.
-pub fn Cut.reversed(self) -> Cut { Cut { at: @at, direction: @direction.reversed() } }
-
-// The cut that's one frame further out.
-pub fn Cut.further(self) -> Cut { Cut { at: @at + @direction.step, direction: @direction } }
-
-// Of the cuts at which a swap that has this one could have its other end, the nearest that passes
-// the test. It's at most `limit` frames away.
-pub fn Cut.first_exit(self, frames: [Frame], limit: Int, passes: fn(Cut) -> Bool) -> Cut? {
-  direction = @reversed().direction
-  for walked in 0..limit {
-    cut = Cut.past(@inner_frame() + walked * direction.step, direction)
-    if not 0 < cut.at < frames.size { break }
-    if passes(cut) { return cut }
-  }
-
-  none
-}
-
-// The nearest frame inside the cut that passes the test, as far as movement is followed.
-pub fn Cut.nearest_frame(self, frames: [Frame], passes: fn(Frame) -> Bool) -> Size? {
-  for skipped in 0..=movement.longest_gap {
-    at = @inner_frame() - skipped * @direction.step
-    if passes(try frames.get(at)) { return at }
-  }
-
-  none
-}
 
 // `score` is what the swap gains by reaching the cut.
 data Edge { cut: Cut, score: Int }
@@ -86,7 +38,7 @@ pub fn extend_from(
   exchanges: [Exchange],
 ) -> Candidate {
   from = entry.inner_frame()
-  exit = find_edge(body, frames, from, exchanges, entry.reversed().direction)
+  exit = find_edge(body, frames, from, exchanges, entry.direction.reversed())
   Candidate {
     swap: between(entry, exit.cut, exchanges),
     score: body.gain(frames[from], exchanges) + exit.score,
@@ -155,7 +107,7 @@ fn Candidate.spreads_a_mistake(self, body: Skeleton, frames: [Frame]) -> Bool {
   exchanges = @swap.exchanges
   is_flawed = frames[@swap.start..@swap.end].any(frame => body.leaves_broken(frame, exchanges))
     or @cuts().any(cut => cut.healed(body, frames, exchanges) < 0)
-  mended = @cuts().filter(cut => cut.is_mended(body, frames, exchanges))
+  mended = @cuts().filter(cut => handover.is_undone_by(body, frames, cut, exchanges))
   is_flawed
     and not mended.is_empty()
     and mended.all(cut => round_trip.find(body, frames, cut.reversed(), exchanges) is not none)
@@ -179,7 +131,7 @@ fn find_edge(
     // Past a handover, other exchanges are needed, even if these would fit the distances. A jump
     // that's left there isn't charged to this swap, since the next stretch's can mend it.
     if handover.stops_walk(body, frames, labels, from, cut)
-        and not cut.is_outvoted(body, frames, exchanges) {
+        and not is_outvoted(body, frames, cut, exchanges) {
       last = Edge { cut, score: gained + jump_weight * max(healed, 0) }
       return if best is some(known) and known.score > last.score { known } else { last }
     }
@@ -201,66 +153,12 @@ fn find_edge(
   }
 }
 
-// The label's movement across the cut, if inside the swap it's given the entries of `source`.
-pub fn Cut.join(self, frames: [Frame], label: Size, source: Size) -> Join? {
-  match @direction {
-    :earlier => movement.join(frames, @at, label, source)
-    :later => movement.join(frames, @at, source, label)
-  }
-}
-
-pub fn Cut.is_steady(self, body: Skeleton, frames: [Frame], label: Size, source: Size) -> Bool {
-  @join(frames, label, source) is some(joined) and joined.is_steady(body.tolerance)
-}
-
-pub fn Cut.misfit(self, body: Skeleton, frames: [Frame], label: Size, source: Size) -> Int {
-  movement.misfit(@join(frames, label, source), body.tolerance)
-}
-
-// How much steadier the movement across the cut is with the exchanges made up to it.
-pub fn Cut.healed(self, body: Skeleton, frames: [Frame], exchanges: [Exchange]) -> Int {
-  swap.labels_of(exchanges).sum(label => {
-    source = swap.source_of(exchanges, label)
-    @misfit(body, frames, label, label) - @misfit(body, frames, label, source)
-  })
-}
-
-// Whether the movement can be followed across the cut: under one of the labels, or from one to
-// another. It can't at an end of the take, or in a long gap.
-pub fn Cut.tells(self, body: Skeleton, frames: [Frame], exchanges: [Exchange]) -> Bool {
-  swap.labels_of(exchanges).any(label => {
-    swapped = @join(frames, label, swap.source_of(exchanges, label))
-    @join(frames, label, label) is not none
-      or (swapped is some(it) and it.is_steady(body.tolerance))
-  })
-}
-
 // Among a whole body's markers, one may well turn up after a gap where another was heading. That
 // doesn't end a large swap, if none is seen to jump and they carry on best as they are.
-fn Cut.is_outvoted(self, body: Skeleton, frames: [Frame], exchanges: [Exchange]) -> Bool {
+fn is_outvoted(body: Skeleton, frames: [Frame], cut: Cut, exchanges: [Exchange]) -> Bool {
   exchanges.size > max_exchanges
-    and @healed(body, frames, exchanges) < 0
+    and cut.healed(body, frames, exchanges) < 0
     and not swap.labels_of(exchanges).any(label => {
-      @join(frames, label, label) is some(own) and own.span == 1 and own.is_jump(body.tolerance)
+      cut.join(frames, label, label) is some(own) and own.span == 1 and own.is_jump(body.tolerance)
     })
-}
-
-// Whether their labels are handed over at the cut, in just the way that the exchanges undo.
-pub fn Cut.is_mended(self, body: Skeleton, frames: [Frame], exchanges: [Exchange]) -> Bool {
-  handover.undo(body, frames, swap.labels_of(exchanges), self) is some(undone)
-    and swap.are_alike(undone, exchanges)
-}
-
-// Where one of the labels jumps already, the cut may be part of a tangle that takes several swaps,
-// and the first of those can leave the movement worse.
-pub fn Cut.breaks_steady_movement(
-  self,
-  body: Skeleton,
-  frames: [Frame],
-  exchanges: [Exchange],
-) -> Bool {
-  unswapped = swap.labels_of(exchanges).filter_map(label => @join(frames, label, label))
-  unswapped.any(joined => joined.is_steady(body.tolerance))
-    and not unswapped.any(joined => joined.is_jump(body.tolerance))
-    and @healed(body, frames, exchanges) < 0
 }

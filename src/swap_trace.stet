@@ -1,11 +1,11 @@
 // Follows markers across one end of a swap, for the labeling that carries on their movement. The
 // distances can't tell which way round a symmetric part goes, such as a headband, but this can.
 import ./capture { Frame, Link }
+import ./cut { Cut }
 import ./handover
 import ./movement
 import ./skeleton { Skeleton, max_exchanges }
 import ./swap { Exchange }
-import ./swap_span { Cut }
 
 // Enough to give back two whole performers.
 pub const max_traced = 64
