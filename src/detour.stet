@@ -27,7 +27,7 @@ data Worn { label: Size, entry: Cut }
 // What the movement says at the far end of a run. It's only `barely_shown` if so few frames lie
 // beyond that they may be a short mistake with no time to end. At a `doubtful` end, a bend may be
 // all that speaks for the swap.
-type End = shown | barely_shown | blind | doubtful
+type Evidence = shown | barely_shown | blind | doubtful
 
 // A swap, and the stretches beyond its markers' detours that the same exchanges would suit.
 data Run { pieces: List<Swap>, confirming: Int = 0, meets_a_mistake: Bool = false }
@@ -39,7 +39,7 @@ pub fn spread_of(body: Skeleton, frames: [Frame], stretch: Swap) -> Swap? {
     return none
   }
 
-  var run = Run { pieces: [stretch] }, ends = List<End>()
+  var run = Run { pieces: [stretch] }, ends = List<Evidence>()
   for cut in Cut.ends_of(stretch) {
     ends.push(run.carry_on(body, frames, cut))
     if ends.has(:shown) { return none }
@@ -55,7 +55,7 @@ pub fn spread_of(body: Skeleton, frames: [Frame], stretch: Swap) -> Swap? {
   Swap { ..stretch, start: pieces[0].start, end: pieces[pieces.size - 1].end }
 }
 
-fn Run.carry_on(edit self, body: Skeleton, frames: [Frame], from: Cut) -> End {
+fn Run.carry_on(edit self, body: Skeleton, frames: [Frame], from: Cut) -> Evidence {
   exchanges = copy @pieces[0].exchanges
   var cut = from
   loop {

@@ -49,17 +49,19 @@ fn would_mirror(body: Skeleton, frames: [Frame], stretches: [Swap], pair: Exchan
   if not is_steadier and not moves_fewer { return false }
 
   links = body.links_touching([pair.a, pair.b])
-  gain =
+  added_reduction =
     others.sum(it => it.reduction(links, frames)) - stretches.sum(it => it.reduction(links, frames))
   whole = Swap { start: first.start, end: last.end, exchanges: [pair] }
 
   // A pair that's simply exchanged along the way needs what a swap of its own would.
-  if stretches.all(it => trades(it, pair)) and not is_well_founded(body, frames, whole, -gain) {
+  if stretches.all(it => trades(it, pair))
+      and not is_well_founded(body, frames, whole, -added_reduction) {
     return true
   }
 
   // Otherwise it takes two of three: steadier movement, fewer entries moved and a better fit.
-  gain > 0 or (is_steadier and moves_fewer and not is_clear_lead(body, frames, whole, -gain))
+  added_reduction > 0
+    or (is_steadier and moves_fewer and not is_clear_lead(body, frames, whole, -added_reduction))
 }
 
 fn trades(stretch: Swap, pair: Exchange) -> Bool {
@@ -174,7 +176,7 @@ pub fn left_between_gaps(body: Skeleton, frames: [Frame], start: Size, label: Si
     exit = entry.first_exit(frames, frames.size, cut => not cut.tells(body, frames, pair))
     end = exit?.at else frames.size
     whole = swap_span.extend_from(body, frames[..end], entry, pair).swap
-    if whole.end == end and not stray.may_be_behind(body, frames, whole) { return whole }
+    if whole.end == end and not stray.could_explain_swap(body, frames, whole) { return whole }
   }
 
   none

@@ -180,16 +180,16 @@ pub fn Skeleton.support(self, frame: Frame, label: Size) -> Int {
 // to an empty label where it could belong. The other label is never one that has already `moved`.
 fn Skeleton.ways_to_mend(self, frame: Frame, broken: Link, moved: [Size]) -> List<Exchange> {
   var ways = List<Exchange>()
-  for (stray, anchor) in [(broken.a, broken.b), (broken.b, broken.a)] {
+  for (suspect, anchor) in [(broken.a, broken.b), (broken.b, broken.a)] {
     for other, entry in frame {
       could_mend = if entry is none {
-        @links_from(other).any(link => @fits(Link { ..link, a: stray }, frame))
+        @links_from(other).any(link => @fits(Link { ..link, a: suspect }, frame))
       } else {
         @fits(Link { a: other, b: anchor, length: broken.length }, frame)
       }
 
       if could_mend and other != anchor and not moved.has(other) {
-        ways.push(Exchange { a: stray, b: other })
+        ways.push(Exchange { a: suspect, b: other })
       }
     }
   }

@@ -7,9 +7,11 @@ import ./skeleton { Skeleton }
 import ./swap { Exchange, Swap }
 import ./swap_span { is_clear_lead }
 
+// Whether a stray may be all that speaks for the swap, so that it shouldn't be proposed.
+//
 // It takes two of three: no handover at either end, an odd end, and a lead that's due to strays. A
 // real swap may have any one of them. In a tangle, it may also end at a neighbor's handover.
-pub fn may_be_behind(body: Skeleton, frames: [Frame], stretch: Swap) -> Bool {
+pub fn could_explain_swap(body: Skeleton, frames: [Frame], stretch: Swap) -> Bool {
   (labels, cuts) = (swap.labels_of(stretch.exchanges), Cut.ends_of(stretch))
   near = body.labels_near(labels)
   unexplained = cuts.filter(cut => not handover.happens_at(body, frames, near, cut))

@@ -10,16 +10,16 @@ import ./swap { Exchange, Swap }
 import ./swap_span { Candidate, jump_weight }
 
 // One end of a chain, and the exchanges that are made up to it.
-pub data End { cut: Cut, exchanges: List<Exchange> }
+pub data ChainEnd { cut: Cut, exchanges: List<Exchange> }
 
 // `swaps` has the seed's, and one for each stretch that it leads to. No two share a frame.
 //
 // `clear_score` is for choosing between labelings of the same markers. In a Candidate's score, a
 // fit that's better by a hair adds up over a long swap until it outweighs any jump.
-pub data Chain { seed: Candidate, swaps: List<Swap>, ends: List<End>, clear_score: Int }
+pub data Chain { seed: Candidate, swaps: List<Swap>, ends: List<ChainEnd>, clear_score: Int }
 
 pub fn grow(body: Skeleton, frames: [Frame], seed: Candidate) -> Chain {
-  clear_score = clear_gain(body, frames, seed.swap)
+  clear_score = total_clear_gain(body, frames, seed.swap)
   var chain = Chain { seed, swaps: [seed.swap], ends: [], clear_score }
   for cut in seed.cuts() { chain.carry_on(body, frames, cut) }
   chain.swaps.sort_by(it => it.start)
@@ -27,12 +27,12 @@ pub fn grow(body: Skeleton, frames: [Frame], seed: Candidate) -> Chain {
 }
 
 // The seed's exchanges, changed in the way that would give this end the `wanted` ones.
-pub fn Chain.seed_for(self, end: End, wanted: [Exchange]) -> List<Exchange> {
+pub fn Chain.seed_for(self, end: ChainEnd, wanted: [Exchange]) -> List<Exchange> {
   swap.simplified(@seed.swap.exchanges + end.exchanges.reversed() + wanted)
 }
 
 fn Chain.carry_on(edit self, body: Skeleton, frames: [Frame], from: Cut) {
-  var end = End { cut: from, exchanges: @seed.swap.exchanges }
+  var end = ChainEnd { cut: from, exchanges: @seed.swap.exchanges }
   var healed = from.healed(body, frames, end.exchanges)
   loop {
     entry = end.cut.reversed()
@@ -55,9 +55,9 @@ fn Chain.carry_on(edit self, body: Skeleton, frames: [Frame], from: Cut) {
     }
 
     @clear_score += jump_weight * entry.healed(body, frames, undone)
-      + clear_gain(body, frames, next)
+      + total_clear_gain(body, frames, next)
     healed = exit.healed(body, frames, next.exchanges)
-    end = End { cut: exit, exchanges: next.exchanges }
+    end = ChainEnd { cut: exit, exchanges: next.exchanges }
     @swaps.push(next)
   }
 
@@ -82,6 +82,6 @@ fn stretch_from(body: Skeleton, frames: [Frame], entry: Cut, exchanges: [Exchang
   if open.may_be_a_bend(body, frames) { none } else { open.swap }
 }
 
-fn clear_gain(body: Skeleton, frames: [Frame], stretch: Swap) -> Int {
+fn total_clear_gain(body: Skeleton, frames: [Frame], stretch: Swap) -> Int {
   frames[stretch.start..stretch.end].sum(frame => body.clear_gain(frame, stretch.exchanges))
 }

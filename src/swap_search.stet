@@ -39,13 +39,13 @@ fn Relabeling.mend_distances(edit self, body: Skeleton, uploaded: Capture) {
     for index, link in links {
       if failed_at[index] is some(last_try) and at - last_try < delay { continue }
       if not body.is_broken(link, @frames[at]) { continue }
-      lead = Lead { at, broken: link, last_try: failed_at[index] else 0, delay, rejected }
-      if guess_swaps(body, @frames, lead) is some(guess) {
+      attempt = Attempt { at, broken: link, last_try: failed_at[index] else 0, delay, rejected }
+      if guess_swaps(body, @frames, attempt) is some(guess) {
         known_count = @swaps.size
         var spread: Swap? = none
         if guess.seed.score > 0
-            and not may_be_a_bend(body, @frames, lead, guess)
-            and not stray.may_be_behind(body, @frames, guess.seed.swap) {
+            and not may_be_a_bend(body, @frames, attempt, guess)
+            and not stray.could_explain_swap(body, @frames, guess.seed.swap) {
           spread = detour.spread_of(body, @frames, guess.seed.swap)
           if spread is none {
             stretches = mirror.straightened(body, @frames, guess.swaps)
@@ -106,35 +106,35 @@ fn retry_delay(body: Skeleton, links: [Link], frame: Frame) -> Int {
   broken_count + likely_count * likely_count / 64
 }
 
-// A distance that's broken in the frame `at`. The search for it has covered the frames up to
-// `last_try`, and if this try fails, the next is `delay` frames on. `rejected` has the earlier
-// guesses that weren't proposed, and end after `at`.
-data Lead { at: Size, broken: Link, last_try: Size, delay: Size, rejected: [Swap] }
+// One try at a distance that's broken in the frame `at`. The search for it has covered the frames
+// up to `last_try`, and if this try fails, the next is `delay` frames on. `rejected` has the
+// earlier guesses that weren't proposed, and end after `at`.
+data Attempt { at: Size, broken: Link, last_try: Size, delay: Size, rejected: [Swap] }
 
 // Trying these exchanges would only walk the length of the same guess again, which may be the
 // whole take.
-fn Lead.rules_out(self, way: [Exchange]) -> Bool {
+fn Attempt.rules_out(self, way: [Exchange]) -> Bool {
   @rejected.any(seed => seed.start <= @at and swap.are_alike(seed.exchanges, way))
 }
 
 // The distances make a first guess, and the movement may offer rivals. If it offers none, the guess
 // stands.
-fn guess_swaps(body: Skeleton, frames: [Frame], lead: Lead) -> Chain? {
-  guesses = body.untangle(frames[lead.at], lead.broken)
-    .filter(way => not lead.rules_out(way))
-    .map(way => swap_span.extend(body, frames, lead.at, way))
+fn guess_swaps(body: Skeleton, frames: [Frame], attempt: Attempt) -> Chain? {
+  guesses = body.untangle(frames[attempt.at], attempt.broken)
+    .filter(way => not attempt.rules_out(way))
+    .map(way => swap_span.extend(body, frames, attempt.at, way))
   var chains = List<Chain>(), traced = List<Candidate>()
   if guesses.max_by(candidate => candidate.score) is some(fitted) {
     chains.push(swap_chain.grow(body, frames, fitted))
-    traced = rivals(body, frames, lead, chains[0])
+    traced = rivals(body, frames, attempt, chains[0])
   } else {
-    traced = likely_cuts(body, frames, lead).filter_map(cut => {
-      way = try swap_trace.follow(body, frames, cut, lead.broken, [])
-      extend_if_clear(body, frames, lead, way)
+    traced = likely_cuts(body, frames, attempt).filter_map(cut => {
+      way = try swap_trace.follow(body, frames, cut, attempt.broken, [])
+      extend_if_clear(body, frames, attempt, way)
     })
   }
 
-  for seed in traced + from_handovers(body, frames, lead) {
+  for seed in traced + from_handovers(body, frames, attempt) {
     chains.push(swap_chain.grow(body, frames, seed))
   }
 
@@ -143,26 +143,26 @@ fn guess_swaps(body: Skeleton, frames: [Frame], lead: Lead) -> Chain? {
   chains.max_by(
     chain => (
       not chain.seed.breaks_steady_movement(body, frames),
-      chain.seed.swap.start <= lead.at,
+      chain.seed.swap.start <= attempt.at,
       chain.clear_score,
     )
   )
 }
 
 // The labelings that carry on the movement better at one of the chain's ends.
-fn rivals(body: Skeleton, frames: [Frame], lead: Lead, chain: Chain) -> List<Candidate> {
+fn rivals(body: Skeleton, frames: [Frame], attempt: Attempt, chain: Chain) -> List<Candidate> {
   chain.ends.filter_map(end => {
-    way = try swap_trace.follow(body, frames, end.cut, lead.broken, end.exchanges)
-    extend_if_plausible(body, frames, lead, chain.seed_for(end, way))
+    way = try swap_trace.follow(body, frames, end.cut, attempt.broken, end.exchanges)
+    extend_if_plausible(body, frames, attempt, chain.seed_for(end, way))
   })
 }
 
 // A seed that runs into a mix-up breaks no movement there, since the next stretch carries on its
 // labeling. It's only at the chain's end that the movement shows whether its own labels were right.
-fn may_be_a_bend(body: Skeleton, frames: [Frame], lead: Lead, chain: Chain) -> Bool {
+fn may_be_a_bend(body: Skeleton, frames: [Frame], attempt: Attempt, chain: Chain) -> Bool {
   if chain.seed.may_be_a_bend(body, frames) { return true }
   not swap_span.mends_more_than_a_bend(body, frames, chain.seed.swap) and chain.ends.any(end => {
-    way = swap_trace.follow(body, frames, end.cut, lead.broken, end.exchanges) else return false
+    way = swap_trace.follow(body, frames, end.cut, attempt.broken, end.exchanges) else return false
     wrong_labels = swap.labels_of(chain.seed_for(end, way))
     swap.labels_of(chain.seed.swap.exchanges).any(label => not wrong_labels.has(label))
   })
@@ -171,12 +171,13 @@ fn may_be_a_bend(body: Skeleton, frames: [Frame], lead: Lead, chain: Chain) -> B
 // In a bend, the right labels don't fit either, so the distances have no guess, and don't show when
 // a mistake begins. This undoes the nearest handovers instead: one since the last try, and one
 // before the next, which may end a mistake or begin it.
-fn from_handovers(body: Skeleton, frames: [Frame], lead: Lead) -> List<Candidate> {
-  (labels, since) = ([lead.broken.a, lead.broken.b], min(lead.at - lead.last_try, handover.reach))
-  behind = Cut.past(lead.at, :later)
+fn from_handovers(body: Skeleton, frames: [Frame], attempt: Attempt) -> List<Candidate> {
+  (labels, since) =
+    ([attempt.broken.a, attempt.broken.b], min(attempt.at - attempt.last_try, handover.reach))
+  behind = Cut.past(attempt.at, :later)
     .first_exit(frames, since, cut => { handover.breaks_off(body, frames, labels, cut) })
 
-  ahead = Cut.past(lead.at, :earlier).first_exit(frames, lead.delay, cut => {
+  ahead = Cut.past(attempt.at, :earlier).first_exit(frames, attempt.delay, cut => {
     [cut, cut.reversed()].any(side => handover.breaks_off(body, frames, labels, side))
   })
 
@@ -184,33 +185,43 @@ fn from_handovers(body: Skeleton, frames: [Frame], lead: Lead) -> List<Candidate
   for cut in [behind, ahead, ahead?.reversed()].filter_map(it => it) {
     way = handover.undo(body, frames, labels, cut) else continue
     if round_trip.guess(body, frames, cut, way) is some(whole) { found.push(whole) }
-    if extend_if_clear(body, frames, lead, way) is some(open) { found.push(open) }
+    if extend_if_clear(body, frames, attempt, way) is some(open) { found.push(open) }
   }
 
   found
 }
 
-fn extend_if_plausible(body: Skeleton, frames: [Frame], lead: Lead, way: [Exchange]) -> Candidate? {
-  if way.size > max_traced or lead.rules_out(way) { return none }
-  if not body.is_plausible(frames[lead.at], way) { return none }
-  swap_span.extend(body, frames, lead.at, way)
+fn extend_if_plausible(
+  body: Skeleton,
+  frames: [Frame],
+  attempt: Attempt,
+  way: [Exchange],
+) -> Candidate? {
+  if way.size > max_traced or attempt.rules_out(way) { return none }
+  if not body.is_plausible(frames[attempt.at], way) { return none }
+  swap_span.extend(body, frames, attempt.at, way)
 }
 
 // For exchanges that only the movement suggests, which may be following a mistake's labels.
-fn extend_if_clear(body: Skeleton, frames: [Frame], lead: Lead, way: [Exchange]) -> Candidate? {
-  found = try extend_if_plausible(body, frames, lead, way)
+fn extend_if_clear(
+  body: Skeleton,
+  frames: [Frame],
+  attempt: Attempt,
+  way: [Exchange],
+) -> Candidate? {
+  found = try extend_if_plausible(body, frames, attempt, way)
   if swap_span.shows_in_distances(body, frames, found.swap) { found } else { none }
 }
 
 // Where to follow the movement if the distances have no guess, as for two heads that are far apart:
 // into this frame, and out of the last one that's broken before the next try.
-fn likely_cuts(body: Skeleton, frames: [Frame], lead: Lead) -> List<Cut> {
-  var last = lead.at
-  for ahead in lead.at..min(lead.at + lead.delay, frames.size) {
-    if body.is_broken(lead.broken, frames[ahead]) { last = ahead }
+fn likely_cuts(body: Skeleton, frames: [Frame], attempt: Attempt) -> List<Cut> {
+  var last = attempt.at
+  for ahead in attempt.at..min(attempt.at + attempt.delay, frames.size) {
+    if body.is_broken(attempt.broken, frames[ahead]) { last = ahead }
   }
 
-  [Cut.past(lead.at, :earlier), Cut.past(last, :later)]
+  [Cut.past(attempt.at, :earlier), Cut.past(last, :later)]
 }
 
 // ## The terms that claims use
