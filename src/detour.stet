@@ -1,14 +1,16 @@
 // Keeps a short mistake from spreading to the right labels around it. It ends any swap that reaches
 // it, and such an end looks like evidence. So this follows the markers through the mistake, and
 // judges the swap as if they had made no detour.
+import ./bend
 import ./capture { Frame }
 import ./cut { Cut }
 import ./handover
+import ./lead
 import ./movement { Direction }
 import ./skeleton { Skeleton }
 import ./stray
 import ./swap { Exchange, Swap }
-import ./swap_span { slim_lead }
+import ./swap_span
 
 // How many labels a marker is followed through. In a scrambled take, there's no end to them.
 const max_handovers = 8
@@ -34,8 +36,7 @@ data Run { pieces: List<Swap>, confirming: Int = 0, meets_a_mistake: Bool = fals
 
 // If the swap would spread a mistake, returns all the frames that it would be spread to.
 pub fn spread_of(body: Skeleton, frames: [Frame], stretch: Swap) -> Swap? {
-  if swap_span.mends_more_than_a_bend(body, frames, stretch)
-      and not stray.gives_lead(body, frames, stretch) {
+  if bend.is_ruled_out(body, frames, stretch) and not stray.gives_lead(body, frames, stretch) {
     return none
   }
 
@@ -83,7 +84,7 @@ fn Run.length(self) -> Int { @pieces.sum(piece => piece.end - piece.start) }
 
 fn Run.has_clear_lead(self, body: Skeleton, frames: [Frame]) -> Bool {
   links = body.links_touching(swap.labels_of(@pieces[0].exchanges))
-  @pieces.sum(piece => piece.reduction(links, frames) - slim_lead(body, frames, piece)) > 0
+  @pieces.sum(piece => piece.reduction(links, frames) - lead.largest_slim(body, frames, piece)) > 0
     and not @pieces.any(piece => stray.gives_lead(body, frames, piece))
 }
 

@@ -5,12 +5,13 @@ import ./capture { Frame }
 import ./cut { Cut }
 import ./detour
 import ./handover
+import ./lead
 import ./movement { Join }
 import ./round_trip
 import ./skeleton { Skeleton }
 import ./stray
 import ./swap { Exchange, Swap }
-import ./swap_span { is_clear_lead, is_well_founded }
+import ./swap_span
 
 // ## Before a mix-up's swaps are made
 
@@ -55,13 +56,13 @@ fn would_mirror(body: Skeleton, frames: [Frame], stretches: [Swap], pair: Exchan
 
   // A pair that's simply exchanged along the way needs what a swap of its own would.
   if stretches.all(it => trades(it, pair))
-      and not is_well_founded(body, frames, whole, -added_reduction) {
+      and not lead.is_enough(body, frames, whole, -added_reduction) {
     return true
   }
 
   // Otherwise it takes two of three: steadier movement, fewer entries moved and a better fit.
   added_reduction > 0
-    or (is_steadier and moves_fewer and not is_clear_lead(body, frames, whole, -added_reduction))
+    or (is_steadier and moves_fewer and not lead.is_clear(body, frames, whole, -added_reduction))
 }
 
 fn trades(stretch: Swap, pair: Exchange) -> Bool {
@@ -99,7 +100,7 @@ pub fn left_at(body: Skeleton, uploaded: [Frame], frames: [Frame], end: Cut, lab
     // With a stale calibration, it's the side with the right labels that has a slim lead.
     is_likely = side == likeliest and (side.is_closed or side.restored >= 0)
     reduction = side.swap.reduction(body.links_touching([pair.a, pair.b]), frames)
-    is_better = (is_likely and reduction > 0) or is_clear_lead(body, frames, side.swap, reduction)
+    is_better = (is_likely and reduction > 0) or lead.is_clear(body, frames, side.swap, reduction)
     if is_better and (side.restored > 0 or detour.spread_of(body, frames, side.swap) is none) {
       return side.swap
     }

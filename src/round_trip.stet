@@ -3,6 +3,7 @@
 import ./capture { Frame }
 import ./cut { Cut }
 import ./handover
+import ./lead
 import ./skeleton { Skeleton }
 import ./swap { Exchange, Swap }
 import ./swap_span { Candidate, jump_weight }
@@ -13,7 +14,7 @@ pub fn guess(body: Skeleton, frames: [Frame], entry: Cut, exchanges: [Exchange])
   trip = try find(body, frames, entry, exchanges)
   (labels, inside) = (swap.labels_of(exchanges), frames[trip.start..trip.end])
   is_borrowed = labels.any(label => inside.all(frame => frame[label] is none))
-  if not is_borrowed and not swap_span.shows_in_distances(body, frames, trip) { return none }
+  if not is_borrowed and not lead.shows_in_distances(body, frames, trip) { return none }
 
   reduction = trip.reduction(body.links_touching(labels), frames)
   if reduction <= 0 { return none }

@@ -3,9 +3,9 @@
 import ./capture { Frame }
 import ./cut { Cut }
 import ./handover
+import ./lead
 import ./skeleton { Skeleton }
 import ./swap { Exchange, Swap }
-import ./swap_span { is_clear_lead }
 
 // Whether a stray may be all that speaks for the swap, so that it shouldn't be proposed.
 //
@@ -62,7 +62,7 @@ pub fn gives_lead(body: Skeleton, frames: [Frame], stretch: Swap) -> Bool {
   })
 
   added = stretch.reduction(links, frames) - own_lead
-  added > max(own_lead, 0) or (added > 0 and not is_clear_lead(body, frames, stretch, own_lead))
+  added > max(own_lead, 0) or (added > 0 and not lead.is_clear(body, frames, stretch, own_lead))
 }
 
 // The markers that are astray whether or not the exchanges are made, among those that they move and

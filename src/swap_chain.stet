@@ -1,10 +1,12 @@
 // Follows a mix-up whose labels change partway through. Each stretch between two handovers gets a
 // swap of its own, which carries on the movement of the stretch next to it. They're weighed
 // together, since a mirrored wrist fits its distances, and may only show at the mix-up's far end.
+import ./bend
 import ./capture { Frame }
 import ./cut { Cut }
 import ./detour
 import ./handover
+import ./lead
 import ./skeleton { Skeleton, max_exchanges }
 import ./swap { Exchange, Swap }
 import ./swap_span { Candidate, jump_weight }
@@ -21,7 +23,7 @@ pub data Chain { seed: Candidate, swaps: List<Swap>, ends: List<ChainEnd>, clear
 pub fn grow(body: Skeleton, frames: [Frame], seed: Candidate) -> Chain {
   clear_score = total_clear_gain(body, frames, seed.swap)
   var chain = Chain { seed, swaps: [seed.swap], ends: [], clear_score }
-  for cut in seed.cuts() { chain.carry_on(body, frames, cut) }
+  for cut in Cut.ends_of(seed.swap) { chain.carry_on(body, frames, cut) }
   chain.swaps.sort_by(it => it.start)
   chain
 }
@@ -45,7 +47,7 @@ fn Chain.carry_on(edit self, body: Skeleton, frames: [Frame], from: Cut) {
 
     // A stretch that fits as it is may be mirrored, or it may be right and the chain mirrored. So
     // it only counts if its far end shows that it's wrong too, and a shorter one is likelier.
-    if not swap_span.shows_in_distances(body, frames, next) {
+    if not lead.shows_in_distances(body, frames, next) {
       if handover.is_undone_by(body, frames, exit, next.exchanges) {
         healed = entry.healed(body, frames, undone) - (next.end - next.start)
         @swaps.push(next)
@@ -78,8 +80,8 @@ fn stretch_from(body: Skeleton, frames: [Frame], entry: Cut, exchanges: [Exchang
   }
 
   if body.clear_gain(first, exchanges) <= body.tolerance { return none }
-  open = swap_span.extend_from(body, frames, entry, exchanges)
-  if open.may_be_a_bend(body, frames) { none } else { open.swap }
+  open = swap_span.extend_from(body, frames, entry, exchanges).swap
+  if bend.could_explain_swap(body, frames, open) { none } else { open }
 }
 
 fn total_clear_gain(body: Skeleton, frames: [Frame], stretch: Swap) -> Int {

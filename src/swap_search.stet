@@ -1,8 +1,10 @@
 // Finds the swaps to propose for a take.
+import ./bend
 import ./capture { Capture, Frame, Link }
 import ./cut { Cut }
 import ./detour
 import ./handover
+import ./lead
 import ./mirror
 import ./round_trip
 import ./skeleton { Skeleton }
@@ -87,7 +89,7 @@ fn Relabeling.consider(edit self, body: Skeleton, uploaded: Capture, guess: Swap
 
   stretch = guess.trimmed(@frames) else return
   reduction = stretch.reduction(uploaded.links, @frames)
-  if reduction > 0 and swap_span.is_well_founded(body, @frames, stretch, reduction) {
+  if reduction > 0 and lead.is_enough(body, @frames, stretch, reduction) {
     stretch.apply(edit @frames)
     @swaps.push(FoundSwap { swap: stretch, reduction })
   }
@@ -142,7 +144,7 @@ fn guess_swaps(body: Skeleton, frames: [Frame], attempt: Attempt) -> Chain? {
   // yet to begin mustn't crowd out the one in this frame.
   chains.max_by(
     chain => (
-      not chain.seed.breaks_steady_movement(body, frames),
+      not swap_span.ends_in_steady_movement(body, frames, chain.seed.swap),
       chain.seed.swap.start <= attempt.at,
       chain.clear_score,
     )
@@ -160,8 +162,8 @@ fn rivals(body: Skeleton, frames: [Frame], attempt: Attempt, chain: Chain) -> Li
 // A seed that runs into a mix-up breaks no movement there, since the next stretch carries on its
 // labeling. It's only at the chain's end that the movement shows whether its own labels were right.
 fn may_be_a_bend(body: Skeleton, frames: [Frame], attempt: Attempt, chain: Chain) -> Bool {
-  if chain.seed.may_be_a_bend(body, frames) { return true }
-  not swap_span.mends_more_than_a_bend(body, frames, chain.seed.swap) and chain.ends.any(end => {
+  if bend.could_explain_swap(body, frames, chain.seed.swap) { return true }
+  not bend.is_ruled_out(body, frames, chain.seed.swap) and chain.ends.any(end => {
     way = swap_trace.follow(body, frames, end.cut, attempt.broken, end.exchanges) else return false
     wrong_labels = swap.labels_of(chain.seed_for(end, way))
     swap.labels_of(chain.seed.swap.exchanges).any(label => not wrong_labels.has(label))
@@ -210,7 +212,7 @@ fn extend_if_clear(
   way: [Exchange],
 ) -> Candidate? {
   found = try extend_if_plausible(body, frames, attempt, way)
-  if swap_span.shows_in_distances(body, frames, found.swap) { found } else { none }
+  if lead.shows_in_distances(body, frames, found.swap) { found } else { none }
 }
 
 // Where to follow the movement if the distances have no guess, as for two heads that are far apart:

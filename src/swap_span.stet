@@ -4,7 +4,6 @@ import ./capture { Frame }
 import ./cut { Cut }
 import ./handover
 import ./movement { Direction }
-import ./round_trip
 import ./skeleton { Skeleton, max_exchanges }
 import ./swap { Exchange, Swap }
 
@@ -59,61 +58,10 @@ fn between(entry: Cut, exit: Cut, exchanges: [Exchange]) -> Swap {
   Swap { start: min(entry.at, exit.at), end: max(entry.at, exit.at), exchanges }
 }
 
-// Whether the swap clearly mends a distance. The two sides of a wrist fit about as well either way
-// round, so noise would decide between them.
-pub fn shows_in_distances(body: Skeleton, frames: [Frame], stretch: Swap) -> Bool {
-  frames[stretch.start..stretch.end].any(
-    frame => body.clear_gain(frame, stretch.exchanges) > body.tolerance
-  )
+// Whether the swap would begin or end by breaking steady movement.
+pub fn ends_in_steady_movement(body: Skeleton, frames: [Frame], stretch: Swap) -> Bool {
+  Cut.ends_of(stretch).any(cut => cut.breaks_steady_movement(body, frames, stretch.exchanges))
 }
-
-// Where the movement can't tell, a stale calibration may be all that speaks for a swap.
-pub fn is_well_founded(body: Skeleton, frames: [Frame], stretch: Swap, reduction: Int) -> Bool {
-  Cut.ends_of(stretch).any(cut => cut.tells(body, frames, stretch.exchanges))
-    or is_clear_lead(body, frames, stretch, reduction)
-}
-
-pub fn is_clear_lead(body: Skeleton, frames: [Frame], stretch: Swap, lead: Int) -> Bool {
-  lead > slim_lead(body, frames, stretch)
-}
-
-// The largest lead that isn't clear: a tolerance for each frame in which the swap moves a position.
-pub fn slim_lead(body: Skeleton, frames: [Frame], stretch: Swap) -> Int {
-  (inside, labels) = (frames[stretch.start..stretch.end], swap.labels_of(stretch.exchanges))
-  body.tolerance * inside.count(frame => labels.any(label => frame[label] is not none))
-}
-
-// A long bend gains enough in distances to pay for any jump. So a swap that would take a marker's
-// own label from it needs a distance that no bend explains, whatever its score.
-pub fn Candidate.may_be_a_bend(self, body: Skeleton, frames: [Frame]) -> Bool {
-  if mends_more_than_a_bend(body, frames, @swap) { return false }
-  @breaks_steady_movement(body, frames) or @spreads_a_mistake(body, frames)
-}
-
-pub fn mends_more_than_a_bend(body: Skeleton, frames: [Frame], stretch: Swap) -> Bool {
-  frames[stretch.start..stretch.end].any(
-    frame => body.mends_more_than_a_bend(frame, stretch.exchanges)
-  )
-}
-
-pub fn Candidate.breaks_steady_movement(self, body: Skeleton, frames: [Frame]) -> Bool {
-  @cuts().any(cut => cut.breaks_steady_movement(body, frames, @swap.exchanges))
-}
-
-// In a bend, a borrowed label can fit as well as the right one, and then it isn't given back. A
-// swap next to it could carry on the movement by giving the marker that label for longer. Such a
-// swap only mends ends that lead to a round trip, and it leaves a distance broken or adds a jump.
-fn Candidate.spreads_a_mistake(self, body: Skeleton, frames: [Frame]) -> Bool {
-  exchanges = @swap.exchanges
-  is_flawed = frames[@swap.start..@swap.end].any(frame => body.leaves_broken(frame, exchanges))
-    or @cuts().any(cut => cut.healed(body, frames, exchanges) < 0)
-  mended = @cuts().filter(cut => handover.is_undone_by(body, frames, cut, exchanges))
-  is_flawed
-    and not mended.is_empty()
-    and mended.all(cut => round_trip.find(body, frames, cut.reversed(), exchanges) is not none)
-}
-
-pub fn Candidate.cuts(self) -> List<Cut> { Cut.ends_of(@swap) }
 
 fn find_edge(
   body: Skeleton,
