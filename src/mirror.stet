@@ -96,17 +96,22 @@ pub fn left_at(body: Skeleton, uploaded: [Frame], frames: [Frame], end: Cut, lab
   for side in sides {
     // A flip that's further off is another mistake's, unless it mirrors the swap's own frames.
     if cut != end and not side.swap.start <= end.inner_frame() < side.swap.end { continue }
-
-    // With a stale calibration, it's the side with the right labels that has a slim lead.
-    is_likely = side == likeliest and (side.is_closed or side.restored >= 0)
-    reduction = side.swap.reduction(body.links_touching([pair.a, pair.b]), frames)
-    is_better = (is_likely and reduction > 0) or lead.is_clear(body, frames, side.swap, reduction)
-    if is_better and (side.restored > 0 or detour.spread_of(body, frames, side.swap) is none) {
-      return side.swap
-    }
+    if should_turn(body, frames, side, side == likeliest) { return side.swap }
   }
 
   none
+}
+
+// Whether this is the side of its flip that has the wrong labels.
+fn should_turn(body: Skeleton, frames: [Frame], side: Side, is_likeliest: Bool) -> Bool {
+  // With a stale calibration, it's the side with the right labels that has a slim lead.
+  is_likely = is_likeliest and (side.is_closed or side.restored >= 0)
+  links = body.links_touching(swap.labels_of(side.swap.exchanges))
+  reduction = side.swap.reduction(links, frames)
+  is_better = (is_likely and reduction > 0) or lead.is_clear(body, frames, side.swap, reduction)
+
+  // The flip may be a short mistake's end. But giving back uploaded labels doesn't spread that.
+  is_better and (side.restored > 0 or detour.spread_of(body, frames, side.swap) is none)
 }
 
 // The label's flip at a swap's end, or else where its steady movement next stops, since the swap
@@ -167,7 +172,8 @@ fn side_from(
 }
 
 // The swap that turns back a pair with this label, if it's mirrored from `start` on, and from one
-// long gap or end of the take to the next. No flip shows that, so the distances have to.
+// long gap or end of the take to the next. No flip shows that, so the distances have to, and a
+// stray's mustn't be what does.
 pub fn left_between_gaps(body: Skeleton, frames: [Frame], start: Size, label: Size) -> Swap? {
   entry = Cut.past(start, :earlier)
   for link in body.links_from(label) {

@@ -39,11 +39,9 @@ fn Chain.carry_on(edit self, body: Skeleton, frames: [Frame], from: Cut) {
   loop {
     entry = end.cut.reversed()
     undone = handover.undo(body, frames, swap.labels_of(end.exchanges), entry) else break
-    next =
-      stretch_from(body, frames, entry, swap.simplified(undone + copy end.exchanges)) else break
-    exit = Cut.of(next, from.direction)
-    is_new = not @swaps.any(known => swap.are_alike(known.exchanges, next.exchanges))
-    if is_new and detour.spread_of(body, frames, next) is not none { break }
+    exchanges = swap.simplified(undone + copy end.exchanges)
+    next = next_stretch(body, frames, entry, exchanges, @swaps) else break
+    exit = entry.far_end(next)
 
     // A stretch that fits as it is may be mirrored, or it may be right and the chain mirrored. So
     // it only counts if its far end shows that it's wrong too, and a shorter one is likelier.
@@ -68,17 +66,35 @@ fn Chain.carry_on(edit self, body: Skeleton, frames: [Frame], from: Cut) {
   @ends.push(end)
 }
 
+// The stretch that carries a chain on from `entry`, unless it would spread a short mistake. A
+// labeling that one of the `known` stretches has already is judged with that one, since `detour`
+// weighs both sides of a mistake together.
+fn next_stretch(
+  body: Skeleton,
+  frames: [Frame],
+  entry: Cut,
+  exchanges: [Exchange],
+  known: [Swap],
+) -> Swap? {
+  next = try stretch_from(body, frames, entry, exchanges)
+  is_new = not known.any(it => swap.are_alike(it.exchanges, exchanges))
+  if is_new and detour.spread_of(body, frames, next) is not none { none } else { next }
+}
+
 // The stretch that begins at `entry`. Returns none if the distances speak against the exchanges, as
 // they do when another mistake has joined in.
 fn stretch_from(body: Skeleton, frames: [Frame], entry: Cut, exchanges: [Exchange]) -> Swap? {
   if not 0 < exchanges.size <= max_exchanges { return none }
   first = frames[entry.inner_frame()]
   if not body.allows(first, exchanges) { return none }
+
+  // With a handover at each end, the movement shows all of it, however deep a bend is.
   if swap_span.up_to_handover(body, frames, entry, exchanges) is some(whole)
       and frames[whole.start..whole.end].all(frame => body.allows(frame, exchanges)) {
     return whole
   }
 
+  // Otherwise only the distances say how far it goes, and a bend can mislead them.
   if body.clear_gain(first, exchanges) <= body.tolerance { return none }
   open = swap_span.extend_from(body, frames, entry, exchanges).swap
   if bend.could_explain_swap(body, frames, open) { none } else { open }

@@ -1,18 +1,17 @@
-// Finds the swaps to propose for a take.
-import ./bend
+// Finds the swaps to propose for a take. It guesses at each broken distance, and then turns back
+// the pairs that its swaps left mirrored. veto.stet says which guesses are refused, and why.
 import ./capture { Capture, Frame, Link }
 import ./cut { Cut }
-import ./detour
 import ./handover
 import ./lead
 import ./mirror
 import ./round_trip
 import ./skeleton { Skeleton }
-import ./stray
 import ./swap { Exchange, Swap, disagreement }
 import ./swap_chain { Chain }
 import ./swap_span { Candidate }
 import ./swap_trace { max_traced }
+import ./veto
 
 // `reduction` is what the swap takes off the disagreement, in micrometers.
 pub data FoundSwap { swap: Swap, reduction: Int }
@@ -42,26 +41,33 @@ fn Relabeling.mend_distances(edit self, body: Skeleton, uploaded: Capture) {
       if failed_at[index] is some(last_try) and at - last_try < delay { continue }
       if not body.is_broken(link, @frames[at]) { continue }
       attempt = Attempt { at, broken: link, last_try: failed_at[index] else 0, delay, rejected }
-      if guess_swaps(body, @frames, attempt) is some(guess) {
-        known_count = @swaps.size
-        var spread: Swap? = none
-        if guess.seed.score > 0
-            and not may_be_a_bend(body, @frames, attempt, guess)
-            and not stray.could_explain_swap(body, @frames, guess.seed.swap) {
-          spread = detour.spread_of(body, @frames, guess.seed.swap)
-          if spread is none {
-            stretches = mirror.straightened(body, @frames, guess.swaps)
-            for stretch in stretches { @consider(body, uploaded, stretch) }
-          }
-        }
-
-        if @swaps.size > known_count { continue }
-        rejected.push(spread else guess.seed.swap)
+      match @mend(body, uploaded, attempt) {
+        :mended => continue
+        :rejected(guess) => rejected.push(guess)
+        :no_guess => {}
       }
 
       failed_at[index] = at
     }
   }
+}
+
+// A guess that's `rejected` isn't tried again in its frames.
+type Outcome = mended | rejected(Swap) | no_guess
+
+fn Relabeling.mend(edit self, body: Skeleton, uploaded: Capture, attempt: Attempt) -> Outcome {
+  proved require @is_right_for(uploaded)
+  claim @is_right_for(uploaded)
+
+  guess = guess_swaps(body, @frames, attempt) else return :no_guess
+  if veto.against_guess(body, @frames, attempt.broken, guess) is some(reason) {
+    return :rejected(if reason is :spreads_a_mistake(spread) { spread } else { guess.seed.swap })
+  }
+
+  known_count = @swaps.size
+  stretches = mirror.straightened(body, @frames, guess.swaps)
+  for stretch in stretches { @consider(body, uploaded, stretch) }
+  if @swaps.size > known_count { :mended } else { :rejected(guess.seed.swap) }
 }
 
 // This comes last, since a neighbor that's still mislabeled can make a mirror image fit better.
@@ -82,14 +88,14 @@ fn Relabeling.turn_back_mirrors(edit self, body: Skeleton, uploaded: Capture) {
   }
 }
 
-// Makes the swap if it gains enough.
+// Makes the swap, unless it's vetoed.
 fn Relabeling.consider(edit self, body: Skeleton, uploaded: Capture, guess: Swap) {
   proved require @is_right_for(uploaded)
   claim @is_right_for(uploaded)
 
   stretch = guess.trimmed(@frames) else return
   reduction = stretch.reduction(uploaded.links, @frames)
-  if reduction > 0 and lead.is_enough(body, @frames, stretch, reduction) {
+  if veto.against_making(body, @frames, stretch, reduction) is none {
     stretch.apply(edit @frames)
     @swaps.push(FoundSwap { swap: stretch, reduction })
   }
@@ -156,17 +162,6 @@ fn rivals(body: Skeleton, frames: [Frame], attempt: Attempt, chain: Chain) -> Li
   chain.ends.filter_map(end => {
     way = try swap_trace.follow(body, frames, end.cut, attempt.broken, end.exchanges)
     extend_if_plausible(body, frames, attempt, chain.seed_for(end, way))
-  })
-}
-
-// A seed that runs into a mix-up breaks no movement there, since the next stretch carries on its
-// labeling. It's only at the chain's end that the movement shows whether its own labels were right.
-fn may_be_a_bend(body: Skeleton, frames: [Frame], attempt: Attempt, chain: Chain) -> Bool {
-  if bend.could_explain_swap(body, frames, chain.seed.swap) { return true }
-  not bend.is_ruled_out(body, frames, chain.seed.swap) and chain.ends.any(end => {
-    way = swap_trace.follow(body, frames, end.cut, attempt.broken, end.exchanges) else return false
-    wrong_labels = swap.labels_of(chain.seed_for(end, way))
-    swap.labels_of(chain.seed.swap.exchanges).any(label => not wrong_labels.has(label))
   })
 }
 
