@@ -3,8 +3,9 @@
 import ./capture { Frame }
 import ./cut { Cut }
 import ./movement
-import ./skeleton { Skeleton, max_exchanges }
+import ./skeleton { Skeleton }
 import ./swap { Exchange }
+import ./untangle { max_exchanges }
 
 // How many frames away a handover is looked for.
 pub const reach = 600

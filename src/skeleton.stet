@@ -1,14 +1,9 @@
-// Looks in one frame for exchanges that would mend a broken distance. This is guesswork, which
-// swap_search.stet checks before it proposes anything.
+// A take's calibrated distances, by label, and how well a frame fits them. The search scores its
+// guesses by those fits. Fills find their neighbors here, and so does the proved code that works
+// out each repair's `needs` and what a hand swap disturbs.
 import ./capture { Frame, Link, are_linked }
 import ./geometry { Length, Point }
 import ./swap { Exchange }
-
-// Enough to give back a hand and its forearm.
-pub const max_exchanges = 8
-
-// How many first exchanges are followed up for one broken distance.
-const max_guesses = 3
 
 // No bend of the body takes a distance further from its calibration than this many tolerances.
 const largest_bend = 5
@@ -50,9 +45,11 @@ pub fn Skeleton.links_touching(self, labels: [Size]) -> List<Link> {
   )
 }
 
+// ## How well one frame fits
+
 // How far a distance is outside the tolerance, which is negative if it fits. One that can't be
 // measured scores 0, so hiding a marker isn't as good as putting it where it fits.
-fn Skeleton.misfit(self, link: Link, frame: [Point?]) -> Int {
+pub fn Skeleton.misfit(self, link: Link, frame: [Point?]) -> Int {
   if link.error(frame) is some(error) { error - @tolerance } else { 0 }
 }
 
@@ -109,47 +106,6 @@ fn Skeleton.is_more_than_a_bend(self, link: Link, frame: [Point?]) -> Bool {
   link.error(frame) is some(error) and error > @bend()
 }
 
-// Returns the ways to mend `broken` that leave each moved marker where it fits. One frame can't
-// always tell which is right.
-pub fn Skeleton.untangle(self, frame: Frame, broken: Link) -> List<List<Exchange>> {
-  var guesses = @ways_to_mend(frame, broken, []).map(guess => (@mended_by(frame, guess), guess))
-  guesses.sort_by(((mended, _)) => -mended)
-  guesses.first_items(max_guesses).filter_map(((_, guess)) => @follow_up(frame, guess))
-}
-
-// When a whole hand has changed performers, giving back one marker breaks its distances to the
-// others. So this goes on to mend what each exchange breaks, until the result is convincing.
-fn Skeleton.follow_up(self, frame: Frame, first: Exchange) -> List<Exchange>? {
-  var exchanges: List<Exchange> = [first]
-  loop {
-    after = swap.relabel(copy frame, exchanges)
-    moved = swap.labels_of(exchanges)
-    is_convincing = moved.all(label => @is_at_home(after, label))
-    if is_convincing and @gain(frame, exchanges) > 0 { return exchanges }
-    if exchanges.size == max_exchanges { return none }
-
-    next = @links_touching(moved)
-      .filter(link => @is_broken(link, after))
-      .flat_map(link => @ways_to_mend(after, link, moved))
-    exchanges.push(try next.max_by(exchange => @mended_by(after, exchange)))
-  }
-}
-
-// Exchanges these labels with each other, for as long as that fits the distances clearly better.
-pub fn Skeleton.rearrange(self, take frame: Frame, labels: [Size]) -> List<Exchange> {
-  var exchanges = List<Exchange>()
-  for _ in 0..max_exchanges {
-    misplaced = labels.filter(label => @links_from(label).any(link => @is_broken(link, frame)))
-    ways = misplaced.flat_map(a => labels.map(b => Exchange { a, b }))
-    best = ways.max_by(way => @gain(frame, [way])) else break
-    if @gain(frame, [best]) <= @tolerance { break }
-    frame.swap(best.a, best.b)
-    exchanges.push(best)
-  }
-
-  exchanges
-}
-
 // For exchanges that the movement suggests. The distances needn't vouch for every marker, since its
 // neighbors may be hidden in this frame, but they mustn't speak against one. Those that a bend
 // could explain don't.
@@ -164,46 +120,10 @@ pub fn Skeleton.is_plausible(self, frame: Frame, exchanges: [Exchange]) -> Bool 
   @allows(frame, exchanges) and @gain(frame, exchanges) > 0
 }
 
-// Whether most of the distances that can be measured from the label's marker fit. An empty label
-// has nothing to fit.
-fn Skeleton.is_at_home(self, frame: Frame, label: Size) -> Bool {
-  frame[label] is none or @support(frame, label) > 0
-}
-
 // How many more of the label's distances fit than are broken.
 pub fn Skeleton.support(self, frame: Frame, label: Size) -> Int {
   links = @links_from(label)
   links.count(link => @fits(link, frame)) - links.count(link => @is_broken(link, frame))
-}
-
-// The exchanges that give either end of `broken` a marker at the right distance, or pass its marker
-// to an empty label where it could belong. The other label is never one that has already `moved`.
-fn Skeleton.ways_to_mend(self, frame: Frame, broken: Link, moved: [Size]) -> List<Exchange> {
-  var ways = List<Exchange>()
-  for (suspect, anchor) in [(broken.a, broken.b), (broken.b, broken.a)] {
-    for other, entry in frame {
-      could_mend = if entry is none {
-        @links_from(other).any(link => @fits(Link { ..link, a: suspect }, frame))
-      } else {
-        @fits(Link { a: other, b: anchor, length: broken.length }, frame)
-      }
-
-      if could_mend and other != anchor and not moved.has(other) {
-        ways.push(Exchange { a: suspect, b: other })
-      }
-    }
-  }
-
-  ways
-}
-
-// How well the distances that the exchange mends would fit. It isn't charged for those that it
-// breaks, since `follow_up` sees to them.
-fn Skeleton.mended_by(self, frame: Frame, exchange: Exchange) -> Int {
-  after = swap.relabel(frame, [exchange])
-  @links_touching([exchange.a, exchange.b])
-    .filter(link => @fits(link, after) and not @fits(link, frame))
-    .sum(link => -@misfit(link, after))
 }
 
 // ## The terms that claims use

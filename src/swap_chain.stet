@@ -7,9 +7,10 @@ import ./cut { Cut }
 import ./detour
 import ./handover
 import ./lead
-import ./skeleton { Skeleton, max_exchanges }
+import ./skeleton { Skeleton }
 import ./swap { Exchange, Swap }
 import ./swap_span { Candidate, jump_weight }
+import ./untangle { max_exchanges }
 
 // One end of a chain, and the exchanges that are made up to it.
 pub data ChainEnd { cut: Cut, exchanges: List<Exchange> }

@@ -11,6 +11,7 @@ import ./swap { Exchange, Swap, disagreement }
 import ./swap_chain { Chain }
 import ./swap_span { Candidate }
 import ./swap_trace { max_traced }
+import ./untangle
 import ./veto
 
 // `reduction` is what the swap takes off the disagreement, in micrometers.
@@ -128,7 +129,7 @@ fn Attempt.rules_out(self, way: [Exchange]) -> Bool {
 // The distances make a first guess, and the movement may offer rivals. If it offers none, the guess
 // stands.
 fn guess_swaps(body: Skeleton, frames: [Frame], attempt: Attempt) -> Chain? {
-  guesses = body.untangle(frames[attempt.at], attempt.broken)
+  guesses = untangle.guesses_for(body, frames[attempt.at], attempt.broken)
     .filter(way => not attempt.rules_out(way))
     .map(way => swap_span.extend(body, frames, attempt.at, way))
   var chains = List<Chain>(), traced = List<Candidate>()

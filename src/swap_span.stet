@@ -4,8 +4,9 @@ import ./capture { Frame }
 import ./cut { Cut }
 import ./handover
 import ./movement { Direction }
-import ./skeleton { Skeleton, max_exchanges }
+import ./skeleton { Skeleton }
 import ./swap { Exchange, Swap }
+import ./untangle { max_exchanges }
 
 // A jump happens once, while a distance's error is counted again in each frame.
 pub const jump_weight = 8

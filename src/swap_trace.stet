@@ -4,8 +4,9 @@ import ./capture { Frame, Link }
 import ./cut { Cut }
 import ./handover
 import ./movement
-import ./skeleton { Skeleton, max_exchanges }
+import ./skeleton { Skeleton }
 import ./swap { Exchange }
+import ./untangle { max_exchanges }
 
 // Enough to give back two whole performers.
 pub const max_traced = 64
@@ -66,7 +67,7 @@ fn completed(
   unsettled = Set.of(body.labels_near(swap.labels_of(traced)))
     .keys()
     .filter(label => not cut.is_steady(body, frames, label, swap.source_of(traced, label)))
-  swap.simplified(traced + body.rearrange(swap.relabel(frames[at], traced), unsettled))
+  swap.simplified(traced + untangle.rearrange(body, swap.relabel(frames[at], traced), unsettled))
 }
 
 // The labels that are broken or moved, and those that they're calibrated against, so a mistake
