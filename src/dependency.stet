@@ -1,5 +1,6 @@
 // Works out which swaps each repair builds on.
 import ./capture { Link, is_near }
+import ./estimate { margin }
 import ./fill { Fill }
 import ./skeleton { Skeleton }
 import ./swap
@@ -49,9 +50,9 @@ pub fn find_needs(
     latest.mark(start, end, labels, number)
   }
 
-  // An estimate reads two frames on each side of its gap.
   for filled in fills {
-    (start, end, nearby) = (filled.start - 2, filled.end() + 2, body.labels_near([filled.label]))
+    (start, end) = (filled.start - margin, filled.end() + margin)
+    nearby = body.labels_near([filled.label])
     needed = latest.among(start, end, nearby)
     proof finds_the_latest(needed, latest, nearby, links, swaps, start, end, [filled.label])
     needs.push(needed)

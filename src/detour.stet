@@ -15,6 +15,12 @@ import ./swap_span
 // How many labels a marker is followed through. In a scrambled take, there's no end to them.
 const max_handovers = 8
 
+// If a run is more than this many times as long as the rest of the take beyond it, those few frames
+// are as likely to be the mistake as the run is. A larger number would let a shorter flip at the
+// take's end mirror all the rest, and a smaller one would leave more long mistakes as uploaded.
+// README.md gives this limit as "a tenth".
+const lopsided_ratio = 10
+
 // Where a marker goes from a handover at a swap's end. It may get the label that the swap would
 // give it, come back to the one that it has, or do neither.
 type Fate = confirms | returns(Return) | unknown
@@ -69,7 +75,7 @@ fn Run.carry_on(edit self, body: Skeleton, frames: [Frame], from: Cut) -> Eviden
     @meets_a_mistake = true
     if fates.has(:confirms) {
       beyond = if cut.direction is :earlier { cut.at } else { frames.size - cut.at }
-      return if 10 * beyond < @length() { :barely_shown } else { :shown }
+      return if lopsided_ratio * beyond < @length() { :barely_shown } else { :shown }
     }
 
     back = last_return(fates, cut.direction) else return :doubtful

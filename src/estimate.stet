@@ -5,6 +5,14 @@ import ./geometry { Coordinate, Millimeters, Point }
 import ./movement
 import ./skeleton { Skeleton }
 
+// An estimate reads this many frames on each side of its gap: one for where the marker was, and one
+// more for its speed there. So a swap in those frames changes the fill too.
+pub const margin = 2
+
+// A distance that holds changes by at most the tolerance over this, from one frame to the next. The
+// whole tolerance allows for how far skin moves in a take, and it moves far less in one frame.
+const steady_distance_divisor = 4
+
 const max_rounds = 16
 
 type Vector = [F64; 3]  // in micrometers
@@ -65,7 +73,7 @@ fn outer_position(body: Skeleton, frames: [Frame], label: Size, near: Size, far:
 fn keeps_distances(body: Skeleton, label: Size, one: [Point?], other: [Point?]) -> Bool {
   changes = body.links_from(label)
     .filter_map(link => (try link.measure(one) - try link.measure(other)).abs())
-  2 * changes.count(change => change <= body.tolerance / 4) > changes.size
+  2 * changes.count(change => change <= body.tolerance / steady_distance_divisor) > changes.size
 }
 
 // A neighbor is trusted only if it's seen at both ends of the gap, keeps its calibrated distance

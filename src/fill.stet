@@ -1,6 +1,6 @@
 // Finds the gaps that are short enough to fill.
 import ./capture { Frame, is_seen }
-import ./estimate
+import ./estimate { margin }
 import ./geometry { Point }
 import ./skeleton { Skeleton }
 
@@ -26,7 +26,7 @@ pub data Reach { start: Size, end: Size, labels: List<Size> }
 
 // Whether the swap touches an entry that this gap's fill is estimated from.
 pub fn Reach.disturbs(self, label: Size, start: Size, end: Size) -> Bool {
-  start - 2 < @end and @start < end + 2 and @labels.has(label)
+  start - margin < @end and @start < end + margin and @labels.has(label)
 }
 
 // Returns the fills in the order that their gaps end. Given a swap's reach, it returns only those

@@ -14,6 +14,12 @@ import ./swap_trace { max_traced }
 import ./untangle
 import ./veto
 
+// A frame with more broken distances than about this counts as scrambled. Below that, waiting a
+// frame for each one comes to about one failed search a frame. Above it, each search is so much
+// dearer that the wait has to grow with their square. A smaller number would stage scrambled takes
+// sooner, and miss more of their short swaps.
+const scrambled_count = 64
+
 // `reduction` is what the swap takes off the disagreement, in micrometers.
 pub data FoundSwap { swap: Swap, reduction: Int }
 
@@ -112,7 +118,7 @@ fn retry_delay(body: Skeleton, links: [Link], frame: Frame) -> Int {
   // If most distances are hidden, as large a share of those is likely to be broken.
   seen_count = links.count(link => frame[link.a] is not none and frame[link.b] is not none)
   likely_count = broken_count * (links.size / seen_count)
-  broken_count + likely_count * likely_count / 64
+  broken_count + likely_count * likely_count / scrambled_count
 }
 
 // One try at a distance that's broken in the frame `at`. The search for it has covered the frames

@@ -14,6 +14,11 @@ pub const jump_weight = 8
 // The search gives up once it has lost this many tolerances since the best frame that it saw.
 const patience = 20
 
+// An edge heals a clear jump if it steadies the movement by more than the tolerance over this.
+// Labels are swapped where markers are close, so a real jump may be well under a whole tolerance.
+// But it has to be well over the cameras' noise, which would end a swap anywhere.
+const clear_jump_divisor = 4
+
 // `score` is what the swap gains by reaching the cut.
 data Edge { cut: Cut, score: Int }
 
@@ -71,7 +76,7 @@ fn find_edge(
   exchanges: [Exchange],
   direction: Direction,
 ) -> Edge {
-  (clear_jump, labels) = (body.tolerance / 4, swap.labels_of(exchanges))
+  (clear_jump, labels) = (body.tolerance / clear_jump_divisor, swap.labels_of(exchanges))
   var at: Int = from, gained = 0, most_gained = 0, best: Edge? = none
   loop {
     (cut, next) = (Cut.past(at, direction), at + direction.step)
