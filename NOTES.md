@@ -36,15 +36,6 @@ None.
 - A supervisor can't change their own role.
 - A performer sees all of a take that they're in, including the others' markers and flags.
 
-### Uploads
-
-- A calibration has 1 to 1,000 distances, each of up to 10 m, with no pair twice.
-- Every label in an upload has to name a calibrated member and a marker in their calibration. A take
-  may leave markers out.
-- A coordinate has at most three decimals, and is within 100 m of the origin. Any other is refused,
-  and never rounded.
-- A take keeps the calibrations that it was uploaded with. To use new ones, upload it again.
-
 ### Proposed swaps
 
 - One mistake is one swap, from its first frame to its last, so that one flag stops it. That holds
@@ -56,8 +47,6 @@ None.
 - One swap makes up to 64 exchanges of two labels if the movement leads into it or out of it from
   labels that are right, and otherwise up to eight. Parts that aren't calibrated against each other
   get a swap each, but only those that have a distance outside the tolerance.
-- Two whole performers who trade labels don't get them back if they've traded for the whole take, or
-  from one long gap to the next.
 - The movement tells at a swap's end if one of its labels is seen on both sides of that end, or a
   marker carries on steadily from one of them to another, with at most 30 frames hidden in between.
 - Labelings whose distances are all within the tolerance fit equally well. If a swap's two ends
@@ -82,7 +71,6 @@ None.
 
 ### Fills
 
-- A marker that's missing at the start or the end of a take isn't filled there.
 - A fill keeps up its marker's speed at each end of the gap, unless that step looks like a glitch:
   it heads more than a tolerance a frame off the straight line, and doesn't keep the marker's
   distances.

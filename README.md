@@ -1,23 +1,39 @@
 # Motion capture take repair
 
-An HTTP service that stages repairs to a day's motion capture takes. A technician uploads each take.
-The service proposes label swaps and fills for short gaps, from each performer's calibrated
-distances and the continuity of movement. The crew can list what's still wrong, and add swaps by
-hand. Performers flag the repairs that spoil a movement, and a supervisor accepts the rest and
-exports the cleaned take, as JSON or CSV.
+Motion capture cameras follow reflective markers on performers, and record each marker's position
+under a *label*, such as `ann:wrist`. One recording is a *take*. Labels get exchanged when markers
+pass close together, and a marker that's hidden leaves a *gap*.
+
+This HTTP service repairs a day's takes. A technician enters each performer's *calibration*, which
+is the distances between their markers, and uploads each take. From those distances and the
+continuity of movement, the service proposes *swaps*, which give markers their labels back, and
+*fills* for short gaps. Technicians can list what's still wrong, and add swaps by hand. Performers
+flag the repairs that spoil a movement, and a supervisor accepts the rest and exports the cleaned
+take, as JSON or CSV.
+
+It's proved that no repair changes a measured position, and that every filled one is marked. That
+the repairs are the right ones is only tested, and on simulated dancers, so preview them.
+[What's proved](#whats-proved) and [What's only tested](#whats-only-tested) have the details.
 
 ## Running it
+
+Build the server, and start it.
 
     stet build
     SUPERVISOR_NAME=sue SUPERVISOR_PASSWORD='a long password' tmp/main
 
-That makes the first supervisor, listens on 127.0.0.1:8080 (`HOST`, `PORT`), and keeps its data in
-data/ (`DATA`). In another terminal, take one arm through it. Two labels are swapped in frame
-2, and its wrist is hidden in frame 5.
+That makes Sue the first supervisor, listens on 127.0.0.1:8080 (`HOST`, `PORT`), and keeps its data
+in data/ (`DATA`). The rest of this example goes in another terminal, and needs curl and Python.
+
+Sue logs in, and Ann joins as a performer. Sue calibrates Ann's arm, and uploads a take of seven
+frames. The elbow and the wrist have each other's labels in frame 2, and the wrist is hidden in
+frame 5.
 
 ```sh
 api=http://127.0.0.1:8080
 field() { python3 -c "import json, sys; print(json.load(sys.stdin)['$1'])"; }
+each() { python3 -c "import json, sys; [print(json.dumps(it)) for it in json.load(sys.stdin)['$1']]"; }
+
 sue="Authorization: Bearer $(curl -s $api/login --json '{"name":"sue","password":"a long password"}' | field token)"
 ann="Authorization: Bearer $(curl -s $api/join --json '{"name":"ann","password":"another password"}' | field token)"
 
@@ -35,20 +51,58 @@ take=$api/takes/$(curl -s $api/days/2027-01-07/takes -H "$sue" --json '{
              [[0,5,0], [300,5,0], null],
              [[0,6,0], [300,6,0], [550,6,0]]]}' | field id)
 
-curl -s $take/repairs -H "$ann"
+curl -s $take/repairs -H "$ann" | each repairs
+```
+
+The service has proposed a swap and a fill.
+
+```text
+{"number": 0, "status": "remains", "swap": {"first_frame": 2, "last_frame": 2, "moves": [{"from": "ann:wrist", "to": "ann:elbow"}, {"from": "ann:elbow", "to": "ann:wrist"}], "reduction_mm": 250.0}, "needs": [], "flags": []}
+{"number": 1, "status": "remains", "fill": {"first_frame": 5, "last_frame": 5, "label": "ann:wrist"}, "needs": [], "flags": []}
+```
+
+Ann flags the fill, and Sue lists what would now be wrong with the export.
+
+```sh
 curl -s -X PUT $take/repairs/1/flag -H "$ann" --json '{"reason": "I flicked my wrist there"}'
-curl -s -X POST $take/accept -H "$sue"
-curl -s $take/export -H "$sue"
+curl -s $take/problems -H "$sue" | each problems
+```
+
+```text
+{"kind": "empty", "labels": ["ann:wrist"], "first_frame": 5, "last_frame": 5}
+```
+
+Sue accepts the take, and exports it as CSV. Without `?format=csv`, she would get JSON.
+
+```sh
+curl -s -X POST $take/accept -H "$sue" -o /dev/null
 curl -s "$take/export?format=csv" -H "$sue"
 ```
 
-The export has the swap, and leaves the flagged gap empty.
+The export has the swap in frame 2, and leaves the flagged gap in frame 5 empty.
 
-## Routes
+```text
+frame,seconds,ann:shoulder.x,ann:shoulder.y,ann:shoulder.z,ann:elbow.x,ann:elbow.y,ann:elbow.z,ann:wrist.x,ann:wrist.y,ann:wrist.z
+0,0.000000,0.000,0.000,0.000,300.000,0.000,0.000,550.000,0.000,0.000
+1,0.008333,0.000,1.000,0.000,300.000,1.000,0.000,550.000,1.000,0.000
+2,0.016667,0.000,2.000,0.000,300.000,2.000,0.000,550.000,2.000,0.000
+3,0.025000,0.000,3.000,0.000,300.000,3.000,0.000,550.000,3.000,0.000
+4,0.033333,0.000,4.000,0.000,300.000,4.000,0.000,550.000,4.000,0.000
+5,0.041667,0.000,5.000,0.000,300.000,5.000,0.000,,,
+6,0.050000,0.000,6.000,0.000,300.000,6.000,0.000,550.000,6.000,0.000
+```
+
+## Using it
+
+### Members and routes
 
 Everyone joins as a performer, who sees only their own calibration and the takes that they're in.
-The *crew* are the technicians and supervisors, who see them all. Joining is open to anyone who can
-reach the server, since it's meant for a studio's own network. No password can be changed or reset.
+The *crew* are the technicians and supervisors, who see them all. Anyone who can reach the server
+can join under any free name, since it's meant for a studio's own network.
+
+No password can be changed or reset, and no account can be disabled. A restart with a new
+`SUPERVISOR_PASSWORD` leaves the old one working. A performer who forgets theirs can't flag the
+repairs in their stored takes, and nobody can flag for them.
 
 | Route | Who | What it does |
 |-|-|-|
@@ -70,101 +124,60 @@ reach the server, since it's meant for a studio's own network. No password can b
 
 A list returns up to `limit` items (50, at most 200). Pass its `next` as `from` to get the rest.
 
-**An upload** has one entry in each frame for each label: `[x, y, z]` in millimeters, or `null`. It
-may set `max_gap`, the most frames in a row to fill (10), and `tolerance_mm`, how far a distance may
-be from its calibration before a swap is looked for (20). It can have 1,000 labels, and 2,000,000
-frames times labels. A simulated duet of that size takes about a second to stage, or 25 if many of
-its distances bend past the tolerance, and minutes if its labels are wrong throughout. **Those times
-aren't a bound.** With a stale calibration and regular short mistakes, the time can grow with the
-square of a take's length: half an hour of three markers takes about three minutes. Staging is given
-up after five, with 503. The server usually needs about 1 GB for the largest take. With that much,
-several such uploads or exports at once may get 503 or 507, and one with a million gaps can get 507
-by itself.
+### Calibrations and uploads
 
-**A repair** is a `swap` or a `fill`, over frames that are numbered from 0. Its `status` is
-`remains`, `flagged`, `replaced` (see below), or `held` if it builds on a swap that doesn't remain.
-`needs` names the swaps that it builds on. A swap's `reduction_mm` is what it takes off the
-*disagreement*, which is the sum, over every frame and every calibrated pair that's seen in it, of
-how far the pair's distance is from its calibration. Distances are rounded down to whole
-micrometers. A take's `swap_count` and `fill_count` cover all its listed repairs.
+A calibration has 1 to 1,000 distances, each of up to 10 m, with no pair twice. A marker's name is 1
+to 64 bytes, with no colon. A take keeps the calibrations that it was uploaded with, so upload it
+again to use new ones.
 
-**Movement** is followed across up to 30 frames in which a marker is hidden. It's *steady* where the
-marker turns up within the tolerance of where it was heading, or of where an even turn across the
-gap would bring it.
+An upload has a `name` of 1 to 200 bytes, its `frames_per_second`, its `labels` and its `frames`.
 
-- A swap doesn't begin or end by breaking steady movement, unless one of its markers already jumps
-  there, or it mends a distance that's more than five tolerances off, which no bend explains. Short
-  of such a distance, a swap that leads into a mix-up isn't proposed if the mix-up's far end shows
-  that one of its markers had the right label.
-- A marker that falls off keeps its label, and its distances are listed as problems. It takes no
-  other's, seen or hidden, and nor does a reflection. Such a *stray* has most of its distances more
-  than five tolerances off. It can still be given a hidden marker's label whose distances it fits,
-  if the movement can't tell them apart: it fell out of sight or fit that label all the way down, or
-  it shows just once while the other is in a long gap or changes course. If a fallen marker really
-  does trade labels, that may stay as uploaded.
-- Emptying a label hides its distances. That counts as mending one only if most of that marker's
-  distances were so far off, and the marker at the other end is no more to blame.
-- Where the distances fit several labelings, as they do for a headband that's turned around, the one
-  that carries on the movement at the swap's ends is proposed. One end is enough.
-- Two performers who trade labels get them back across dropped frames and hidden markers too. A few
-  markers that changed course meanwhile are labeled by their distances, so a wrist may come back
-  mirrored. If most did, the trade stays as uploaded. So can a part whose distances are hidden for
-  the whole trade, or one that's calibrated by itself and fits either performer.
-- Where the wrong labels change partway through, each stretch gets its own swap, with the labeling
-  that carries on the movement. One end of the whole mix-up is enough. A change can be missed if the
-  markers that it moves are all hidden then, and change course meanwhile. So can a stretch of just a
-  frame or two.
-- The swaps seldom leave two of a performer's markers under each other's labels, if exchanging them
-  back reduces the disagreement and carries on their movement. That holds within the tolerance too,
-  and inside a swap that gains plenty from its other markers. If the movement shows only one end,
-  and the exchange would take more markers from their uploaded labels than it gives back, it needs
-  a clear lead (see below), since the labels on the other side of that end may be the wrong ones. A
-  pair can still be missed next to a long gap, or in a short stretch that no swap touches. **After a
-  dense tangle, two markers of one foot can stay under each other's labels for hundreds of frames,**
-  even where exchanging them has a clear lead.
-- A marker that carries on under a borrowed label gets its own back, also while a bend keeps its
-  distances outside the tolerance. If the movement shows both ends of the mistake, at most 600
-  frames apart, the bend may be of any depth. Otherwise it may be up to five tolerances, and the
-  right label has to fit more than a tolerance better.
-- **Where the distances would fit no better with the labels put right, there's no swap,** however
-  plain the movement is. Nor is one looked for if the wrong labels put no distance outside the
-  tolerance, unless they're in another swap or next to it. So if just the two sides of a wrist trade
-  labels, the wrist stays mirrored. A borrowed label stays too, if a bend makes it fit as well as
-  the right one.
-- **Where the movement can't tell, a swap needs a clear lead.** That's so if each end of the swap is
-  at an end of the take, or in a gap of more than 30 frames. Its reduction then has to be more than
-  the tolerance times the number of frames in which it moves a measured position. So a calibration
-  that's a little stale doesn't mirror a whole take, but **a real mix-up with so slim a lead stays
-  as uploaded.** Of the swaps that the search finds there, the best fit is the one that's weighed.
-  Traded heads may come back facing the wrong way or not at all, and a marker that bends far from
-  one such gap to the next may be given a hidden neighbor's label.
-- **A short mistake doesn't cost the steady frames around it their labels.** Its markers are
-  followed through it, for up to 600 frames and eight labels. If they come back to the labels that
-  they had, a swap next to it is judged as if they had never left. So a bend of up to five
-  tolerances keeps its label to the end of the take, and a wrist with a slim lead stays as uploaded
-  on both sides of ten mirrored frames. If they go anywhere but to the labels that the swap would
-  give them, it has to mend a distance that no bend explains.
-- That has limits, since a flip can look just like right labels next to a mistake. A slim lead can
-  still mirror the other side of a flip that reaches a long gap, or is as long as the frames on both
-  sides together, or reaches an end of the take and is a tenth as long as the rest. So it can if the
-  take both begins and ends with a flip. A short mistake can also spread if a marker is hidden from
-  it into the next one, or changes course while it's hidden.
-- A marker that changes course during a shorter gap can mislead the search in the same ways, so
-  performers should preview the swaps next to gaps.
+- A label is a calibrated member's name, a colon and a marker in their calibration. A take may leave
+  markers out.
+- Each frame has one *entry* for each label, which is `[x, y, z]` in millimeters, or `null`. A
+  coordinate has at most three decimals, and is within 100 m of the origin. Any other is refused,
+  and never rounded.
+- A take can have 1,000 labels, and 2,000,000 frames times labels.
+- `max_gap` is the most frames in a row to fill, and defaults to 10.
+- `tolerance_mm` is how far a distance may be from its calibration before a swap is looked for, and
+  defaults to 20. This page calls it the *tolerance*.
 
-**A fill** follows its marker's movement, and is then moved to the right distance from the
-calibrated neighbors that it trusts. It trusts one that's seen at both ends of the gap, keeps its
-distance and doesn't jump. That is, the distances at the two ends and the calibrated one agree
-within the tolerance, and no sighting from one end to the other is more than two tolerances from
-where the two before or after it were heading. Any other neighbor is ignored, and still exported as
-measured.
+### Repairs and flags
 
-- The rule's limit is that a wrong sighting which passes it is taken for real. So one stray sighting
-  can pull a fill by up to two tolerances, and a neighbor that slides away smoothly, and fits again
-  at the gap's end, by as far as it slides.
+A repair is a `swap` or a `fill`, over frames that are numbered from 0. Its `status` is `remains`,
+`flagged`, `replaced` if a hand swap has made it out of date, or `held` if it builds on a swap that
+doesn't remain. `needs` names the swaps that it builds on. A take's `swap_count` and `fill_count`
+cover all its listed repairs.
+
+A swap rearranges some labels, and may pass a marker to an empty one. Its `reduction_mm` is what it
+takes off the *disagreement*, which is the sum, over every frame and every calibrated pair that's
+seen in it, of how far the pair's distance is from its calibration. Distances are rounded down to
+whole micrometers. [How swaps are found](#how-swaps-are-found) says which mistakes get one.
+
+Only a performer's flag stops a proposed swap. The crew can't undo a wrong one by hand, since the
+opposite swap wouldn't reduce the disagreement. If the crew deletes a flagged take and uploads it
+again, its repairs come back with no flags, and nothing tells the performer or the supervisor.
+
+### Fills
+
+Gaps are measured after the swaps, and each of up to `max_gap` frames gets a fill. A marker that's
+missing at the start or the end of a take isn't filled there. If the label is on another marker
+after the gap, and no swap has mended that, the fill lies between the two markers.
+
+A fill follows its marker's movement, and is then moved to the right distance from the calibrated
+neighbors that it trusts. It trusts one that's seen at both ends of the gap, keeps its distance and
+doesn't jump. That is, the distances at the two ends and the calibrated one agree within the
+tolerance, and no sighting from one end to the other is more than two tolerances from where the two
+before or after it were heading. Any other neighbor is ignored, and still exported as measured.
+
+- The rule's limit is that a wrong sighting which passes it is taken for real. So one reflection can
+  pull a fill by up to two tolerances, and a neighbor that slides away smoothly, and fits again at
+  the gap's end, by as far as it slides.
 - A good neighbor that's hidden at an end of the gap is no help, so a long fill may drift more then.
 
-**A problem** is a longest run of frames in which something would be wrong with the export, filled
+### Problems
+
+A problem is a longest run of frames in which something would be wrong with the export, filled
 positions included. It has a `kind`, `labels`, `first_frame` and `last_frame`.
 
 - `distance`: a calibrated pair is more than `over_mm` from its calibration. That query parameter
@@ -175,12 +188,14 @@ positions included. It has a `kind`, `labels`, `first_frame` and `last_frame`.
 
 The first two give their largest error as `worst_mm`. The list is sorted by first frame, then kind,
 then labels in the upload's order. Problems don't prevent accepting. Wrong labels that neither jump
-nor put a distance over `over_mm` aren't listed, so try a smaller one for a wrist that may be
-mirrored for a whole take.
+nor put a distance over `over_mm` aren't listed, so try a smaller one if the two sides of a wrist
+may have each other's labels for a whole take.
 
-**A hand swap** has `moves` such as `{"from": "ann:inner", "to": "ann:outer"}`, which rearrange two
-or more of the take's labels, each once and none to itself. It's made after all the listed swaps,
-gets the next unused number, and has its maker's name as `by`. Any reduction is enough, whatever the
+### Hand swaps
+
+A hand swap has `moves` such as `{"from": "ann:inner", "to": "ann:outer"}`, which rearrange two or
+more of the take's labels, each once and none to itself. It's made after all the listed swaps, gets
+the next unused number, and has its maker's name as `by`. Any reduction is enough, whatever the
 movement. It gets 409 with the first of these that applies: `accepted`, `held` if it would need a
 swap that doesn't remain, or `no_reduction`.
 
@@ -193,18 +208,18 @@ swap that doesn't remain, or `no_reduction`.
 - Taking one back leaves the take as it would be without the swap and its fills, but their numbers
   are never reused. That gets 409 with the first of these that applies: `accepted`, `not_latest`, or
   `flagged` if the swap or one of its fills is.
-- On the largest take, a hand swap or a page of problems takes about a second, or up to five if
-  every other frame is hidden. Replaced fills are kept, and a million fills take about 130 MB to
-  read. **A hand swap isn't refused for making a take too large to read.** So with 1 GB, a few that
-  each disturb a million fills can leave a take that can still be accepted, but gets 507 from its
-  list, its exports and its deletion, until the server has more memory. One that lists some six
-  million gets 507 from its list, and soon from its preview and export too, whatever the server has.
+- Hiding a distance counts as a reduction. So a swap that gives a right marker to another
+  performer's empty label can get 201.
+- If two markers fit equally well either way round, nothing can put them right. They get no swap,
+  and a hand swap gets `no_reduction`, even if their jumps are listed as problems.
 
-**An export** has the upload's labels and frames. Each entry is `{"measured": [x, y, z]}`,
-`{"filled": [x, y, z]}` or `null`.
+### Exports
 
-**A CSV export** has the same positions, with a line of headings and then one for each frame. In
-this one, the wrist is filled in frame 1, and has no position in frame 3.
+An export has the upload's labels and frames. Each entry is `{"measured": [x, y, z]}`, `{"filled":
+[x, y, z]}` or `null`.
+
+A CSV export has the same positions, with a line of headings and then one for each frame. In this
+one, the wrist is filled in frame 1, and has no position in frame 3.
 
 ```csv
 frame,seconds,ann:wrist.x,ann:wrist.y,ann:wrist.z,ann:elbow.x,ann:elbow.y,ann:elbow.z,ann:wrist.filled
@@ -224,7 +239,126 @@ frame,seconds,ann:wrist.x,ann:wrist.y,ann:wrist.z,ann:elbow.x,ann:elbow.y,ann:el
   a comma, a double quote, a CR or an LF.
 - Labels are written exactly as they were uploaded. So if a performer's name starts with `=`, `+`,
   `-` or `@`, a spreadsheet may take their headings for formulas.
+
+### Time and memory
+
+- A simulated duet of the largest size takes about a second to *stage*, which is to propose its
+  repairs. It takes 25 seconds if many of its distances go past the tolerance, and minutes if its
+  labels are wrong throughout.
+- **Those times aren't a bound.** With a calibration that's out of date and regular short mistakes,
+  the time can grow with the square of a take's length. Half an hour of three markers then takes
+  about three minutes. Staging is given up after five, with 503, and the take isn't stored. That
+  happened to 50 minutes of those markers.
+- The server usually needs about 1 GB for the largest take. With that much, several such uploads or
+  exports at once may get 503 or 507, and one with a million gaps can get 507 by itself.
 - The largest take's CSV takes a second or two, and about as much memory as its JSON.
+- On the largest take, a hand swap or a page of problems takes about a second, or up to five if
+  every other frame is hidden. Replaced fills are kept, and a million fills take about 130 MB to
+  read.
+- **A hand swap isn't refused for making a take too large to read.** So with 1 GB, a few that each
+  disturb a million fills can leave a take that can still be accepted, but gets 507 from its list,
+  its exports and its deletion, until the server has more memory. One that lists some six million
+  gets 507 from its list, and soon from its preview and export too, whatever the server has. Once
+  it's accepted, those hand swaps can't be taken back.
+
+## How swaps are found
+
+The search looks for a swap wherever a distance is outside the tolerance. The distances suggest
+which labels to exchange, and the movement shows where the mistake begins and ends. This section
+says what it puts right and what it can miss, in these words:
+
+- Movement is followed across up to 30 frames in which a marker is hidden, and a gap of more is
+  *long*. It's *steady* where the marker turns up within the tolerance of where it was heading, or
+  of where an even turn across the gap would bring it.
+- A *bend* of the skin or a joint takes a distance up to five tolerances from its calibration,
+  though the labels are right. A calibration that no longer quite fits its performer is *stale*.
+- A *stray* is a marker that has fallen off, or a reflection. Most of its distances are more than
+  five tolerances off.
+- A marker *borrows* a label if it wears that of a hidden one. Two markers *trade* labels if each
+  wears the other's.
+- A pair is *mirrored* if two of one performer's markers have traded labels, as the two sides of a
+  wrist can. A *flip* is a stretch in which a pair is mirrored.
+- A *mix-up* is a mistake whose wrong labels may change partway through. A *tangle* is several
+  mistakes that overlap.
+- A swap's *lead* is its reduction. That's *clear* if it's more than the tolerance times the number
+  of frames in which the swap moves a measured position, and otherwise it's *slim*.
+
+### What gets no swap
+
+- **Where the distances would fit no better with the labels put right, there's no swap,** however
+  plain the movement is. Nor is one looked for if the wrong labels put no distance outside the
+  tolerance, unless they're in another swap or next to it. So if just the two sides of a wrist trade
+  labels, the wrist stays mirrored. A borrowed label stays too, if a bend makes it fit as well as
+  the right one.
+- **Where the movement can't tell, a swap needs a clear lead.** That's so if each end of the swap is
+  at an end of the take, or in a long gap. So a calibration that's a little stale doesn't mirror a
+  whole take, but **a real mix-up with a slim lead stays as uploaded.** Of the swaps that the search
+  finds there, the best fit is the one that's weighed. Traded heads may come back facing the wrong
+  way or not at all. A marker that bends far from one long gap to the next, or for a whole take, may
+  be given a hidden neighbor's label, and then only its own empty label is listed as a problem.
+- A marker that changes course during a shorter gap can mislead the search in the same ways, and no
+  problem need show it. So performers should preview the swaps next to gaps.
+
+### Bends and strays
+
+- Within the limits on this page, a marker that moves steadily under its own label keeps it, however
+  long a bend lasts. A swap doesn't begin or end by breaking steady movement, unless one of its
+  markers already jumps there, or it mends a distance that's too far off for a bend. Short of such a
+  distance, a swap that leads into a mix-up isn't proposed if the mix-up's far end shows that one of
+  its markers had the right label.
+- Emptying a label hides its distances. That counts as mending one that's too far off for a bend
+  only if most of that marker's distances were, and the marker at the other end is no more to blame.
+- A marker that carries on under a borrowed label gets its own back, also while a bend keeps its
+  distances outside the tolerance. If the movement shows both ends of the mistake, at most 600
+  frames apart, the bend may even be deeper than five tolerances. Otherwise it may not, and the
+  right label has to fit more than a tolerance better.
+- A marker that falls off keeps its label, and its distances are listed as problems. It takes no
+  other's, seen or hidden, and nor does a reflection. A stray can still be given a hidden marker's
+  label whose distances it fits, if the movement can't tell them apart: it fell out of sight or fit
+  that label all the way down, or it shows just once while the other is in a long gap or changes
+  course. If a fallen marker really does trade labels, that may stay as uploaded.
+
+### Traded performers
+
+- Two performers who trade labels get them back, across dropped frames and hidden markers too. A few
+  markers that changed course meanwhile are labeled by their distances, so a wrist may come back
+  mirrored. If most did, the trade stays as uploaded.
+- A trade also stays if two whole performers have traded for the whole take, or from one long gap to
+  the next. Their wrong distances are then listed as problems, and a hand swap can mend them.
+- A part of a body can stay traded if its distances are hidden for the whole trade. So can one
+  that's calibrated by itself and fits either performer, such as a head, and then only its jumps are
+  listed as problems.
+
+### Mix-ups and mirrored pairs
+
+- Where the distances fit several labelings, as they do for a headband that's turned around, the one
+  that carries on the movement at the swap's ends is proposed. One end is enough.
+- Where the wrong labels change partway through, each stretch gets its own swap, with the labeling
+  that carries on the movement. One end of the whole mix-up is enough. A change can be missed if the
+  markers that it moves are all hidden then, and change course meanwhile. So can a stretch of just a
+  frame or two.
+- The swaps seldom leave two of a performer's markers under each other's labels, if exchanging them
+  back reduces the disagreement and carries on their movement. That holds within the tolerance too,
+  and inside a swap that gains plenty from its other markers. If the movement shows only one end,
+  and the exchange would take more markers from their uploaded labels than it gives back, it needs a
+  clear lead, since the labels on the other side of that end may be the wrong ones. A pair can still
+  be missed next to a long gap, or in a short stretch that no swap touches. **After a dense tangle,
+  two markers of one foot can stay under each other's labels for hundreds of frames,** even where
+  exchanging them has a clear lead.
+
+### Short mistakes
+
+- **A short mistake doesn't cost the steady frames around it their labels.** Its markers are
+  followed through it, for up to 600 frames and eight labels. If they come back to the labels that
+  they had, a swap next to it is judged as if they had never left. So a bend of up to five
+  tolerances keeps its label to the end of the take, and a wrist with a slim lead stays as uploaded
+  on both sides of ten mirrored frames. If they go anywhere but to the labels that the swap would
+  give them, it has to mend a distance that no bend explains.
+- That has limits, since a flip can look just like right labels next to a mistake. A slim lead can
+  still mirror the other side of a flip that reaches a long gap, or is as long as the frames on both
+  sides together, or reaches an end of the take and is a tenth as long as the rest. So it can if the
+  take both begins and ends with a flip. A short mistake can also spread if a marker is hidden from
+  it into the next one, or changes course while it's hidden.
 
 ## What's proved
 
@@ -353,19 +487,32 @@ The first two of those are also checked on every write, apart from changes to a 
 
 ## The code
 
-- Finding repairs: `skeleton` untangles one frame, `movement` measures how steadily a marker moves,
-  and `handover` notices where one carries on under another label. `swap_span` decides when a swap
-  begins and ends, `swap_trace` follows the markers across those ends, `round_trip` finds a label
-  that's taken and given back, and `swap_chain` follows a mix-up from one stretch to the next.
-  `mirror` turns back a pair that the swaps would leave under each other's labels. `stray` keeps a
-  fallen marker from leading to a swap, and `detour` keeps a short mistake from spreading.
-  `swap_search` chooses the swaps and checks them. `fill` and `estimate` fill gaps, `dependency`
-  works out what each repair needs, and `plan` puts them together. `new_take` makes the rows that
-  are stored for an upload.
-- Swapping by hand: `hand_swap` works out a swap and its fills, and `listing` puts them together
-  with the upload's repairs.
-- Making them: `verdict` decides which remain, and `clean` makes those. `promises` says what's true
-  of any cleaned take, and the longer proofs are in src/proofs/. `problem` finds what's still wrong,
-  and `sheet` writes a cleaned take as CSV.
-- The routes are in the modules whose names end in `_routes`.
-  `access` says who may do what, and `state` has the stored data and its rules.
+The code is in src/, and each file begins by saying what it's for.
+
+- **The routes** are in the modules whose names end in `_routes`. They share `inputs` for reading a
+  request, `views` for showing a take or a repair, and `whole_take` for the time, memory and turns
+  that a large take needs. `access` says who may do what, and `state` has the stored data and its
+  rules.
+- **An upload** is checked by `upload`, and `new_take` makes the rows that are stored for it. `plan`
+  puts its repairs together: `swap_search` finds the swaps, `fill` and `estimate` fill the gaps, and
+  `dependency` works out what each repair needs.
+- **The search** begins in `swap_search`, and `veto` says why it refuses a swap.
+  - It measures with `skeleton`, which says how well a frame fits its distances, and `movement`,
+    which says how steadily a marker moves. A `cut` is one end of a swap, and a `handover` is where
+    a marker carries on under another label.
+  - It guesses at the exchanges with `untangle`, from one frame's distances, and `swap_trace`, from
+    the movement across a cut. `round_trip` finds a label that's taken and given back.
+  - `swap_span` decides when a swap begins and ends, and `swap_chain` follows a mix-up from one
+    stretch to the next. `mirror` turns back a pair that the swaps would leave mirrored.
+  - The vetoes come from `bend`, `stray`, `lead`, and `detour`, which keeps a short mistake from
+    spreading.
+- **A hand swap** and its fills are worked out by `hand_swap`, and `listing` puts them together with
+  the upload's repairs.
+- **An export** has the repairs that `verdict` says remain, which `clean` makes. `promises` says
+  what's true of any cleaned take, and the longer proofs are in src/proofs/. `problem` finds what's
+  still wrong, and `sheet` writes a cleaned take as CSV.
+- **The tests** of a module are next to it, and make their takes with `dancers` and `markers`. Those
+  that run the whole server are in src/scenes/, by subject, and in src/main.tests. The scripts in
+  test/ send the largest takes through the built program.
+
+A change has to pass `stet prove --thorough`, and then `stet test --thorough --scripts`.
