@@ -172,8 +172,8 @@ fn side_from(
 }
 
 // The swap that turns back a pair with this label, if it's mirrored from `start` on, and from one
-// long gap or end of the take to the next. No flip shows that, so the distances have to, and a
-// stray's mustn't be what does.
+// long gap or end of the take to the next. No flip shows that, so the distances have to. A stray
+// can mislead them, so that's ruled out.
 pub fn left_between_gaps(body: Skeleton, frames: [Frame], start: Size, label: Size) -> Swap? {
   entry = Cut.past(start, :earlier)
   for link in body.links_from(label) {
